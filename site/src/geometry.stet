@@ -1,0 +1,77 @@
+// Rectangles and circles on the floor. Every length is a whole number of centimetres, so nothing is
+// rounded. x runs east and y runs south, from the room's north-west corner. Shapes that only touch
+// along an edge don't overlap.
+import json { Json }
+
+pub type Cm = Int where -10_000 <= it <= 10_000
+
+pub data Rect { left: Cm, top: Cm, right: Cm, bottom: Cm } where left < right and top < bottom
+Rect is Json
+
+pub fn Rect.width(self) -> Int { @right - @left }
+pub fn Rect.depth(self) -> Int { @bottom - @top }
+
+// Whether the square centimetre whose north-west corner is at (x, y) is part of this.
+pub fn Rect.covers(self, x: Int, y: Int) -> Bool { @left <= x < @right and @top <= y < @bottom }
+
+pub fn Rect.overlaps(self, other: Rect) -> Bool {
+  // They overlap just when some square is in both.
+  spec x = max(@left, other.left)
+  spec y = max(@top, other.top)
+  claim if result { @covers(x, y) and other.covers(x, y) }
+  claim result or every a: Int {
+    every b: Int { not (@covers(a, b) and other.covers(a, b)) }
+  }
+
+  @left < other.right and other.left < @right and @top < other.bottom and other.top < @bottom
+}
+
+pub fn Rect.holds(self, other: Rect) -> Bool {
+  @left <= other.left and other.right <= @right and @top <= other.top and other.bottom <= @bottom
+}
+
+// The smallest rectangle that holds both.
+pub fn Rect.joined(self, other: Rect) -> Rect {
+  claim result.holds(self) and result.holds(other)
+
+  Rect {
+    left: min(@left, other.left),
+    top: min(@top, other.top),
+    right: max(@right, other.right),
+    bottom: max(@bottom, other.bottom),
+  }
+}
+
+// The radius is kept squared, since that of a rectangle's corner is seldom a whole number.
+pub data Circle { x: Cm, y: Cm, radius_squared: u32 }
+
+// How far `at` is from the nearest point between `low` and `high`.
+fn gap(at: Cm, low: Cm, high: Cm) -> Int { max(0, max(low - at, at - high)) }
+
+pub fn Circle.overlaps(self, rect: Rect) -> Bool {
+  across = gap(@x, rect.left, rect.right)
+  down = gap(@y, rect.top, rect.bottom)
+  across * across + down * down < @radius_squared
+}
+
+pub fn Circle.is_inside(self, rect: Rect) -> Bool {
+  nearest_edge = min(min(@x - rect.left, rect.right - @x), min(@y - rect.top, rect.bottom - @y))
+  nearest_edge >= 0 and nearest_edge * nearest_edge >= @radius_squared
+}
+
+// All the floor that a cabinet passes over in one step.
+pub type Sweep = lane(Rect) | circle(Circle)
+
+pub fn Sweep.overlaps(self, rect: Rect) -> Bool {
+  match self {
+    :lane(lane) => lane.overlaps(rect)
+    :circle(circle) => circle.overlaps(rect)
+  }
+}
+
+pub fn Sweep.is_inside(self, rect: Rect) -> Bool {
+  match self {
+    :lane(lane) => rect.holds(lane)
+    :circle(circle) => circle.is_inside(rect)
+  }
+}

@@ -1,0 +1,19 @@
+const box = Rect { left: 0, top: 0, right: 100, bottom: 50 }
+
+test "rectangles that only touch don't overlap" {
+  expect not box.overlaps(Rect { left: 100, top: 0, right: 120, bottom: 50 })
+  expect box.overlaps(Rect { left: 99, top: 49, right: 120, bottom: 60 })
+}
+
+test "a circle can pass a corner that its bounding box would hit" {
+  // The corner at (100, 50) is 30 across and 40 up from the centre, which makes 50.
+  expect not Circle { x: 130, y: 90, radius_squared: 2500 }.overlaps(box)
+  expect Circle { x: 130, y: 90, radius_squared: 2501 }.overlaps(box)
+}
+
+test "a circle is inside a rectangle until it crosses an edge" {
+  expect Circle { x: 25, y: 25, radius_squared: 625 }.is_inside(box)
+  expect not Circle { x: 24, y: 25, radius_squared: 625 }.is_inside(box)
+  expect not Circle { x: 50, y: 26, radius_squared: 625 }.is_inside(box)
+  expect not Circle { x: -500, y: 25, radius_squared: 625 }.is_inside(box)
+}
