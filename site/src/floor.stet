@@ -1,0 +1,84 @@
+// The parts of a storeroom that stay where they are: its walls, its door and its weak spots.
+import json { Json }
+import ./geometry { Rect }
+
+// Everything on the floor is placed on a grid of this many centimetres.
+pub const grid = 10
+
+pub const wall_thickness = 20
+
+pub type Span = Int
+  where 100 <= it <= 2000 and it % grid == 0, "A room is 100 to 2000 cm each way, in tens."
+
+pub type DoorWidth = Int
+  where 40 <= it <= 400 and it % grid == 0, "A door is 40 to 400 cm wide, in tens."
+
+pub type Offset = Int where 0 <= it <= 2000 and it % grid == 0, "Give 0 to 2000 cm, in tens."
+pub type Kg = Int where 1 <= it <= 9999, "Give a weight from 1 to 9999 kg."
+
+pub type Side = north | east | south | west
+pub Side is Json
+
+// `start` is measured from the north or the west end of the door's wall.
+pub data Door { side: Side, start: Offset, width: DoorWidth }
+Door is Json
+
+// A wall stands for anything built in, such as a pillar or shelves. A weak patch bears a cabinet of
+// up to `limit`.
+pub type Ground = wall | weak(limit: Kg)
+pub Ground is Json
+
+pub data Patch { rect: Rect, ground: Ground }
+Patch is Json
+
+pub fn Patch.stops(self, weight: Kg) -> Bool {
+  match @ground {
+    :wall => true
+    :weak(limit) => weight > limit
+  }
+}
+
+pub data Floor { width: Span, depth: Span, door: Door, patches: List<Patch> = [] }
+  where door.start + door.width <= wall_length(door.side, width, depth)
+
+Floor is Json
+
+pub fn wall_length(side: Side, width: Span, depth: Span) -> Span {
+  if side is :north | :south { width } else { depth }
+}
+
+pub fn Floor.area(self) -> Rect { Rect { left: 0, top: 0, right: @width, bottom: @depth } }
+
+// The room together with its outer walls.
+pub fn Floor.outline(self) -> Rect {
+  Rect {
+    left: -wall_thickness,
+    top: -wall_thickness,
+    right: @width + wall_thickness,
+    bottom: @depth + wall_thickness,
+  }
+}
+
+// The gap that the door makes in its wall.
+pub fn Floor.doorway(self) -> Rect { @door_strip(inward: 0, outward: wall_thickness) }
+
+// The strip that runs from the far wall through the door, and on until any cabinet is clear of it.
+pub fn Floor.exit_lane(self) -> Rect {
+  across_room = if @door.side is :north | :south { @depth } else { @width }
+  @door_strip(inward: across_room, outward: 500)
+}
+
+type Reach = Int where 0 <= it <= 2000
+
+// A strip as wide as the door, measured from the inner face of the door's wall.
+fn Floor.door_strip(self, inward: Reach = 0, outward: Reach = 0) -> Rect {
+  require inward + outward > 0
+
+  (from, to) = (@door.start, @door.start + @door.width)
+  match @door.side {
+    :north => Rect { left: from, top: -outward, right: to, bottom: inward }
+    :south => Rect { left: from, top: @depth - inward, right: to, bottom: @depth + outward }
+    :west => Rect { left: -outward, top: from, right: inward, bottom: to }
+    :east => Rect { left: @width - inward, top: from, right: @width + outward, bottom: to }
+  }
+}

@@ -1,0 +1,100 @@
+// A storeroom at one moment, and the rules for a step in it.
+import json { Json }
+import ./cabinet { Cabinet, Crew, Pose }
+import ./floor { Floor }
+import ./geometry { Sweep }
+
+pub const max_cabinets = 100
+
+// A cabinet is known by its place in the list. `wanted` is the one to get out.
+pub data Room { floor: Floor, cabinets: List<Cabinet> = [], wanted: Size? = none }
+  where cabinets.size <= max_cabinets and (wanted else -1) < cabinets.size
+
+Room is Json
+
+// One straight push, or one quarter turn on the spot.
+pub data Step { cabinet: Size, from: Pose, to: Pose }
+Step is Json
+
+pub fn Step.is_turn(self) -> Bool {
+  @from.is_turned != @to.is_turned and @from.x == @to.x and @from.y == @to.y
+}
+
+pub fn Step.is_push(self) -> Bool {
+  @from.is_turned == @to.is_turned and (@from.x == @to.x) != (@from.y == @to.y)
+}
+
+pub fn Step.distance(self) -> Int { (@to.x - @from.x).abs() + (@to.y - @from.y).abs() }
+
+pub fn Step.reversed(self) -> Step { Step { ..self, from: @to, to: @from } }
+
+// A turn is taken to need its whole circle, which is a little more than a long cabinet passes over.
+pub fn Step.sweep(self, mover: Cabinet) -> Sweep {
+  if @is_turn() {
+    :circle(mover.turning_circle(@from))
+  } else {
+    :lane(mover.footprint_at(@from).joined(mover.footprint_at(@to)))
+  }
+}
+
+pub fn Room.is_out(self, cabinet: Cabinet) -> Bool {
+  not cabinet.footprint().overlaps(@floor.outline())
+}
+
+pub fn Room.is_wanted_out(self) -> Bool { @wanted is some(index) and @is_out(@cabinets[index]) }
+
+// Only the wanted cabinet may leave, and then it has to go right through the door.
+fn Room.is_exit(self, step: Step) -> Bool {
+  require step.cabinet < @cabinets.size
+
+  mover = @cabinets[step.cabinet]
+  @wanted == step.cabinet
+    and step.is_push()
+    and step.sweep(mover).is_inside(@floor.exit_lane())
+    and not mover.footprint_at(step.to).overlaps(@floor.outline())
+}
+
+// Every rule that a step has to keep is here. safety.stet proves what follows from them.
+pub fn Room.allows(self, step: Step, crew: Crew) -> Bool {
+  mover = @cabinets.get(step.cabinet) else return false
+  if step.from != mover.pose or not (step.is_push() or step.is_turn()) { return false }
+  if not crew.can_move(mover) { return false }
+
+  sweep = step.sweep(mover)
+  if not sweep.is_inside(@floor.area()) and not @is_exit(step) { return false }
+  if @floor.patches.any(patch => patch.stops(mover.weight) and sweep.overlaps(patch.rect)) {
+    return false
+  }
+
+  for index, other in @cabinets {
+    if index != step.cabinet and sweep.overlaps(other.footprint()) { return false }
+  }
+
+  true
+}
+
+pub fn Room.after(self, step: Step) -> Room {
+  require step.cabinet < @cabinets.size
+
+  // The step's cabinet is where the step ends, and nothing else has changed.
+  claim result.floor == @floor and result.wanted == @wanted
+  claim result.cabinets.size == @cabinets.size
+  claim every index, cabinet in @cabinets {
+    result.cabinets[index]
+      == if index == step.cabinet { Cabinet { ..cabinet, pose: step.to } } else { cabinet }
+  }
+
+  var next = self
+  next.cabinets[step.cabinet].pose = step.to
+  next
+}
+
+// The cabinets that still have to be put back.
+pub fn Room.strays(self) -> List<Size> {
+  var found = List<Size>()
+  for index, cabinet in @cabinets {
+    if cabinet.pose != cabinet.home and not @is_out(cabinet) { found.push(index) }
+  }
+
+  found
+}

@@ -1,0 +1,57 @@
+import ./fixtures { at, rack, step, store, wall, weak }
+
+const crew = Crew {}
+const east = step(0, at(50, 50), at(350, 50))
+
+test "a push is stopped by what's halfway along it, but may brush past" {
+  expect not store([rack(50, 50), rack(200, 120)]).allows(east, crew)
+  expect store([rack(50, 50), rack(200, 130)]).allows(east, crew)
+  expect not store([rack(50, 50)], patches: [wall(200, 89, 210, 200)]).allows(east, crew)
+  expect store([rack(50, 50)], patches: [wall(200, 90, 210, 200)]).allows(east, crew)
+}
+
+test "weak floor bears a cabinet of just its limit" {
+  expect store([rack(50, 50)], patches: [weak(200, 0, 210, 400, 200)]).allows(east, crew)
+  expect not store([rack(50, 50)], patches: [weak(200, 0, 210, 400, 199)]).allows(east, crew)
+}
+
+test "a turn needs room for the corners, though the cabinet would fit before and after" {
+  turn = step(0, at(200, 200), at(200, 200, is_turned: true))
+  expect not store([rack(200, 200), rack(270, 200)]).allows(turn, crew)
+  expect store([rack(200, 200), rack(280, 200)]).allows(turn, crew)
+  expect not store([rack(40, 200)]).allows(step(0, at(40, 200), at(40, 200, is_turned: true)), crew)
+}
+
+test "a step starts where its cabinet is, and is one push or one turn" {
+  room = store([rack(200, 200)])
+  expect room.allows(step(0, at(200, 200), at(200, 100)), crew)
+  expect not room.allows(step(0, at(200, 210), at(200, 100)), crew)
+  expect not room.allows(step(1, at(200, 200), at(200, 100)), crew)
+  for to in [at(200, 200), at(100, 100), at(200, 100, is_turned: true)] {
+    expect not room.allows(step(0, at(200, 200), to), crew)
+  }
+}
+
+test "a cabinet with no wheels takes more people, and a pinned one can't be moved by any" {
+  rolling = rack(50, 50, weight: 211)
+  stuck = Cabinet { ..rolling, has_wheels: false }
+  expect (crew.needed_for(rolling), crew.needed_for(stuck)) == (2, 4)
+  expect not store([stuck]).allows(east, Crew { helpers: 3 })
+  expect store([stuck]).allows(east, Crew { helpers: 4 })
+  expect not store([Cabinet { ..rolling, is_pinned: true }]).allows(east, Crew { helpers: 20 })
+}
+
+test "only the wanted cabinet leaves, all the way through a door that it fits" {
+  out = step(0, at(50, 300), at(50, 460))
+  room = store([rack(50, 300)])
+  expect room.allows(out, crew) and room.after(out).is_wanted_out()
+  expect not room.allows(step(0, at(50, 300), at(50, 450)), crew)
+  expect not Room { ..room, wanted: none }.allows(out, crew)
+  expect not store([rack(50, 300)], door_width: 70).allows(out, crew)
+}
+
+test "a cabinet that's out isn't a stray" {
+  room = store([rack(50, 300), rack(200, 200), rack(300, 300)])
+  moved = room.after(step(0, at(50, 300), at(50, 460))).after(step(1, at(200, 200), at(200, 100)))
+  expect moved.strays() == [1]
+}
