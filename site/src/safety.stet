@@ -1,0 +1,145 @@
+// What must never happen, said in terms of the room and not of the checks in room.stet. Nothing
+// here is built into the page.
+import ./cabinet { Cabinet, Crew }
+import ./plan { Plan }
+import ./room { Room, Step }
+import ./turning { is_in_rect }
+
+// Whether a cabinet has to keep off the square centimetre at (x, y), because it has an inner wall,
+// another cabinet or too weak a floor on it.
+spec fn is_forbidden(room: Room, mover: Size, x: Int, y: Int) -> Bool {
+  require mover < room.cabinets.size
+
+  (any index, other in room.cabinets { index != mover and other.footprint().covers(x, y) })
+    or any patch in room.floor.patches {
+      patch.rect.covers(x, y) and match patch.ground {
+        :wall => true
+        :weak(limit) => limit < room.cabinets[mover].weight
+      }
+    }
+}
+
+spec fn is_outer_wall(room: Room, x: Int, y: Int) -> Bool {
+  room.floor.outline().covers(x, y)
+    and not room.floor.area().covers(x, y)
+    and not room.floor.doorway().covers(x, y)
+}
+
+spec fn is_between(value: Int, a: Int, b: Int) -> Bool { min(a, b) <= value <= max(a, b) }
+
+// Stop a push when the centre has got to (x, y), and take any square (dx, dy) from there that's
+// under the cabinet. It isn't one that the cabinet has to keep off.
+pub proof fn a_push_hits_nothing(
+  room: Room,
+  crew: Crew,
+  step: Step,
+  x: Int,
+  y: Int,
+  dx: Int,
+  dy: Int,
+) {
+  require room.allows(step, crew) and step.from.is_turned == step.to.is_turned
+  require is_between(x, step.from.x, step.to.x) and is_between(y, step.from.y, step.to.y)
+  require room.cabinets[step.cabinet].footprint().covers(step.from.x + dx, step.from.y + dy)
+
+  claim not is_forbidden(room, step.cabinet, x + dx, y + dy)
+  claim not is_outer_wall(room, x + dx, y + dy)
+}
+
+// Turn a cabinet by any angle, whose cosine and sine are cos / unit and sin / unit, and follow any
+// point (px, py) / fine of it. That point isn't inside a wall, another cabinet or floor that's too
+// weak, and it's still in the room.
+pub proof fn a_turn_hits_nothing(
+  room: Room,
+  crew: Crew,
+  step: Step,
+  cos: Int,
+  sin: Int,
+  unit: Int,
+  px: Int,
+  py: Int,
+  fine: Int,
+) {
+  require room.allows(step, crew) and step.from.is_turned != step.to.is_turned
+  require unit > 0 and cos * cos + sin * sin == unit * unit
+
+  spec mover = room.cabinets[step.cabinet]
+
+  require fine > 0 and 2 * px.abs() <= mover.width * fine and 2 * py.abs() <= mover.depth * fine
+
+  spec x = step.from.x
+  spec y = step.from.y
+  spec dx = px * cos - py * sin
+  spec dy = px * sin + py * cos
+  spec scale = fine * unit
+  claim every index, other in room.cabinets {
+    index == step.cabinet or not is_in_rect(other.footprint(), x, y, dx, dy, scale)
+  }
+
+  claim every patch in room.floor.patches {
+    not is_in_rect(patch.rect, x, y, dx, dy, scale)
+      or (patch.ground is :weak(limit) and mover.weight <= limit)
+  }
+
+  claim -x * scale <= dx <= (room.floor.width - x) * scale
+  claim -y * scale <= dy <= (room.floor.depth - y) * scale
+
+  circle = mover.turning_circle(step.from)
+  (across, down) = mover.reach(false)
+  mul_monotonic(mover.width, 2 * across, fine)
+  mul_monotonic(mover.depth, 2 * down, fine)
+  turning.stays_in_circle(circle, across, down, px, py, fine, cos, sin, unit)
+  prove every other in room.cabinets {
+    circle.overlaps(other.footprint()) or not is_in_rect(other.footprint(), x, y, dx, dy, scale)
+  } by {
+    turning.misses_rect(circle, other.footprint(), dx, dy, scale)
+  }
+
+  prove every patch in room.floor.patches {
+    circle.overlaps(patch.rect) or not is_in_rect(patch.rect, x, y, dx, dy, scale)
+  } by {
+    turning.misses_rect(circle, patch.rect, dx, dy, scale)
+  }
+
+  margin = min(min(x, room.floor.width - x), min(y, room.floor.depth - y))
+  turning.stops_short(circle, margin, dx, dy, scale)
+  mul_monotonic(margin, x, scale)
+  mul_monotonic(margin, y, scale)
+  mul_monotonic(margin, room.floor.width - x, scale)
+  mul_monotonic(margin, room.floor.depth - y, scale)
+}
+
+// However far into a plan, the floor is as it was drawn, each cabinet has changed only its place,
+// and a pinned one hasn't even done that.
+pub proof fn pinned_machines_never_move(plan: Plan, done: Size) {
+  require done <= plan.steps.size
+
+  spec start = plan.rooms[0]
+  spec now = plan.rooms[done]
+  claim now.floor == start.floor and now.cabinets.size == start.cabinets.size
+  claim every index, cabinet in start.cabinets {
+    now.cabinets[index] == Cabinet { ..cabinet, pose: now.cabinets[index].pose }
+      and (not cabinet.is_pinned or now.cabinets[index].pose == cabinet.pose)
+  }
+
+  if done > 0 { pinned_machines_never_move(plan, done - 1) }
+}
+
+// The people present can move each step's cabinet without anyone taking more than their share.
+pub proof fn nobody_is_overloaded(plan: Plan, index: Size) {
+  require index < plan.steps.size
+
+  spec mover = plan.rooms[index].cabinets[plan.steps[index].cabinet]
+  spec crew = plan.crew
+  claim mover.weight <= crew.helpers * if mover.has_wheels { crew.rolls } else { crew.drags }
+}
+
+pub proof fn each_step_starts_where_the_last_left_off(plan: Plan, index: Size) {
+  require index < plan.steps.size
+
+  spec step = plan.steps[index]
+  spec before = plan.rooms[index].cabinets
+  spec after = plan.rooms[index + 1].cabinets
+  claim before[step.cabinet].pose == step.from and after[step.cabinet].pose == step.to
+  claim every other, cabinet in before { other == step.cabinet or after[other] == cabinet }
+}

@@ -1,0 +1,78 @@
+// Why a clear turning circle is enough for a turn. A turning point seldom lies on a whole
+// centimetre, so these lemmas take it as (dx, dy) / scale from the centre, for any scale.
+import ./geometry { Circle, Rect }
+
+pub spec fn is_in_circle(circle: Circle, dx: Int, dy: Int, scale: Int) -> Bool {
+  dx * dx + dy * dy <= circle.radius_squared * (scale * scale)
+}
+
+// A point on a rectangle's edge isn't in it.
+pub spec fn is_in_rect(rect: Rect, x: Int, y: Int, dx: Int, dy: Int, scale: Int) -> Bool {
+  (rect.left - x) * scale < dx < (rect.right - x) * scale
+    and (rect.top - y) * scale < dy < (rect.bottom - y) * scale
+}
+
+proof fn squares_keep_order(small: Int, large: Int) {
+  require small.abs() <= large.abs()
+  claim small * small <= large * large
+  claim small.abs() == large.abs() or small * small < large * large
+}
+
+// A point of the cabinet is no further from the centre than its corners, at any angle.
+pub proof fn stays_in_circle(
+  circle: Circle,
+  across: Int,
+  down: Int,
+  px: Int,
+  py: Int,
+  fine: Int,
+  cos: Int,
+  sin: Int,
+  unit: Int,
+) {
+  require circle.radius_squared == across * across + down * down
+  require px.abs() <= across * fine and py.abs() <= down * fine
+  require cos * cos + sin * sin == unit * unit
+  claim is_in_circle(circle, px * cos - py * sin, px * sin + py * cos, fine * unit)
+
+  squares_keep_order(px, across * fine)
+  squares_keep_order(py, down * fine)
+  prove px * px + py * py <= circle.radius_squared * (fine * fine)
+  mul_monotonic(px * px + py * py, circle.radius_squared * (fine * fine), unit * unit)
+  spec dx = px * cos - py * sin
+  spec dy = px * sin + py * cos
+  prove dx * dx + dy * dy == (px * px + py * py) * (cos * cos + sin * sin)
+}
+
+// A point that's between `low` and `high` is further off than the nearer of them.
+proof fn is_past_gap(low: Int, high: Int, gap: Int, d: Int, scale: Int) {
+  require scale > 0 and low * scale < d < high * scale and gap == max(0, max(low, -high))
+  claim gap * gap * (scale * scale) <= d * d
+  claim gap == 0 or gap * gap * (scale * scale) < d * d
+
+  squares_keep_order(gap * scale, d)
+}
+
+pub proof fn misses_rect(circle: Circle, rect: Rect, dx: Int, dy: Int, scale: Int) {
+  require scale > 0 and circle.radius_squared > 0 and is_in_circle(circle, dx, dy, scale)
+  claim circle.overlaps(rect) or not is_in_rect(rect, circle.x, circle.y, dx, dy, scale)
+
+  if not circle.overlaps(rect) and is_in_rect(rect, circle.x, circle.y, dx, dy, scale) {
+    across = max(0, max(rect.left - circle.x, circle.x - rect.right))
+    down = max(0, max(rect.top - circle.y, circle.y - rect.bottom))
+    is_past_gap(rect.left - circle.x, rect.right - circle.x, across, dx, scale)
+    is_past_gap(rect.top - circle.y, rect.bottom - circle.y, down, dy, scale)
+    mul_monotonic(circle.radius_squared, across * across + down * down, scale * scale)
+  }
+}
+
+// If the circle stops short of a line that's `distance` away, so does each point in it.
+pub proof fn stops_short(circle: Circle, distance: Int, dx: Int, dy: Int, scale: Int) {
+  require scale > 0 and is_in_circle(circle, dx, dy, scale)
+  require distance >= 0 and distance * distance >= circle.radius_squared
+  claim dx.abs() <= distance * scale and dy.abs() <= distance * scale
+
+  mul_monotonic(circle.radius_squared, distance * distance, scale * scale)
+  if dx.abs() > distance * scale { squares_keep_order(distance * scale, dx) }
+  if dy.abs() > distance * scale { squares_keep_order(distance * scale, dy) }
+}
