@@ -1,6 +1,7 @@
 // Small rooms for the tests to share.
+import random
 import ./cabinet { Cabinet, Length, Pose, Spot }
-import ./floor { Door, DoorWidth, Floor, Kg, Offset, Patch, Span }
+import ./floor { Door, DoorWidth, Floor, Kg, Offset, Patch, Side, Span }
 import ./geometry { Cm, Rect }
 import ./room { Room, Step }
 
@@ -32,3 +33,51 @@ pub fn store(
 }
 
 pub fn step(cabinet: Size, from: Pose, to: Pose) -> Step { Step { cabinet, from, to } }
+
+// A room of 2 to 3.5 metres each way, with things strewn about it. Some sizes are odd, so that
+// edges fall between the lines of the grid.
+pub fn strewn(seed: Int, cabinets: Int) -> Room {
+  var rng = random.new(seed)
+  (width, depth) = (200 + 10 * rng.below(16), 200 + 10 * rng.below(16))
+  door = Door {
+    side: Side.all[rng.below(4)],
+    start: 10 * rng.below(10),
+    width: 70 + 10 * rng.below(4),
+  }
+
+  var floor = Floor { width, depth, door }
+  for _ in 0..rng.below(3) {
+    (left, top) = (rng.below(width), rng.below(depth))
+    (right, bottom) = (left + 1 + rng.below(40), top + 1 + rng.below(40))
+    floor.patches.push(
+      if rng.chance(0.5) {
+        wall(left, top, right, bottom)
+      } else {
+        weak(left, top, right, bottom, 250)
+      }
+    )
+  }
+
+  var placed = List<Cabinet>()
+  for _ in 0..200 {
+    (x, y) = (10 * rng.below(width / 10), 10 * rng.below(depth / 10))
+    next = Cabinet {
+      ..rack(
+        x,
+        y,
+        width: 45 + rng.below(40),
+        depth: 45 + rng.below(40),
+        weight: 50 + rng.below(300),
+      ),
+      has_wheels: placed.is_empty() or rng.chance(0.8),
+      is_pinned: not placed.is_empty() and rng.chance(0.1),
+    }
+
+    rect = next.footprint()
+    is_free = not placed.any(it => it.footprint().overlaps(rect))
+      and not floor.patches.any(it => it.rect.overlaps(rect))
+    if placed.size < cabinets and is_free and floor.area().holds(rect) { placed.push(next) }
+  }
+
+  Room { floor, cabinets: placed, wanted: 0 }
+}

@@ -1,0 +1,189 @@
+// The cheapest way for one cabinet to reach a goal, by Dijkstra's method. A route may go through
+// other cabinets at a toll, which is how the search learns which of them are in the way.
+import ./cabinet { Cabinet, Pose }
+import ./chart { Chart, Obstacle, Toll, barred }
+import ./floor { Floor, Side, grid, wall_thickness }
+import ./geometry { Sweep }
+import ./room { Room, Step }
+
+// Costs are in grid lines of travel, so one more push is as bad as two more metres.
+const push_cost = 20
+const turn_cost = 30
+
+pub type Goal = out | at(Pose) | clear_of(List<Sweep>)
+
+// Counts the work that has been done, so that a search takes as long on every run.
+pub data Meter { work: Int = 0 }
+
+// `tolls` has the cost of going through each cabinet. The route has no steps if the cabinet is
+// already at its goal.
+pub fn cheapest(
+  room: Room,
+  index: Size,
+  goal: Goal,
+  tolls: [Toll],
+  edit meter: Meter,
+) -> List<Step>? {
+  mover = room.cabinets[index]
+  obstacles = obstacles_for(room, index, tolls)
+  if not room.floor.area().holds(mover.footprint()) { return none }
+  if obstacles.any(it => it.toll == barred and it.rect.overlaps(mover.footprint())) { return none }
+
+  var search = Search.new(room.floor, mover, goal, obstacles)
+  poses = search.run()
+  meter.work += search.visits + search.chart.node_count() / 8 + 100 * obstacles.size
+
+  path = try poses
+  List.filled_by(path.size - 1, i => Step { cabinet: index, from: path[i], to: path[i + 1] })
+}
+
+// The cheapest route that needs nothing else to be moved.
+pub fn open(room: Room, index: Size, goal: Goal, edit meter: Meter) -> List<Step>? {
+  cheapest(room, index, goal, List.filled(room.cabinets.size, barred), edit meter)
+}
+
+fn obstacles_for(room: Room, index: Size, tolls: [Toll]) -> List<Obstacle> {
+  weight = room.cabinets[index].weight
+  var found = room.floor.patches
+    .filter(patch => patch.stops(weight))
+    .map(patch => Obstacle { rect: patch.rect, toll: barred })
+  for other, cabinet in room.cabinets {
+    if other != index {
+      found.push(Obstacle { rect: cabinet.footprint(), toll: tolls[other] })
+    }
+  }
+
+  found
+}
+
+const unreached = 1_000_000_000
+
+// `costs` and `parents` have an entry for each node of the chart, and a last one for being outside.
+type Search {
+  floor: Floor,
+  mover: Cabinet,
+  goal: Goal,
+  obstacles: List<Obstacle>,
+  may_turn: Bool,
+  chart: Chart,
+  costs: List<i32>,
+  parents: List<i32>,
+  queue: Heap<Int> = Heap(),
+  visits: Int = 0,
+}
+
+fn Search.new(floor: Floor, mover: Cabinet, goal: Goal, obstacles: List<Obstacle>) -> Search {
+  // A square cabinet gains nothing by turning, unless it has to face another way.
+  may_turn =
+    mover.width != mover.depth or (goal is :at(pose) and pose.is_turned != mover.pose.is_turned)
+  chart = Chart(floor, mover, obstacles, may_turn)
+  size = chart.node_count() + 1
+  Search {
+    floor,
+    mover,
+    goal,
+    obstacles,
+    may_turn,
+    chart,
+    costs: List.filled(size, i32(unreached)),
+    parents: List.filled(size, i32(0)),
+  }
+}
+
+fn Search.outside(self) -> Int { @chart.node_count() }
+
+// Returns the poses at which the cabinet stops, from the first to the last.
+fn Search.run(edit self) -> List<Pose>? {
+  start = @chart.node_of(@mover.pose)
+  @reach(start, start, 0)
+  loop {
+    entry = try @queue.pop((a, b) => a < b)
+    (cost, node) = (entry / @costs.size, entry % @costs.size)
+    if cost > @costs[node] { continue }
+    if @is_goal(node) { return @path_to(node) }
+
+    @visits += 1
+    for heading in Side.all { @push_from(node, heading) }
+    toll = @chart.turn_toll(node)
+    if @may_turn and toll < barred { @reach(@chart.turned(node), node, cost + turn_cost + toll) }
+  }
+}
+
+fn Search.reach(edit self, node: Int, parent: Int, cost: Int) {
+  if cost >= @costs[node] { return }
+  @costs[node] = i32(cost)
+  @parents[node] = i32(parent)
+
+  // One number holds both, and sorts by the cost.
+  @queue.push(cost * @costs.size + node, (a, b) => a < b)
+}
+
+// Reaches each node at which one push could stop.
+fn Search.push_from(edit self, start: Int, heading: Side) {
+  stride = @chart.stride(heading)
+  var node = start, cost = Int(@costs[start]) + push_cost
+  loop {
+    toll = @chart.push_toll(node + stride, heading)
+    if toll == barred { break }
+    node += stride
+    cost += 1 + toll
+
+    // A fresh push from this node would do as well as carrying on.
+    if Int(@costs[node]) + push_cost <= cost { return }
+    @reach(node, start, cost)
+  }
+
+  if @goal is :out and heading == @floor.door.side and @exit_toll(node) is some(toll) {
+    @reach(@outside(), start, cost + toll)
+  }
+}
+
+// The toll for pushing on through the door, or none if that can't be done.
+fn Search.exit_toll(self, node: Int) -> Int? {
+  pose = @chart.pose_of(node)
+  here = @mover.footprint_at(pose)
+  if not @floor.exit_lane().holds(here) { return none }
+
+  lane = here.joined(@mover.footprint_at(@beyond_door(pose)))
+  toll = @obstacles
+    .filter(it => lane.overlaps(it.rect) and not here.overlaps(it.rect))
+    .sum(it => it.toll)
+  if toll < barred { toll } else { none }
+}
+
+// The first pose in line with this one that's clear of the door's wall.
+fn Search.beyond_door(self, pose: Pose) -> Pose {
+  (across, down) = @mover.reach(pose.is_turned)
+  past_x = wall_thickness + across.ceil_div(grid) * grid
+  past_y = wall_thickness + down.ceil_div(grid) * grid
+  match @floor.door.side {
+    :north => Pose { ..pose, y: -past_y }
+    :east => Pose { ..pose, x: @floor.width + past_x }
+    :south => Pose { ..pose, y: @floor.depth + past_y }
+    :west => Pose { ..pose, x: -past_x }
+  }
+}
+
+fn Search.is_goal(self, node: Int) -> Bool {
+  match @goal {
+    :out => node == @outside()
+    :at(pose) => @chart.pose_of(node) == pose
+    :clear_of(sweeps) => {
+      footprint = @mover.footprint_at(@chart.pose_of(node))
+      not sweeps.any(sweep => sweep.overlaps(footprint))
+    }
+  }
+}
+
+fn Search.path_to(self, node: Int) -> List<Pose> {
+  parent = Int(@parents[node])
+  if parent == node { return [@chart.pose_of(node)] }
+
+  pose = if node == @outside() {
+    @beyond_door(@chart.pose_of(parent))
+  } else {
+    @chart.pose_of(node)
+  }
+
+  @path_to(parent) + [pose]
+}
