@@ -81,3 +81,21 @@ pub fn strewn(seed: Int, cabinets: Int) -> Room {
 
   Room { floor, cabinets: placed, wanted: 0 }
 }
+
+// Rows of cabinets in a room of 5 by 4 metres, with about `percent` of the places filled.
+pub fn packed(seed: Int, percent: Int) -> Room {
+  var rng = random.new(seed)
+  var cabinets: List<Cabinet> = [rack(460, 40)]
+  for y in 40..400 by 80 {
+    for x in 40..500 by 70 {
+      if (x, y) != (460, 40) and rng.below(100) < percent {
+        cabinets.push(Cabinet {
+          ..rack(x, y, depth: 60 + 10 * rng.below(3)),
+          is_pinned: rng.chance(0.08),
+        })
+      }
+    }
+  }
+
+  store(cabinets, width: 500, door_width: 90)
+}

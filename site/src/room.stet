@@ -98,3 +98,16 @@ pub fn Room.strays(self) -> List<Size> {
 
   found
 }
+
+pub fn Room.sweeps(self, steps: [Step]) -> List<Sweep> {
+  steps.map(step => step.sweep(@cabinets[step.cabinet]))
+}
+
+pub fn Room.standing_on(self, sweeps: [Sweep]) -> List<Size> {
+  var found = List<Size>()
+  for index, cabinet in @cabinets {
+    if sweeps.any(sweep => sweep.overlaps(cabinet.footprint())) { found.push(index) }
+  }
+
+  found
+}

@@ -1,0 +1,64 @@
+import ./cabinet { Cabinet }
+import ./draft { others_moved }
+import ./fixtures { packed, rack, store, strewn, wall }
+import ./plan { Plan }
+
+// Finds a way out, checks it against the rules, and returns the other cabinets that it moves.
+fn moved_for(start: Room, crew: Crew = Crew {}) -> List<Size>? {
+  var shuffler = Shuffler(crew, 1_000_000)
+  found = try shuffler.find_way_out(start, 0)
+  checked = Plan.checked(start, crew, found.steps)
+  if checked.steps != found.steps or not checked.end().is_wanted_out() {
+    panic("a step is refused")
+  }
+
+  others_moved(start, found.steps).sorted()
+}
+
+test "nothing is moved if there's a way round" {
+  expect moved_for(store([rack(50, 50), rack(50, 200)])) == some([])
+}
+
+test "one cabinet is moved in preference to two" {
+  cabinets = [rack(50, 40), rack(40, 150), rack(40, 230), rack(260, 190)]
+  expect moved_for(store(cabinets, patches: [wall(80, 110, 220, 270)], width: 300)) == some([3])
+}
+
+test "two are moved if the one is pinned, or too heavy for those present" {
+  for (is_pinned, helpers, moved) in [(true, 3, 2), (false, 2, 2), (false, 3, 1)] {
+    heavy = Cabinet { ..rack(260, 190, weight: 500), is_pinned }
+    cabinets = [rack(50, 40), rack(40, 150), rack(40, 230), heavy]
+    gates = store(cabinets, patches: [wall(80, 110, 220, 270)], width: 300)
+    expect moved_for(gates, crew: Crew { helpers })?.size == moved
+  }
+}
+
+test "a cabinet that's in the way of one that's in the way is moved first" {
+  // The second can only go into the alcove, once the third has gone further in.
+  alcove = [wall(60, 0, 180, 160), wall(60, 240, 180, 400)]
+  cabinets = [rack(30, 40), rack(30, 200), rack(90, 200)]
+  expect moved_for(store(cabinets, patches: alcove, width: 180, door_width: 60)) == some([1, 2])
+}
+
+test "the wanted cabinet steps aside to let another be parked behind it" {
+  // Only the wanted cabinet is small enough for the alcove.
+  alcove = [wall(60, 0, 120, 100), wall(60, 160, 120, 400)]
+  cabinets = [rack(30, 30, depth: 60), rack(30, 300)]
+  expect moved_for(store(cabinets, patches: alcove, width: 120, door_width: 60)) == some([1])
+}
+
+test "it gives up on a corridor in which nothing can pass" {
+  corridor = store([rack(50, 40), rack(50, 200)], width: 100)
+  expect moved_for(corridor) is none
+}
+
+test "every way out that's found keeps the rules" {
+  start = strewn(each(0..25), 7)
+  if moved_for(start) is some(moved) {
+    expect moved.all(index => not start.cabinets[index].is_pinned)
+  }
+}
+
+test "a way is found through a room in which two places in three are filled" {
+  expect moved_for(packed(each(0, 1, 7, 8), 65)) is not none
+}
