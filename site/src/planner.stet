@@ -1,0 +1,57 @@
+// The whole search: clear a way, get the cabinet out, and put the others back.
+import ./cabinet { Crew }
+import ./clearing { Shuffler }
+import ./draft { Draft, Score }
+import ./plan { Plan }
+import ./room { Room, Step }
+import ./route { Meter }
+import ./trips
+
+// About a second's work, in the units of a Meter.
+pub const usual_effort = 16_000_000
+
+// `done` has the steps that led to this room, and `ahead` those of the last plan, if there was one.
+pub data Request {
+  room: Room,
+  crew: Crew,
+  done: List<Step> = [],
+  ahead: List<Step> = [],
+  effort: Int = usual_effort,
+}
+
+// The last plan is kept if it still works, unless a new one is better by more than its distances.
+// So a small edit doesn't change the steps on someone who's following them.
+pub fn best_steps(request: Request) -> List<Step>? {
+  kept = Plan.checked(request.room, request.crew, request.ahead)
+  old_plan = Draft { room: kept.end(), steps: kept.steps }
+  is_usable = old_plan.score().still_inside == 0 and kept.steps.size == request.ahead.size
+
+  fresh = search(request) else return if is_usable { kept.steps } else { none }
+  if is_usable and Score { ..old_plan.score(), distance: 0 } <= fresh.score() { return kept.steps }
+  fresh.steps
+}
+
+fn search(request: Request) -> Draft? {
+  (start, crew) = (request.room, request.crew)
+  var meter = Meter {}
+  var found = Draft { room: start }
+  if start.wanted is some(wanted) and not start.is_wanted_out() {
+    if not crew.can_move(start.cabinets[wanted]) { return none }
+    var shuffler = Shuffler(crew, request.effort)
+    found = try shuffler.find_way_out(start, wanted)
+    found = trips.tidied(start, found, crew, edit meter, request.effort / 8)
+  }
+
+  whole = put_back(found, request, edit meter)
+  trips.tidied(start, whole, crew, edit meter, meter.work + request.effort / 4)
+}
+
+// Retracing is enough, unless the rules have tightened or a cabinet was carried somewhere by hand.
+fn put_back(cleared: Draft, request: Request, edit meter: Meter) -> Draft {
+  retraced = trips.retraced(cleared, request.done, request.crew, edit meter)
+  if retraced.room.strays().is_empty() { return retraced }
+
+  finished = trips.sent_home(retraced, request.crew, edit meter)
+  direct = trips.sent_home(cleared, request.crew, edit meter)
+  if direct.score() < finished.score() { direct } else { finished }
+}

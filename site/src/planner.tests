@@ -1,0 +1,86 @@
+import ./cabinet { Cabinet }
+import ./draft { others_moved }
+import ./fixtures { at, packed, rack, step, store, strewn, wall }
+
+const effort = 600_000
+
+// Plans, and checks that the rules allow every step.
+fn planned(request: Request) -> Plan? {
+  steps = try best_steps(Request { ..request, effort })
+  checked = Plan.checked(request.room, request.crew, steps)
+  if checked.steps != steps { panic("a step is refused") }
+  checked
+}
+
+// The second cabinet has to go into the alcove, and come back.
+const corridor = store(
+  [rack(30, 40), rack(30, 200, weight: 500)],
+  patches: [wall(60, 0, 120, 160), wall(60, 240, 120, 400)],
+  width: 120,
+  door_width: 60,
+)
+
+const aside = step(1, at(30, 200), at(90, 200))
+const out = step(0, at(30, 40), at(30, 460))
+
+test "a way is cleared, the cabinet leaves, and the other is put back" {
+  expect planned(Request { room: corridor, crew: Crew {} })?.steps
+    == some([aside, out, aside.reversed()])
+}
+
+test "a replan carries on from the steps that were done" {
+  request = Request { room: corridor.after(aside), crew: Crew {}, done: [aside] }
+  expect planned(request)?.steps == some([out, aside.reversed()])
+}
+
+test "a cabinet that's now too heavy, or pinned, is left where it was parked" {
+  var parked = corridor.after(aside)
+  expect planned(Request { room: parked, crew: Crew { helpers: 2 }, done: [aside] })?.steps
+    == some([out])
+  parked.cabinets[1].is_pinned = true
+  expect planned(Request { room: parked, crew: Crew {}, done: [aside] })?.steps == some([out])
+}
+
+test "with nothing wanted, everything goes back, even with no steps to retrace" {
+  halfway = step(0, at(30, 40), at(30, 300))
+  muddle = Room { ..corridor.after(aside).after(halfway), wanted: none }
+  back = some([halfway.reversed(), aside.reversed()])
+  expect planned(Request { room: muddle, crew: Crew {}, done: [aside, halfway] })?.steps == back
+  expect planned(Request { room: muddle, crew: Crew {} })?.end().strays() == some([])
+}
+
+test "the cabinet that lives at the back of a bay goes home before the one at the front" {
+  (front, back) = (
+    Cabinet { ..rack(30, 120), pose: at(200, 300) },
+    Cabinet { ..rack(30, 40), pose: at(300, 300) },
+  )
+  bay = Room { ..store([front, back], patches: [wall(60, 0, 400, 160)]), wanted: none }
+  found =
+    planned(Request { room: bay, crew: Crew {} }) else panic("there's always a plan to go back")
+  expect others_moved(bay, found.steps) == [1, 0] and found.end().strays() == []
+}
+
+test "the last plan stays if it's as good, and goes if it's longer or no longer allowed" {
+  open_floor = store([rack(200, 100)])
+  direct: List<Step> = [step(0, at(200, 100), at(30, 100)), step(0, at(30, 100), at(30, 460))]
+  dawdling = [step(0, at(200, 100), at(300, 100)), step(0, at(300, 100), at(200, 100))] + direct
+  expect planned(Request { room: open_floor, crew: Crew {}, ahead: direct })?.steps == some(direct)
+  expect planned(Request { room: open_floor, crew: Crew {}, ahead: dawdling })?.steps.size == 2
+  expect planned(Request { room: open_floor, crew: Crew { helpers: 0 }, ahead: direct }) is none
+}
+
+test "every plan ends with the cabinet out and all the others home" {
+  seed = each(0..16)
+  start = if seed < 12 { strewn(seed, 7) } else { packed(seed, 50) }
+  if planned(Request { room: start, crew: Crew {} }) is some(found) {
+    expect found.end().is_wanted_out() and found.end().strays() == []
+  }
+}
+
+test "a replan from any point in a plan also finishes the job" {
+  first = planned(Request { room: packed(0, 65), crew: Crew {} }) else panic("it has a plan")
+  done = each(1..12)
+  request = Request { room: first.rooms[done], crew: Crew {}, done: first.steps[..done] }
+  second = planned(request) else panic("the rest of the first plan would do")
+  expect second.end().is_wanted_out() and second.end().strays() == []
+}
