@@ -111,3 +111,26 @@ pub fn Room.standing_on(self, sweeps: [Sweep]) -> List<Size> {
 
   found
 }
+
+// The cabinets that are drawn in a wall, or on top of one another.
+pub fn Room.clashes(self) -> List<Size> {
+  var found = List<Size>()
+  for index, cabinet in @cabinets {
+    if @wanted == index and @is_out(cabinet) { continue }
+    rect = cabinet.footprint()
+    is_in_wall = not @floor.area().holds(rect)
+      or @floor.patches.any(patch => patch.ground is :wall and patch.rect.overlaps(rect))
+    if is_in_wall or @standing_on([:lane(rect)]).size > 1 { found.push(index) }
+  }
+
+  found
+}
+
+// Such a cabinet is never moved, since its first step would cross that floor.
+pub fn Room.is_on_weak_floor(self, cabinet: Cabinet) -> Bool {
+  @floor.patches.any(patch => {
+    patch.ground is :weak(limit)
+      and cabinet.weight > limit
+      and patch.rect.overlaps(cabinet.footprint())
+  })
+}

@@ -1,0 +1,38 @@
+import ./cabinet { Cabinet }
+import ./fixtures { rack, store, wall, weak }
+
+const crew = Crew {}
+
+test "a cabinet that can be moved is no snag" {
+  expect find(store([rack(50, 40), rack(50, 200)], width: 100), crew) is none
+  expect find(Room { ..store([rack(50, 40)]), wanted: none }, crew) is none
+}
+
+test "the drawing has to make sense first" {
+  cabinets = [rack(50, 40), rack(200, 200), rack(250, 200), rack(380, 40), rack(200, 40)]
+  expect find(store(cabinets, patches: [wall(220, 0, 240, 20)]), crew) == :clashes([1, 2, 3, 4])
+}
+
+test "the wanted cabinet may be the trouble" {
+  expect find(store([Cabinet { ..rack(50, 40), is_pinned: true }]), crew) == :pinned
+  expect find(store([rack(50, 40, weight: 601)]), crew) == :too_heavy(4)
+  expect find(store([rack(50, 40)], patches: [weak(0, 0, 30, 30, 199)]), crew) == :weak_underfoot
+  expect find(store([rack(50, 40)], door_width: 50), crew) == :narrow_door
+}
+
+test "walls are told from weak floor" {
+  expect find(store([rack(50, 40)], patches: [wall(0, 200, 350, 210)]), crew) == :walls
+  expect find(store([rack(50, 40)], patches: [weak(0, 200, 350, 210, 199)]), crew) == :weak_floor
+}
+
+test "only the cabinets that can't be moved are blamed" {
+  cabinets = [
+    rack(50, 40),
+    Cabinet { ..rack(50, 130), is_pinned: true },
+    rack(50, 220),
+    rack(50, 310, weight: 700),
+  ]
+  expect find(store(cabinets, width: 100), crew) == :held_by([1, 3])
+  expect find(store(cabinets, width: 100), Crew { helpers: 4 }) == :held_by([1])
+  expect find(store(cabinets, width: 200, door_at: 100), crew) is none
+}
