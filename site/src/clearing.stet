@@ -14,7 +14,7 @@ import ./route { Goal, Meter }
 const longest_chain = 16
 
 // Once there's a way out, this many attempts in a row may fail to better it.
-const patience = 100
+const patience = 300
 
 pub type Shuffler {
   crew: Crew,
@@ -23,7 +23,7 @@ pub type Shuffler {
   pub meter: Meter = Meter {},
   // The seed is fixed, so the same room always gets the same plan.
   rng: Rng = random.new(1970),
-  // An attempt is dropped if it would have more cabinets out of place than the best so far.
+  // An attempt is dropped if it would have more cabinets out of place than this.
   most_strays: Int = max_cabinets,
 }
 
@@ -48,8 +48,9 @@ pub fn Shuffler.find_way_out(edit self, room: Room, wanted: Size) -> Draft? {
 
     for _ in 0..@rng.below(3) { @make_stop(edit draft, wanted) }
 
-    if @bring(edit draft, wanted, :out) and draft.score() < best.score() {
-      @most_strays = draft.score().strays
+    is_out = @bring(edit draft, wanted, :out)
+    if is_out and (not best.room.is_wanted_out() or draft.bother() < best.bother()) {
+      @most_strays = draft.room.strays().size + 1
       (best, failures) = (draft, 0)
     } else {
       failures += 1

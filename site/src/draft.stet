@@ -11,16 +11,22 @@ pub fn Draft.follow(edit self, steps: [Step]) {
   }
 }
 
+// Leaving one more cabinet alone is worth this many more steps, but not hundreds.
+const steps_per_cabinet = 12
+
+pub fn Draft.bother(self) -> Int {
+  others_moved(@room, @steps).size * steps_per_cabinet + @steps.size
+}
+
 // Lower is better, and each field matters more than all those after it.
-pub data Score { still_inside: Int, strays: Int, disturbed: Int, steps: Int, distance: Int }
+pub data Score { still_inside: Int, strays: Int, bother: Int, distance: Int }
 Score is Ordered
 
 pub fn Draft.score(self) -> Score {
   Score {
     still_inside: if @room.wanted is none or @room.is_wanted_out() { 0 } else { 1 },
     strays: @room.strays().size,
-    disturbed: others_moved(@room, @steps).size,
-    steps: @steps.size,
+    bother: @bother(),
     distance: @steps.sum(step => step.distance()),
   }
 }

@@ -1,0 +1,19 @@
+import ./cabinet { Crew }
+import ./draft { others_moved }
+import ./plan { Plan }
+import ./planner { Request }
+
+test "no example has cabinets that overlap, or that stand on weak floor" {
+  start = each(Example.society, :cellar, :barn, :empty).room()
+  expect start.clashes() == []
+  expect not start.cabinets.any(it => start.is_on_weak_floor(it))
+}
+
+test "each example gets its cabinet out, and the rest back, and moves few" {
+  (example, most_moved) = each((Example.society, 5), (Example.cellar, 4), (Example.barn, 7))
+  start = example.room()
+  steps = planner.best_steps(Request { room: start, crew: Crew {}, effort: 6_000_000 }) else []
+  end = Plan.checked(start, Crew {}, steps).end()
+  expect end.is_wanted_out() and end.strays() == []
+  expect others_moved(start, steps).size <= most_moved
+}

@@ -1,0 +1,75 @@
+// The walls, the door and the weak spots, as parts of an SVG whose unit is the centimetre.
+import ./floor { Floor, Patch, wall_thickness }
+import ./geometry { Rect }
+
+pub view Box(rect: Rect, ...rect) {
+  <rect x={rect.left} y={rect.top} width={rect.width()} height={rect.depth()} .../>
+}
+
+pub view Shell(plan: Floor) {
+  <defs>
+    <pattern id="tiles" width="50" height="50" patternUnits="userSpaceOnUse">
+      <path class="tile-line" d="M50 0V50H0"/>
+    </pattern>
+    <pattern
+      id="stripes"
+      width="14"
+      height="14"
+      patternUnits="userSpaceOnUse"
+      patternTransform="rotate(45)"
+    >
+      <rect class="stripe" width="7" height="14"/>
+    </pattern>
+  </defs>
+  <Box class="outer-wall" rect={plan.outline()} rx="4"/>
+  <Box class="boards" rect={plan.area()}/>
+  <Box class="tiles" rect={plan.area()}/>
+  <Measures plan={plan}/>
+  <Doorway plan={plan}/>
+}
+
+// These are written on the walls, and slide along to leave the door clear.
+view Measures(plan: Floor) {
+  door = plan.door
+  middle = plan.width / 2
+  is_in_doorway = door.side == :north and door.start - 70 < middle < door.start + door.width + 70
+  beside_door = if door.start > 130 { door.start - 70 } else { door.start + door.width + 70 }
+
+  <text
+    class="measure"
+    x={if is_in_doorway { beside_door } else { middle }}
+    y={-wall_thickness / 2}
+  >
+    "North · {F64(plan.width) / 100.0} × {F64(plan.depth) / 100.0} m"
+  </text>
+}
+
+view Doorway(plan: Floor) {
+  gap = plan.doorway()
+  (x, y) = ((gap.left + gap.right) / 2, (gap.top + gap.bottom) / 2)
+  (out_x, out_y, angle) = match plan.door.side {
+    :north => (0, -1, 270)
+    :east => (1, 0, 0)
+    :south => (0, 1, 90)
+    :west => (-1, 0, 180)
+  }
+
+  <Box class="doorway" rect={gap}/>
+  <path class="door-arrow" d="M-4 -9L5 0L-4 9" transform="translate({x} {y}) rotate({angle})"/>
+  <text class="door-label" x={x + 50 * out_x} y={y + 32 * out_y - 8}>"Door"</text>
+  <text class="door-width" x={x + 50 * out_x} y={y + 32 * out_y + 8}>"{plan.door.width} cm"</text>
+}
+
+pub view PatchShape(patch: Patch) {
+  rect = patch.rect
+
+  match patch.ground {
+    :wall => <Box class="wall" rect={rect}/>
+    :weak(limit) => {
+      <Box class="weak" rect={rect}/>
+      <text class="limit" x={(rect.left + rect.right) / 2} y={(rect.top + rect.bottom) / 2}>
+        "max {limit} kg"
+      </text>
+    }
+  }
+}
