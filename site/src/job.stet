@@ -1,0 +1,90 @@
+// Everything that's saved: the drawing, the helpers, the steps that are done and those still to do.
+import json { Json }
+import ./cabinet { Crew }
+import ./plan { Plan }
+import ./room { Room, Step }
+
+pub type Outlook = unsearched | planned | stuck
+pub Outlook is Json
+
+// `room` is how things stand now, after the `done` steps. `ahead` is only what the search last
+// proposed, so the page gets its steps from `plan`, which checks them.
+pub data Job {
+  room: Room,
+  crew: Crew = Crew {},
+  done: List<Step> = [],
+  ahead: List<Step> = [],
+  outlook: Outlook = :unsearched,
+} where done.all(step => step.cabinet < room.cabinets.size)
+
+pub Job is Json { is_saved = true }
+
+pub fn Job.plan(self) -> Plan {
+  claim result.rooms[0] == @room and result.crew == @crew
+
+  Plan.checked(@room, @crew, if @outlook == :planned { @ahead[..] } else { @ahead[..0] })
+}
+
+pub fn Job.needs_search(self) -> Bool {
+  @outlook == :unsearched or (@outlook == :planned and @plan().steps != @ahead)
+}
+
+pub fn Job.settle(edit self, found: List<Step>?) {
+  is_sound = found is some(steps) and Plan.checked(@room, @crew, steps).steps == steps
+  @outlook = if is_sound { :planned } else { :stuck }
+  if found is some(steps) { @ahead = steps }
+}
+
+// Ticks off the next step, if there is one.
+pub fn Job.tick(edit self) {
+  spec before = old self
+  spec steps = before.plan().steps
+  claim if steps.is_empty() { self == before }
+  claim if not steps.is_empty() {
+    before.room.allows(steps[0], @crew)
+      and @room == before.room.after(steps[0])
+      and @done == before.done + [steps[0]]
+  }
+
+  step = @plan().steps.first() else return
+  self = Job { ..self, room: @room.after(step), done: @done + [step], ahead: @ahead[1..] }
+}
+
+// Takes back the last tick, as when a step was ticked that hadn't been made.
+pub fn Job.untick(edit self) {
+  step = @done.last() else return
+  self = Job {
+    ..self,
+    room: @room.after(step.reversed()),
+    done: @done[..@done.size - 1],
+    ahead: [step] + @ahead,
+    outlook: if @outlook == :planned { :planned } else { :unsearched },
+  }
+}
+
+pub fn Job.set_crew(edit self, crew: Crew) {
+  if crew != @crew { self = Job { ..self, crew, outlook: :unsearched } }
+}
+
+// The ticks are kept if every cabinet is still where they left it. Otherwise they no longer lead to
+// what's drawn, and are dropped, though each cabinet still knows its home.
+pub fn Job.redraw(edit self, room: Room) {
+  claim @room == room
+  claim @done.is_empty() or @done == old @done
+  claim @done.is_empty() or every index, cabinet in (old @room).cabinets {
+    index < room.cabinets.size and room.cabinets[index].pose == cabinet.pose
+  }
+
+  if room == @room { return }
+  done: List<Step> = if is_still_in_place(@room, room) { @done } else { [] }
+  self = Job { ..self, room, done, outlook: :unsearched }
+}
+
+fn is_still_in_place(before: Room, after: Room) -> Bool {
+  if after.cabinets.size < before.cabinets.size { return false }
+  for index, cabinet in before.cabinets {
+    if after.cabinets[index].pose != cabinet.pose { return false }
+  }
+
+  true
+}

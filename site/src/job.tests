@@ -1,0 +1,64 @@
+import ./fixtures { at, rack, step, store }
+
+const start = store([rack(50, 100), rack(50, 300, weight: 500)])
+const aside = step(1, at(50, 300), at(200, 300))
+const out = step(0, at(50, 100), at(50, 460))
+
+fn planned() -> Job {
+  var job = Job { room: start }
+  job.settle([aside, out, aside.reversed()])
+  job
+}
+
+test "a tick moves a step from the plan to the floor, and unticking undoes it" {
+  var job = planned()
+  job.tick()
+  expect job.room.cabinets[1].pose == at(200, 300) and job.done == [aside]
+  expect job.plan().steps == [out, aside.reversed()] and not job.needs_search()
+  job.untick()
+  job.untick()
+  expect job == planned()
+}
+
+test "no step is shown or ticked between a change and the next search" {
+  var job = planned()
+  job.set_crew(Crew { helpers: 2 })
+  job.tick()
+  expect job.needs_search() and job.plan().steps == [] and job.done == []
+}
+
+test "an unticked step that now needs too many helpers isn't offered again" {
+  var job = planned()
+  job.tick()
+  job.set_crew(Crew { helpers: 2 })
+  job.settle([out])
+  job.untick()
+  expect job.needs_search() and job.plan().steps == []
+}
+
+test "a search that proposes a bad step counts as stuck" {
+  var job = Job { room: start }
+  job.settle([aside, aside])
+  expect job.outlook == :stuck and job.plan().steps == [] and not job.needs_search()
+}
+
+test "ticks outlast a pin, but not a cabinet that's moved by hand" {
+  var job = planned()
+  job.tick()
+  var drawing = copy job.room
+  drawing.cabinets[1].is_pinned = true
+  job.redraw(drawing)
+  expect job.done == [aside] and job.needs_search()
+  drawing.cabinets[1].pose = at(300, 300)
+  job.redraw(drawing)
+  expect job.done == [] and job.room.strays() == [1]
+}
+
+test "a job reads back as it was saved, unless it names a cabinet that isn't there" {
+  var job = planned()
+  job.tick()
+  saved = json.encode(job)
+  expect json.try_decode<Job>(saved) == job
+  expect json.try_decode<Job>(saved.replace(`"cabinet":1`, `"cabinet":2`)) is none
+  expect json.try_decode<Job>(saved.replace(`"wanted":0`, `"wanted":2`)) is none
+}
