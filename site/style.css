@@ -17,3 +17,28 @@
   --wanted: light-dark(#9c2763, #c93d85);
   --on-wanted: white;
 }
+
+.app {
+  --stage-height: max(100dvh - 14.5rem, 18rem);
+  display: grid;
+  grid-template: auto minmax(0, 1fr) / minmax(0, 1fr) 25rem;
+  height: 100dvh;
+}
+
+.floor-side { display: flex; flex-direction: column; gap: 0.6rem; padding: 0.75rem 1.1rem; overflow-y: auto; }
+
+.panel {
+  display: flex;
+  flex-direction: column;
+  gap: 0.8rem;
+  padding: 0.75rem 1.1rem;
+  overflow-y: auto;
+  border-left: 1px solid var(--border);
+  background: var(--card);
+}
+
+@media (max-width: 900px) {
+  .app { --stage-height: 65dvh; display: block; height: auto; }
+  .floor-side { padding-inline: 0.6rem; }
+  .panel { border-top: 1px solid var(--border); border-left: 0; }
+}

@@ -1,29 +1,15 @@
-import ./cabinet_view { CabinetShape, Placing }
-import ./examples { Example }
-import ./floor_view { PatchShape, Shell }
-import ./viewport
+// Computer Storeroom Shuffle: a planner for getting one heavy cabinet out of a packed room.
+import site
+import ./plan_panel { PlanPanel }
+import ./stage { Stage }
+import ./top_bar { TopBar }
 
-var example = Example.society
+const config = site.Config { base: "./" }
 
 view Page() {
-  live room = @example.room()
-  live frame = viewport.of(@room)
-
-  <main>
-    <select aria-label="Example" value={edit @example}>
-      for choice in Example.all { <option value={choice.name}>{choice.label}</option> }
-    </select>
-    <svg viewBox="{@frame.left} {@frame.top} {@frame.width()} {@frame.depth()}" width="900">
-      <Shell plan={@room.floor}/>
-      for i, patch in @room.floor.patches key i { <PatchShape patch={patch}/> }
-      for index, cabinet in @room.cabinets key index {
-        <CabinetShape
-          cabinet={cabinet}
-          index={index}
-          part={if @room.wanted == index { :wanted } else { :idle }}
-          placing={Placing.of(cabinet.pose)}
-        />
-      }
-    </svg>
-  </main>
+  <div class="app">
+    <TopBar/>
+    <main class="floor-side"><Stage/></main>
+    <aside class="panel"><PlanPanel/></aside>
+  </div>
 }

@@ -1,8 +1,102 @@
 import test_tabs { css, open_tab }
+import ./page_helpers {
+  corridor, drawn_at, figures, headline, let_it_search, open_room, steps_to_do,
+}
 
-test "the first example is drawn" with test_tabs {
+with test_tabs
+
+test "the first visit shows an example, with its plan" {
   tab = open_tab("/")
-  expect tab.count(css(".cabinet")) == 20
-  expect tab.attribute(css("[data-part=wanted]"), "transform") == "translate(560 60)"
-  expect tab.texts(css(".limit")) == ["max 250 kg"]
+  expect headline(tab) == "Searching for a way…"
+  let_it_search()
+  expect tab.count(css(".cabinet")) == 20 and drawn_at(tab, 0) == "translate(560 60)"
+  expect headline(tab) == "There's a way out for PDP-11/70"
+  expect figures(tab) == ["5", "{steps_to_do(tab).size}", "3"]
+  expect tab.count(css(".cabinet[data-part=shifted]")) == 5
+}
+
+test "the steps are listed in their phases, with the helpers that each needs" {
+  tab = open_room(corridor())
+  expect tab.texts(css(".steps h3")) == ["Clear the way", "Take it out", "Put things back"]
+  expect tab.texts(css(".steps strong")) == ["Tape drive", "PDP-11", "Tape drive"]
+  expect steps_to_do(tab) == [
+    "Drag 60 cm east",
+    "Roll south, out through the door",
+    "Drag 60 cm west, back into its place",
+  ]
+  expect tab.texts(css(".hands")) == ["3 to move it", "2 to move it", "3 to move it"]
+  expect figures(tab) == ["1", "3", "3"]
+}
+
+test "ticking moves the cabinets, in order, and outlasts a reload" {
+  tab = open_room(corridor())
+  tab.click("Step 2 is done")
+  tab.reload()
+  expect tab.is_checked("Step 1 is done") and headline(tab) == "PDP-11 is out"
+  expect (drawn_at(tab, 0), drawn_at(tab, 1)) == ("translate(30 460)", "translate(90 200)")
+  tab.click("Step 3 is done")
+  expect headline(tab) == "PDP-11 is out, and the rest are in their places"
+  tab.click("Step 1 is done")
+  expect figures(tab) == ["1", "3", "3"] and not tab.is_checked("Step 3 is done")
+  expect (drawn_at(tab, 0), drawn_at(tab, 1)) == ("translate(30 40)", "translate(30 200)")
+}
+
+test "with too few helpers, the steps go at once and the page says who's in the way" {
+  tab = open_room(corridor())
+  tab.click("One helper fewer")
+  expect steps_to_do(tab) == []
+  let_it_search()
+  expect headline(tab) == "No way out found for PDP-11"
+  expect tab.is_visible(
+    "Every way is shut by something that can't be moved. Tape drive (B) needs 3 helpers."
+  )
+  tab.click("Undo")
+  expect figures(tab) == ["1", "3", "3"]
+}
+
+test "when a helper leaves partway, the plan carries on and says what it can't put back" {
+  tab = open_room(corridor())
+  tab.click("Step 1 is done")
+  tab.click("One helper fewer")
+  let_it_search()
+  expect steps_to_do(tab) == ["Roll south, out through the door"]
+    and figures(tab) == ["1", "1", "2"]
+  expect tab.is_visible("Tape drive (B) won't be put back, since it needs 3 helpers.")
+  tab.click("Step 2 is done")
+  expect headline(tab) == "PDP-11 is out"
+  tab.click("One helper more")
+  let_it_search()
+  expect steps_to_do(tab) == ["Drag 60 cm west, back into its place"]
+}
+
+test "a job that gets stuck partway can be called off" {
+  var start = corridor()
+  (start.cabinets[0].weight, start.cabinets[1].has_wheels) = (600, true)
+  tab = open_room(start)
+  tab.click("Step 1 is done")
+  tab.click("One helper fewer")
+  let_it_search()
+  expect tab.is_visible("It takes 3 helpers to move it.")
+  tab.click("Call it off, and put things back")
+  let_it_search()
+  expect steps_to_do(tab) == ["Roll 60 cm west, back into its place"]
+}
+
+test "two tabs share a job, and Undo in one doesn't erase the other's tick" {
+  first = open_room(corridor())
+  second = open_tab("/")
+  first.click("One helper more")
+  let_it_search()
+  expect not first.is_disabled("Undo")
+  second.click("Step 1 is done")
+  expect first.is_checked("Step 1 is done") and first.is_disabled("Undo")
+}
+
+test "the page goes on working when the browser won't save" {
+  tab = open_room(corridor())
+  tab.set_storage_full(true)
+  tab.click("One helper more")
+  let_it_search()
+  tab.click("Step 1 is done")
+  expect figures(tab) == ["1", "2", "3"] and tab.texts(css("output")) == ["4"]
 }

@@ -16,7 +16,13 @@ pub view CabinetShape(cabinet: Cabinet, index: Size, part: Role, placing: Placin
   (width, depth) = (F64(cabinet.width), F64(cabinet.depth))
   is_sideways = placing.angle > 45.0
 
-  <g class="cabinet" data-part={part} transform="translate({placing.x} {placing.y})" ...>
+  <g
+    class="cabinet"
+    data-index={index}
+    data-part={part}
+    transform="translate({placing.x} {placing.y})"
+    ...
+  >
     <g class="case" transform="rotate({placing.angle})">
       <rect class="body" x={-width / 2.0} y={-depth / 2.0} width={width} height={depth} rx="3"/>
       <FrontPanel width={width} y={depth / 2.0 - 9.0} index={index}/>

@@ -5,6 +5,7 @@ import ./draft { Draft, Score }
 import ./plan { Plan }
 import ./room { Room, Step }
 import ./route { Meter }
+import ./snag
 import ./trips
 
 // About a second's work, in the units of a Meter.
@@ -22,6 +23,8 @@ pub data Request {
 // The last plan is kept if it still works, unless a new one is better by more than its distances.
 // So a small edit doesn't change the steps on someone who's following them.
 pub fn best_steps(request: Request) -> List<Step>? {
+  if snag.find(request.room, request.crew) is not none { return none }
+
   kept = Plan.checked(request.room, request.crew, request.ahead)
   old_plan = Draft { room: kept.end(), steps: kept.steps }
   is_usable = old_plan.score().still_inside == 0 and kept.steps.size == request.ahead.size
@@ -36,7 +39,6 @@ fn search(request: Request) -> Draft? {
   var meter = Meter {}
   var found = Draft { room: start }
   if start.wanted is some(wanted) and not start.is_wanted_out() {
-    if not crew.can_move(start.cabinets[wanted]) { return none }
     var shuffler = Shuffler(crew, request.effort)
     found = try shuffler.find_way_out(start, wanted)
     found = trips.tidied(start, found, crew, edit meter, request.effort / 8)

@@ -41,6 +41,10 @@ pub fn Room.is_out(self, cabinet: Cabinet) -> Bool {
   not cabinet.footprint().overlaps(@floor.outline())
 }
 
+pub fn Room.ends_outside(self, step: Step) -> Bool {
+  not @cabinets[step.cabinet].footprint_at(step.to).overlaps(@floor.outline())
+}
+
 pub fn Room.is_wanted_out(self) -> Bool { @wanted is some(index) and @is_out(@cabinets[index]) }
 
 // Only the wanted cabinet may leave, and then it has to go right through the door.
@@ -51,7 +55,7 @@ fn Room.is_exit(self, step: Step) -> Bool {
   @wanted == step.cabinet
     and step.is_push()
     and step.sweep(mover).is_inside(@floor.exit_lane())
-    and not mover.footprint_at(step.to).overlaps(@floor.outline())
+    and @ends_outside(step)
 }
 
 // Every rule that a step has to keep is here. safety.stet proves what follows from them.

@@ -1,5 +1,8 @@
 // How cabinets, lengths and steps are put into words.
-import ./room { Room }
+import ./cabinet { Crew }
+import ./floor { Side }
+import ./room { Room, Step }
+import ./snag { Snag }
 
 // The letters on a cabinet, which tell apart two of the same name: A to Z, and then AA onward.
 pub fn tag(index: Size) -> Text {
@@ -32,4 +35,61 @@ fn shortened(line: Str, width: Size) -> Text {
   }
 
   kept + "…"
+}
+
+// Such as "A", "A and B" or "A, B and C".
+pub fn titles(room: Room, indexes: [Size]) -> Text {
+  names = indexes.map(index => title(room, index))
+  if names.size <= 1 { return names.join("") }
+  "{names[..names.size - 1].join(", ")} and {names[names.size - 1]}"
+}
+
+fn heading(step: Step) -> Side {
+  if step.to.x > step.from.x { return :east }
+  if step.to.x < step.from.x { return :west }
+  if step.to.y > step.from.y { :south } else { :north }
+}
+
+// What to do to the step's cabinet.
+pub fn instruction(room: Room, step: Step) -> Text {
+  mover = room.cabinets[step.cabinet]
+  verb = if mover.has_wheels { "Roll" } else { "Drag" }
+  if room.ends_outside(step) { return "{verb} {heading(step).name}, out through the door" }
+
+  motion = if step.is_turn() {
+    "Turn a quarter {if step.to.is_turned { "clockwise" } else { "anticlockwise" }}"
+  } else {
+    "{verb} {step.distance()} cm {heading(step).name}"
+  }
+
+  if step.to == mover.home { "{motion}, back into its place" } else { motion }
+}
+
+pub fn people(count: Int) -> Text { count.with_noun("helper", "helpers") }
+
+// Why a cabinet stays where it is, or none if nothing about it is to blame.
+pub fn why_fixed(room: Room, crew: Crew, index: Size) -> Text? {
+  cabinet = room.cabinets[index]
+  if cabinet.is_pinned { return "is pinned" }
+  if room.is_on_weak_floor(cabinet) { return "stands on floor that's too weak for it" }
+  if crew.can_move(cabinet) { none } else { "needs {people(crew.needed_for(cabinet))}" }
+}
+
+pub fn explain(room: Room, crew: Crew, snag: Snag) -> Text {
+  match snag {
+    :clashes(indexes) =>
+      "Move {titles(room, indexes)} in the drawing, so that no cabinet overlaps another or a wall."
+    :pinned => "It's pinned, and pinned machines never move."
+    :too_heavy(needed) => "It takes {people(needed)} to move it."
+    :weak_underfoot =>
+      "It stands on floor that's too weak for it, so any move would cross that floor."
+    :narrow_door => "It's wider than the door, whichever way it faces."
+    :walls => "Even in an empty room, no pushes and turns would get it past the walls to the door."
+    :weak_floor => "Every way to the door crosses floor that's too weak for it."
+    :held_by(indexes) => {
+      reasons =
+        indexes.map(it => "{title(room, it)} {why_fixed(room, crew, it) else "is in the way"}.")
+      "Every way is shut by something that can't be moved. {reasons.join(" ")}"
+    }
+  }
 }

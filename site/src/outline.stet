@@ -1,0 +1,57 @@
+// The job as the page lists it: the steps that are done and those still to do, in their phases.
+import ./draft { others_moved }
+import ./job { Job }
+import ./plan { Plan }
+import ./room { Room, Step }
+
+pub table Phase | title: Str {
+  so_far        | "Done so far"
+  clearing      | "Clear the way"
+  leaving       | "Take it out"
+  back          | "Put things back"
+}
+
+// `number` counts from 1 over the whole job, so a step keeps its number once it's ticked.
+pub data Line { key number: Int, step: Step, phase: Phase, is_done: Bool, helpers: Int }
+
+pub data Outline {
+  lines: List<Line>,
+  // The cabinets, other than the wanted one, that move at any point in the job.
+  shifted: List<Size>,
+  // The most people that any step still to do needs.
+  most_helpers: Int,
+  // The cabinets that the plan can't put back.
+  left_out: List<Size>,
+}
+
+pub fn of(job: Job, plan: Plan) -> Outline {
+  steps = job.done + plan.steps
+  exit = exit_run(job.room, steps)
+  var lines = List<Line>()
+  for index, step in steps {
+    is_done = index < job.done.size
+    phase: Phase = match exit {
+      some((first, _)) if index < first => :clearing
+      some((_, last)) if index <= last => :leaving
+      none if is_done => :so_far
+      else => :back
+    }
+
+    helpers = job.crew.needed_for(job.room.cabinets[step.cabinet])
+    lines.push(Line { number: index + 1, step, phase, is_done, helpers })
+  }
+
+  Outline {
+    shifted: others_moved(job.room, steps),
+    most_helpers: lines.filter(line => not line.is_done).map(line => line.helpers).max() else 0,
+    left_out: if job.outlook == :planned { plan.end().strays() } else { [] },
+    lines,
+  }
+}
+
+// The first and last of the wanted cabinet's unbroken run of steps to the door.
+fn exit_run(room: Room, steps: [Step]) -> (Size, Size)? {
+  last = try steps.find_last_where(step => room.ends_outside(step))
+  before = steps[..last].find_last_where(step => step.cabinet != steps[last].cabinet)
+  ((before else -1) + 1, last)
+}

@@ -1,0 +1,13 @@
+.helpers { display: flex; align-items: center; gap: 0.5rem; }
+.helpers > div { display: grid; flex: 1; }
+.helpers output { min-width: 1.75rem; font-size: 1.4rem; font-weight: 700; text-align: center; }
+
+.verdict { display: grid; gap: 0.7rem; padding-top: 0.9rem; border-top: 1px solid var(--border); }
+.verdict h2 { display: flex; align-items: center; gap: 0.6rem; margin: 0; font-size: 1.15rem; overflow-wrap: anywhere; }
+.verdict p { margin: 0; }
+.row:empty { display: none; }
+
+.figures { display: grid; grid-template-columns: repeat(3, 1fr); gap: 0.5rem; margin: 0; }
+.figures > div { display: flex; flex-direction: column-reverse; justify-content: start; padding: 0.45rem 0.6rem; border-radius: var(--radius); background: var(--muted); }
+.figures dt { color: var(--muted-foreground); font-size: 0.78rem; }
+.figures dd { margin: 0; font-size: 1.5rem; font-weight: 700; line-height: 1.15; }

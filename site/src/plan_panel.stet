@@ -1,0 +1,126 @@
+// The side panel for carrying out the job: who's there, what the search found, and the steps.
+import icons { Icon }
+import ./cabinet { Crew, Helpers, max_helpers }
+import ./room { Room }
+import ./session
+import ./snag
+import ./step_list { StepList }
+import ./wording
+
+pub view PlanPanel() {
+  <HelperCount/>
+  <div class="verdict" role="status" aria-busy={session.is_searching}>
+    if session.is_searching {
+      <h2><span class="spinner"></span>"Searching for a way…"</h2>
+    } else if session.current.outlook == :stuck {
+      <Stuck/>
+    } else {
+      <Planned/>
+    }
+  </div>
+  <StepList/>
+}
+
+view HelperCount() {
+  live crew = session.current.crew
+
+  fn add(more: Int) {
+    helpers = Helpers.of(@crew.helpers + more) else return
+    session.set_crew(Crew { ..@crew, helpers })
+  }
+
+  <div class="helpers">
+    <div>
+      <strong>"Helpers present"</strong>
+      <small class="muted">"Count yourself if you're pushing"</small>
+    </div>
+    <button
+      class="icon"
+      aria-label="One helper fewer"
+      disabled={@crew.helpers == 0}
+      on.click={add(-1)}
+    >
+      <Icon name={icons.minus}/>
+    </button>
+    <output aria-label="Helpers present">{@crew.helpers}</output>
+    <button
+      class="icon"
+      aria-label="One helper more"
+      disabled={@crew.helpers == max_helpers}
+      on.click={add(1)}
+    >
+      <Icon name={icons.plus}/>
+    </button>
+  </div>
+}
+
+view Planned() {
+  live store = session.current.room
+  live listing = session.listing
+  live remaining = session.plan.steps.size
+
+  <h2>{headline(@store, @remaining, @listing.left_out.size)}</h2>
+  if @remaining > 0 {
+    <dl class="figures">
+      <div><dt>"Others moved"</dt><dd>{@listing.shifted.size}</dd></div>
+      <div><dt>"Steps to go"</dt><dd>{@remaining}</dd></div>
+      <div><dt>"Helpers needed"</dt><dd>{@listing.most_helpers}</dd></div>
+    </dl>
+  } else if @store.wanted is none and @listing.left_out.is_empty() {
+    <p class="muted">
+      if @store.cabinets.is_empty() {
+        "Draw the cabinets first, and then choose the one to get out."
+      } else {
+        "Choose a cabinet on the floor, and press “Get this one out”."
+      }
+    </p>
+  }
+  for index in @listing.left_out {
+    reason = wording.why_fixed(@store, session.current.crew, index)
+    <p class="alert warning">
+      "{wording.title(@store, index)} won't be put back, since "
+      if reason is some(why) { "it {why}." } else { "no way back was found." }
+    </p>
+  }
+}
+
+fn headline(store: Room, remaining: Int, left_out: Int) -> Text {
+  wanted = store.wanted
+    else return if remaining > 0 { "Putting things back" } else { "Which cabinet should come out?" }
+  name = store.cabinets[wanted].name
+  if not store.is_wanted_out() { return "There's a way out for {name}" }
+  if remaining == 0 and left_out == 0 {
+    "{name} is out, and the rest are in their places"
+  } else {
+    "{name} is out"
+  }
+}
+
+view Stuck() {
+  live store = session.current.room
+  live crew = session.current.crew
+  live reason = snag.find(@store, @crew)
+
+  if @store.wanted is some(wanted) and @reason is not some(:clashes(_)) {
+    <h2>"No way out found for {@store.cabinets[wanted].name}"</h2>
+  } else {
+    <h2>"The drawing needs mending"</h2>
+  }
+  if @reason is some(found) {
+    <p class="alert danger">{wording.explain(@store, @crew, found)}</p>
+  } else {
+    <p class="alert warning">
+      "There seems to be nowhere to park what's in the way. The search can't try everything, so a way may still exist."
+    </p>
+  }
+  <div class="row">
+    if @reason is none {
+      <button on.click={session.search_longer()}>"Search for longer"</button>
+    }
+    if @store.wanted is not none and not @store.strays().is_empty() {
+      <button on.click={session.redraw(Room { ..@store, wanted: none })}>
+        "Call it off, and put things back"
+      </button>
+    }
+  </div>
+}

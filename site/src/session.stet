@@ -1,0 +1,96 @@
+// The job that's open, which is saved in the browser, and the search that keeps its plan fresh.
+import storage
+import worker
+import extra/undo
+import ./cabinet { Crew }
+import ./examples { Example }
+import ./job { Job }
+import ./outline
+import ./planner { Request, usual_effort }
+import ./room { Room }
+
+live store = storage.slot(
+  "storeroom",
+  Job { room: Example.society.room() },
+  on.outside_change: notice_other_tab(),
+)
+
+pub live current = @store.value
+pub live plan = @current.plan()
+pub live listing = outline.of(@current, @plan)
+pub live is_searching = @current.needs_search()
+
+var history = undo.History<Job>.new(max_steps: 200)
+pub live can_undo = @history.can_undo()
+pub live can_redo = @history.can_redo()
+
+// The job as this tab last left it.
+var own: Job? = none
+
+pub var effort = usual_effort
+
+// Undo mustn't erase another tab's work. But a tab that only finished the search first did none.
+fn notice_other_tab() {
+  is_same = @own is some(own)
+    and (own.room, own.crew, own.done) == (@current.room, @current.crew, @current.done)
+  if not is_same { @history.clear() }
+}
+
+fn save(next: Job) {
+  @store.set(next)
+  @own = next
+  @effort = usual_effort
+}
+
+// Makes a change as one step of Undo.
+fn change(make_change: fn(edit Job)) {
+  @store.read_again()
+  var next = copy @current
+  @history.change(edit next, make_change)
+  if next != @current { save(next) }
+}
+
+pub fn undo_last() {
+  var next = copy @current
+  if @history.undo(edit next) { save(next) }
+}
+
+pub fn redo_last() {
+  var next = copy @current
+  if @history.redo(edit next) { save(next) }
+}
+
+pub fn open(fresh: Job) { change(it => it = copy fresh) }
+pub fn set_crew(crew: Crew) { change(it => it.set_crew(crew)) }
+pub fn redraw(drawing: Room) { change(it => it.redraw(drawing)) }
+
+// Ticks or unticks steps until this many are done.
+pub fn set_done(count: Int) {
+  change(it => {
+    for _ in it.done.size..count { it.tick() }
+    for _ in count..it.done.size { it.untick() }
+  })
+}
+
+pub fn search_longer() {
+  @store.change(it => it.outlook = :unsearched)
+  @effort = 10 * usual_effort
+}
+
+task search {
+  run while @is_searching
+  restart on @current
+
+  asked = @current
+  request = Request {
+    room: asked.room,
+    crew: asked.crew,
+    done: asked.done,
+    ahead: asked.ahead,
+    effort: @effort,
+  }
+
+  // If no worker will start, a page that stalls for a second is better than one with no plan.
+  found = await worker.run(() => planner.best_steps(request)) else planner.best_steps(request)
+  @store.change(it => if it == asked { it.settle(found) })
+}

@@ -1,0 +1,3 @@
+/* The pointer's position is scaled by the drawing's size, so the drawing has to fill its element. */
+.stage { width: min(100%, var(--stage-height) * var(--aspect)); margin: auto; }
+svg { display: block; width: 100%; user-select: none; }
