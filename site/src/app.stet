@@ -4,7 +4,8 @@ import ./plan_panel { PlanPanel }
 import ./stage { Stage }
 import ./top_bar { TopBar }
 
-const config = site.Config { base: "./" }
+// The search is about four times as fast in Wasm.
+const config = site.Config { base: "./", wasm: ["site/src/planner"] }
 
 view Page() {
   <div class="app">

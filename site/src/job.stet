@@ -47,19 +47,17 @@ pub fn Job.tick(edit self) {
   }
 
   step = @plan().steps.first() else return
-  self = Job { ..self, room: @room.after(step), done: @done + [step], ahead: @ahead[1..] }
+  @room.cabinets[step.cabinet].pose = step.to
+  @done.push(step)
+  @ahead.remove(0)
 }
 
 // Takes back the last tick, as when a step was ticked that hadn't been made.
 pub fn Job.untick(edit self) {
-  step = @done.last() else return
-  self = Job {
-    ..self,
-    room: @room.after(step.reversed()),
-    done: @done[..@done.size - 1],
-    ahead: [step] + @ahead,
-    outlook: if @outlook == :planned { :planned } else { :unsearched },
-  }
+  step = @done.pop() else return
+  @room.cabinets[step.cabinet].pose = step.from
+  @ahead.insert(0, step)
+  if @outlook == :stuck { @outlook = :unsearched }
 }
 
 pub fn Job.set_crew(edit self, crew: Crew) {

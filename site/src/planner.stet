@@ -9,7 +9,7 @@ import ./snag
 import ./trips
 
 // About a second's work, in the units of a Meter.
-pub const usual_effort = 16_000_000
+pub const usual_effort = 24_000_000
 
 // `done` has the steps that led to this room, and `ahead` those of the last plan, if there was one.
 pub data Request {
@@ -22,7 +22,7 @@ pub data Request {
 
 // The last plan is kept if it still works, unless a new one is better by more than its distances.
 // So a small edit doesn't change the steps on someone who's following them.
-pub fn best_steps(request: Request) -> List<Step>? {
+export fn best_steps(request: Request) -> List<Step>? {
   if snag.find(request.room, request.crew) is not none { return none }
 
   kept = Plan.checked(request.room, request.crew, request.ahead)
