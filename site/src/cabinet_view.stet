@@ -1,5 +1,6 @@
 // One cabinet, seen from above.
 import ./cabinet { Cabinet, Pose }
+import ./room { Step }
 import ./wording
 
 // What the cabinet has to do with the plan, which gives it its colour.
@@ -10,6 +11,17 @@ pub data Placing { x: F64, y: F64, angle: F64 }
 
 pub fn Placing.of(pose: Pose) -> Placing {
   Placing { x: F64(pose.x), y: F64(pose.y), angle: if pose.is_turned { 90.0 } else { 0.0 } }
+}
+
+// Partway through a step, which starts and ends gently. `progress` runs from 0 to 1.
+pub fn Placing.along(step: Step, progress: F64) -> Placing {
+  (from, to) = (Placing.of(step.from), Placing.of(step.to))
+  eased = progress * progress * (3.0 - 2.0 * progress)
+  Placing {
+    x: from.x + (to.x - from.x) * eased,
+    y: from.y + (to.y - from.y) * eased,
+    angle: from.angle + (to.angle - from.angle) * eased,
+  }
 }
 
 pub view CabinetShape(cabinet: Cabinet, index: Size, part: Role, placing: Placing, ...g) {

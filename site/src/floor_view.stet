@@ -1,5 +1,5 @@
 // The walls, the door and the weak spots, as parts of an SVG whose unit is the centimetre.
-import ./floor { Floor, Patch, wall_thickness }
+import ./floor { Floor, Patch, Side, wall_thickness }
 import ./geometry { Rect }
 
 pub view Box(rect: Rect, ...rect) {
@@ -44,20 +44,37 @@ view Measures(plan: Floor) {
   </text>
 }
 
+// The rotation that takes something that points east to point at this side.
+pub table angle_of(side: Side) -> Int {
+  :east  => 0
+  :south => 90
+  :west  => 180
+  :north => 270
+}
+
 view Doorway(plan: Floor) {
   gap = plan.doorway()
+  side = plan.door.side
   (x, y) = ((gap.left + gap.right) / 2, (gap.top + gap.bottom) / 2)
-  (out_x, out_y, angle) = match plan.door.side {
-    :north => (0, -1, 270)
-    :east => (1, 0, 0)
-    :south => (0, 1, 90)
-    :west => (-1, 0, 180)
+
+  // The label stands beside the way out, toward the middle of the wall.
+  beside_x = if x < plan.width / 2 { gap.right + 26 } else { gap.left - 26 }
+  beside_y = if y < plan.depth / 2 { gap.bottom + 20 } else { gap.top - 20 }
+  (label_x, label_y) = match side {
+    :north => (beside_x, y - 32)
+    :east => (x + 38, beside_y)
+    :south => (beside_x, y + 32)
+    :west => (x - 38, beside_y)
   }
 
   <Box class="doorway" rect={gap}/>
-  <path class="door-arrow" d="M-4 -9L5 0L-4 9" transform="translate({x} {y}) rotate({angle})"/>
-  <text class="door-label" x={x + 50 * out_x} y={y + 32 * out_y - 8}>"Door"</text>
-  <text class="door-width" x={x + 50 * out_x} y={y + 32 * out_y + 8}>"{plan.door.width} cm"</text>
+  <path
+    class="door-arrow"
+    d="M-4 -9L5 0L-4 9"
+    transform="translate({x} {y}) rotate({angle_of(side)})"
+  />
+  <text class="door-label" x={label_x} y={label_y - 8}>"Door"</text>
+  <text class="door-width" x={label_x} y={label_y + 8}>"{plan.door.width} cm"</text>
 }
 
 pub view PatchShape(patch: Patch) {

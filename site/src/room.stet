@@ -1,7 +1,7 @@
 // A storeroom at one moment, and the rules for a step in it.
 import json { Json }
 import ./cabinet { Cabinet, Crew, Pose }
-import ./floor { Floor }
+import ./floor { Floor, Side }
 import ./geometry { Sweep }
 
 pub const max_cabinets = 100
@@ -25,6 +25,13 @@ pub fn Step.is_push(self) -> Bool {
 }
 
 pub fn Step.distance(self) -> Int { (@to.x - @from.x).abs() + (@to.y - @from.y).abs() }
+
+// The side of the room that a push goes toward.
+pub fn Step.heading(self) -> Side {
+  if @to.x > @from.x { return :east }
+  if @to.x < @from.x { return :west }
+  if @to.y > @from.y { :south } else { :north }
+}
 
 pub fn Step.reversed(self) -> Step { Step { ..self, from: @to, to: @from } }
 

@@ -10,7 +10,7 @@ h3 {
 }
 
 ol { margin: 0; padding: 0; list-style: none; }
-li { display: flex; align-items: center; margin: 0; padding-left: 0.5rem; border-radius: var(--radius); break-inside: avoid; }
+li { display: flex; align-items: center; margin: 0; padding-left: 0.5rem; border-radius: var(--radius); break-inside: avoid; scroll-margin-block: 3rem; }
 li input { flex: none; width: 1.2rem; height: 1.2rem; }
 
 .what { display: flex; flex: 1; align-items: center; gap: 0.6rem; min-width: 0; padding: 0.3rem 0.5rem 0.3rem 0.2rem; text-align: start; }
@@ -19,5 +19,7 @@ li input { flex: none; width: 1.2rem; height: 1.2rem; }
 .how { color: var(--muted-foreground); }
 .hands { display: flex; align-items: center; gap: 0.25rem; color: var(--muted-foreground); }
 
-.done .what { opacity: 0.6; }
+li[aria-current] { background: color-mix(in srgb, var(--motion) 13%, transparent); }
+
+.done .what { opacity: 0.65; }
 .done .how { text-decoration: line-through; }

@@ -2,10 +2,20 @@
 import icons { Icon }
 import ./chip { Chip }
 import ./outline { Line, Phase }
+import ./playback
 import ./session
 import ./wording
 
 pub view StepList() {
+  // On a narrow screen the list is below the drawing, and scrolling to it would hide that.
+  task follow_step {
+    restart on playback.step_number
+
+    if Window.matches_media("(min-width: 901px)") {
+      Window.scroll_into_view("step-{playback.step_number}")
+    }
+  }
+
   <div class="steps">
     for phase in Phase.all {
       lines = session.listing.lines.filter(line => line.phase == phase)
@@ -25,14 +35,22 @@ view StepRow(line: Line) {
   store = session.current.room
   mover = store.cabinets.get(line.step.cabinet) else return
 
-  <li id="step-{line.number}" class.done={line.is_done}>
+  <li
+    id="step-{line.number}"
+    class.done={line.is_done}
+    aria-current={if playback.step_number == line.number { "step" } else { none }}
+  >
     <input
       type="checkbox"
       aria-label="Step {line.number} is done"
       checked={line.is_done}
       on.change={session.set_done(if checked { line.number } else { line.number - 1 })}
     />
-    <div class="what">
+    <button
+      class="plain what"
+      disabled={line.is_done}
+      on.click={playback.go_to(line.number - session.current.done.size - 1)}
+    >
       <span class="count">{line.number}</span>
       <Chip index={line.step.cabinet}/>
       <span class="words">
@@ -44,6 +62,6 @@ view StepRow(line: Line) {
           <Icon name={icons.users}/>{line.helpers}<span class="sr-only">" to move it"</span>
         </span>
       }
-    </div>
+    </button>
   </li>
 }

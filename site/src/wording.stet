@@ -1,6 +1,5 @@
 // How cabinets, lengths and steps are put into words.
 import ./cabinet { Crew }
-import ./floor { Side }
 import ./room { Room, Step }
 import ./snag { Snag }
 
@@ -44,22 +43,16 @@ pub fn titles(room: Room, indexes: [Size]) -> Text {
   "{names[..names.size - 1].join(", ")} and {names[names.size - 1]}"
 }
 
-fn heading(step: Step) -> Side {
-  if step.to.x > step.from.x { return :east }
-  if step.to.x < step.from.x { return :west }
-  if step.to.y > step.from.y { :south } else { :north }
-}
-
 // What to do to the step's cabinet.
 pub fn instruction(room: Room, step: Step) -> Text {
   mover = room.cabinets[step.cabinet]
   verb = if mover.has_wheels { "Roll" } else { "Drag" }
-  if room.ends_outside(step) { return "{verb} {heading(step).name}, out through the door" }
+  if room.ends_outside(step) { return "{verb} {step.heading().name}, out through the door" }
 
   motion = if step.is_turn() {
     "Turn a quarter {if step.to.is_turned { "clockwise" } else { "anticlockwise" }}"
   } else {
-    "{verb} {step.distance()} cm {heading(step).name}"
+    "{verb} {step.distance()} cm {step.heading().name}"
   }
 
   if step.to == mover.home { "{motion}, back into its place" } else { motion }

@@ -1,0 +1,86 @@
+// The bar under the drawing, which says what the step shown is, and moves through the plan.
+import icons { Icon }
+import ./chip { Chip }
+import ./playback
+import ./session
+import ./wording
+
+pub view Player() {
+  live count = session.plan.steps.size
+
+  <div class="player">
+    <div class="caption">
+      <Caption/>
+      <div class="buttons">
+        if playback.is_ahead {
+          <button on.click={playback.go_to(0)}>"Back to now"</button>
+        }
+        if @count > 0 {
+          <button
+            class="primary"
+            disabled={playback.is_ahead}
+            on.click={session.set_done(session.current.done.size + 1)}
+          >
+            <Icon name={icons.check}/>"Mark done"
+          </button>
+        }
+      </div>
+    </div>
+    <div class="controls">
+      <button
+        class="ghost icon"
+        aria-label="Previous step"
+        disabled={playback.position == 0}
+        on.click={playback.go_to(playback.position - 1)}
+      >
+        <Icon name={icons.step_back}/>
+      </button>
+      <button class="play" disabled={@count == 0} on.click={playback.toggle()}>
+        if playback.is_playing {
+          <Icon name={icons.pause}/>"Pause"
+        } else {
+          <Icon name={icons.play}/>"Play"
+        }
+      </button>
+      <button
+        class="ghost icon"
+        aria-label="Next step"
+        disabled={playback.step is none}
+        on.click={playback.step_forward()}
+      >
+        <Icon name={icons.step_forward}/>
+      </button>
+      <input
+        type="range"
+        aria-label="Steps to look ahead"
+        min="0"
+        max={@count}
+        disabled={@count == 0}
+        value={playback.position}
+        on.input={playback.go_to(value)}
+      />
+    </div>
+  </div>
+}
+
+view Caption() {
+  live total = session.listing.lines.size
+
+  if playback.step is some(step) {
+    mover = playback.shown.cabinets[step.cabinet]
+    <Chip index={step.cabinet}/>
+    <p>
+      <small>
+        "{if playback.is_ahead { "Preview of" } else { "Next is" }} step {playback.step_number} of {@total}"
+        " · {wording.people(session.current.crew.needed_for(mover))}"
+      </small>
+      <strong>"{mover.name}: {wording.instruction(playback.shown, step)}"</strong>
+    </p>
+  } else if playback.is_ahead {
+    <p><small>"Preview"</small><strong>"This is how the room will be left."</strong></p>
+  } else if session.is_searching {
+    <p class="muted">"Working out the steps…"</p>
+  } else {
+    <p class="muted">"There are no steps to make."</p>
+  }
+}
