@@ -1,0 +1,233 @@
+// Edits to the drawing. Each takes a room and returns the changed one. They keep things on the grid
+// and inside the walls, but let them overlap, which the page points out and doesn't plan for.
+import ./cabinet { Cabinet, Pose }
+import ./floor { Door, DoorWidth, Floor, Ground, Patch, Side, Span, grid, wall_length }
+import ./geometry { Rect }
+import ./room { Room, max_cabinets }
+
+pub type Thing = cabinet(Size) | patch(Size) | door
+
+pub fn snap(length: Int) -> Int { (length + grid / 2).floor_div(grid) * grid }
+
+// Returns none if the thing is no longer there.
+pub fn rect_of(room: Room, thing: Thing) -> Rect? {
+  match thing {
+    :cabinet(index) => room.cabinets.get(index)?.footprint()
+    :patch(index) => room.floor.patches.get(index)?.rect
+    :door => room.floor.doorway()
+  }
+}
+
+// Whatever is drawn on top.
+pub fn thing_at(room: Room, x: Int, y: Int) -> Thing? {
+  if room.cabinets.find_last_where(it => it.footprint().covers(x, y)) is some(index) {
+    return :cabinet(index)
+  }
+
+  if room.floor.patches.find_last_where(it => it.rect.covers(x, y)) is some(index) {
+    return :patch(index)
+  }
+
+  if room.floor.doorway().covers(x, y) { :door } else { none }
+}
+
+// The nearest grid line to `at` on which something of this reach is between 0 and `span`.
+fn kept_in(at: Int, reach: Int, span: Span) -> Int {
+  margin = reach.ceil_div(grid) * grid
+  if 2 * margin > span { snap(span / 2) } else { snap(at).clamp(margin, span - margin) }
+}
+
+// A cabinet that's at home takes its home along. One that's parked keeps the home that it had.
+fn placed(cabinet: Cabinet, floor: Floor, x: Int, y: Int, is_turned: Bool = false) -> Cabinet {
+  (across, down) = cabinet.reach(is_turned)
+  pose = Pose { x: kept_in(x, across, floor.width), y: kept_in(y, down, floor.depth), is_turned }
+  Cabinet { ..cabinet, pose, home: if cabinet.pose == cabinet.home { pose } else { cabinet.home } }
+}
+
+fn settled(cabinet: Cabinet, floor: Floor) -> Cabinet {
+  placed(cabinet, floor, cabinet.pose.x, cabinet.pose.y, is_turned: cabinet.pose.is_turned)
+}
+
+// Replaces a cabinet with an edited one, which is nudged off the wall if it has grown into that.
+pub fn with_cabinet(take room: Room, index: Size, cabinet: Cabinet) -> Room {
+  room.cabinets[index] = if room.is_out(room.cabinets[index]) and room.is_out(cabinet) {
+    cabinet
+  } else {
+    settled(cabinet, room.floor)
+  }
+
+  room
+}
+
+pub fn turned(take room: Room, index: Size) -> Room {
+  pose = room.cabinets[index].pose
+  room.cabinets[index] =
+    placed(room.cabinets[index], room.floor, pose.x, pose.y, is_turned: not pose.is_turned)
+  room
+}
+
+// The rectangle nearest to this one that's inside the room.
+pub fn fitted(floor: Floor, left: Int, top: Int, width: Int, depth: Int) -> Rect {
+  (across, down) = (width.clamp(grid, floor.width), depth.clamp(grid, floor.depth))
+  (x, y) = (left.clamp(0, floor.width - across), top.clamp(0, floor.depth - down))
+  Rect { left: x, top: y, right: x + across, bottom: y + down }
+}
+
+pub fn with_patch(take room: Room, index: Size, patch: Patch) -> Room {
+  room.floor.patches[index] = patch
+  room
+}
+
+// The door nearest to this one that fits in a room of this size.
+fn fitted_door(
+  side: Side,
+  start: Int,
+  width: DoorWidth,
+  room_width: Span,
+  room_depth: Span,
+) -> Door {
+  length = wall_length(side, room_width, room_depth)
+  Door { side, start: snap(start).clamp(0, length - min(width, length)), width: min(width, length) }
+}
+
+pub fn with_door(room: Room, side: Side, start: Int, width: DoorWidth) -> Room {
+  door = fitted_door(side, start, width, room.floor.width, room.floor.depth)
+  Room { ..room, floor: Floor { ..room.floor, door } }
+}
+
+// Centres the door on the nearest part of the outer wall.
+pub fn with_door_near(room: Room, x: Int, y: Int) -> Room {
+  floor = room.floor
+  gaps: List<(Side, Int)> = [
+    (:north, y),
+    (:east, floor.width - x),
+    (:south, floor.depth - y),
+    (:west, x),
+  ]
+  (side, _) = gaps.min_by(it => it.1) else panic("there are four walls")
+  along = if side is :north | :south { x } else { y }
+  with_door(room, side, along - floor.door.width / 2, floor.door.width)
+}
+
+pub fn shifted(take room: Room, thing: Thing, dx: Int, dy: Int) -> Room {
+  match thing {
+    :cabinet(index) => {
+      pose = room.cabinets[index].pose
+      room.cabinets[index] = placed(
+        room.cabinets[index],
+        room.floor,
+        pose.x + dx,
+        pose.y + dy,
+        is_turned: pose.is_turned,
+      )
+      room
+    }
+    :patch(index) => {
+      rect = room.floor.patches[index].rect
+      room.floor.patches[index].rect =
+        fitted(room.floor, rect.left + snap(dx), rect.top + snap(dy), rect.width(), rect.depth())
+      room
+    }
+    :door => {
+      door = room.floor.door
+      with_door(
+        room,
+        door.side,
+        door.start + if door.side is :north | :south { dx } else { dy },
+        door.width,
+      )
+    }
+  }
+}
+
+// Whatever would be left outside a smaller room is brought inside it.
+pub fn resized(room: Room, width: Span, depth: Span) -> Room {
+  old_door = room.floor.door
+  var floor = Floor {
+    width,
+    depth,
+    door: fitted_door(old_door.side, old_door.start, old_door.width, width, depth),
+  }
+
+  for patch in room.floor.patches {
+    rect = fitted(floor, patch.rect.left, patch.rect.top, patch.rect.width(), patch.rect.depth())
+    floor.patches.push(Patch { ..patch, rect })
+  }
+
+  cabinets = room.cabinets.map(it => if room.is_out(it) { it } else { settled(it, floor) })
+  next = Room { ..room, floor, cabinets }
+
+  // The room may have grown over the cabinet that has left it.
+  if room.wanted is some(wanted) and room.is_wanted_out() and not next.is_wanted_out() {
+    return without(next, :cabinet(wanted))
+  }
+
+  next
+}
+
+pub fn without(take room: Room, thing: Thing) -> Room {
+  match thing {
+    :cabinet(index) => {
+      if room.wanted is some(wanted) and wanted >= index {
+        room.wanted = if wanted == index { none } else { wanted - 1 }
+      }
+
+      room.cabinets.remove(index)
+    }
+    :patch(index) => room.floor.patches.remove(index)
+    :door => {}
+  }
+
+  room
+}
+
+// Choosing the next cabinet takes the last one off the drawing, if it has left.
+pub fn wanting(room: Room, index: Size) -> Room {
+  next = Room { ..room, wanted: index }
+  if room.wanted is some(last) and last != index and room.is_wanted_out() {
+    without(next, :cabinet(last))
+  } else {
+    next
+  }
+}
+
+// Returns none if the room can hold no more.
+pub fn with_new_cabinet(take room: Room, rect: Rect) -> (Room, Thing)? {
+  if room.cabinets.size == max_cabinets { return none }
+
+  var number = room.cabinets.size + 1
+  while room.cabinets.any(it => it.name == "Cabinet {number}") { number += 1 }
+  origin = Pose { x: 0, y: 0 }
+  cabinet = Cabinet {
+    name: "Cabinet {number}",
+    width: rect.width().clamp(30, 300),
+    depth: rect.depth().clamp(30, 300),
+    weight: 150,
+    pose: origin,
+    home: origin,
+  }
+
+  room.cabinets.push(
+    placed(cabinet, room.floor, (rect.left + rect.right) / 2, (rect.top + rect.bottom) / 2)
+  )
+  (room, :cabinet(room.cabinets.size - 1))
+}
+
+pub fn with_new_patch(take room: Room, rect: Rect, ground: Ground) -> (Room, Thing) {
+  room.floor.patches.push(Patch { rect, ground })
+  (room, :patch(room.floor.patches.size - 1))
+}
+
+// The first place of this size that has nothing on it, or else the corner.
+pub fn free_spot(room: Room, width: Int, depth: Int) -> Rect {
+  for top in 0..=room.floor.depth - depth by grid {
+    for left in 0..=room.floor.width - width by grid {
+      rect = fitted(room.floor, left, top, width, depth)
+      is_taken = room.floor.patches.any(it => it.rect.overlaps(rect))
+        or room.cabinets.any(it => it.footprint().overlaps(rect))
+      if not is_taken { return rect }
+    }
+  }
+
+  fitted(room.floor, 0, 0, width, depth)
+}

@@ -1,0 +1,55 @@
+import ./fixtures { at, rack, step, store, strewn, wall }
+
+const start =
+  store([rack(50, 100), rack(200, 200), rack(300, 300)], patches: [wall(180, 180, 280, 200)])
+
+const departed = start.after(step(0, at(50, 100), at(50, 460)))
+
+test "a cabinet is picked before the patch under it" {
+  expect thing_at(start, 200, 190) == :cabinet(1) and thing_at(start, 250, 190) == :patch(0)
+  expect thing_at(start, 50, 410) == :door and thing_at(start, 150, 410) is none
+}
+
+test "a dragged cabinet snaps to the grid, stops at the wall, and takes its home along" {
+  moved = shifted(start, :cabinet(1), 34, -900).cabinets[1]
+  expect moved.pose == at(230, 40) and moved.home == moved.pose
+}
+
+test "a parked cabinet that's dragged keeps its home" {
+  parked = start.after(step(2, at(300, 300), at(300, 350)))
+  expect shifted(parked, :cabinet(2), 20, 0).cabinets[2].home == at(300, 300)
+}
+
+test "the door goes to the nearest wall, and stays within it" {
+  expect with_door_near(start, 395, 200).floor.door == Door { side: :east, start: 150, width: 100 }
+  expect with_door_near(start, 390, -15).floor.door == Door { side: :north, start: 300, width: 100 }
+}
+
+test "the wanted cabinet is still the same one after another is removed" {
+  third = wanting(start, 2)
+  expect without(third, :cabinet(0)).wanted == 1 and without(third, :cabinet(2)).wanted is none
+  expect without(start, :cabinet(1)).wanted == 0
+}
+
+test "a cabinet that has left goes from the drawing when the next is chosen, or the room covers it" {
+  next = wanting(departed, 2)
+  expect next.cabinets.size == 2 and next.wanted == 1
+  expect resized(departed, 500, 400).is_wanted_out()
+  expect resized(departed, 400, 500).cabinets.size == 2
+}
+
+test "a room of any size holds all that was in it" (width: Span, depth: Span, seed: u8) {
+  changed = resized(strewn(seed, 5), width, depth)
+  expect changed.cabinets.all(it => changed.floor.area().holds(it.footprint()))
+  expect changed.floor.patches.all(it => changed.floor.area().holds(it.rect))
+}
+
+test "new cabinets fill the free floor, each with its own name, up to the limit" {
+  var filling = store([rack(50, 100)], width: 700, depth: 800)
+  while with_new_cabinet(filling, free_spot(filling, 60, 80)) is some((fuller, _)) {
+    filling = fuller
+  }
+
+  expect filling.cabinets.size == max_cabinets and filling.clashes() == []
+  expect Set.of(filling.cabinets.map(it => it.name)).size == max_cabinets
+}
