@@ -28,18 +28,16 @@
 
 .floor-side { display: flex; flex-direction: column; gap: 0.6rem; padding: 0.75rem 1.1rem; overflow-y: auto; }
 
-.panel {
-  display: flex;
-  flex-direction: column;
-  gap: 0.8rem;
-  padding: 0.75rem 1.1rem;
-  overflow-y: auto;
-  border-left: 1px solid var(--border);
-  background: var(--card);
-}
+.side { display: flex; flex-direction: column; border-left: 1px solid var(--border); background: var(--card); }
+.side [role=tablist] { flex: none; margin: 0; padding-inline: 1.1rem; }
+
+.pane { display: flex; flex: 1; flex-direction: column; gap: 0.8rem; min-height: 0; margin: 0; padding: 0.8rem 1.1rem; overflow-y: auto; }
+
+.fields { display: grid; grid-template-columns: 1fr 1fr; gap: 0.6rem; }
+.fields :is(input, select) { width: 100%; min-width: 0; }
 
 @media (max-width: 900px) {
   .app { --stage-height: 65dvh; display: block; height: auto; }
   .floor-side { padding-inline: 0.6rem; }
-  .panel { border-top: 1px solid var(--border); border-left: 0; }
+  .side { border-top: 1px solid var(--border); border-left: 0; }
 }

@@ -1,5 +1,9 @@
 // Computer Storeroom Shuffle: a planner for getting one heavy cabinet out of a packed room.
 import site
+import widgets/tabs
+import widgets/toasts
+import ./editor { Pane }
+import ./inventory { Inventory }
 import ./plan_panel { PlanPanel }
 import ./player { Player }
 import ./stage { Stage }
@@ -12,6 +16,27 @@ view Page() {
   <div class="app">
     <TopBar/>
     <main class="floor-side"><Stage/><Player/></main>
-    <aside class="panel"><PlanPanel/></aside>
+    <SidePanel/>
+    <toasts.ToastList/>
   </div>
+}
+
+view SidePanel() {
+  <aside class="side">
+    <tabs.Tabs
+      id="panes"
+      aria-label="Panels"
+      items={Pane.all}
+      selected={editor.pane}
+      on.select={editor.show(value)}
+    >
+      view label(pane) { {pane.label} }
+    </tabs.Tabs>
+    <tabs.Panel id="panes" class="pane">
+      match editor.pane {
+        :plan => <PlanPanel/>
+        :cabinets => <Inventory/>
+      }
+    </tabs.Panel>
+  </aside>
 }

@@ -1,4 +1,4 @@
-.cabinet { --paint: var(--idle); --ink: var(--on-idle); outline: none; }
+.cabinet { --paint: var(--idle); --ink: var(--on-idle); outline: none; cursor: pointer; }
 .cabinet[data-part=shifted] { --paint: var(--shifted); --ink: var(--on-shifted); }
 .cabinet[data-part=wanted] { --paint: var(--wanted); --ink: var(--on-wanted); }
 
@@ -8,7 +8,9 @@
   stroke-width: 1.2;
 }
 
-.panel { fill: #231d22; }
+.cabinet:is(:hover, :focus-visible) .body { stroke: var(--motion); stroke-width: 3; }
+
+.front { fill: #231d22; }
 .lamp { fill: #5d4a48; }
 .lamp.lit { fill: #ffb454; }
 .wheel { fill: #231d22; stroke: #f4eee2; stroke-width: 1; }

@@ -28,13 +28,7 @@ pub view CabinetShape(cabinet: Cabinet, index: Size, part: Role, placing: Placin
   (width, depth) = (F64(cabinet.width), F64(cabinet.depth))
   is_sideways = placing.angle > 45.0
 
-  <g
-    class="cabinet"
-    data-index={index}
-    data-part={part}
-    transform="translate({placing.x} {placing.y})"
-    ...
-  >
+  <g class="cabinet" data-part={part} transform="translate({placing.x} {placing.y})" ...>
     <g class="case" transform="rotate({placing.angle})">
       <rect class="body" x={-width / 2.0} y={-depth / 2.0} width={width} height={depth} rx="3"/>
       <FrontPanel width={width} y={depth / 2.0 - 9.0} index={index}/>
@@ -72,7 +66,7 @@ pub view CabinetShape(cabinet: Cabinet, index: Size, part: Role, placing: Placin
 view FrontPanel(width: F64, y: F64, index: Size) {
   lamps = ((width - 24.0) / 5.0).to_int_clamped(1, 18)
 
-  <rect class="panel" x={11.0 - width / 2.0} y={y} width={width - 22.0} height="7" rx="1.5"/>
+  <rect class="front" x={11.0 - width / 2.0} y={y} width={width - 22.0} height="7" rx="1.5"/>
   for lamp in 0..lamps {
     <circle
       class="lamp"

@@ -37,5 +37,5 @@ pub fn steps_to_do(tab: BrowserTab) -> List<Text> { tab.texts(css(".steps li:not
 
 // Where each cabinet is drawn, by the order of the list.
 pub fn drawn_at(tab: BrowserTab, index: Int) -> Text {
-  tab.attribute(css(".cabinet[data-index=\"{index}\"]"), "transform") else "nowhere"
+  tab.attribute(css("#cabinet-{index}"), "transform") else "nowhere"
 }

@@ -1,0 +1,33 @@
+// The changes to the drawing that several controls share.
+import widgets/toasts
+import ./cabinet { Cabinet }
+import ./room { Room }
+import ./session
+import ./sketch
+
+pub fn redraw(drawing: Room) {
+  had_ticks = not session.current.done.is_empty()
+  session.redraw(drawing)
+  if had_ticks and session.current.done.is_empty() {
+    toasts.show(
+      "The ticked steps no longer lead to this drawing, so they're cleared. The plan starts from here."
+    )
+  }
+}
+
+pub fn change_cabinet(index: Size, make_change: fn(edit Cabinet)) {
+  var cabinet = copy session.current.room.cabinets.get(index) else return
+  make_change(edit cabinet)
+  redraw(sketch.with_cabinet(session.current.room, index, cabinet))
+}
+
+pub fn set_pinned(index: Size, is_pinned: Bool) {
+  change_cabinet(index, it => it.is_pinned = is_pinned)
+}
+
+pub fn set_wheels(index: Size, has_wheels: Bool) {
+  change_cabinet(index, it => it.has_wheels = has_wheels)
+}
+
+// Once a cabinet is out, choosing another starts a new job, so nobody expects the ticks to stay.
+pub fn want(index: Size) { session.redraw(sketch.wanting(session.current.room, index)) }

@@ -1,0 +1,65 @@
+import test_tabs { css }
+import ./page_helpers { corridor, figures, headline, let_it_search, open_room, steps_to_do }
+
+with test_tabs
+
+test "a machine is pinned from the floor, and the plan leaves it alone" {
+  tab = open_room(corridor())
+  tab.click("Tape drive (B), 150 kg")
+  expect tab.is_visible("150 kg · takes 3 helpers")
+  tab.click("Pin it in place")
+  let_it_search()
+  expect tab.count(css("#cabinet-1 .pin")) == 1 and steps_to_do(tab) == []
+  expect tab.is_visible(
+    "Every way is shut by something that can't be moved. Tape drive (B) is pinned."
+  )
+  tab.press_in("Tape drive (B), 150 kg, pinned", "enter")
+  tab.click("Unpin it")
+  let_it_search()
+  expect figures(tab) == ["1", "3", "3"]
+}
+
+test "a parked cabinet can be kept where it stands, without losing the ticks" {
+  tab = open_room(corridor())
+  tab.click("Mark done")
+  tab.click(css("#cabinet-1"))
+  tab.click("Keep it where it now stands")
+  let_it_search()
+  expect steps_to_do(tab) == ["Roll south, out through the door"]
+    and tab.is_checked("Step 1 is done")
+}
+
+test "once one cabinet is out, another can be chosen" {
+  tab = open_room(corridor())
+  tab.click("Step 3 is done")
+  tab.click(css("#cabinet-1"))
+  tab.click("Get this one out")
+  let_it_search()
+  expect headline(tab) == "There's a way out for Tape drive" and tab.count(css(".cabinet")) == 1
+  expect steps_to_do(tab) == ["Drag south, out through the door"]
+}
+
+test "the list of cabinets shows the helpers that each takes, as wheels and strengths change" {
+  tab = open_room(corridor())
+  tab.click("Cabinets")
+  expect tab.texts(css("tbody td"))
+    == ["A PDP-11", "350", "2", "", "", "B Tape drive", "150", "3", "", ""]
+  expect tab.count(css("#cabinet-1 .wheel")) == 0
+  tab.click("Tape drive has working wheels")
+  expect tab.count(css("#cabinet-1 .wheel")) == 4
+  tab.type("Each helper rolls (kg)", "100")
+  tab.press("enter")
+  expect tab.texts(css("tbody td:nth-child(3)")) == ["4", "2"]
+  tab.type("Each helper rolls (kg)", "0")
+  tab.press("enter")
+  expect tab.texts(css("tbody td:nth-child(3)")) == ["4", "2"]
+}
+
+test "a tick in a sorted list goes to the right cabinet" {
+  tab = open_room(corridor())
+  tab.click("Cabinets")
+  tab.click("kg")
+  expect tab.texts(css("tbody td:nth-child(2)")) == ["150", "350"]
+  tab.click("Tape drive is pinned")
+  expect tab.count(css("#cabinet-1 .pin")) == 1 and tab.count(css(".pin")) == 1
+}
