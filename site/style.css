@@ -28,6 +28,8 @@
 
 .floor-side { display: flex; flex-direction: column; gap: 0.6rem; padding: 0.75rem 1.1rem; overflow-y: auto; }
 
+.under-floor { display: grid; align-content: center; min-height: 6.5rem; gap: 0.3rem; padding: 0.6rem 0.8rem; border: 1px solid var(--border); border-radius: calc(var(--radius) * 1.5); background: var(--card); }
+
 .side { display: flex; flex-direction: column; border-left: 1px solid var(--border); background: var(--card); }
 .side [role=tablist] { flex: none; margin: 0; padding-inline: 1.1rem; }
 

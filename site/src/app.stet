@@ -7,6 +7,7 @@ import ./inventory { Inventory }
 import ./plan_panel { PlanPanel }
 import ./player { Player }
 import ./stage { Stage }
+import ./tool_bar { ToolBar }
 import ./top_bar { TopBar }
 
 // The search is about four times as fast in Wasm.
@@ -15,7 +16,9 @@ const config = site.Config { base: "./", wasm: ["site/src/planner"] }
 view Page() {
   <div class="app">
     <TopBar/>
-    <main class="floor-side"><Stage/><Player/></main>
+    <main class="floor-side">
+      <Stage/>if editor.is_drawing { <ToolBar/> } else { <Player/> }
+    </main>
     <SidePanel/>
     <toasts.ToastList/>
   </div>
@@ -35,6 +38,7 @@ view SidePanel() {
     <tabs.Panel id="panes" class="pane">
       match editor.pane {
         :plan => <PlanPanel/>
+        :draw => <p class="muted">"Use the tools under the drawing."</p>
         :cabinets => <Inventory/>
       }
     </tabs.Panel>

@@ -10,6 +10,8 @@
 
 .cabinet:is(:hover, :focus-visible) .body { stroke: var(--motion); stroke-width: 3; }
 
+.cabinet.clash .body { fill-opacity: 0.7; stroke: var(--weak); stroke-width: 4; }
+
 .front { fill: #231d22; }
 .lamp { fill: #5d4a48; }
 .lamp.lit { fill: #ffb454; }

@@ -1,5 +1,3 @@
-.player { display: grid; gap: 0.3rem; padding: 0.6rem 0.8rem; border: 1px solid var(--border); border-radius: calc(var(--radius) * 1.5); background: var(--card); }
-
 .caption { display: flex; flex-wrap: wrap; align-items: center; gap: 0.7rem; min-height: 2.9rem; font-size: 1.05rem; }
 .caption p { display: grid; flex: 1 1 14rem; margin: 0; line-height: 1.3; overflow-wrap: anywhere; }
 .caption small { color: var(--muted-foreground); }

@@ -8,7 +8,7 @@ import ./wording
 pub view Player() {
   live count = session.plan.steps.size
 
-  <div class="player">
+  <div class="under-floor">
     <div class="caption">
       <Caption/>
       <div class="buttons">

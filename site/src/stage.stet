@@ -1,8 +1,11 @@
 // The drawing of the room.
+import extra/zoomable { Zoomable }
 import ./cabinet { Cabinet }
 import ./cabinet_menu { CabinetMenu }
 import ./cabinet_view { CabinetShape, Placing }
 import ./chip
+import ./draw_layer { DrawLayer }
+import ./editor
 import ./floor_view { PatchShape, Shell }
 import ./playback
 import ./session
@@ -12,39 +15,50 @@ import ./wording
 
 pub view Stage() {
   var menu_for: Size? = none
-  live store = playback.shown
+  live store = if editor.is_drawing { editor.drawing } else { playback.shown }
+  live clashes = @store.clashes()
+
+  // The frame ignores a drag until it ends, or the picture would shift under the pointer.
   live frame = viewport.of(session.current.room)
 
-  // The menu is about the room as it stands, so any preview ends.
-  fn open_menu(index: Size) {
+  fn choose(index: Size) {
+    if editor.is_drawing { return editor.pick(:cabinet(index)) }
+
+    // The menu is about the room as it stands, so any preview ends.
     playback.go_to(0)
     @menu_for = index
   }
 
   <div class="stage" style.--aspect={F64(@frame.width()) / F64(@frame.depth())}>
-    <svg
-      id="floor"
-      role="group"
-      aria-label="The storeroom, from above"
-      viewBox="{@frame.left} {@frame.top} {@frame.width()} {@frame.depth()}"
-    >
-      <Shell plan={@store.floor}/>
-      for i, patch in @store.floor.patches key i { <PatchShape patch={patch}/> }
-      <Homes store={@store}/>
-      <Trail store={@store} steps={session.plan.steps[playback.position..]}/>
-      if playback.step is some(step) { <SweptFloor store={@store} step={step}/> }
-      for index, cabinet in @store.cabinets key index {
-        <Machine cabinet={cabinet} index={index} on.choose={open_menu(index)}/>
-      }
-      if not playback.is_playing and playback.step is some(step) {
-        <Arrow store={@store} step={step}/>
-      }
-    </svg>
+    <Zoomable label="The storeroom, from above">
+      <svg id="floor" viewBox="{@frame.left} {@frame.top} {@frame.width()} {@frame.depth()}">
+        <Shell plan={@store.floor}/>
+        for i, patch in @store.floor.patches key i { <PatchShape patch={patch}/> }
+        <Homes store={@store}/>
+        if not editor.is_drawing {
+          <Trail store={@store} steps={session.plan.steps[playback.position..]}/>
+          if playback.step is some(step) { <SweptFloor store={@store} step={step}/> }
+        }
+        for index, cabinet in @store.cabinets key index {
+          <Machine
+            cabinet={cabinet}
+            index={index}
+            clashes={@clashes.has(index)}
+            on.choose={choose(index)}
+          />
+        }
+        if editor.is_drawing {
+          <DrawLayer frame={@frame}/>
+        } else if not playback.is_playing and playback.step is some(step) {
+          <Arrow store={@store} step={step}/>
+        }
+      </svg>
+    </Zoomable>
     if @menu_for is some(index) { <CabinetMenu index={index} on.close={@menu_for = none}/> }
   </div>
 }
 
-view Machine(cabinet: Cabinet, index: Size, on.choose) {
+view Machine(cabinet: Cabinet, index: Size, clashes: Bool, on.choose) {
   live placing = match playback.moving {
     some((mover, partway)) if mover == index => partway
     else => Placing.of(cabinet.pose)
@@ -54,6 +68,7 @@ view Machine(cabinet: Cabinet, index: Size, on.choose) {
 
   <CabinetShape
     id="cabinet-{index}"
+    class.clash={clashes}
     role="button"
     tabindex="0"
     aria-label="{cabinet.name} ({wording.tag(index)}), {cabinet.weight} kg{@pinned}"

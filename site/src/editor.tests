@@ -1,0 +1,104 @@
+import json
+import test_tabs { BrowserTab, css }
+import ./fixtures { rack, store, weak }
+import ./page_helpers { corridor, drawn_at, headline, let_it_search, open_room }
+import ./viewport
+import ./job
+
+with test_tabs
+
+const start = store([rack(50, 100), rack(200, 200)], patches: [weak(250, 300, 350, 350, 100)])
+
+fn open_drawing() -> BrowserTab {
+  tab = open_room(start)
+  tab.click("Draw")
+  tab
+}
+
+// Points at a place on the floor, which is given in centimetres.
+fn aim(tab: BrowserTab, x: Int, y: Int) {
+  frame = viewport.of(start)
+  scale = tab.bounding_box(css("#sheet")).width / F64(frame.width())
+  tab.point_at(css("#sheet"), F64(x - frame.left) * scale, F64(y - frame.top) * scale)
+}
+
+fn begin_drag(tab: BrowserTab, from: (Int, Int), to: (Int, Int)) {
+  aim(tab, from.0, from.1)
+  tab.pointer_down()
+  aim(tab, to.0, to.1)
+}
+
+fn drag_across(tab: BrowserTab, from: (Int, Int), to: (Int, Int)) {
+  begin_drag(tab, from, to)
+  tab.pointer_up()
+}
+
+fn box(tab: BrowserTab, selector: Str) -> Text {
+  ["x", "y", "width", "height"].map(name => tab.attribute(css(selector), name) else "").join(" ")
+}
+
+test "a drag moves a cabinet as it goes, and is one step of Undo" {
+  tab = open_drawing()
+  begin_drag(tab, (210, 190), (250, 190))
+  expect drawn_at(tab, 1) == "translate(240 200)"
+  aim(tab, 310, 130)
+  tab.pointer_up()
+  expect drawn_at(tab, 1) == "translate(300 140)"
+  tab.click("Undo")
+  expect drawn_at(tab, 1) == "translate(200 200)" and tab.is_disabled("Undo")
+}
+
+test "a shaky click picks a cabinet, and doesn't move it" {
+  tab = open_drawing()
+  drag_across(tab, (200, 200), (202, 201))
+  expect box(tab, ".picked") == "170 160 60 80" and tab.is_disabled("Undo")
+}
+
+test "walls and cabinets are drawn from any corner, and stop at the room's edge" {
+  tab = open_drawing()
+  tab.click("Wall")
+  drag_across(tab, (410, 60), (300, 20))
+  expect box(tab, ".wall") == "300 20 100 40"
+  tab.click("Cabinet")
+  drag_across(tab, (120, 20), (240, 100))
+  expect drawn_at(tab, 2) == "translate(180 60)"
+    and box(tab, "#cabinet-2 .body") == "-60 -40 120 80"
+}
+
+test "a weak spot is stretched by its corner, and the door is carried to another wall" {
+  tab = open_drawing()
+  drag_across(tab, (300, 320), (300, 320))
+  drag_across(tab, (350, 350), (380, 390))
+  expect box(tab, ".weak") == "250 300 130 90"
+  drag_across(tab, (50, 410), (405, 150))
+  expect box(tab, ".doorway") == "400 100 20 100"
+}
+
+test "cabinets that are dropped on each other are marked, and get no plan" {
+  tab = open_drawing()
+  drag_across(tab, (200, 200), (90, 120))
+  let_it_search()
+  expect tab.count(css(".cabinet.clash")) == 2
+  tab.click("Plan")
+  expect headline(tab) == "The drawing needs mending"
+}
+
+test "a drag is dropped if another tab changes the room under it" {
+  tab = open_drawing()
+  begin_drag(tab, (200, 200), (300, 200))
+  tab.store(:local, "storeroom", json.encode(job.Job { room: store([rack(50, 100)]) }))
+  tab.pointer_up()
+  expect tab.count(css(".cabinet")) == 1 and drawn_at(tab, 0) == "translate(50 100)"
+}
+
+test "moving a parked cabinet by hand clears the ticks, but it's still put back" {
+  tab = open_room(store([rack(50, 100), rack(50, 350)], patches: [weak(250, 300, 350, 350, 100)]))
+  tab.click("Mark done")
+  tab.click("Draw")
+  drag_across(tab, (130, 350), (200, 100))
+  let_it_search()
+  expect tab.has_text(css(".toast"), "they're cleared")
+  tab.click("Plan")
+  expect tab.count(css(".steps .done")) == 0
+  expect (page_helpers.steps_to_do(tab).last() else "").ends_with("back into its place")
+}
