@@ -36,7 +36,7 @@
 .pane { display: flex; flex: 1; flex-direction: column; gap: 0.8rem; min-height: 0; margin: 0; padding: 0.8rem 1.1rem; overflow-y: auto; }
 
 .fields { display: grid; grid-template-columns: 1fr 1fr; gap: 0.6rem; }
-.fields :is(input, select) { width: 100%; min-width: 0; }
+.fields :is(input:not([type=checkbox]), select) { width: 100%; min-width: 0; }
 
 @media (max-width: 900px) {
   .app { --stage-height: 65dvh; display: block; height: auto; }

@@ -2,6 +2,7 @@
 import site
 import widgets/tabs
 import widgets/toasts
+import ./draw_panel { DrawPanel }
 import ./editor { Pane }
 import ./inventory { Inventory }
 import ./plan_panel { PlanPanel }
@@ -38,7 +39,7 @@ view SidePanel() {
     <tabs.Panel id="panes" class="pane">
       match editor.pane {
         :plan => <PlanPanel/>
-        :draw => <p class="muted">"Use the tools under the drawing."</p>
+        :draw => <DrawPanel/>
         :cabinets => <Inventory/>
       }
     </tabs.Panel>

@@ -97,3 +97,9 @@ pub fn remove() {
   edits.redraw(sketch.without(session.current.room, thing))
   pick(none)
 }
+
+// The cabinets may be renumbered, if the last one to be wanted has left.
+pub fn want(index: Size) {
+  edits.want(index)
+  pick(session.current.room.wanted.map(wanted => Thing.cabinet(wanted)))
+}

@@ -1,0 +1,246 @@
+// The side panel for drawing, with the figures of whatever is picked and of the room itself.
+import icons { Icon }
+import unicode
+import ./chip { Chip }
+import ./editor
+import ./edits
+import ./floor { DoorWidth, Offset, Patch, Side, Span }
+import ./geometry { Rect }
+import ./session
+import ./sketch { Thing, snap }
+import ./wording
+
+live store = session.current.room
+
+pub view DrawPanel() {
+  match editor.picked {
+    some(:cabinet(index)) => <CabinetForm key={index} index={index}/>
+    some(:patch(index)) => <PatchForm key={index} index={index}/>
+    else => <p class="muted">
+      "Pick something on the floor to edit it, or draw more with the tools under it."
+    </p>
+  }
+  <RoomForm/>
+  <Outlook/>
+}
+
+view CabinetForm(index: Size) {
+  cabinet = @store.cabinets.get(index) else return
+
+  fn rename(typed: Str) {
+    name = unicode.trim(typed)
+    if not name.is_empty() { edits.change_cabinet(index, it => it.name = name) }
+  }
+
+  <section>
+    <h2><Chip index={index}/>"Cabinet"<Remove/></h2>
+    <div class="fields">
+      <label>"Name" <input maxlength="40" value={cabinet.name} on.change={rename(value)}/></label>
+      <label>
+        "Weight (kg)"
+        <input
+          type="number"
+          min="1"
+          value={cabinet.weight}
+          on.change={edits.change_cabinet(index, it => it.weight = value)}
+        />
+      </label>
+      <label>
+        "Width (cm)"
+        <input
+          type="number"
+          value={cabinet.width}
+          on.change={edits.change_cabinet(index, it => it.width = value)}
+        />
+      </label>
+      <label>
+        "Depth (cm)"
+        <input
+          type="number"
+          value={cabinet.depth}
+          on.change={edits.change_cabinet(index, it => it.depth = value)}
+        />
+      </label>
+      <Position thing={:cabinet(index)} rect={cabinet.footprint()}/>
+      <label>
+        <input
+          type="checkbox"
+          checked={cabinet.has_wheels}
+          on.change={edits.set_wheels(index, checked)}
+        />
+        "Working wheels"
+      </label>
+      <label>
+        <input
+          type="checkbox"
+          checked={cabinet.is_pinned}
+          on.change={edits.set_pinned(index, checked)}
+        />
+        "Pinned"
+      </label>
+      <button on.click={editor.turn()}><Icon name={icons.rotate_cw}/>"Turn it"</button>
+      <button disabled={@store.wanted == index} on.click={editor.want(index)}>
+        <Icon name={icons.log_out}/>"Get this one out"
+      </button>
+    </div>
+    if @store.is_on_weak_floor(cabinet) {
+      <p class="alert warning">
+        "It stands on floor that's too weak for it, so no plan will move it."
+      </p>
+    }
+  </section>
+}
+
+view PatchForm(index: Size) {
+  patch = @store.floor.patches.get(index) else return
+
+  fn reshape(width: Offset, depth: Offset) {
+    now = @store.floor.patches.get(index) else return
+    rect = sketch.fitted(@store.floor, now.rect.left, now.rect.top, width, depth)
+    edits.redraw(sketch.with_patch(@store, index, Patch { ..now, rect }))
+  }
+
+  <section>
+    <h2>
+      if patch.ground is :wall { "Wall" } else { "Weak floor" }<Remove/>
+    </h2>
+    <div class="fields">
+      <label>
+        "Across (cm)"
+        <input
+          type="number"
+          step="10"
+          value={patch.rect.width()}
+          on.change={reshape(tens(value), tens(patch.rect.depth()))}
+        />
+      </label>
+      <label>
+        "Down (cm)"
+        <input
+          type="number"
+          step="10"
+          value={patch.rect.depth()}
+          on.change={reshape(tens(patch.rect.width()), tens(value))}
+        />
+      </label>
+      <Position thing={:patch(index)} rect={patch.rect}/>
+      if patch.ground is :weak(limit) {
+        <label>
+          "Bears up to (kg)"
+          <input
+            type="number"
+            min="1"
+            value={limit}
+            on.change={edits.redraw(sketch.with_patch(@store, index, Patch {
+              ..patch,
+              ground: :weak(value),
+            }))}
+          />
+        </label>
+      }
+    </div>
+  </section>
+}
+
+// Rounds up, so that a wall or a weak spot is never drawn smaller than it was measured.
+fn tens(length: Int) -> Offset { length.clamp(0, 2000).round_up(10) }
+
+view Position(thing: Thing, rect: Rect) {
+  fn move_to(left: Int, top: Int) {
+    (dx, dy) = (left.clamp(-5000, 5000) - rect.left, top.clamp(-5000, 5000) - rect.top)
+    edits.redraw(sketch.shifted(@store, thing, dx, dy))
+  }
+
+  <label>
+    "From west wall (cm)"
+    <input
+      type="number"
+      step="10"
+      min={rect.left % 10}
+      value={rect.left}
+      on.change={move_to(value, rect.top)}
+    />
+  </label>
+  <label>
+    "From north wall (cm)"
+    <input
+      type="number"
+      step="10"
+      min={rect.top % 10}
+      value={rect.top}
+      on.change={move_to(rect.left, value)}
+    />
+  </label>
+}
+
+view Remove() {
+  <button class="ghost small remove" on.click={editor.remove()}>
+    <Icon name={icons.trash_2}/>"Remove"
+  </button>
+}
+
+view RoomForm() {
+  (width, depth, door) = (@store.floor.width, @store.floor.depth, @store.floor.door)
+
+  fn resize(across: Span, down: Span) { edits.redraw(sketch.resized(@store, across, down)) }
+  fn set_door(side: Side, start: Offset, opening: DoorWidth) {
+    edits.redraw(sketch.with_door(@store, side, start, opening))
+  }
+
+  <section>
+    <h2>"Room"</h2>
+    <div class="fields">
+      <label>
+        "West to east (cm)"
+        <input type="number" step="10" value={width} on.change={resize(value, depth)}/>
+      </label>
+      <label>
+        "North to south (cm)"
+        <input type="number" step="10" value={depth} on.change={resize(width, value)}/>
+      </label>
+    </div>
+    <div class="fields thirds">
+      <label>
+        "Door's wall"
+        <select value={door.side} on.change={set_door(value, door.start, door.width)}>
+          for side in Side.all { <option value={side.name}>{side.name}</option> }
+        </select>
+      </label>
+      <label>
+        "Opening (cm)"
+        <input
+          type="number"
+          step="10"
+          value={door.width}
+          on.change={set_door(door.side, door.start, value)}
+        />
+      </label>
+      <label>
+        "Starts at (cm)"
+        <input
+          type="number"
+          step="10"
+          value={door.start}
+          on.change={set_door(door.side, value, door.width)}
+        />
+      </label>
+    </div>
+  </section>
+}
+
+// What the search makes of the drawing so far.
+view Outlook() {
+  <p class="outlook" role="status">
+    if session.is_searching {
+      "Searching for a way…"
+    } else if not @store.clashes().is_empty() {
+      "Overlapping: {wording.titles(@store, @store.clashes())}."
+    } else if session.current.outlook == :stuck {
+      "No way out was found. The Plan tab says why."
+    } else if @store.wanted is none {
+      "No cabinet is chosen to come out yet."
+    } else {
+      "The plan has {session.plan.steps.size.with_noun("step", "steps")} to go, and moves {session.listing.shifted.size.with_noun("other cabinet", "other cabinets")}."
+    }
+  </p>
+}
