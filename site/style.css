@@ -20,13 +20,15 @@
 }
 
 .app {
-  --stage-height: max(100dvh - 14.5rem, 18rem);
+  --stage-height: max(100dvh - 15.25rem, 18rem);
   display: grid;
   grid-template: auto minmax(0, 1fr) / minmax(0, 1fr) 25rem;
   height: 100dvh;
 }
 
 .floor-side { display: flex; flex-direction: column; gap: 0.6rem; padding: 0.75rem 1.1rem; overflow-y: auto; }
+
+.scene { position: relative; display: flex; flex: 1; flex-direction: column; gap: 0.2rem; }
 
 .under-floor { display: grid; align-content: center; min-height: 6.5rem; gap: 0.3rem; padding: 0.6rem 0.8rem; border: 1px solid var(--border); border-radius: calc(var(--radius) * 1.5); background: var(--card); }
 

@@ -5,6 +5,7 @@ import widgets/toasts
 import ./draw_panel { DrawPanel }
 import ./editor { Pane }
 import ./inventory { Inventory }
+import ./legend { Legend }
 import ./plan_panel { PlanPanel }
 import ./player { Player }
 import ./stage { Stage }
@@ -18,7 +19,8 @@ view Page() {
   <div class="app">
     <TopBar/>
     <main class="floor-side">
-      <Stage/>if editor.is_drawing { <ToolBar/> } else { <Player/> }
+      <div class="scene"><Stage/><Legend/></div>
+      if editor.is_drawing { <ToolBar/> } else { <Player/> }
     </main>
     <SidePanel/>
     <toasts.ToastList/>

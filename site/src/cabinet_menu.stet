@@ -28,7 +28,7 @@ pub view CabinetMenu(index: Size, on.close) {
     </menus.MenuItem>
     <menus.MenuItem on.click={edits.set_wheels(index, not cabinet.has_wheels)}>
       <Icon name={icons.circle_dot}/>
-      if cabinet.has_wheels { "Its wheels don't work" } else { "Its wheels work" }
+      if cabinet.has_wheels { "Mark its wheels as broken" } else { "Mark its wheels as working" }
     </menus.MenuItem>
     if store.wanted != index {
       <menus.MenuItem on.click={edits.want(index)}>

@@ -28,10 +28,10 @@ fn entries() -> List<Entry> {
 pub view Inventory() {
   live columns = [
     data_table.column("name", "Cabinet"),
-    data_table.column("weight", "kg", numeric: true),
-    data_table.column("helpers", "Helpers", numeric: true),
-    data_table.column("has_wheels", "Wheels", sortable: false),
-    data_table.column("is_pinned", "Pin", sortable: false),
+    data_table.column("weight", "kg", width: 52, numeric: true),
+    data_table.column("helpers", "Helpers", width: 76, numeric: true),
+    data_table.column("has_wheels", "Wheels", sortable: false, width: 60),
+    data_table.column("is_pinned", "Pin", sortable: false, width: 48),
   ]
   live table = data_table.table(entries(), entry => "{entry.index}", @columns, is_paged: false)
 

@@ -6,3 +6,8 @@
 .controls { display: flex; align-items: center; gap: 0.25rem; }
 .controls input { flex: 1; min-width: 0; margin-left: 0.6rem; }
 .play { min-width: 5.6rem; }
+
+@media (max-width: 560px) {
+  .buttons { width: 100%; margin-bottom: 0.3rem; }
+  .buttons button { flex: 1; }
+}
