@@ -1,7 +1,8 @@
-import test_tabs { css, open_tab }
+import test_tabs { css, open_tab, wait }
 import ./page_helpers {
   corridor, drawn_at, figures, headline, let_it_search, open_room, steps_to_do,
 }
+import ./fixtures
 
 with test_tabs
 
@@ -99,4 +100,26 @@ test "the page goes on working when the browser won't save" {
   let_it_search()
   tab.click("Step 1 is done")
   expect figures(tab) == ["1", "2", "3"] and tab.texts(css("output")) == ["4"]
+}
+
+test "the page says how many helpers would find a way, and takes that plan in one click" {
+  tab = open_room(corridor())
+  for _ in 0..3 { tab.click("One helper fewer") }
+  expect tab.is_disabled("One helper fewer")
+  wait(1s)
+  tab.click("With 3, there's a way")
+  expect tab.texts(css("output")) == ["3"] and figures(tab) == ["1", "3", "3"]
+  wait(1s)
+  expect tab.is_visible("Count yourself if you're pushing")
+}
+
+test "a room with nowhere to park is told so, even after a longer search" {
+  set_time_limit(120s)
+  var start = corridor()
+  start.floor.patches = [fixtures.wall(60, 0, 120, 400)]
+  tab = open_room(start)
+  tab.click("Search for longer")
+  expect headline(tab) == "Searching for a way…"
+  let_it_search()
+  expect tab.has_text(css(".verdict"), "a way may still exist")
 }

@@ -13,10 +13,6 @@ import ./route { Goal, Meter }
 // How long a chain of cabinets may be, in which each is in the way of the one before.
 const longest_chain = 16
 
-// Once there's a way out, the search stops early if enough attempts in a row fail to better it. It
-// allows one for each so much of its limit.
-const work_per_failure = 50_000
-
 pub type Shuffler {
   crew: Crew,
   // The search gives up once the meter passes this.
@@ -40,9 +36,10 @@ pub fn Shuffler.find_way_out(edit self, room: Room, wanted: Size) -> Draft? {
     return best
   }
 
+  // Once there's a way out, this many attempts in a row may fail to better it.
+  patience = 100 + @limit / 50_000
   var failures = 0
-  while not @is_spent()
-      and not (best.room.is_wanted_out() and failures * work_per_failure > @limit) {
+  while not @is_spent() and not (best.room.is_wanted_out() and failures > patience) {
     var draft = Draft { room }
     if @rng.chance(0.5) {
       draft.follow(best.steps[..@rng.below(max(best.steps.size, 1))])

@@ -32,7 +32,14 @@ view HelperCount() {
   <div class="helpers">
     <div>
       <strong>"Helpers present"</strong>
-      <small class="muted">"Count yourself if you're pushing"</small>
+
+      if session.offer is some(offer) {
+        <button class="link offer" on.click={session.accept_offer()}>
+          {wording.offer_text(offer)}
+        </button>
+      } else {
+        <small class="muted">"Count yourself if you're pushing"</small>
+      }
     </div>
     <button
       class="icon"

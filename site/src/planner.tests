@@ -1,5 +1,4 @@
 import ./cabinet { Cabinet }
-import ./draft { others_moved }
 import ./fixtures { at, packed, rack, step, store, strewn, wall }
 
 const effort = 600_000
@@ -83,4 +82,20 @@ test "a replan from any point in a plan also finishes the job" {
   request = Request { room: first.rooms[done], crew: Crew {}, done: first.steps[..done] }
   second = planned(request) else panic("the rest of the first plan would do")
   expect second.end().is_wanted_out() and second.end().strays() == []
+}
+
+fn offer_for(start: Room, helpers: Helpers) -> (Int, Gain)? {
+  request = Request { room: start, crew: Crew { helpers }, effort }
+  offer = try with_more_helpers(request, best_steps(request))
+  (offer.helpers, offer.gain)
+}
+
+test "more helpers are suggested only if they'd do better" {
+  // One gate has two light cabinets in it, and the other has one that takes 4 helpers.
+  cabinets = [rack(50, 40), rack(40, 150), rack(40, 230), rack(260, 190, weight: 700)]
+  gates = store(cabinets, patches: [wall(80, 110, 220, 270)], width: 300)
+  expect offer_for(gates, 1) == (4, :fewer_moved(1))
+  expect offer_for(gates, 4) is none
+  expect offer_for(corridor, 0) == (3, :a_way_out)
+  expect offer_for(corridor.after(aside), 1) == (3, :more_put_back)
 }

@@ -6,7 +6,7 @@ import ./cabinet { Crew }
 import ./examples { Example }
 import ./job { Job }
 import ./outline
-import ./planner { Request, usual_effort }
+import ./planner { Offer, Request, usual_effort }
 import ./room { Room }
 
 live store = storage.slot(
@@ -27,7 +27,7 @@ pub live can_redo = @history.can_redo()
 // The job as this tab last left it.
 var own: Job? = none
 
-pub var effort = usual_effort
+var effort = usual_effort
 
 // Undo mustn't erase another tab's work. But a tab that only finished the search first did none.
 fn notice_other_tab() {
@@ -77,20 +77,55 @@ pub fn search_longer() {
   @effort = 10 * usual_effort
 }
 
-task search {
-  run while @is_searching
-  restart on @current
-
-  asked = @current
-  request = Request {
+fn request_for(asked: Job) -> Request {
+  Request {
     room: asked.room,
     crew: asked.crew,
     done: asked.done,
     ahead: asked.ahead,
     effort: @effort,
   }
+}
+
+task search {
+  run while @is_searching
+  restart on @current
+
+  asked = @current
+  request = request_for(asked)
 
   // If no worker will start, a page that stalls for a second is better than one with no plan.
   found = await worker.run(() => planner.best_steps(request)) else planner.best_steps(request)
   @store.change(it => if it == asked { it.settle(found) })
+  @effort = usual_effort
+}
+
+// An offer, and the job that it was worked out for.
+var last_offer: (Job, Offer)? = none
+
+pub live offer = if @last_offer is some((asked, found)) and asked == @current {
+  some(found)
+} else {
+  none
+}
+
+task look_for_offer {
+  run while not @is_searching
+  restart on @current
+
+  // There's no need to search after each of a quick run of changes.
+  await sleep(500ms)
+  asked = @current
+  request = request_for(asked)
+  present = if asked.outlook == :planned { some(asked.ahead) } else { none }
+  found = await worker.run(() => planner.with_more_helpers(request, present)) else return
+  @last_offer = found.map(it => (asked, it))
+}
+
+pub fn accept_offer() {
+  taken = @offer else return
+  change(it => {
+    it.set_crew(Crew { ..it.crew, helpers: taken.helpers })
+    it.settle(taken.steps)
+  })
 }

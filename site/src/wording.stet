@@ -1,5 +1,6 @@
 // How cabinets, lengths and steps are put into words.
 import ./cabinet { Crew }
+import ./planner { Offer }
 import ./room { Room, Step }
 import ./snag { Snag }
 
@@ -59,6 +60,16 @@ pub fn instruction(room: Room, step: Step) -> Text {
 }
 
 pub fn people(count: Int) -> Text { count.with_noun("helper", "helpers") }
+
+pub fn offer_text(offer: Offer) -> Text {
+  gain = match offer.gain {
+    :a_way_out => "there's a way"
+    :more_put_back => "more can be put back"
+    :fewer_moved(count) => "move {count.with_noun("cabinet", "cabinets")} fewer"
+  }
+
+  "With {offer.helpers}, {gain}"
+}
 
 // Why a cabinet stays where it is, or none if nothing about it is to blame.
 pub fn why_fixed(room: Room, crew: Crew, index: Size) -> Text? {
