@@ -45,3 +45,11 @@
   .floor-side { padding-inline: 0.6rem; }
   .side { border-top: 1px solid var(--border); border-left: 0; }
 }
+
+/* A printout is the drawing and then the side panel, to take into the storeroom. */
+@media print {
+  .app { --stage-height: 11cm; display: block; height: auto; }
+  .floor-side, .pane { overflow: visible; }
+  .side { border: 0; }
+  .app :is(.under-floor, [role=tablist], .zoomable-buttons, button.icon, .offer) { display: none; }
+}

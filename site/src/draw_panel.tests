@@ -26,7 +26,9 @@ test "a room is drawn from nothing with the keyboard, and gets a plan" {
   tab = open_room(corridor())
   tab.click("Rooms")
   tab.click("An empty room")
+  expect tab.attribute("Move", "aria-pressed") == "true"
   let_it_search()
+  tab.click("Plan")
   expect headline(tab) == "Which cabinet should come out?"
   tab.click("Draw")
   add(tab, "Cabinet")

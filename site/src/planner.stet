@@ -71,8 +71,9 @@ export fn with_more_helpers(request: Request, present: List<Step>?) -> Offer? {
   counts = List
     .filled_by(max_helpers + 1, count => count)
     .filter(count => count > crew.helpers and needs.has(count))
+  var larger = Request { ..request, effort: request.effort / 2 }
   for helpers in counts[..min(counts.size, 4)] {
-    larger = Request { ..request, crew: Crew { ..crew, helpers }, effort: request.effort / 2 }
+    larger.crew.helpers = helpers
     steps = best_steps(larger) else continue
 
     // A plan that the present crew could manage was only luckier.

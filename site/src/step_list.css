@@ -23,3 +23,8 @@ li[aria-current] { background: color-mix(in srgb, var(--motion) 13%, transparent
 
 .done .what { opacity: 0.65; }
 .done .how { text-decoration: line-through; }
+
+@media print {
+  .steps { overflow: visible; columns: 2; }
+  h3 { break-after: avoid; }
+}

@@ -11,7 +11,7 @@ header {
 
 hgroup { flex: 1; min-width: 0; margin: 0; }
 h1 { margin: 0; font-size: 1.2rem; line-height: 1.2; }
-p { margin: 0; color: var(--muted-foreground); font-size: 0.85rem; }
+hgroup p { margin: 0; color: var(--muted-foreground); font-size: 0.85rem; }
 .actions { display: flex; gap: 0.25rem; }
 
 .lamps { display: grid; grid-template-columns: repeat(3, auto); gap: 4px; padding: 8px; border-radius: 6px; background: #231d22; }
@@ -21,5 +21,9 @@ p { margin: 0; color: var(--muted-foreground); font-size: 0.85rem; }
 @media (max-width: 560px) {
   header { gap: 0.4rem; padding-inline: 0.75rem; }
   h1 { font-size: 0.95rem; }
-  p, .lamps { display: none; }
+  hgroup p, .lamps { display: none; }
+}
+
+@media print {
+  .actions { display: none; }
 }

@@ -1,6 +1,10 @@
 import icons { Icon }
+import uploads
+import widgets/dialog
 import widgets/menus
+import ./editor
 import ./examples { Example }
+import ./files
 import ./job { Job }
 import ./session
 
@@ -38,12 +42,44 @@ pub view TopBar() {
 }
 
 view RoomMenu() {
+  var is_opening = false
+
+  fn open(chosen: [File]) {
+    for file in chosen { files.open(file) }
+    @is_opening = false
+  }
+
   <menus.Menu>
     view label() { "Rooms" <Icon name={icons.chevron_down}/> }
     for example in Example.all {
-      <menus.MenuItem on.click={session.open(Job { room: example.room() })}>
+      <menus.MenuItem on.click={files.start_on(Job { room: example.room() })}>
         {example.label}
       </menus.MenuItem>
     }
+    <hr/>
+    <menus.MenuItem on.click={@is_opening = true}>"Open a file…"</menus.MenuItem>
+    <menus.MenuItem on.click={files.save()}>"Save as a file"</menus.MenuItem>
+    <menus.MenuItem on.click={print()}>"Print the plan"</menus.MenuItem>
   </menus.Menu>
+  if @is_opening {
+    <dialog.Dialog aria-label="Open a file" on.close={@is_opening = false}>
+      <h2>"Open a file"</h2>
+      <uploads.DropZone class="empty" on.files={open(value)}>
+        <uploads.FileButton accept=".json,application/json" multiple={false} on.files={open(value)}>
+          "Choose a file"
+        </uploads.FileButton>
+        "or drop one here"
+      </uploads.DropZone>
+      <p>"It takes the place of the room that's open, which Undo brings back."</p>
+      <footer><button on.click={@is_opening = false}>"Cancel"</button></footer>
+    </dialog.Dialog>
+  }
+}
+
+action print() {
+  skip if running
+
+  editor.show(:plan)
+  await next_draw()
+  Window.print()
 }

@@ -1,0 +1,33 @@
+// Saving a job as a file, to pass it to another device or another volunteer, and opening one.
+import browser
+import json
+import widgets/toasts
+import ./editor
+import ./job { Job }
+import ./session
+
+// The biggest room is far smaller than this, so a larger file is a mistake.
+const most_bytes = 2_000_000
+
+pub fn save() {
+  Files.download(File([json.encode(session.current)], "storeroom.json"))
+}
+
+pub fn start_on(fresh: Job) {
+  session.open(fresh)
+  editor.pick(none)
+  editor.show(if fresh.room.cabinets.is_empty() { :draw } else { :plan })
+}
+
+pub action open(file: File) {
+  restart if running
+
+  text = if Files.size(file) <= most_bytes { await Files.read_text(file) } else { none }
+  found = json.try_decode<Job>(text else "") else return toasts.show(
+    "“{Files.name(file)}” isn't a storeroom that this page saved.",
+    kind: :error,
+  )
+
+  // The file's plan is kept if it stands up, but only the search can say that it does.
+  start_on(Job { ..found, outlook: :unsearched })
+}

@@ -1,0 +1,56 @@
+import test_tabs { BrowserTab, css, open_tab }
+import ./page_helpers { corridor, figures, headline, let_it_search, open_room, steps_to_do }
+import ./fixtures
+
+with test_tabs
+
+fn open_file(tab: BrowserTab, text: Str) {
+  tab.add_file("room.json", "application/json", text.bytes)
+  tab.click("Rooms")
+  tab.click("Open a file…")
+  tab.drop_files(css(".drop-zone"), ["room.json"])
+  let_it_search()
+}
+
+test "a saved file brings back the room, the helpers and the ticks" {
+  tab = open_room(corridor())
+  tab.click("Mark done")
+  tab.click("Rooms")
+  tab.click("Save as a file")
+  saved = tab.downloads()[0].text()
+  tab.click("Rooms")
+  tab.click("An empty room")
+  open_file(tab, saved)
+  expect figures(tab) == ["1", "2", "3"] and tab.is_checked("Step 1 is done")
+}
+
+test "a file that isn't a storeroom is turned away, and the room stays" {
+  tab = open_room(corridor())
+  open_file(tab, `{"room": 3}`)
+  expect tab.has_text(css(".toast"), "“room.json” isn't a storeroom that this page saved.")
+  expect figures(tab) == ["1", "3", "3"]
+}
+
+test "a saved plan that breaks the rules is never shown" {
+  straight_through = fixtures.step(0, fixtures.at(30, 40), fixtures.at(30, 460))
+  tab = open_room(corridor())
+  tab.store(:local, "storeroom", json.encode(Job {
+    room: corridor(),
+    ahead: [straight_through],
+    outlook: :planned,
+  }))
+
+  tab.reload()
+  expect steps_to_do(tab) == []
+  let_it_search()
+  expect steps_to_do(tab).size == 3
+}
+
+test "opening another room can be undone" {
+  tab = open_room(corridor())
+  tab.click("Mark done")
+  tab.click("Rooms")
+  tab.click("A narrow cellar")
+  tab.click("Undo")
+  expect figures(tab) == ["1", "2", "3"]
+}
