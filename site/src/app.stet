@@ -5,6 +5,7 @@ import widgets/toasts
 import ./draw_panel { DrawPanel }
 import ./editor { Pane }
 import ./inventory { Inventory }
+import ./keys
 import ./legend { Legend }
 import ./plan_panel { PlanPanel }
 import ./player { Player }
@@ -16,13 +17,14 @@ import ./top_bar { TopBar }
 const config = site.Config { base: "./", wasm: ["site/src/planner"] }
 
 view Page() {
-  <div class="app">
+  <div class="app" on.keydown={keys.press(event)}>
     <TopBar/>
     <main class="floor-side">
       <div class="scene"><Stage/><Legend/></div>
       if editor.is_drawing { <ToolBar/> } else { <Player/> }
     </main>
     <SidePanel/>
+    <keys.Help/>
     <toasts.ToastList/>
   </div>
 }

@@ -102,3 +102,23 @@ test "moving a parked cabinet by hand clears the ticks, but it's still put back"
   expect tab.count(css(".steps .done")) == 0
   expect (page_helpers.steps_to_do(tab).last() else "").ends_with("back into its place")
 }
+
+test "Escape drops a drag, and the arrows then nudge what was clicked" {
+  tab = open_drawing()
+  begin_drag(tab, (200, 200), (300, 200))
+  tab.press("escape")
+  aim(tab, 320, 200)
+  tab.pointer_up()
+  expect drawn_at(tab, 1) == "translate(200 200)" and tab.is_disabled("Undo")
+  drag_across(tab, (200, 200), (200, 200))
+  tab.press("left")
+  expect drawn_at(tab, 1) == "translate(190 200)"
+}
+
+test "a drag lands where it's aimed while the picture is zoomed in" {
+  tab = open_drawing()
+  tab.click("Zoom in")
+  test_tabs.wait(1s)
+  drag_across(tab, (200, 200), (240, 260))
+  expect drawn_at(tab, 1) == "translate(240 260)"
+}

@@ -39,6 +39,13 @@ pub fn step_forward() {
   play(@position + 1)
 }
 
+pub fn step_back() { go_to(@position - 1) }
+
+// During a preview the step that's shown isn't the next to make, so nothing is ticked.
+pub fn mark_done() {
+  if not @is_ahead { session.set_done(session.current.done.size + 1) }
+}
+
 // In milliseconds. Even the shortest push lasts long enough to follow.
 fn duration_of(step: Step) -> F64 {
   if step.is_turn() { 900.0 } else { 450.0 + 2.5 * F64(step.distance()) }

@@ -16,11 +16,7 @@ pub view Player() {
           <button on.click={playback.go_to(0)}>"Back to now"</button>
         }
         if @count > 0 {
-          <button
-            class="primary"
-            disabled={playback.is_ahead}
-            on.click={session.set_done(session.current.done.size + 1)}
-          >
+          <button class="primary" disabled={playback.is_ahead} on.click={playback.mark_done()}>
             <Icon name={icons.check}/>"Mark done"
           </button>
         }
@@ -31,7 +27,7 @@ pub view Player() {
         class="ghost icon"
         aria-label="Previous step"
         disabled={playback.position == 0}
-        on.click={playback.go_to(playback.position - 1)}
+        on.click={playback.step_back()}
       >
         <Icon name={icons.step_back}/>
       </button>

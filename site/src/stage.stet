@@ -6,7 +6,9 @@ import ./cabinet_view { CabinetShape, Placing }
 import ./chip
 import ./draw_layer { DrawLayer }
 import ./editor
+import ./floor { Patch }
 import ./floor_view { PatchShape, Shell }
+import ./keys
 import ./playback
 import ./session
 import ./step_marks { Arrow, Homes, SweptFloor, Trail }
@@ -31,9 +33,14 @@ pub view Stage() {
 
   <div class="stage" style.--aspect={F64(@frame.width()) / F64(@frame.depth())}>
     <Zoomable label="The storeroom, from above">
-      <svg id="floor" viewBox="{@frame.left} {@frame.top} {@frame.width()} {@frame.depth()}">
+      <svg
+        id="floor"
+        tabindex="-1"
+        on.keydown={keys.press_on_floor(event)}
+        viewBox="{@frame.left} {@frame.top} {@frame.width()} {@frame.depth()}"
+      >
         <Shell plan={@store.floor}/>
-        for i, patch in @store.floor.patches key i { <PatchShape patch={patch}/> }
+        for i, patch in @store.floor.patches key i { <Fixture patch={patch} index={i}/> }
         <Homes store={@store}/>
         if not editor.is_drawing {
           <Trail store={@store} steps={session.plan.steps[playback.position..]}/>
@@ -56,6 +63,24 @@ pub view Stage() {
     </Zoomable>
     if @menu_for is some(index) { <CabinetMenu index={index} on.close={@menu_for = none}/> }
   </div>
+}
+
+// While the room is being drawn, a wall or a weak spot can be picked from the keyboard.
+view Fixture(patch: Patch, index: Size) {
+  if not editor.is_drawing {
+    <PatchShape patch={patch}/>
+    return
+  }
+
+  <g
+    role="button"
+    tabindex="0"
+    aria-label="{if patch.ground is :wall { "Wall" } else { "Weak floor" }} {index + 1}"
+    on.keydown.enter.prevent={editor.pick(:patch(index))}
+    on.keydown.space.prevent={editor.pick(:patch(index))}
+  >
+    <PatchShape patch={patch}/>
+  </g>
 }
 
 view Machine(cabinet: Cabinet, index: Size, clashes: Bool, on.choose) {

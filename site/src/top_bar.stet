@@ -6,6 +6,7 @@ import ./editor
 import ./examples { Example }
 import ./files
 import ./job { Job }
+import ./keys
 import ./session
 
 pub view TopBar() {
@@ -35,6 +36,9 @@ pub view TopBar() {
         on.click={session.redo_last()}
       >
         <Icon name={icons.redo_2}/>
+      </button>
+      <button class="ghost icon" aria-label="Help" title="Help" on.click={keys.show_help()}>
+        <Icon name={icons.circle_question_mark}/>
       </button>
       <RoomMenu/>
     </div>
