@@ -60,7 +60,17 @@ pub fn Floor.outline(self) -> Rect {
 }
 
 // The gap that the door makes in its wall.
-pub fn Floor.doorway(self) -> Rect { @door_strip(inward: 0, outward: wall_thickness) }
+pub fn Floor.doorway(self) -> Rect {
+  claim @outline().holds(result) and not result.overlaps(@area())
+  claim match @door.side {
+    :north => result.bottom == 0 and result.left == @door.start and result.width() == @door.width
+    :south => result.top == @depth and result.left == @door.start and result.width() == @door.width
+    :west => result.right == 0 and result.top == @door.start and result.depth() == @door.width
+    :east => result.left == @width and result.top == @door.start and result.depth() == @door.width
+  }
+
+  @door_strip(inward: 0, outward: wall_thickness)
+}
 
 // The strip that runs from the far wall through the door, and on until any cabinet is clear of it.
 pub fn Floor.exit_lane(self) -> Rect {

@@ -25,13 +25,21 @@ pub fn Job.plan(self) -> Plan {
   Plan.checked(@room, @crew, if @outlook == :planned { @ahead[..] } else { @ahead[..0] })
 }
 
+// Whether the rules allow all of these steps, and they get the wanted cabinet out.
+fn Job.is_sound(self, steps: [Step]) -> Bool {
+  checked = Plan.checked(@room, @crew, steps)
+  checked.steps == steps and (@room.wanted is none or checked.end().is_wanted_out())
+}
+
 pub fn Job.needs_search(self) -> Bool {
-  @outlook == :unsearched or (@outlook == :planned and @plan().steps != @ahead)
+  // When the page says that there's a way out, the steps that it lists do end outside.
+  claim result or @outlook == :stuck or @room.wanted is none or @plan().end().is_wanted_out()
+
+  @outlook == :unsearched or (@outlook == :planned and not @is_sound(@ahead))
 }
 
 pub fn Job.settle(edit self, found: List<Step>?) {
-  is_sound = found is some(steps) and Plan.checked(@room, @crew, steps).steps == steps
-  @outlook = if is_sound { :planned } else { :stuck }
+  @outlook = if found is some(steps) and @is_sound(steps) { :planned } else { :stuck }
   if found is some(steps) { @ahead = steps }
 }
 
@@ -64,8 +72,8 @@ pub fn Job.set_crew(edit self, crew: Crew) {
   if crew != @crew { self = Job { ..self, crew, outlook: :unsearched } }
 }
 
-// The ticks are kept if every cabinet is still where they left it. Otherwise they no longer lead to
-// what's drawn, and are dropped, though each cabinet still knows its home.
+// The ticks are kept if the walls and every cabinet are still where they were. Otherwise they no
+// longer lead to what's drawn, and are dropped, though each cabinet still knows its home.
 pub fn Job.redraw(edit self, room: Room) {
   claim @room == room
   claim @done.is_empty() or @done == old @done
@@ -79,6 +87,7 @@ pub fn Job.redraw(edit self, room: Room) {
 }
 
 fn is_still_in_place(before: Room, after: Room) -> Bool {
+  if after.floor.area() != before.floor.area() { return false }
   if after.cabinets.size < before.cabinets.size { return false }
   for index, cabinet in before.cabinets {
     if after.cabinets[index].pose != cabinet.pose { return false }

@@ -1,4 +1,7 @@
-import ./fixtures { at, rack, step, store }
+import ./cabinet { Cabinet }
+import ./fixtures { at, rack, step, store, strewn }
+import ./planner { Request }
+import ./sketch
 
 const start = store([rack(50, 100), rack(50, 300, weight: 500)])
 const aside = step(1, at(50, 300), at(200, 300))
@@ -61,4 +64,80 @@ test "a job reads back as it was saved, unless it names a cabinet that isn't the
   expect json.try_decode<Job>(saved) == job
   expect json.try_decode<Job>(saved.replace(`"cabinet":1`, `"cabinet":2`)) is none
   expect json.try_decode<Job>(saved.replace(`"wanted":0`, `"wanted":2`)) is none
+}
+
+test "ticks don't outlast a change in the room's size, since they may have gone outside it" {
+  var job = planned()
+  job.tick()
+  job.redraw(sketch.resized(job.room, 390, 400))
+  expect job.done == []
+}
+
+test "a plan that leaves the wanted cabinet inside counts as stuck" {
+  var job = Job { room: start }
+  job.settle([aside])
+  expect job.outlook == :stuck
+}
+
+type Few = Int where 0 <= it < 5
+
+type Event =
+  | tick(Few)
+  | untick
+  | helpers(Few)
+  | pin(Few)
+  | drag(Few, i8, i8)
+  | remove(Few)
+  | want(Few)
+  | resize(Few)
+
+fn happen(edit job: Job, event: Event) {
+  count = job.room.cabinets.size
+  match event {
+    :tick(times) => for _ in 0..=times { job.tick() }
+    :untick => job.untick()
+    :helpers(helpers) => job.set_crew(Crew { helpers })
+    :pin(index) if index < count => {
+      was = job.room.cabinets[index]
+      job.redraw(sketch.with_cabinet(job.room, index, Cabinet {
+        ..was,
+        is_pinned: not was.is_pinned,
+      }))
+    }
+    :drag(index, dx, dy) if index < count =>
+      job.redraw(sketch.shifted(job.room, :cabinet(index), dx, dy))
+    :remove(index) if index < count => job.redraw(sketch.without(job.room, :cabinet(index)))
+    :want(index) if index < count => job.redraw(sketch.wanting(job.room, index))
+    :resize(size) => job.redraw(sketch.resized(job.room, 200 + 50 * size, 300))
+    else => {}
+  }
+}
+
+test "whatever happens during a job, the ticks join up and every plan found is sound" (
+  seed: u8,
+  events: [Event; 8],
+) {
+  set_time_limit(120s)
+  var job = Job { room: strewn(seed, 5) }
+  for event in events {
+    if job.needs_search() {
+      found = planner.best_steps(Request {
+        room: job.room,
+        crew: job.crew,
+        done: job.done,
+        ahead: job.ahead,
+        effort: 60_000,
+      })
+
+      job.settle(found)
+      expect (job.outlook == :planned) == (found is not none)
+    }
+
+    happen(edit job, event)
+    var poses = job.room.cabinets.map(it => it.pose)
+    for ticked in job.done.reversed() {
+      expect poses[ticked.cabinet] == ticked.to
+      poses[ticked.cabinet] = ticked.from
+    }
+  }
 }

@@ -99,3 +99,19 @@ test "more helpers are suggested only if they'd do better" {
   expect offer_for(corridor, 0) == (3, :a_way_out)
   expect offer_for(corridor.after(aside), 1) == (3, :more_put_back)
 }
+
+test "a parked cabinet whose home is now outside the room stays in the room" {
+  lost = Cabinet { ..rack(600, 100), pose: at(200, 200) }
+  shrunk = Room { ..store([lost]), wanted: none }
+  expect planned(Request { room: shrunk, crew: Crew {} })?.steps == some([])
+}
+
+test "any room that a file could hold is planned within the rules, or not at all" (
+  request: Request,
+) {
+  set_time_limit(120s)
+  done = request.done.filter(it => it.cabinet < request.room.cabinets.size)
+  if best_steps(Request { ..request, done, effort: 50_000 }) is some(steps) {
+    expect Plan.checked(request.room, request.crew, steps).steps == steps
+  }
+}

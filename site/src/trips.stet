@@ -36,12 +36,9 @@ fn travel(edit draft: Draft, trip: Trip, crew: Crew, edit meter: Meter) -> Bool 
     return true
   }
 
-  goal: Goal = if draft.room.is_out(Cabinet { ..mover, pose: trip.to }) {
-    :out
-  } else {
-    :at(trip.to)
-  }
-
+  is_leaving =
+    draft.room.wanted == trip.cabinet and draft.room.is_out(Cabinet { ..mover, pose: trip.to })
+  goal: Goal = if is_leaving { :out } else { :at(trip.to) }
   steps = route.open(draft.room, trip.cabinet, goal, edit meter) else return false
   draft.follow(steps)
   true
