@@ -20,11 +20,8 @@ test "the steps are listed in their phases, with the helpers that each needs" {
   tab = open_room(corridor())
   expect tab.texts(css(".steps h3")) == ["Clear the way", "Take it out", "Put things back"]
   expect tab.texts(css(".steps strong")) == ["Tape drive", "PDP-11", "Tape drive"]
-  expect steps_to_do(tab) == [
-    "Drag 60 cm east",
-    "Roll south, out through the door",
-    "Drag 60 cm west, back into its place",
-  ]
+  expect steps_to_do(tab)
+    == ["Drag 60 cm east", "Roll south, out through the door", "Drag 60 cm west, back in place"]
   expect tab.texts(css(".hands")) == ["3 to move it", "2 to move it", "3 to move it"]
   expect figures(tab) == ["1", "3", "3"]
 }
@@ -67,7 +64,7 @@ test "when a helper leaves partway, the plan carries on and says what it can't p
   expect headline(tab) == "PDP-11 is out"
   tab.click("One helper more")
   let_it_search()
-  expect steps_to_do(tab) == ["Drag 60 cm west, back into its place"]
+  expect steps_to_do(tab) == ["Drag 60 cm west, back in place"]
 }
 
 test "a job that gets stuck partway can be called off" {
@@ -80,7 +77,7 @@ test "a job that gets stuck partway can be called off" {
   expect tab.is_visible("It takes 3 helpers to move it.")
   tab.click("Call it off, and put things back")
   let_it_search()
-  expect steps_to_do(tab) == ["Roll 60 cm west, back into its place"]
+  expect steps_to_do(tab) == ["Roll 60 cm west, back in place"]
 }
 
 test "two tabs share a job, and Undo in one doesn't erase the other's tick" {
@@ -122,4 +119,20 @@ test "a room with nowhere to park is told so, even after a longer search" {
   expect headline(tab) == "Searching for a way…"
   let_it_search()
   expect tab.has_text(css(".verdict"), "a way may still exist")
+}
+
+test "a longer search keeps a plan that it can't better" {
+  tab = open_room(corridor())
+  tab.click("Search for longer")
+  expect headline(tab) == "Searching for a way…"
+  let_it_search()
+  expect figures(tab) == ["1", "3", "3"]
+}
+
+test "clicking and typing at random breaks nothing" {
+  set_time_limit(3m)
+  tab = open_room(corridor())
+  tab.click(each("Plan", "Draw"))
+  tab.run_random_steps(40)
+  expect tab.count(css("#floor")) == 1
 }

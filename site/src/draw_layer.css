@@ -1,4 +1,4 @@
-#sheet { fill: transparent; cursor: move; touch-action: none; }
+#sheet { fill: transparent; cursor: move; }
 #sheet.crosshair { cursor: crosshair; }
 
 .picked { fill: none; stroke: var(--motion); stroke-width: 3; }

@@ -100,7 +100,7 @@ test "moving a parked cabinet by hand clears the ticks, but it's still put back"
   expect tab.has_text(css(".toast"), "they're cleared")
   tab.click("Plan")
   expect tab.count(css(".steps .done")) == 0
-  expect (page_helpers.steps_to_do(tab).last() else "").ends_with("back into its place")
+  expect (page_helpers.steps_to_do(tab).last() else "").ends_with("back in place")
 }
 
 test "Escape drops a drag, and the arrows then nudge what was clicked" {

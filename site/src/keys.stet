@@ -46,14 +46,20 @@ const arrows: List<Command<Action>> = [
   Command { id: :nudge(-grid, 0), label: "Nudge it west", keys: "left" },
 ]
 
+const planning_keys = while_planning + anywhere
+const drawing_keys = while_drawing + arrows
+
 var listener = shortcuts.Listener()
 var shows_help = false
 
 pub fn show_help() { @shows_help = true }
 
 pub fn press(event: KeyEvent) {
-  commands = if editor.is_drawing { while_drawing + anywhere } else { while_planning + anywhere }
-  if @listener.press(event, commands) is some(chosen) { run(chosen) }
+  commands = if editor.is_drawing { while_drawing + anywhere } else { planning_keys }
+  chosen = @listener.press(event, commands) else return
+
+  // A key that's held a little too long mustn't tick off steps that haven't been made.
+  if not (event.repeat and chosen == :done) { run(chosen) }
 }
 
 pub fn press_on_floor(event: KeyEvent) {
@@ -102,11 +108,11 @@ pub view Help() {
       </li>
     </ol>
     <p class="muted">
-      "The plan leaves no room for people or for error, so a cabinet may brush past another. Draw things a little large if you need space to push from. A weak spot's limit is for one cabinet at a time."
+      "The plan leaves no room for people or for error, so a cabinet may brush past another. Draw things a little large if you need space to push from. A weak spot's limit is for one cabinet at a time, and doesn't count the people."
     </p>
     <div class="columns">
-      <div><h3>"Keys"</h3><shortcuts.Sheet commands={while_planning + anywhere}/></div>
-      <div><h3>"While drawing"</h3><shortcuts.Sheet commands={while_drawing + arrows}/></div>
+      <div><h3>"Keys"</h3><shortcuts.Sheet commands={planning_keys}/></div>
+      <div><h3>"While drawing"</h3><shortcuts.Sheet commands={drawing_keys}/></div>
     </div>
     <footer><button class="primary" on.click={@shows_help = false}>"Close"</button></footer>
   </dialog.Dialog>

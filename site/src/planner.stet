@@ -8,7 +8,7 @@ import ./route { Meter }
 import ./snag
 import ./trips
 
-// About a second's work, in the units of a Meter.
+// Up to about a second's work, in the units of a Meter.
 pub const usual_effort = 24_000_000
 
 // `done` has the steps that led to this room, and `ahead` those of the last plan, if there was one.

@@ -35,6 +35,7 @@ pub view Stage() {
     <Zoomable label="The storeroom, from above">
       <svg
         id="floor"
+        class.drawing={editor.is_drawing}
         tabindex="-1"
         on.keydown={keys.press_on_floor(event)}
         viewBox="{@frame.left} {@frame.top} {@frame.width()} {@frame.depth()}"

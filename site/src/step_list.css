@@ -24,7 +24,10 @@ li[aria-current] { background: color-mix(in srgb, var(--motion) 13%, transparent
 .done .what { opacity: 0.65; }
 .done .how { text-decoration: line-through; }
 
+.more { margin: 0.8rem 0.5rem 0.3rem; color: var(--muted-foreground); font-size: 0.85rem; }
+
 @media print {
+  .more { display: none; }
   .steps { overflow: visible; columns: 2; }
   h3 { break-after: avoid; }
 }

@@ -27,6 +27,12 @@ pub view StepList() {
         </ol>
       </section>
     }
+    if session.plan.steps.any(step => session.current.room.wanted != step.cabinet) {
+      <p class="more">
+        "A shorter plan may exist. "
+        <button class="link" on.click={session.search_longer()}>"Search for longer"</button>
+      </p>
+    }
   </div>
 }
 

@@ -56,7 +56,7 @@ pub fn instruction(room: Room, step: Step) -> Text {
     "{verb} {step.distance()} cm {step.heading().name}"
   }
 
-  if step.to == mover.home { "{motion}, back into its place" } else { motion }
+  if step.to == mover.home { "{motion}, back in place" } else { motion }
 }
 
 pub fn people(count: Int) -> Text { count.with_noun("helper", "helpers") }

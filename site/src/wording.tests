@@ -13,7 +13,7 @@ test "a step says how far, which way, and whether it's a drag" {
   turn = step(0, at(200, 100), at(200, 100, is_turned: true))
   for (given, words) in [
     (step(0, at(50, 100), at(170, 100)), "Roll 120 cm east"),
-    (step(0, at(170, 100), at(50, 100)), "Roll 120 cm west, back into its place"),
+    (step(0, at(170, 100), at(50, 100)), "Roll 120 cm west, back in place"),
     (step(1, at(200, 200), at(200, 170)), "Drag 30 cm north"),
     (step(0, at(50, 100), at(50, 460)), "Roll south, out through the door"),
     (turn, "Turn a quarter clockwise"),
