@@ -136,3 +136,19 @@ test "clicking and typing at random breaks nothing" {
   tab.run_random_steps(40)
   expect tab.count(css("#floor")) == 1
 }
+
+test "a job that's called off is retraced, when neither cabinet could go straight home" {
+  // The first waits in the alcove while the second is parked in its place.
+  alcove = [fixtures.wall(60, 0, 120, 100), fixtures.wall(60, 160, 120, 400)]
+  cabinets = [fixtures.rack(30, 30, depth: 60, weight: 600), fixtures.rack(30, 300)]
+  tab = open_room(fixtures.store(cabinets, patches: alcove, width: 120, door_width: 60))
+  tab.click("Step 4 is done")
+  tab.click("One helper fewer")
+  let_it_search()
+  tab.click("Call it off, and put things back")
+  tab.click("One helper more")
+  let_it_search()
+  expect steps_to_do(tab).size == 4
+  tab.click("Step 8 is done")
+  expect (drawn_at(tab, 0), drawn_at(tab, 1)) == ("translate(30 30)", "translate(30 300)")
+}

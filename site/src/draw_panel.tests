@@ -96,3 +96,14 @@ test "the room and its door follow their fields" {
   expect tab.texts(css(".measure, .door-width")) == ["North · 3 × 4 m", "90 cm"]
   expect tab.attribute(css(".doorway"), "x") == "300" and tab.value("Starts at (cm)") == "310"
 }
+
+test "each size field changes its own side, and a wall is rounded up" {
+  tab = edit_tape_drive()
+  enter(tab, "Width (cm)", "50")
+  enter(tab, "Depth (cm)", "70")
+  expect ["width", "height"].map(it => tab.attribute(css("#cabinet-1 .body"), it) else "")
+    == ["50", "70"]
+  tab.press_in("Wall 1", "enter")
+  enter(tab, "Across (cm)", "31")
+  expect ["width", "height"].map(it => tab.attribute(css(".picked"), it) else "") == ["40", "160"]
+}

@@ -1,6 +1,9 @@
+import json
 import test_tabs { css, wait }
 import ./fixtures { rack, store }
 import ./page_helpers { corridor, drawn_at, let_it_search, open_room }
+import ./job
+import ./sketch
 
 with test_tabs
 
@@ -77,6 +80,28 @@ test "a turn shows its circle, and turns the way that it says" {
   tab = open_room(store([rack(100, 100, width: 120, depth: 50)], door_at: 70, door_width: 60))
   expect caption(tab)[1] == "Rack: Turn a quarter clockwise"
   expect tab.attribute(css(".swept"), "r") == "65"
+  expect tab.attribute(css(".arrow"), "transform") == "translate(100 100) scale(1 1)"
+  tab.click("Next step")
+  wait(450ms)
+  angle = (tab.attribute(css(".case"), "transform") else "").replace("rotate(", "").replace(")", "")
+  expect 30.0 < (angle.to_float() else 0.0) < 60.0
+  tab.click("Back to now")
   tab.click("Mark done")
   expect tab.attribute(css(".case"), "transform") == "rotate(90)"
+}
+
+test "the arrow and the trail follow the step that's shown" {
+  tab = open_room(store([rack(200, 200), rack(50, 50)]))
+  expect tab.attribute(css(".trail"), "points") == "200,200 70,200 70,460"
+  expect tab.attribute(css(".arrow"), "transform") == "translate(200 200) rotate(180)"
+  tab.type("Steps to look ahead", "1")
+  expect tab.attribute(css(".trail"), "points") == "70,200 70,460"
+
+  tab.store(:local, "storeroom", json.encode(job.Job {
+    room: sketch.with_door(store([rack(50, 100)]), :north, 0, 100),
+  }))
+
+  let_it_search()
+  expect caption(tab)[1] == "Rack: Roll north, out through the door"
+  expect tab.attribute(css(".arrow"), "transform") == "translate(50 100) rotate(270)"
 }

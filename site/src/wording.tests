@@ -22,3 +22,6 @@ test "a step says how far, which way, and whether it's a drag" {
     expect instruction(start, given) == words
   }
 }
+
+expect offer_text(Offer { helpers: 4, gain: :fewer_moved(1), steps: [] })
+  == "With 4, move 1 cabinet fewer"
