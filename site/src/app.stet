@@ -2,6 +2,7 @@
 import site
 import widgets/tabs
 import widgets/toasts
+import widgets/tooltips
 import ./draw_panel { DrawPanel }
 import ./editor { Pane }
 import ./inventory { Inventory }
@@ -26,6 +27,7 @@ view Page() {
     <SidePanel/>
     <keys.Help/>
     <toasts.ToastList/>
+    <tooltips.Tooltips/>
   </div>
 }
 

@@ -34,6 +34,7 @@ test "ticking moves the cabinets, in order, and outlasts a reload" {
   expect (drawn_at(tab, 0), drawn_at(tab, 1)) == ("translate(30 460)", "translate(90 200)")
   tab.click("Step 3 is done")
   expect headline(tab) == "PDP-11 is out, and the rest are in their places"
+  expect tab.is_visible("That's the job done. Put the kettle on.")
   tab.click("Step 1 is done")
   expect figures(tab) == ["1", "3", "3"] and not tab.is_checked("Step 3 is done")
   expect (drawn_at(tab, 0), drawn_at(tab, 1)) == ("translate(30 40)", "translate(30 200)")

@@ -26,6 +26,7 @@ pub view Player() {
       <button
         class="ghost icon"
         aria-label="Previous step"
+        data-tip="Look at the step before"
         disabled={playback.position == 0}
         on.click={playback.step_back()}
       >
@@ -41,6 +42,7 @@ pub view Player() {
       <button
         class="ghost icon"
         aria-label="Next step"
+        data-tip="Look at the next step"
         disabled={playback.step is none}
         on.click={playback.step_forward()}
       >
@@ -76,6 +78,11 @@ view Caption() {
     <p><small>"Preview"</small><strong>"This is how the room will be left."</strong></p>
   } else if session.is_searching {
     <p class="muted">"Working out the steps…"</p>
+  } else if session.current.room.is_wanted_out() and session.current.room.strays().is_empty() {
+    <p>
+      <small>"To get another one out, click it on the floor."</small>
+      <strong>"That's the job done. Put the kettle on."</strong>
+    </p>
   } else {
     <p class="muted">"There are no steps to make."</p>
   }

@@ -64,7 +64,7 @@ view StepRow(line: Line) {
         <span class="how">{wording.instruction(store, line.step)}</span>
       </span>
       if not line.is_done {
-        <span class="hands" title={wording.people(line.helpers)}>
+        <span class="hands" data-tip={wording.people(line.helpers)}>
           <Icon name={icons.users}/>{line.helpers}<span class="sr-only">" to move it"</span>
         </span>
       }

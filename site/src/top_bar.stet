@@ -22,7 +22,7 @@ pub view TopBar() {
       <button
         class="ghost icon"
         aria-label="Undo"
-        title="Undo"
+        data-tip="Undo"
         disabled={not session.can_undo}
         on.click={session.undo_last()}
       >
@@ -31,13 +31,13 @@ pub view TopBar() {
       <button
         class="ghost icon"
         aria-label="Redo"
-        title="Redo"
+        data-tip="Redo"
         disabled={not session.can_redo}
         on.click={session.redo_last()}
       >
         <Icon name={icons.redo_2}/>
       </button>
-      <button class="ghost icon" aria-label="Help" title="Help" on.click={keys.show_help()}>
+      <button class="ghost icon" aria-label="Help" data-tip="Help" on.click={keys.show_help()}>
         <Icon name={icons.circle_question_mark}/>
       </button>
       <RoomMenu/>
