@@ -16,7 +16,7 @@ A web page that finds the pushes and turns to get one heavy cabinet out of a pac
 
 ## The rules
 
-The search only proposes steps. The page shows a step only once it has passed the check in `Room.allows`, and that goes for a plan from a saved file too. These are **proved** of any steps that pass, in safety.stet, plan.stet and job.stet:
+The search only proposes steps. Each step still to do is checked by `Room.allows` every time the plan is worked out or loaded, and is shown only if it passes. These are **proved** of any steps that pass, in safety.stet, plan.stet and job.stet:
 
 - At no point of a push, and at no angle of a turn, is any part of the cabinet in a wall, in another cabinet, or on floor that's too weak for it.
 - A pinned machine is where it started after every step.

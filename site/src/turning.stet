@@ -37,8 +37,9 @@ pub proof fn stays_in_circle(
 
   squares_keep_order(px, across * fine)
   squares_keep_order(py, down * fine)
-  prove px * px + py * py <= circle.radius_squared * (fine * fine)
   mul_monotonic(px * px + py * py, circle.radius_squared * (fine * fine), unit * unit)
+
+  // Turning a point leaves it as far from the centre as it was.
   spec dx = px * cos - py * sin
   spec dy = px * sin + py * cos
   prove dx * dx + dy * dy == (px * px + py * py) * (cos * cos + sin * sin)
@@ -49,8 +50,6 @@ proof fn is_past_gap(low: Int, high: Int, gap: Int, d: Int, scale: Int) {
   require scale > 0 and low * scale < d < high * scale and gap == max(0, max(low, -high))
   claim gap * gap * (scale * scale) <= d * d
   claim gap == 0 or gap * gap * (scale * scale) < d * d
-
-  squares_keep_order(gap * scale, d)
 }
 
 pub proof fn misses_rect(circle: Circle, rect: Rect, dx: Int, dy: Int, scale: Int) {
@@ -62,7 +61,6 @@ pub proof fn misses_rect(circle: Circle, rect: Rect, dx: Int, dy: Int, scale: In
     down = max(0, max(rect.top - circle.y, circle.y - rect.bottom))
     is_past_gap(rect.left - circle.x, rect.right - circle.x, across, dx, scale)
     is_past_gap(rect.top - circle.y, rect.bottom - circle.y, down, dy, scale)
-    mul_monotonic(circle.radius_squared, across * across + down * down, scale * scale)
   }
 }
 
@@ -72,7 +70,6 @@ pub proof fn stops_short(circle: Circle, distance: Int, dx: Int, dy: Int, scale:
   require distance >= 0 and distance * distance >= circle.radius_squared
   claim dx.abs() <= distance * scale and dy.abs() <= distance * scale
 
-  mul_monotonic(circle.radius_squared, distance * distance, scale * scale)
   if dx.abs() > distance * scale { squares_keep_order(distance * scale, dx) }
   if dy.abs() > distance * scale { squares_keep_order(distance * scale, dy) }
 }
