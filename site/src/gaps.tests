@@ -1,0 +1,106 @@
+// Rooms in which there are only a few centimetres to spare, as the page plans and explains them.
+import json
+import test_tabs { BrowserTab, css }
+import ./cabinet { Cabinet, Length }
+import ./fixtures { at, rack, store, wall, weak }
+import ./floor { Door }
+import ./job { Job }
+import ./page_helpers { drawn_at, figures, open_room, steps_to_do }
+import ./plan { Plan }
+import ./room { Room }
+
+with test_tabs
+
+// It's placed by its west and north sides, as the page's fields have it.
+fn machine(width: Length, depth: Length, left: Int, top: Int) -> Cabinet {
+  rack(left + width / 2, top + depth / 2, width: width, depth: depth, weight: 300)
+}
+
+fn by_west_door(wanted: Cabinet) -> Room {
+  var start = store([wanted], depth: 300)
+  start.floor.door = Door { side: :west, start: 100, width: 90 }
+  start
+}
+
+fn saved_plan(tab: BrowserTab) -> Plan {
+  saved = json.try_decode<Job>(tab.stored(:local, "storeroom") else "")
+  saved?.plan() else panic("the page saves its job")
+}
+
+// Where the wanted cabinet's west side is as its centre is pushed south past `y`.
+fn west_side_at(tab: BrowserTab, y: Int) -> Int {
+  found = saved_plan(tab)
+  passing =
+    found.steps.first_where(it => it.cabinet == 0 and it.from.y < y <= it.to.y) else return -1
+  found.end().cabinets[0].footprint_at(passing.to).left
+}
+
+fn reason(tab: BrowserTab) -> Text { tab.texts(css(".verdict .alert")).join("") }
+
+test "a cabinet is rolled a few centimetres to line it up with the door" {
+  tab = open_room(by_west_door(machine(84, 84, 258, 108)))
+  expect reason(tab) == ""
+  expect any cm in 2..=8 {
+    steps_to_do(tab) == ["Roll {cm} cm north", "Roll west, out through the door"]
+  }
+}
+
+test "a cabinet goes through a door of just its width, and no narrower" {
+  expect steps_to_do(open_room(by_west_door(machine(90, 90, 255, 105))))
+    == ["Roll 5 cm north", "Roll west, out through the door"]
+  expect reason(open_room(by_west_door(machine(92, 92, 254, 104))))
+    == "It's wider than the door, whichever way it faces."
+}
+
+test "a cabinet is turned, and then lined up with a tight door" {
+  tab = open_room(store([machine(118, 62, 241, 119)], depth: 300, door_at: 100, door_width: 70))
+  expect steps_to_do(tab).has("Turn a quarter clockwise")
+  expect 100 <= west_side_at(tab, 300) <= 108
+}
+
+fn between_weak_spots(wanted: Cabinet) -> Room {
+  patches = [weak(0, 150, 100, 250, 200), weak(170, 150, 400, 250, 200)]
+  store([wanted], patches: patches, door_at: 150, door_width: 120)
+}
+
+test "a cabinet passes between weak spots if it fits, and otherwise they're blamed" {
+  expect 100 <= west_side_at(open_room(between_weak_spots(machine(62, 76, 169, 12))), 200) <= 108
+  expect reason(open_room(between_weak_spots(machine(72, 76, 164, 12))))
+    == "Every way to the door crosses floor that's too weak for it."
+}
+
+fn between_pinned(wanted: Cabinet) -> Room {
+  pinned = [machine(124, 60, 8, 170), machine(198, 60, 201, 170)].map(it => Cabinet {
+    ..it,
+    is_pinned: true,
+  })
+
+  store([wanted] + pinned, door_at: 150, door_width: 120)
+}
+
+test "a cabinet passes between pinned machines if it fits, and otherwise one is blamed" {
+  tab = open_room(between_pinned(machine(68, 76, 166, 12)))
+  expect 132 <= west_side_at(tab, 200) <= 133 and figures(tab)[0] == "0"
+  blame = reason(open_room(between_pinned(machine(70, 76, 165, 12))))
+  expect ["B", "C"].any(
+    tag => blame == "Every way is shut by something that can't be moved. Rack ({tag}) is pinned."
+  )
+}
+
+fn tight_alcove() -> Room {
+  store(
+    [machine(76, 76, 2, 2), machine(64, 64, 8, 168)],
+    patches: [wall(80, 0, 200, 160), wall(80, 230, 200, 400)],
+    width: 200,
+    door_width: 80,
+  )
+}
+
+test "a cabinet that's in the way is lined up with a tight alcove, and put back" {
+  tab = open_room(tight_alcove())
+  steps = steps_to_do(tab)
+  expect steps.size == 5 and any cm in 2..=8 { steps[0] == "Roll {cm} cm north" }
+  expect steps[1].ends_with("cm east") and steps[2] == "Roll south, out through the door"
+  tab.click("Step 5 is done")
+  expect drawn_at(tab, 1) == "translate(40 200)"
+}
