@@ -82,6 +82,39 @@ pub fn strewn(seed: Int, cabinets: Int) -> Room {
   Room { floor, cabinets: placed, wanted: 0 }
 }
 
+// A small room in which the first cabinet only just fits the door, and may have to turn for it.
+// Pinned machines, and thin walls and weak spots, leave it gaps of any size.
+pub fn cramped(seed: Int) -> Room {
+  var rng = random.new(seed)
+  (width, depth) = (120 + 10 * rng.below(9), 120 + 10 * rng.below(9))
+  mover = rack(
+    40 + 10 * rng.below(width / 10 - 7),
+    40 + 10 * rng.below(depth / 10 - 7),
+    width: 31 + rng.below(45),
+    depth: 31 + rng.below(45),
+  )
+  opening = min(mover.width, mover.depth).round_up(10)
+  start = 10 * rng.below((min(width, depth) - opening) / 10 + 1)
+  door = Door { side: Side.all[rng.below(4)], start, width: opening }
+
+  var room = Room { floor: Floor { width, depth, door }, cabinets: [mover], wanted: 0 }
+  for _ in 0..2 + rng.below(5) {
+    (x, y) = (rng.below(width), rng.below(depth))
+    (right, bottom) = (x + 1 + rng.below(12), y + 1 + rng.below(12))
+    pinned = rack(x.round_down(10), y.round_down(10), width: 30 + rng.below(12), depth: 30)
+    var next = room
+    match rng.below(3) {
+      0 => next.floor.patches.push(wall(x, y, right, bottom))
+      1 => next.floor.patches.push(weak(x, y, right, bottom, 199 + rng.below(2)))
+      else => next.cabinets.push(Cabinet { ..pinned, is_pinned: true })
+    }
+
+    if next.clashes().is_empty() and not next.is_on_weak_floor(mover) { room = next }
+  }
+
+  room
+}
+
 // Rows of cabinets in a room of 5 by 4 metres, with about `percent` of the places filled.
 pub fn packed(seed: Int, percent: Int) -> Room {
   var rng = random.new(seed)

@@ -1,5 +1,6 @@
 import ./cabinet { Crew }
-import ./fixtures { at, rack, step, store, strewn, wall, weak }
+import ./fixtures { at, cramped, rack, step, store, strewn, wall, weak }
+import ./model
 import ./plan { Plan }
 
 fn way_out(start: Room) -> List<Step>? {
@@ -38,34 +39,13 @@ test "a route goes through the cabinet with the lower toll" {
   }
 }
 
-// Whether the rules themselves let the first cabinet out, by trying every smallest step.
-fn can_leave(start: Room, crew: Crew) -> Bool {
-  var seen = Set.of([start.cabinets[0].pose]), waiting: List<Pose> = [start.cabinets[0].pose]
-  var here = start
-  while waiting.pop() is some(from) {
-    here.cabinets[0].pose = from
-    var tries: List<Pose> = [Pose { ..from, is_turned: not from.is_turned }]
-    for by in [-10, 10, -150, 150] {
-      tries.extend([Pose { ..from, x: from.x + by }, Pose { ..from, y: from.y + by }])
-    }
-
-    for to in tries {
-      if seen.has(to) or not here.allows(step(0, from, to), crew) { continue }
-      if here.after(step(0, from, to)).is_wanted_out() { return true }
-      seen.add(to)
-      waiting.push(to)
-    }
-  }
-
-  false
-}
-
-test "a route is found just when the rules allow one, and it keeps them" {
-  seed = each(0..150)
-  (start, crew) = (strewn(seed, 4), Crew {})
+test "a route is found just when whole centimetres allow one, and it keeps the rules" {
+  set_time_limit(120s)
+  seed = each(0..750)
+  start = if seed < 150 { strewn(seed, 4) } else { cramped(seed) }
   found = way_out(start)
-  expect (found is not none) == can_leave(start, crew)
+  expect (found is not none) == model.can_leave(start)
   if found is some(steps) {
-    expect Plan.checked(start, crew, steps).end().is_wanted_out()
+    expect Plan.checked(start, Crew {}, steps).end().is_wanted_out()
   }
 }

@@ -1,5 +1,6 @@
 import ./cabinet { Cabinet }
-import ./fixtures { rack, store, wall, weak }
+import ./fixtures { cramped, rack, store, wall, weak }
+import ./model
 
 const crew = Crew {}
 
@@ -35,4 +36,21 @@ test "only the cabinets that can't be moved are blamed" {
   expect find(store(cabinets, width: 100), crew) == :held_by([1, 3])
   expect find(store(cabinets, width: 100), Crew { helpers: 4 }) == :held_by([1])
   expect find(store(cabinets, width: 200, door_at: 100), crew) is none
+}
+
+test "something is blamed just when it shuts every way" {
+  set_time_limit(120s)
+  start = cramped(each(1000..1400))
+  alone = Room { ..start, cabinets: [start.cabinets[0]] }
+  var sound = copy alone
+  sound.floor.patches.retain(it => it.ground is :wall)
+
+  found = find(start, crew)
+  if model.can_leave(start) {
+    expect found is none
+  } else if model.can_leave(alone) {
+    expect found is some(:held_by(_))
+  } else {
+    expect found == if model.can_leave(sound) { :weak_floor } else { :walls }
+  }
 }
