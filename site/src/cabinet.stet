@@ -1,10 +1,10 @@
 // A cabinet, where it stands, and the people that it takes to move it.
 import json { Json }
-import ./floor { Kg, grid }
+import ./floor { Kg }
 import ./geometry { Circle, Rect }
 
 pub type Length = Int where 30 <= it <= 300, "A cabinet is 30 to 300 cm each way."
-pub type Spot = Int where -500 <= it <= 2500 and it % grid == 0
+pub type Spot = Int where -500 <= it <= 2500
 
 // Where a cabinet's centre is. Its front faces south, or west once it has been turned a quarter
 // clockwise.

@@ -6,7 +6,7 @@ import ./wording
 // What the cabinet has to do with the plan, which gives it its colour.
 pub type Role = wanted | shifted | idle
 
-// A pose that needn't be on the grid, so that it can be partway through a step.
+// A pose that needn't be in whole centimetres, so that it can be partway through a step.
 pub data Placing { x: F64, y: F64, angle: F64 }
 
 pub fn Placing.of(pose: Pose) -> Placing {

@@ -2,7 +2,7 @@
 import json { Json }
 import ./geometry { Rect }
 
-// Everything on the floor is placed on a grid of this many centimetres.
+// Everything is drawn on a grid of this many centimetres, though a push may end between its lines.
 pub const grid = 10
 
 pub const wall_thickness = 20

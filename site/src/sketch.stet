@@ -1,4 +1,4 @@
-// Edits to the drawing. Each takes a room and returns the changed one. They keep things on the grid
+// Edits to the drawing. Each takes a room and returns the changed one. They put things on the grid
 // and inside the walls, but let them overlap, which the page points out and doesn't plan for.
 import ./cabinet { Cabinet, Pose }
 import ./floor { Door, DoorWidth, Floor, Ground, Patch, Side, Span, grid, wall_length }
@@ -31,8 +31,12 @@ pub fn thing_at(room: Room, x: Int, y: Int) -> Thing? {
   if room.floor.doorway().covers(x, y) { :door } else { none }
 }
 
-// The nearest grid line to `at` on which something of this reach is between 0 and `span`.
-fn kept_in(at: Int, reach: Int, span: Span) -> Int {
+// The nearest grid line to `at` on which something of this reach is between 0 and `span`. A step
+// may have left it off the grid, so it stays where it `was` unless it's being moved or no longer
+// fits.
+fn kept_in(at: Int, reach: Int, span: Span, was: Int) -> Int {
+  if at == was and reach <= at <= span - reach { return at }
+
   margin = reach.ceil_div(grid) * grid
   if 2 * margin > span { snap(span / 2) } else { snap(at).clamp(margin, span - margin) }
 }
@@ -40,7 +44,12 @@ fn kept_in(at: Int, reach: Int, span: Span) -> Int {
 // A cabinet that's at home takes its home along. One that's parked keeps the home that it had.
 fn placed(cabinet: Cabinet, floor: Floor, x: Int, y: Int, is_turned: Bool = false) -> Cabinet {
   (across, down) = cabinet.reach(is_turned)
-  pose = Pose { x: kept_in(x, across, floor.width), y: kept_in(y, down, floor.depth), is_turned }
+  pose = Pose {
+    x: kept_in(x, across, floor.width, cabinet.pose.x),
+    y: kept_in(y, down, floor.depth, cabinet.pose.y),
+    is_turned,
+  }
+
   Cabinet { ..cabinet, pose, home: if cabinet.pose == cabinet.home { pose } else { cabinet.home } }
 }
 
@@ -50,6 +59,9 @@ fn settled(cabinet: Cabinet, floor: Floor) -> Cabinet {
 
 // Replaces a cabinet with an edited one, which is nudged off the wall if it has grown into that.
 pub fn with_cabinet(take room: Room, index: Size, cabinet: Cabinet) -> Room {
+  // One that's inside the walls isn't shifted, wherever a step has left it.
+  claim if room.floor.area().holds(cabinet.footprint()) { result.cabinets[index] == cabinet }
+
   room.cabinets[index] = if room.is_out(room.cabinets[index]) and room.is_out(cabinet) {
     cabinet
   } else {

@@ -20,6 +20,21 @@ test "a parked cabinet that's dragged keeps its home" {
   expect shifted(parked, :cabinet(2), 20, 0).cabinets[2].home == at(300, 300)
 }
 
+test "a cabinet that a step left off the grid only snaps back to it in the way that it's moved" {
+  parked = start.after(step(2, at(300, 300), at(343, 355)))
+  expect shifted(parked, :cabinet(2), -10, 0).cabinets[2].pose == at(330, 355)
+  expect shifted(parked, :cabinet(2), -31, -32).cabinets[2].pose == at(310, 320)
+  expect turned(parked, 2).cabinets[2].pose == at(343, 355, is_turned: true)
+  expect resized(parked, 500, 500).cabinets == parked.cabinets
+}
+
+test "a cabinet that's off the grid is nudged only once it has grown into the wall" {
+  parked = start.after(step(2, at(300, 300), at(343, 355)))
+  (depth, y) = each((90, 355), (92, 350))
+  expect with_cabinet(parked, 2, Cabinet { ..parked.cabinets[2], depth }).cabinets[2].pose
+    == at(343, y)
+}
+
 test "the door goes to the nearest wall, and stays within it" {
   expect with_door_near(start, 395, 200).floor.door == Door { side: :east, start: 150, width: 100 }
   expect with_door_near(start, 390, -15).floor.door == Door { side: :north, start: 300, width: 100 }
