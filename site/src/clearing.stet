@@ -75,7 +75,7 @@ fn Shuffler.make_stop(edit self, edit draft: Draft, wanted: Size) {
 }
 
 fn Shuffler.somewhere_along(edit self, step: Step) -> Pose {
-  along = @rng.between(0, step.distance() / grid) * grid
+  along = min(@rng.between(0, step.distance().ceil_div(grid)) * grid, step.distance())
   Pose {
     x: step.from.x + along * (step.to.x - step.from.x).clamp(-1, 1),
     y: step.from.y + along * (step.to.y - step.from.y).clamp(-1, 1),
@@ -90,9 +90,9 @@ fn Shuffler.tolls(edit self, room: Room, waiting: [Size]) -> List<Toll> {
     if waiting.has(index) or not @crew.can_move(cabinet) or room.is_out(cabinet) {
       tolls.push(barred)
     } else if cabinet.pose != cabinet.home {
-      tolls.push(@rng.between(30, 120))
+      tolls.push(@rng.between(300, 1200))
     } else {
-      tolls.push(@rng.between(200, 800))
+      tolls.push(@rng.between(2000, 8000))
     }
   }
 

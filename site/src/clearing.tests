@@ -47,6 +47,14 @@ test "the wanted cabinet steps aside to let another be parked behind it" {
   expect moved_for(store(cabinets, patches: alcove, width: 120, door_width: 60)) == some([1])
 }
 
+test "a cabinet is parked in an alcove that's just deep enough, and not in a shallower one" {
+  (back, fits) = each((124, true), (123, false))
+  alcove = [wall(60, 0, 200, 160), wall(60, 240, 200, 400), wall(back, 160, 200, 240)]
+  cabinets = [rack(30, 40), rack(40, 200, width: 64, depth: 64)]
+  found = moved_for(store(cabinets, patches: alcove, width: 200, door_width: 60))
+  expect (found == some([1])) == fits
+}
+
 test "it gives up on a corridor in which nothing can pass" {
   corridor = store([rack(50, 40), rack(50, 200)], width: 100)
   expect moved_for(corridor) is none

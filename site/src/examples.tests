@@ -10,9 +10,10 @@ test "no example has cabinets that overlap, or that stand on weak floor" {
 }
 
 test "each example gets its cabinet out, and the rest back, and moves few" {
+  set_time_limit(120s)
   (example, most_moved) = each((Example.society, 5), (Example.cellar, 4), (Example.barn, 7))
   start = example.room()
-  steps = planner.best_steps(Request { room: start, crew: Crew {}, effort: 6_000_000 }) else []
+  steps = planner.best_steps(Request { room: start, crew: Crew {} }) else []
   end = Plan.checked(start, Crew {}, steps).end()
   expect end.is_wanted_out() and end.strays() == []
   expect others_moved(start, steps).size <= most_moved

@@ -5,7 +5,7 @@ import ./cabinet { Cabinet, Length }
 import ./fixtures { at, rack, store, wall, weak }
 import ./floor { Door }
 import ./job { Job }
-import ./page_helpers { drawn_at, figures, open_room, steps_to_do }
+import ./page_helpers { drawn_at, figures, headline, let_it_search, open_room, steps_to_do }
 import ./plan { Plan }
 import ./room { Room }
 
@@ -85,6 +85,29 @@ test "a cabinet passes between pinned machines if it fits, and otherwise one is 
   expect ["B", "C"].any(
     tag => blame == "Every way is shut by something that can't be moved. Rack ({tag}) is pinned."
   )
+}
+
+test "a tick leaves a cabinet exactly there, through a reload and edits that don't move it" {
+  tab = open_room(by_west_door(machine(90, 90, 255, 105)))
+  tab.click("Step 1 is done")
+  tab.reload()
+  tab.click("Draw")
+  tab.press_in(css("#cabinet-0"), "enter")
+  for (field, typed) in [("Weight (kg)", "350"), ("Name", "Nova")] {
+    tab.type(field, typed)
+    tab.press("enter")
+  }
+
+  for box in ["Pinned", "Pinned", "Working wheels", "Working wheels"] {
+    tab.click(box)
+    let_it_search()
+  }
+
+  expect ["Weight (kg)", "From west wall (cm)", "From north wall (cm)"].map(it => tab.value(it))
+    == ["350", "255", "100"]
+  tab.click("Plan")
+  expect tab.is_checked("Step 1 is done") and headline(tab) == "There's a way out for Nova"
+  expect steps_to_do(tab) == ["Roll west, out through the door"]
 }
 
 fn tight_alcove() -> Room {

@@ -42,8 +42,33 @@ pub fn Rect.joined(self, other: Rect) -> Rect {
   }
 }
 
+// Four walls of this thickness, which fit tightly round it.
+pub fn Rect.walls(self, thickness: Cm) -> List<Rect> {
+  around = Rect {
+    left: @left - thickness,
+    top: @top - thickness,
+    right: @right + thickness,
+    bottom: @bottom + thickness,
+  }
+
+  [
+    Rect { ..around, bottom: @top },
+    Rect { ..around, top: @bottom },
+    Rect { ..around, right: @left },
+    Rect { ..around, left: @right },
+  ]
+}
+
 // The radius is kept squared, since that of a rectangle's corner is seldom a whole number.
 pub data Circle { x: Cm, y: Cm, radius_squared: u32 }
+
+// How far it reaches east and west of its centre, rounded up, on a line that's `down` from there.
+pub fn Circle.reach(self, down: Int) -> Int {
+  squared = Int(@radius_squared) - down * down
+  if squared <= 0 { 0 } else { (squared - 1).isqrt() + 1 }
+}
+
+pub fn Circle.radius(self) -> Int { @reach(0) }
 
 // How far `at` is from the nearest point between `low` and `high`.
 fn gap(at: Cm, low: Cm, high: Cm) -> Int { max(0, max(low - at, at - high)) }
@@ -61,6 +86,17 @@ pub fn Circle.is_inside(self, rect: Rect) -> Bool {
 
 // All the floor that a cabinet passes over in one step.
 pub type Sweep = lane(Rect) | circle(Circle)
+
+// The smallest rectangle that holds it.
+pub fn Sweep.bounds(self) -> Rect {
+  match self {
+    :lane(lane) => lane
+    :circle(circle) => {
+      (x, y, radius) = (circle.x, circle.y, circle.radius())
+      Rect { left: x - radius, top: y - radius, right: x + radius, bottom: y + radius }
+    }
+  }
+}
 
 pub fn Sweep.overlaps(self, rect: Rect) -> Bool {
   match self {

@@ -4,11 +4,12 @@ import ./cabinet { Cabinet, Pose }
 import ./chart { Chart, Obstacle, Toll, barred }
 import ./floor { Floor, Side, grid, wall_thickness }
 import ./geometry { Sweep }
+import ./lines { Lines }
 import ./room { Room, Step }
 
-// Costs are in grid lines of travel, so one more push is as bad as two more metres.
-const push_cost = 20
-const turn_cost = 30
+// Costs are in centimetres of travel, so one more push is as bad as two more metres.
+const push_cost = 200
+const turn_cost = 300
 
 pub type Goal = out | at(Pose) | clear_of(List<Sweep>)
 
@@ -31,7 +32,7 @@ pub fn cheapest(
 
   var search = Search.new(room.floor, mover, goal, obstacles)
   poses = search.run()
-  meter.work += search.visits + search.chart.node_count() / 8 + 100 * obstacles.size
+  meter.work += search.visits + search.chart.work(obstacles.size)
 
   path = try poses
   List.filled_by(path.size - 1, i => Step { cabinet: index, from: path[i], to: path[i + 1] })
@@ -76,7 +77,11 @@ fn Search.new(floor: Floor, mover: Cabinet, goal: Goal, obstacles: List<Obstacle
   // A square cabinet gains nothing by turning, unless it has to face another way.
   may_turn =
     mover.width != mover.depth or (goal is :at(pose) and pose.is_turned != mover.pose.is_turned)
-  chart = Chart(floor, mover, obstacles, may_turn)
+
+  // The door isn't on the chart, since the way through it is a special case for the wanted cabinet.
+  walled =
+    floor.area().walls(wall_thickness).map(rect => Obstacle { rect, toll: barred }) + obstacles
+  chart = Chart(lines_for(floor, mover, goal, walled, may_turn), mover, walled, may_turn)
   size = chart.node_count() + 1
   Search {
     floor,
@@ -88,6 +93,30 @@ fn Search.new(floor: Floor, mover: Cabinet, goal: Goal, obstacles: List<Obstacle
     costs: List.filled(size, i32(unreached)),
     parents: List.filled(size, i32(0)),
   }
+}
+
+fn lines_for(
+  floor: Floor,
+  mover: Cabinet,
+  goal: Goal,
+  obstacles: [Obstacle],
+  may_turn: Bool,
+) -> Lines {
+  var lines = Lines(floor)
+  lines.add_through(mover.pose.x, mover.pose.y)
+
+  // The goal may hem the cabinet in too.
+  var rects = obstacles.map(it => it.rect)
+  match goal {
+    :out => rects.append(floor.exit_lane().walls(wall_thickness))
+    :at(pose) => lines.add_through(pose.x, pose.y)
+    :clear_of(sweeps) => rects.append(sweeps.map(it => it.bounds()))
+  }
+
+  (across, down) = mover.reach(mover.pose.is_turned)
+  lines.add_gaps(rects, across, down)
+  if may_turn { lines.add_gaps(rects, down, across) }
+  lines
 }
 
 fn Search.outside(self) -> Int { @chart.node_count() }
@@ -126,7 +155,7 @@ fn Search.push_from(edit self, start: Int, heading: Side) {
     toll = @chart.push_toll(node + stride, heading)
     if toll == barred { break }
     node += stride
-    cost += 1 + toll
+    cost += toll
 
     // A fresh push from this node would do as well as carrying on.
     if Int(@costs[node]) + push_cost <= cost { return }

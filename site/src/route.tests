@@ -33,7 +33,7 @@ test "a route goes through the cabinet with the lower toll" {
   gates = store(cabinets, patches: [wall(100, 150, 200, 250)], width: 300)
   var meter = Meter {}
   expect way_out(gates) is none
-  for (west, east, column) in [(500, 900, 70), (900, 500, 230)] {
+  for (west, east, column) in [(5000, 9000, 70), (9000, 5000, 230)] {
     steps = cheapest(gates, 0, :out, [0, west, east], edit meter) else panic("both gates lead out")
     expect steps[0].to == at(column, 50)
   }

@@ -38,7 +38,7 @@ pub fn find(room: Room, crew: Crew) -> Snag? {
 fn fixtures_on_best_route(room: Room, wanted: Size, crew: Crew) -> List<Size>? {
   var meter = Meter {}
   tolls: List<Toll> = room.cabinets.map(
-    it => if crew.can_move(it) and not room.is_on_weak_floor(it) { 0 } else { 9000 }
+    it => if crew.can_move(it) and not room.is_on_weak_floor(it) { 0 } else { 90_000 }
   )
   steps = try route.cheapest(room, wanted, :out, tolls, edit meter)
   room.standing_on(room.sweeps(steps)).filter(index => index != wanted and tolls[index] > 0)

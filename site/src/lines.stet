@@ -1,0 +1,56 @@
+// The lines along which the search pushes a cabinet's centre. Trying every centimetre would take a
+// hundred times as long as trying the grid, so a line is added only where the grid would miss a
+// way.
+import ./floor { Floor, grid }
+import ./geometry { Rect }
+
+// Both lists are in order, and include the whole grid.
+pub type Lines {
+  pub readonly xs: List<Int>,
+  pub readonly ys: List<Int>,
+  pub readonly grid_crossings: Int,
+}
+
+pub fn Lines.new(floor: Floor) -> Lines {
+  xs = List.filled_by(floor.width / grid + 1, i => i * grid)
+  ys = List.filled_by(floor.depth / grid + 1, i => i * grid)
+  Lines { grid_crossings: xs.size * ys.size, xs, ys }
+}
+
+// Makes sure that a line runs between `low` and `high`, unless they're outside the room. A new one
+// goes down the middle, which leaves a little to spare on each side.
+fn thread(edit lines: List<Int>, low: Int, high: Int) {
+  at = lines.partition_point(line => line < low)
+  if 0 < at < lines.size and lines[at] > high { lines.insert(at, (low + high) / 2) }
+}
+
+pub fn Lines.add_through(edit self, x: Int, y: Int) {
+  thread(edit @xs, x, x)
+  thread(edit @ys, y, y)
+}
+
+// Adds a line through each tight gap, for a cabinet that reaches this far from its centre.
+//
+// That's enough for any route of pushes. While the centre is in one square of the grid, it's hemmed
+// in on each side by the square's edge or by a rectangle. So there's a line that it could use
+// instead, so long as each two rectangles that it can touch from one square have a line between
+// them.
+pub fn Lines.add_gaps(edit self, rects: [Rect], across: Int, down: Int) {
+  thread_gaps(edit @xs, rects, across, down)
+  flipped = rects.map(it => Rect { left: it.top, top: it.left, right: it.bottom, bottom: it.right })
+  thread_gaps(edit @ys, flipped, down, across)
+}
+
+fn thread_gaps(edit xs: List<Int>, rects: [Rect], across: Int, down: Int) {
+  by_left = rects.sorted_by(it => it.left)
+  for west in rects {
+    low = west.right + across
+    for east in by_left[by_left.partition_point(it => it.left - across < low)..] {
+      high = east.left - across
+      if high >= low.round_up(grid) { break }
+
+      apart = max(west.top - east.bottom, east.top - west.bottom)
+      if apart <= 2 * down + grid { thread(edit xs, low, high) }
+    }
+  }
+}
