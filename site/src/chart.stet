@@ -17,7 +17,7 @@ const tolls_per_node = 5
 const turn_slot = 4
 
 // Nodes number the poses row by row, first for the cabinet unturned and then for it turned.
-pub type Chart { lines: Lines, columns: Int, rows: Int, tolls: List<i32> }
+pub type Chart { pub readonly lines: Lines, columns: Int, rows: Int, tolls: List<i32> }
 
 // The numbers of the lines from `first` to `last`, including both.
 data Band { first: Int, last: Int }

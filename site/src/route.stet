@@ -31,8 +31,16 @@ pub fn cheapest(
   if obstacles.any(it => it.toll == barred and it.rect.overlaps(mover.footprint())) { return none }
 
   var search = Search.new(room.floor, mover, goal, obstacles)
-  poses = search.run()
-  meter.work += search.visits + search.chart.work(obstacles.size)
+  var poses = search.run()
+  meter.work += search.work()
+
+  // An awkward turn takes a while to find and leaves little to spare, so it's a last resort.
+  if poses is none and search.may_turn {
+    meter.work += room.floor.depth * obstacles.size / 4
+    var finer = try search.with_turning_places()
+    poses = finer.run()
+    meter.work += finer.work()
+  }
 
   path = try poses
   List.filled_by(path.size - 1, i => Step { cabinet: index, from: path[i], to: path[i + 1] })
@@ -73,15 +81,24 @@ type Search {
   visits: Int = 0,
 }
 
-fn Search.new(floor: Floor, mover: Cabinet, goal: Goal, obstacles: List<Obstacle>) -> Search {
+// The door isn't on the chart, since the way through it is a special case for the wanted cabinet.
+fn outer_walls(floor: Floor) -> List<Obstacle> {
+  floor.area().walls(wall_thickness).map(rect => Obstacle { rect, toll: barred })
+}
+
+// It works out its own lines, unless it's given some.
+fn Search.new(
+  floor: Floor,
+  mover: Cabinet,
+  goal: Goal,
+  obstacles: List<Obstacle>,
+  take lines: Lines? = none,
+) -> Search {
   // A square cabinet gains nothing by turning, unless it has to face another way.
   may_turn =
     mover.width != mover.depth or (goal is :at(pose) and pose.is_turned != mover.pose.is_turned)
-
-  // The door isn't on the chart, since the way through it is a special case for the wanted cabinet.
-  walled =
-    floor.area().walls(wall_thickness).map(rect => Obstacle { rect, toll: barred }) + obstacles
-  chart = Chart(lines_for(floor, mover, goal, walled, may_turn), mover, walled, may_turn)
+  walled = outer_walls(floor) + obstacles
+  chart = Chart(lines else lines_for(floor, mover, goal, walled, may_turn), mover, walled, may_turn)
   size = chart.node_count() + 1
   Search {
     floor,
@@ -118,6 +135,20 @@ fn lines_for(
   if may_turn { lines.add_gaps(rects, down, across) }
   lines
 }
+
+// A new search that can also turn wherever this one couldn't, or none if this one missed nowhere.
+fn Search.with_turning_places(self) -> Search? {
+  solid = (outer_walls(@floor) + @obstacles).filter(it => it.toll == barred).map(it => it.rect)
+  var lines = copy @chart.lines
+  lines.add_turning_places(solid, @mover.turning_circle(@mover.pose))
+  if lines == @chart.lines {
+    none
+  } else {
+    Search.new(@floor, @mover, @goal, @obstacles, lines: lines)
+  }
+}
+
+fn Search.work(self) -> Int { @visits + @chart.work(@obstacles.size) }
 
 fn Search.outside(self) -> Int { @chart.node_count() }
 

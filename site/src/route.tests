@@ -22,6 +22,21 @@ test "there's no route if it has no room to turn" {
   expect way_out(store([rack(70, 200, width: 120)], width: 160)) is not none
 }
 
+test "a cabinet turns at the one spot where its circle is clear, and not if there's none" {
+  // Its corners are 65 cm from its centre, and the walls leave it 130 by 130 or a little less.
+  (east, turns_at) = each((133, some(at(68, 72))), (132, none))
+  patches = [
+    wall(0, 0, 3, 200),
+    wall(east, 0, 200, 200),
+    wall(0, 0, 200, 7),
+    wall(0, 137, 200, 200),
+  ]
+  start = store([rack(60, 70, width: 50, depth: 120)], patches: patches, width: 200, depth: 200)
+  var meter = Meter {}
+  steps = open(start, 0, :at(at(65, 50, is_turned: true)), edit meter) else []
+  expect steps.first_where(it => it.is_turn())?.from == turns_at
+}
+
 test "a route goes round weak floor, and a cabinet that stands on it stays put" {
   expect way_out(store([rack(50, 100)], patches: [weak(0, 200, 340, 250, 100)]))?.size == 4
   expect way_out(store([rack(50, 100)], patches: [weak(0, 200, 350, 250, 100)])) is none
