@@ -1,5 +1,6 @@
 import ./cabinet { Cabinet }
 import ./fixtures { cramped, rack, store, wall, weak }
+import ./floor { Patch }
 import ./model
 
 const crew = Crew {}
@@ -36,6 +37,21 @@ test "only the cabinets that can't be moved are blamed" {
   expect find(store(cabinets, width: 100), crew) == :held_by([1, 3])
   expect find(store(cabinets, width: 100), Crew { helpers: 4 }) == :held_by([1])
   expect find(store(cabinets, width: 200, door_at: 100), crew) is none
+}
+
+test "a cabinet that can't be moved isn't blamed if there's a way round it, however long" {
+  // It shuts the aisle along the west wall, and the other way winds to and fro between shelves.
+  shelves = each(1, 16, 32, 48)
+  var patches: List<Patch> = [wall(40, 40, 50, 1930)]
+  for i in 0..shelves {
+    (left, right) = if i % 2 == 0 { (50, 1970) } else { (80, 2000) }
+    patches.push(wall(left, 40 + 40 * i, right, 50 + 40 * i))
+  }
+
+  stuck = Cabinet { ..rack(20, 1000, width: 30, depth: 30), is_pinned: true }
+  cabinets = [rack(20, 20, width: 30, depth: 30), stuck]
+  winding = store(cabinets, patches: patches, width: 2000, depth: 2000)
+  expect model.can_leave(winding) and find(winding, crew) is none
 }
 
 test "something is blamed just when it shuts every way" {
