@@ -1,7 +1,7 @@
 // Why there's no plan. Each of these can be seen without searching, by taking obstacles away until
 // a route appears.
 import ./cabinet { Crew }
-import ./chart { Toll }
+import ./chart { Toll, barred }
 import ./floor { Floor }
 import ./room { Room }
 import ./route { Meter }
@@ -31,15 +31,32 @@ pub fn find(room: Room, crew: Crew) -> Snag? {
   in_the_way =
     fixtures_on_best_route(room, wanted, crew) else return without_route(room, wanted, crew)
   if not crew.can_move(mover) { return :too_heavy(crew.needed_for(mover)) }
-  if in_the_way.is_empty() { none } else { :held_by(in_the_way) }
+  if in_the_way.is_empty() or has_way_round(room, wanted, crew) {
+    none
+  } else {
+    :held_by(in_the_way)
+  }
+}
+
+// Only the cabinets that can't be moved have a toll.
+fn fixture_tolls(room: Room, crew: Crew, toll: Toll) -> List<Toll> {
+  room.cabinets.map(it => if crew.can_move(it) and not room.is_on_weak_floor(it) {
+    0
+  } else {
+    toll
+  })
+}
+
+// The best route may go through a fixture only because the way round it is very long.
+fn has_way_round(room: Room, wanted: Size, crew: Crew) -> Bool {
+  var meter = Meter {}
+  route.cheapest(room, wanted, :out, fixture_tolls(room, crew, barred), edit meter) is not none
 }
 
 // The cabinets that can't be moved, on the route that meets the fewest of them.
 fn fixtures_on_best_route(room: Room, wanted: Size, crew: Crew) -> List<Size>? {
   var meter = Meter {}
-  tolls: List<Toll> = room.cabinets.map(
-    it => if crew.can_move(it) and not room.is_on_weak_floor(it) { 0 } else { 90_000 }
-  )
+  tolls = fixture_tolls(room, crew, 90_000)
   steps = try route.cheapest(room, wanted, :out, tolls, edit meter)
   room.standing_on(room.sweeps(steps)).filter(index => index != wanted and tolls[index] > 0)
 }
