@@ -1,8 +1,8 @@
 // Rooms in which there are only a few centimetres to spare, as the page plans and explains them.
 import json
-import test_tabs { BrowserTab, css }
-import ./cabinet { Cabinet, Length }
-import ./fixtures { at, rack, store, wall, weak }
+import test_tabs { BrowserTab, css, open_blank_tab }
+import ./cabinet { Cabinet, Length, Pose }
+import ./fixtures { rack, step, store, wall, weak }
 import ./floor { Door }
 import ./job { Job }
 import ./page_helpers { drawn_at, figures, headline, let_it_search, open_room, steps_to_do }
@@ -126,4 +126,16 @@ test "a cabinet that's in the way is lined up with a tight alcove, and put back"
   expect steps[1].ends_with("cm east") and steps[2] == "Roll south, out through the door"
   tab.click("Step 5 is done")
   expect drawn_at(tab, 1) == "translate(40 200)"
+}
+
+test "a job that an earlier version found no way for is searched again, and keeps its ticks" {
+  (start, steps_left) = each((by_west_door(machine(84, 84, 258, 108)), 2), (tight_alcove(), 5))
+  pose = start.cabinets[0].pose
+  ticked = step(0, Pose { ..pose, y: pose.y + 10 }, pose)
+  tab = open_blank_tab()
+  tab.store(:local, "storeroom", json.encode(Job { room: start, done: [ticked], outlook: :stuck }))
+  tab.visit("/")
+  let_it_search()
+  expect reason(tab) == "" and steps_to_do(tab).size == steps_left
+  expect tab.is_checked("Step 1 is done")
 }
