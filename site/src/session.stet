@@ -87,6 +87,11 @@ fn request_for(asked: Job) -> Request {
   }
 }
 
+// A job that was saved with no way out may have been searched by an earlier version of the page.
+task search_again_on_opening {
+  if @current.outlook == :stuck { @store.change(it => it.outlook = :unsearched) }
+}
+
 task search {
   run while @is_searching
   restart on @current
