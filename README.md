@@ -24,11 +24,14 @@ The search only proposes steps. Each step still to do is checked by `Room.allows
 - The first step starts from the room as it stands, and each later one exactly where the one before left everything. A tick makes just the next step.
 - A plan that's up to date for a wanted cabinet ends with that cabinet outside.
 
+It's also proved, in sketch.stet, that storing an edited cabinet doesn't shift it, so long as it's inside the outer walls. That the page's fields go that way, and keep the ticks, is only tested.
+
 These are **only tested**:
 
-- That a plan is found. A check that refused every step would meet the proofs. One cabinet's routes are compared with an exhaustive search on small rooms, but the search for what to move aside is a randomised one with a limit. It can miss a plan that exists, or one that moves fewer cabinets, and the page says so.
+- That a plan is found. A check that refused every step would meet the proofs. One cabinet's routes are compared, on small rooms, with a model that tries every centimetre, but the search for what to move aside is a randomised one with a limit. It can miss a plan that exists, or one that moves fewer cabinets, and the page says so.
 - That the other cabinets are put back. The page names any that can't be, as when a helper has left.
-- The reasons given when there's no plan, unticking, editing, saving, and all that the page draws and says, including the words for each step.
+- That walls, weak floor or cabinets that can't be moved are blamed only when they shut every way. That's compared with the same model.
+- The other reasons given when there's no plan, unticking, editing, saving, and all that the page draws and says, including the words for each step.
 
 ## What it takes for granted
 
@@ -37,10 +40,13 @@ The brief left these open, so check them against your store.
 - **The weights that a helper can move are guesses:** 200 kg each on wheels, and 70 kg without. A turn takes as many people as a push. Working wheels are taken to swivel.
 - **No room is left for people, or for error.** A cabinet may brush past another, and nobody checks that there's somewhere to stand and push. Draw things a little large to allow for that.
 - **A weak spot's limit is for one cabinet at a time,** and doesn't count the people. Two light cabinets may be parked on it together. One that already stands on floor that's too weak for it is never moved.
-- Pushes run parallel to the walls, and a cabinet's centre is on a 10 cm grid. A turn is a quarter turn on the spot, and needs the whole circle round the corners to be clear. So "no way" means none of that kind.
+- Pushes run parallel to the walls, for any whole number of centimetres. A cabinet gets through any gap that's at least as wide as it is, and an odd size counts as the next even one.
+- A turn is a quarter turn on the spot, and needs the whole circle round the corners to be clear. Any spot that whole centimetres can reach will do, however awkward. So "no way" means none by such pushes and turns.
+- The drawing tools work on a 10 cm grid, but a ticked step leaves a cabinet exactly where it says. Pinning it, or changing its name, weight or wheels, doesn't shift it or clear the ticks. Moving it in the drawing puts it back on the grid, in the direction that it's moved.
 - There's one door, and only the wanted cabinet goes through it. To park others in a corridor, draw that as part of the room.
 - Leaving one more cabinet alone is worth twelve more steps.
 - Ticking a step ticks those before it. Moving or removing a cabinet in the drawing, or resizing the room, clears the ticks, but parked cabinets still know their places. Choosing the next cabinet takes the one that has left off the drawing.
+- A job with no way out is searched again each time that the page opens.
 - A room is 1 to 20 m each way, with up to 100 cabinets of 30 cm to 3 m a side.
 
 ## The code
@@ -50,7 +56,7 @@ It's all in site/src, with each file's tests and styles beside it.
 | Part | Files |
 |-|-|
 | The rules | geometry, floor, cabinet, room, plan and job, with the proofs in safety and turning |
-| The search, which runs as Wasm in a worker | chart and route move one cabinet, clearing makes a way, trips puts things back, planner joins them up, and snag says why there's no plan |
+| The search, which runs as Wasm in a worker | lines, chart and route move one cabinet, clearing makes a way, trips puts things back, planner joins them up, and snag says why there's no plan |
 | Edits and words | sketch, gesture, outline, wording, viewport and examples |
 | State | session, playback, editor, edits, files and keys |
 | Views | app, and the rest |
