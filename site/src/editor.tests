@@ -86,7 +86,7 @@ test "cabinets that are dropped on each other are marked, and get no plan" {
 test "a drag is dropped if another tab changes the room under it" {
   tab = open_drawing()
   begin_drag(tab, (200, 200), (300, 200))
-  tab.store(:local, "storeroom", json.encode(job.Job { room: store([rack(50, 100)]) }))
+  tab.store(:local, "storeroom", json.encode(job.Job(store([rack(50, 100)]))))
   tab.pointer_up()
   expect tab.count(css(".cabinet")) == 1 and drawn_at(tab, 0) == "translate(50 100)"
 }

@@ -23,11 +23,12 @@ pub action open(file: File) {
   restart if running
 
   text = if Files.size(file) <= most_bytes { await Files.read_text(file) } else { none }
-  found = json.try_decode<Job>(text else "") else return toasts.show(
+  var found = json.try_decode<Job>(text else "") else return toasts.show(
     "“{Files.name(file)}” isn't a storeroom that this page saved.",
     kind: :error,
   )
 
   // The file's plan is kept if it stands up, but only the search can say that it does.
-  start_on(Job { ..found, outlook: :unsearched })
+  found.outlook = :unsearched
+  start_on(found)
 }

@@ -34,12 +34,9 @@ test "a file that isn't a storeroom is turned away, and the room stays" {
 test "a saved plan that breaks the rules is never shown" {
   straight_through = fixtures.step(0, fixtures.at(30, 40), fixtures.at(30, 460))
   tab = open_room(corridor())
-  tab.store(:local, "storeroom", json.encode(Job {
-    room: corridor(),
-    ahead: [straight_through],
-    outlook: :planned,
-  }))
-
+  var forged = Job(corridor())
+  (forged.ahead, forged.outlook) = ([straight_through], :planned)
+  tab.store(:local, "storeroom", json.encode(forged))
   tab.reload()
   expect steps_to_do(tab) == []
   let_it_search()

@@ -4,10 +4,10 @@ import test_tabs { BrowserTab, css, open_blank_tab }
 import ./cabinet { Cabinet, Length, Pose }
 import ./fixtures { rack, step, store, wall, weak }
 import ./floor { Door }
-import ./job { Job }
+import ./job { Job, Outlook }
 import ./page_helpers { drawn_at, figures, headline, let_it_search, open_room, steps_to_do }
 import ./plan { Plan }
-import ./room { Room }
+import ./room { Room, Step }
 
 with test_tabs
 
@@ -128,12 +128,20 @@ test "a cabinet that's in the way is lined up with a tight alcove, and put back"
   expect drawn_at(tab, 1) == "translate(40 200)"
 }
 
+data OldJob { room: Room, done: List<Step>, outlook: Outlook }
+OldJob is json.Json
+
 test "a job that an earlier version found no way for is searched again, and keeps its ticks" {
   (start, steps_left) = each((by_west_door(machine(84, 84, 258, 108)), 2), (tight_alcove(), 5))
   pose = start.cabinets[0].pose
   ticked = step(0, Pose { ..pose, y: pose.y + 10 }, pose)
   tab = open_blank_tab()
-  tab.store(:local, "storeroom", json.encode(Job { room: start, done: [ticked], outlook: :stuck }))
+  tab.store(:local, "storeroom", json.encode(OldJob {
+    room: start,
+    done: [ticked],
+    outlook: :stuck,
+  }))
+
   tab.visit("/")
   let_it_search()
   expect reason(tab) == "" and steps_to_do(tab).size == steps_left

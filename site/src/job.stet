@@ -1,6 +1,6 @@
 // Everything that's saved: the drawing, the helpers, the steps that are done and those still to do.
 import json { Json }
-import ./cabinet { Crew }
+import ./cabinet { Crew, Pose }
 import ./plan { Plan }
 import ./room { Room, Step }
 
@@ -9,15 +9,27 @@ pub Outlook is Json
 
 // `room` is how things stand now, after the `done` steps. `ahead` is only what the search last
 // proposed, so the page gets its steps from `plan`, which checks them.
-pub data Job {
-  room: Room,
-  crew: Crew = Crew {},
-  done: List<Step> = [],
-  ahead: List<Step> = [],
-  outlook: Outlook = :unsearched,
+pub type Job {
+  pub readonly room: Room,
+  pub readonly crew: Crew = Crew {},
+  pub readonly done: List<Step> = [],
+  pub ahead: List<Step> = [],
+  pub outlook: Outlook = :unsearched,
 } where done.all(step => step.cabinet < room.cabinets.size)
+  // Each ticked step ends where its cabinet's next one starts, or else where that cabinet is now.
+  // allow(slow-guard): each look stops at that cabinet's next step, so it's one pass per cabinet.
+  claim every index, step in @done {
+    step.to == pose_before(@done[index + 1..], @room, step.cabinet)
+  }
 
 pub Job is Json { is_saved = true }
+
+// Where a cabinet stood before these steps, which led to this room.
+fn pose_before(steps: [Step], room: Room, cabinet: Size) -> Pose {
+  steps.first_where(step => step.cabinet == cabinet)?.from else room.cabinets[cabinet].pose
+}
+
+pub fn Job.new(room: Room) -> Job { Job { room } }
 
 pub fn Job.plan(self) -> Plan {
   claim result.rooms[0] == @room and result.crew == @crew

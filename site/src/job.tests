@@ -66,6 +66,17 @@ test "a job reads back as it was saved, unless it names a cabinet that isn't the
   expect json.try_decode<Job>(saved.replace(`"wanted":0`, `"wanted":2`)) is none
 }
 
+test "a saved job is refused if its ticks don't join up with each other, or with the room" {
+  var job = planned()
+  for _ in 0..3 { job.tick() }
+  saved = json.encode(job)
+  expect json.try_decode<Job>(saved) == job
+  for ticked in job.done {
+    astray = json.encode(Step { ..ticked, to: at(210, 300) })
+    expect json.try_decode<Job>(saved.replace(json.encode(ticked), astray)) is none
+  }
+}
+
 test "ticks don't outlast a change in the room's size, since they may have gone outside it" {
   var job = planned()
   job.tick()

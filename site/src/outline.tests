@@ -7,7 +7,7 @@ const line_up = step(0, at(100, 100), at(50, 100))
 const out = step(0, at(50, 100), at(50, 460))
 
 fn after_ticks(ticks: Int) -> Job {
-  var planned = Job { room: start }
+  var planned = Job(start)
   planned.settle([nudge, aside, line_up, out, aside.reversed()])
   for _ in 0..ticks { planned.tick() }
   planned

@@ -23,7 +23,7 @@ pub fn corridor() -> Room {
 
 pub fn open_room(start: Room) -> BrowserTab {
   tab = open_blank_tab()
-  tab.store(:local, "storeroom", json.encode(Job { room: start }))
+  tab.store(:local, "storeroom", json.encode(Job(start)))
   tab.visit("/")
   let_it_search()
   tab

@@ -17,7 +17,7 @@ test "every panel fits a phone" {
 test "a finger drags a cabinet" {
   tab = open_blank_tab()
   tab.add_touch_screen()
-  tab.store(:local, "storeroom", json.encode(job.Job { room: corridor() }))
+  tab.store(:local, "storeroom", json.encode(job.Job(corridor())))
   tab.visit("/")
   let_it_search()
   tab.tap("Draw")

@@ -97,10 +97,8 @@ test "the arrow and the trail follow the step that's shown" {
   tab.type("Steps to look ahead", "1")
   expect tab.attribute(css(".trail"), "points") == "70,200 70,460"
 
-  tab.store(:local, "storeroom", json.encode(job.Job {
-    room: sketch.with_door(store([rack(50, 100)]), :north, 0, 100),
-  }))
-
+  by_north_door = sketch.with_door(store([rack(50, 100)]), :north, 0, 100)
+  tab.store(:local, "storeroom", json.encode(job.Job(by_north_door)))
   let_it_search()
   expect caption(tab)[1] == "Rack: Roll north, out through the door"
   expect tab.attribute(css(".arrow"), "transform") == "translate(50 100) rotate(270)"

@@ -9,11 +9,8 @@ import ./outline
 import ./planner { Offer, Request, usual_effort }
 import ./room { Room }
 
-live store = storage.slot(
-  "storeroom",
-  Job { room: Example.society.room() },
-  on.outside_change: notice_other_tab(),
-)
+live store =
+  storage.slot("storeroom", Job(Example.society.room()), on.outside_change: notice_other_tab())
 
 pub live current = @store.value
 pub live plan = @current.plan()

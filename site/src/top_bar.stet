@@ -56,7 +56,7 @@ view RoomMenu() {
   <menus.Menu>
     view label() { "Rooms" <Icon name={icons.chevron_down}/> }
     for example in Example.all {
-      <menus.MenuItem on.click={files.start_on(Job { room: example.room() })}>
+      <menus.MenuItem on.click={files.start_on(Job(example.room()))}>
         {example.label}
       </menus.MenuItem>
     }
