@@ -33,6 +33,7 @@ pub fn Job.new(room: Room) -> Job { Job { room } }
 
 pub fn Job.plan(self) -> Plan {
   claim result.rooms[0] == @room and result.crew == @crew
+  claim if @outlook != :planned { result.steps.is_empty() }
 
   Plan.checked(@room, @crew, if @outlook == :planned { @ahead[..] } else { @ahead[..0] })
 }
@@ -51,6 +52,17 @@ pub fn Job.needs_search(self) -> Bool {
 }
 
 pub fn Job.settle(edit self, found: List<Step>?) {
+  // A search's answer never moves a cabinet, changes a tick or leaves the page searching.
+  claim @room == old @room and @crew == old @crew and @done == old @done
+  claim not @needs_search()
+
+  // It's shown whole if it's sound, and otherwise not at all.
+  claim if found is some(steps) and @is_sound(steps) {
+    @outlook == :planned and @plan().steps == steps
+  } else {
+    @outlook == :stuck and @plan().steps.is_empty()
+  }
+
   @outlook = if found is some(steps) and @is_sound(steps) { :planned } else { :stuck }
   if found is some(steps) { @ahead = steps }
 }
@@ -64,7 +76,10 @@ pub fn Job.tick(edit self) {
     before.room.allows(steps[0], @crew)
       and @room == before.room.after(steps[0])
       and @done == before.done + [steps[0]]
+      and before.ahead == [steps[0]] + @ahead
   }
+
+  claim @crew == before.crew and @outlook == before.outlook
 
   step = @plan().steps.first() else return
   @room.cabinets[step.cabinet].pose = step.to
@@ -74,13 +89,48 @@ pub fn Job.tick(edit self) {
 
 // Takes back the last tick, as when a step was ticked that hadn't been made.
 pub fn Job.untick(edit self) {
+  spec before = old self
+  claim if before.done.is_empty() { self == before }
+
+  // Just that step's cabinet goes back, from where the step left it to where it began.
+  claim if before.done.last() is some(last) {
+    before.room.cabinets[last.cabinet].pose == last.to
+      and @room.cabinets[last.cabinet].pose == last.from
+      and before.room == @room.after(last)
+      and before.done == @done + [last]
+      and @ahead == [last] + before.ahead
+      and @crew == before.crew
+  }
+
+  // There may be a way out from there, even if there was none from here.
+  claim before.done.is_empty() or @outlook != :stuck
+
   step = @done.pop() else return
   @room.cabinets[step.cabinet].pose = step.from
   @ahead.insert(0, step)
   if @outlook == :stuck { @outlook = :unsearched }
 }
 
+fn ticked_and_unticked(take job: Job) -> Job {
+  job.tick()
+  job.untick()
+  job
+}
+
+pub proof fn unticking_undoes_a_tick(job: Job) {
+  claim if not job.plan().steps.is_empty() { ticked_and_unticked(job) == job }
+}
+
 pub fn Job.set_crew(edit self, crew: Crew) {
+  claim @crew == crew and @room == old @room and @done == old @done and @ahead == old @ahead
+
+  // Neither a plan nor a "no way" is carried over to other helpers without a new search.
+  claim if crew == old @crew {
+    self == old self
+  } else {
+    @needs_search() and @plan().steps.is_empty()
+  }
+
   if crew != @crew { self = Job { ..self, crew, outlook: :unsearched } }
 }
 
