@@ -59,16 +59,51 @@ fn settled(cabinet: Cabinet, floor: Floor) -> Cabinet {
 
 // Replaces a cabinet with an edited one, which is nudged off the wall if it has grown into that.
 pub fn with_cabinet(take room: Room, index: Size, cabinet: Cabinet) -> Room {
-  // One that's inside the walls isn't shifted, wherever a step has left it.
-  claim if room.floor.area().holds(cabinet.footprint()) { result.cabinets[index] == cabinet }
+  spec before = old room
+  spec stored = result.cabinets[index]
+  claim result.floor == before.floor and result.wanted == before.wanted
+  claim result.cabinets == before.cabinets.with_item_at(index, stored)
 
-  room.cabinets[index] = if room.is_out(room.cabinets[index]) and room.is_out(cabinet) {
+  // One that's inside the walls isn't shifted, wherever a step has left it. Nor is one that's clear
+  // of them outside, or one that covers just the floor that it did.
+  claim if before.floor.area().holds(cabinet.footprint()) { stored == cabinet }
+  claim if before.is_out(before.cabinets[index]) and before.is_out(cabinet) { stored == cabinet }
+  claim if cabinet.footprint() == before.cabinets[index].footprint() { stored == cabinet }
+
+  // A cabinet that has left stays out, unless it's moved.
+  claim if before.is_out(before.cabinets[index]) and cabinet.pose == before.cabinets[index].pose {
+    result.is_out(stored)
+  }
+
+  was = room.cabinets[index]
+  room.cabinets[index] = if room.is_out(was)
+      and (cabinet.pose == was.pose or room.is_out(cabinet)) {
+    kept_out(cabinet, room.floor.outline())
+  } else if cabinet.footprint() == was.footprint() {
     cabinet
   } else {
     settled(cabinet, room.floor)
   }
 
   room
+}
+
+// A cabinet that has left and then grown into the building is moved on, away from the wall.
+fn kept_out(take cabinet: Cabinet, building: Rect) -> Cabinet {
+  if not cabinet.footprint().overlaps(building) { return cabinet }
+
+  (across, down) = cabinet.reach(cabinet.pose.is_turned)
+  if cabinet.pose.x < building.left {
+    cabinet.pose.x = building.left - across
+  } else if cabinet.pose.x > building.right {
+    cabinet.pose.x = building.right + across
+  } else if cabinet.pose.y < building.top {
+    cabinet.pose.y = building.top - down
+  } else {
+    cabinet.pose.y = building.bottom + down
+  }
+
+  cabinet
 }
 
 pub fn turned(take room: Room, index: Size) -> Room {

@@ -35,6 +35,18 @@ test "a cabinet that's off the grid is nudged only once it has grown into the wa
     == at(343, y)
 }
 
+test "a cabinet that has left stays outside when its size is corrected" {
+  (outside, nudged) = each(
+    (at(50, 460), at(50, 465)),
+    (at(50, -60), at(50, -65)),
+    (at(450, 50), at(455, 50)),
+    (at(-50, 50), at(-55, 50)),
+  )
+  left = start.after(step(0, at(50, 100), outside))
+  grown = with_cabinet(left, 0, Cabinet { ..left.cabinets[0], width: 70, depth: 90 })
+  expect grown.is_wanted_out() and grown.cabinets[0].pose == nudged
+}
+
 test "the door goes to the nearest wall, and stays within it" {
   expect with_door_near(start, 395, 200).floor.door == Door { side: :east, start: 150, width: 100 }
   expect with_door_near(start, 390, -15).floor.door == Door { side: :north, start: 300, width: 100 }
