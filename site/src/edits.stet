@@ -5,9 +5,11 @@ import ./room { Room }
 import ./session
 import ./sketch
 
-pub fn redraw(drawing: Room) {
+pub fn redraw(drawing: Room) { warn_if_ticks_go(() => session.redraw(drawing)) }
+
+fn warn_if_ticks_go(make_change: fn()) {
   had_ticks = not session.current.done.is_empty()
-  session.redraw(drawing)
+  make_change()
   if had_ticks and session.current.done.is_empty() {
     toasts.show(
       "The ticked steps no longer lead to this drawing, so they're cleared. The plan starts from here."
@@ -18,7 +20,7 @@ pub fn redraw(drawing: Room) {
 pub fn change_cabinet(index: Size, make_change: fn(edit Cabinet)) {
   var cabinet = copy session.current.room.cabinets.get(index) else return
   make_change(edit cabinet)
-  redraw(sketch.with_cabinet(session.current.room, index, cabinet))
+  warn_if_ticks_go(() => session.change_cabinet(index, cabinet))
 }
 
 pub fn set_pinned(index: Size, is_pinned: Bool) {

@@ -1,8 +1,10 @@
 // Everything that's saved: the drawing, the helpers, the steps that are done and those still to do.
 import json { Json }
-import ./cabinet { Crew, Pose }
+import ./cabinet { Cabinet, Crew, Pose }
+import ./floor { DoorWidth, Patch, Side }
 import ./plan { Plan }
 import ./room { Room, Step }
+import ./sketch
 
 pub type Outlook = unsearched | planned | stuck
 pub Outlook is Json
@@ -137,15 +139,45 @@ pub fn Job.set_crew(edit self, crew: Crew) {
 // The ticks are kept if the walls and every cabinet are still where they were. Otherwise they no
 // longer lead to what's drawn, and are dropped, though each cabinet still knows its home.
 pub fn Job.redraw(edit self, room: Room) {
-  claim @room == room
-  claim @done.is_empty() or @done == old @done
-  claim @done.is_empty() or every index, cabinet in (old @room).cabinets {
+  spec is_unmoved = every index, cabinet in (old @room).cabinets {
     index < room.cabinets.size and room.cabinets[index].pose == cabinet.pose
+  }
+
+  claim if is_unmoved and room.floor.area() == (old @room).floor.area() {
+    @done == old @done
+  } else {
+    @done.is_empty()
+  }
+
+  claim @room == room and @crew == old @crew and @ahead == old @ahead
+  claim if room == old @room {
+    self == old self
+  } else {
+    @needs_search() and @plan().steps.is_empty()
   }
 
   if room == @room { return }
   done: List<Step> = if is_still_in_place(@room, room) { @done } else { [] }
   self = Job { ..self, room, done, outlook: :unsearched }
+}
+
+// Replaces a cabinet with an edited one.
+pub fn Job.change_cabinet(edit self, index: Size, cabinet: Cabinet) {
+  require index < @room.cabinets.size
+
+  // Changing its name, weight, wheels, pin or home keeps the ticks, and moves nothing. So does a
+  // new size, if that's inside the outer walls.
+  spec before = old @room
+  spec was = before.cabinets[index]
+  spec fits = (cabinet.width == was.width and cabinet.depth == was.depth)
+    or before.floor.area().holds(cabinet.footprint())
+  claim if cabinet.pose == was.pose and fits {
+    @done == old @done and @room.cabinets == before.cabinets.with_item_at(index, cabinet)
+  }
+
+  claim @room.floor == before.floor and @room.wanted == before.wanted
+
+  @redraw(sketch.with_cabinet(@room, index, cabinet))
 }
 
 fn is_still_in_place(before: Room, after: Room) -> Bool {
@@ -156,4 +188,32 @@ fn is_still_in_place(before: Room, after: Room) -> Bool {
   }
 
   true
+}
+
+fn keeps_ticks(take job: Job, drawing: Room) -> Bool {
+  ticks = copy job.done
+  job.redraw(drawing)
+  job.done == ticks
+}
+
+// No ticks are lost by drawing, changing or removing a wall or a weak spot, by moving the door, or
+// by adding a cabinet.
+pub proof fn drawing_keeps_the_ticks(
+  job: Job,
+  patch: Patch,
+  index: Size,
+  side: Side,
+  start: i32,
+  width: DoorWidth,
+) {
+  claim keeps_ticks(job, sketch.with_new_patch(job.room, patch.rect, patch.ground).0)
+  claim if index < job.room.floor.patches.size {
+    keeps_ticks(job, sketch.with_patch(job.room, index, patch))
+      and keeps_ticks(job, sketch.without(job.room, :patch(index)))
+  }
+
+  claim keeps_ticks(job, sketch.with_door(job.room, side, start, width))
+  claim if sketch.with_new_cabinet(job.room, patch.rect) is some((fuller, _)) {
+    keeps_ticks(job, fuller)
+  }
 }

@@ -2,7 +2,7 @@
 import storage
 import worker
 import extra/undo
-import ./cabinet { Crew }
+import ./cabinet { Cabinet, Crew }
 import ./examples { Example }
 import ./job { Job }
 import ./outline
@@ -60,6 +60,11 @@ pub fn redo_last() {
 pub fn open(fresh: Job) { change(it => it = copy fresh) }
 pub fn set_crew(crew: Crew) { change(it => it.set_crew(crew)) }
 pub fn redraw(drawing: Room) { change(it => it.redraw(drawing)) }
+
+// Another tab may just have removed the cabinet.
+pub fn change_cabinet(index: Size, edited: Cabinet) {
+  change(it => if index < it.room.cabinets.size { it.change_cabinet(index, edited) })
+}
 
 // Ticks or unticks steps until this many are done.
 pub fn set_done(count: Int) {
