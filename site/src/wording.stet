@@ -44,8 +44,12 @@ pub fn titles(room: Room, indexes: [Size]) -> Text {
   "{names[..names.size - 1].join(", ")} and {names[names.size - 1]}"
 }
 
-// What to do to the step's cabinet.
+// What to do to the step's cabinet. reading.stet proves that these words make that step.
 pub fn instruction(room: Room, step: Step) -> Text {
+  require step.cabinet < room.cabinets.size
+
+  claim never panics
+
   mover = room.cabinets[step.cabinet]
   verb = if mover.has_wheels { "Roll" } else { "Drag" }
   if room.ends_outside(step) { return "{verb} {step.heading().name}, out through the door" }
