@@ -68,6 +68,24 @@ test "when a helper leaves partway, the plan carries on and says what it can't p
   expect steps_to_do(tab) == ["Drag 60 cm west, back in place"]
 }
 
+test "every cabinet that won't be put back is named, with its own reason, and no other is" {
+  var start = fixtures.store([50, 120, 190, 260, 330].map(x => fixtures.rack(x, 50)), patches: [
+    fixtures.wall(250, 0, 270, 20),
+  ])
+  for index in 1..5 { start.cabinets[index].pose.y = 250 }
+  (start.cabinets[1].is_pinned, start.cabinets[2].weight) = (true, 700)
+  tab = open_room(start)
+  warnings: List<Text> = [
+    "Rack (B) won't be put back, since it is pinned.",
+    "Rack (C) won't be put back, since it needs 4 helpers.",
+    "Rack (D) won't be put back, since no way back was found.",
+  ]
+  expect tab.texts(css(".verdict .alert")) == warnings
+  tab.click("Step 2 is done")
+  expect tab.texts(css(".verdict .alert")) == warnings and drawn_at(tab, 4) == "translate(330 50)"
+  expect headline(tab) == "Rack is out" and tab.is_visible("There are no steps to make.")
+}
+
 test "a job that gets stuck partway can be called off" {
   var start = corridor()
   (start.cabinets[0].weight, start.cabinets[1].has_wheels) = (600, true)

@@ -47,7 +47,14 @@ pub fn wall_length(side: Side, width: Span, depth: Span) -> Span {
   if side is :north | :south { width } else { depth }
 }
 
-pub fn Floor.area(self) -> Rect { Rect { left: 0, top: 0, right: @width, bottom: @depth } }
+pub fn Floor.area(self) -> Rect {
+  claim result.left == 0
+    and result.top == 0
+    and result.width() == @width
+    and result.depth() == @depth
+
+  Rect { left: 0, top: 0, right: @width, bottom: @depth }
+}
 
 // The room together with its outer walls.
 pub fn Floor.outline(self) -> Rect {

@@ -24,11 +24,34 @@ pub data Outline {
   left_out: List<Size>,
 }
 
+spec fn is_line_of(job: Job, plan: Plan, index: Size, line: Line) -> Bool {
+  (job.done + plan.steps).get(index) == line.step
+    and line.number == index + 1
+    and line.is_done == (index < job.done.size)
+    and job.room.cabinets.get(line.step.cabinet) is some(mover)
+    and line.helpers == job.crew.needed_for(mover)
+}
+
 pub fn of(job: Job, plan: Plan) -> Outline {
+  // The list is the ticked steps and then the checked ones, in order, with none added or left out.
+  claim result.lines.size == job.done.size + plan.steps.size
+  claim every index, line in result.lines { is_line_of(job, plan, index, line) }
+
+  // Each cabinet ends up at home or outside, or else it's named, and no other is.
+  claim if job.outlook == :planned {
+    every index, cabinet in plan.rooms[plan.steps.size].cabinets {
+      result.left_out.has(index)
+        == (cabinet.pose != cabinet.home and not plan.end().is_out(cabinet))
+    }
+  }
+
   steps = job.done + plan.steps
   exit = exit_run(job.room, steps)
   var lines = List<Line>()
   for index, step in steps {
+    invariant lines.size == index
+    invariant every earlier, line in lines { is_line_of(job, plan, earlier, line) }
+
     is_done = index < job.done.size
     phase: Phase = match exit {
       some((first, _)) if index < first => :clearing

@@ -2,7 +2,9 @@
 // step that was checked. It shares nothing with wording.stet, and isn't built into the page.
 import ./cabinet { Cabinet, Crew, Pose }
 import ./floor { Side }
+import ./plan { Plan }
 import ./room { Room, Step, max_cabinets }
+import ./safety
 import ./wording
 
 // Where a cabinet's centre is, and which way its front faces.
@@ -145,4 +147,16 @@ pub proof fn the_way_out_leads_through_the_door(room: Room, crew: Crew, step: St
     and stance_of(mover.pose).pushed(cm, toward) == stance_of(step.to)
     and if room.floor.area().holds(mover.footprint()) { toward == room.floor.door.side }
   claim words.starts_with(if mover.has_wheels { "Roll" } else { "Drag" })
+}
+
+// The list words every step from the room as it stands, and not from the one it was checked in.
+pub proof fn the_words_are_the_same_in_advance(plan: Plan, index: Size) {
+  require index < plan.steps.size
+
+  spec step = plan.steps[index]
+  claim step.cabinet < plan.rooms[0].cabinets.size
+  claim wording.instruction(plan.rooms[0], step) == wording.instruction(plan.rooms[index], step)
+
+  safety.pinned_machines_never_move(plan, index)
+  prove plan.rooms[0].ends_outside(step) == plan.rooms[index].ends_outside(step)
 }

@@ -1,7 +1,7 @@
 // A storeroom at one moment, and the rules for a step in it.
 import json { Json }
 import ./cabinet { Cabinet, Crew, Pose }
-import ./floor { Floor, Side }
+import ./floor { Floor, Side, wall_thickness }
 import ./geometry { Sweep }
 
 pub const max_cabinets = 100
@@ -45,6 +45,13 @@ pub fn Step.sweep(self, mover: Cabinet) -> Sweep {
 }
 
 pub fn Room.is_out(self, cabinet: Cabinet) -> Bool {
+  // All of it is past the outer face of one of the walls.
+  spec rect = cabinet.footprint()
+  claim result
+    == (min(rect.right, rect.bottom) <= -wall_thickness
+      or rect.left >= @floor.width + wall_thickness
+      or rect.top >= @floor.depth + wall_thickness)
+
   not cabinet.footprint().overlaps(@floor.outline())
 }
 
@@ -102,6 +109,11 @@ pub fn Room.after(self, step: Step) -> Room {
 
 // The cabinets that still have to be put back.
 pub fn Room.strays(self) -> List<Size> {
+  claim every index in result { index < @cabinets.size }
+  claim every index, cabinet in @cabinets {
+    result.has(index) == (cabinet.pose != cabinet.home and not @is_out(cabinet))
+  }
+
   var found = List<Size>()
   for index, cabinet in @cabinets {
     if cabinet.pose != cabinet.home and not @is_out(cabinet) { found.push(index) }

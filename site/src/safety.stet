@@ -125,6 +125,45 @@ pub proof fn pinned_machines_never_move(plan: Plan, done: Size) {
   if done > 0 { pinned_machines_never_move(plan, done - 1) }
 }
 
+// However far into a plan, each cabinet but the wanted one is inside the walls, if it began there.
+pub proof fn only_the_wanted_cabinet_leaves(plan: Plan, done: Size, index: Size) {
+  spec start = plan.rooms[0]
+
+  require done <= plan.steps.size and index < start.cabinets.size and start.wanted != index
+  require start.floor.area().holds(start.cabinets[index].footprint())
+
+  spec now = plan.rooms[done]
+  claim now.wanted == start.wanted and index < now.cabinets.size
+  claim start.floor.area().holds(now.cabinets[index].footprint())
+
+  pinned_machines_never_move(plan, done)
+  if done > 0 {
+    pinned_machines_never_move(plan, done - 1)
+    only_the_wanted_cabinet_leaves(plan, done - 1, index)
+    a_step_keeps_it_inside(plan.rooms[done - 1], plan.crew, plan.steps[done - 1], now, index)
+  }
+}
+
+proof fn a_step_keeps_it_inside(room: Room, crew: Crew, step: Step, next: Room, index: Size) {
+  require index < room.cabinets.size and step.cabinet < room.cabinets.size and room.wanted != index
+  require room.allows(step, crew) and next == room.after(step)
+  require room.floor.area().holds(room.cabinets[index].footprint())
+
+  claim room.floor.area().holds(next.cabinets[index].footprint())
+
+  if step.cabinet == index {
+    mover = room.cabinets[index]
+    prove next.cabinets[index].footprint() == mover.footprint_at(step.to)
+    prove step.sweep(mover).is_inside(room.floor.area())
+    if step.is_turn() {
+      (x, y) = (step.from.x, step.from.y)
+      (across, down) = mover.reach(false)
+      margin = min(min(x, room.floor.width - x), min(y, room.floor.depth - y))
+      turning.stops_short(mover.turning_circle(step.from), margin, across, down, 1)
+    }
+  }
+}
+
 // The people present can move each step's cabinet without anyone taking more than their share.
 pub proof fn nobody_is_overloaded(plan: Plan, index: Size) {
   require index < plan.steps.size
