@@ -1,5 +1,7 @@
+import sim
 import ./cabinet { Cabinet }
 import ./draft { others_moved }
+import ./examples { Example }
 import ./fixtures { packed, rack, store, strewn, wall }
 import ./plan { Plan }
 
@@ -69,4 +71,40 @@ test "every way out that's found keeps the rules" {
 
 test "a way is found through a room in which two places in three are filled" {
   expect moved_for(packed(each(0, 1, 7, 8), 65)) is not none
+}
+
+// The page has one seed, which may be lucky or unlucky, so these tests judge the search over many.
+const seeds = 20
+
+// How many others are moved with each seed. Finding no way counts as moving the whole room.
+fn moved_by_seed(start: Room, effort: Int) -> List<Int> {
+  List.filled_by(seeds, seed => {
+    var shuffler = Shuffler { crew: Crew {}, limit: effort, rng: random.new(seed) }
+    found = shuffler.find_way_out(start, 0) else return start.cabinets.size
+    others_moved(start, found.steps).size
+  })
+}
+
+// The barn is hard enough for its score to follow the effort. The total was 145 when this was
+// written, and 169 with a quarter of this effort. Other random numbers shift it by about 3.
+test "with a quarter of the page's effort, the barn moves few on average" {
+  set_time_limit(3m)
+  expect moved_by_seed(Example.barn.room(), 6_000_000).sum() <= 152
+}
+
+test "with a sixteenth of the page's effort, nearly every seed does its best on the other examples" {
+  set_time_limit(3m)
+  (example, fewest) = each((Example.society, 5), (Example.cellar, 4))
+  expect moved_by_seed(example.room(), 1_500_000).count(moved => moved > fewest) <= 2
+}
+
+// The meter can't see work that nobody counts on it. Most such work allocates, and unlike a timing,
+// that's the same on every machine. The limits are about a third over what was measured.
+test "a search stops at its limit, and a unit of its work is no costlier than it was" {
+  (example, bytes_per_unit) = each((Example.society, 80), (Example.cellar, 100), (Example.barn, 60))
+  effort = 1_500_000
+  var shuffler = Shuffler(Crew {}, effort)
+  bytes = sim.bytes_allocated(() => { _ = shuffler.find_way_out(example.room(), 0) })
+  expect shuffler.meter.work <= effort + effort / 50
+  expect bytes <= bytes_per_unit * effort
 }

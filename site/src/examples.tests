@@ -9,6 +9,9 @@ test "no example has cabinets that overlap, or that stand on weak floor" {
   expect not start.cabinets.any(it => start.is_on_weak_floor(it))
 }
 
+// A weaker search mustn't be made up for by a longer wait. clearing.tests tries it with less.
+expect planner.usual_effort <= 24_000_000
+
 test "each example gets its cabinet out, and the rest back, and moves few" {
   set_time_limit(120s)
   (example, most_moved) = each((Example.society, 5), (Example.cellar, 4), (Example.barn, 7))
