@@ -1,5 +1,7 @@
 import ./cabinet { Cabinet }
 import ./fixtures { at, rack, step, store, strewn }
+import ./floor { Ground }
+import ./outline
 import ./planner { Request }
 import ./sketch
 
@@ -101,54 +103,120 @@ type Event =
   | remove(Few)
   | want(Few)
   | resize(Few)
+  | add_cabinet(u8, u8)
+  | set_size(Few, u8, u8)
+  | set_weight(Few, u8)
+  | swap_wheels(Few)
+  | keep_here(Few)
+  | turn(Few)
+  | draw_wall(u8, u8)
+  | draw_weak(u8, u8)
+  | drag_patch(Few, i8, i8)
+  | remove_patch(Few)
+  | move_door(Side, u8)
+
+fn change(edit job: Job, index: Size, make_change: fn(edit Cabinet)) {
+  var edited = copy job.room.cabinets.get(index) else return
+  make_change(edit edited)
+  job.change_cabinet(index, edited)
+}
+
+fn draw(edit job: Job, x: Int, y: Int, ground: Ground) {
+  rect = sketch.fitted(job.room.floor, x, y, 20, 20)
+  job.redraw(sketch.with_new_patch(job.room, rect, ground).0)
+}
 
 fn happen(edit job: Job, event: Event) {
-  count = job.room.cabinets.size
+  (count, patches) = (job.room.cabinets.size, job.room.floor.patches.size)
   match event {
     :tick(times) => for _ in 0..=times { job.tick() }
     :untick => job.untick()
     :helpers(helpers) => job.set_crew(Crew { helpers })
-    :pin(index) if index < count => {
-      was = job.room.cabinets[index]
-      job.redraw(sketch.with_cabinet(job.room, index, Cabinet {
-        ..was,
-        is_pinned: not was.is_pinned,
-      }))
-    }
+    :pin(index) => change(edit job, index, it => it.is_pinned = not it.is_pinned)
     :drag(index, dx, dy) if index < count =>
       job.redraw(sketch.shifted(job.room, :cabinet(index), dx, dy))
     :remove(index) if index < count => job.redraw(sketch.without(job.room, :cabinet(index)))
     :want(index) if index < count => job.redraw(sketch.wanting(job.room, index))
     :resize(size) => job.redraw(sketch.resized(job.room, 200 + 50 * size, 300))
+    :add_cabinet(x, y) => {
+      added = sketch.with_new_cabinet(job.room, sketch.fitted(job.room.floor, x, y, 40, 40))
+      job.redraw(added?.0 else panic("the room isn't full"))
+    }
+    :set_size(index, width, depth) => change(edit job, index, it => {
+      (it.width, it.depth) = (30 + Int(width) / 3, 30 + Int(depth) / 3)
+    })
+    :set_weight(index, weight) => change(edit job, index, it => it.weight = 1 + 3 * Int(weight))
+    :swap_wheels(index) => change(edit job, index, it => it.has_wheels = not it.has_wheels)
+    :keep_here(index) => change(edit job, index, it => it.home = it.pose)
+    :turn(index) if index < count => job.redraw(sketch.turned(job.room, index))
+    :draw_wall(x, y) => draw(edit job, x, y, :wall)
+    :draw_weak(x, y) => draw(edit job, x, y, :weak(150))
+    :drag_patch(index, dx, dy) if index < patches =>
+      job.redraw(sketch.shifted(job.room, :patch(index), dx, dy))
+    :remove_patch(index) if index < patches => job.redraw(sketch.without(job.room, :patch(index)))
+    :move_door(side, along) => job.redraw(sketch.with_door(job.room, side, along, 90))
     else => {}
   }
 }
 
+// Searches if the page would, and returns false if the job refused what was found.
+fn replan(edit job: Job) -> Bool {
+  if not job.needs_search() { return true }
+  found = planner.best_steps(Request {
+    room: job.room,
+    crew: job.crew,
+    done: job.done,
+    ahead: job.ahead,
+    effort: 60_000,
+  })
+
+  job.settle(found)
+  (job.outlook == :planned) == (found is not none)
+}
+
+// Most events are edits, so some steps are ticked before each, or few would meet a job under way.
 test "whatever happens during a job, the ticks join up and every plan found is sound" (
   seed: u8,
-  events: [Event; 8],
+  events: [(Few, Event); 8],
 ) {
   set_time_limit(120s)
   var job = Job { room: strewn(seed, 5) }
-  for event in events {
-    if job.needs_search() {
-      found = planner.best_steps(Request {
-        room: job.room,
-        crew: job.crew,
-        done: job.done,
-        ahead: job.ahead,
-        effort: 60_000,
-      })
+  for (ticks, event) in events {
+    expect replan(edit job)
+    for _ in 0..ticks { job.tick() }
 
-      job.settle(found)
-      expect (job.outlook == :planned) == (found is not none)
+    before = copy job
+    happen(edit job, event)
+    if event is not :tick(_)
+        | :untick
+        | :drag(_, _, _)
+        | :turn(_)
+        | :remove(_)
+        | :want(_)
+        | :resize(_)
+        | :set_size(_, _, _) {
+      expect job.done == before.done
     }
 
-    happen(edit job, event)
+    if event is :set_size(_, _, _) {
+      expect job.room.is_wanted_out() == before.room.is_wanted_out()
+    }
+
     var poses = job.room.cabinets.map(it => it.pose)
     for ticked in job.done.reversed() {
       expect poses[ticked.cabinet] == ticked.to
       poses[ticked.cabinet] = ticked.from
+    }
+
+    // Ticking off the rest leaves just the named cabinets out of place.
+    expect replan(edit job)
+    if job.outlook == :stuck { continue }
+    named = outline.of(job, job.plan()).left_out
+    var finished = copy job
+    for _ in job.ahead { finished.tick() }
+    for index, left in finished.room.cabinets {
+      expect finished.room.is_out(left) == (job.room.wanted == index)
+      expect named.has(index) == (job.room.wanted != index and left.pose != left.home)
     }
   }
 }
