@@ -25,27 +25,45 @@ pub data Request {
 export fn best_steps(request: Request) -> List<Step>? {
   if snag.find(request.room, request.crew) is not none { return none }
 
-  kept = Plan.checked(request.room, request.crew, request.ahead)
-  old_plan = Draft { room: kept.end(), steps: kept.steps }
-  is_usable = old_plan.score().still_inside == 0 and kept.steps.size == request.ahead.size
+  kept = as_way_out(request, request.ahead)
+  proposed = search(request)
+  found = if proposed is some(steps) { as_way_out(request, steps) } else { none }
+  if found is none and kept is some(last) and last.room.strays().is_empty() { return last.steps }
 
-  fresh = search(request) else return if is_usable { kept.steps } else { none }
-  if is_usable and Score { ..old_plan.score(), distance: 0 } <= fresh.score() { return kept.steps }
+  // With no new way out, it may still be possible to put back what the last plan left. Steps that
+  // break a rule aren't hidden, so that the tests see them, and Job.settle turns them down.
+  cleared = found else kept else return proposed
+  fresh = finished(cleared, request)
+  if kept is some(last) and Score { ..last.score(), distance: 0 } <= fresh.score() {
+    return last.steps
+  }
+
   fresh.steps
 }
 
-fn search(request: Request) -> Draft? {
+// Returns none unless the rules allow all of these steps, and they get any wanted cabinet out.
+fn as_way_out(request: Request, steps: [Step]) -> Draft? {
+  checked = Plan.checked(request.room, request.crew, steps)
+  draft = Draft { room: checked.end(), steps: checked.steps }
+  if draft.score().still_inside == 0 and checked.steps.size == steps.size { draft } else { none }
+}
+
+// Steps that get the wanted cabinet out, and put nothing back.
+fn search(request: Request) -> List<Step>? {
   (start, crew) = (request.room, request.crew)
-  var meter = Meter {}
-  var found = Draft { room: start }
   if start.wanted is some(wanted) and not start.is_wanted_out() {
-    var shuffler = Shuffler(crew, request.effort)
+    var shuffler = Shuffler(crew, request.effort), meter = Meter {}
     found = try shuffler.find_way_out(start, wanted)
-    found = trips.tidied(start, found, crew, edit meter, request.effort / 8)
+    return trips.tidied(start, found, crew, edit meter, request.effort / 8).steps
   }
 
-  whole = put_back(found, request, edit meter)
-  trips.tidied(start, whole, crew, edit meter, meter.work + request.effort / 4)
+  some([])
+}
+
+fn finished(cleared: Draft, request: Request) -> Draft {
+  var meter = Meter {}
+  whole = put_back(cleared, request, edit meter)
+  trips.tidied(request.room, whole, request.crew, edit meter, meter.work + request.effort / 4)
 }
 
 // Retracing is enough, unless the rules have tightened or a cabinet was carried somewhere by hand.

@@ -68,6 +68,21 @@ test "the last plan stays if it's as good, and goes if it's longer or no longer 
   expect planned(Request { room: open_floor, crew: Crew { helpers: 0 }, ahead: direct }) is none
 }
 
+test "a plan that left a cabinet out is finished when the helper is back, even if no new way is found" {
+  // The third cabinet still has to be moved aside, and a search with no effort won't find how.
+  var start = copy corridor
+  start.floor.patches[1] = wall(60, 320, 120, 400)
+  start.cabinets.push(rack(30, 280))
+  next = step(2, at(30, 280), at(90, 280))
+  parked = start.after(aside)
+  request = Request { room: parked, crew: Crew {}, done: [aside], effort: 0 }
+  expect best_steps(request) is none
+
+  steps = best_steps(Request { ..request, ahead: [next, out, next.reversed()] }) else []
+  end = Plan.checked(parked, Crew {}, steps).end()
+  expect end.is_wanted_out() and end.strays() == []
+}
+
 test "every plan ends with the cabinet out and all the others home" {
   seed = each(0..16)
   start = if seed < 12 { strewn(seed, 7) } else { packed(seed, 50) }
