@@ -1,13 +1,30 @@
 // A plan that the search is still working on, and how to tell which of two is better.
+import ./plan { followed }
 import ./room { Room, Step }
 
 // `room` is how the steps leave things.
 pub data Draft { room: Room, steps: List<Step> = [] }
 
+pub spec fn Draft.comes_from(self, start: Room) -> Bool { @room == followed(start, @steps) }
+
+// Whether it's true to its steps from any room that the earlier draft was.
+pub spec fn Draft.carries_on(self, earlier: Draft) -> Bool {
+  (every start: Room {
+    if earlier.comes_from(start) { @comes_from(start) }
+  })
+}
+
 pub fn Draft.follow(edit self, steps: [Step]) {
-  for step in steps {
+  claim @room == followed(old @room, steps) and @carries_on(old self)
+
+  for at, step in steps {
+    invariant @room == followed(old @room, steps[..at]) and @carries_on(old self)
+
+    spec before = self
     @room.cabinets[step.cabinet].pose = step.to
     @steps.push(step)
+    prove @room == before.room.after(step)
+    prove @steps[..@steps.size - 1] == before.steps and steps[..at + 1][..at] == steps[..at]
   }
 }
 
@@ -22,7 +39,15 @@ pub fn Draft.bother(self) -> Int {
 pub data Score { still_inside: Int, strays: Int, bother: Int, distance: Int }
 Score is Ordered
 
+pub spec fn Draft.is_complete(self) -> Bool {
+  (@room.wanted is none or @room.is_wanted_out()) and @room.is_tidy()
+}
+
 pub fn Draft.score(self) -> Score {
+  // So a draft that finishes the job beats any that doesn't.
+  claim result.still_inside >= 0 and result.strays >= 0
+  claim @is_complete() == (result.still_inside == 0 and result.strays == 0)
+
   Score {
     still_inside: if @room.wanted is none or @room.is_wanted_out() { 0 } else { 1 },
     strays: @room.strays().size,

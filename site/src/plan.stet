@@ -38,15 +38,26 @@ fn Plan.add(edit self, step: Step) -> Bool {
   true
 }
 
+// How these steps would leave the room, whether or not they're allowed.
+pub spec fn followed(room: Room, steps: [Step]) -> Room {
+  claim result.cabinets.size == room.cabinets.size and result.wanted == room.wanted
+
+  last = steps.last() else return room
+  before = followed(room, steps[..steps.size - 1])
+  if last.cabinet < before.cabinets.size { before.after(last) } else { before }
+}
+
 // Keeps the steps up to the first that breaks a rule.
 pub fn Plan.checked(room: Room, crew: Crew, steps: [Step]) -> Plan {
   claim result.rooms[0] == room and result.crew == crew
   claim result.steps.size <= steps.size and result.steps == steps[..result.steps.size]
   claim result.steps.size == steps.size or not result.end().allows(steps[result.steps.size], crew)
+  claim result.end() == followed(room, result.steps)
 
   var plan = Plan.empty(room, crew)
   for done, step in steps {
     invariant plan.steps == steps[..done] and plan.rooms[0] == room and plan.crew == crew
+    invariant plan.end() == followed(room, plan.steps)
 
     if not plan.add(step) { return plan }
   }

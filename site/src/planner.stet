@@ -2,7 +2,8 @@
 import ./cabinet { Crew, Helpers, max_helpers }
 import ./clearing { Shuffler }
 import ./draft { Draft, Score, others_moved }
-import ./plan { Plan }
+import ./plan { Plan, followed }
+import ./retracing { can_retrace }
 import ./room { Room, Step }
 import ./route { Meter }
 import ./snag
@@ -23,6 +24,13 @@ pub data Request {
 // The last plan is kept if it still works, unless a new one is better by more than its distances.
 // So a small edit doesn't change the steps on someone who's following them.
 export fn best_steps(request: Request) -> List<Step>? {
+  // If the steps so far could be undone, any plan that the page accepts puts everything back.
+  claim if can_retrace(request.room, request.crew, request.done)
+      and result is some(steps)
+      and as_way_out(request, steps) is some(whole) {
+    whole.room.is_tidy()
+  }
+
   if snag.find(request.room, request.crew) is not none { return none }
 
   kept = as_way_out(request, request.ahead)
@@ -41,9 +49,23 @@ export fn best_steps(request: Request) -> List<Step>? {
   fresh.steps
 }
 
+spec fn is_way_out(cleared: Draft, request: Request) -> Bool {
+  cleared.comes_from(request.room)
+    and (cleared.room.wanted is none or cleared.room.is_wanted_out())
+    and if can_retrace(request.room, request.crew, request.done) {
+      can_retrace(cleared.room, request.crew, request.done + cleared.steps)
+    }
+}
+
 // Returns none unless the rules allow all of these steps, and they get any wanted cabinet out.
 fn as_way_out(request: Request, steps: [Step]) -> Draft? {
+  claim if result is some(cleared) { cleared.steps == steps and is_way_out(cleared, request) }
+
   checked = Plan.checked(request.room, request.crew, steps)
+  proof if can_retrace(request.room, request.crew, request.done) {
+    retracing.no_plan_shuts_the_way_back(checked, request.done, checked.steps.size)
+  }
+
   draft = Draft { room: checked.end(), steps: checked.steps }
   if draft.score().still_inside == 0 and checked.steps.size == steps.size { draft } else { none }
 }
@@ -61,6 +83,11 @@ fn search(request: Request) -> List<Step>? {
 }
 
 fn finished(cleared: Draft, request: Request) -> Draft {
+  proved require is_way_out(cleared, request)
+
+  claim result.comes_from(request.room)
+  claim if can_retrace(request.room, request.crew, request.done) { result.is_complete() }
+
   var meter = Meter {}
   whole = put_back(cleared, request, edit meter)
   trips.tidied(request.room, whole, request.crew, edit meter, meter.work + request.effort / 4)

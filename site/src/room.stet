@@ -107,8 +107,13 @@ pub fn Room.after(self, step: Step) -> Room {
   next
 }
 
+pub spec fn Room.is_tidy(self) -> Bool {
+  every cabinet in @cabinets { cabinet.pose == cabinet.home or @is_out(cabinet) }
+}
+
 // The cabinets that still have to be put back.
 pub fn Room.strays(self) -> List<Size> {
+  claim result.is_empty() == @is_tidy()
   claim every index in result { index < @cabinets.size }
   claim every index, cabinet in @cabinets {
     result.has(index) == (cabinet.pose != cabinet.home and not @is_out(cabinet))

@@ -2,16 +2,27 @@
 // back, and be rid of the moves that it turns out not to need.
 import ./cabinet { Cabinet, Crew, Pose }
 import ./draft { Draft }
-import ./plan { Plan }
+import ./plan { Plan, followed }
+import ./retracing { can_retrace, leads_home }
 import ./room { Room, Step }
 import ./route { Goal, Meter }
 
 // `hint` is how the trip went last time, which saves finding a route if that still works.
 data Trip { cabinet: Size, to: Pose, hint: List<Step> }
 
+spec fn Trip.is_as_hinted(self) -> Bool {
+  @hint.last()?.to == @to and every step in @hint { step.cabinet == @cabinet }
+}
+
+spec fn hints(trips: [Trip]) -> [Step] { trips.flat_map(trip => trip.hint) }
+
 fn trips_in(steps: [Step]) -> List<Trip> {
+  claim hints(result) == steps and every trip in result { trip.is_as_hinted() }
+
   var trips = List<Trip>()
-  for step in steps {
+  for at, step in steps {
+    invariant hints(trips) == steps[..at] and every made in trips { made.is_as_hinted() }
+
     if trips.last()?.cabinet == step.cabinet {
       edit trip = trips[trips.size - 1]
       trip.to = step.to
@@ -26,6 +37,18 @@ fn trips_in(steps: [Step]) -> List<Trip> {
 
 // Adds a trip to the draft, or returns false if it can't be made as things stand.
 fn travel(edit draft: Draft, trip: Trip, crew: Crew, edit meter: Meter) -> Bool {
+  spec before = old draft.room
+  spec is_allowed = every at, step in trip.hint {
+    followed(before, trip.hint[..at]).allows(step, crew)
+  }
+
+  claim if trip.is_as_hinted() and is_allowed { draft.room == followed(before, trip.hint) }
+  claim draft.carries_on(old draft)
+
+  prove if trip.is_as_hinted() and is_allowed {
+    followed(before, trip.hint[..0]).allows(trip.hint[0], crew)
+  }
+
   mover = draft.room.cabinets[trip.cabinet]
   if not crew.can_move(mover) { return false }
 
@@ -48,9 +71,36 @@ fn travel(edit draft: Draft, trip: Trip, crew: Crew, edit meter: Meter) -> Bool 
 // came before the draft. That always works unless a rule has tightened since, because a step can be
 // made in reverse, and the cabinet that has left only makes more room.
 pub fn retraced(take draft: Draft, earlier: [Step], crew: Crew, edit meter: Meter) -> Draft {
+  spec given = old draft
+  spec is_open = can_retrace(given.room, crew, earlier + given.steps)
+  claim if is_open {
+    result.room.is_tidy() and result.room.is_wanted_out() == given.room.is_wanted_out()
+  }
+
+  claim result.carries_on(given)
+
   backward = (earlier + draft.steps).reversed().map(step => step.reversed())
-  for trip in trips_in(backward) {
-    if draft.room.is_out(draft.room.cabinets[trip.cabinet]) { continue }
+  prove backward == retracing.backward(earlier + draft.steps)
+  trips = trips_in(backward)
+  for at, trip in trips {
+    invariant if is_open { leads_home(draft.room, crew, hints(trips[at..])) }
+    invariant if is_open { draft.room.is_wanted_out() == given.room.is_wanted_out() }
+    invariant draft.carries_on(given)
+
+    spec rest = hints(trips[at + 1..])
+    prove hints(trips[at..]) == trip.hint + rest
+    if draft.room.is_out(draft.room.cabinets[trip.cabinet]) {
+      proof if is_open {
+        retracing.a_trip_is_skipped(draft.room, crew, trip.cabinet, trip.hint, rest)
+      }
+
+      continue
+    }
+
+    proof if is_open {
+      retracing.a_trip_is_made(draft.room, crew, trip.cabinet, trip.hint, rest)
+    }
+
     _ = travel(edit draft, trip, crew, edit meter)
   }
 
@@ -60,10 +110,16 @@ pub fn retraced(take draft: Draft, earlier: [Step], crew: Crew, edit meter: Mete
 // Sends the strays straight home, which needs no trips to retrace. One that goes early may shut
 // another out, so those that were shut out go first in the next round.
 pub fn sent_home(start: Draft, crew: Crew, edit meter: Meter) -> Draft {
+  claim result.carries_on(start)
+
   var best = start, order = start.room.strays().filter(it => crew.can_move(start.room.cabinets[it]))
   for _ in 0..order.size {
+    invariant best.carries_on(start)
+
     var draft = start
-    while send_first(edit draft, order, crew, edit meter) {}
+    while send_first(edit draft, order, crew, edit meter) {
+      invariant draft.carries_on(start)
+    }
 
     left_out = order.filter(it => draft.room.strays().has(it))
     if draft.score() < best.score() { best = draft }
@@ -76,7 +132,11 @@ pub fn sent_home(start: Draft, crew: Crew, edit meter: Meter) -> Draft {
 
 // Sends home the first of these that can get there, or returns false if none can.
 fn send_first(edit draft: Draft, order: [Size], crew: Crew, edit meter: Meter) -> Bool {
+  claim draft.carries_on(old draft)
+
   for index in order {
+    invariant draft.carries_on(old draft)
+
     home = draft.room.cabinets[index].home
     if draft.room.cabinets[index].pose == home { continue }
     if travel(edit draft, Trip { cabinet: index, to: home, hint: [] }, crew, edit meter) {
@@ -88,8 +148,12 @@ fn send_first(edit draft: Draft, order: [Size], crew: Crew, edit meter: Meter) -
 }
 
 fn replayed(start: Room, trips: [Trip], crew: Crew, edit meter: Meter) -> Draft? {
+  claim if result is some(found) { found.comes_from(start) }
+
   var draft = Draft { room: start }
   for trip in trips {
+    invariant draft.comes_from(start)
+
     if not travel(edit draft, trip, crew, edit meter) { return none }
   }
 
@@ -112,8 +176,14 @@ fn shortcuts(trips: [Trip], index: Size) -> List<List<Trip>> {
 
 // Takes shortcuts until none is left, or the meter passes `limit`.
 pub fn tidied(start: Room, take draft: Draft, crew: Crew, edit meter: Meter, limit: Int) -> Draft {
+  claim if (old draft).comes_from(start) { result.comes_from(start) }
+  claim if (old draft).is_complete() { result.is_complete() }
+
   var index = 0, tried = 0
   while meter.work < limit {
+    invariant if (old draft).comes_from(start) { draft.comes_from(start) }
+    invariant if (old draft).is_complete() { draft.is_complete() }
+
     trips = trips_in(draft.steps)
     if tried >= trips.size { break }
 
