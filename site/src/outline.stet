@@ -49,9 +49,6 @@ pub fn of(job: Job, plan: Plan) -> Outline {
   exit = exit_run(job.room, steps)
   var lines = List<Line>()
   for index, step in steps {
-    invariant lines.size == index
-    invariant every earlier, line in lines { is_line_of(job, plan, earlier, line) }
-
     is_done = index < job.done.size
     phase: Phase = match exit {
       some((first, _)) if index < first => :clearing

@@ -43,10 +43,7 @@ pub proof fn no_plan_shuts_the_way_back(plan: Plan, done: [Step], count: Size) {
     no_plan_shuts_the_way_back(plan, done, count - 1)
     step = plan.steps[count - 1]
     earlier = done + plan.steps[..count - 1]
-    prove done + plan.steps[..count] == earlier + [step]
     a_step_can_be_retraced(plan.rooms[count - 1], plan.crew, earlier, step)
-  } else {
-    prove done + plan.steps[..count] == done
   }
 }
 
@@ -57,10 +54,8 @@ proof fn a_step_can_be_retraced(room: Room, crew: Crew, done: [Step], step: Step
   claim can_retrace(room.after(step), crew, done + [step])
 
   prove backward(done + [step]) == [step.reversed()] + backward(done)
-  prove backward(done + [step])[1..] == backward(done)
 
   next = room.after(step)
-  prove next.is_out(next.cabinets[step.cabinet]) == room.ends_outside(step)
   if room.ends_outside(step) {
     leaving_only_makes_room(room, next, step.cabinet, crew, backward(done))
   } else {
@@ -77,11 +72,9 @@ proof fn a_step_works_in_reverse(room: Room, crew: Crew, step: Step) {
   claim not next.ends_outside(step.reversed())
   claim next.after(step.reversed()) == room
 
-  mover = room.cabinets[step.cabinet]
-  prove step.reversed().sweep(next.cabinets[step.cabinet]) == step.sweep(mover)
-  prove step.sweep(mover).is_inside(room.floor.area())
-  prove crew.can_move(next.cabinets[step.cabinet])
-  prove next.after(step.reversed()).cabinets == room.cabinets
+  // It passes over the same floor either way.
+  prove step.reversed().sweep(next.cabinets[step.cabinet])
+    == step.sweep(room.cabinets[step.cabinet])
 }
 
 // Whether the two rooms are the same, except that one cabinet is outside in the second.
@@ -101,7 +94,6 @@ proof fn leaving_only_makes_room(room: Room, emptier: Room, gone: Size, crew: Cr
 
   step = steps.first() else return
   if room.is_out(room.cabinets[step.cabinet]) {
-    prove emptier.is_out(emptier.cabinets[step.cabinet])
     leaving_only_makes_room(room, emptier, gone, crew, steps[1..])
   } else if step.cabinet == gone {
     leaving_only_makes_room(room.after(step), emptier, gone, crew, steps[1..])
@@ -119,16 +111,9 @@ proof fn a_step_is_still_allowed(room: Room, emptier: Room, gone: Size, crew: Cr
 
   claim emptier.allows(step, crew) and not emptier.ends_outside(step)
 
-  prove emptier.cabinets[step.cabinet] == room.cabinets[step.cabinet]
-
   sweep = step.sweep(room.cabinets[step.cabinet])
-  prove sweep.is_inside(room.floor.area())
   if gone < room.cabinets.size {
     inside_misses_outside(sweep, room.floor.area(), emptier.cabinets[gone].footprint())
-  }
-
-  prove every index, other in emptier.cabinets {
-    index == step.cabinet or not sweep.overlaps(other.footprint())
   }
 }
 
@@ -145,10 +130,7 @@ pub proof fn a_trip_is_skipped(room: Room, crew: Crew, index: Size, trip: [Step]
 
   claim leads_home(room, crew, rest)
 
-  if trip.size > 0 {
-    prove (trip + rest)[1..] == trip[1..] + rest
-    a_trip_is_skipped(room, crew, index, trip[1..], rest)
-  }
+  if trip.size > 0 { a_trip_is_skipped(room, crew, index, trip[1..], rest) }
 }
 
 pub proof fn a_trip_is_made(room: Room, crew: Crew, index: Size, trip: [Step], rest: [Step]) {
@@ -163,10 +145,8 @@ pub proof fn a_trip_is_made(room: Room, crew: Crew, index: Size, trip: [Step], r
 
   if trip.last() is some(last) {
     earlier = trip[..trip.size - 1]
-    prove trip + rest == earlier + ([last] + rest)
     a_trip_is_made(room, crew, index, earlier, [last] + rest)
     prove ([last] + rest)[1..] == rest
     prove followed(room, earlier).allows(last, crew)
-    prove every at in 0..earlier.size { trip[..at] == earlier[..at] }
   }
 }

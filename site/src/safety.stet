@@ -138,7 +138,6 @@ pub proof fn only_the_wanted_cabinet_leaves(plan: Plan, done: Size, index: Size)
 
   pinned_machines_never_move(plan, done)
   if done > 0 {
-    pinned_machines_never_move(plan, done - 1)
     only_the_wanted_cabinet_leaves(plan, done - 1, index)
     a_step_keeps_it_inside(plan.rooms[done - 1], plan.crew, plan.steps[done - 1], now, index)
   }
@@ -153,8 +152,6 @@ proof fn a_step_keeps_it_inside(room: Room, crew: Crew, step: Step, next: Room, 
 
   if step.cabinet == index {
     mover = room.cabinets[index]
-    prove next.cabinets[index].footprint() == mover.footprint_at(step.to)
-    prove step.sweep(mover).is_inside(room.floor.area())
     if step.is_turn() {
       (x, y) = (step.from.x, step.from.y)
       (across, down) = mover.reach(false)

@@ -80,12 +80,10 @@ pub fn retraced(take draft: Draft, earlier: [Step], crew: Crew, edit meter: Mete
   claim result.carries_on(given)
 
   backward = (earlier + draft.steps).reversed().map(step => step.reversed())
-  prove backward == retracing.backward(earlier + draft.steps)
   trips = trips_in(backward)
   for at, trip in trips {
     invariant if is_open { leads_home(draft.room, crew, hints(trips[at..])) }
     invariant if is_open { draft.room.is_wanted_out() == given.room.is_wanted_out() }
-    invariant draft.carries_on(given)
 
     spec rest = hints(trips[at + 1..])
     prove hints(trips[at..]) == trip.hint + rest
@@ -114,12 +112,8 @@ pub fn sent_home(start: Draft, crew: Crew, edit meter: Meter) -> Draft {
 
   var best = start, order = start.room.strays().filter(it => crew.can_move(start.room.cabinets[it]))
   for _ in 0..order.size {
-    invariant best.carries_on(start)
-
     var draft = start
-    while send_first(edit draft, order, crew, edit meter) {
-      invariant draft.carries_on(start)
-    }
+    while send_first(edit draft, order, crew, edit meter) {}
 
     left_out = order.filter(it => draft.room.strays().has(it))
     if draft.score() < best.score() { best = draft }
@@ -135,8 +129,6 @@ fn send_first(edit draft: Draft, order: [Size], crew: Crew, edit meter: Meter) -
   claim draft.carries_on(old draft)
 
   for index in order {
-    invariant draft.carries_on(old draft)
-
     home = draft.room.cabinets[index].home
     if draft.room.cabinets[index].pose == home { continue }
     if travel(edit draft, Trip { cabinet: index, to: home, hint: [] }, crew, edit meter) {
@@ -152,8 +144,6 @@ fn replayed(start: Room, trips: [Trip], crew: Crew, edit meter: Meter) -> Draft?
 
   var draft = Draft { room: start }
   for trip in trips {
-    invariant draft.comes_from(start)
-
     if not travel(edit draft, trip, crew, edit meter) { return none }
   }
 
@@ -181,9 +171,6 @@ pub fn tidied(start: Room, take draft: Draft, crew: Crew, edit meter: Meter, lim
 
   var index = 0, tried = 0
   while meter.work < limit {
-    invariant if (old draft).comes_from(start) { draft.comes_from(start) }
-    invariant if (old draft).is_complete() { draft.is_complete() }
-
     trips = trips_in(draft.steps)
     if tried >= trips.size { break }
 
