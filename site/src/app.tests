@@ -171,3 +171,16 @@ test "a job that's called off is retraced, when neither cabinet could go straigh
   tab.click("Step 8 is done")
   expect (drawn_at(tab, 0), drawn_at(tab, 1)) == ("translate(30 30)", "translate(30 300)")
 }
+
+test "a job can't be called off once its cabinet has left" {
+  tab = open_room(corridor())
+  tab.click("Step 2 is done")
+  tab.click("Draw")
+  tab.press_in(css("#cabinet-1"), "enter")
+  tab.type("Depth (cm)", "100")
+  tab.press("enter")
+  tab.click("Plan")
+  let_it_search()
+  expect headline(tab) == "The drawing needs mending"
+  expect not tab.is_visible("Call it off, and put things back")
+}

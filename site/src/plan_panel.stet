@@ -124,7 +124,7 @@ view Stuck() {
     if @reason is none {
       <button on.click={session.search_longer()}>"Search for longer"</button>
     }
-    if @store.wanted is not none and not @store.strays().is_empty() {
+    if @store.wanted is not none and not @store.is_wanted_out() and not @store.strays().is_empty() {
       <button on.click={session.redraw(Room { ..@store, wanted: none })}>
         "Call it off, and put things back"
       </button>
