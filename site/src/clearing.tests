@@ -74,7 +74,7 @@ test "a way is found through a room in which two places in three are filled" {
 }
 
 // The page has one seed, which may be lucky or unlucky, so these tests judge the search over many.
-const seeds = 20
+const seeds = 40
 
 // How many others are moved with each seed. Finding no way counts as moving the whole room.
 fn moved_by_seed(start: Room, effort: Int) -> List<Int> {
@@ -85,17 +85,30 @@ fn moved_by_seed(start: Room, effort: Int) -> List<Int> {
   })
 }
 
-// The barn is hard enough for its score to follow the effort. The total was 145 when this was
-// written, and 169 with a quarter of this effort. Other random numbers shift it by about 3.
+// The barn is hard enough for its score to follow the effort. The total was 290 when this was
+// written, 310 with half this effort and 335 with a quarter. Other seeds shift it by about 5.
 test "with a quarter of the page's effort, the barn moves few on average" {
   set_time_limit(3m)
-  expect moved_by_seed(Example.barn.room(), 6_000_000).sum() <= 152
+  expect moved_by_seed(Example.barn.room(), 6_000_000).sum() <= 304
 }
 
 test "with a sixteenth of the page's effort, nearly every seed does its best on the other examples" {
   set_time_limit(3m)
   (example, fewest) = each((Example.society, 5), (Example.cellar, 4))
   expect moved_by_seed(example.room(), 1_500_000).count(moved => moved > fewest) <= 2
+}
+
+// 48 were solved when this was written, and 44 to 51 with other random numbers. With a quarter of
+// this effort it was 14 to 23.
+test "a short search solves about half of the rooms in which three places in four are filled" {
+  set_time_limit(3m)
+  var solved = 0
+  for seed in 0..100 {
+    var shuffler = Shuffler { crew: Crew {}, limit: 300_000, rng: random.new(seed) }
+    if shuffler.find_way_out(packed(seed, 75), 0) is not none { solved += 1 }
+  }
+
+  expect solved >= 39
 }
 
 // The meter can't see work that nobody counts on it. Most such work allocates, and unlike a timing,
