@@ -16,22 +16,48 @@ A web page that finds the pushes and turns to get one heavy cabinet out of a pac
 
 ## The rules
 
-The search only proposes steps. Each step still to do is checked by `Room.allows` every time the plan is worked out or loaded, and is shown only if it passes. These are **proved** of any steps that pass, in safety.stet, plan.stet and job.stet:
+The search only proposes steps. Two things are **checked as the page runs**: each step still to do, by `Room.allows`, every time the plan is worked out or loaded; and that a saved job's ticks join up. A step that fails isn't shown, and a job that fails isn't opened.
+
+### Proved
+
+Of any steps that pass the check (safety.stet, plan.stet and job.stet):
 
 - At no point of a push, and at no angle of a turn, is any part of the cabinet in a wall, in another cabinet, or on floor that's too weak for it.
 - A pinned machine is where it started after every step.
 - The helpers present can move each step's cabinet, with nobody taking more than the weight set for one person.
-- The first step starts from the room as it stands, and each later one exactly where the one before left everything. A tick makes just the next step.
-- A plan that's up to date for a wanted cabinet ends with that cabinet outside.
+- The first step starts from the room as it stands, and each later one exactly where the one before left everything.
+- A plan that's up to date for a wanted cabinet ends with that cabinet outside. No other leaves the room.
 
-It's also proved, in sketch.stet, that storing an edited cabinet doesn't shift it, so long as it's inside the outer walls. That the page's fields go that way, and keep the ticks, is only tested.
+Of the words for a step still to do (reading.stet):
 
-These are **only tested**:
+- Pushing the way and the distance that they say, or turning in the sense that they say, makes exactly the step that was checked. Its letters name that cabinet and no other.
+- The push out of the room names the door's side, and has no distance, since it goes on until the cabinet is outside.
+- A push says "Roll" just if the wheels work, and a step in the room says "back in place" just if it ends at home.
 
-- That a plan is found. A check that refused every step would meet the proofs. One cabinet's routes are compared, on small rooms, with a model that tries every centimetre, but the search for what to move aside is a randomised one with a limit. It can miss a plan that exists, or one that moves fewer cabinets, and the page says so.
-- That the other cabinets are put back. The page names any that can't be, as when a helper has left.
-- That walls, weak floor or cabinets that can't be moved are blamed only when they shut every way. That's compared with the same model.
-- The other reasons given when there's no plan, unticking, editing, saving, and all that the page draws and says, including the words for each step.
+Of putting things back (planner.stet, retracing.stet and outline.stet):
+
+- Any plan that the search gives, and that passes the check, puts every other cabinet back, provided that undoing the ticked steps would be allowed and would bring them all home. That holds before the first tick if nothing is out of place, and after any ticks from there. It can stop holding when a helper leaves or the drawing changes.
+- Either way, the cabinets listed as not being put back are exactly those that the plan leaves in the building and away from home.
+- The list of steps is the ticked ones and then the checked ones, in order, each with the fewest helpers who can move its cabinet.
+
+Of ticks and edits (job.stet and sketch.stet):
+
+- In every job, each ticked step ends where that cabinet's next one starts, or else where the cabinet now stands.
+- A tick makes just the next step, and unticking takes back just the last. Neither a search's answer nor a change of helpers moves a cabinet or changes a tick.
+- After a change to the helpers or the drawing, there are no steps to do until a search has answered. Its answer is used whole or not at all.
+- An edit keeps the ticks just if it moves or removes no cabinet and leaves the room's size alone. Adding a cabinet, drawing a wall or weak floor, and moving the door all keep them.
+- Changing a cabinet's name, weight, wheels or pin moves nothing and keeps the ticks. So does a new size that's inside the outer walls. No new size brings back a cabinet that has left.
+
+The proofs stop at these values and texts. They don't cover a call that panics, or the views and handlers.
+
+### Only tested
+
+- That each control calls the right rule, and that the right words, letters and warnings get to the screen. One test follows a whole plan by reading only the page.
+- That a plan is found. A check that refused every step, or a search that always gave up, would meet the proofs. One cabinet's routes are compared, on small rooms, with a model that tries every centimetre, but the search for what to move aside is a randomised one with a limit. It can miss a plan that exists, or one that moves fewer cabinets, and the page says so.
+- How strong and how costly that search is (clearing.tests). It's scored on the examples over 40 seeds, at a quarter or a sixteenth of the page's effort, and on 100 crowded rooms. Its cost is judged by the work that it counts and the memory that it asks for, so a slowdown that shows in neither would pass.
+- That a way back is found when the ticked steps can't simply be undone. It may not be, and then the cabinet is named.
+- That walls, weak floor or cabinets that can't be moved are blamed only when they shut every way. That's compared with the same model as the routes.
+- The other reasons given when there's no plan or no way back, the headings, the other edits, Undo, saving, and all that the page draws.
 
 ## What it takes for granted
 
@@ -41,11 +67,12 @@ The brief left these open, so check them against your store.
 - **No room is left for people, or for error.** A cabinet may brush past another, and nobody checks that there's somewhere to stand and push. Draw things a little large to allow for that.
 - **A weak spot's limit is for one cabinet at a time,** and doesn't count the people. Two light cabinets may be parked on it together. One that already stands on floor that's too weak for it is never moved.
 - Pushes run parallel to the walls, for any whole number of centimetres. A cabinet gets through any gap that's at least as wide as it is, and an odd size counts as the next even one.
-- A turn is a quarter turn on the spot, and needs the whole circle round the corners to be clear. Any spot that whole centimetres can reach will do, however awkward. So "no way" means none by such pushes and turns.
-- The drawing tools work on a 10 cm grid, but a ticked step leaves a cabinet exactly where it says. Pinning it, or changing its name, weight or wheels, doesn't shift it or clear the ticks. Moving it in the drawing puts it back on the grid, in the direction that it's moved.
+- A turn is a quarter turn on the spot, clockwise or anticlockwise as seen from above, and needs the whole circle round the corners to be clear. Any spot that whole centimetres can reach will do, however awkward. So "no way" means none by such pushes and turns.
+- The drawing tools work on a 10 cm grid, but a ticked step leaves a cabinet exactly where it says. Pinning it, or changing its name, weight or wheels, doesn't shift it or clear the ticks. Moving it in the drawing puts it back on the grid, in the direction that it's moved. One that's made so large that it meets an outer wall is nudged clear, on the side that it was, which counts as moving it.
 - There's one door, and only the wanted cabinet goes through it. To park others in a corridor, draw that as part of the room.
 - Leaving one more cabinet alone is worth twelve more steps.
 - Ticking a step ticks those before it. Moving or removing a cabinet in the drawing, or resizing the room, clears the ticks, but parked cabinets still know their places. Choosing the next cabinet takes the one that has left off the drawing.
+- A job that's stuck can be called off, which puts things back, unless its cabinet has already left.
 - A job with no way out is searched again each time that the page opens.
 - A room is 1 to 20 m each way, with up to 100 cabinets of 30 cm to 3 m a side.
 
@@ -55,7 +82,7 @@ It's all in site/src, with each file's tests and styles beside it.
 
 | Part | Files |
 |-|-|
-| The rules | geometry, floor, cabinet, room, plan and job, with the proofs in safety and turning |
+| The rules | geometry, floor, cabinet, room, plan and job, with the longer proofs in safety, turning, reading and retracing |
 | The search, which runs as Wasm in a worker | lines, chart and route move one cabinet, clearing makes a way, trips puts things back, planner joins them up, and snag says why there's no plan |
 | Edits and words | sketch, gesture, outline, wording, viewport and examples |
 | State | session, playback, editor, edits, files and keys |
