@@ -106,6 +106,7 @@ pub fn Job.untick(edit self) {
 
   // There may be a way out from there, even if there was none from here.
   claim before.done.is_empty() or @outlook != :stuck
+  claim (@outlook == :planned) == (before.outlook == :planned)
 
   step = @done.pop() else return
   @room.cabinets[step.cabinet].pose = step.from

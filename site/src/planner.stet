@@ -59,6 +59,9 @@ spec fn is_way_out(cleared: Draft, request: Request) -> Bool {
 
 // Returns none unless the rules allow all of these steps, and they get any wanted cabinet out.
 fn as_way_out(request: Request, steps: [Step]) -> Draft? {
+  spec allowed = Plan.checked(request.room, request.crew, steps)
+  spec gets_out = request.room.wanted is none or allowed.end().is_wanted_out()
+  claim (result is not none) == (allowed.steps == steps and gets_out)
   claim if result is some(cleared) { cleared.steps == steps and is_way_out(cleared, request) }
 
   checked = Plan.checked(request.room, request.crew, steps)
