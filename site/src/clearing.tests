@@ -2,7 +2,7 @@ import sim
 import ./cabinet { Cabinet }
 import ./draft { others_moved }
 import ./examples { Example }
-import ./fixtures { packed, rack, store, strewn, wall }
+import ./fixtures { packed, rack, store, strewn, wall, weak }
 import ./plan { Plan }
 
 // Finds a way out, checks it against the rules, and returns the other cabinets that it moves.
@@ -33,6 +33,13 @@ test "two are moved if the one is pinned, or too heavy for those present" {
     gates = store(cabinets, patches: [wall(80, 110, 220, 270)], width: 300)
     expect moved_for(gates, crew: Crew { helpers })?.size == moved
   }
+}
+
+test "four are moved if the one stands on floor that's too weak for it" {
+  cabinets =
+    [rack(50, 40), rack(40, 190, weight: 300)] + List.filled_by(4, i => rack(260, 190 + 80 * i))
+  patches = [wall(80, 150, 220, 470), weak(0, 150, 80, 230, 250)]
+  expect moved_for(store(cabinets, patches: patches, width: 300, depth: 700)) == some([2, 3, 4, 5])
 }
 
 test "a cabinet that's in the way of one that's in the way is moved first" {
