@@ -42,6 +42,47 @@ test "four are moved if the one stands on floor that's too weak for it" {
   expect moved_for(store(cabinets, patches: patches, width: 300, depth: 700)) == some([2, 3, 4, 5])
 }
 
+type Hold = pin | weight | weak_underfoot | weak_all_round | wedge
+type Few = Int where 1 <= it <= 8
+
+// A thick wall has four gates. Each of the first three has one cabinet in it that can't be got out
+// of the way, and the last has a row of those that can.
+fn gates(holds: [Hold], row: Few) -> Room {
+  bottom = 150 + 80 * max(row, 2)
+  var start = store([rack(40, 40)], width: 500, depth: bottom + 250)
+  for gate, hold in holds {
+    (left, right) = (140 * gate, 140 * gate + 80)
+    var held = rack(left + 40, 200, width: 80, weight: 300)
+    start.floor.patches.push(wall(right, 150, right + 60, bottom))
+    match hold {
+      :pin => held.is_pinned = true
+      :weight => held.weight = 700
+      :weak_underfoot => start.floor.patches.push(weak(left, 160, right, 240, 250))
+      :weak_all_round => start.floor.patches.append([
+        weak(left, 150, right, 160, 250),
+        weak(left, 240, right, 250, 250),
+      ])
+      :wedge => start.floor.patches.append([
+        wall(left, 150, left + 10, 160),
+        wall(left, 240, left + 10, 250),
+      ])
+    }
+
+    start.cabinets.push(held)
+  }
+
+  for place in 0..row { start.cabinets.push(rack(460, 190 + 80 * place)) }
+  start
+}
+
+test "cabinets that won't go, for any reason, don't hide a way that moves many others" (
+  holds: [Hold; 3],
+  row: Few,
+) {
+  set_time_limit(120s)
+  expect moved_for(gates(holds, row)) == some(List.filled_by(row, place => 4 + place))
+}
+
 test "a cabinet that's in the way of one that's in the way is moved first" {
   // The second can only go into the alcove, once the third has gone further in.
   alcove = [wall(60, 0, 180, 160), wall(60, 240, 180, 400)]
