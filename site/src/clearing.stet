@@ -47,7 +47,10 @@ pub fn Shuffler.find_way_out(edit self, room: Room, wanted: Size) -> Draft? {
 
     for _ in 0..@rng.below(3) { @make_stop(edit draft, wanted) }
 
-    is_out = @bring(edit draft, wanted, :out)
+    // Tolls alone would never choose a way that moves many over one whose cabinet won't go. So
+    // while there's no way out, every fourth attempt goes on to other routes until none is left.
+    persists = not best.room.is_wanted_out() and failures % 4 == 3
+    is_out = @bring(edit draft, wanted, :out, tries: if persists { room.cabinets.size } else { 1 })
     if is_out and (not best.room.is_wanted_out() or draft.bother() < best.bother()) {
       @most_strays = draft.room.strays().size + 1
       (best, failures) = (draft, 0)
@@ -87,7 +90,7 @@ fn Shuffler.somewhere_along(edit self, step: Step) -> Pose {
 fn Shuffler.tolls(edit self, room: Room, waiting: [Size]) -> List<Toll> {
   var tolls = List<Toll>()
   for index, cabinet in room.cabinets {
-    if waiting.has(index) or not @crew.can_move(cabinet) or room.is_out(cabinet) {
+    if waiting.has(index) or room.is_fixed(cabinet, @crew) or room.is_out(cabinet) {
       tolls.push(barred)
     } else if cabinet.pose != cabinet.home {
       tolls.push(@rng.between(300, 1200))
@@ -100,7 +103,8 @@ fn Shuffler.tolls(edit self, room: Room, waiting: [Size]) -> List<Toll> {
 }
 
 // Brings a cabinet to its goal, or returns false and changes nothing. The `waiting` cabinets need
-// this done before they can move, and their routes are `reserved`.
+// this done before they can move, and their routes are `reserved`. Each further try keeps off the
+// cabinets that wouldn't go in those before it.
 fn Shuffler.bring(
   edit self,
   edit draft: Draft,
@@ -108,10 +112,8 @@ fn Shuffler.bring(
   goal: Goal,
   reserved: [Sweep] = [],
   waiting: [Size] = [],
+  tries: Size = 1,
 ) -> Bool {
-  // Only the first link of a chain gets a second route. Further down, starting afresh was found to
-  // solve more rooms than trying again.
-  tries = if waiting.size == 1 { 2 } else { 1 }
   var tolls = @tolls(draft.room, waiting)
   for _ in 0..tries {
     if @is_spent() or waiting.size == longest_chain { return false }
@@ -140,11 +142,15 @@ fn Shuffler.clear(
 ) -> Size? {
   keep_clear = sweeps + reserved
   goal = Goal.clear_of(copy keep_clear)
+
+  // Only the first link of a chain gets a second route. Further down, starting afresh was found to
+  // solve more rooms than trying again.
+  tries = if waiting.size == 1 { 2 } else { 1 }
   loop {
     in_the_way = draft.room.standing_on(sweeps).filter(index => not waiting.has(index))
     blocker = try @rng.choice(in_the_way)
     if strays_after(draft.room, waiting + in_the_way) > @most_strays { return blocker }
-    if not @bring(edit draft, blocker, goal, reserved: keep_clear, waiting: waiting) {
+    if not @bring(edit draft, blocker, goal, reserved: keep_clear, waiting: waiting, tries: tries) {
       return blocker
     }
   }

@@ -162,3 +162,8 @@ pub fn Room.is_on_weak_floor(self, cabinet: Cabinet) -> Bool {
       and patch.rect.overlaps(cabinet.footprint())
   })
 }
+
+// Whether its pin, its weight or the floor under it rules out every step.
+pub fn Room.is_fixed(self, cabinet: Cabinet, crew: Crew) -> Bool {
+  not crew.can_move(cabinet) or @is_on_weak_floor(cabinet)
+}

@@ -40,11 +40,7 @@ pub fn find(room: Room, crew: Crew) -> Snag? {
 
 // Only the cabinets that can't be moved have a toll.
 fn fixture_tolls(room: Room, crew: Crew, toll: Toll) -> List<Toll> {
-  room.cabinets.map(it => if crew.can_move(it) and not room.is_on_weak_floor(it) {
-    0
-  } else {
-    toll
-  })
+  room.cabinets.map(it => if room.is_fixed(it, crew) { toll } else { 0 })
 }
 
 // The best route may go through a fixture only because the way round it is very long.
