@@ -1,5 +1,8 @@
 import test_tabs { css }
-import ./page_helpers { corridor, figures, headline, let_it_search, open_room, steps_to_do }
+import ./examples { Example }
+import ./page_helpers {
+  corridor, drawn_at, figures, headline, let_it_search, open_room, steps_to_do,
+}
 
 with test_tabs
 
@@ -27,6 +30,18 @@ test "a parked cabinet can be kept where it stands, without losing the ticks" {
   let_it_search()
   expect steps_to_do(tab) == ["Roll south, out through the door"]
     and tab.is_checked("Step 1 is done")
+}
+
+test "a cabinet that's kept where it stands ends up there, even if that's another's place" {
+  set_time_limit(120s)
+  tab = open_room(Example.cellar.room())
+  tab.click("Step 3 is done")
+  kept_at = drawn_at(tab, 1)
+  tab.click(css("#cabinet-1"))
+  tab.click("Keep it where it now stands")
+  let_it_search()
+  tab.click("Step {3 + steps_to_do(tab).size} is done")
+  expect headline(tab) == "PDP-11/45 is out" and drawn_at(tab, 1) == kept_at
 }
 
 test "once one cabinet is out, another can be chosen" {
