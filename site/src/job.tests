@@ -1,5 +1,6 @@
 import ./cabinet { Cabinet }
-import ./fixtures { at, rack, step, store, strewn }
+import ./examples { Example }
+import ./fixtures { at, packed, rack, step, store, strewn }
 import ./floor { Ground }
 import ./outline
 import ./planner { Request }
@@ -208,15 +209,48 @@ test "whatever happens during a job, the ticks join up and every plan found is s
       poses[ticked.cabinet] = ticked.from
     }
 
-    // Ticking off the rest leaves just the named cabinets out of place.
+    // Ticking off the rest leaves just the named cabinets out of place, and those already are.
     expect replan(edit job)
     if job.outlook == :stuck { continue }
     named = outline.of(job, job.plan()).left_out
     var finished = copy job
     for _ in job.ahead { finished.tick() }
+    expect named.all(index => job.room.strays().has(index))
     for index, left in finished.room.cabinets {
       expect finished.room.is_out(left) == (job.room.wanted == index)
       expect named.has(index) == (job.room.wanted != index and left.pose != left.home)
+    }
+  }
+}
+
+// Jobs in which cabinets are parked in one another's places, so that the order back matters.
+fn tangled(number: Int) -> Job {
+  var job =
+    Job(if number == 0 { Example.cellar.room() } else { packed([1, 13, 21][number - 1], 65) })
+  job.settle(planner.best_steps(Request { room: job.room, crew: job.crew, effort: 600_000 }))
+  if job.outlook != :planned { panic("each of them has a way out") }
+  job
+}
+
+test "however the way back is shut, no plan leaves out a cabinet that's in its place now" {
+  set_time_limit(3m)
+  var job = tangled(each(0..4))
+  while not job.ahead.is_empty() {
+    for _ in 0..3 { job.tick() }
+    for parked in job.room.strays() {
+      for shut_by in 0..3 {
+        var changed = copy job
+        home = job.room.cabinets[parked].home
+        match shut_by {
+          0 => change(edit changed, parked, it => it.home = it.pose)
+          1 => change(edit changed, parked, it => it.is_pinned = true)
+          else => draw(edit changed, home.x, home.y, :wall)
+        }
+
+        expect replan(edit changed)
+        named = outline.of(changed, changed.plan()).left_out
+        expect named.all(index => changed.room.strays().has(index))
+      }
     }
   }
 }
