@@ -32,8 +32,9 @@ pub fn Draft.bother(self) -> Int {
   others_moved(@room, @steps).size * steps_per_cabinet + @steps.size
 }
 
-// Lower is better, and each field matters more than all those after it.
-pub data Score { still_inside: Int, strays: Int, bother: Int, distance: Int }
+// Lower is better, and each field matters more than all those after it. `uprooted` counts the
+// strays that were in their places before the draft's steps.
+pub data Score { still_inside: Int, uprooted: Int, strays: Int, bother: Int, distance: Int }
 Score is Ordered
 
 pub spec fn Draft.is_complete(self) -> Bool {
@@ -42,12 +43,16 @@ pub spec fn Draft.is_complete(self) -> Bool {
 
 pub fn Draft.score(self) -> Score {
   // So a draft that finishes the job beats any that doesn't.
-  claim result.still_inside >= 0 and result.strays >= 0
+  claim result.still_inside >= 0 and 0 <= result.uprooted <= result.strays
   claim @is_complete() == (result.still_inside == 0 and result.strays == 0)
 
+  strays = @room.strays()
   Score {
     still_inside: if @room.wanted is none or @room.is_wanted_out() { 0 } else { 1 },
-    strays: @room.strays().size,
+    uprooted: strays.count(index => {
+      @steps.first_where(step => step.cabinet == index)?.from == @room.cabinets[index].home
+    }),
+    strays: strays.size,
     bother: @bother(),
     distance: @steps.sum(step => step.distance()),
   }

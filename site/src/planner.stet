@@ -101,9 +101,32 @@ fn put_back(cleared: Draft, request: Request, edit meter: Meter) -> Draft {
   retraced = trips.retraced(cleared, request.done, request.crew, edit meter)
   if retraced.room.strays().is_empty() { return retraced }
 
-  finished = trips.sent_home(retraced, request.crew, edit meter)
-  direct = trips.sent_home(cleared, request.crew, edit meter)
-  if direct.score() < finished.score() { direct } else { finished }
+  // Of these three, only the last is sure to leave in place each cabinet that's in place now.
+  partway = trips.retraced(cleared, since_in_place(request), request.crew, edit meter)
+  better(
+    better(
+      trips.sent_home(retraced, request.crew, edit meter),
+      trips.sent_home(cleared, request.crew, edit meter),
+    ),
+    trips.sent_home(partway, request.crew, edit meter),
+  )
+}
+
+fn better(take first: Draft, take second: Draft) -> Draft {
+  if second.score() < first.score() { second } else { first }
+}
+
+// The steps that each cabinet has made since it was last in its place.
+fn since_in_place(request: Request) -> List<Step> {
+  var kept = List<Step>()
+  for step in request.done {
+    kept.push(step)
+    if step.to == request.room.cabinets[step.cabinet].home {
+      kept.retain(earlier => earlier.cabinet != step.cabinet)
+    }
+  }
+
+  kept
 }
 
 pub type Gain = a_way_out | more_put_back | fewer_moved(Int)
