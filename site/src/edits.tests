@@ -54,6 +54,17 @@ test "once one cabinet is out, another can be chosen" {
   expect steps_to_do(tab) == ["Drag south, out through the door"]
 }
 
+test "cabinets that are still parked when the next one is chosen are all put back" {
+  set_time_limit(120s)
+  tab = open_room(Example.cellar.room())
+  while headline(tab) != "PDP-11/45 is out" { tab.click("Mark done") }
+  tab.click(css("#cabinet-4"))
+  tab.click("Get this one out")
+  let_it_search()
+  expect headline(tab) == "There's a way out for Honeywell 316"
+  expect tab.texts(css(".verdict .alert")) == []
+}
+
 test "the list of cabinets shows the helpers that each takes, as wheels and strengths change" {
   tab = open_room(corridor())
   tab.click("Cabinets")
