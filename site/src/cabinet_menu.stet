@@ -31,7 +31,7 @@ pub view CabinetMenu(index: Size, on.close) {
       if cabinet.has_wheels { "Mark its wheels as broken" } else { "Mark its wheels as working" }
     </menus.MenuItem>
     if store.wanted != index {
-      <menus.MenuItem on.click={edits.want(index)}>
+      <menus.MenuItem on.click={session.want(index)}>
         <Icon name={icons.log_out}/>"Get this one out"
       </menus.MenuItem>
     }

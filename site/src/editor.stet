@@ -94,12 +94,12 @@ pub fn turn() {
 
 pub fn remove() {
   thing = @picked else return
-  edits.redraw(sketch.without(session.current.room, thing))
+  edits.remove(thing)
   pick(none)
 }
 
 // The cabinets may be renumbered, if the last one to be wanted has left.
 pub fn want(index: Size) {
-  edits.want(index)
+  session.want(index)
   pick(session.current.room.wanted.map(wanted => Thing.cabinet(wanted)))
 }

@@ -3,7 +3,7 @@ import widgets/toasts
 import ./cabinet { Cabinet }
 import ./room { Room }
 import ./session
-import ./sketch
+import ./sketch { Thing }
 
 pub fn redraw(drawing: Room) { warn_if_ticks_go(() => session.redraw(drawing)) }
 
@@ -31,5 +31,7 @@ pub fn set_wheels(index: Size, has_wheels: Bool) {
   change_cabinet(index, it => it.has_wheels = has_wheels)
 }
 
-// Once a cabinet is out, choosing another starts a new job, so nobody expects the ticks to stay.
-pub fn want(index: Size) { session.redraw(sketch.wanting(session.current.room, index)) }
+pub fn remove(thing: Thing) {
+  if thing is :cabinet(index) { return warn_if_ticks_go(() => session.remove_cabinet(index)) }
+  redraw(sketch.without(session.current.room, thing))
+}

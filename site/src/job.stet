@@ -3,6 +3,7 @@ import json { Json }
 import ./cabinet { Cabinet, Crew, Pose }
 import ./floor { DoorWidth, Patch, Side }
 import ./plan { Plan }
+import ./retracing { can_retrace }
 import ./room { Room, Step }
 import ./sketch
 
@@ -179,6 +180,26 @@ pub fn Job.change_cabinet(edit self, index: Size, cabinet: Cabinet) {
   claim @room.floor == before.floor and @room.wanted == before.wanted
 
   @redraw(sketch.with_cabinet(@room, index, cabinet))
+}
+
+// Whether undoing the ticked steps would put everything back. If so, every plan does.
+spec fn Job.has_way_back(self) -> Bool { can_retrace(@room, @crew, @done) }
+
+pub fn Job.remove_cabinet(edit self, index: Size) {
+  require index < @room.cabinets.size
+
+  claim if (old self).has_way_back() { @has_way_back() }
+
+  @redraw(sketch.without(@room, :cabinet(index)))
+}
+
+// Chooses the cabinet to get out.
+pub fn Job.want(edit self, index: Size) {
+  require index < @room.cabinets.size
+
+  claim if (old self).has_way_back() { @has_way_back() }
+
+  @redraw(sketch.wanting(@room, index))
 }
 
 fn is_still_in_place(before: Room, after: Room) -> Bool {

@@ -136,8 +136,8 @@ fn happen(edit job: Job, event: Event) {
     :pin(index) => change(edit job, index, it => it.is_pinned = not it.is_pinned)
     :drag(index, dx, dy) if index < count =>
       job.redraw(sketch.shifted(job.room, :cabinet(index), dx, dy))
-    :remove(index) if index < count => job.redraw(sketch.without(job.room, :cabinet(index)))
-    :want(index) if index < count => job.redraw(sketch.wanting(job.room, index))
+    :remove(index) if index < count => job.remove_cabinet(index)
+    :want(index) if index < count => job.want(index)
     :resize(size) => job.redraw(sketch.resized(job.room, 200 + 50 * size, 300))
     :add_cabinet(x, y) => {
       added = sketch.with_new_cabinet(job.room, sketch.fitted(job.room.floor, x, y, 40, 40))

@@ -61,9 +61,17 @@ pub fn open(fresh: Job) { change(it => it = copy fresh) }
 pub fn set_crew(crew: Crew) { change(it => it.set_crew(crew)) }
 pub fn redraw(drawing: Room) { change(it => it.redraw(drawing)) }
 
-// Another tab may just have removed the cabinet.
+// In each of these three, another tab may just have removed the cabinet.
 pub fn change_cabinet(index: Size, edited: Cabinet) {
   change(it => if index < it.room.cabinets.size { it.change_cabinet(index, edited) })
+}
+
+pub fn remove_cabinet(index: Size) {
+  change(it => if index < it.room.cabinets.size { it.remove_cabinet(index) })
+}
+
+pub fn want(index: Size) {
+  change(it => if index < it.room.cabinets.size { it.want(index) })
 }
 
 // Ticks or unticks steps until this many are done.
