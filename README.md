@@ -40,12 +40,13 @@ Of putting things back (planner.stet, retracing.stet and outline.stet):
 - Either way, the cabinets listed as not being put back are exactly those that the plan leaves in the building and away from home.
 - The list of steps is the ticked ones and then the checked ones, in order, each with the fewest helpers who can move its cabinet.
 
-Of ticks and edits (job.stet and sketch.stet):
+Of ticks and edits (job.stet, removal.stet and sketch.stet):
 
 - In every job, each ticked step ends where that cabinet's next one starts, or else where the cabinet now stands.
 - A tick makes just the next step, and unticking takes back just the last. Neither a search's answer nor a change of helpers moves a cabinet or changes a tick.
 - After a change to the helpers or the drawing, there are no steps to do until a search has answered. Its answer is used whole or not at all.
-- An edit keeps the ticks just if it moves or removes no cabinet and leaves the room's size alone. Adding a cabinet, drawing a wall or weak floor, and moving the door all keep them.
+- A redrawing keeps the ticks just if it moves no cabinet and leaves the room's size alone. Adding a cabinet, drawing a wall or weak floor, and moving the door all keep them.
+- Removing a cabinet drops only its own ticks. If undoing the ticked steps would bring everything home, it still would after that, or after another cabinet is chosen to come out.
 - Changing a cabinet's name, weight, wheels or pin moves nothing and keeps the ticks. So does a new size that's inside the outer walls. No new size brings back a cabinet that has left.
 
 The proofs stop at these values and texts. They don't cover a call that panics, or the views and handlers.
@@ -71,7 +72,7 @@ The brief left these open, so check them against your store.
 - The drawing tools work on a 10 cm grid, but a ticked step leaves a cabinet exactly where it says. Pinning it, or changing its name, weight or wheels, doesn't shift it or clear the ticks. Moving it in the drawing puts it back on the grid, in the direction that it's moved. One that's made so large that it meets an outer wall is nudged clear, on the side that it was, which counts as moving it.
 - There's one door, and only the wanted cabinet goes through it. To park others in a corridor, draw that as part of the room.
 - Leaving one more cabinet alone is worth twelve more steps.
-- Ticking a step ticks those before it. Moving or removing a cabinet in the drawing, or resizing the room, clears the ticks, but parked cabinets still know their places. Choosing the next cabinet takes the one that has left off the drawing.
+- Ticking a step ticks those before it. Moving a cabinet in the drawing, or resizing the room, clears the ticks, but parked cabinets still know their places. Choosing the next cabinet takes the one that has left off the drawing, which shifts the later letters, and clears the ticks if the others are all back.
 - A job that's stuck can be called off, which puts things back, unless its cabinet has already left.
 - A job with no way out is searched again each time that the page opens.
 - A room is 1 to 20 m each way, with up to 100 cabinets of 30 cm to 3 m a side.
@@ -82,7 +83,7 @@ It's all in site/src, with each file's tests and styles beside it.
 
 | Part | Files |
 |-|-|
-| The rules | geometry, floor, cabinet, room, plan and job, with the longer proofs in safety, turning, reading and retracing |
+| The rules | geometry, floor, cabinet, room, plan and job, with the longer proofs in safety, turning, reading, retracing and removal |
 | The search, which runs as Wasm in a worker | lines, chart and route move one cabinet, clearing makes a way, trips puts things back, planner joins them up, and snag says why there's no plan |
 | Edits and words | sketch, gesture, outline, wording, viewport and examples |
 | State | session, playback, editor, edits, files and keys |

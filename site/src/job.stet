@@ -3,6 +3,7 @@ import json { Json }
 import ./cabinet { Cabinet, Crew, Pose }
 import ./floor { DoorWidth, Patch, Side }
 import ./plan { Plan }
+import ./removal { lacks, steps_without }
 import ./retracing { can_retrace }
 import ./room { Room, Step }
 import ./sketch
@@ -185,21 +186,88 @@ pub fn Job.change_cabinet(edit self, index: Size, cabinet: Cabinet) {
 // Whether undoing the ticked steps would put everything back. If so, every plan does.
 spec fn Job.has_way_back(self) -> Bool { can_retrace(@room, @crew, @done) }
 
+// The other cabinets keep their ticks, since those may be the only record of how to put them back.
 pub fn Job.remove_cabinet(edit self, index: Size) {
   require index < @room.cabinets.size
 
+  claim @room == sketch.without(old @room, :cabinet(index)) and @crew == old @crew
+  claim @done == steps_without(old @done, index) and @outlook == :unsearched
   claim if (old self).has_way_back() { @has_way_back() }
 
-  @redraw(sketch.without(@room, :cabinet(index)))
+  room = sketch.without(@room, :cabinet(index))
+  proof the_rest_join_up(@done, @room, room, index)
+  proof if @has_way_back() {
+    removal.the_way_back_stays_open(@room, room, index, @crew, @done)
+  }
+
+  self = Job { ..self, room, done: steps_without(@done, index), outlook: :unsearched }
 }
 
-// Chooses the cabinet to get out.
+// Chooses the cabinet to get out. If the last one has left, it's taken off the drawing, and once
+// the others are back too, their ticks are cleared for a new job.
 pub fn Job.want(edit self, index: Size) {
   require index < @room.cabinets.size
 
+  claim @room.wanted is some(wanted) and @room.cabinets[wanted] == (old @room).cabinets[index]
   claim if (old self).has_way_back() { @has_way_back() }
 
-  @redraw(sketch.wanting(@room, index))
+  left = if @room.is_wanted_out() and @room.wanted != index { @room.wanted } else { none }
+  chosen = Room { ..@room, wanted: index }
+  proof if @has_way_back() {
+    removal.the_way_back_stays_open(@room, chosen, @room.cabinets.size, @crew, @done)
+    prove steps_without(@done, @room.cabinets.size) == @done
+  }
+
+  @redraw(chosen)
+  if left is some(last) {
+    @remove_cabinet(last)
+    if @room.strays().is_empty() { @done = [] }
+  }
+}
+
+spec fn joins_up(steps: [Step], room: Room) -> Bool {
+  every index, step in steps {
+    step.cabinet < room.cabinets.size
+      and step.to == pose_before(steps[index + 1..], room, step.cabinet)
+  }
+}
+
+proof fn the_rest_join_up(steps: [Step], room: Room, emptier: Room, gone: Size) {
+  require lacks(room, emptier, gone) and joins_up(steps, room)
+  decreases steps.size
+
+  claim joins_up(steps_without(steps, gone), emptier)
+
+  first = steps.first() else return
+  the_rest_join_up(steps[1..], room, emptier, gone)
+  if first.cabinet != gone {
+    it_stood_where_it_did(steps[1..], room, emptier, gone, first.cabinet)
+    same = Step { ..first, cabinet: removal.renumbered(first.cabinet, gone) }
+    rest = steps_without(steps[1..], gone)
+    prove steps_without(steps, gone) == [same] + rest
+    one_more_joins_up(same, rest, emptier)
+  }
+}
+
+proof fn one_more_joins_up(first: Step, rest: [Step], room: Room) {
+  require joins_up(rest, room) and first.cabinet < room.cabinets.size
+  require first.to == pose_before(rest, room, first.cabinet)
+
+  claim joins_up([first] + rest, room)
+
+  prove every index in 0..=rest.size { ([first] + rest)[index + 1..] == rest[index..] }
+}
+
+proof fn it_stood_where_it_did(steps: [Step], room: Room, emptier: Room, gone: Size, index: Size) {
+  require lacks(room, emptier, gone) and index != gone and index < room.cabinets.size
+  decreases steps.size
+
+  claim pose_before(steps_without(steps, gone), emptier, removal.renumbered(index, gone))
+    == pose_before(steps, room, index)
+
+  if steps.size > 0 {
+    it_stood_where_it_did(steps[1..], room, emptier, gone, index)
+  }
 }
 
 fn is_still_in_place(before: Room, after: Room) -> Bool {

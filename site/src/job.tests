@@ -87,6 +87,15 @@ test "ticks don't outlast a change in the room's size, since they may have gone 
   expect job.done == []
 }
 
+test "choosing the next cabinet drops the one that has left, and the ticks once all are back" {
+  (ticks, kept) = each((2, 1), (3, 0))
+  var job = planned()
+  for _ in 0..ticks { job.tick() }
+  job.want(1)
+  expect job.room.cabinets.size == 1 and job.room.wanted == 0
+  expect job.done == [Step { ..aside, cabinet: 0 }][..kept]
+}
+
 test "a plan that leaves the wanted cabinet inside counts as stuck" {
   var job = Job { room: start }
   job.settle([aside])

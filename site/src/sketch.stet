@@ -228,16 +228,6 @@ pub fn without(take room: Room, thing: Thing) -> Room {
   room
 }
 
-// Choosing the next cabinet takes the last one off the drawing, if it has left.
-pub fn wanting(room: Room, index: Size) -> Room {
-  next = Room { ..room, wanted: index }
-  if room.wanted is some(last) and last != index and room.is_wanted_out() {
-    without(next, :cabinet(last))
-  } else {
-    next
-  }
-}
-
 // Returns none if the room can hold no more.
 pub fn with_new_cabinet(take room: Room, rect: Rect) -> (Room, Thing)? {
   if room.cabinets.size == max_cabinets { return none }

@@ -53,14 +53,12 @@ test "the door goes to the nearest wall, and stays within it" {
 }
 
 test "the wanted cabinet is still the same one after another is removed" {
-  third = wanting(start, 2)
+  third = Room { ..start, wanted: 2 }
   expect without(third, :cabinet(0)).wanted == 1 and without(third, :cabinet(2)).wanted is none
   expect without(start, :cabinet(1)).wanted == 0
 }
 
-test "a cabinet that has left goes from the drawing when the next is chosen, or the room covers it" {
-  next = wanting(departed, 2)
-  expect next.cabinets.size == 2 and next.wanted == 1
+test "a cabinet that has left goes from the drawing when the room covers it" {
   expect resized(departed, 500, 400).is_wanted_out()
   expect resized(departed, 400, 500).cabinets.size == 2
 }
