@@ -2,6 +2,7 @@ import json
 import test_tabs { BrowserTab, css, open_blank_tab }
 import ./page_helpers { corridor, drawn_at, let_it_search, open_room }
 import ./job
+import ./room { Room }
 
 with test_tabs
 
@@ -53,4 +54,43 @@ test "a weight that's typed is kept when a finger picks the next cabinet" {
   tab.type("Weight (kg)", "900")
   tap_floor(tab, 30, 200)
   expect tab.texts(css(".weight")) == ["900 kg", "150 kg"] and tab.value("Name") == "Tape drive"
+}
+
+type Leaving = bare_floor | other_cabinet | a_wall | the_door | a_drag | new_tool | other_panel
+
+fn leave_by(tab: BrowserTab, way: Leaving) {
+  match way {
+    :bare_floor => tap_floor(tab, 30, 330)
+    :other_cabinet => tap_floor(tab, 30, 200)
+    :a_wall => tap_floor(tab, 90, 330)
+    :the_door => tap_floor(tab, 30, 410)
+    :a_drag => drag_tape_drive(tab)
+    :new_tool => tab.tap("Weak floor")
+    :other_panel => tab.tap("Cabinets")
+  }
+}
+
+fn saved_room(tab: BrowserTab) -> Room? {
+  json.try_decode<job.Job>(try tab.stored(:local, "storeroom"))?.room
+}
+
+test "whatever a finger does next, an entry counts just as if Enter had been pressed" {
+  set_time_limit(5m)
+  (x, y, field, entry) = each((30, 40, "Name", "Nova"), (90, 40, "Down (cm)", "100"))
+  tab = draw_by_touch()
+  for way in Leaving.all {
+    var outcomes = List<(Room?, List<Text>)>()
+    for presses_enter in [true, false] {
+      tab.store(:local, "storeroom", json.encode(job.Job(corridor())))
+      tab.tap("Plan")
+      tab.tap("Draw")
+      tap_floor(tab, x, y)
+      tab.type(field, entry)
+      if presses_enter { tab.press("enter") }
+      leave_by(tab, way)
+      outcomes.push((saved_room(tab), tab.texts(css(".side h2"))))
+    }
+
+    expect outcomes[0].0 != corridor() and outcomes[1] == outcomes[0]
+  }
 }
