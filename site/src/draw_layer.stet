@@ -1,4 +1,5 @@
 // A clear sheet over the drawing, which takes the pointer while the room is being drawn.
+import browser
 import ./editor
 import ./floor_view { Box }
 import ./geometry { Rect }
@@ -15,11 +16,13 @@ pub view DrawLayer(frame: Rect) {
 
   fn press(event: PointerEvent) {
     if event.button != 0 or editor.is_dragging { return }
-    if not editor.press(point_of(event, frame)) { return }
-    (@held, @has_moved) = (event, false)
+    at = point_of(event, frame)
 
     // Otherwise the drag would also pan the picture.
-    event.stop_propagation()
+    if editor.grip_at(at) is not none { event.stop_propagation() }
+
+    await finish_entry()
+    if editor.press(at) { (@held, @has_moved) = (event, false) }
   }
 
   fn follow(event: PointerEvent) {
@@ -50,11 +53,18 @@ pub view DrawLayer(frame: Rect) {
     y={frame.top}
     width={frame.width()}
     height={frame.depth()}
-    on.pointerdown={press(event)}
+    on.pointerdown={await press(event)}
     on.pointermove={follow(event)}
     on.pointerup={if event.id == @held?.id { editor.release() }}
     on.pointercancel={if event.id == @held?.id { editor.cancel_drag() }}
   />
+}
+
+// A finger doesn't end a field's entry as a mouse does, and it would be lost if the form then went.
+fn finish_entry() {
+  field = document.active_element?.as<HTMLInputElement>() else return
+  field.blur()
+  await next_draw()
 }
 
 fn point_of(event: PointerEvent, frame: Rect) -> Point {

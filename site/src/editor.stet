@@ -1,7 +1,7 @@
 // Which side panel is open, and the state of drawing: the tool, what's picked and any drag.
 import widgets/toasts
 import ./edits
-import ./gesture { Drag, Point, Tool }
+import ./gesture { Drag, Grip, Point, Tool }
 import ./playback
 import ./room { Room, max_cabinets }
 import ./session
@@ -50,9 +50,11 @@ pub fn show(pane: Pane) {
 pub fn choose_tool(tool: Tool) { (@tool, @drag) = (tool, none) }
 pub fn pick(thing: Thing?) { @last_picked = thing }
 
+pub fn grip_at(at: Point) -> Grip? { gesture.grip_at(session.current.room, @tool, @picked, at) }
+
 // Returns false if there was nothing there to take hold of.
 pub fn press(at: Point) -> Bool {
-  grip = gesture.grip_at(session.current.room, @tool, @picked, at) else {
+  grip = grip_at(at) else {
     pick(none)
     return false
   }

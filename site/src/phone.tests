@@ -1,5 +1,5 @@
 import json
-import test_tabs { BrowserTab, css, open_blank_tab }
+import test_tabs { BrowserTab, css, open_blank_tab, wait }
 import ./page_helpers { corridor, drawn_at, let_it_search, open_room }
 import ./job
 import ./room { Room }
@@ -32,6 +32,8 @@ fn pixels(tab: BrowserTab, cm: Int) -> F64 {
 }
 
 fn tap_floor(tab: BrowserTab, x: Int, y: Int) {
+  // Two taps with no time between them would zoom in.
+  wait(1s)
   tab.finger_down(css("#sheet"), pixels(tab, x), pixels(tab, y))
   tab.finger_up()
 }
