@@ -47,6 +47,12 @@ test "a cabinet that has left stays outside when its size is corrected" {
   expect grown.is_wanted_out() and grown.cabinets[0].pose == nudged
 }
 
+test "a cabinet that has left isn't brought back by a turn or a nudge, but can be dragged in" {
+  expect turned(departed, 0) == departed
+  expect shifted(departed, :cabinet(0), each(-10, 0, 10), each(-10, 0, 10)) == departed
+  expect shifted(departed, :cabinet(0), 0, -160).cabinets[0].pose == at(50, 300)
+}
+
 test "the door goes to the nearest wall, and stays within it" {
   expect with_door_near(start, 395, 200).floor.door == Door { side: :east, start: 150, width: 100 }
   expect with_door_near(start, 390, -15).floor.door == Door { side: :north, start: 300, width: 100 }
