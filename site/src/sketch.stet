@@ -106,11 +106,23 @@ fn kept_out(take cabinet: Cabinet, building: Rect) -> Cabinet {
   cabinet
 }
 
-pub fn turned(take room: Room, index: Size) -> Room {
-  pose = room.cabinets[index].pose
-  room.cabinets[index] =
-    placed(room.cabinets[index], room.floor, pose.x, pose.y, is_turned: not pose.is_turned)
+// Every move or turn of one cabinet in the drawing goes through here.
+fn with_centre(take room: Room, index: Size, x: Int, y: Int, is_turned: Bool = false) -> Room {
+  // One that has left comes back only by being put in the room.
+  spec before = old room
+  claim if before.is_out(before.cabinets[index]) and not before.floor.area().covers(x, y) {
+    result == before
+  }
+
+  room.cabinets[index] = placed(room.cabinets[index], room.floor, x, y, is_turned: is_turned)
   room
+}
+
+pub fn turned(room: Room, index: Size) -> Room {
+  claim if room.is_out(room.cabinets[index]) { result == room }
+
+  pose = room.cabinets[index].pose
+  with_centre(room, index, pose.x, pose.y, is_turned: not pose.is_turned)
 }
 
 // The rectangle nearest to this one that's inside the room.
@@ -160,14 +172,7 @@ pub fn shifted(take room: Room, thing: Thing, dx: Int, dy: Int) -> Room {
   match thing {
     :cabinet(index) => {
       pose = room.cabinets[index].pose
-      room.cabinets[index] = placed(
-        room.cabinets[index],
-        room.floor,
-        pose.x + dx,
-        pose.y + dy,
-        is_turned: pose.is_turned,
-      )
-      room
+      with_centre(room, index, pose.x + dx, pose.y + dy, is_turned: pose.is_turned)
     }
     :patch(index) => {
       rect = room.floor.patches[index].rect
