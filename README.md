@@ -47,7 +47,7 @@ Of ticks and edits (job.stet, removal.stet and sketch.stet):
 - After a change to the helpers or the drawing, there are no steps to do until a search has answered. Its answer is used whole or not at all.
 - A redrawing keeps the ticks just if it moves no cabinet and leaves the room's size alone. Adding a cabinet, drawing a wall or weak floor, and moving the door all keep them.
 - Removing a cabinet drops only its own ticks. If undoing the ticked steps would bring everything home, it still would after that, or after another cabinet is chosen to come out.
-- Changing a cabinet's name, weight, wheels or pin moves nothing and keeps the ticks. So does a new size that's inside the outer walls. No new size brings back a cabinet that has left.
+- Changing a cabinet's name, weight, wheels or pin moves nothing and keeps the ticks. So does a new size that's inside the outer walls. A cabinet that has left isn't brought back by a new size or a turn, or by a move that ends outside the room.
 
 The proofs stop at these values and texts. They don't cover a call that panics, or the views and handlers.
 

@@ -78,7 +78,9 @@ view CabinetForm(index: Size) {
         />
         "Pinned"
       </label>
-      <button on.click={editor.turn()}><Icon name={icons.rotate_cw}/>"Turn it"</button>
+      <button disabled={@store.is_out(cabinet)} on.click={editor.turn()}>
+        <Icon name={icons.rotate_cw}/>"Turn it"
+      </button>
       <button disabled={@store.wanted == index} on.click={editor.want(index)}>
         <Icon name={icons.log_out}/>"Get this one out"
       </button>

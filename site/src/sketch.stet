@@ -114,6 +114,7 @@ fn with_centre(take room: Room, index: Size, x: Int, y: Int, is_turned: Bool = f
     result == before
   }
 
+  if room.is_out(room.cabinets[index]) and not room.floor.area().covers(x, y) { return room }
   room.cabinets[index] = placed(room.cabinets[index], room.floor, x, y, is_turned: is_turned)
   room
 }
