@@ -107,3 +107,14 @@ test "each size field changes its own side, and a wall is rounded up" {
   enter(tab, "Across (cm)", "31")
   expect ["width", "height"].map(it => tab.attribute(css(".picked"), it) else "") == ["40", "160"]
 }
+
+test "a measured position is kept, so a cabinet can be drawn in a bay that it just fits" {
+  tab = edit_tape_drive()
+  enter(tab, "Width (cm)", "50")
+  enter(tab, "From west wall (cm)", "70")
+  expect tab.value("From west wall (cm)") == "70"
+
+  tab.press_in("Wall 2", "enter")
+  enter(tab, "From north wall (cm)", "236")
+  expect tab.value("From north wall (cm)") == "236"
+}

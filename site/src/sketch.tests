@@ -35,6 +35,11 @@ test "a cabinet that's off the grid is nudged only once it has grown into the wa
     == at(343, y)
 }
 
+test "a cabinet that's as wide as the room is drawn inside it" {
+  narrow = store([rack(50, 100)], width: 110)
+  expect with_cabinet(narrow, 0, Cabinet { ..narrow.cabinets[0], width: 110 }).clashes() == []
+}
+
 test "a cabinet that has left stays outside when its size is corrected" {
   (outside, nudged) = each(
     (at(50, 460), at(50, 465)),
