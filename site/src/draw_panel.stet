@@ -149,8 +149,7 @@ fn tens(length: Int) -> Offset { length.clamp(0, 2000).round_up(10) }
 
 view Position(thing: Thing, rect: Rect) {
   fn move_to(left: Int, top: Int) {
-    (dx, dy) = (left.clamp(-5000, 5000) - rect.left, top.clamp(-5000, 5000) - rect.top)
-    edits.redraw(sketch.shifted(@store, thing, dx, dy))
+    edits.redraw(sketch.with_corner(@store, thing, left.clamp(-5000, 5000), top.clamp(-5000, 5000)))
   }
 
   <label>

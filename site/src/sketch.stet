@@ -2,7 +2,7 @@
 // and inside the walls, but let them overlap, which the page points out and doesn't plan for.
 import ./cabinet { Cabinet, Pose }
 import ./floor { Door, DoorWidth, Floor, Ground, Patch, Side, Span, grid, wall_length }
-import ./geometry { Rect }
+import ./geometry { Cm, Rect }
 import ./room { Room, max_cabinets }
 
 pub type Thing = cabinet(Size) | patch(Size) | door
@@ -43,6 +43,10 @@ fn kept_in(at: Int, reach: Int, span: Span, was: Int) -> Int {
 
 // A cabinet that's at home takes its home along. One that's parked keeps the home that it had.
 fn placed(cabinet: Cabinet, floor: Floor, x: Int, y: Int, is_turned: Bool = false) -> Cabinet {
+  // It's never put in an outer wall if the room is big enough for it.
+  spec rect = result.footprint()
+  claim if rect.width() <= floor.width and rect.depth() <= floor.depth { floor.area().holds(rect) }
+
   (across, down) = cabinet.reach(is_turned)
   pose = Pose {
     x: kept_in(x, across, floor.width, cabinet.pose.x),
@@ -191,6 +195,21 @@ pub fn shifted(take room: Room, thing: Thing, dx: Int, dy: Int) -> Room {
       )
     }
   }
+}
+
+// Puts a thing's north-west corner where it was measured to be.
+pub fn with_corner(room: Room, thing: Thing, left: Cm, top: Cm) -> Room {
+  // If it fits there, it goes exactly there.
+  claim if thing != :door
+      and rect_of(room, thing) is some(was)
+      and 0 <= left <= room.floor.width - was.width()
+      and 0 <= top <= room.floor.depth - was.depth() {
+    rect_of(result, thing) is some(now)
+      and (now.left, now.top, now.width(), now.depth()) == (left, top, was.width(), was.depth())
+  }
+
+  rect = rect_of(room, thing) else return room
+  shifted(room, thing, left - rect.left, top - rect.top)
 }
 
 // Whatever would be left outside a smaller room is brought inside it.
