@@ -48,6 +48,7 @@ Of ticks and edits (job.stet, removal.stet and sketch.stet):
 - A redrawing keeps the ticks just if it moves no cabinet and leaves the room's size alone. Adding a cabinet, drawing a wall or weak floor, and moving the door all keep them.
 - Removing a cabinet drops only its own ticks. If undoing the ticked steps would bring everything home, it still would after that, or after another cabinet is chosen to come out.
 - Changing a cabinet's name, weight, wheels or pin moves nothing and keeps the ticks. So does a new size that's inside the outer walls. A cabinet that has left isn't brought back by a new size or a turn, or by a move that ends outside the room.
+- A cabinet, wall or weak spot whose position is typed goes exactly there, if that's inside the outer walls.
 
 The proofs stop at these values and texts. They don't cover a call that panics, or the views and handlers.
 
@@ -69,7 +70,7 @@ The brief left these open, so check them against your store.
 - **A weak spot's limit is for one cabinet at a time,** and doesn't count the people. Two light cabinets may be parked on it together. One that already stands on floor that's too weak for it is never moved.
 - Pushes run parallel to the walls, for any whole number of centimetres. A cabinet gets through any gap that's at least as wide as it is, and an odd size counts as the next even one.
 - A turn is a quarter turn on the spot, clockwise or anticlockwise as seen from above, and needs the whole circle round the corners to be clear. Any spot that whole centimetres can reach will do, however awkward. So "no way" means none by such pushes and turns.
-- The drawing tools work on a 10 cm grid, but a ticked step leaves a cabinet exactly where it says. Pinning it, or changing its name, weight or wheels, doesn't shift it or clear the ticks. Moving it in the drawing puts it back on the grid, in the direction that it's moved. One that's made so large that it meets an outer wall is nudged clear, on the side that it was, which counts as moving it.
+- Dragging and the arrow keys work on a 10 cm grid, but a typed position is exact, and a ticked step leaves a cabinet exactly where it says. Pinning it, or changing its name, weight or wheels, doesn't shift it or clear the ticks. Dragging or nudging it puts it back on the grid, in the direction that it's moved. One that's made so large that it meets an outer wall is nudged clear, on the side that it was, which counts as moving it.
 - There's one door, and only the wanted cabinet goes through it. To park others in a corridor, draw that as part of the room.
 - Leaving one more cabinet alone is worth twelve more steps.
 - Ticking a step ticks those before it. Moving a cabinet in the drawing, or resizing the room, clears the ticks, but parked cabinets still know their places. Choosing the next cabinet takes the one that has left off the drawing, which shifts the later letters, and clears the ticks if the others are all back.

@@ -154,23 +154,11 @@ view Position(thing: Thing, rect: Rect) {
 
   <label>
     "From west wall (cm)"
-    <input
-      type="number"
-      step="10"
-      min={rect.left % 10}
-      value={rect.left}
-      on.change={move_to(value, rect.top)}
-    />
+    <input type="number" value={rect.left} on.change={move_to(value, rect.top)}/>
   </label>
   <label>
     "From north wall (cm)"
-    <input
-      type="number"
-      step="10"
-      min={rect.top % 10}
-      value={rect.top}
-      on.change={move_to(rect.left, value)}
-    />
+    <input type="number" value={rect.top} on.change={move_to(rect.left, value)}/>
   </label>
 }
 

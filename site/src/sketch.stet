@@ -1,5 +1,5 @@
-// Edits to the drawing. Each takes a room and returns the changed one. They put things on the grid
-// and inside the walls, but let them overlap, which the page points out and doesn't plan for.
+// Edits to the drawing. Each takes a room and returns the changed one. They keep things inside the
+// walls, but let them overlap, which the page points out and doesn't plan for.
 import ./cabinet { Cabinet, Pose }
 import ./floor { Door, DoorWidth, Floor, Ground, Patch, Side, Span, grid, wall_length }
 import ./geometry { Cm, Rect }
@@ -7,7 +7,12 @@ import ./room { Room, max_cabinets }
 
 pub type Thing = cabinet(Size) | patch(Size) | door
 
-pub fn snap(length: Int) -> Int { (length + grid / 2).floor_div(grid) * grid }
+// What a position is rounded to. Only one that's typed in is taken to the centimetre.
+type Pitch = Int where it == 1 or it == grid
+
+pub fn snap(length: Int, pitch: Pitch = grid) -> Int {
+  (length + pitch / 2).floor_div(pitch) * pitch
+}
 
 // Returns none if the thing is no longer there.
 pub fn rect_of(room: Room, thing: Thing) -> Rect? {
@@ -31,26 +36,32 @@ pub fn thing_at(room: Room, x: Int, y: Int) -> Thing? {
   if room.floor.doorway().covers(x, y) { :door } else { none }
 }
 
-// The nearest grid line to `at` on which something of this reach is between 0 and `span`. A step
-// may have left it off the grid, so it stays where it `was` unless it's being moved or no longer
-// fits.
-fn kept_in(at: Int, reach: Int, span: Span, was: Int) -> Int {
+// The nearest place to `at` where something of this reach is between 0 and `span`. It may be off
+// the grid already, so it stays where it `was` unless it's being moved or no longer fits.
+fn kept_in(at: Int, reach: Int, span: Span, was: Int, pitch: Pitch) -> Int {
   if at == was and reach <= at <= span - reach { return at }
 
-  margin = reach.ceil_div(grid) * grid
-  if 2 * margin > span { snap(span / 2) } else { snap(at).clamp(margin, span - margin) }
+  margin = reach.ceil_div(pitch) * pitch
+  if 2 * margin > span { span / 2 } else { snap(at, pitch: pitch).clamp(margin, span - margin) }
 }
 
 // A cabinet that's at home takes its home along. One that's parked keeps the home that it had.
-fn placed(cabinet: Cabinet, floor: Floor, x: Int, y: Int, is_turned: Bool = false) -> Cabinet {
+fn placed(
+  cabinet: Cabinet,
+  floor: Floor,
+  x: Int,
+  y: Int,
+  is_turned: Bool = false,
+  pitch: Pitch = grid,
+) -> Cabinet {
   // It's never put in an outer wall if the room is big enough for it.
   spec rect = result.footprint()
   claim if rect.width() <= floor.width and rect.depth() <= floor.depth { floor.area().holds(rect) }
 
   (across, down) = cabinet.reach(is_turned)
   pose = Pose {
-    x: kept_in(x, across, floor.width, cabinet.pose.x),
-    y: kept_in(y, down, floor.depth, cabinet.pose.y),
+    x: kept_in(x, across, floor.width, cabinet.pose.x, pitch),
+    y: kept_in(y, down, floor.depth, cabinet.pose.y, pitch),
     is_turned,
   }
 
@@ -111,7 +122,14 @@ fn kept_out(take cabinet: Cabinet, building: Rect) -> Cabinet {
 }
 
 // Every move or turn of one cabinet in the drawing goes through here.
-fn with_centre(take room: Room, index: Size, x: Int, y: Int, is_turned: Bool = false) -> Room {
+fn with_centre(
+  take room: Room,
+  index: Size,
+  x: Int,
+  y: Int,
+  is_turned: Bool = false,
+  pitch: Pitch = grid,
+) -> Room {
   // One that has left comes back only by being put in the room.
   spec before = old room
   claim if before.is_out(before.cabinets[index]) and not before.floor.area().covers(x, y) {
@@ -119,7 +137,8 @@ fn with_centre(take room: Room, index: Size, x: Int, y: Int, is_turned: Bool = f
   }
 
   if room.is_out(room.cabinets[index]) and not room.floor.area().covers(x, y) { return room }
-  room.cabinets[index] = placed(room.cabinets[index], room.floor, x, y, is_turned: is_turned)
+  room.cabinets[index] =
+    placed(room.cabinets[index], room.floor, x, y, is_turned: is_turned, pitch: pitch)
   room
 }
 
@@ -173,16 +192,16 @@ pub fn with_door_near(room: Room, x: Int, y: Int) -> Room {
   with_door(room, side, along - floor.door.width / 2, floor.door.width)
 }
 
-pub fn shifted(take room: Room, thing: Thing, dx: Int, dy: Int) -> Room {
+pub fn shifted(take room: Room, thing: Thing, dx: Int, dy: Int, pitch: Pitch = grid) -> Room {
   match thing {
     :cabinet(index) => {
       pose = room.cabinets[index].pose
-      with_centre(room, index, pose.x + dx, pose.y + dy, is_turned: pose.is_turned)
+      with_centre(room, index, pose.x + dx, pose.y + dy, is_turned: pose.is_turned, pitch: pitch)
     }
     :patch(index) => {
       rect = room.floor.patches[index].rect
-      room.floor.patches[index].rect =
-        fitted(room.floor, rect.left + snap(dx), rect.top + snap(dy), rect.width(), rect.depth())
+      (left, top) = (rect.left + snap(dx, pitch: pitch), rect.top + snap(dy, pitch: pitch))
+      room.floor.patches[index].rect = fitted(room.floor, left, top, rect.width(), rect.depth())
       room
     }
     :door => {
@@ -199,9 +218,10 @@ pub fn shifted(take room: Room, thing: Thing, dx: Int, dy: Int) -> Room {
 
 // Puts a thing's north-west corner where it was measured to be.
 pub fn with_corner(room: Room, thing: Thing, left: Cm, top: Cm) -> Room {
-  // If it fits there, it goes exactly there.
+  // If it fits there, it goes exactly there. The page draws nothing thinner than the grid.
   claim if thing != :door
       and rect_of(room, thing) is some(was)
+      and min(was.width(), was.depth()) >= grid
       and 0 <= left <= room.floor.width - was.width()
       and 0 <= top <= room.floor.depth - was.depth() {
     rect_of(result, thing) is some(now)
@@ -209,7 +229,7 @@ pub fn with_corner(room: Room, thing: Thing, left: Cm, top: Cm) -> Room {
   }
 
   rect = rect_of(room, thing) else return room
-  shifted(room, thing, left - rect.left, top - rect.top)
+  shifted(room, thing, left - rect.left, top - rect.top, pitch: 1)
 }
 
 // Whatever would be left outside a smaller room is brought inside it.
