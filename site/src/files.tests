@@ -51,3 +51,12 @@ test "opening another room can be undone" {
   tab.click("Undo")
   expect figures(tab) == ["1", "2", "3"]
 }
+
+test "a slip in the Rooms menu doesn't lose a room of one's own" {
+  tab = open_room(corridor())
+  tab.click("Rooms")
+  tab.click("A narrow cellar")
+  tab.reload()
+  let_it_search()
+  expect headline(tab) == "There's a way out for PDP-11"
+}
