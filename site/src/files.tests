@@ -1,6 +1,8 @@
 import test_tabs { BrowserTab, css, open_tab }
 import ./page_helpers { corridor, figures, headline, let_it_search, open_room, steps_to_do }
+import ./examples { Example }
 import ./fixtures
+import ./room { Room }
 
 with test_tabs
 
@@ -59,4 +61,37 @@ test "a slip in the Rooms menu doesn't lose a room of one's own" {
   tab.reload()
   let_it_search()
   expect headline(tab) == "There's a way out for PDP-11"
+}
+
+fn saved_room(tab: BrowserTab) -> Room? {
+  json.try_decode<Job>(try tab.stored(:local, "storeroom"))?.room
+}
+
+test "any work in a room is replaced only after a yes, and an untouched example needs none" {
+  set_time_limit(3m)
+  (work, replacement) = (each("nothing", "a tick", "a pin"), each("An empty room", "a file"))
+  tab = open_room(Example.cellar.room())
+  if work == "a tick" { tab.click("Mark done") }
+  if work == "a pin" {
+    tab.press_in(css("#cabinet-2"), "enter")
+    tab.click("Pin it in place")
+  }
+
+  before = saved_room(tab)
+  answers: List<Text> = if work == "nothing" { [""] } else { ["Keep this room", "Replace it"] }
+  for answer in answers {
+    if replacement == "a file" {
+      open_file(tab, json.encode(Job(Example.empty.room())))
+    } else {
+      tab.click("Rooms")
+      tab.click(replacement)
+    }
+
+    if answer != "" {
+      expect saved_room(tab) == before
+      tab.click(answer)
+    }
+
+    expect saved_room(tab) == if answer == "Keep this room" { before } else { Example.empty.room() }
+  }
 }
