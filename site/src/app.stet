@@ -1,5 +1,6 @@
 // Computer Storeroom Shuffle: a planner for getting one heavy cabinet out of a packed room.
 import site
+import widgets/dialog
 import widgets/tabs
 import widgets/toasts
 import widgets/tooltips
@@ -26,6 +27,7 @@ view Page() {
     </main>
     <SidePanel/>
     <keys.Help/>
+    <dialog.ConfirmDialog/>
     <toasts.ToastList/>
     <tooltips.Tooltips/>
   </div>

@@ -26,6 +26,7 @@ test "a room is drawn from nothing with the keyboard, and gets a plan" {
   tab = open_room(corridor())
   tab.click("Rooms")
   tab.click("An empty room")
+  tab.click("Replace it")
   expect tab.attribute("Move", "aria-pressed") == "true"
   let_it_search()
   tab.click("Plan")

@@ -1,8 +1,10 @@
 // Saving a job as a file, to pass it to another device or another volunteer, and opening one.
 import browser
 import json
+import widgets/dialog
 import widgets/toasts
 import ./editor
+import ./examples { Example }
 import ./job { Job }
 import ./session
 
@@ -13,7 +15,22 @@ pub fn save() {
   Files.download(File([json.encode(session.current)], "storeroom.json"))
 }
 
-pub fn start_on(fresh: Job) {
+// Only one room is saved, and Undo doesn't outlast the page, so any work is asked about first.
+pub action start_on(fresh: Job) {
+  restart if running
+
+  has_work = not Example.all.any(example => example.room() == session.current.room)
+  if has_work
+      and not await dialog.confirm(
+        "Replace the room that's open?",
+        detail: "Undo brings it back only until this page is closed or reloaded. To keep it, save it as a file first.",
+        accept: "Replace it",
+        decline: "Keep this room",
+        is_destructive: true,
+      ) {
+    return
+  }
+
   session.open(fresh)
   editor.pick(none)
   editor.show(if fresh.room.cabinets.is_empty() { :draw } else { :plan })

@@ -22,6 +22,7 @@ test "a saved file brings back the room, the helpers and the ticks" {
   saved = tab.downloads()[0].text()
   tab.click("Rooms")
   tab.click("An empty room")
+  tab.click("Replace it")
   open_file(tab, saved)
   expect figures(tab) == ["1", "2", "3"] and tab.is_checked("Step 1 is done")
 }
@@ -50,6 +51,7 @@ test "opening another room can be undone" {
   tab.click("Mark done")
   tab.click("Rooms")
   tab.click("A narrow cellar")
+  tab.click("Replace it")
   tab.click("Undo")
   expect figures(tab) == ["1", "2", "3"]
 }

@@ -74,7 +74,7 @@ view RoomMenu() {
         </uploads.FileButton>
         "or drop one here"
       </uploads.DropZone>
-      <p>"It takes the place of the room that's open, which Undo brings back."</p>
+      <p>"It takes the place of the room that's open."</p>
       <footer><button on.click={@is_opening = false}>"Cancel"</button></footer>
     </dialog.Dialog>
   }
