@@ -97,3 +97,15 @@ test "any work in a room is replaced only after a yes, and an untouched example 
     expect saved_room(tab) == if answer == "Keep this room" { before } else { Example.empty.room() }
   }
 }
+
+test "what a helper can manage is still set after starting on an empty room" {
+  tab = open_room(corridor())
+  tab.click("Cabinets")
+  tab.type("Each helper rolls (kg)", "100")
+  tab.press("enter")
+  tab.click("Rooms")
+  tab.click("An empty room")
+  tab.click("Replace it")
+  tab.click("Cabinets")
+  expect tab.value("Each helper rolls (kg)") == "100"
+}
