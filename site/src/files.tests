@@ -1,8 +1,9 @@
 import test_tabs { BrowserTab, css, open_tab }
-import ./page_helpers { corridor, figures, headline, let_it_search, open_room, steps_to_do }
-import ./examples { Example }
+import ./page_helpers {
+  corridor, figures, headline, let_it_search, open_room, saved_job, steps_to_do,
+}
+import ./cabinet { Crew }
 import ./fixtures
-import ./room { Room }
 
 with test_tabs
 
@@ -65,10 +66,6 @@ test "a slip in the Rooms menu doesn't lose a room of one's own" {
   expect headline(tab) == "There's a way out for PDP-11"
 }
 
-fn saved_room(tab: BrowserTab) -> Room? {
-  json.try_decode<Job>(try tab.stored(:local, "storeroom"))?.room
-}
-
 test "any work in a room is replaced only after a yes, and an untouched example needs none" {
   set_time_limit(3m)
   (work, replacement) = (each("nothing", "a tick", "a pin"), each("An empty room", "a file"))
@@ -79,7 +76,7 @@ test "any work in a room is replaced only after a yes, and an untouched example 
     tab.click("Pin it in place")
   }
 
-  before = saved_room(tab)
+  before = saved_job(tab)?.room
   answers: List<Text> = if work == "nothing" { [""] } else { ["Keep this room", "Replace it"] }
   for answer in answers {
     if replacement == "a file" {
@@ -90,11 +87,12 @@ test "any work in a room is replaced only after a yes, and an untouched example 
     }
 
     if answer != "" {
-      expect saved_room(tab) == before
+      expect saved_job(tab)?.room == before
       tab.click(answer)
     }
 
-    expect saved_room(tab) == if answer == "Keep this room" { before } else { Example.empty.room() }
+    expect saved_job(tab)?.room
+      == if answer == "Keep this room" { before } else { Example.empty.room() }
   }
 }
 
@@ -108,4 +106,18 @@ test "what a helper can manage is still set after starting on an empty room" {
   tab.click("Replace it")
   tab.click("Cabinets")
   expect tab.value("Each helper rolls (kg)") == "100"
+}
+
+test "no room in the menu changes who's there, or what they can manage" {
+  set_time_limit(3m)
+  crew = Crew { helpers: 0, rolls: 90, drags: 45 }
+  var before = Job(Example.empty.room())
+  before.set_crew(crew)
+  tab = open_room(Example.empty.room())
+  tab.store(:local, "storeroom", json.encode(before))
+  for example in Example.all {
+    tab.click("Rooms")
+    tab.click(example.label)
+    expect saved_job(tab)?.room == example.room() and saved_job(tab)?.crew == crew
+  }
 }

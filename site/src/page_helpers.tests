@@ -31,6 +31,10 @@ pub fn open_room(start: Room) -> BrowserTab {
 
 pub fn let_it_search() { wait(100ms) }
 
+pub fn saved_job(tab: BrowserTab) -> Job? {
+  json.try_decode<Job>(try tab.stored(:local, "storeroom"))
+}
+
 pub fn headline(tab: BrowserTab) -> Text { tab.texts(css(".verdict h2")).join("") }
 pub fn figures(tab: BrowserTab) -> List<Text> { tab.texts(css(".figures dd")) }
 pub fn steps_to_do(tab: BrowserTab) -> List<Text> { tab.texts(css(".steps li:not(.done) .how")) }

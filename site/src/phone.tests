@@ -1,6 +1,6 @@
 import json
 import test_tabs { BrowserTab, css, open_blank_tab, wait }
-import ./page_helpers { corridor, drawn_at, let_it_search, open_room }
+import ./page_helpers { corridor, drawn_at, let_it_search, open_room, saved_job }
 import ./job
 import ./room { Room }
 
@@ -72,10 +72,6 @@ fn leave_by(tab: BrowserTab, way: Leaving) {
   }
 }
 
-fn saved_room(tab: BrowserTab) -> Room? {
-  json.try_decode<job.Job>(try tab.stored(:local, "storeroom"))?.room
-}
-
 test "whatever a finger does next, an entry counts just as if Enter had been pressed" {
   set_time_limit(5m)
   (x, y, field, entry) = each((30, 40, "Name", "Nova"), (90, 40, "Down (cm)", "100"))
@@ -90,7 +86,7 @@ test "whatever a finger does next, an entry counts just as if Enter had been pre
       tab.type(field, entry)
       if presses_enter { tab.press("enter") }
       leave_by(tab, way)
-      outcomes.push((saved_room(tab), tab.texts(css(".side h2"))))
+      outcomes.push((saved_job(tab)?.room, tab.texts(css(".side h2"))))
     }
 
     expect outcomes[0].0 != corridor() and outcomes[1] == outcomes[0]
