@@ -12,7 +12,7 @@ A web page that finds the pushes and turns to get one heavy cabinet out of a pac
 - **Draw** the room: drag out cabinets, walls and weak floor, drag the door along the walls, and type in sizes, weights and which wheels work. The Rooms menu has three examples and an empty room, and saves, opens and prints. The browser keeps one room, so it asks before replacing one that has any work in it.
 - Under **Plan**, click a cabinet to get it out, or to pin it. Play the plan to see it through, and tick off each step as it's made.
 - Change the **helpers**, a pin or anything else at any time, and it replans from where things stand. If there's no plan it says why, and it tells you when more helpers would do better.
-- **Cabinets** lists what each one takes to move, and sets how much one helper can manage.
+- **Cabinets** lists what each one takes to move, and sets how much one helper can manage. The helpers stay as they are for a new room, but a file brings its own.
 
 ## The rules
 

@@ -15,8 +15,15 @@ pub fn save() {
   Files.download(File([json.encode(session.current)], "storeroom.json"))
 }
 
+// A file has its own helpers, but an example takes those who are there.
+pub fn open_example(example: Example) {
+  var fresh = Job(example.room())
+  fresh.set_crew(session.current.crew)
+  start_on(fresh)
+}
+
 // Only one room is saved, and Undo doesn't outlast the page, so any work is asked about first.
-pub action start_on(fresh: Job) {
+action start_on(fresh: Job) {
   restart if running
 
   has_work = not Example.all.any(example => example.room() == session.current.room)

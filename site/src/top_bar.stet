@@ -5,7 +5,6 @@ import widgets/menus
 import ./editor
 import ./examples { Example }
 import ./files
-import ./job { Job }
 import ./keys
 import ./session
 
@@ -56,7 +55,7 @@ view RoomMenu() {
   <menus.Menu>
     view label() { "Rooms" <Icon name={icons.chevron_down}/> }
     for example in Example.all {
-      <menus.MenuItem on.click={files.start_on(Job(example.room()))}>
+      <menus.MenuItem on.click={files.open_example(example)}>
         {example.label}
       </menus.MenuItem>
     }
