@@ -1,4 +1,4 @@
-import test_tabs { BrowserTab, css, open_tab }
+import test_tabs { BrowserTab, css, open_blank_tab, open_tab }
 import ./page_helpers {
   corridor, figures, headline, let_it_search, open_room, saved_job, steps_to_do,
 }
@@ -120,4 +120,18 @@ test "no room in the menu changes who's there, or what they can manage" {
     tab.click(example.label)
     expect saved_job(tab)?.room == example.room() and saved_job(tab)?.crew == crew
   }
+}
+
+fn open_on(saved: Str) -> BrowserTab {
+  tab = open_blank_tab()
+  tab.store(:local, "storeroom", saved)
+  tab.visit("/")
+  let_it_search()
+  tab
+}
+
+test "a saved room that can't be read doesn't just turn into the example" {
+  set_time_limit(120s)
+  tab = open_on(json.encode(Job(corridor())).replace(`"wanted":0`, `"wanted":7`))
+  expect tab.has_text(css("body"), "The room that was saved here couldn't be read")
 }
