@@ -1,4 +1,4 @@
-import test_tabs { BrowserTab, css, open_blank_tab, open_tab }
+import test_tabs { BrowserTab, css, open_blank_tab, open_tab, wait }
 import ./page_helpers {
   corridor, figures, headline, let_it_search, open_room, saved_job, steps_to_do,
 }
@@ -134,4 +134,22 @@ test "a saved room that can't be read doesn't just turn into the example" {
   set_time_limit(120s)
   tab = open_on(json.encode(Job(corridor())).replace(`"wanted":0`, `"wanted":7`))
   expect tab.has_text(css("body"), "The room that was saved here couldn't be read")
+}
+
+test "whatever was saved is either opened, or offered back whole as a file" {
+  set_time_limit(3m)
+  whole = json.encode(Job(Example.empty.room()))
+  saved = each(
+    whole,
+    whole[..whole.size / 2],
+    whole.replace("600", "605"),
+    whole.replace("unsearched", "from_a_later_version"),
+  )
+  tab = open_on(saved)
+  wait(1m)
+  expect tab.is_visible("Save it as a file") == (saved != whole)
+  if saved != whole {
+    tab.click("Save it as a file")
+    expect tab.downloads().map(it => it.text()) == [saved]
+  }
 }
