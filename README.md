@@ -16,7 +16,7 @@ A web page that finds the pushes and turns to get one heavy cabinet out of a pac
 
 ## The rules
 
-The search only proposes steps. Two things are **checked as the page runs**: each step still to do, by `Room.allows`, every time the plan is worked out or loaded; and that a saved job's ticks join up. A step that fails isn't shown, and a job that fails isn't opened.
+The search only proposes steps. Two things are **checked as the page runs**: each step still to do, by `Room.allows`, every time the plan is worked out or loaded; and that a saved job's ticks join up. A step that fails isn't shown, and a job that fails isn't opened. If that's the browser's own save, the page says so, and offers it as a file.
 
 ### Proved
 

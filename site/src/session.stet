@@ -1,6 +1,8 @@
 // The job that's open, which is saved in the browser, and the search that keeps its plan fresh.
+import browser
 import storage
 import worker
+import widgets/toasts
 import extra/undo
 import ./cabinet { Cabinet, Crew }
 import ./examples { Example }
@@ -9,8 +11,10 @@ import ./outline
 import ./planner { Offer, Request, usual_effort }
 import ./room { Room }
 
+const slot_name = "storeroom"
+
 live store =
-  storage.slot("storeroom", Job(Example.society.room()), on.outside_change: notice_other_tab())
+  storage.slot(slot_name, Job(Example.society.room()), on.outside_change: notice_other_tab())
 
 pub live current = @store.value
 pub live plan = @current.plan()
@@ -94,6 +98,22 @@ fn request_for(asked: Job) -> Request {
     done: asked.done,
     ahead: asked.ahead,
     effort: @effort,
+  }
+}
+
+// The example takes the place of a save that can't be read, and the next search saves over that.
+task notice_unreadable_save {
+  run while @store.is_unreadable
+
+  if Storage.get(:local, slot_name) is some(text) { offer_back(text) }
+}
+
+action offer_back(text: Text) {
+  overlap if running
+
+  message = "The room that was saved here couldn't be read, so this is an example."
+  if await toasts.show_with_button(message, "Save it as a file", kind: :error, duration: 0s) {
+    Files.download(File([text], "unreadable-storeroom.json"))
   }
 }
 
