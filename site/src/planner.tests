@@ -115,6 +115,11 @@ test "more helpers are suggested only if they'd do better" {
   expect offer_for(corridor.after(aside), 1) == (3, :more_put_back)
 }
 
+test "six helpers are suggested for a cabinet that takes six, though others take fewer" {
+  bystanders = List.filled_by(4, i => rack(300, 50 + 90 * i, weight: 300 + 200 * i))
+  expect offer_for(store([rack(50, 40, weight: 1100)] + bystanders), 1) == (6, :a_way_out)
+}
+
 test "a parked cabinet whose home is now outside the room stays in the room" {
   lost = Cabinet { ..rack(600, 100), pose: at(200, 200) }
   shrunk = Room { ..store([lost]), wanted: none }
