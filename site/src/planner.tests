@@ -120,6 +120,28 @@ test "six helpers are suggested for a cabinet that takes six, though others take
   expect offer_for(store([rack(50, 40, weight: 1100)] + bystanders), 1) == (6, :a_way_out)
 }
 
+type Hands = Int where 1 <= it <= max_helpers
+
+test "the fewest helpers who can get it out are suggested, whatever else is in the room" (
+  wanted_takes: Hands,
+  blocker_takes: Hands,
+  others_take: [Hands; 8],
+) {
+  set_time_limit(120s)
+
+  // The others are walled off from the corridor, and need never move.
+  var start = copy corridor
+  start.floor.width = 300
+  start.floor.patches.push(wall(120, 0, 130, 400))
+  start.cabinets[0].weight = 200 * wanted_takes
+  start.cabinets[1].weight = 200 * blocker_takes
+  for i, takes in others_take {
+    start.cabinets.push(rack(170 + 80 * (i % 2), 50 + 90 * (i / 2), weight: 200 * takes))
+  }
+
+  expect offer_for(start, 0) == (max(wanted_takes, blocker_takes), :a_way_out)
+}
+
 test "a parked cabinet whose home is now outside the room stays in the room" {
   lost = Cabinet { ..rack(600, 100), pose: at(200, 200) }
   shrunk = Room { ..store([lost]), wanted: none }
