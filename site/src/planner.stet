@@ -134,14 +134,15 @@ pub type Gain = a_way_out | more_put_back | fewer_moved(Int)
 // A better plan that more helpers could carry out.
 pub data Offer { helpers: Helpers, gain: Gain, steps: List<Step> }
 
-// Only a number of helpers that frees another cabinet can make a difference, and only the first few
-// of those are tried. `present` is the plan for those who are there, if they have one.
+// Only a number of helpers that frees another cabinet and leaves no snag can make a difference, and
+// only the first few of those are tried. `present` is the plan for those who are there, if any.
 export fn with_more_helpers(request: Request, present: List<Step>?) -> Offer? {
   (start, crew) = (request.room, request.crew)
   needs = start.cabinets.filter(it => not it.is_pinned).map(it => crew.needed_for(it))
   counts = List
     .filled_by(max_helpers + 1, count => count)
     .filter(count => count > crew.helpers and needs.has(count))
+    .filter(count => snag.find(start, Crew { ..crew, helpers: count }) is none)
   var larger = Request { ..request, effort: request.effort / 2 }
   for helpers in counts[..min(counts.size, 4)] {
     larger.crew.helpers = helpers
