@@ -101,7 +101,7 @@ fn request_for(asked: Job) -> Request {
   }
 }
 
-// The example takes the place of a save that can't be read, and the next search saves over that.
+// A save that can't be read is soon written over, since the first search saves its answer.
 task notice_unreadable_save {
   run while @store.is_unreadable
 
@@ -111,7 +111,7 @@ task notice_unreadable_save {
 action offer_back(text: Text) {
   overlap if running
 
-  message = "The room that was saved here couldn't be read, so this is an example."
+  message = "The room that was saved here couldn't be read, so it isn't the one shown."
   if await toasts.show_with_button(message, "Save it as a file", kind: :error, duration: 0s) {
     Files.download(File([text], "unreadable-storeroom.json"))
   }
