@@ -2,8 +2,8 @@
 import browser
 import storage
 import worker
-import widgets/toasts
 import extra/undo
+import widgets/toasts
 import ./cabinet { Cabinet, Crew }
 import ./examples { Example }
 import ./job { Job }

@@ -131,11 +131,6 @@ fn with_centre(
   pitch: Pitch = grid,
 ) -> Room {
   // One that has left comes back only by being put in the room.
-  spec before = old room
-  claim if before.is_out(before.cabinets[index]) and not before.floor.area().covers(x, y) {
-    result == before
-  }
-
   if room.is_out(room.cabinets[index]) and not room.floor.area().covers(x, y) { return room }
   room.cabinets[index] =
     placed(room.cabinets[index], room.floor, x, y, is_turned: is_turned, pitch: pitch)
@@ -193,6 +188,14 @@ pub fn with_door_near(room: Room, x: Int, y: Int) -> Room {
 }
 
 pub fn shifted(take room: Room, thing: Thing, dx: Int, dy: Int, pitch: Pitch = grid) -> Room {
+  // A cabinet that has left stays where it is, unless this puts its centre in the room.
+  claim if thing is :cabinet(moved)
+      and (old room).cabinets.get(moved) is some(was)
+      and (old room).is_out(was)
+      and not (old room).floor.area().covers(was.pose.x + dx, was.pose.y + dy) {
+    result == old room
+  }
+
   match thing {
     :cabinet(index) => {
       pose = room.cabinets[index].pose

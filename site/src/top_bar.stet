@@ -55,9 +55,7 @@ view RoomMenu() {
   <menus.Menu>
     view label() { "Rooms" <Icon name={icons.chevron_down}/> }
     for example in Example.all {
-      <menus.MenuItem on.click={files.open_example(example)}>
-        {example.label}
-      </menus.MenuItem>
+      <menus.MenuItem on.click={files.open_example(example)}>{example.label}</menus.MenuItem>
     }
     <hr/>
     <menus.MenuItem on.click={@is_opening = true}>"Open a file…"</menus.MenuItem>
