@@ -245,17 +245,7 @@ proof fn the_rest_join_up(steps: [Step], room: Room, emptier: Room, gone: Size) 
     same = Step { ..first, cabinet: removal.renumbered(first.cabinet, gone) }
     rest = steps_without(steps[1..], gone)
     prove steps_without(steps, gone) == [same] + rest
-    one_more_joins_up(same, rest, emptier)
   }
-}
-
-proof fn one_more_joins_up(first: Step, rest: [Step], room: Room) {
-  require joins_up(rest, room) and first.cabinet < room.cabinets.size
-  require first.to == pose_before(rest, room, first.cabinet)
-
-  claim joins_up([first] + rest, room)
-
-  prove every index in 0..=rest.size { ([first] + rest)[index + 1..] == rest[index..] }
 }
 
 proof fn it_stood_where_it_did(steps: [Step], room: Room, emptier: Room, gone: Size, index: Size) {
