@@ -7,11 +7,19 @@ A web page that finds the pushes and turns to get one heavy cabinet out of a pac
     stet prove
     stet release        # writes the site to site/dist
 
+## Questions for the owner
+
+1. **Is a weak spot's limit for each cabinet, or for all that stands on it?** It's taken as for each, and people aren't counted. So the cellar's own plan parks 255 kg, in two cabinets, on floor marked "max 200 kg", with no warning. If that could break a real floor, settle this before anyone follows a plan. Adding the weights up would be safer, and would find fewer plans.
+2. **Should a plan leave room for people, and for error?** It leaves none, so a step may have nowhere to push from. A margin could be a setting, at the cost of the tightest ways out.
+3. **Should a door or a room be measured to the centimetre?** Both are in tens, so round down. A 76 cm door that's typed as 80 gets plans that hit its frame, and as 70 it stops a 75 cm cabinet that would fit.
+4. **May a cabinet that already stands on floor too weak for it be moved off?** It never is, even if it's the wanted one.
+5. **Is it acceptable that moving a cabinet in the drawing, or resizing the room, can lose the way back?** It clears the ticks, with a notice and Undo. After that, each parked cabinet is only sent straight home, which often fails in a crowded room. The alternative is a search that moves others aside on the way back too.
+
 ## Using it
 
 - **Draw** the room: drag out cabinets, walls and weak floor, drag the door along the walls, and type in sizes, weights and which wheels work. The Rooms menu has three examples and an empty room, and saves, opens and prints. The browser keeps one room, so it asks before replacing one that has any work in it.
 - Under **Plan**, click a cabinet to get it out, or to pin it. Play the plan to see it through, and tick off each step as it's made.
-- Change the **helpers**, a pin or anything else at any time, and it replans from where things stand. If there's no plan it says why, and it tells you when more helpers would do better.
+- Change the **helpers**, a pin or anything else at any time, and it replans from where things stand. If there's no plan it says why, and it tells you if it finds that more helpers would do better.
 - **Cabinets** lists what each one takes to move, and sets how much one helper can manage. The helpers stay as they are for a new room, but a file brings its own.
 
 ## The rules
@@ -36,7 +44,7 @@ Of the words for a step still to do (reading.stet):
 
 Of putting things back (planner.stet, retracing.stet and outline.stet):
 
-- Any plan that the search gives, and that passes the check, puts every other cabinet back, provided that undoing the ticked steps would be allowed and would bring them all home. That holds before the first tick if nothing is out of place, and after any ticks from there. It can stop holding when a helper leaves or the drawing changes.
+- Any plan that the search gives, and that passes the check, puts every other cabinet back, provided that undoing the ticked steps would be allowed and would bring them all home. That holds before the first tick if nothing is out of place, and after any ticks from there. It can stop holding when a helper leaves, a cabinet is pinned or the drawing changes.
 - Either way, the cabinets listed as not being put back are exactly those that the plan leaves in the building and away from home.
 - The list of steps is the ticked ones and then the checked ones, in order, each with the fewest helpers who can move its cabinet.
 
@@ -47,7 +55,7 @@ Of ticks and edits (job.stet, removal.stet and sketch.stet):
 - After a change to the helpers or the drawing, there are no steps to do until a search has answered. Its answer is used whole or not at all.
 - A redrawing keeps the ticks just if it moves no cabinet and leaves the room's size alone. Adding a cabinet, drawing a wall or weak floor, and moving the door all keep them.
 - Removing a cabinet drops only its own ticks. If undoing the ticked steps would bring everything home, it still would after that, or after another cabinet is chosen to come out.
-- Changing a cabinet's name, weight, wheels or pin moves nothing and keeps the ticks. So does a new size that's inside the outer walls. A cabinet that has left isn't brought back by a new size or a turn, or by a move that ends outside the room.
+- Changing a cabinet's name, weight, wheels or pin moves nothing and keeps the ticks. So does a new size that's inside the outer walls. A cabinet that has left isn't brought back by a new size or a turn, or by a move that leaves its centre outside the room.
 - A cabinet, wall or weak spot whose position is typed goes exactly there, if that's inside the outer walls.
 
 The proofs stop at these values and texts. They don't cover a call that panics, or the views and handlers.
@@ -55,9 +63,9 @@ The proofs stop at these values and texts. They don't cover a call that panics, 
 ### Only tested
 
 - That each control calls the right rule, and that the right words, letters and warnings get to the screen. One test follows a whole plan by reading only the page.
-- That a plan is found. A check that refused every step, or a search that always gave up, would meet the proofs. One cabinet's routes are compared, on small rooms, with a model that tries every centimetre, but the search for what to move aside is a randomised one with a limit. It can miss a plan that exists, or one that moves fewer cabinets, and the page says so.
+- That a plan is found. A check that refused every step, or a search that always gave up, would meet the proofs. One cabinet's routes are compared, on small rooms, with a model that tries every centimetre, but the search for what to move aside is a randomised one with a limit. It can miss a plan that exists, or one that moves fewer cabinets, and the page says so. When a cabinet on the shortest way won't go, it goes on to other ways.
 - How strong and how costly that search is (clearing.tests). It's scored on the examples over 40 seeds, at a quarter or a sixteenth of the page's effort, and on 100 crowded rooms. Its cost is judged by the work that it counts and the memory that it asks for, so a slowdown that shows in neither would pass.
-- That a way back is found when the ticked steps can't simply be undone. It may not be, and then the cabinet is named.
+- That a way back is found when the ticked steps can't simply be undone. It may not be, and then the cabinet is named. But one that's in its place now is never the one left out.
 - That walls, weak floor or cabinets that can't be moved are blamed only when they shut every way. That's compared with the same model as the routes.
 - The other reasons given when there's no plan or no way back, the headings, the other edits, Undo, saving, and all that the page draws.
 
@@ -75,6 +83,7 @@ The brief left these open, so check them against your store.
 - Leaving one more cabinet alone is worth twelve more steps.
 - Ticking a step ticks those before it. Moving a cabinet in the drawing, or resizing the room, clears the ticks, but parked cabinets still know their places. Choosing the next cabinet takes the one that has left off the drawing, which shifts the later letters, and clears the ticks if the others are all back.
 - A job that's stuck can be called off, which puts things back, unless its cabinet has already left.
+- A browser that's killed, and not just closed, can lose its last minute of saves, so check the ticks afterward.
 - A job with no way out is searched again each time that the page opens.
 - A room is 1 to 20 m each way, with up to 100 cabinets of 30 cm to 3 m a side.
 
