@@ -122,3 +122,13 @@ test "a drag lands where it's aimed while the picture is zoomed in" {
   drag_across(tab, (200, 200), (240, 260))
   expect drawn_at(tab, 1) == "translate(240 260)"
 }
+
+test "a drag that begins while a field has the focus keeps the entry, and then takes the arrows" {
+  tab = open_drawing()
+  drag_across(tab, (200, 200), (200, 200))
+  tab.type("Weight (kg)", "900")
+  drag_across(tab, (50, 100), (100, 100))
+  tab.press("right")
+  expect tab.texts(css(".weight")) == ["200 kg", "900 kg"]
+  expect drawn_at(tab, 0) == "translate(110 100)"
+}
