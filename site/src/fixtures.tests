@@ -11,6 +11,12 @@ pub fn rack(x: Spot, y: Spot, width: Length = 60, depth: Length = 80, weight: Kg
   Cabinet { name: "Rack", width, depth, weight, pose: at(x, y), home: at(x, y) }
 }
 
+// It's placed by its west and north sides, as the page's fields have it.
+pub fn measured(name: Str, width: Length, depth: Length, weight: Kg, at: (Int, Int)) -> Cabinet {
+  (x, y) = (at.0 + width.ceil_div(2), at.1 + depth.ceil_div(2))
+  Cabinet { ..rack(x, y, width: width, depth: depth, weight: weight), name }
+}
+
 pub fn wall(left: Cm, top: Cm, right: Cm, bottom: Cm) -> Patch {
   Patch { rect: Rect { left, top, right, bottom }, ground: :wall }
 }

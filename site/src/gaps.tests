@@ -5,8 +5,7 @@ import ./cabinet { Cabinet, Length, Pose }
 import ./fixtures { rack, step, store, wall, weak }
 import ./floor { Door }
 import ./job { Job, Outlook }
-import ./page_helpers { drawn_at, figures, headline, let_it_search, open_room, steps_to_do }
-import ./plan { Plan }
+import ./page_helpers { drawn_at, figures, headline, let_it_search, open_room, reason, saved_plan, steps_to_do }
 import ./room { Room, Step }
 
 with test_tabs
@@ -22,11 +21,6 @@ fn by_west_door(wanted: Cabinet) -> Room {
   start
 }
 
-fn saved_plan(tab: BrowserTab) -> Plan {
-  saved = json.try_decode<Job>(tab.stored(:local, "storeroom") else "")
-  saved?.plan() else panic("the page saves its job")
-}
-
 // Where the wanted cabinet's west side is as its centre is pushed south past `y`.
 fn west_side_at(tab: BrowserTab, y: Int) -> Int {
   found = saved_plan(tab)
@@ -34,8 +28,6 @@ fn west_side_at(tab: BrowserTab, y: Int) -> Int {
     found.steps.first_where(it => it.cabinet == 0 and it.from.y < y <= it.to.y) else return -1
   found.end().cabinets[0].footprint_at(passing.to).left
 }
-
-fn reason(tab: BrowserTab) -> Text { tab.texts(css(".verdict .alert")).join("") }
 
 test "a cabinet is rolled a few centimetres to line it up with the door" {
   tab = open_room(by_west_door(machine(84, 84, 258, 108)))

@@ -4,6 +4,7 @@ import test_tabs { BrowserTab, css, open_blank_tab, wait }
 import ./cabinet { Cabinet }
 import ./fixtures { rack, store, wall }
 import ./job { Job }
+import ./plan { Plan }
 import ./room { Room }
 
 // A corridor with one alcove. The only plan is to push the tape drive into the alcove, take the
@@ -35,6 +36,11 @@ pub fn saved_job(tab: BrowserTab) -> Job? {
   json.try_decode<Job>(try tab.stored(:local, "storeroom"))
 }
 
+pub fn saved_plan(tab: BrowserTab) -> Plan {
+  saved_job(tab)?.plan() else panic("the page saves its job")
+}
+
+pub fn reason(tab: BrowserTab) -> Text { tab.texts(css(".verdict .alert")).join("") }
 pub fn headline(tab: BrowserTab) -> Text { tab.texts(css(".verdict h2")).join("") }
 pub fn figures(tab: BrowserTab) -> List<Text> { tab.texts(css(".figures dd")) }
 pub fn steps_to_do(tab: BrowserTab) -> List<Text> { tab.texts(css(".steps li:not(.done) .how")) }
