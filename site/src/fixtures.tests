@@ -88,6 +88,22 @@ pub fn strewn(seed: Int, cabinets: Int) -> Room {
   Room { floor, cabinets: placed, wanted: 0 }
 }
 
+// A strewn room with three large weak spots, which may overlap. Each can bear what stands on it,
+// and often not one cabinet more.
+pub fn laden(seed: Int, cabinets: Int) -> Room {
+  var room = strewn(seed, cabinets), rng = random.new(seed + 1)
+  for _ in 0..3 {
+    (left, top) = (rng.below(room.floor.width - 50), rng.below(room.floor.depth - 50))
+    right = min(left + 50 + rng.below(200), room.floor.width)
+    bottom = min(top + 50 + rng.below(200), room.floor.depth)
+    spot = Rect { left, top, right, bottom }
+    load = room.cabinets.filter(it => it.footprint().overlaps(spot)).sum(it => it.weight)
+    room.floor.patches.push(weak(left, top, right, bottom, max(load + rng.below(200), 350)))
+  }
+
+  room
+}
+
 // A small room in which the first cabinet only just fits the door, and may have to turn for it.
 // Pinned machines, and thin walls and weak spots, leave it gaps of any size.
 pub fn cramped(seed: Int) -> Room {

@@ -5,7 +5,9 @@ import ./cabinet { Cabinet, Length, Pose }
 import ./fixtures { rack, step, store, wall, weak }
 import ./floor { Door }
 import ./job { Job, Outlook }
-import ./page_helpers { drawn_at, figures, headline, let_it_search, open_room, reason, saved_plan, steps_to_do }
+import ./page_helpers {
+  drawn_at, figures, headline, let_it_search, open_room, reason, saved_plan, steps_to_do,
+}
 import ./room { Room, Step }
 
 with test_tabs

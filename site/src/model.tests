@@ -16,13 +16,29 @@ fn floor_under(cabinet: Cabinet) -> Rect {
   Rect { left: x - a, top: y - b, right: x + a, bottom: y + b }
 }
 
+// What a spot would bear with the first cabinet on it too.
+fn load_with_first(start: Room, spot: Rect) -> Int {
+  var load: Int = start.cabinets[0].weight
+  for cabinet in start.cabinets[1..] {
+    it = floor_under(cabinet)
+    if it.left < spot.right
+        and spot.left < it.right
+        and it.top < spot.bottom
+        and spot.top < it.bottom {
+      load += cabinet.weight
+    }
+  }
+
+  load
+}
+
 // Whether the first cabinet can be pushed and turned out of the door while the rest stay put.
 pub fn can_leave(start: Room) -> Bool {
   mover = start.cabinets[0]
   (width, depth, door) = (start.floor.width, start.floor.depth, start.floor.door)
   solid = start.cabinets[1..].map(it => floor_under(it))
     + start.floor.patches
-      .filter(it => not (it.ground is :weak(limit) and limit >= mover.weight))
+      .filter(it => not (it.ground is :weak(limit) and limit >= load_with_first(start, it.rect)))
       .map(it => it.rect)
 
   var seen = List.filled(2 * (width + 1) * (depth + 1), false)

@@ -1,5 +1,5 @@
 import ./cabinet { Crew }
-import ./fixtures { at, cramped, rack, step, store, strewn, wall, weak }
+import ./fixtures { at, cramped, laden, rack, step, store, strewn, wall, weak }
 import ./model
 import ./plan { Plan }
 
@@ -56,8 +56,13 @@ test "a route goes through the cabinet with the lower toll" {
 
 test "a route is found just when whole centimetres allow one, and it keeps the rules" {
   set_time_limit(120s)
-  seed = each(0..750)
-  start = if seed < 150 { strewn(seed, 4) } else { cramped(seed) }
+  seed = each(0..900)
+  start = match seed {
+    0..=149 => strewn(seed, 4)
+    150..=749 => cramped(seed)
+    else => laden(seed, 4)
+  }
+
   found = way_out(start)
   expect (found is not none) == model.can_leave(start)
   if found is some(steps) {

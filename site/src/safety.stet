@@ -1,12 +1,30 @@
 // What must never happen, said in terms of the room and not of the checks in room.stet. Nothing
 // here is built into the page.
 import ./cabinet { Cabinet, Crew }
+import ./floor { Kg, Patch }
+import ./geometry { Rect }
 import ./plan { Plan }
 import ./room { Room, Step }
 import ./turning { is_in_rect }
 
+// The whole weight of each of these cabinets that has any part on the spot, and hasn't left.
+spec fn weight_on(room: Room, cabinets: [Cabinet], spot: Rect) -> Int {
+  cabinets.sum(it => if it.footprint().overlaps(spot) and not room.is_out(it) {
+    it.weight
+  } else {
+    0
+  })
+}
+
+// What a spot has to bear while the moving cabinet is on it.
+spec fn weight_with(room: Room, mover: Size, spot: Rect) -> Int {
+  require mover < room.cabinets.size
+
+  room.cabinets[mover].weight + weight_on(room, room.cabinets.without(mover), spot)
+}
+
 // Whether a cabinet has to keep off the square centimetre at (x, y), because it has an inner wall,
-// another cabinet or too weak a floor on it.
+// another cabinet, or floor that would be over its limit.
 spec fn is_forbidden(room: Room, mover: Size, x: Int, y: Int) -> Bool {
   require mover < room.cabinets.size
 
@@ -14,7 +32,7 @@ spec fn is_forbidden(room: Room, mover: Size, x: Int, y: Int) -> Bool {
     or any patch in room.floor.patches {
       patch.rect.covers(x, y) and match patch.ground {
         :wall => true
-        :weak(limit) => limit < room.cabinets[mover].weight
+        :weak(limit) => limit < weight_with(room, mover, patch.rect)
       }
     }
 }
@@ -47,8 +65,8 @@ pub proof fn a_push_hits_nothing(
 }
 
 // Turn a cabinet by any angle, whose cosine and sine are cos / unit and sin / unit, and follow any
-// point (px, py) / fine of it. That point isn't inside a wall, another cabinet or floor that's too
-// weak, and it's still in the room.
+// point (px, py) / fine of it. That point isn't inside a wall, another cabinet or floor that would
+// be over its limit, and it's still in the room.
 pub proof fn a_turn_hits_nothing(
   room: Room,
   crew: Crew,
@@ -78,7 +96,7 @@ pub proof fn a_turn_hits_nothing(
 
   claim every patch in room.floor.patches {
     not is_in_rect(patch.rect, x, y, dx, dy, scale)
-      or (patch.ground is :weak(limit) and mover.weight <= limit)
+      or (patch.ground is :weak(limit) and weight_with(room, step.cabinet, patch.rect) <= limit)
   }
 
   claim -x * scale <= dx <= (room.floor.width - x) * scale
@@ -107,6 +125,26 @@ pub proof fn a_turn_hits_nothing(
   mul_monotonic(margin, y, scale)
   mul_monotonic(margin, room.floor.width - x, scale)
   mul_monotonic(margin, room.floor.depth - y, scale)
+}
+
+// No step takes a spot over its limit, and none moves a cabinet on a spot that's over it already.
+pub proof fn no_step_overloads_the_floor(
+  room: Room,
+  crew: Crew,
+  step: Step,
+  spot: Rect,
+  limit: Kg,
+) {
+  require room.allows(step, crew)
+    and room.floor.patches.has(Patch { rect: spot, ground: :weak(limit) })
+
+  spec next = room.after(step)
+  claim if weight_on(room, room.cabinets, spot) <= limit {
+    weight_on(next, next.cabinets, spot) <= limit
+  } else {
+    not room.cabinets[step.cabinet].footprint().overlaps(spot)
+      and not next.cabinets[step.cabinet].footprint().overlaps(spot)
+  }
 }
 
 // However far into a plan, the floor is as it was drawn, each cabinet has changed only its place,
