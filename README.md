@@ -9,11 +9,8 @@ A web page that finds the pushes and turns to get one heavy cabinet out of a pac
 
 ## Questions for the owner
 
-1. **Is a weak spot's limit for each cabinet, or for all that stands on it?** It's taken as for each, and people aren't counted. So the cellar's own plan parks 255 kg, in two cabinets, on floor marked "max 200 kg", with no warning. If that could break a real floor, settle this before anyone follows a plan. Adding the weights up would be safer, and would find fewer plans.
-2. **Should a plan leave room for people, and for error?** It leaves none, so a step may have nowhere to push from. A margin could be a setting, at the cost of the tightest ways out.
-3. **Should a door or a room be measured to the centimetre?** Both are in tens, so round down. A 76 cm door that's typed as 80 gets plans that hit its frame, and as 70 it stops a 75 cm cabinet that would fit.
-4. **May a cabinet that already stands on floor too weak for it be moved off?** It never is, even if it's the wanted one.
-5. **Is it acceptable that moving a cabinet in the drawing, or resizing the room, can lose the way back?** It clears the ticks, with a notice and Undo. After that, each parked cabinet is only sent straight home, which often fails in a crowded room. The alternative is a search that moves others aside on the way back too.
+1. **Should a door or a room be measured to the centimetre?** Both are in tens, so round down. A 76 cm door that's typed as 80 gets plans that hit its frame, and as 70 it stops a 75 cm cabinet that would fit.
+2. **Is it acceptable that moving a cabinet in the drawing, or resizing the room, can lose the way back?** It clears the ticks, with a notice and Undo. After that, each parked cabinet is only sent straight home, which often fails in a crowded room. The alternative is a search that moves others aside on the way back too.
 
 ## Using it
 
@@ -30,7 +27,8 @@ The search only proposes steps. Two things are **checked as the page runs**: eac
 
 Of any steps that pass the check (safety.stet, plan.stet and job.stet):
 
-- At no point of a push, and at no angle of a turn, is any part of the cabinet in a wall, in another cabinet, or on floor that's too weak for it.
+- At no point of a push, and at no angle of a turn, is any part of the cabinet in a wall, in another cabinet, or on a weak spot whose load, with it, is over the limit.
+- No step takes a weak spot over its limit, or moves a cabinet on one that's over it already. The spots that are listed for a warning are just those that are over, with their true loads.
 - A pinned machine is where it started after every step.
 - The helpers present can move each step's cabinet, with nobody taking more than the weight set for one person.
 - The first step starts from the room as it stands, and each later one exactly where the one before left everything.
@@ -66,7 +64,7 @@ The proofs stop at these values and texts. They don't cover a call that panics, 
 - That a plan is found. A check that refused every step, or a search that always gave up, would meet the proofs. One cabinet's routes are compared, on small rooms, with a model that tries every centimetre, but the search for what to move aside is a randomised one with a limit. It can miss a plan that exists, or one that moves fewer cabinets, and the page says so. When a cabinet on the shortest way won't go, it goes on to other ways.
 - How strong and how costly that search is (clearing.tests). It's scored on the examples over 40 seeds, at a quarter or a sixteenth of the page's effort, and on 100 crowded rooms. Its cost is judged by the work that it counts and the memory that it asks for, so a slowdown that shows in neither would pass.
 - That a way back is found when the ticked steps can't simply be undone. It may not be, and then the cabinet is named. But one that's in its place now is never the one left out.
-- That walls, weak floor or cabinets that can't be moved are blamed only when they shut every way. That's compared with the same model as the routes.
+- That walls, weak floor or cabinets that can't be moved are blamed only when they shut every way, and that a cabinet is named if its load on weak floor is what does. That's compared with the same model as the routes.
 - The other reasons given when there's no plan or no way back, the headings, the other edits, Undo, saving, and all that the page draws.
 
 ## What it takes for granted
@@ -75,7 +73,8 @@ The brief left these open, so check them against your store.
 
 - **The weights that a helper can move are guesses:** 200 kg each on wheels, and 70 kg without. A turn takes as many people as a push. Working wheels are taken to swivel.
 - **No room is left for people, or for error.** A cabinet may brush past another, and nobody checks that there's somewhere to stand and push. Draw things a little large to allow for that.
-- **A weak spot's limit is for one cabinet at a time,** and doesn't count the people. Two light cabinets may be parked on it together. One that already stands on floor that's too weak for it is never moved.
+- **A weak spot's limit is for all that's on it at once,** but doesn't count the people. Each cabinet with any part on it counts with its whole weight, and the moving one counts wherever its push or its turning circle reaches. Exactly the limit is allowed, and each drawn spot is judged by itself, even where two overlap.
+- A cabinet may be moved off a weak spot just to let another cross, and is then put back like any other. If a spot is over its limit as things stand, no cabinet on it is moved, and the Plan tab warns of it.
 - Pushes run parallel to the walls, for any whole number of centimetres. A cabinet gets through any gap that's at least as wide as it is, and an odd size counts as the next even one.
 - A turn is a quarter turn on the spot, clockwise or anticlockwise as seen from above, and needs the whole circle round the corners to be clear. Any spot that whole centimetres can reach will do, however awkward. So "no way" means none by such pushes and turns.
 - Dragging and the arrow keys work on a 10 cm grid, but a typed position is exact, and a ticked step leaves a cabinet exactly where it says. Pinning it, or changing its name, weight or wheels, doesn't shift it or clear the ticks. Dragging or nudging it puts it back on the grid, in the direction that it's moved. One that's made so large that it meets an outer wall is nudged clear, on the side that it was, which counts as moving it.

@@ -1,11 +1,12 @@
 // Clearing a way. A cabinet takes its cheapest route as if it could go through the others, and each
-// one that it would hit is first brought somewhere clear of that route, by the same method. Tolls
-// and orders are random, so that each attempt tries something new.
+// one that it would hit, or that weak floor couldn't bear as well, is first brought somewhere clear
+// of that route, by the same method. Tolls and orders are random, so that each attempt tries
+// something new.
 import random { Rng }
-import ./cabinet { Crew, Pose }
+import ./cabinet { Cabinet, Crew, Pose }
 import ./chart { Toll, barred }
 import ./draft { Draft }
-import ./floor { grid }
+import ./floor { Patch, grid }
 import ./geometry { Sweep }
 import ./room { Room, Step, max_cabinets }
 import ./route { Goal, Meter }
@@ -63,12 +64,16 @@ pub fn Shuffler.find_way_out(edit self, room: Room, wanted: Size) -> Draft? {
 }
 
 // In a tight room the only free floor may be where the wanted cabinet stands. So it goes part of
-// the way, or steps off its route, and others can then be parked behind it.
+// the way, or steps off its route, and others can then be parked behind it. Or it leaves the weak
+// floor that it's on, so that they can cross that.
 fn Shuffler.make_stop(edit self, edit draft: Draft, wanted: Size) {
   tolls = @tolls(draft.room, [])
   steps = route.cheapest(draft.room, wanted, :out, tolls, edit @meter) else return
   last = @rng.below(steps.size)
-  goal: Goal = if @rng.chance(0.7) {
+  underfoot = draft.room.patches_under([:lane(draft.room.cabinets[wanted].footprint())])
+  goal: Goal = if not underfoot.is_empty() and @rng.chance(0.3) {
+    :clear_of(underfoot.map(spot => Sweep.lane(spot.rect)))
+  } else if @rng.chance(0.7) {
     :at(@somewhere_along(steps[last]))
   } else {
     :clear_of(draft.room.sweeps(steps[..=last]))
@@ -88,9 +93,10 @@ fn Shuffler.somewhere_along(edit self, step: Step) -> Pose {
 
 // A cabinet that's already out of its place is cheap to move again.
 fn Shuffler.tolls(edit self, room: Room, waiting: [Size]) -> List<Toll> {
+  is_fixed = room.fixtures(@crew)
   var tolls = List<Toll>()
   for index, cabinet in room.cabinets {
-    if waiting.has(index) or room.is_fixed(cabinet, @crew) or room.is_out(cabinet) {
+    if waiting.has(index) or is_fixed[index] or room.is_out(cabinet) {
       tolls.push(barred)
     } else if cabinet.pose != cabinet.home {
       tolls.push(@rng.between(300, 1200))
@@ -102,25 +108,39 @@ fn Shuffler.tolls(edit self, room: Room, waiting: [Size]) -> List<Toll> {
   tolls
 }
 
-// Brings a cabinet to its goal, or returns false and changes nothing. The `waiting` cabinets need
-// this done before they can move, and their routes are `reserved`. Each further try keeps off the
-// cabinets that wouldn't go in those before it.
+// A cabinet that's waiting to move, with the floor that it will pass over and the weak spots there.
+data Reservation { cabinet: Size, sweeps: List<Sweep>, spots: List<Patch> }
+
+// The floor on which another cabinet mustn't be parked meanwhile.
+fn Reservation.shut_to(self, room: Room, parked: Cabinet) -> List<Sweep> {
+  too_weak = @spots.filter(spot => {
+    load = room.load_with(spot.rect, room.cabinets[@cabinet])
+    spot.stops(load - room.weight_on(spot.rect, parked) + parked.weight)
+  })
+
+  @sweeps + too_weak.map(spot => Sweep.lane(spot.rect))
+}
+
+// Brings a cabinet to its goal, or returns false and changes nothing. The cabinets whose routes are
+// `reserved` need this done before they can move. Each further try keeps off the cabinets that
+// wouldn't go in those before it.
 fn Shuffler.bring(
   edit self,
   edit draft: Draft,
   index: Size,
   goal: Goal,
-  reserved: [Sweep] = [],
-  waiting: [Size] = [],
+  reserved: [Reservation] = [],
   tries: Size = 1,
 ) -> Bool {
-  var tolls = @tolls(draft.room, waiting)
+  var tolls = @tolls(draft.room, reserved.map(it => it.cabinet))
   for _ in 0..tries {
-    if @is_spent() or waiting.size == longest_chain { return false }
+    if @is_spent() or reserved.size == longest_chain { return false }
     steps = route.cheapest(draft.room, index, goal, tolls, edit @meter) else return false
+    sweeps = draft.room.sweeps(steps)
+    own = Reservation { cabinet: index, spots: draft.room.patches_under(sweeps), sweeps }
 
     var trial = draft
-    if @clear(edit trial, draft.room.sweeps(steps), reserved, waiting + [index]) is some(stubborn) {
+    if @clear(edit trial, [own] + reserved, tolls) is some(stubborn) {
       tolls[stubborn] = barred
     } else {
       trial.follow(steps)
@@ -132,27 +152,29 @@ fn Shuffler.bring(
   false
 }
 
-// Moves every cabinet off these sweeps, or returns one that won't go.
-fn Shuffler.clear(
-  edit self,
-  edit draft: Draft,
-  sweeps: [Sweep],
-  reserved: [Sweep],
-  waiting: [Size],
-) -> Size? {
-  keep_clear = sweeps + reserved
-  goal = Goal.clear_of(copy keep_clear)
+// Moves cabinets until the first of these routes is open, or returns one that won't go. `tolls` are
+// those by which that route was chosen.
+fn Shuffler.clear(edit self, edit draft: Draft, reserved: [Reservation], tolls: [Toll]) -> Size? {
+  (own, waiting) = (reserved[0], reserved.map(it => it.cabinet))
 
   // Only the first link of a chain gets a second route. Further down, starting afresh was found to
   // solve more rooms than trying again.
   tries = if waiting.size == 1 { 2 } else { 1 }
   loop {
-    in_the_way = draft.room.standing_on(sweeps).filter(index => not waiting.has(index))
-    blocker = try @rng.choice(in_the_way)
-    if strays_after(draft.room, waiting + in_the_way) > @most_strays { return blocker }
-    if not @bring(edit draft, blocker, goal, reserved: keep_clear, waiting: waiting, tries: tries) {
-      return blocker
+    var in_the_way = draft.room.standing_on(own.sweeps).filter(index => not waiting.has(index))
+    for spot in own.spots {
+      // One that wouldn't go on an earlier try may have been parked there since, which ends this
+      // one.
+      in_the_way.append(
+        route.to_move_off(draft.room, own.cabinet, spot, tolls) else return own.cabinet
+      )
     }
+
+    blocker = try @rng.choice(in_the_way)
+    if strays_after(draft.room, waiting[..] + in_the_way) > @most_strays { return blocker }
+    goal =
+      Goal.clear_of(reserved.flat_map(it => it.shut_to(draft.room, draft.room.cabinets[blocker])))
+    if not @bring(edit draft, blocker, goal, reserved: reserved, tries: tries) { return blocker }
   }
 }
 

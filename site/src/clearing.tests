@@ -2,7 +2,7 @@ import sim
 import ./cabinet { Cabinet }
 import ./draft { others_moved }
 import ./examples { Example }
-import ./fixtures { packed, rack, store, strewn, wall, weak }
+import ./fixtures { laden, packed, rack, store, strewn, wall, weak }
 import ./plan { Plan }
 
 // Finds a way out, checks it against the rules, and returns the other cabinets that it moves.
@@ -105,13 +105,42 @@ test "a cabinet is parked in an alcove that's just deep enough, and not in a sha
   expect (found == some([1])) == fits
 }
 
+test "one heavy cabinet is moved off weak floor in preference to two light ones" {
+  (limit, moved) = each((800, 0), (700, 1), (600, 1), (500, 2), (400, 3))
+  load = [rack(150, 200, weight: 100), rack(250, 200, weight: 200), rack(350, 200, weight: 100)]
+  strip = store([rack(50, 40, weight: 400)] + load, patches: [weak(0, 150, 400, 250, limit)])
+  expect moved_for(strip)?.size == moved
+}
+
+test "a cabinet isn't parked on weak floor that the wanted one has to cross" {
+  // The alcove's mouth is weak, and so is the corridor beside it.
+  (back, moved) = each((180, some([1])), (179, none))
+  patches = [wall(60, 0, 200, 160), wall(60, 240, 200, 400), wall(back, 160, 200, 240)]
+  start = store(
+    [rack(30, 40), rack(30, 200)],
+    patches: patches + [weak(0, 160, 120, 240, 399)],
+    width: 200,
+    door_width: 60,
+  )
+  expect moved_for(start) == moved
+}
+
+test "the wanted cabinet backs off weak floor to let another cross it" {
+  patches = [wall(60, 0, 180, 560), wall(60, 640, 180, 800), weak(0, 80, 120, 640, 399)]
+  cabinets = [rack(30, 500), rack(30, 700)]
+  expect moved_for(store(cabinets, patches: patches, width: 180, depth: 800, door_width: 60))
+    == some([1])
+}
+
 test "it gives up on a corridor in which nothing can pass" {
   corridor = store([rack(50, 40), rack(50, 200)], width: 100)
   expect moved_for(corridor) is none
 }
 
 test "every way out that's found keeps the rules" {
-  start = strewn(each(0..25), 7)
+  set_time_limit(120s)
+  seed = each(0..75)
+  start = if seed < 25 { strewn(seed, 7) } else { laden(seed, 6) }
   if moved_for(start) is some(moved) {
     expect moved.all(index => not start.cabinets[index].is_pinned)
   }

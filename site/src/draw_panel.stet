@@ -86,9 +86,7 @@ view CabinetForm(index: Size) {
       </button>
     </div>
     if @store.is_on_weak_floor(cabinet) {
-      <p class="alert warning">
-        "It stands on floor that's too weak for it, so no plan will move it."
-      </p>
+      <p class="alert warning">"It {wording.underfoot(@store, index)}, so no plan will move it."</p>
     }
   </section>
 }

@@ -23,18 +23,18 @@ pub Side is Json
 pub data Door { side: Side, start: Offset, width: DoorWidth }
 Door is Json
 
-// A wall stands for anything built in, such as a pillar or shelves. A weak patch bears a cabinet of
-// up to `limit`.
+// A wall stands for anything built in, such as a pillar or shelves. A weak patch bears up to
+// `limit`, for all that's on it at once.
 pub type Ground = wall | weak(limit: Kg)
 pub Ground is Json
 
 pub data Patch { rect: Rect, ground: Ground }
 Patch is Json
 
-pub fn Patch.stops(self, weight: Kg) -> Bool {
+pub fn Patch.stops(self, load: Int) -> Bool {
   match @ground {
     :wall => true
-    :weak(limit) => weight > limit
+    :weak(limit) => load > limit
   }
 }
 

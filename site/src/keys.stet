@@ -108,7 +108,7 @@ pub view Help() {
       </li>
     </ol>
     <p class="muted">
-      "The plan leaves no room for people or for error, so a cabinet may brush past another. Draw things a little large if you need space to push from. A weak spot's limit is for one cabinet at a time, and doesn't count the people."
+      "The plan leaves no room for people or for error, so a cabinet may brush past another. Draw things a little large if you need space to push from. A weak spot's limit is for all the cabinets on it at once, and doesn't count the people."
     </p>
     <div class="columns">
       <div><h3>"Keys"</h3><shortcuts.Sheet commands={planning_keys}/></div>

@@ -18,6 +18,9 @@ pub view PlanPanel() {
       <Planned/>
     }
   </div>
+  for i, spot in session.current.room.overloaded() key i {
+    <p class="alert danger overload">{wording.overload(session.current.room, spot)}</p>
+  }
   <StepList/>
 }
 

@@ -1,5 +1,5 @@
 import ./cabinet { Cabinet }
-import ./fixtures { at, packed, rack, step, store, strewn, wall }
+import ./fixtures { at, laden, packed, rack, step, store, strewn, wall }
 
 const effort = 600_000
 
@@ -84,8 +84,14 @@ test "a plan that left a cabinet out is finished when the helper is back, even i
 }
 
 test "every plan ends with the cabinet out and all the others home" {
-  seed = each(0..16)
-  start = if seed < 12 { strewn(seed, 7) } else { packed(seed, 50) }
+  set_time_limit(120s)
+  seed = each(0..56)
+  start = match seed {
+    0..=11 => strewn(seed, 7)
+    12..=15 => packed(seed, 50)
+    else => laden(seed, 5)
+  }
+
   if planned(Request { room: start, crew: Crew {} }) is some(found) {
     expect found.end().is_wanted_out() and found.end().strays() == []
   }

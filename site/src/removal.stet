@@ -1,6 +1,7 @@
 // What becomes of the ticked steps when a cabinet is taken off the drawing, and the proof that the
 // others can still be put back by undoing theirs.
 import ./cabinet { Crew }
+import ./geometry { Rect }
 import ./retracing { backward, can_retrace, leads_home }
 import ./room { Room, Step }
 
@@ -82,4 +83,25 @@ proof fn a_step_is_still_allowed(room: Room, emptier: Room, gone: Size, crew: Cr
 
   spec same = Step { ..step, cabinet: renumbered(step.cabinet, gone) }
   claim emptier.allows(same, crew) and not emptier.ends_outside(same)
+
+  prove every patch in room.floor.patches {
+    emptier.load_on(patch.rect) <= room.load_on(patch.rect)
+  } by {
+    no_spot_bears_more(room, emptier, gone, patch.rect)
+  }
+}
+
+proof fn no_spot_bears_more(room: Room, emptier: Room, gone: Size, spot: Rect) {
+  require lacks(room, emptier, gone)
+
+  claim emptier.load_on(spot) <= room.load_on(spot)
+
+  if gone < room.cabinets.size {
+    prove emptier.cabinets == room.cabinets.without(gone)
+    sum_without(room.cabinets, gone, it => room.weight_on(spot, it))
+  } else {
+    prove emptier.cabinets == room.cabinets
+  }
+
+  sum_same(emptier.cabinets, it => emptier.weight_on(spot, it), it => room.weight_on(spot, it))
 }

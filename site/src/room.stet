@@ -1,8 +1,8 @@
 // A storeroom at one moment, and the rules for a step in it.
 import json { Json }
 import ./cabinet { Cabinet, Crew, Pose }
-import ./floor { Floor, Side, wall_thickness }
-import ./geometry { Sweep }
+import ./floor { Floor, Patch, Side, wall_thickness }
+import ./geometry { Rect, Sweep }
 
 pub const max_cabinets = 100
 
@@ -61,6 +61,23 @@ pub fn Room.ends_outside(self, step: Step) -> Bool {
 
 pub fn Room.is_wanted_out(self) -> Bool { @wanted is some(index) and @is_out(@cabinets[index]) }
 
+// A cabinet with any part on a spot counts with its whole weight, until it has left.
+pub fn Room.weight_on(self, spot: Rect, cabinet: Cabinet) -> Int {
+  if cabinet.footprint().overlaps(spot) and not @is_out(cabinet) { cabinet.weight } else { 0 }
+}
+
+pub fn Room.load_on(self, spot: Rect) -> Int {
+  claim 0 <= result <= 9999 * @cabinets.size
+
+  proof sum_bounds(@cabinets, it => @weight_on(spot, it), 0, 9999)
+  @cabinets.sum(it => @weight_on(spot, it))
+}
+
+// What a spot would bear if one of the room's cabinets were on it, with the rest where they are.
+pub fn Room.load_with(self, spot: Rect, mover: Cabinet) -> Int {
+  @load_on(spot) - @weight_on(spot, mover) + mover.weight
+}
+
 // Only the wanted cabinet may leave, and then it has to go right through the door.
 fn Room.is_exit(self, step: Step) -> Bool {
   require step.cabinet < @cabinets.size
@@ -80,8 +97,8 @@ pub fn Room.allows(self, step: Step, crew: Crew) -> Bool {
 
   sweep = step.sweep(mover)
   if not sweep.is_inside(@floor.area()) and not @is_exit(step) { return false }
-  if @floor.patches.any(patch => patch.stops(mover.weight) and sweep.overlaps(patch.rect)) {
-    return false
+  for patch in @floor.patches {
+    if sweep.overlaps(patch.rect) and patch.stops(@load_with(patch.rect, mover)) { return false }
   }
 
   for index, other in @cabinets {
@@ -131,6 +148,10 @@ pub fn Room.sweeps(self, steps: [Step]) -> List<Sweep> {
   steps.map(step => step.sweep(@cabinets[step.cabinet]))
 }
 
+pub fn Room.patches_under(self, sweeps: [Sweep]) -> List<Patch> {
+  @floor.patches.filter(patch => sweeps.any(sweep => sweep.overlaps(patch.rect)))
+}
+
 pub fn Room.standing_on(self, sweeps: [Sweep]) -> List<Size> {
   var found = List<Size>()
   for index, cabinet in @cabinets {
@@ -154,16 +175,29 @@ pub fn Room.clashes(self) -> List<Size> {
   found
 }
 
-// Such a cabinet is never moved, since its first step would cross that floor.
-pub fn Room.is_on_weak_floor(self, cabinet: Cabinet) -> Bool {
-  @floor.patches.any(patch => {
-    patch.ground is :weak(limit)
-      and cabinet.weight > limit
-      and patch.rect.overlaps(cabinet.footprint())
-  })
+// The cabinets whose weight is on any of these patches.
+pub fn Room.weighing_on(self, patches: [Patch]) -> List<Size> {
+  var found = List<Size>()
+  for index, cabinet in @cabinets {
+    if patches.any(patch => @weight_on(patch.rect, cabinet) > 0) { found.push(index) }
+  }
+
+  found
 }
 
-// Whether its pin, its weight or the floor under it rules out every step.
-pub fn Room.is_fixed(self, cabinet: Cabinet, crew: Crew) -> Bool {
-  not crew.can_move(cabinet) or @is_on_weak_floor(cabinet)
+// The weak spots that are over their limits as things stand.
+pub fn Room.overloaded(self) -> List<Patch> {
+  @floor.patches.filter(patch => patch.ground is :weak(limit) and @load_on(patch.rect) > limit)
+}
+
+// Such a cabinet is never moved, since its first step would cross that floor.
+pub fn Room.is_on_weak_floor(self, cabinet: Cabinet) -> Bool {
+  @overloaded().any(patch => @weight_on(patch.rect, cabinet) > 0)
+}
+
+// For each cabinet, whether its pin, its weight or the floor under it rules out every step.
+pub fn Room.fixtures(self, crew: Crew) -> List<Bool> {
+  var fixed = @cabinets.map(cabinet => not crew.can_move(cabinet))
+  for index in @weighing_on(@overloaded()) { fixed[index] = true }
+  fixed
 }

@@ -15,6 +15,19 @@ test "weak floor bears a cabinet of just its limit" {
   expect not store([rack(50, 50)], patches: [weak(200, 0, 210, 400, 199)]).allows(east, crew)
 }
 
+test "each weak spot bears all that's on it, and is judged by itself" {
+  (limit, is_allowed) = each((300, true), (299, false))
+  cabinets = [rack(50, 50), rack(200, 200, weight: 100), rack(200, 300, weight: 900)]
+  spots = [weak(200, 0, 210, 161, limit), weak(200, 90, 210, 400, 1), weak(0, 0, 400, 160, 200)]
+  expect store(cabinets, patches: spots).allows(east, crew) == is_allowed
+}
+
+test "a turn counts on a spot that only its circle reaches" {
+  (limit, is_allowed) = each((400, true), (399, false))
+  room = store([rack(200, 200), rack(350, 200)], patches: [weak(249, 0, 400, 400, limit)])
+  expect room.allows(step(0, at(200, 200), at(200, 200, is_turned: true)), crew) == is_allowed
+}
+
 test "a turn needs room for the corners, though the cabinet would fit before and after" {
   turn = step(0, at(200, 200), at(200, 200, is_turned: true))
   expect not store([rack(200, 200), rack(270, 200)]).allows(turn, crew)

@@ -1,8 +1,9 @@
 // The cheapest way for one cabinet to reach a goal, by Dijkstra's method. A route may go through
-// other cabinets at a toll, which is how the search learns which of them are in the way.
+// other cabinets at a toll, or over weak floor that they'd have to leave, which is how the search
+// learns which of them are in the way.
 import ./cabinet { Cabinet, Pose }
 import ./chart { Chart, Obstacle, Toll, barred }
-import ./floor { Floor, Side, grid, wall_thickness }
+import ./floor { Floor, Patch, Side, grid, wall_thickness }
 import ./geometry { Sweep }
 import ./lines { Lines }
 import ./room { Room, Step }
@@ -51,11 +52,33 @@ pub fn open(room: Room, index: Size, goal: Goal, edit meter: Meter) -> List<Step
   cheapest(room, index, goal, List.filled(room.cabinets.size, barred), edit meter)
 }
 
+// The cabinets that have to leave a patch before this one may cross it, or none if that wouldn't be
+// enough. It takes those that shed the weight most cheaply.
+pub fn to_move_off(room: Room, index: Size, patch: Patch, tolls: [Toll]) -> List<Size>? {
+  :weak(limit) = patch.ground else return none
+  var excess = room.load_with(patch.rect, room.cabinets[index]) - limit, found = List<Size>()
+  if excess <= 0 { return found }
+
+  var movable = room.weighing_on([patch]).filter(it => it != index and tolls[it] < barred)
+  movable.sort_by(it => 1000 * tolls[it] / min(room.cabinets[it].weight, excess))
+  for other in movable {
+    found.push(other)
+    excess -= room.cabinets[other].weight
+    if excess <= 0 { return found }
+  }
+
+  none
+}
+
 fn obstacles_for(room: Room, index: Size, tolls: [Toll]) -> List<Obstacle> {
-  weight = room.cabinets[index].weight
-  var found = room.floor.patches
-    .filter(patch => patch.stops(weight))
-    .map(patch => Obstacle { rect: patch.rect, toll: barred })
+  var found = List<Obstacle>()
+  for patch in room.floor.patches {
+    toll = to_move_off(room, index, patch, tolls)?.sum(it => tolls[it]) else barred
+    if toll > 0 {
+      found.push(Obstacle { rect: patch.rect, toll: min(toll, barred) })
+    }
+  }
+
   for other, cabinet in room.cabinets {
     if other != index {
       found.push(Obstacle { rect: cabinet.footprint(), toll: tolls[other] })

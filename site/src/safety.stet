@@ -23,6 +23,15 @@ spec fn weight_with(room: Room, mover: Size, spot: Rect) -> Int {
   room.cabinets[mover].weight + weight_on(room, room.cabinets.without(mover), spot)
 }
 
+proof fn the_check_weighs_it_all(room: Room, mover: Size, spot: Rect) {
+  require mover < room.cabinets.size
+
+  claim room.load_with(spot, room.cabinets[mover]) == weight_with(room, mover, spot)
+  claim room.load_on(spot) == weight_on(room, room.cabinets, spot)
+
+  sum_without(room.cabinets, mover, it => room.weight_on(spot, it))
+}
+
 // Whether a cabinet has to keep off the square centimetre at (x, y), because it has an inner wall,
 // another cabinet, or floor that would be over its limit.
 spec fn is_forbidden(room: Room, mover: Size, x: Int, y: Int) -> Bool {
@@ -119,6 +128,12 @@ pub proof fn a_turn_hits_nothing(
     turning.misses_rect(circle, patch.rect, dx, dy, scale)
   }
 
+  prove every patch in room.floor.patches {
+    room.load_with(patch.rect, mover) == weight_with(room, step.cabinet, patch.rect)
+  } by {
+    the_check_weighs_it_all(room, step.cabinet, patch.rect)
+  }
+
   margin = min(min(x, room.floor.width - x), min(y, room.floor.depth - y))
   turning.stops_short(circle, margin, dx, dy, scale)
   mul_monotonic(margin, x, scale)
@@ -145,6 +160,33 @@ pub proof fn no_step_overloads_the_floor(
     not room.cabinets[step.cabinet].footprint().overlaps(spot)
       and not next.cabinets[step.cabinet].footprint().overlaps(spot)
   }
+
+  mover = room.cabinets[step.cabinet]
+  the_check_weighs_it_all(room, step.cabinet, spot)
+  the_check_weighs_it_all(next, step.cabinet, spot)
+  prove next.cabinets.without(step.cabinet) == room.cabinets.without(step.cabinet)
+  prove weight_with(next, step.cabinet, spot) == weight_with(room, step.cabinet, spot)
+  a_sweep_covers_both_ends(step, mover, spot)
+}
+
+proof fn a_sweep_covers_both_ends(step: Step, mover: Cabinet, spot: Rect) {
+  claim step.sweep(mover).overlaps(spot)
+    or not (mover.footprint_at(step.from).overlaps(spot)
+      or mover.footprint_at(step.to).overlaps(spot))
+
+  if step.is_turn() {
+    (across, down) = mover.reach(false)
+    turning.holds_rect(mover.turning_circle(step.from), across, down, spot)
+    turning.holds_rect(mover.turning_circle(step.from), down, across, spot)
+  }
+}
+
+// The page warns of just the spots that are over their limits, with their true loads.
+pub proof fn every_overload_is_reported(room: Room, spot: Rect, limit: Kg) {
+  spec patch = Patch { rect: spot, ground: :weak(limit) }
+  spec load = weight_on(room, room.cabinets, spot)
+  claim room.overloaded().has(patch) == (room.floor.patches.has(patch) and load > limit)
+  claim room.load_on(spot) == load
 }
 
 // However far into a plan, the floor is as it was drawn, each cabinet has changed only its place,

@@ -3,6 +3,7 @@
 import ./cabinet { Crew }
 import ./chart { Toll, barred }
 import ./floor { Floor }
+import ./geometry { Sweep }
 import ./room { Room }
 import ./route { Meter }
 
@@ -10,12 +11,14 @@ pub type Snag =
   | clashes(List<Size>)
   | pinned
   | too_heavy(needed: Int)
-  | weak_underfoot
+  | weak_underfoot(wanted: Size)
   | narrow_door
   | walls
   | weak_floor
   // Every route is shut by cabinets that can't be moved. These are the ones on the best of them.
   | held_by(List<Size>)
+  // The same, where the `load` of some of them leaves weak floor too little to spare.
+  | weighed_down(load: List<Size>, standing: List<Size>)
 
 // Returns none if a plan may exist, though the search still has to find it.
 pub fn find(room: Room, crew: Crew) -> Snag? {
@@ -26,21 +29,22 @@ pub fn find(room: Room, crew: Crew) -> Snag? {
   if room.is_out(mover) { return none }
 
   if mover.is_pinned { return :pinned }
-  if room.is_on_weak_floor(mover) { return :weak_underfoot }
+  if room.is_on_weak_floor(mover) { return :weak_underfoot(wanted) }
   if min(mover.width, mover.depth) > room.floor.door.width { return :narrow_door }
-  in_the_way =
-    fixtures_on_best_route(room, wanted, crew) else return without_route(room, wanted, crew)
+  sweeps = best_route(room, wanted, crew) else return without_route(room, wanted, crew)
   if not crew.can_move(mover) { return :too_heavy(crew.needed_for(mover)) }
-  if in_the_way.is_empty() or has_way_round(room, wanted, crew) {
-    none
-  } else {
-    :held_by(in_the_way)
-  }
+
+  tolls = fixture_tolls(room, crew, barred)
+  shut = room.patches_under(sweeps).filter(it => route.to_move_off(room, wanted, it, tolls) is none)
+  load = room.weighing_on(shut).filter(index => tolls[index] > 0)
+  standing = room.standing_on(sweeps).filter(index => tolls[index] > 0)
+  if (load + standing).is_empty() or has_way_round(room, wanted, crew) { return none }
+  if load.is_empty() { :held_by(standing) } else { :weighed_down(load, standing) }
 }
 
 // Only the cabinets that can't be moved have a toll.
 fn fixture_tolls(room: Room, crew: Crew, toll: Toll) -> List<Toll> {
-  room.cabinets.map(it => if room.is_fixed(it, crew) { toll } else { 0 })
+  room.fixtures(crew).map(is_fixed => if is_fixed { toll } else { 0 })
 }
 
 // The best route may go through a fixture only because the way round it is very long.
@@ -49,16 +53,14 @@ fn has_way_round(room: Room, wanted: Size, crew: Crew) -> Bool {
   route.cheapest(room, wanted, :out, fixture_tolls(room, crew, barred), edit meter) is not none
 }
 
-// The cabinets that can't be moved, on the route that meets the fewest of them.
-fn fixtures_on_best_route(room: Room, wanted: Size, crew: Crew) -> List<Size>? {
+// The route that the fewest cabinets that can't be moved are in the way of.
+fn best_route(room: Room, wanted: Size, crew: Crew) -> List<Sweep>? {
   var meter = Meter {}
-  tolls = fixture_tolls(room, crew, 90_000)
-  steps = try route.cheapest(room, wanted, :out, tolls, edit meter)
-  room.standing_on(room.sweeps(steps)).filter(index => index != wanted and tolls[index] > 0)
+  room.sweeps(try route.cheapest(room, wanted, :out, fixture_tolls(room, crew, 90_000), edit meter))
 }
 
 fn without_route(room: Room, wanted: Size, crew: Crew) -> Snag {
   sound_floor = Floor { ..room.floor, patches: room.floor.patches.filter(it => it.ground is :wall) }
-  has_route = fixtures_on_best_route(Room { ..room, floor: sound_floor }, wanted, crew) is not none
+  has_route = best_route(Room { ..room, floor: sound_floor }, wanted, crew) is not none
   if has_route { :weak_floor } else { :walls }
 }

@@ -1,5 +1,5 @@
 import ./cabinet { Cabinet }
-import ./fixtures { cramped, rack, store, wall, weak }
+import ./fixtures { cramped, laden, rack, store, wall, weak }
 import ./floor { Patch }
 import ./model
 
@@ -18,7 +18,7 @@ test "the drawing has to make sense first" {
 test "the wanted cabinet may be the trouble" {
   expect find(store([Cabinet { ..rack(50, 40), is_pinned: true }]), crew) == :pinned
   expect find(store([rack(50, 40, weight: 601)]), crew) == :too_heavy(4)
-  expect find(store([rack(50, 40)], patches: [weak(0, 0, 30, 30, 199)]), crew) == :weak_underfoot
+  expect find(store([rack(50, 40)], patches: [weak(0, 0, 30, 30, 199)]), crew) == :weak_underfoot(0)
   expect find(store([rack(50, 40)], door_width: 50), crew) == :narrow_door
 }
 
@@ -54,18 +54,55 @@ test "a cabinet that can't be moved isn't blamed if there's a way round it, howe
   expect model.can_leave(winding) and find(winding, crew) is none
 }
 
+test "only the load that can't be moved off weak floor is blamed" {
+  cabinets = [rack(50, 40), rack(200, 200, weight: 700), rack(300, 200)]
+  strip = store(cabinets, patches: [weak(0, 150, 400, 250, 900)])
+  expect find(strip, crew) is none
+  var weaker = copy strip
+  weaker.floor.patches = [weak(0, 150, 400, 250, 899)]
+  expect find(weaker, Crew { helpers: 4 }) == :weighed_down([1, 2], [])
+  weaker.cabinets.remove(2)
+  expect find(weaker, crew) == :weighed_down([1], [])
+  expect find(weaker, Crew { helpers: 4 }) is none
+}
+
+// Two of the others are pinned, and two can be moved.
+fn half_pinned(seed: Int) -> Room {
+  var start = laden(seed, 5)
+  start.floor.door.width = 90
+  for index, edit it in start.cabinets { (it.is_pinned, it.has_wheels) = (index % 2 == 1, true) }
+  start
+}
+
+// Whether it could leave if the pinned cabinets were the only others, and some of those were gone.
+fn can_pass_pinned(start: Room, gone: [Size]) -> Bool {
+  var rest = Room { ..start, cabinets: [start.cabinets[0]] }
+  for index, it in start.cabinets {
+    if it.is_pinned and not gone.has(index) { rest.cabinets.push(it) }
+  }
+
+  model.can_leave(rest)
+}
+
 test "something is blamed just when it shuts every way" {
   set_time_limit(120s)
-  start = cramped(each(1000..1400))
+  seed = each(800..1400)
+  start = if seed < 1000 { half_pinned(seed) } else { cramped(seed) }
   alone = Room { ..start, cabinets: [start.cabinets[0]] }
   var sound = copy alone
   sound.floor.patches.retain(it => it.ground is :wall)
 
   found = find(start, crew)
-  if model.can_leave(start) {
+  if can_pass_pinned(start, []) {
     expect found is none
   } else if model.can_leave(alone) {
-    expect found is some(:held_by(_))
+    named = match found {
+      some(:held_by(standing)) => standing
+      some(:weighed_down(load, standing)) => load + standing
+      else => []
+    }
+
+    expect named.all(it => start.cabinets[it].is_pinned) and can_pass_pinned(start, named)
   } else {
     expect found == if model.can_leave(sound) { :weak_floor } else { :walls }
   }

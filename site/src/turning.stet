@@ -73,3 +73,17 @@ pub proof fn stops_short(circle: Circle, distance: Int, dx: Int, dy: Int, scale:
   if dx.abs() > distance * scale { squares_keep_order(distance * scale, dx) }
   if dy.abs() > distance * scale { squares_keep_order(distance * scale, dy) }
 }
+
+// The circle covers all of a rectangle whose corners are on it.
+pub proof fn holds_rect(circle: Circle, across: Int, down: Int, spot: Rect) {
+  require across > 0 and down > 0 and circle.radius_squared == across * across + down * down
+
+  spec gap_x = max(0, max(spot.left - circle.x, circle.x - spot.right))
+  spec gap_y = max(0, max(spot.top - circle.y, circle.y - spot.bottom))
+  claim if gap_x < across and gap_y < down { circle.overlaps(spot) }
+
+  if gap_x < across and gap_y < down {
+    squares_keep_order(gap_x, across)
+    squares_keep_order(gap_y, down)
+  }
+}

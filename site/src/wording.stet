@@ -1,5 +1,6 @@
 // How cabinets, lengths and steps are put into words.
 import ./cabinet { Crew }
+import ./floor { Patch }
 import ./planner { Offer }
 import ./room { Room, Step }
 import ./snag { Snag }
@@ -75,11 +76,27 @@ pub fn offer_text(offer: Offer) -> Text {
   "With {offer.helpers}, {gain}"
 }
 
+pub fn overload(room: Room, spot: Patch) -> Text {
+  :weak(limit) = spot.ground else panic("only weak floor has a limit")
+  cabinets = room.weighing_on([spot])
+  (put, them) = if cabinets.size == 1 { ("puts", "it") } else { ("put", "them") }
+  "{titles(room, cabinets)} {put} {room.load_on(spot.rect)} kg on floor that bears {limit} kg, so no plan will move {them}."
+}
+
+// Of a cabinet on a spot that's over its limit. The others are named unless it's too heavy alone.
+pub fn underfoot(room: Room, index: Size) -> Text {
+  cabinet = room.cabinets[index]
+  spots = room.overloaded().filter(spot => room.weight_on(spot.rect, cabinet) > 0)
+  words = "stands on floor that's too weak for it"
+  if spots.any(spot => spot.stops(cabinet.weight)) { return words }
+  "{words} together with {titles(room, room.weighing_on(spots).filter(it => it != index))}"
+}
+
 // Why a cabinet stays where it is, or none if nothing about it is to blame.
 pub fn why_fixed(room: Room, crew: Crew, index: Size) -> Text? {
   cabinet = room.cabinets[index]
   if cabinet.is_pinned { return "is pinned" }
-  if room.is_on_weak_floor(cabinet) { return "stands on floor that's too weak for it" }
+  if room.is_on_weak_floor(cabinet) { return underfoot(room, index) }
   if crew.can_move(cabinet) { none } else { "needs {people(crew.needed_for(cabinet))}" }
 }
 
@@ -89,15 +106,20 @@ pub fn explain(room: Room, crew: Crew, snag: Snag) -> Text {
       "Move {titles(room, indexes)} in the drawing, so that no cabinet overlaps another or a wall."
     :pinned => "It's pinned, and pinned machines never move."
     :too_heavy(needed) => "It takes {people(needed)} to move it."
-    :weak_underfoot =>
-      "It stands on floor that's too weak for it, so any move would cross that floor."
+    :weak_underfoot(wanted) => "It {underfoot(room, wanted)}, so any move would cross that floor."
     :narrow_door => "It's wider than the door, whichever way it faces."
     :walls => "Even in an empty room, no pushes and turns would get it past the walls to the door."
     :weak_floor => "Every way to the door crosses floor that's too weak for it."
-    :held_by(indexes) => {
-      reasons =
-        indexes.map(it => "{title(room, it)} {why_fixed(room, crew, it) else "is in the way"}.")
-      "Every way is shut by something that can't be moved. {reasons.join(" ")}"
+    :held_by(indexes) => "{every_way_is_shut} {why_each_is_fixed(room, crew, indexes)}"
+    :weighed_down(load, standing) => {
+      reasons = why_each_is_fixed(room, crew, load + standing.filter(it => not load.has(it)))
+      "{every_way_is_shut} The weak floor won't bear it together with {titles(room, load)}. {reasons}"
     }
   }
+}
+
+const every_way_is_shut = "Every way is shut by something that can't be moved."
+
+fn why_each_is_fixed(room: Room, crew: Crew, indexes: [Size]) -> Text {
+  indexes.map(it => "{title(room, it)} {why_fixed(room, crew, it) else "is in the way"}.").join(" ")
 }
