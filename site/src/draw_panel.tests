@@ -1,14 +1,9 @@
 import test_tabs { BrowserTab, css }
 import ./page_helpers {
-  corridor, drawn_at, figures, headline, let_it_search, open_room, steps_to_do,
+  corridor, drawn_at, enter, figures, headline, let_it_search, open_room, steps_to_do,
 }
 
 with test_tabs
-
-fn enter(tab: BrowserTab, field: Str, text: Str) {
-  tab.type(field, text)
-  tab.press("enter")
-}
 
 fn add(tab: BrowserTab, tool: Str) {
   tab.click(tool)

@@ -74,6 +74,13 @@ test "a weak spot is stretched by its corner, and the door is carried to another
   expect box(tab, ".doorway") == "400 100 20 100"
 }
 
+test "a typed door is as wide once it's carried to another wall" {
+  tab = open_drawing()
+  page_helpers.enter(tab, "Opening (cm)", "76")
+  drag_across(tab, (50, 410), (405, 150))
+  expect box(tab, ".doorway") == "400 110 20 76"
+}
+
 test "cabinets that are dropped on each other are marked, and get no plan" {
   tab = open_drawing()
   drag_across(tab, (200, 200), (90, 120))

@@ -30,6 +30,11 @@ pub fn open_room(start: Room) -> BrowserTab {
   tab
 }
 
+pub fn enter(tab: BrowserTab, field: Str, text: Str) {
+  tab.type(field, text)
+  tab.press("enter")
+}
+
 pub fn let_it_search() { wait(100ms) }
 
 pub fn saved_job(tab: BrowserTab) -> Job? {
