@@ -2,6 +2,8 @@
 import test_tabs { BrowserTab, css }
 import ./cabinet { Length }
 import ./fixtures { measured, store }
+import ./examples { Example }
+import ./floor { Door }
 import ./geometry { Rect }
 import ./page_helpers {
   enter, let_it_search, open_room, reason, saved_job, saved_plan, steps_to_do,
@@ -77,4 +79,34 @@ test "a typed wall keeps its size when it's nudged" {
   tab.press("down")
   expect saved_job(tab)?.room.floor.patches[0].rect
     == Rect { left: 0, top: 160, right: 103, bottom: 193 }
+}
+
+// From the least to the most that's allowed.
+fn within(low: Int, high: Int, drawn: u16) -> Int { low + Int(drawn) % (high - low + 1) }
+
+test "whatever is typed within the limits is what's planned with, also after other edits" (
+  drawn: [u16; 8],
+  is_wall: Bool,
+) {
+  set_time_limit(120s)
+  (width, depth) = (within(100, 2000, drawn[0]), within(100, 2000, drawn[1]))
+  opening = within(40, min(depth, 400), drawn[2])
+  start = within(0, depth - opening, drawn[3])
+  (across, down) = (within(1, width, drawn[4]), within(1, depth, drawn[5]))
+  (left, top) = (within(0, width - across, drawn[6]), within(0, depth - down, drawn[7]))
+
+  tab = open_room(Example.empty.room())
+  tab.click("Draw")
+  type_room(tab, width, depth, opening, start)
+  type_patch(tab, if is_wall { "Wall" } else { "Weak floor" }, across, down, left, top)
+  for (field, size) in [("West to east (cm)", width), ("North to south (cm)", depth)] {
+    enter(tab, field, "2000")
+    enter(tab, field, "{size}")
+  }
+
+  tab.reload()
+  kept = saved_plan(tab).end().floor
+  expect (kept.width, kept.depth) == (width, depth)
+  expect kept.door == Door { side: :west, start, width: opening }
+  expect kept.patches[0].rect == Rect { left, top, right: left + across, bottom: top + down }
 }

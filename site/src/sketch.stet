@@ -169,12 +169,20 @@ fn fitted_door(
 }
 
 pub fn with_door(room: Room, side: Side, start: Int, width: DoorWidth) -> Room {
+  // A door that fits is kept exactly.
+  claim if 0 <= start <= wall_length(side, room.floor.width, room.floor.depth) - width {
+    (result.floor.door.side, result.floor.door.start, result.floor.door.width)
+      == (side, start, width)
+  }
+
   door = fitted_door(side, start, width, room.floor.width, room.floor.depth)
   Room { ..room, floor: Floor { ..room.floor, door } }
 }
 
 // Centres the door on the nearest part of the outer wall.
 pub fn with_door_near(room: Room, x: Int, y: Int) -> Room {
+  claim result.floor.door.width == room.floor.door.width
+
   floor = room.floor
   gaps: List<(Side, Int)> = [
     (:north, y),
@@ -194,6 +202,14 @@ pub fn shifted(take room: Room, thing: Thing, dx: Int, dy: Int, pitch: Pitch = g
       and (old room).is_out(was)
       and not (old room).floor.area().covers(was.pose.x + dx, was.pose.y + dy) {
     result == old room
+  }
+
+  // Moving a thing never changes its size. Only a file could hold a patch that's larger than its
+  // room.
+  claim if rect_of(old room, thing) is some(was)
+      and (thing is not :patch(_)
+        or (was.width() <= (old room).floor.width and was.depth() <= (old room).floor.depth)) {
+    rect_of(result, thing) is some(now) and (now.width(), now.depth()) == (was.width(), was.depth())
   }
 
   match thing {
@@ -221,10 +237,9 @@ pub fn shifted(take room: Room, thing: Thing, dx: Int, dy: Int, pitch: Pitch = g
 
 // Puts a thing's north-west corner where it was measured to be.
 pub fn with_corner(room: Room, thing: Thing, left: Cm, top: Cm) -> Room {
-  // If it fits there, it goes exactly there. The page draws nothing thinner than the grid.
+  // If it fits there, it goes exactly there.
   claim if thing != :door
       and rect_of(room, thing) is some(was)
-      and min(was.width(), was.depth()) >= grid
       and 0 <= left <= room.floor.width - was.width()
       and 0 <= top <= room.floor.depth - was.depth() {
     rect_of(result, thing) is some(now)
@@ -237,6 +252,18 @@ pub fn with_corner(room: Room, thing: Thing, left: Cm, top: Cm) -> Room {
 
 // Whatever would be left outside a smaller room is brought inside it.
 pub fn resized(room: Room, width: Span, depth: Span) -> Room {
+  // It's just that size, and a door or a patch that still fits is just as it was.
+  spec door = room.floor.door
+  claim result.floor.width == width and result.floor.depth == depth
+  claim if door.start + door.width <= wall_length(door.side, width, depth) {
+    result.floor.door == door
+  }
+
+  claim result.floor.patches.size == room.floor.patches.size
+  claim every index, patch in room.floor.patches {
+    not result.floor.area().holds(patch.rect) or result.floor.patches[index] == patch
+  }
+
   old_door = room.floor.door
   var floor = Floor {
     width,
