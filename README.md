@@ -9,8 +9,7 @@ A web page that finds the pushes and turns to get one heavy cabinet out of a pac
 
 ## Questions for the owner
 
-1. **Should a door or a room be measured to the centimetre?** Both are in tens, so round down. A 76 cm door that's typed as 80 gets plans that hit its frame, and as 70 it stops a 75 cm cabinet that would fit.
-2. **Is it acceptable that moving a cabinet in the drawing, or resizing the room, can lose the way back?** It clears the ticks, with a notice and Undo. After that, each parked cabinet is only sent straight home, which often fails in a crowded room. The alternative is a search that moves others aside on the way back too.
+1. **Is it acceptable that moving a cabinet in the drawing, or resizing the room, can lose the way back?** It clears the ticks, with a notice and Undo. After that, each parked cabinet is only sent straight home, which often fails in a crowded room. The alternative is a search that moves others aside on the way back too.
 
 ## Using it
 
@@ -55,6 +54,7 @@ Of ticks and edits (job.stet, removal.stet and sketch.stet):
 - Removing a cabinet drops only its own ticks. If undoing the ticked steps would bring everything home, it still would after that, or after another cabinet is chosen to come out.
 - Changing a cabinet's name, weight, wheels or pin moves nothing and keeps the ticks. So does a new size that's inside the outer walls. A cabinet that has left isn't brought back by a new size or a turn, or by a move that leaves its centre outside the room.
 - A cabinet, wall or weak spot whose position is typed goes exactly there, if that's inside the outer walls.
+- A size that's typed for the room, the door, a wall or a weak spot is kept exactly, if it fits, and so is the door's start. Moving a thing never changes its size, and resizing the room leaves a door, wall or weak spot alone if it still fits.
 
 The proofs stop at these values and texts. They don't cover a call that panics, or the views and handlers.
 
@@ -77,14 +77,15 @@ The brief left these open, so check them against your store.
 - A cabinet may be moved off a weak spot just to let another cross, and is then put back like any other. If a spot is over its limit as things stand, no cabinet on it is moved, and the Plan tab warns of it.
 - Pushes run parallel to the walls, for any whole number of centimetres. A cabinet gets through any gap that's at least as wide as it is, and an odd size counts as the next even one.
 - A turn is a quarter turn on the spot, clockwise or anticlockwise as seen from above, and needs the whole circle round the corners to be clear. Any spot that whole centimetres can reach will do, however awkward. So "no way" means none by such pushes and turns.
-- Dragging and the arrow keys work on a 10 cm grid, but a typed position is exact, and a ticked step leaves a cabinet exactly where it says. Pinning it, or changing its name, weight or wheels, doesn't shift it or clear the ticks. Dragging or nudging it puts it back on the grid, in the direction that it's moved. One that's made so large that it meets an outer wall is nudged clear, on the side that it was, which counts as moving it.
+- Dragging and the arrow keys work on a 10 cm grid, but a typed size or position is exact, and a ticked step leaves a cabinet exactly where it says. Pinning it, or changing its name, weight or wheels, doesn't shift it or clear the ticks. Dragging or nudging it puts it back on the grid, in the direction that it's moved. One that's made so large that it meets an outer wall is nudged clear, on the side that it was, which counts as moving it.
+- A door, wall or weak spot that's too large for the room is cut down to fit, and one that would stick out is slid back in. The door can't be moved to a wall that's shorter than it.
 - There's one door, and only the wanted cabinet goes through it. To park others in a corridor, draw that as part of the room.
 - Leaving one more cabinet alone is worth twelve more steps.
 - Ticking a step ticks those before it. Moving a cabinet in the drawing, or resizing the room, clears the ticks, but parked cabinets still know their places. Choosing the next cabinet takes the one that has left off the drawing, which shifts the later letters, and clears the ticks if the others are all back.
 - A job that's stuck can be called off, which puts things back, unless its cabinet has already left.
 - A browser that's killed, and not just closed, can lose its last minute of saves, so check the ticks afterward.
 - A job with no way out is searched again each time that the page opens.
-- A room is 1 to 20 m each way, with up to 100 cabinets of 30 cm to 3 m a side.
+- A room is 1 to 20 m each way, with up to 100 cabinets of 30 cm to 3 m a side. The door is 40 cm to 4 m wide, and a wall or weak spot may be typed as thin as 1 cm.
 
 ## The code
 

@@ -7,7 +7,7 @@ import ./edits
 import ./floor { DoorWidth, Offset, Patch, Side, Span }
 import ./geometry { Rect }
 import ./session
-import ./sketch { Thing, snap }
+import ./sketch { Thing }
 import ./wording
 
 live store = session.current.room
@@ -94,10 +94,10 @@ view CabinetForm(index: Size) {
 view PatchForm(index: Size) {
   patch = @store.floor.patches.get(index) else return
 
-  fn reshape(width: Offset, depth: Offset) {
-    now = @store.floor.patches.get(index) else return
-    rect = sketch.fitted(@store.floor, now.rect.left, now.rect.top, width, depth)
-    edits.redraw(sketch.with_patch(@store, index, Patch { ..now, rect }))
+  fn reshape(width: Int, depth: Int) {
+    if index < @store.floor.patches.size and width > 0 and depth > 0 {
+      edits.redraw(sketch.with_size(@store, index, width, depth))
+    }
   }
 
   <section>
@@ -109,18 +109,18 @@ view PatchForm(index: Size) {
         "Across (cm)"
         <input
           type="number"
-          step="10"
+          min="1"
           value={patch.rect.width()}
-          on.change={reshape(tens(value), tens(patch.rect.depth()))}
+          on.change={reshape(value, patch.rect.depth())}
         />
       </label>
       <label>
         "Down (cm)"
         <input
           type="number"
-          step="10"
+          min="1"
           value={patch.rect.depth()}
-          on.change={reshape(tens(patch.rect.width()), tens(value))}
+          on.change={reshape(patch.rect.width(), value)}
         />
       </label>
       <Position thing={:patch(index)} rect={patch.rect}/>
@@ -141,9 +141,6 @@ view PatchForm(index: Size) {
     </div>
   </section>
 }
-
-// Rounds up, so that a wall or a weak spot is never drawn smaller than it was measured.
-fn tens(length: Int) -> Offset { length.clamp(0, 2000).round_up(10) }
 
 view Position(thing: Thing, rect: Rect) {
   fn move_to(left: Int, top: Int) {
@@ -170,8 +167,9 @@ view RoomForm() {
   (width, depth, door) = (@store.floor.width, @store.floor.depth, @store.floor.door)
 
   fn resize(across: Span, down: Span) { edits.redraw(sketch.resized(@store, across, down)) }
-  fn set_door(side: Side, start: Offset, opening: DoorWidth) {
-    edits.redraw(sketch.with_door(@store, side, start, opening))
+  fn move_door(side: Side, start: Offset) { edits.redraw(sketch.with_door_in(@store, side, start)) }
+  fn set_opening(opening: DoorWidth) {
+    edits.redraw(sketch.with_door(@store, @store.floor.door.side, @store.floor.door.start, opening))
   }
 
   <section>
@@ -179,37 +177,31 @@ view RoomForm() {
     <div class="fields">
       <label>
         "West to east (cm)"
-        <input type="number" step="10" value={width} on.change={resize(value, depth)}/>
+        <input type="number" value={width} on.change={resize(value, depth)}/>
       </label>
       <label>
         "North to south (cm)"
-        <input type="number" step="10" value={depth} on.change={resize(width, value)}/>
+        <input type="number" value={depth} on.change={resize(width, value)}/>
       </label>
     </div>
     <div class="fields thirds">
       <label>
         "Door's wall"
-        <select value={door.side} on.change={set_door(value, door.start, door.width)}>
-          for side in Side.all { <option value={side.name}>{side.name}</option> }
+        <select value={door.side} on.change={move_door(value, door.start)}>
+          for side in Side.all {
+            <option value={side.name} disabled={not @store.floor.can_have_door(side)}>
+              {side.name}
+            </option>
+          }
         </select>
       </label>
       <label>
         "Opening (cm)"
-        <input
-          type="number"
-          step="10"
-          value={door.width}
-          on.change={set_door(door.side, door.start, value)}
-        />
+        <input type="number" value={door.width} on.change={set_opening(value)}/>
       </label>
       <label>
         "Starts at (cm)"
-        <input
-          type="number"
-          step="10"
-          value={door.start}
-          on.change={set_door(door.side, value, door.width)}
-        />
+        <input type="number" value={door.start} on.change={move_door(door.side, value)}/>
       </label>
     </div>
   </section>

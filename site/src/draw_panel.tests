@@ -57,7 +57,8 @@ test "a figure that makes no sense changes nothing" {
     ("Weight (kg)", "0"),
     ("Weight (kg)", ""),
     ("Width (cm)", "5"),
-    ("West to east (cm)", "125"),
+    ("West to east (cm)", "99"),
+    ("West to east (cm)", "125.5"),
     ("Opening (cm)", "9000"),
   ] {
     enter(tab, field, typed)
@@ -93,7 +94,14 @@ test "the room and its door follow their fields" {
   expect tab.attribute(css(".doorway"), "x") == "300" and tab.value("Starts at (cm)") == "310"
 }
 
-test "each size field changes its own side, and a wall is rounded up" {
+test "the door can't be put in a wall that's too short for it" {
+  tab = edit_tape_drive()
+  tab.type("Door's wall", "east")
+  enter(tab, "Opening (cm)", "121")
+  expect tab.texts(css("option[disabled]")) == ["north", "south"]
+}
+
+test "each size field changes its own side, and a wall's has to be above 0" {
   tab = edit_tape_drive()
   enter(tab, "Width (cm)", "50")
   enter(tab, "Depth (cm)", "70")
@@ -101,7 +109,8 @@ test "each size field changes its own side, and a wall is rounded up" {
     == ["50", "70"]
   tab.press_in("Wall 1", "enter")
   enter(tab, "Across (cm)", "31")
-  expect ["width", "height"].map(it => tab.attribute(css(".picked"), it) else "") == ["40", "160"]
+  enter(tab, "Across (cm)", "0")
+  expect ["width", "height"].map(it => tab.attribute(css(".picked"), it) else "") == ["31", "160"]
 }
 
 test "a measured position is kept, so a cabinet can be drawn in a bay that it just fits" {

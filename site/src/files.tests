@@ -142,7 +142,7 @@ test "whatever was saved is either opened, or offered back whole as a file" {
   saved = each(
     whole,
     whole[..whole.size / 2],
-    whole.replace("600", "605"),
+    whole.replace("600", "6000"),
     whole.replace("unsearched", "from_a_later_version"),
   )
   tab = open_on(saved)

@@ -137,6 +137,18 @@ pub fn cramped(seed: Int) -> Room {
   room
 }
 
+// A cramped room whose size and door are off the grid too.
+pub fn uneven(seed: Int) -> Room {
+  var room = cramped(seed), rng = random.new(seed + 1)
+  (room.floor.width, room.floor.depth) =
+    (room.floor.width + rng.below(10), room.floor.depth + rng.below(10))
+  room.floor.door.start = max(room.floor.door.start - rng.below(10), 0)
+  mover = room.cabinets[0]
+  tight = max(min(mover.width, mover.depth).round_up(2) + rng.below(3), 40)
+  room.floor.door.width = min(tight, room.floor.door.width)
+  room
+}
+
 // Rows of cabinets in a room of 5 by 4 metres, with about `percent` of the places filled.
 pub fn packed(seed: Int, percent: Int) -> Room {
   var rng = random.new(seed)

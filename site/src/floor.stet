@@ -2,18 +2,15 @@
 import json { Json }
 import ./geometry { Rect }
 
-// Everything is drawn on a grid of this many centimetres, though a push may end between its lines.
+// Dragging works on a grid of this many centimetres, though what's typed may fall between its
+// lines.
 pub const grid = 10
 
 pub const wall_thickness = 20
 
-pub type Span = Int
-  where 100 <= it <= 2000 and it % grid == 0, "A room is 100 to 2000 cm each way, in tens."
-
-pub type DoorWidth = Int
-  where 40 <= it <= 400 and it % grid == 0, "A door is 40 to 400 cm wide, in tens."
-
-pub type Offset = Int where 0 <= it <= 2000 and it % grid == 0, "Give 0 to 2000 cm, in tens."
+pub type Span = Int where 100 <= it <= 2000, "A room is 100 to 2000 cm each way."
+pub type DoorWidth = Int where 40 <= it <= 400, "A door is 40 to 400 cm wide."
+pub type Offset = Int where 0 <= it <= 2000, "Give 0 to 2000 cm."
 pub type Kg = Int where 1 <= it <= 9999, "Give a weight from 1 to 9999 kg."
 
 pub type Side = north | east | south | west
@@ -45,6 +42,10 @@ Floor is Json
 
 pub fn wall_length(side: Side, width: Span, depth: Span) -> Span {
   if side is :north | :south { width } else { depth }
+}
+
+pub fn Floor.can_have_door(self, side: Side) -> Bool {
+  @door.width <= wall_length(side, @width, @depth)
 }
 
 pub fn Floor.area(self) -> Rect {

@@ -1,5 +1,5 @@
 // What a press and a drag on the drawing do to it.
-import ./floor { Patch }
+import ./floor { Patch, grid }
 import ./geometry { Rect }
 import ./room { Room }
 import ./sketch { Thing, snap }
@@ -92,5 +92,5 @@ fn between(room: Room, a: Point, b: Point) -> Rect {
     (snap(min(a.x, b.x)).clamp(0, floor.width), snap(max(a.x, b.x)).clamp(0, floor.width))
   (top, bottom) =
     (snap(min(a.y, b.y)).clamp(0, floor.depth), snap(max(a.y, b.y)).clamp(0, floor.depth))
-  sketch.fitted(floor, left, top, right - left, bottom - top)
+  sketch.fitted(floor, left, top, max(right - left, grid), max(bottom - top, grid))
 }

@@ -4,7 +4,7 @@
 import ./floor { Floor, grid }
 import ./geometry { Circle, Rect }
 
-// Both lists are in order, and include the whole grid.
+// Both lists are in order, and include the whole grid and the far walls.
 pub type Lines {
   pub readonly xs: List<Int>,
   pub readonly ys: List<Int>,
@@ -12,8 +12,8 @@ pub type Lines {
 }
 
 pub fn Lines.new(floor: Floor) -> Lines {
-  xs = List.filled_by(floor.width / grid + 1, i => i * grid)
-  ys = List.filled_by(floor.depth / grid + 1, i => i * grid)
+  xs = List.filled_by(floor.width.ceil_div(grid) + 1, i => min(i * grid, floor.width))
+  ys = List.filled_by(floor.depth.ceil_div(grid) + 1, i => min(i * grid, floor.depth))
   Lines { grid_crossings: xs.size * ys.size, xs, ys }
 }
 

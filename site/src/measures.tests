@@ -1,4 +1,5 @@
 // Rooms that are typed in from a tape measure, as the page keeps them and plans for them.
+import random { Rng }
 import test_tabs { BrowserTab, css }
 import ./cabinet { Length }
 import ./fixtures { measured, store }
@@ -81,19 +82,20 @@ test "a typed wall keeps its size when it's nudged" {
     == Rect { left: 0, top: 160, right: 103, bottom: 193 }
 }
 
-// From the least to the most that's allowed.
-fn within(low: Int, high: Int, drawn: u16) -> Int { low + Int(drawn) % (high - low + 1) }
+// The first two seeds take the least and the most that's allowed.
+fn within(low: Int, high: Int, seed: Int, edit rng: Rng) -> Int {
+  if seed < 2 { [low, high][seed] } else { low + rng.below(high - low + 1) }
+}
 
-test "whatever is typed within the limits is what's planned with, also after other edits" (
-  drawn: [u16; 8],
-  is_wall: Bool,
-) {
+test "whatever is typed within the limits is what's planned with, also after other edits" {
   set_time_limit(120s)
-  (width, depth) = (within(100, 2000, drawn[0]), within(100, 2000, drawn[1]))
-  opening = within(40, min(depth, 400), drawn[2])
-  start = within(0, depth - opening, drawn[3])
-  (across, down) = (within(1, width, drawn[4]), within(1, depth, drawn[5]))
-  (left, top) = (within(0, width - across, drawn[6]), within(0, depth - down, drawn[7]))
+  (seed, is_wall) = (each(0..15), each(true, false))
+  var rng = random.new(seed)
+  (width, depth) = (within(100, 2000, seed, edit rng), within(100, 2000, seed, edit rng))
+  opening = within(40, min(depth, 400), seed, edit rng)
+  start = within(0, depth - opening, seed, edit rng)
+  (across, down) = (within(1, width, seed, edit rng), within(1, depth, seed, edit rng))
+  (left, top) = (within(0, width - across, seed, edit rng), within(0, depth - down, seed, edit rng))
 
   tab = open_room(Example.empty.room())
   tab.click("Draw")

@@ -1,5 +1,5 @@
 import ./cabinet { Crew }
-import ./fixtures { at, cramped, laden, rack, step, store, strewn, wall, weak }
+import ./fixtures { at, cramped, laden, rack, step, store, strewn, uneven, wall, weak }
 import ./model
 import ./plan { Plan }
 
@@ -37,6 +37,15 @@ test "a cabinet turns at the one spot where its circle is clear, and not if ther
   expect steps.first_where(it => it.is_turn())?.from == turns_at
 }
 
+test "a cabinet turns at the far end of a room whose size is off the grid, if it just has room" {
+  // Its corners are 65 cm from its centre.
+  (size, can_turn) = each((137, true), (136, false))
+  patches = [wall(0, 0, 7, 100), wall(0, 0, 100, 7)]
+  start = store([rack(60, 70, width: 50, depth: 120)], patches: patches, width: size, depth: size)
+  var meter = Meter {}
+  expect (open(start, 0, :at(at(70, 50, is_turned: true)), edit meter) is not none) == can_turn
+}
+
 test "a route goes round weak floor, and a cabinet that stands on it stays put" {
   expect way_out(store([rack(50, 100)], patches: [weak(0, 200, 340, 250, 100)]))?.size == 4
   expect way_out(store([rack(50, 100)], patches: [weak(0, 200, 350, 250, 100)])) is none
@@ -56,11 +65,12 @@ test "a route goes through the cabinet with the lower toll" {
 
 test "a route is found just when whole centimetres allow one, and it keeps the rules" {
   set_time_limit(120s)
-  seed = each(0..900)
+  seed = each(0..1400)
   start = match seed {
     0..=149 => strewn(seed, 4)
     150..=749 => cramped(seed)
-    else => laden(seed, 4)
+    750..=899 => laden(seed, 4)
+    else => uneven(seed)
   }
 
   found = way_out(start)

@@ -146,7 +146,7 @@ pub fn turned(room: Room, index: Size) -> Room {
 
 // The rectangle nearest to this one that's inside the room.
 pub fn fitted(floor: Floor, left: Int, top: Int, width: Int, depth: Int) -> Rect {
-  (across, down) = (width.clamp(grid, floor.width), depth.clamp(grid, floor.depth))
+  (across, down) = (width.clamp(1, floor.width), depth.clamp(1, floor.depth))
   (x, y) = (left.clamp(0, floor.width - across), top.clamp(0, floor.depth - down))
   Rect { left: x, top: y, right: x + across, bottom: y + down }
 }
@@ -154,6 +154,17 @@ pub fn fitted(floor: Floor, left: Int, top: Int, width: Int, depth: Int) -> Rect
 pub fn with_patch(take room: Room, index: Size, patch: Patch) -> Room {
   room.floor.patches[index] = patch
   room
+}
+
+// Gives a wall or a weak spot the size that it was measured to be.
+pub fn with_size(room: Room, index: Size, width: Int, depth: Int) -> Room {
+  claim if 1 <= width <= room.floor.width and 1 <= depth <= room.floor.depth {
+    rect_of(result, :patch(index)) is some(now) and (now.width(), now.depth()) == (width, depth)
+  }
+
+  patch = room.floor.patches[index]
+  rect = fitted(room.floor, patch.rect.left, patch.rect.top, width, depth)
+  with_patch(room, index, Patch { ..patch, rect })
 }
 
 // The door nearest to this one that fits in a room of this size.
@@ -165,7 +176,7 @@ fn fitted_door(
   room_depth: Span,
 ) -> Door {
   length = wall_length(side, room_width, room_depth)
-  Door { side, start: snap(start).clamp(0, length - min(width, length)), width: min(width, length) }
+  Door { side, start: start.clamp(0, length - min(width, length)), width: min(width, length) }
 }
 
 pub fn with_door(room: Room, side: Side, start: Int, width: DoorWidth) -> Room {
@@ -177,6 +188,14 @@ pub fn with_door(room: Room, side: Side, start: Int, width: DoorWidth) -> Room {
 
   door = fitted_door(side, start, width, room.floor.width, room.floor.depth)
   Room { ..room, floor: Floor { ..room.floor, door } }
+}
+
+// The door stays where it is if that wall is too short for it.
+pub fn with_door_in(room: Room, side: Side, start: Int) -> Room {
+  claim result.floor.door.width == room.floor.door.width
+
+  if not room.floor.can_have_door(side) { return room }
+  with_door(room, side, start, room.floor.door.width)
 }
 
 // Centres the door on the nearest part of the outer wall.
@@ -192,7 +211,7 @@ pub fn with_door_near(room: Room, x: Int, y: Int) -> Room {
   ]
   (side, _) = gaps.min_by(it => it.1) else panic("there are four walls")
   along = if side is :north | :south { x } else { y }
-  with_door(room, side, along - floor.door.width / 2, floor.door.width)
+  with_door_in(room, side, snap(along - floor.door.width / 2))
 }
 
 pub fn shifted(take room: Room, thing: Thing, dx: Int, dy: Int, pitch: Pitch = grid) -> Room {
@@ -225,12 +244,7 @@ pub fn shifted(take room: Room, thing: Thing, dx: Int, dy: Int, pitch: Pitch = g
     }
     :door => {
       door = room.floor.door
-      with_door(
-        room,
-        door.side,
-        door.start + if door.side is :north | :south { dx } else { dy },
-        door.width,
-      )
+      with_door_in(room, door.side, door.start + if door.side is :north | :south { dx } else { dy })
     }
   }
 }

@@ -63,6 +63,13 @@ test "the door goes to the nearest wall, and stays within it" {
   expect with_door_near(start, 390, -15).floor.door == Door { side: :north, start: 300, width: 100 }
 }
 
+test "a measured door is nudged along its wall without snapping, and isn't carried to a short one" {
+  narrow = store([rack(50, 100)], depth: 105, door_at: 103, door_width: 106)
+  expect shifted(narrow, :door, 0, 10) == narrow
+  expect shifted(narrow, :door, 10, 0).floor.door == Door { side: :south, start: 113, width: 106 }
+  expect with_door_near(narrow, 395, 50) == narrow
+}
+
 test "the wanted cabinet is still the same one after another is removed" {
   third = Room { ..start, wanted: 2 }
   expect without(third, :cabinet(0)).wanted == 1 and without(third, :cabinet(2)).wanted is none

@@ -13,6 +13,8 @@ pub type Snag =
   | too_heavy(needed: Int)
   | weak_underfoot(wanted: Size)
   | narrow_door
+  // It's just as wide as the door, but an odd size counts as the next even one.
+  | odd_width
   | walls
   | weak_floor
   // Every route is shut by cabinets that can't be moved. These are the ones on the best of them.
@@ -30,7 +32,9 @@ pub fn find(room: Room, crew: Crew) -> Snag? {
 
   if mover.is_pinned { return :pinned }
   if room.is_on_weak_floor(mover) { return :weak_underfoot(wanted) }
-  if min(mover.width, mover.depth) > room.floor.door.width { return :narrow_door }
+  narrowest = min(mover.width, mover.depth)
+  if narrowest > room.floor.door.width { return :narrow_door }
+  if narrowest.round_up(2) > room.floor.door.width { return :odd_width }
   sweeps = best_route(room, wanted, crew) else return without_route(room, wanted, crew)
   if not crew.can_move(mover) { return :too_heavy(crew.needed_for(mover)) }
 

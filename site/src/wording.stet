@@ -108,6 +108,8 @@ pub fn explain(room: Room, crew: Crew, snag: Snag) -> Text {
     :too_heavy(needed) => "It takes {people(needed)} to move it."
     :weak_underfoot(wanted) => "It {underfoot(room, wanted)}, so any move would cross that floor."
     :narrow_door => "It's wider than the door, whichever way it faces."
+    :odd_width =>
+      "It's wider than the door, whichever way it faces. An odd size counts as the next even one."
     :walls => "Even in an empty room, no pushes and turns would get it past the walls to the door."
     :weak_floor => "Every way to the door crosses floor that's too weak for it."
     :held_by(indexes) => "{every_way_is_shut} {why_each_is_fixed(room, crew, indexes)}"
