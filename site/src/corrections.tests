@@ -1,0 +1,56 @@
+// Correcting the drawing partway through a job, and what the page then puts back.
+import test_tabs { BrowserTab, css }
+import ./fixtures { measured, store, wall, weak }
+import ./page_helpers {
+  drawn_at, enter, headline, let_it_search, open_room, reason, saved_plan, steps_to_do,
+}
+
+with test_tabs
+
+// B has been parked at the back of the alcove, behind C, and A has left.
+fn parked_behind() -> BrowserTab {
+  cabinets = [
+    measured("A", 76, 76, 300, (2, 2)),
+    measured("B", 76, 76, 100, (2, 92)),
+    measured("C", 76, 76, 300, (82, 242)),
+  ]
+  patches = [wall(80, 0, 260, 240), wall(80, 320, 260, 420), weak(160, 240, 260, 320, 200)]
+  tab = open_room(store(cabinets, patches: patches, width: 260, depth: 420, door_width: 80))
+  while headline(tab) != "A is out" { tab.click("Mark done") }
+  tab
+}
+
+fn correct(tab: BrowserTab, index: Int, field: Str, cm: Int) {
+  tab.click("Draw")
+  tab.press_in(css("#cabinet-{index}"), "enter")
+  enter(tab, field, "{cm}")
+  tab.reload()
+  let_it_search()
+}
+
+// Ticks off the rest, and returns where B and C end up.
+fn finish(tab: BrowserTab) -> List<Text> {
+  while not steps_to_do(tab).is_empty() { tab.click("Mark done") }
+  [drawn_at(tab, 1), drawn_at(tab, 2)]
+}
+
+const at_home: List<Text> = ["translate(40 130)", "translate(120 280)"]
+
+test "a parked cabinet is still put back after its place is corrected, once or twice" {
+  tab = parked_behind()
+  for left in [180, 170][..each(1, 2)] {
+    correct(tab, 1, "From west wall (cm)", left)
+    expect reason(tab) == "" and saved_plan(tab).rooms[0].cabinets[1].footprint().left == left
+  }
+
+  expect tab.texts(css(".steps strong")).first() == "C"
+  expect finish(tab) == at_home and headline(tab) == "A is out, and the rest are in their places"
+}
+
+test "everything is still put back after the room is resized, even over the cabinet that left" {
+  (field, cm, left) = each(("West to east (cm)", 263, 0), ("North to south (cm)", 500, 1))
+  tab = parked_behind()
+  correct(tab, 1, field, cm)
+  end = saved_plan(tab).end()
+  expect reason(tab) == "" and end.cabinets.size == 3 - left and end.strays() == []
+}
