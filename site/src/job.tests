@@ -1,3 +1,4 @@
+import random { Rng }
 import ./cabinet { Cabinet }
 import ./examples { Example }
 import ./fixtures { at, packed, rack, step, store, strewn }
@@ -261,5 +262,49 @@ test "however the way back is shut, no plan leaves out a cabinet that's in its p
         expect named.all(index => changed.room.strays().has(index))
       }
     }
+  }
+}
+
+// Pushes and turns the parked cabinets at random, by the rules, so that they could all be pushed
+// back.
+fn wandered(take room: Room, crew: Crew, edit rng: Rng) -> Room {
+  parked = room.strays()
+  for _ in 0..60 {
+    index = rng.choice(parked) else break
+    from = room.cabinets[index].pose
+    cm = rng.between(-60, 60) / (1 + rng.below(6))
+    to = match rng.below(5) {
+      0 => Pose { ..from, is_turned: not from.is_turned }
+      1 | 2 => Pose { ..from, x: from.x + cm }
+      else => Pose { ..from, y: from.y + cm }
+    }
+
+    made = step(index, from, to)
+    if room.allows(made, crew) and not room.ends_outside(made) { room = room.after(made) }
+  }
+
+  room
+}
+
+test "however parked cabinets are corrected, all are put back if those could be pushed back" {
+  set_time_limit(3m)
+  (number, seed) = (each(0..4), each(0..8))
+  var job = tangled(number), rng = random.new(seed)
+  for _ in 0..4 {
+    for _ in 0..rng.below(job.ahead.size / 2 + 1) { job.tick() }
+
+    // Only where they ended up is drawn, one at a time, so they may overlap in between.
+    var order = job.room.strays()
+    real = wandered(job.room, job.crew, edit rng)
+    rng.shuffle(edit order)
+    for index in order {
+      var drawing = copy job.room
+      drawing.cabinets[index].pose = real.cabinets[index].pose
+      job.redraw(drawing)
+      job = json.decode<Job>(json.encode(job))
+      expect replan(edit job)
+    }
+
+    expect job.outlook == :planned and job.plan().end().strays() == []
   }
 }
