@@ -7,10 +7,6 @@ A web page that finds the pushes and turns to get one heavy cabinet out of a pac
     stet prove
     stet release        # writes the site to site/dist
 
-## Questions for the owner
-
-1. **Is it acceptable that moving a cabinet in the drawing, or resizing the room, can lose the way back?** It clears the ticks, with a notice and Undo. After that, each parked cabinet is only sent straight home, which often fails in a crowded room. The alternative is a search that moves others aside on the way back too.
-
 ## Using it
 
 - **Draw** the room: drag out cabinets, walls and weak floor, drag the door along the walls, and type in sizes, weights and which wheels work. The Rooms menu has three examples and an empty room, and saves, opens and prints. The browser keeps one room, so it asks before replacing one that has any work in it.
@@ -42,6 +38,7 @@ Of the words for a step still to do (reading.stet):
 Of putting things back (planner.stet, retracing.stet and outline.stet):
 
 - Any plan that the search gives, and that passes the check, puts every other cabinet back, provided that undoing the ticked steps would be allowed and would bring them all home. That holds before the first tick if nothing is out of place, and after any ticks from there. It can stop holding when a helper leaves, a cabinet is pinned or the drawing changes.
+- The same goes if undoing the corrections to the drawing, and the ticks that they cleared, would be allowed and would bring them all home. Drawing a parked cabinet one allowed push or turn from where it was keeps that so, however often it's done.
 - Either way, the cabinets listed as not being put back are exactly those that the plan leaves in the building and away from home.
 - The list of steps is the ticked ones and then the checked ones, in order, each with the fewest helpers who can move its cabinet.
 
@@ -51,6 +48,7 @@ Of ticks and edits (job.stet, removal.stet and sketch.stet):
 - A tick makes just the next step, and unticking takes back just the last. Neither a search's answer nor a change of helpers moves a cabinet or changes a tick.
 - After a change to the helpers or the drawing, there are no steps to do until a search has answered. Its answer is used whole or not at all.
 - A redrawing keeps the ticks just if it moves no cabinet and leaves the room's size alone. Adding a cabinet, drawing a wall or weak floor, and moving the door all keep them.
+- Ticks that a redrawing clears are remembered, so long as a cabinet is out of its place.
 - Removing a cabinet drops only its own ticks. If undoing the ticked steps would bring everything home, it still would after that, or after another cabinet is chosen to come out.
 - Changing a cabinet's name, weight, wheels or pin moves nothing and keeps the ticks. So does a new size that's inside the outer walls. A cabinet that has left isn't brought back by a new size or a turn, or by a move that leaves its centre outside the room.
 - A cabinet, wall or weak spot whose position is typed goes exactly there, if that's inside the outer walls.
@@ -63,13 +61,14 @@ The proofs stop at these values and texts. They don't cover a call that panics, 
 - That each control calls the right rule, and that the right words, letters and warnings get to the screen. One test follows a whole plan by reading only the page.
 - That a plan is found. A check that refused every step, or a search that always gave up, would meet the proofs. One cabinet's routes are compared, on small rooms, with a model that tries every centimetre, but the search for what to move aside is a randomised one with a limit. It can miss a plan that exists, or one that moves fewer cabinets, and the page says so. When a cabinet on the shortest way won't go, it goes on to other ways.
 - How strong and how costly that search is (clearing.tests). It's scored on the examples over 40 seeds, at a quarter or a sixteenth of the page's effort, and on 100 crowded rooms. Its cost is judged by the work that it counts and the memory that it asks for, so a slowdown that shows in neither would pass.
+- That a way back is found after a resize, or after a correction that takes more than one push to undo, such as a drag round a corner or two cabinets that have changed places. The routes back are searched for, with a limit, and the test scatters the parked cabinets at random in crowded rooms.
 - That a way back is found when the ticked steps can't simply be undone. It may not be, and then the cabinet is named. But one that's in its place now is never the one left out.
 - That walls, weak floor or cabinets that can't be moved are blamed only when they shut every way, and that a cabinet is named if its load on weak floor is what does. That's compared with the same model as the routes.
 - The other reasons given when there's no plan or no way back, the headings, the other edits, Undo, saving, and all that the page draws.
 
 ## What it takes for granted
 
-The brief left these open, so check them against your store.
+The brief left these open, and the owner has settled only some, so check them against your store.
 
 - **The weights that a helper can move are guesses:** 200 kg each on wheels, and 70 kg without. A turn takes as many people as a push. Working wheels are taken to swivel.
 - **No room is left for people, or for error.** A cabinet may brush past another, and nobody checks that there's somewhere to stand and push. Draw things a little large to allow for that.
@@ -81,7 +80,7 @@ The brief left these open, so check them against your store.
 - A door, wall or weak spot that's too large for the room is cut down to fit, and one that would stick out is slid back in. The door can't be moved to a wall that's shorter than it.
 - There's one door, and only the wanted cabinet goes through it. To park others in a corridor, draw that as part of the room.
 - Leaving one more cabinet alone is worth twelve more steps.
-- Ticking a step ticks those before it. Moving a cabinet in the drawing, or resizing the room, clears the ticks, but parked cabinets still know their places. Choosing the next cabinet takes the one that has left off the drawing, which shifts the later letters, and clears the ticks if the others are all back.
+- Ticking a step ticks those before it. Moving a cabinet in the drawing, or resizing the room, clears the ticks, and the plan starts from the new drawing. They're still remembered, and saved, so everything is put back as long as the parked cabinets that were moved can be pushed to where the ticks left them, and undoing the ticks would work from there. Choosing the next cabinet takes the one that has left off the drawing, which shifts the later letters, and clears the ticks if the others are all back.
 - A job that's stuck can be called off, which puts things back, unless its cabinet has already left.
 - A browser that's killed, and not just closed, can lose its last minute of saves, so check the ticks afterward.
 - A job with no way out is searched again each time that the page opens.
@@ -93,8 +92,8 @@ It's all in site/src, with each file's tests and styles beside it.
 
 | Part | Files |
 |-|-|
-| The rules | geometry, floor, cabinet, room, plan and job, with the longer proofs in safety, turning, reading, retracing and removal |
-| The search, which runs as Wasm in a worker | lines, chart and route move one cabinet, clearing makes a way, trips puts things back, planner joins them up, and snag says why there's no plan |
+| The rules | geometry, floor, cabinet, room, plan, moves and job, with the longer proofs in safety, turning, reading, retracing and removal |
+| The search, which runs as Wasm in a worker | lines, chart and route move one cabinet, clearing makes a way, trips puts things back, unwinding does so through corrections, planner joins them up, and snag says why there's no plan |
 | Edits and words | sketch, gesture, outline, wording, viewport and examples |
 | State | session, playback, editor, edits, files and keys |
 | Views | app, and the rest |

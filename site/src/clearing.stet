@@ -15,7 +15,7 @@ import ./route { Goal, Meter }
 const longest_chain = 16
 
 pub type Shuffler {
-  crew: Crew,
+  pub readonly crew: Crew,
   // The search gives up once the meter passes this.
   limit: Int,
   pub meter: Meter = Meter {},
@@ -46,7 +46,7 @@ pub fn Shuffler.find_way_out(edit self, room: Room, wanted: Size) -> Draft? {
       draft.follow(best.steps[..@rng.below(max(best.steps.size, 1))])
     }
 
-    for _ in 0..@rng.below(3) { @make_stop(edit draft, wanted) }
+    for _ in 0..@rng.below(3) { @make_stop(edit draft, wanted, :out) }
 
     // Tolls alone would never choose a way that moves many over one whose cabinet won't go. So
     // while there's no way out, every fourth attempt goes on to other routes until none is left.
@@ -63,14 +63,32 @@ pub fn Shuffler.find_way_out(edit self, room: Room, wanted: Size) -> Draft? {
   if best.room.is_wanted_out() { best } else { none }
 }
 
+// Brings every stray home, even where they're in each other's way. Each has to be one that can
+// move.
+pub fn Shuffler.find_way_home(edit self, room: Room) -> Draft? {
+  for _ in 0..100 {
+    var draft = Draft { room }
+    for _ in 0..8 * room.strays().size {
+      if @is_spent() { return none }
+      index = @rng.choice(draft.room.strays()) else break
+      home = Goal.at(draft.room.cabinets[index].home)
+      if not @bring(edit draft, index, home) { @make_stop(edit draft, index, home) }
+    }
+
+    if draft.room.strays().is_empty() { return draft }
+  }
+
+  none
+}
+
 // In a tight room the only free floor may be where the wanted cabinet stands. So it goes part of
 // the way, or steps off its route, and others can then be parked behind it. Or it leaves the weak
 // floor that it's on, so that they can cross that.
-fn Shuffler.make_stop(edit self, edit draft: Draft, wanted: Size) {
+fn Shuffler.make_stop(edit self, edit draft: Draft, index: Size, end: Goal) {
   tolls = @tolls(draft.room, [])
-  steps = route.cheapest(draft.room, wanted, :out, tolls, edit @meter) else return
+  steps = route.cheapest(draft.room, index, end, tolls, edit @meter) else return
   last = @rng.below(steps.size)
-  underfoot = draft.room.patches_under([:lane(draft.room.cabinets[wanted].footprint())])
+  underfoot = draft.room.patches_under([:lane(draft.room.cabinets[index].footprint())])
   goal: Goal = if not underfoot.is_empty() and @rng.chance(0.3) {
     :clear_of(underfoot.map(spot => Sweep.lane(spot.rect)))
   } else if @rng.chance(0.7) {
@@ -79,7 +97,7 @@ fn Shuffler.make_stop(edit self, edit draft: Draft, wanted: Size) {
     :clear_of(draft.room.sweeps(steps[..=last]))
   }
 
-  _ = @bring(edit draft, wanted, goal)
+  _ = @bring(edit draft, index, goal)
 }
 
 fn Shuffler.somewhere_along(edit self, step: Step) -> Pose {

@@ -54,3 +54,19 @@ test "everything is still put back after the room is resized, even over the cabi
   end = saved_plan(tab).end()
   expect reason(tab) == "" and end.cabinets.size == 3 - left and end.strays() == []
 }
+
+test "a cabinet that's in its place may be corrected too, and then ends up in its new one" {
+  tab = parked_behind()
+  correct(tab, 1, "From west wall (cm)", 180)
+  while drawn_at(tab, 2) != at_home[1] { tab.click("Mark done") }
+  correct(tab, 2, "From west wall (cm)", 84)
+  expect reason(tab) == "" and finish(tab) == [at_home[0], "translate(122 280)"]
+}
+
+test "a cabinet that's drawn in a wall by mistake still has its way back, once that's put right" {
+  tab = parked_behind()
+  correct(tab, 1, "From north wall (cm)", 100)
+  expect headline(tab) == "The drawing needs mending"
+  correct(tab, 1, "From north wall (cm)", 244)
+  expect reason(tab) == "" and finish(tab) == at_home
+}

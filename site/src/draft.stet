@@ -58,6 +58,13 @@ pub fn Draft.score(self) -> Score {
   }
 }
 
+pub fn Draft.is_finished(self) -> Bool {
+  claim result == @is_complete()
+
+  score = @score()
+  score.still_inside == 0 and score.strays == 0
+}
+
 // The cabinets that these steps move, apart from the wanted one, in the order that they first move.
 pub fn others_moved(room: Room, steps: [Step]) -> List<Size> {
   var found = List<Size>()

@@ -4,7 +4,7 @@ import unicode
 import ./chip { Chip }
 import ./editor
 import ./edits
-import ./floor { DoorWidth, Offset, Patch, Side, Span }
+import ./floor { DoorWidth, Offset, Patch, Side }
 import ./geometry { Rect }
 import ./session
 import ./sketch { Thing }
@@ -166,7 +166,6 @@ view Remove() {
 view RoomForm() {
   (width, depth, door) = (@store.floor.width, @store.floor.depth, @store.floor.door)
 
-  fn resize(across: Span, down: Span) { edits.redraw(sketch.resized(@store, across, down)) }
   fn move_door(side: Side, start: Offset) { edits.redraw(sketch.with_door_in(@store, side, start)) }
   fn set_opening(opening: DoorWidth) {
     edits.redraw(sketch.with_door(@store, @store.floor.door.side, @store.floor.door.start, opening))
@@ -177,11 +176,11 @@ view RoomForm() {
     <div class="fields">
       <label>
         "West to east (cm)"
-        <input type="number" value={width} on.change={resize(value, depth)}/>
+        <input type="number" value={width} on.change={edits.resize(value, depth)}/>
       </label>
       <label>
         "North to south (cm)"
-        <input type="number" value={depth} on.change={resize(width, value)}/>
+        <input type="number" value={depth} on.change={edits.resize(width, value)}/>
       </label>
     </div>
     <div class="fields thirds">

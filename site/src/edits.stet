@@ -1,11 +1,14 @@
 // The changes to the drawing that several controls share.
 import widgets/toasts
 import ./cabinet { Cabinet }
+import ./floor { Span }
 import ./room { Room }
 import ./session
 import ./sketch { Thing }
 
 pub fn redraw(drawing: Room) { warn_if_ticks_go(() => session.redraw(drawing)) }
+
+pub fn resize(width: Span, depth: Span) { warn_if_ticks_go(() => session.resize(width, depth)) }
 
 fn warn_if_ticks_go(make_change: fn()) {
   had_ticks = not session.current.done.is_empty()

@@ -1,7 +1,8 @@
 // Everything that's saved: the drawing, the helpers, the steps that are done and those still to do.
 import json { Json }
 import ./cabinet { Cabinet, Crew, Pose }
-import ./floor { DoorWidth, Patch, Side }
+import ./floor { DoorWidth, Patch, Side, Span }
+import ./moves { Move, as_moves, moves_without, steps_in }
 import ./plan { Plan }
 import ./removal { lacks, steps_without }
 import ./retracing { can_retrace }
@@ -11,15 +12,18 @@ import ./sketch
 pub type Outlook = unsearched | planned | stuck
 pub Outlook is Json
 
-// `room` is how things stand now, after the `done` steps. `ahead` is only what the search last
-// proposed, so the page gets its steps from `plan`, which checks them.
+// `room` is how things stand now, after the `earlier` moves and then the `done` steps. `ahead` is
+// only what the search last proposed, so the page gets its steps from `plan`, which checks them.
 pub type Job {
   pub readonly room: Room,
   pub readonly crew: Crew = Crew {},
+  pub readonly earlier: List<Move> = [],
   pub readonly done: List<Step> = [],
   pub ahead: List<Step> = [],
   pub outlook: Outlook = :unsearched,
-} where done.all(step => step.cabinet < room.cabinets.size)
+}
+  where done.all(step => step.cabinet < room.cabinets.size)
+    and earlier.all(move => move.step.cabinet < room.cabinets.size)
   // Each ticked step ends where its cabinet's next one starts, or else where that cabinet is now.
   // allow(slow-guard): each look stops at that cabinet's next step, so it's one pass per cabinet.
   claim every index, step in @done {
@@ -34,6 +38,9 @@ fn pose_before(steps: [Step], room: Room, cabinet: Size) -> Pose {
 }
 
 pub fn Job.new(room: Room) -> Job { Job { room } }
+
+// Every move that's remembered, whether it was ticked or drawn.
+pub fn Job.history(self) -> List<Step> { steps_in(@earlier) + @done }
 
 pub fn Job.plan(self) -> Plan {
   claim result.rooms[0] == @room and result.crew == @crew
@@ -140,16 +147,21 @@ pub fn Job.set_crew(edit self, crew: Crew) {
 }
 
 // The ticks are kept if the walls and every cabinet are still where they were. Otherwise they no
-// longer lead to what's drawn, and are dropped, though each cabinet still knows its home.
+// longer lead to what's drawn, and are cleared, though they're remembered for the way back.
 pub fn Job.redraw(edit self, room: Room) {
   spec is_unmoved = every index, cabinet in (old @room).cabinets {
     index < room.cabinets.size and room.cabinets[index].pose == cabinet.pose
   }
 
   claim if is_unmoved and room.floor.area() == (old @room).floor.area() {
-    @done == old @done
+    @done == old @done and @earlier == old @earlier
   } else {
     @done.is_empty()
+  }
+
+  // No move is forgotten while a cabinet is out of its place.
+  claim if room.cabinets.size >= (old @room).cabinets.size and not room.is_tidy() {
+    @history() == old @history() + moves.corrections(old @room, room, old @history())
   }
 
   claim @room == room and @crew == old @crew and @ahead == old @ahead
@@ -160,8 +172,30 @@ pub fn Job.redraw(edit self, room: Room) {
   }
 
   if room == @room { return }
-  done: List<Step> = if is_still_in_place(@room, room) { @done } else { [] }
-  self = Job { ..self, room, done, outlook: :unsearched }
+  if is_still_in_place(@room, room) {
+    self = Job { ..self, room, outlook: :unsearched }
+  } else {
+    self = Job { ..self, room, earlier: @moves_to(room), done: [], outlook: :unsearched }
+  }
+}
+
+// There's nothing to remember once all is in its place, and no telling which cabinet is which in a
+// drawing that has lost some.
+fn Job.moves_to(self, room: Room) -> List<Move> {
+  if room.strays().is_empty() or room.cabinets.size < @room.cabinets.size { return [] }
+  corrections = moves.corrections(@room, room, @history())
+  @earlier + as_moves(@done) + as_moves(corrections, is_correction: true)
+}
+
+pub fn Job.resize(edit self, width: Span, depth: Span) {
+  drawing = sketch.resized(@room, width, depth)
+
+  // The room may have grown over the cabinet that has left.
+  if drawing.cabinets.size < @room.cabinets.size and @room.wanted is some(left) {
+    @remove_cabinet(left)
+  }
+
+  @redraw(drawing)
 }
 
 // Replaces a cabinet with an edited one.
@@ -186,6 +220,24 @@ pub fn Job.change_cabinet(edit self, index: Size, cabinet: Cabinet) {
 // Whether undoing the ticked steps would put everything back. If so, every plan does.
 spec fn Job.has_way_back(self) -> Bool { can_retrace(@room, @crew, @done) }
 
+// The same, for undoing the corrections and the ticks that they cleared too.
+spec fn Job.has_long_way_back(self) -> Bool { can_retrace(@room, @crew, @history()) }
+
+fn redrawn(take job: Job, drawing: Room) -> Job {
+  job.redraw(drawing)
+  job
+}
+
+// Drawing a parked cabinet one push or one turn from where it was never loses the way back.
+pub proof fn a_correction_keeps_the_way_back(job: Job, step: Step) {
+  require job.has_long_way_back() and moves.moves_a_parked_one(job.room, step)
+  require job.room.allows(step, job.crew)
+
+  claim redrawn(job, job.room.after(step)).has_long_way_back()
+
+  retracing.a_step_can_be_retraced(job.room, job.crew, job.history(), step)
+}
+
 // The other cabinets keep their ticks, since those may be the only record of how to put them back.
 pub fn Job.remove_cabinet(edit self, index: Size) {
   require index < @room.cabinets.size
@@ -193,6 +245,7 @@ pub fn Job.remove_cabinet(edit self, index: Size) {
   claim @room == sketch.without(old @room, :cabinet(index)) and @crew == old @crew
   claim @done == steps_without(old @done, index) and @outlook == :unsearched
   claim if (old self).has_way_back() { @has_way_back() }
+  claim if (old self).has_long_way_back() { @has_long_way_back() }
 
   room = sketch.without(@room, :cabinet(index))
   proof the_rest_join_up(@done, @room, room, index)
@@ -200,7 +253,12 @@ pub fn Job.remove_cabinet(edit self, index: Size) {
     removal.the_way_back_stays_open(@room, room, index, @crew, @done)
   }
 
-  self = Job { ..self, room, done: steps_without(@done, index), outlook: :unsearched }
+  proof if @has_long_way_back() {
+    removal.the_way_back_stays_open(@room, room, index, @crew, @history())
+  }
+
+  (earlier, done) = (moves_without(@earlier, index), steps_without(@done, index))
+  self = Job { ..self, room, earlier, done, outlook: :unsearched }
 }
 
 // Chooses the cabinet to get out. If the last one has left, it's taken off the drawing, and once
@@ -210,6 +268,7 @@ pub fn Job.want(edit self, index: Size) {
 
   claim @room.wanted is some(wanted) and @room.cabinets[wanted] == (old @room).cabinets[index]
   claim if (old self).has_way_back() { @has_way_back() }
+  claim if (old self).has_long_way_back() { @has_long_way_back() }
 
   left = if @room.is_wanted_out() and @room.wanted != index { @room.wanted } else { none }
   chosen = Room { ..@room, wanted: index }
@@ -218,10 +277,15 @@ pub fn Job.want(edit self, index: Size) {
     prove steps_without(@done, @room.cabinets.size) == @done
   }
 
+  proof if @has_long_way_back() {
+    removal.the_way_back_stays_open(@room, chosen, @room.cabinets.size, @crew, @history())
+    prove steps_without(@history(), @room.cabinets.size) == @history()
+  }
+
   @redraw(chosen)
   if left is some(last) {
     @remove_cabinet(last)
-    if @room.strays().is_empty() { @done = [] }
+    if @room.strays().is_empty() { (@earlier, @done) = ([], []) }
   }
 }
 

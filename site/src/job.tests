@@ -84,8 +84,22 @@ test "a saved job is refused if its ticks don't join up with each other, or with
 test "ticks don't outlast a change in the room's size, since they may have gone outside it" {
   var job = planned()
   job.tick()
-  job.redraw(sketch.resized(job.room, 390, 400))
+  job.resize(390, 400)
   expect job.done == []
+}
+
+test "cleared ticks are remembered through a removal, and forgotten once all is in its place" {
+  var job = planned()
+  job.tick()
+  job.tick()
+  job.redraw(sketch.with_corner(job.room, :cabinet(1), 175, 260))
+  slip = step(1, at(200, 300), at(205, 300))
+  expect job.done == [] and job.history() == [aside, out, slip]
+  expect json.try_decode<Job>(json.encode(job).replace(`"cabinet":0`, `"cabinet":2`)) is none
+  job.resize(400, 500)
+  expect job.history() == [aside, slip].map(it => Step { ..it, cabinet: 0 })
+  job.redraw(sketch.with_corner(job.room, :cabinet(0), 20, 260))
+  expect job.history() == []
 }
 
 test "choosing the next cabinet drops the one that has left, and the ticks once all are back" {
@@ -148,7 +162,7 @@ fn happen(edit job: Job, event: Event) {
       job.redraw(sketch.shifted(job.room, :cabinet(index), dx, dy))
     :remove(index) if index < count => job.remove_cabinet(index)
     :want(index) if index < count => job.want(index)
-    :resize(size) => job.redraw(sketch.resized(job.room, 200 + 50 * size, 300))
+    :resize(size) => job.resize(200 + 50 * size, 300)
     :add_cabinet(x, y) => {
       added = sketch.with_new_cabinet(job.room, sketch.fitted(job.room.floor, x, y, 40, 40))
       job.redraw(added?.0 else panic("the room isn't full"))
@@ -171,14 +185,15 @@ fn happen(edit job: Job, event: Event) {
 }
 
 // Searches if the page would, and returns false if the job refused what was found.
-fn replan(edit job: Job) -> Bool {
+fn replan(edit job: Job, effort: Int = 60_000) -> Bool {
   if not job.needs_search() { return true }
   found = planner.best_steps(Request {
     room: job.room,
     crew: job.crew,
+    earlier: job.earlier,
     done: job.done,
     ahead: job.ahead,
-    effort: 60_000,
+    effort,
   })
 
   job.settle(found)
@@ -288,7 +303,7 @@ fn wandered(take room: Room, crew: Crew, edit rng: Rng) -> Room {
 
 test "however parked cabinets are corrected, all are put back if those could be pushed back" {
   set_time_limit(3m)
-  (number, seed) = (each(0..4), each(0..8))
+  (number, seed, keeps_plan) = (each(0..4), each(0..8), each(true, false))
   var job = tangled(number), rng = random.new(seed)
   for _ in 0..4 {
     for _ in 0..rng.below(job.ahead.size / 2 + 1) { job.tick() }
@@ -302,7 +317,10 @@ test "however parked cabinets are corrected, all are put back if those could be 
       drawing.cabinets[index].pose = real.cabinets[index].pose
       job.redraw(drawing)
       job = json.decode<Job>(json.encode(job))
-      expect replan(edit job)
+
+      // The last plan is often a way back in itself, which would hide a fault in the others.
+      if not keeps_plan and job.room.is_wanted_out() { job.ahead = [] }
+      expect replan(edit job, effort: 600_000)
     }
 
     expect job.outlook == :planned and job.plan().end().strays() == []

@@ -2,30 +2,41 @@
 import ./cabinet { Crew, Helpers, max_helpers }
 import ./clearing { Shuffler }
 import ./draft { Draft, Score, others_moved }
+import ./moves { Move, steps_in }
 import ./plan { Plan, followed }
 import ./retracing { can_retrace }
 import ./room { Room, Step }
 import ./route { Meter }
 import ./snag
 import ./trips
+import ./unwinding
 
 // Up to about a second's work, in the units of a Meter.
 pub const usual_effort = 24_000_000
 
-// `done` has the steps that led to this room, and `ahead` those of the last plan, if there was one.
+// `earlier` and then `done` have the moves that led to this room, and `ahead` those of the last
+// plan, if there was one.
 pub data Request {
   room: Room,
   crew: Crew,
+  earlier: List<Move> = [],
   done: List<Step> = [],
   ahead: List<Step> = [],
   effort: Int = usual_effort,
+}
+
+spec fn Request.history(self) -> [Step] { steps_in(@earlier) + @done }
+
+// Whether undoing the ticks would put everything back, alone or with all that came before them.
+spec fn Request.has_way_back(self) -> Bool {
+  can_retrace(@room, @crew, @done) or can_retrace(@room, @crew, @history())
 }
 
 // The last plan is kept if it still works, unless a new one is better by more than its distances.
 // So a small edit doesn't change the steps on someone who's following them.
 export fn best_steps(request: Request) -> List<Step>? {
   // If the steps so far could be undone, any plan that the page accepts puts everything back.
-  claim if can_retrace(request.room, request.crew, request.done)
+  claim if request.has_way_back()
       and result is some(steps)
       and as_way_out(request, steps) is some(whole) {
     whole.room.is_tidy()
@@ -33,7 +44,7 @@ export fn best_steps(request: Request) -> List<Step>? {
 
   if snag.find(request.room, request.crew) is not none { return none }
 
-  kept = as_way_out(request, request.ahead)
+  kept = as_way_out(request, request.ahead) else resumed(request)
   proposed = search(request)
   found = if proposed is some(steps) { as_way_out(request, steps) } else { none }
   if found is none and kept is some(last) and last.room.strays().is_empty() { return last.steps }
@@ -52,9 +63,13 @@ export fn best_steps(request: Request) -> List<Step>? {
 spec fn is_way_out(cleared: Draft, request: Request) -> Bool {
   cleared.comes_from(request.room)
     and (cleared.room.wanted is none or cleared.room.is_wanted_out())
-    and if can_retrace(request.room, request.crew, request.done) {
-      can_retrace(cleared.room, request.crew, request.done + cleared.steps)
-    }
+    and stays_open(cleared, request, request.done)
+    and stays_open(cleared, request, request.history())
+}
+
+spec fn stays_open(cleared: Draft, request: Request, past: [Step]) -> Bool {
+  not can_retrace(request.room, request.crew, past)
+    or can_retrace(cleared.room, request.crew, past + cleared.steps)
 }
 
 // Returns none unless the rules allow all of these steps, and they get any wanted cabinet out.
@@ -69,8 +84,24 @@ fn as_way_out(request: Request, steps: [Step]) -> Draft? {
     retracing.no_plan_shuts_the_way_back(checked, request.done, checked.steps.size)
   }
 
+  proof if can_retrace(request.room, request.crew, request.history()) {
+    retracing.no_plan_shuts_the_way_back(checked, request.history(), checked.steps.size)
+  }
+
   draft = Draft { room: checked.end(), steps: checked.steps }
   if draft.score().still_inside == 0 and checked.steps.size == steps.size { draft } else { none }
+}
+
+// After a correction, the last plan may still work if the cabinets are first pushed back to where
+// it expects them.
+fn resumed(request: Request) -> Draft? {
+  claim if result is some(cleared) { is_way_out(cleared, request) }
+
+  if request.earlier.is_empty() { return none }
+
+  var shuffler = Shuffler(request.crew, request.effort / 8)
+  pushes = unwinding.to_start_of(request.ahead, request.room, edit shuffler)
+  as_way_out(request, pushes + request.ahead)
 }
 
 // Steps that get the wanted cabinet out, and put nothing back.
@@ -89,7 +120,7 @@ fn finished(cleared: Draft, request: Request) -> Draft {
   proved require is_way_out(cleared, request)
 
   claim result.comes_from(request.room)
-  claim if can_retrace(request.room, request.crew, request.done) { result.is_complete() }
+  claim if request.has_way_back() { result.is_complete() }
 
   var meter = Meter {}
   whole = put_back(cleared, request, edit meter)
@@ -98,21 +129,38 @@ fn finished(cleared: Draft, request: Request) -> Draft {
 
 // Retracing is enough, unless the rules have tightened or a cabinet was carried somewhere by hand.
 fn put_back(cleared: Draft, request: Request, edit meter: Meter) -> Draft {
+  proved require is_way_out(cleared, request)
+
+  claim result.comes_from(request.room)
+  claim if request.has_way_back() { result.is_complete() }
+
   retraced = trips.retraced(cleared, request.done, request.crew, edit meter)
-  if retraced.room.strays().is_empty() { return retraced }
+  prove if request.earlier.is_empty() { request.history() == request.done }
+  if retraced.is_finished() { return retraced }
 
   // Of these three, only the last is sure to leave in place each cabinet that's in place now.
   partway = trips.retraced(cleared, since_in_place(request), request.crew, edit meter)
-  better(
+  var best = better(
     better(
       trips.sent_home(retraced, request.crew, edit meter),
       trips.sent_home(cleared, request.crew, edit meter),
     ),
     trips.sent_home(partway, request.crew, edit meter),
   )
+  if request.earlier.is_empty() or best.is_finished() { return best }
+
+  // The way back lies through ticks that were cleared. Undoing each correction just as it was drawn
+  // is sure to work if the rules allow that, but it takes a search to undo any others.
+  history = steps_in(request.earlier) + request.done
+  best = better(best, trips.retraced(cleared, history, request.crew, edit meter))
+  var shuffler = Shuffler(request.crew, request.effort / 4)
+  better(best, unwinding.undone(retraced, request.earlier, edit shuffler))
 }
 
 fn better(take first: Draft, take second: Draft) -> Draft {
+  claim result == old first or result == old second
+  claim if (old first).is_complete() or (old second).is_complete() { result.is_complete() }
+
   if second.score() < first.score() { second } else { first }
 }
 

@@ -83,6 +83,23 @@ test "a plan that left a cabinet out is finished when the helper is back, even i
   expect end.is_wanted_out() and end.strays() == []
 }
 
+test "after a correction, the last plan is taken up again if no new way is found" {
+  var start = copy corridor
+  start.floor.patches[1] = wall(60, 320, 120, 400)
+  start.cabinets.push(rack(30, 280))
+  (next, slip) = (step(2, at(30, 280), at(90, 280)), step(1, at(90, 200), at(85, 200)))
+  request = Request {
+    room: start.after(aside).after(slip),
+    crew: Crew {},
+    earlier: moves.as_moves([aside]) + moves.as_moves([slip], is_correction: true),
+    ahead: [next, out, next.reversed(), aside.reversed()],
+    effort: 0,
+  }
+
+  expect best_steps(Request { ..request, ahead: [] }) is none
+  expect best_steps(request) == some([slip.reversed()] + request.ahead)
+}
+
 test "every plan ends with the cabinet out and all the others home" {
   set_time_limit(120s)
   seed = each(0..56)
@@ -159,7 +176,8 @@ test "any room that a file could hold is planned within the rules, or not at all
 ) {
   set_time_limit(120s)
   done = request.done.filter(it => it.cabinet < request.room.cabinets.size)
-  if best_steps(Request { ..request, done, effort: 50_000 }) is some(steps) {
+  earlier = request.earlier.filter(it => it.step.cabinet < request.room.cabinets.size)
+  if best_steps(Request { ..request, earlier, done, effort: 50_000 }) is some(steps) {
     expect Plan.checked(request.room, request.crew, steps).steps == steps
   }
 }

@@ -47,7 +47,7 @@ pub proof fn no_plan_shuts_the_way_back(plan: Plan, done: [Step], count: Size) {
   }
 }
 
-proof fn a_step_can_be_retraced(room: Room, crew: Crew, done: [Step], step: Step) {
+pub proof fn a_step_can_be_retraced(room: Room, crew: Crew, done: [Step], step: Step) {
   require step.cabinet < room.cabinets.size and room.allows(step, crew)
   require can_retrace(room, crew, done)
 

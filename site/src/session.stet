@@ -6,6 +6,7 @@ import extra/undo
 import widgets/toasts
 import ./cabinet { Cabinet, Crew }
 import ./examples { Example }
+import ./floor { Span }
 import ./job { Job }
 import ./outline
 import ./planner { Offer, Request, usual_effort }
@@ -64,6 +65,7 @@ pub fn redo_last() {
 pub fn open(fresh: Job) { change(it => it = copy fresh) }
 pub fn set_crew(crew: Crew) { change(it => it.set_crew(crew)) }
 pub fn redraw(drawing: Room) { change(it => it.redraw(drawing)) }
+pub fn resize(width: Span, depth: Span) { change(it => it.resize(width, depth)) }
 
 // In each of these three, another tab may just have removed the cabinet.
 pub fn change_cabinet(index: Size, edited: Cabinet) {
@@ -95,6 +97,7 @@ fn request_for(asked: Job) -> Request {
   Request {
     room: asked.room,
     crew: asked.crew,
+    earlier: asked.earlier,
     done: asked.done,
     ahead: asked.ahead,
     effort: @effort,
