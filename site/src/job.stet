@@ -249,6 +249,8 @@ pub fn Job.remove_cabinet(edit self, index: Size) {
 
   room = sketch.without(@room, :cabinet(index))
   proof the_rest_join_up(@done, @room, room, index)
+
+  // With one cabinet fewer, each step of either way back is still allowed.
   proof if @has_way_back() {
     removal.the_way_back_stays_open(@room, room, index, @crew, @done)
   }

@@ -135,7 +135,6 @@ fn put_back(cleared: Draft, request: Request, edit meter: Meter) -> Draft {
   claim if request.has_way_back() { result.is_complete() }
 
   retraced = trips.retraced(cleared, request.done, request.crew, edit meter)
-  prove if request.earlier.is_empty() { request.history() == request.done }
   if retraced.is_finished() { return retraced }
 
   // Of these three, only the last is sure to leave in place each cabinet that's in place now.

@@ -96,12 +96,5 @@ proof fn no_spot_bears_more(room: Room, emptier: Room, gone: Size, spot: Rect) {
 
   claim emptier.load_on(spot) <= room.load_on(spot)
 
-  if gone < room.cabinets.size {
-    prove emptier.cabinets == room.cabinets.without(gone)
-    sum_without(room.cabinets, gone, it => room.weight_on(spot, it))
-  } else {
-    prove emptier.cabinets == room.cabinets
-  }
-
-  sum_same(emptier.cabinets, it => emptier.weight_on(spot, it), it => room.weight_on(spot, it))
+  if gone < room.cabinets.size { prove emptier.cabinets == room.cabinets.without(gone) }
 }

@@ -69,7 +69,6 @@ pub fn Room.weight_on(self, spot: Rect, cabinet: Cabinet) -> Int {
 pub fn Room.load_on(self, spot: Rect) -> Int {
   claim 0 <= result <= 9999 * @cabinets.size
 
-  proof sum_bounds(@cabinets, it => @weight_on(spot, it), 0, 9999)
   @cabinets.sum(it => @weight_on(spot, it))
 }
 

@@ -28,8 +28,6 @@ proof fn the_check_weighs_it_all(room: Room, mover: Size, spot: Rect) {
 
   claim room.load_with(spot, room.cabinets[mover]) == weight_with(room, mover, spot)
   claim room.load_on(spot) == weight_on(room, room.cabinets, spot)
-
-  sum_without(room.cabinets, mover, it => room.weight_on(spot, it))
 }
 
 // Whether a cabinet has to keep off the square centimetre at (x, y), because it has an inner wall,
@@ -163,9 +161,7 @@ pub proof fn no_step_overloads_the_floor(
 
   mover = room.cabinets[step.cabinet]
   the_check_weighs_it_all(room, step.cabinet, spot)
-  the_check_weighs_it_all(next, step.cabinet, spot)
   prove next.cabinets.without(step.cabinet) == room.cabinets.without(step.cabinet)
-  prove weight_with(next, step.cabinet, spot) == weight_with(room, step.cabinet, spot)
   a_sweep_covers_both_ends(step, mover, spot)
 }
 

@@ -81,9 +81,4 @@ pub proof fn holds_rect(circle: Circle, across: Int, down: Int, spot: Rect) {
   spec gap_x = max(0, max(spot.left - circle.x, circle.x - spot.right))
   spec gap_y = max(0, max(spot.top - circle.y, circle.y - spot.bottom))
   claim if gap_x < across and gap_y < down { circle.overlaps(spot) }
-
-  if gap_x < across and gap_y < down {
-    squares_keep_order(gap_x, across)
-    squares_keep_order(gap_y, down)
-  }
 }
