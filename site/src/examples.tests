@@ -1,5 +1,6 @@
 import ./cabinet { Crew }
 import ./draft { others_moved }
+import ./fixtures { at, step }
 import ./plan { Plan }
 import ./planner { Request }
 
@@ -20,4 +21,21 @@ test "each example gets its cabinet out, and the rest back, and moves few" {
   end = Plan.checked(start, Crew {}, steps).end()
   expect end.is_wanted_out() and end.strays() == []
   expect others_moved(start, steps).size <= most_moved
+}
+
+test "the cellar is finished from any point in a plan that would go on to overload its weak spot" {
+  set_time_limit(3m)
+  stops: List<(Size, Int, Int)> = [
+    (3, 140, 140), (2, 210, 150), (1, 280, 140), (0, 350, 140), (0, 350, 60),
+    (1, 500, 140), (2, 210, 220), (3, 420, 140), (4, 130, 150),
+  ]
+  var request = Request { room: Example.cellar.room(), crew: Crew {}, effort: 3_000_000 }
+  for (index, x, y) in stops[..each(1..=9)] {
+    made = step(index, request.room.cabinets[index].pose, at(x, y))
+    request.room = request.room.after(made)
+    request.done.push(made)
+  }
+
+  end = Plan.checked(request.room, Crew {}, planner.best_steps(request) else []).end()
+  expect end.is_wanted_out() and end.strays() == []
 }
