@@ -6,8 +6,8 @@ import random { Rng }
 import ./cabinet { Cabinet, Crew, Pose }
 import ./chart { Toll, barred }
 import ./draft { Draft }
-import ./floor { Patch, grid }
-import ./geometry { Sweep }
+import ./floor { Floor, Patch, grid }
+import ./geometry { Rect, Sweep }
 import ./room { Room, Step, max_cabinets }
 import ./route { Goal, Meter }
 
@@ -46,7 +46,10 @@ pub fn Shuffler.find_way_out(edit self, room: Room, wanted: Size) -> Draft? {
       draft.follow(best.steps[..@rng.below(max(best.steps.size, 1))])
     }
 
-    for _ in 0..@rng.below(3) { @make_stop(edit draft, wanted, :out) }
+    // The shortest step off a route is often backward, which lets nothing past. So while there's no
+    // way out, every fourth attempt steps aside instead.
+    sideways = not best.room.is_wanted_out() and failures % 4 == 1
+    for _ in 0..@rng.below(3) { @make_stop(edit draft, wanted, :out, sideways: sideways) }
 
     // Tolls alone would never choose a way that moves many over one whose cabinet won't go. So
     // while there's no way out, every fourth attempt goes on to other routes until none is left.
@@ -84,7 +87,13 @@ pub fn Shuffler.find_way_home(edit self, room: Room) -> Draft? {
 // In a tight room the only free floor may be where the wanted cabinet stands. So it goes part of
 // the way, or steps off its route, and others can then be parked behind it. Or it leaves the weak
 // floor that it's on, so that they can cross that.
-fn Shuffler.make_stop(edit self, edit draft: Draft, index: Size, end: Goal) {
+fn Shuffler.make_stop(
+  edit self,
+  edit draft: Draft,
+  index: Size,
+  end: Goal,
+  sideways: Bool = false,
+) {
   tolls = @tolls(draft.room, [])
   steps = route.cheapest(draft.room, index, end, tolls, edit @meter) else return
   last = @rng.below(steps.size)
@@ -94,10 +103,26 @@ fn Shuffler.make_stop(edit self, edit draft: Draft, index: Size, end: Goal) {
   } else if @rng.chance(0.7) {
     :at(@somewhere_along(steps[last]))
   } else {
-    :clear_of(draft.room.sweeps(steps[..=last]))
+    sweeps = draft.room.sweeps(steps[..=last])
+    :clear_of(
+      if sideways {
+        sweeps + [aisle_of(steps[last], sweeps[last], draft.room.floor)]
+      } else {
+        sweeps
+      }
+    )
   }
 
   _ = @bring(edit draft, index, goal)
+}
+
+// The floor that a step would pass over if it ran from wall to wall.
+fn aisle_of(step: Step, sweep: Sweep, floor: Floor) -> Sweep {
+  if step.heading() is :north | :south {
+    :lane(Rect { ..sweep.bounds(), top: 0, bottom: floor.depth })
+  } else {
+    :lane(Rect { ..sweep.bounds(), left: 0, right: floor.width })
+  }
 }
 
 fn Shuffler.somewhere_along(edit self, step: Step) -> Pose {
