@@ -70,3 +70,11 @@ test "a cabinet that's drawn in a wall by mistake still has its way back, once t
   correct(tab, 1, "From north wall (cm)", 244)
   expect reason(tab) == "" and finish(tab) == at_home
 }
+
+test "many small corrections don't add a step each" {
+  tab = parked_behind()
+  correct(tab, 1, "From west wall (cm)", 180)
+  count = steps_to_do(tab).size
+  for left in 170..176 { correct(tab, 1, "From west wall (cm)", left) }
+  expect steps_to_do(tab).size == count
+}

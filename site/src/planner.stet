@@ -101,7 +101,14 @@ fn resumed(request: Request) -> Draft? {
 
   var shuffler = Shuffler(request.crew, request.effort / 8)
   pushes = unwinding.to_start_of(request.ahead, request.room, edit shuffler)
-  as_way_out(request, pushes + request.ahead)
+  whole = try as_way_out(request, pushes + request.ahead)
+
+  // Otherwise each correction would add another step to it.
+  var meter = Meter {}
+  as_way_out(
+    request,
+    trips.tidied(request.room, whole, request.crew, edit meter, request.effort / 8).steps,
+  )
 }
 
 // Steps that get the wanted cabinet out, and put nothing back.
