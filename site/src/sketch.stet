@@ -192,7 +192,11 @@ pub fn with_door(room: Room, side: Side, start: Int, width: DoorWidth) -> Room {
 
 // The door stays where it is if that wall is too short for it.
 pub fn with_door_in(room: Room, side: Side, start: Int) -> Room {
-  claim result.floor.door.width == room.floor.door.width
+  spec door = result.floor.door
+  claim door.width == room.floor.door.width
+  claim if 0 <= start <= wall_length(side, room.floor.width, room.floor.depth) - door.width {
+    door.side == side and door.start == start
+  }
 
   if not room.floor.can_have_door(side) { return room }
   with_door(room, side, start, room.floor.door.width)
