@@ -30,6 +30,8 @@ pub fn undone(take draft: Draft, earlier: [Move], edit shuffler: Shuffler) -> Dr
   crew = shuffler.crew
   var best = draft, end = earlier.size
   while end > 0 and not best.is_finished() {
+    invariant draft.carries_on(old draft) and best.carries_on(old draft)
+
     corrected = (earlier[..end].find_last_where(move => not move.is_correction) else -1) + 1
     ticked = (earlier[..corrected].find_last_where(move => move.is_correction) else -1) + 1
     (ticks, corrections) = (steps_in(earlier[ticked..corrected]), steps_in(earlier[corrected..end]))
