@@ -71,7 +71,11 @@ The proofs stop at these values and texts. They don't cover a call that panics, 
 The brief left these open, and the owner has settled only some, so check them against your store.
 
 - **The weights that a helper can move are guesses:** 200 kg each on wheels, and 70 kg without. A turn takes as many people as a push. Working wheels are taken to swivel.
-- **No room is left for people, or for error.** A cabinet may brush past another, and nobody checks that there's somewhere to stand and push. Draw things a little large to allow for that.
+- **Room for a person** is 20 to 100 cm, or 0 for no check. A person is a square of that size, lined up with the walls, who comes in by the door, may stand in the doorway, and fits any gap that's at least that wide. Walls and cabinets stop them, but weak floor and the cabinet that has left don't.
+- A cabinet is reached if a person can walk to a place that's flush against at least 20 cm of one of its sides. One place is enough, however many helpers it takes. Each step's cabinet has to be reached before the step and, unless it leaves, after it. So a cabinet may be moved just to let people by, and is then put back like any other.
+- **The margin** is 0 to 30 cm, and never forbids a step. A step is tight if it passes nearer than that to a wall, the door frame, another cabinet or floor that's too weak for it. A push is measured sideways from the strip that it sweeps, so what's only ahead or behind doesn't count. A turn is measured from its circle, and rounded down.
+- Avoiding a tight step is worth two more steps, but never worth moving another cabinet. Where a gap or the door is too narrow for the margin, the plan aims for its middle.
+- Both settings are saved with the room, and changing either keeps the ticks. An empty room and the society's store start with 40 and 5, the cellar and the barn with 0 and 5, and a room that was saved before there were settings with 0 and 0.
 - **A weak spot's limit is for all that's on it at once,** but doesn't count the people. Each cabinet with any part on it counts with its whole weight, and the moving one counts wherever its push or its turning circle reaches. Exactly the limit is allowed, and each drawn spot is judged by itself, even where two overlap.
 - A cabinet may be moved off a weak spot just to let another cross, and is then put back like any other. If a spot is over its limit as things stand, no cabinet on it is moved, and the Plan tab warns of it.
 - Pushes run parallel to the walls, for any whole number of centimetres. A cabinet gets through any gap that's at least as wide as it is, and an odd size counts as the next even one.
