@@ -42,6 +42,40 @@ pub fn Rect.joined(self, other: Rect) -> Rect {
   }
 }
 
+// Whether they overlap, or share some of an edge. Meeting at a corner isn't enough.
+pub fn Rect.adjoins(self, other: Rect) -> Bool {
+  across = min(@right, other.right) - max(@left, other.left)
+  down = min(@bottom, other.bottom) - max(@top, other.top)
+  across >= 0 and down >= 0 and across + down > 0
+}
+
+pub spec fn any_covers(rects: [Rect], x: Int, y: Int) -> Bool {
+  any rect in rects { rect.covers(x, y) }
+}
+
+// What's left of these rectangles once a hole is cut in them.
+pub fn without(rects: [Rect], hole: Rect) -> List<Rect> {
+  claim every x: Int {
+    every y: Int { any_covers(result, x, y) == (any_covers(rects, x, y) and not hole.covers(x, y)) }
+  }
+
+  var left = List<Rect>()
+  for rect in rects {
+    if not rect.overlaps(hole) {
+      left.push(rect)
+      continue
+    }
+
+    beside = Rect { ..rect, top: max(rect.top, hole.top), bottom: min(rect.bottom, hole.bottom) }
+    if rect.top < hole.top { left.push(Rect { ..rect, bottom: hole.top }) }
+    if hole.bottom < rect.bottom { left.push(Rect { ..rect, top: hole.bottom }) }
+    if rect.left < hole.left { left.push(Rect { ..beside, right: hole.left }) }
+    if hole.right < rect.right { left.push(Rect { ..beside, left: hole.right }) }
+  }
+
+  left
+}
+
 // Four walls of this thickness, which fit tightly round it.
 pub fn Rect.walls(self, thickness: Cm) -> List<Rect> {
   around = Rect {

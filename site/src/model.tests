@@ -1,6 +1,8 @@
-// A slow, plain answer to whether a cabinet can get out. It tries every whole centimetre, and does
-// its own geometry, so that it shares no mistake with the search or the rules.
+// Slow, plain answers to whether a cabinet can get out, and whether a person can get to it. They try
+// every whole centimetre, and do their own geometry, so that they share no mistake with the search
+// or the rules.
 import ./cabinet { Cabinet }
+import ./floor { Side }
 import ./geometry { Rect }
 import ./room { Room }
 
@@ -78,4 +80,78 @@ pub fn can_leave(start: Room) -> Bool {
   }
 
   false
+}
+
+// Whether a person whose north-west corner is here is clear of every wall and cabinet.
+pub fn can_stand(start: Room, x: Int, y: Int) -> Bool {
+  (width, depth, door, size) = (start.floor.width, start.floor.depth, start.floor.door, start.person)
+  is_in_line = match door.side {
+    :north | :south => door.start <= x and x + size <= door.start + door.width
+    :west | :east => door.start <= y and y + size <= door.start + door.width
+  }
+
+  for (side, is_past) in [
+    (Side.north, y < 0),
+    (Side.west, x < 0),
+    (Side.south, y + size > depth),
+    (Side.east, x + size > width),
+  ] {
+    if is_past and not (side == door.side and is_in_line) { return false }
+  }
+
+  for patch in start.floor.patches {
+    if patch.ground is :wall and is_under(patch.rect, x, y, size) { return false }
+  }
+
+  for cabinet in start.cabinets {
+    it = floor_under(cabinet)
+    if is_under(it, x, y, size) and not has_left(start, it) { return false }
+  }
+
+  true
+}
+
+fn is_under(it: Rect, x: Int, y: Int, size: Int) -> Bool {
+  it.left < x + size and x < it.right and it.top < y + size and y < it.bottom
+}
+
+fn has_left(start: Room, it: Rect) -> Bool {
+  it.right < 0 or it.bottom < 0 or it.left > start.floor.width or it.top > start.floor.depth
+}
+
+// Whether a person there is flush against 20 cm of one of this cabinet's sides.
+pub fn touches(start: Room, index: Size, x: Int, y: Int) -> Bool {
+  (it, size) = (floor_under(start.cabinets[index]), start.person)
+  across = min(x + size, it.right) - max(x, it.left)
+  down = min(y + size, it.bottom) - max(y, it.top)
+  (across == 0 and down >= 20) or (down == 0 and across >= 20)
+}
+
+// For each cabinet, whether a person can walk up to it from outside, a centimetre at a time.
+pub fn reached(start: Room) -> List<Bool> {
+  (width, depth, door) = (start.floor.width, start.floor.depth, start.floor.door)
+  var waiting = List.filled_by(door.width, along => match door.side {
+    :north => (door.start + along, -120)
+    :south => (door.start + along, depth + 20)
+    :west => (-120, door.start + along)
+    :east => (width + 20, door.start + along)
+  })
+
+  var found = List.filled(start.cabinets.size, false)
+  var seen = List.filled((width + 141) * (depth + 141), false)
+  while waiting.pop() is some((x, y)) {
+    if not (-120 <= x <= width + 20 and -120 <= y <= depth + 20) { continue }
+    number = (y + 120) * (width + 141) + x + 120
+    if seen[number] { continue }
+    seen[number] = true
+    if not can_stand(start, x, y) { continue }
+
+    for index in 0..found.size {
+      if touches(start, index, x, y) { found[index] = true }
+    }
+
+    for (dx, dy) in [(1, 0), (-1, 0), (0, 1), (0, -1)] { waiting.push((x + dx, y + dy)) }
+  }
+
+  found
 }

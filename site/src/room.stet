@@ -6,8 +6,20 @@ import ./geometry { Rect, Sweep }
 
 pub const max_cabinets = 100
 
+// The side of the square that a person takes up.
+pub type Person = Int
+  where it == 0 or 20 <= it <= 100, "Room for a person is 20 to 100 cm, or 0 for no check."
+
+pub type Margin = Int where 0 <= it <= 30, "The margin is 0 to 30 cm."
+
 // A cabinet is known by its place in the list. `wanted` is the one to get out.
-pub data Room { floor: Floor, cabinets: List<Cabinet> = [], wanted: Size? = none }
+pub data Room {
+  floor: Floor,
+  cabinets: List<Cabinet> = [],
+  wanted: Size? = none,
+  person: Person = 0,
+  margin: Margin = 0,
+}
   where cabinets.size <= max_cabinets and (wanted else -1) < cabinets.size
 
 Room is Json
