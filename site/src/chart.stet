@@ -94,6 +94,16 @@ pub fn Chart.node_of(self, pose: Pose) -> Int {
   @node(column, row, pose.is_turned)
 }
 
+// Sets the flag of each node whose centre is one of the places that this covers.
+pub fn Chart.flag(self, edit flags: List<Bool>, centres: Rect, is_turned: Bool) {
+  columns = overlapping(@lines.xs, centres.left - 1, centres.right, 0)
+  rows = overlapping(@lines.ys, centres.top - 1, centres.bottom, 0)
+  if columns.first > columns.last { return }
+  for row in rows.first..=rows.last {
+    flags[@node(columns.first, row, is_turned)..=@node(columns.last, row, is_turned)].fill(true)
+  }
+}
+
 pub fn Chart.pose_of(self, node: Int) -> Pose {
   row = node / @columns
   Pose { x: @lines.xs[node % @columns], y: @lines.ys[row % @rows], is_turned: row >= @rows }

@@ -92,7 +92,10 @@ pub fn Job.tick(edit self) {
 
   claim @crew == before.crew and @outlook == before.outlook
 
-  step = @plan().steps.first() else return
+  // Only that step is checked, since ticking a whole plan would check the rest again for each.
+  if @outlook != :planned { return }
+  step = @ahead.first() else return
+  if not @room.allows(step, @crew) { return }
   @room.cabinets[step.cabinet].pose = step.to
   @done.push(step)
   @ahead.remove(0)

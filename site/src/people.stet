@@ -82,3 +82,8 @@ pub fn can_reach(room: Room, cabinet: Rect) -> Bool {
   sides = places_at(cabinet, room.person)
   walkable(room).any(places => sides.any(side => side.overlaps(places)))
 }
+
+// About what it takes to find where people can walk, in the units of a Meter.
+pub fn work(room: Room) -> Int {
+  if room.person == 0 { 0 } else { (room.cabinets.size + room.floor.patches.size + 8).pow(2) / 4 }
+}

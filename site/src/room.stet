@@ -3,6 +3,7 @@ import json { Json }
 import ./cabinet { Cabinet, Crew, Pose }
 import ./floor { Floor, Patch, Side, wall_thickness }
 import ./geometry { Rect, Sweep }
+import ./people
 
 pub const max_cabinets = 100
 
@@ -19,8 +20,7 @@ pub data Room {
   wanted: Size? = none,
   person: Person = 0,
   margin: Margin = 0,
-}
-  where cabinets.size <= max_cabinets and (wanted else -1) < cabinets.size
+} where cabinets.size <= max_cabinets and (wanted else -1) < cabinets.size
 
 Room is Json
 
@@ -100,6 +100,20 @@ fn Room.is_exit(self, step: Step) -> Bool {
     and @ends_outside(step)
 }
 
+// Whether a person can walk up to this cabinet from the door, or that isn't checked.
+pub fn Room.is_reached(self, index: Size) -> Bool {
+  require index < @cabinets.size
+
+  @person == 0 or people.can_reach(self, @cabinets[index].footprint())
+}
+
+fn Room.has_people_for(self, step: Step) -> Bool {
+  require step.cabinet < @cabinets.size
+
+  if @person == 0 { return true }
+  @is_reached(step.cabinet) and (@ends_outside(step) or @after(step).is_reached(step.cabinet))
+}
+
 // Every rule that a step has to keep is here. safety.stet proves what follows from them.
 pub fn Room.allows(self, step: Step, crew: Crew) -> Bool {
   mover = @cabinets.get(step.cabinet) else return false
@@ -116,7 +130,7 @@ pub fn Room.allows(self, step: Step, crew: Crew) -> Bool {
     if index != step.cabinet and sweep.overlaps(other.footprint()) { return false }
   }
 
-  true
+  @has_people_for(step)
 }
 
 pub fn Room.after(self, step: Step) -> Room {
@@ -124,6 +138,7 @@ pub fn Room.after(self, step: Step) -> Room {
 
   // The step's cabinet is where the step ends, and nothing else has changed.
   claim result.floor == @floor and result.wanted == @wanted
+  claim result.person == @person and result.margin == @margin
   claim result.cabinets.size == @cabinets.size
   claim every index, cabinet in @cabinets {
     result.cabinets[index]
@@ -134,6 +149,9 @@ pub fn Room.after(self, step: Step) -> Room {
   next.cabinets[step.cabinet].pose = step.to
   next
 }
+
+// The same room, with no check for people and no margin.
+pub fn Room.on_rails(self) -> Room { Room { ..self, person: 0, margin: 0 } }
 
 pub spec fn Room.is_tidy(self) -> Bool {
   every cabinet in @cabinets { cabinet.pose == cabinet.home or @is_out(cabinet) }

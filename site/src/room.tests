@@ -68,3 +68,14 @@ test "a cabinet that's out isn't a stray" {
   moved = room.after(step(0, at(50, 300), at(50, 460))).after(step(1, at(200, 200), at(200, 100)))
   expect moved.strays() == [1]
 }
+
+test "a step's cabinet has to be reached both before and after it, or just before if it leaves" {
+  // A person of 61 can't follow it through the gap, to the far side of the wall.
+  gap = store([rack(30, 300)], patches: [wall(60, 100, 400, 200)])
+  (inward, out) = (step(0, at(30, 300), at(30, 40)), step(0, at(30, 300), at(30, 460)))
+  (person, can_follow) = each((0, true), (60, true), (61, false))
+  room = Room { ..gap, person }
+  expect room.allows(inward, crew) == can_follow and room.allows(out, crew)
+  expect room.after(inward).allows(inward.reversed(), crew) == can_follow
+  expect room.after(inward).allows(step(0, at(30, 40), at(30, 460)), crew) == can_follow
+}

@@ -7,6 +7,7 @@ import ./floor { Floor, Patch, Side, grid, wall_thickness }
 import ./geometry { Sweep }
 import ./lines { Lines }
 import ./room { Room, Step }
+import ./stops { Stops }
 
 // Costs are in centimetres of travel, so one more push is as bad as two more metres.
 const push_cost = 200
@@ -32,14 +33,14 @@ pub fn cheapest(
   if obstacles.any(it => it.toll == barred and it.rect.overlaps(mover.footprint())) { return none }
 
   var search = Search.new(room.floor, mover, goal, obstacles)
-  var poses = search.run()
+  var poses = search.run_within(Stops.new(room, index, tolls))
   meter.work += search.work()
 
   // An awkward turn takes a while to find and leaves little to spare, so it's a last resort.
   if poses is none and search.may_turn {
     meter.work += room.floor.depth * obstacles.size / 4
     var finer = try search.with_turning_places()
-    poses = finer.run()
+    poses = finer.run_within(Stops.new(room, index, tolls))
     meter.work += finer.work()
   }
 
@@ -91,6 +92,7 @@ fn obstacles_for(room: Room, index: Size, tolls: [Toll]) -> List<Obstacle> {
 const unreached = 1_000_000_000
 
 // `costs` and `parents` have an entry for each node of the chart, and a last one for being outside.
+// `can_stop` has one for each node too, or is empty if the cabinet may stop anywhere.
 type Search {
   floor: Floor,
   mover: Cabinet,
@@ -100,6 +102,7 @@ type Search {
   chart: Chart,
   costs: List<i32>,
   parents: List<i32>,
+  can_stop: List<Bool> = [],
   queue: Heap<Int> = Heap(),
   visits: Int = 0,
 }
@@ -175,6 +178,31 @@ fn Search.work(self) -> Int { @visits + @chart.work(@obstacles.size) }
 
 fn Search.outside(self) -> Int { @chart.node_count() }
 
+// Finds the best route whose every stop people can get to.
+fn Search.run_within(edit self, take limits: Stops?) -> List<Pose>? {
+  var stops = limits else return @run()
+  if @is_goal(@chart.node_of(@mover.pose)) { return @run() }
+
+  var found: List<Pose>? = none
+  if stops.has(@mover.pose) {
+    @can_stop = stops.likely(@chart)
+    while @run() is some(path) {
+      inside = if @goal is :out { path[1..path.size - 1] } else { path[1..] }
+      if inside.first_where(pose => not stops.has(pose)) is some(missed) {
+        stops.correct(edit @can_stop, @chart, missed)
+        @costs.fill(unreached)
+        @queue = Heap()
+      } else {
+        found = path
+        break
+      }
+    }
+  }
+
+  @visits += stops.work
+  found
+}
+
 // Returns the poses at which the cabinet stops, from the first to the last.
 fn Search.run(edit self) -> List<Pose>? {
   start = @chart.node_of(@mover.pose)
@@ -193,7 +221,7 @@ fn Search.run(edit self) -> List<Pose>? {
 }
 
 fn Search.reach(edit self, node: Int, parent: Int, cost: Int) {
-  if cost >= @costs[node] { return }
+  if cost >= @costs[node] or @can_stop.get(node) == false { return }
   @costs[node] = i32(cost)
   @parents[node] = i32(parent)
 

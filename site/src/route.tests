@@ -79,3 +79,41 @@ test "a route is found just when whole centimetres allow one, and it keeps the r
     expect Plan.checked(start, Crew {}, steps).end().is_wanted_out()
   }
 }
+
+test "a cabinet doesn't stop where nobody could get at it" {
+  // It's narrower than a person, and the short way has a bend in a passage of just its width.
+  patches = [
+    wall(0, 100, 100, 250), wall(130, 100, 300, 170), wall(100, 200, 200, 250),
+    wall(230, 170, 300, 250),
+  ]
+  small = rack(115, 50, width: 30, depth: 30)
+  start = store([small], patches: patches, width: 400, door_at: 200, door_width: 40)
+  expect way_out(start)?.size == 3
+  steps = way_out(Room { ..start, person: 40 }) else panic("there's a way round")
+  expect steps.size == 4 and steps[0].to.x > 300
+}
+
+test "a cabinet that nobody can walk up to has no route, unless it needn't move" {
+  start = Room { ..store([rack(50, 100)], door_width: 60), person: 61 }
+  var meter = Meter {}
+  expect way_out(start) is none and open(start, 0, :at(at(50, 100)), edit meter) == some([])
+}
+
+test "every route keeps within the reach of people, and few are lost by that" {
+  set_time_limit(120s)
+  var lost = 0
+  for seed in 0..300 {
+    start = Room {
+      ..if seed < 200 { strewn(seed, 4) } else { cramped(seed) },
+      person: 20 + seed % 50,
+    }
+
+    if way_out(start) is some(steps) {
+      expect Plan.checked(start, Crew {}, steps).end().is_wanted_out()
+    } else if start.is_reached(0) and way_out(start.on_rails()) is not none {
+      lost += 1
+    }
+  }
+
+  expect lost == 0
+}

@@ -23,7 +23,9 @@ pub type Snag =
   | weighed_down(load: List<Size>, standing: List<Size>)
 
 // Returns none if a plan may exist, though the search still has to find it.
-pub fn find(room: Room, crew: Crew) -> Snag? {
+pub fn find(drawn: Room, crew: Crew) -> Snag? {
+  // Each of these reasons holds however little room the people take.
+  room = drawn.on_rails()
   clashes = room.clashes()
   if not clashes.is_empty() { return :clashes(clashes) }
   wanted = try room.wanted

@@ -2,6 +2,7 @@
 // back, and be rid of the moves that it turns out not to need.
 import ./cabinet { Cabinet, Crew, Pose }
 import ./draft { Draft }
+import ./people
 import ./plan { Plan, followed }
 import ./retracing { can_retrace, leads_home }
 import ./room { Room, Step }
@@ -52,7 +53,7 @@ fn travel(edit draft: Draft, trip: Trip, crew: Crew, edit meter: Meter) -> Bool 
   mover = draft.room.cabinets[trip.cabinet]
   if not crew.can_move(mover) { return false }
 
-  meter.work += 20 * draft.room.cabinets.size
+  meter.work += 20 * draft.room.cabinets.size + 2 * trip.hint.size * people.work(draft.room)
   if trip.hint.last()?.to == trip.to
       and Plan.checked(draft.room, crew, trip.hint).steps == trip.hint {
     draft.follow(trip.hint)
