@@ -40,7 +40,7 @@ pub fn places_at(cabinet: Rect, person: Person) -> List<Rect> {
 }
 
 // The places in the room, in the doorway and outside the door, before anything is put in the way.
-fn bare_places(floor: Floor, person: Person) -> List<Rect> {
+pub fn bare_places(floor: Floor, person: Person) -> List<Rect> {
   var places = places_in(floor.exit_lane(), person)
   for inside in places_in(floor.area(), person) { places = without(places, inside) + [inside] }
   places
@@ -62,11 +62,16 @@ fn free_places(room: Room) -> List<Rect> {
   free
 }
 
+// Those of these places that are clear of the building, which is where every walk starts.
+pub fn outside(room: Room, places: [Rect]) -> List<Rect> {
+  without(places, places_on(room.floor.outline(), room.person))
+}
+
 // The places that a person can walk to. The first are outside the building, and each of the others
 // adjoins an earlier one.
 pub fn walkable(room: Room) -> List<Rect> {
   var rest = free_places(room), done = 0
-  var found = without(rest, places_on(room.floor.outline(), room.person))
+  var found = outside(room, rest)
   while done < found.size {
     here = found[done]
     found.append(rest.filter(it => it.adjoins(here)))
