@@ -1,15 +1,18 @@
 // Clearing a way. A cabinet takes its cheapest route as if it could go through the others, and each
 // one that it would hit, or that weak floor couldn't bear as well, is first brought somewhere clear
-// of that route, by the same method. Tolls and orders are random, so that each attempt tries
-// something new.
+// of that route, by the same method. So is each that keeps people from it. Tolls and orders are
+// random, so that each attempt tries something new.
 import random { Rng }
 import ./cabinet { Cabinet, Crew, Pose }
 import ./chart { Toll, barred }
 import ./draft { Draft }
 import ./floor { Floor, Patch, grid }
 import ./geometry { Rect, Sweep }
+import ./people
 import ./room { Room, Step, max_cabinets }
 import ./route { Goal, Meter }
+import ./stops
+import ./walks
 
 // How long a chain of cabinets may be, in which each is in the way of the one before.
 const longest_chain = 16
@@ -44,6 +47,12 @@ pub fn Shuffler.find_way_out(edit self, room: Room, wanted: Size) -> Draft? {
     var draft = Draft { room }
     if @rng.chance(0.5) {
       draft.follow(best.steps[..@rng.below(max(best.steps.size, 1))])
+    }
+
+    // A cabinet that's waiting to move may keep people from the very ones that have to make room
+    // for it. So while there's no way out, every other attempt begins by opening the room up.
+    if room.person > 0 and not best.room.is_wanted_out() and @rng.chance(0.5) {
+      for _ in 0..=@rng.below(6) { @open_up(edit draft) }
     }
 
     // The shortest step off a route is often backward, which lets nothing past. So while there's no
@@ -116,6 +125,21 @@ fn Shuffler.make_stop(
   _ = @bring(edit draft, index, goal)
 }
 
+// Lets people through to any one cabinet, and usually has them move it from where it stands.
+fn Shuffler.open_up(edit self, edit draft: Draft) {
+  tolls = @tolls(draft.room, [])
+  index = @rng.below(tolls.size)
+  if tolls[index] == barred { return }
+
+  walk = walks.cheapest(draft.room, index, tolls, edit @meter) else return
+  own = Reservation { cabinet: index, spots: [], sweeps: walks.sweeps(walk, draft.room.person) }
+  var trial = draft
+  if @clear(edit trial, [own], tolls) is none { draft = trial }
+  if @rng.chance(0.7) {
+    _ = @bring(edit draft, index, :clear_of([:lane(draft.room.cabinets[index].footprint())]))
+  }
+}
+
 // The floor that a step would pass over if it ran from wall to wall.
 fn aisle_of(step: Step, sweep: Sweep, floor: Floor) -> Sweep {
   if step.heading() is :north | :south {
@@ -151,6 +175,26 @@ fn Shuffler.tolls(edit self, room: Room, waiting: [Size]) -> List<Toll> {
   tolls
 }
 
+// A cabinet that people can't get to yet costs more to move out of this one's way, and can't be
+// moved if they'd have to get past this one first.
+fn Shuffler.charge_for_access(edit self, edit tolls: List<Toll>, room: Room, index: Size) {
+  if room.person == 0 { return }
+
+  @meter.work += 2 * people.work(room)
+  var staying = stops.staying(room, index, tolls)
+  staying.cabinets.push(room.cabinets[index])
+  (now, ever) = (people.walkable(room), people.walkable(staying))
+  for other, cabinet in room.cabinets {
+    rect = cabinet.footprint()
+    if tolls[other] == barred or people.leads_to(now, rect, room.person) { continue }
+    tolls[other] = if people.leads_to(ever, rect, room.person) {
+      tolls[other] + 4000
+    } else {
+      barred
+    }
+  }
+}
+
 // A cabinet that's waiting to move, with the floor that it will pass over and the weak spots there.
 data Reservation { cabinet: Size, sweeps: List<Sweep>, spots: List<Patch> }
 
@@ -176,14 +220,12 @@ fn Shuffler.bring(
   tries: Size = 1,
 ) -> Bool {
   var tolls = @tolls(draft.room, reserved.map(it => it.cabinet))
+  if not reserved.is_empty() { @charge_for_access(edit tolls, draft.room, index) }
   for _ in 0..tries {
     if @is_spent() or reserved.size == longest_chain { return false }
     steps = route.cheapest(draft.room, index, goal, tolls, edit @meter) else return false
-    sweeps = draft.room.sweeps(steps)
-    own = Reservation { cabinet: index, spots: draft.room.patches_under(sweeps), sweeps }
-
     var trial = draft
-    if @clear(edit trial, [own] + reserved, tolls) is some(stubborn) {
+    if @make_way(edit trial, index, steps, reserved, tolls) is some(stubborn) {
       tolls[stubborn] = barred
     } else {
       trial.follow(steps)
@@ -195,6 +237,43 @@ fn Shuffler.bring(
   false
 }
 
+// Moves cabinets until these steps can be made, or returns one that won't go. A walk is reserved
+// only once people turn out to be shut out, since it leaves less floor to park on.
+fn Shuffler.make_way(
+  edit self,
+  edit draft: Draft,
+  index: Size,
+  steps: [Step],
+  reserved: [Reservation],
+  tolls: [Toll],
+) -> Size? {
+  sweeps = draft.room.sweeps(steps)
+  own = Reservation { cabinet: index, spots: draft.room.patches_under(sweeps), sweeps }
+  var chain = [own] + reserved
+  loop {
+    if @clear(edit draft, chain, tolls) is some(stubborn) { return stubborn }
+
+    shut_out = try @first_out_of_reach(draft.room, steps)
+    walk = walks.cheapest(shut_out, index, tolls, edit @meter) else return index
+    chain[0].sweeps.append(walks.sweeps(walk, shut_out.person))
+  }
+}
+
+// The room as it would be at the first stop of this route that people can't get to.
+fn Shuffler.first_out_of_reach(edit self, room: Room, steps: [Step]) -> Room? {
+  if room.person == 0 { return none }
+
+  first = try steps.first()
+  var then = room
+  for stop in [first.from] + steps.filter(it => not room.ends_outside(it)).map(it => it.to) {
+    then.cabinets[first.cabinet].pose = stop
+    @meter.work += people.work(room)
+    if not then.is_reached(first.cabinet) { return then }
+  }
+
+  none
+}
+
 // Moves cabinets until the first of these routes is open, or returns one that won't go. `tolls` are
 // those by which that route was chosen.
 fn Shuffler.clear(edit self, edit draft: Draft, reserved: [Reservation], tolls: [Toll]) -> Size? {
@@ -204,7 +283,10 @@ fn Shuffler.clear(edit self, edit draft: Draft, reserved: [Reservation], tolls: 
   // solve more rooms than trying again.
   tries = if waiting.size == 1 { 2 } else { 1 }
   loop {
-    var in_the_way = draft.room.standing_on(own.sweeps).filter(index => not waiting.has(index))
+    var in_the_way = draft.room.standing_on(own.sweeps).filter(index => {
+      not waiting.has(index) and not draft.room.is_out(draft.room.cabinets[index])
+    })
+
     for spot in own.spots {
       // One that wouldn't go on an earlier try may have been parked there since, which ends this
       // one.
@@ -213,12 +295,23 @@ fn Shuffler.clear(edit self, edit draft: Draft, reserved: [Reservation], tolls: 
       )
     }
 
-    blocker = try @rng.choice(in_the_way)
+    blocker = try @rng.choice(@nearest_to_hand(draft.room, in_the_way))
     if strays_after(draft.room, waiting[..] + in_the_way) > @most_strays { return blocker }
     goal =
       Goal.clear_of(reserved.flat_map(it => it.shut_to(draft.room, draft.room.cabinets[blocker])))
     if not @bring(edit draft, blocker, goal, reserved: reserved, tries: tries) { return blocker }
   }
+}
+
+// Those of these cabinets that people can get to, or all of them if there are none such.
+fn Shuffler.nearest_to_hand(edit self, room: Room, indexes: [Size]) -> List<Size> {
+  if room.person == 0 or indexes.size <= 1 { return indexes }
+
+  @meter.work += people.work(room)
+  places = people.walkable(room)
+  reached =
+    indexes.filter(it => people.leads_to(places, room.cabinets[it].footprint(), room.person))
+  if reached.is_empty() { indexes } else { reached }
 }
 
 // How many cabinets, other than the wanted one, would be out of place once these had moved.

@@ -2,7 +2,7 @@ import sim
 import ./cabinet { Cabinet }
 import ./draft { others_moved }
 import ./examples { Example }
-import ./fixtures { laden, packed, rack, store, strewn, wall, weak }
+import ./fixtures { laden, packed, partitioned, rack, store, strewn, wall, weak }
 import ./plan { Plan }
 
 // Finds a way out, checks it against the rules, and returns the other cabinets that it moves.
@@ -132,6 +132,20 @@ test "the wanted cabinet backs off weak floor to let another cross it" {
     == some([1])
 }
 
+test "a cabinet is moved just to let people by" {
+  expect moved_for(partitioned()) == some([1, 2])
+    and moved_for(partitioned().on_rails()) == some([1])
+}
+
+test "a cabinet isn't parked where people couldn't follow it" {
+  // The alcove is just as wide as the second cabinet, which has to go past its weak mouth.
+  (person, moved) = each((40, some([1])), (41, none))
+  patches = [wall(60, 0, 200, 180), wall(60, 220, 200, 400), weak(0, 180, 100, 220, 399)]
+  cabinets = [rack(30, 40), rack(30, 200, width: 40, depth: 40)]
+  start = store(cabinets, patches: patches, width: 200, door_width: 60)
+  expect moved_for(Room { ..start, person }) == moved
+}
+
 test "it gives up on a corridor in which nothing can pass" {
   corridor = store([rack(50, 40), rack(50, 200)], width: 100)
   expect moved_for(corridor) is none
@@ -140,7 +154,8 @@ test "it gives up on a corridor in which nothing can pass" {
 test "every way out that's found keeps the rules" {
   set_time_limit(120s)
   seed = each(0..75)
-  start = if seed < 25 { strewn(seed, 7) } else { laden(seed, 6) }
+  var start = if seed < 25 { strewn(seed, 7) } else { laden(seed, 6) }
+  start.person = each(0, 20 + seed)
   if moved_for(start) is some(moved) {
     expect moved.all(index => not start.cabinets[index].is_pinned)
   }
@@ -186,6 +201,17 @@ test "a short search solves about half of the rooms in which three places in fou
   }
 
   expect solved >= 39
+}
+
+// 43 were solved when this was written, and 38 without opening the room up.
+test "a short search solves most small rooms that people have to get about in" {
+  set_time_limit(3m)
+  var solved = 0
+  for seed in 0..60 {
+    if moved_for(Room { ..strewn(seed, 7), person: 40 }) is not none { solved += 1 }
+  }
+
+  expect solved >= 41
 }
 
 // The meter can't see work that nobody counts on it. Most such work allocates, and unlike a timing,

@@ -166,3 +166,14 @@ pub fn packed(seed: Int, percent: Int) -> Room {
 
   store(cabinets, width: 500, door_width: 90)
 }
+
+// People can get to the east half only through a gap of 80 cm at the south end of a wall, and C
+// stands in that. A can't cross the weak floor until B, in the east half, is off it.
+pub fn partitioned() -> Room {
+  cabinets = [
+    measured("A", 60, 76, 300, (20, 20)),
+    measured("B", 60, 60, 120, (300, 170)),
+    measured("C", 76, 76, 200, (172, 322)),
+  ]
+  Room { ..store(cabinets, patches: [weak(0, 150, 400, 250, 419), wall(200, 0, 220, 320)]), person: 40 }
+}

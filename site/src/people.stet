@@ -82,11 +82,13 @@ pub fn walkable(room: Room) -> List<Rect> {
   found
 }
 
-// Whether a person can walk up to a cabinet that stands here.
-pub fn can_reach(room: Room, cabinet: Rect) -> Bool {
-  sides = places_at(cabinet, room.person)
-  walkable(room).any(places => sides.any(side => side.overlaps(places)))
+// Whether a cabinet that stands here can be taken hold of from any of these places.
+pub fn leads_to(places: [Rect], cabinet: Rect, person: Person) -> Bool {
+  places_at(cabinet, person).any(side => places.any(it => it.overlaps(side)))
 }
+
+// Whether a person can walk up to a cabinet that stands here.
+pub fn can_reach(room: Room, cabinet: Rect) -> Bool { leads_to(walkable(room), cabinet, room.person) }
 
 // About what it takes to find where people can walk, in the units of a Meter.
 pub fn work(room: Room) -> Int {

@@ -130,7 +130,7 @@ fn finished(cleared: Draft, request: Request) -> Draft {
   claim if request.has_way_back() { result.is_complete() }
 
   var meter = Meter {}
-  whole = put_back(cleared, request, edit meter)
+  whole = with_people_let_by(put_back(cleared, request, edit meter), request)
   trips.tidied(request.room, whole, request.crew, edit meter, meter.work + request.effort / 4)
 }
 
@@ -161,6 +161,27 @@ fn put_back(cleared: Draft, request: Request, edit meter: Meter) -> Draft {
   best = better(best, trips.retraced(cleared, history, request.crew, edit meter))
   var shuffler = Shuffler(request.crew, request.effort / 4)
   better(best, unwinding.undone(retraced, request.earlier, edit shuffler))
+}
+
+// Once the room for a person has grown, a cabinet may have to move just to let people get to a
+// stray.
+fn with_people_let_by(draft: Draft, request: Request) -> Draft {
+  claim result.carries_on(draft)
+  claim if draft.is_complete() { result.is_complete() }
+
+  if draft.room.person == 0 or draft.is_finished() { return draft }
+
+  from_home = draft.room.strays().map(index => {
+    Step {
+      cabinet: index,
+      from: draft.room.cabinets[index].home,
+      to: draft.room.cabinets[index].pose,
+    }
+  })
+
+  var shuffler = Shuffler(request.crew, request.effort / 4), further = draft
+  further.follow(unwinding.to_start_of(from_home, draft.room, edit shuffler))
+  better(draft, further)
 }
 
 fn better(take first: Draft, take second: Draft) -> Draft {

@@ -1,5 +1,5 @@
 import ./cabinet { Cabinet }
-import ./fixtures { at, laden, packed, rack, step, store, strewn, wall }
+import ./fixtures { at, laden, packed, partitioned, rack, step, store, strewn, wall }
 
 const effort = 600_000
 
@@ -103,12 +103,13 @@ test "after a correction, the last plan is taken up again if no new way is found
 test "every plan ends with the cabinet out and all the others home" {
   set_time_limit(120s)
   seed = each(0..56)
-  start = match seed {
+  var start = match seed {
     0..=11 => strewn(seed, 7)
     12..=15 => packed(seed, 50)
     else => laden(seed, 5)
   }
 
+  start.person = each(0, 20 + seed)
   if planned(Request { room: start, crew: Crew {} }) is some(found) {
     expect found.end().is_wanted_out() and found.end().strays() == []
   }
@@ -120,6 +121,13 @@ test "a replan from any point in a plan also finishes the job" {
   request = Request { room: first.rooms[done], crew: Crew {}, done: first.steps[..done] }
   second = planned(request) else panic("the rest of the first plan would do")
   expect second.end().is_wanted_out() and second.end().strays() == []
+}
+
+test "a cabinet that was parked with no check is put back once another has let people by" {
+  parked = step(1, at(330, 200), at(330, 120))
+  found = planned(Request { room: partitioned().after(parked), crew: Crew {}, done: [parked] })
+  expect found?.steps.map(it => it.cabinet) == some([0, 2, 1, 2])
+  expect found?.end().strays() == some([])
 }
 
 fn offer_for(start: Room, helpers: Helpers) -> (Int, Gain)? {

@@ -5,20 +5,23 @@ import ./geometry { Rect }
 import ./people
 import ./room { Room }
 
-// `room` has just the cabinets that will stay where they are. Any other could be moved to let
-// people by.
+// The room without this cabinet, or any that could be moved to let people by.
+pub fn staying(room: Room, index: Size, tolls: [Toll]) -> Room {
+  var rest = Room { floor: room.floor, person: room.person }
+  for other, cabinet in room.cabinets {
+    if other != index and tolls[other] == barred { rest.cabinets.push(cabinet) }
+  }
+
+  rest
+}
+
+// `room` has just the cabinets that are staying.
 pub type Stops { room: Room, mover: Cabinet, pub readonly work: Int = 0 }
 
 // Returns none if people aren't checked for.
 pub fn Stops.new(room: Room, index: Size, tolls: [Toll]) -> Stops? {
   if room.person == 0 { return none }
-
-  var staying = Room { floor: room.floor, person: room.person }
-  for other, cabinet in room.cabinets {
-    if other != index and tolls[other] == barred { staying.cabinets.push(cabinet) }
-  }
-
-  Stops { room: staying, mover: room.cabinets[index] }
+  Stops { room: staying(room, index, tolls), mover: room.cabinets[index] }
 }
 
 pub fn Stops.has(edit self, pose: Pose) -> Bool {
