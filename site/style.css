@@ -10,6 +10,7 @@
   --on-wall: #f1e9dc;
   --weak: light-dark(#c23d1d, #ff8d6b);
   --motion: light-dark(#0b7a75, #4fd1c5);
+  --person: light-dark(#4a43c4, #a9a4ff);
   --pin: #1f5f8b;
   --idle: light-dark(#cfcabb, #57535a);
   --on-idle: light-dark(#2b2529, #f1ece4);

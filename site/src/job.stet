@@ -6,7 +6,7 @@ import ./moves { Move, as_moves, moves_without, steps_in }
 import ./plan { Plan }
 import ./removal { lacks, steps_without }
 import ./retracing { can_retrace }
-import ./room { Room, Step }
+import ./room { Margin, Person, Room, Step }
 import ./sketch
 
 pub type Outlook = unsearched | planned | stuck
@@ -345,8 +345,8 @@ fn keeps_ticks(take job: Job, drawing: Room) -> Bool {
   job.done == ticks
 }
 
-// No ticks are lost by drawing, changing or removing a wall or a weak spot, by moving the door, or
-// by adding a cabinet.
+// No ticks are lost by drawing, changing or removing a wall or a weak spot, by moving the door, by
+// adding a cabinet, or by changing the room for a person or the margin.
 pub proof fn drawing_keeps_the_ticks(
   job: Job,
   patch: Patch,
@@ -354,7 +354,10 @@ pub proof fn drawing_keeps_the_ticks(
   side: Side,
   start: i32,
   width: DoorWidth,
+  person: Person,
+  margin: Margin,
 ) {
+  claim keeps_ticks(job, Room { ..job.room, person, margin })
   claim keeps_ticks(job, sketch.with_new_patch(job.room, patch.rect, patch.ground).0)
   claim if index < job.room.floor.patches.size {
     keeps_ticks(job, sketch.with_patch(job.room, index, patch))

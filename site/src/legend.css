@@ -16,6 +16,7 @@ i { display: grid; place-items: center; width: 1rem; height: 1rem; border-radius
 .wanted { background: var(--wanted); }
 .shifted { background: var(--shifted); }
 .wheeled { background: radial-gradient(circle, #231d22 1.6px, transparent 2.1px) 0 0 / 50% 50%, #cfcabb; }
+.person { border: 1px solid var(--person); background: radial-gradient(circle, var(--person) 2.5px, transparent 3px), color-mix(in srgb, var(--person) 25%, transparent); }
 .pinned { border-radius: 50%; background: var(--pin); color: white; }
 .pinned :global(svg) { width: 0.7rem; height: 0.7rem; rotate: 35deg; }
 

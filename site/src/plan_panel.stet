@@ -8,9 +8,12 @@ import ./step_list { StepList }
 import ./wording
 
 pub view PlanPanel() {
+  live is_busy = session.is_searching or session.is_trying_unchecked
+
   <HelperCount/>
-  <div class="verdict" role="status" aria-busy={session.is_searching}>
-    if session.is_searching {
+  <Allowances/>
+  <div class="verdict" role="status" aria-busy={@is_busy}>
+    if @is_busy {
       <h2><span class="spinner"></span>"Searching for a way…"</h2>
     } else if session.current.outlook == :stuck {
       <Stuck/>
@@ -61,6 +64,23 @@ view HelperCount() {
     >
       <Icon name={icons.plus}/>
     </button>
+  </div>
+}
+
+view Allowances() {
+  live store = session.current.room
+
+  <div class="fields allowances">
+    <label>
+      "Room for a person (cm)"
+      <input
+        type="number"
+        min="0"
+        max="100"
+        value={@store.person}
+        on.change={session.redraw(Room { ..@store, person: value })}
+      />
+    </label>
   </div>
 }
 
@@ -118,12 +138,19 @@ view Stuck() {
   }
   if @reason is some(found) {
     <p class="alert danger">{wording.explain(@store, @crew, found)}</p>
+  } else if session.unchecked_steps is not none {
+    <p class="alert warning">
+      "People can't get to what has to be moved, in any way that the search found. There's a plan if that isn't checked, which sets the room for a person to 0."
+    </p>
   } else {
     <p class="alert warning">
       "There seems to be nowhere to park what's in the way. The search can't try everything, so a way may still exist."
     </p>
   }
   <div class="row">
+    if session.unchecked_steps is not none {
+      <button on.click={session.accept_unchecked()}>"Use the plan with no check"</button>
+    }
     if @reason is none {
       <button on.click={session.search_longer()}>"Search for longer"</button>
     }

@@ -10,7 +10,7 @@ import ./floor { Span }
 import ./job { Job }
 import ./outline
 import ./planner { Offer, Request, usual_effort }
-import ./room { Room }
+import ./room { Room, Step }
 
 const slot_name = "storeroom"
 
@@ -136,6 +136,37 @@ task search {
   found = await worker.run(() => planner.best_steps(request)) else planner.best_steps(request)
   @store.change(it => if it == asked { it.settle(found) })
   @effort = usual_effort
+}
+
+// What a search with no check for people found, and the stuck job that it was for.
+var last_unchecked: (Job, List<Step>?)? = none
+
+pub live is_trying_unchecked = @current.outlook == :stuck
+  and @current.room.person > 0
+  and not (@last_unchecked is some((asked, _)) and asked == @current)
+
+pub live unchecked_steps = if @last_unchecked is some((asked, found)) and asked == @current {
+  found
+} else {
+  none
+}
+
+task search_unchecked {
+  run while @is_trying_unchecked
+  restart on @current
+
+  asked = @current
+  request = Request { ..request_for(asked), room: Room { ..asked.room, person: 0 } }
+  found = await worker.run(() => planner.best_steps(request)) else planner.best_steps(request)
+  @last_unchecked = (asked, found)
+}
+
+pub fn accept_unchecked() {
+  steps = @unchecked_steps else return
+  change(it => {
+    it.redraw(Room { ..it.room, person: 0 })
+    it.settle(steps)
+  })
 }
 
 // An offer, and the job that it was worked out for.

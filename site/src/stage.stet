@@ -11,7 +11,7 @@ import ./floor_view { PatchShape, Shell }
 import ./keys
 import ./playback
 import ./session
-import ./step_marks { Arrow, Homes, SweptFloor, Trail }
+import ./step_marks { Arrow, Homes, SweptFloor, Trail, Walk }
 import ./viewport
 import ./wording
 
@@ -58,6 +58,7 @@ pub view Stage() {
         if editor.is_drawing {
           <DrawLayer frame={@frame}/>
         } else if not playback.is_playing and playback.step is some(step) {
+          <Walk store={@store} step={step}/>
           <Arrow store={@store} step={step}/>
         }
       </svg>

@@ -8,3 +8,7 @@
 .swept { fill: var(--motion); opacity: 0.16; }
 .target { fill: none; stroke: var(--motion); stroke-width: 2; stroke-dasharray: 7 4; }
 .arrow { fill: none; stroke: var(--motion); stroke-width: 4; stroke-linecap: round; stroke-linejoin: round; }
+
+.walk { fill: none; stroke: var(--person); stroke-width: 2.5; stroke-dasharray: 6 5; stroke-linejoin: round; }
+.stand { fill: color-mix(in srgb, var(--person) 25%, transparent); stroke: var(--person); stroke-width: 2; }
+.head { fill: var(--person); }

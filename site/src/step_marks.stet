@@ -1,6 +1,7 @@
 // What's drawn on the floor to explain the plan.
 import ./floor_view { Box }
 import ./room { Room, Step }
+import ./walks
 import ./wording
 
 // A dotted line along the wanted cabinet's way to the door.
@@ -36,6 +37,18 @@ pub view SweptFloor(store: Room, step: Step) {
     />
   }
   <Box class="target" rect={mover.footprint_at(step.to)} rx="3"/>
+}
+
+// A place to stand for a step, and the walk there from the door.
+pub view Walk(store: Room, step: Step) {
+  walk = walks.open(store, step.cabinet) else return
+  last = walk.last() else return
+  half = F64(store.person) / 2.0
+  corners = walk.map(place => "{F64(place.x) + half},{F64(place.y) + half}")
+
+  <polyline class="walk" points={corners.join(" ")}/>
+  <Box class="stand" rect={last.square(store.person)} rx="3"/>
+  <circle class="head" cx={F64(last.x) + half} cy={F64(last.y) + half} r="6"/>
 }
 
 pub view Arrow(store: Room, step: Step) {
