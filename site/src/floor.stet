@@ -80,6 +80,25 @@ pub fn Floor.doorway(self) -> Rect {
   @door_strip(inward: 0, outward: wall_thickness)
 }
 
+// The outer walls, of which the door's is in two parts.
+pub fn Floor.outer_walls(self) -> List<(Side, Rect)> {
+  var walls = List<(Side, Rect)>()
+  for side in Side.all {
+    for part in geometry.without([@whole_wall(side)], @doorway()) { walls.push((side, part)) }
+  }
+
+  walls
+}
+
+fn Floor.whole_wall(self, side: Side) -> Rect {
+  match side {
+    :north => Rect { ..@outline(), bottom: 0 }
+    :east => Rect { ..@outline(), left: @width }
+    :south => Rect { ..@outline(), top: @depth }
+    :west => Rect { ..@outline(), right: 0 }
+  }
+}
+
 // The strip that runs from the far wall through the door, and on until any cabinet is clear of it.
 pub fn Floor.exit_lane(self) -> Rect {
   across_room = if @door.side is :north | :south { @depth } else { @width }

@@ -113,6 +113,15 @@ pub fn Circle.overlaps(self, rect: Rect) -> Bool {
   across * across + down * down < @radius_squared
 }
 
+// Whether there's less than `cm` between the two. The distance from the centre and the radius are both
+// square roots, so each side of `distance < radius + cm` is squared twice.
+pub fn Circle.is_nearer(self, rect: Rect, cm: u8) -> Bool {
+  across = gap(@x, rect.left, rect.right)
+  down = gap(@y, rect.top, rect.bottom)
+  spare = across * across + down * down - Int(@radius_squared) - Int(cm) * cm
+  spare < 0 or spare * spare < 4 * Int(cm) * cm * @radius_squared
+}
+
 pub fn Circle.is_inside(self, rect: Rect) -> Bool {
   nearest_edge = min(min(@x - rect.left, rect.right - @x), min(@y - rect.top, rect.bottom - @y))
   nearest_edge >= 0 and nearest_edge * nearest_edge >= @radius_squared

@@ -1,10 +1,10 @@
-// Slow, plain answers to whether a cabinet can get out, and whether a person can get to it. They try
-// every whole centimetre, and do their own geometry, so that they share no mistake with the search
-// or the rules.
+// Slow, plain answers to whether a cabinet can get out, whether a person can get to it, and how
+// tight a step is. They try every whole centimetre, and do their own geometry, so that they share no
+// mistake with the search or the rules.
 import ./cabinet { Cabinet }
 import ./floor { Side }
 import ./geometry { Rect }
-import ./room { Room }
+import ./room { Room, Step }
 
 // An odd size counts as the next even one.
 fn half_sizes(cabinet: Cabinet, is_turned: Bool) -> (Int, Int) {
@@ -154,4 +154,56 @@ pub fn reached(start: Room) -> List<Bool> {
   }
 
   found
+}
+
+// A step's smallest gap, if that's under the margin. It looks at each square centimetre round about.
+pub fn smallest_gap(start: Room, made: Step) -> Int? {
+  mover = start.cabinets[made.cabinet]
+  (from, to) = (floor_under(mover), floor_under(Cabinet { ..mover, pose: made.to }))
+  (left, right) = (min(from.left, to.left), max(from.right, to.right))
+  (top, bottom) = (min(from.top, to.top), max(from.bottom, to.bottom))
+  radius = F64(from.width().pow(2) + from.depth().pow(2)).sqrt() / 2.0
+
+  // The model of loads takes the first cabinet to be the one that moves.
+  var first = start
+  first.cabinets.swap(0, made.cabinet)
+  solid = first.cabinets[1..].map(it => floor_under(it)).filter(it => not has_left(start, it))
+    + start.floor.patches
+      .filter(it => not (it.ground is :weak(limit) and limit >= load_with_first(first, it.rect)))
+      .map(it => it.rect)
+
+  var smallest: Int = start.margin
+  for y in top - 60..bottom + 60 {
+    for x in left - 60..right + 60 {
+      gap = if made.from.is_turned != made.to.is_turned {
+        (dx, dy) = (made.to.x - made.to.x.clamp(x, x + 1), made.to.y - made.to.y.clamp(y, y + 1))
+        (F64(dx * dx + dy * dy).sqrt() - radius).floor().to_int_clamped(-999, 999)
+      } else if made.from.x == made.to.x {
+        if top <= y < bottom { max(left - x - 1, x - right) } else { continue }
+      } else {
+        if left <= x < right { max(top - y - 1, y - bottom) } else { continue }
+      }
+
+      if gap < smallest and (is_outer_wall(start, x, y) or solid.any(it => is_under(it, x, y, 1))) {
+        smallest = gap
+      }
+    }
+  }
+
+  if smallest < start.margin { smallest } else { none }
+}
+
+fn is_outer_wall(start: Room, x: Int, y: Int) -> Bool {
+  (width, depth, door) = (start.floor.width, start.floor.depth, start.floor.door)
+  (is_in_door_wall, along) = match door.side {
+    :north => (y < 0, x)
+    :south => (y >= depth, x)
+    :west => (x < 0, y)
+    :east => (x >= width, y)
+  }
+
+  -20 <= x < width + 20
+    and -20 <= y < depth + 20
+    and not (0 <= x < width and 0 <= y < depth)
+    and not (is_in_door_wall and door.start <= along < door.start + door.width)
 }

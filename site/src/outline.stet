@@ -1,6 +1,7 @@
 // The job as the page lists it: the steps that are done and those still to do, in their phases.
 import ./draft { others_moved }
 import ./job { Job }
+import ./margin { Squeeze }
 import ./plan { Plan }
 import ./room { Room, Step }
 
@@ -11,8 +12,9 @@ pub table Phase | title: Str {
   back          | "Put things back"
 }
 
-// `number` counts from 1 over the whole job, so a step keeps its number once it's ticked.
-pub data Line { key number: Int, step: Step, phase: Phase, is_done: Bool, helpers: Int }
+// `number` counts from 1 over the whole job, so a step keeps its number once it's ticked. Only a
+// tight step that's still to do has a `squeeze`.
+pub data Line { key number: Int, step: Step, phase: Phase, is_done: Bool, helpers: Int, squeeze: Squeeze? }
 
 pub data Outline {
   lines: List<Line>,
@@ -30,6 +32,7 @@ spec fn is_line_of(job: Job, plan: Plan, index: Size, line: Line) -> Bool {
     and line.is_done == (index < job.done.size)
     and job.room.cabinets.get(line.step.cabinet) is some(mover)
     and line.helpers == job.crew.needed_for(mover)
+    and line.squeeze == if line.is_done { none } else { margin.squeeze(plan.rooms[index - job.done.size], line.step) }
 }
 
 pub fn of(job: Job, plan: Plan) -> Outline {
@@ -58,7 +61,8 @@ pub fn of(job: Job, plan: Plan) -> Outline {
     }
 
     helpers = job.crew.needed_for(job.room.cabinets[step.cabinet])
-    lines.push(Line { number: index + 1, step, phase, is_done, helpers })
+    squeeze = if is_done { none } else { margin.squeeze(plan.rooms[index - job.done.size], step) }
+    lines.push(Line { number: index + 1, step, phase, is_done, helpers, squeeze })
   }
 
   Outline {

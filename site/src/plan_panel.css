@@ -10,7 +10,7 @@
 .verdict p { margin: 0; }
 .row:empty { display: none; }
 
-.figures { display: grid; grid-template-columns: repeat(3, 1fr); gap: 0.5rem; margin: 0; }
+.figures { display: grid; grid-auto-columns: 1fr; grid-auto-flow: column; gap: 0.5rem; margin: 0; }
 .figures > div { display: flex; flex-direction: column-reverse; justify-content: start; padding: 0.45rem 0.6rem; border-radius: var(--radius); background: var(--muted); }
 .figures dt { color: var(--muted-foreground); font-size: 0.78rem; }
 .figures dd { margin: 0; font-size: 1.5rem; font-weight: 700; line-height: 1.15; }

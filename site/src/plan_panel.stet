@@ -81,6 +81,16 @@ view Allowances() {
         on.change={session.redraw(Room { ..@store, person: value })}
       />
     </label>
+    <label>
+      "Margin (cm)"
+      <input
+        type="number"
+        min="0"
+        max="30"
+        value={@store.margin}
+        on.change={session.redraw(Room { ..@store, margin: value })}
+      />
+    </label>
   </div>
 }
 
@@ -95,6 +105,9 @@ view Planned() {
       <div><dt>"Others moved"</dt><dd>{@listing.shifted.size}</dd></div>
       <div><dt>"Steps to go"</dt><dd>{@remaining}</dd></div>
       <div><dt>"Helpers needed"</dt><dd>{@listing.most_helpers}</dd></div>
+      if @store.margin > 0 {
+        <div><dt>"Tight steps"</dt><dd>{@listing.lines.count(it => it.squeeze is not none)}</dd></div>
+      }
     </dl>
   } else if @store.wanted is none and @listing.left_out.is_empty() {
     <p class="muted">

@@ -62,6 +62,9 @@ view StepRow(line: Line) {
       <span class="words">
         <strong>{mover.name}</strong>
         <span class="how">{wording.instruction(store, line.step)}</span>
+        if line.squeeze is some(squeeze) {
+          <span class="tight">{wording.tightness(store, squeeze)}</span>
+        }
       </span>
       if not line.is_done {
         <span class="hands" data-tip={wording.people(line.helpers)}>

@@ -1,6 +1,7 @@
 // How cabinets, lengths and steps are put into words.
 import ./cabinet { Crew }
 import ./floor { Patch }
+import ./margin { Squeeze }
 import ./planner { Offer }
 import ./room { Room, Step }
 import ./snag { Snag }
@@ -62,6 +63,18 @@ pub fn instruction(room: Room, step: Step) -> Text {
   }
 
   if step.to == mover.home { "{motion}, back in place" } else { motion }
+}
+
+pub fn tightness(room: Room, squeeze: Squeeze) -> Text {
+  hazard: Text = match squeeze.hazard {
+    :outer_wall(side) => "the {side.name} wall"
+    :door_frame => "the door frame"
+    :inner_wall => "a wall"
+    :weak_floor => "floor that's too weak for it"
+    :cabinet(index) => title(room, index)
+  }
+
+  "Tight: {squeeze.gap} cm from {hazard}"
 }
 
 pub fn people(count: Int) -> Text { count.with_noun("helper", "helpers") }

@@ -1,0 +1,64 @@
+// The margin, as the page plans for it and marks the steps that are tight.
+import test_tabs { BrowserTab, css }
+import ./cabinet { Cabinet }
+import ./fixtures { measured, rack, store, wall }
+import ./page_helpers { corridor, enter, figures, let_it_search, open_room, saved_job, steps_to_do }
+import ./room { Room }
+
+with test_tabs
+
+fn set_margin(tab: BrowserTab, cm: Int) {
+  enter(tab, "Margin (cm)", "{cm}")
+  let_it_search()
+}
+
+// The mark of each step that's listed, or nothing for one that has none.
+fn marks(tab: BrowserTab) -> List<Text> {
+  List.filled_by(tab.count(css(".steps li")), i => tab.texts(css("#step-{i + 1} .tight")).join(""))
+}
+
+fn mark_in_hand(tab: BrowserTab) -> Text { tab.texts(css(".caption .tight")).join("") }
+
+test "a turn is marked with its gap, and a push that has just the margin isn't" {
+  cabinets = [measured("A", 80, 60, 300, (13, 100))]
+  narrow = store(cabinets, width: 106, depth: 300, door_at: 18, door_width: 70)
+  tab = open_room(Room { ..narrow, person: 40, margin: 5 })
+  expect steps_to_do(tab) == ["Turn a quarter clockwise", "Roll south, out through the door"]
+  expect marks(tab) == ["Tight: 3 cm from the east wall", ""] and figures(tab)[3] == "1"
+}
+
+test "only steps still to do are marked and counted, each as things will stand by then" {
+  var start = Room { ..corridor(), margin: 5 }
+  start.floor.patches[0] = wall(60, 0, 120, 157)
+  start.floor.patches[1] = wall(60, 243, 120, 400)
+  tab = open_room(start)
+  past_wall = "Tight: 3 cm from a wall"
+  expect marks(tab) == [past_wall, "Tight: 0 cm from the door frame", past_wall]
+  expect mark_in_hand(tab) == past_wall and figures(tab)[3] == "3"
+  tab.click("Mark done")
+  expect marks(tab) == ["", "Tight: 0 cm from the door frame", past_wall]
+  expect mark_in_hand(tab) == marks(tab)[1] and figures(tab)[3] == "2"
+  set_margin(tab, 3)
+  expect tab.is_checked("Step 1 is done") and marks(tab)[2] == "" and figures(tab)[3] == "1"
+  set_margin(tab, 0)
+  expect marks(tab) == ["", "", ""] and mark_in_hand(tab) == "" and figures(tab).size == 3
+}
+
+test "a mark names a cabinet by its name and letter" {
+  pinned =
+    [rack(38, 200), rack(162, 200)].map(it => Cabinet { ..it, name: "HP 2100", is_pinned: true })
+  tab = open_room(Room {
+    ..store([rack(100, 50)] + pinned, width: 200, door_width: 200),
+    margin: 5,
+  })
+
+  expect marks(tab) == ["Tight: 2 cm from HP 2100 (B)"]
+}
+
+test "the margin is saved, and one that's out of range is refused" {
+  (typed, kept) = each(("0", 0), ("30", 30), ("31", 5), ("-1", 5), ("2.5", 5))
+  tab = open_room(Room { ..store([rack(50, 100)]), margin: 5 })
+  enter(tab, "Margin (cm)", typed)
+  tab.reload()
+  expect tab.value("Margin (cm)") == "{kept}" and saved_job(tab)?.room.margin == kept
+}
