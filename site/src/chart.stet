@@ -94,13 +94,25 @@ pub fn Chart.node_of(self, pose: Pose) -> Int {
   @node(column, row, pose.is_turned)
 }
 
-// Sets the flag of each node whose centre is one of the places that this covers.
-pub fn Chart.flag(self, edit flags: List<Bool>, centres: Rect, is_turned: Bool) {
-  columns = overlapping(@lines.xs, centres.left - 1, centres.right, 0)
-  rows = overlapping(@lines.ys, centres.top - 1, centres.bottom, 0)
+// The lines from the first of these figures to the second, including both.
+fn between(lines: [Int], range: (Int, Int)) -> Band { overlapping(lines, range.0, range.1, 1) }
+
+// Sets the flag of each node whose centre is in both ranges.
+pub fn Chart.flag(self, edit flags: List<Bool>, xs: (Int, Int), ys: (Int, Int), is_turned: Bool) {
+  (columns, rows) = (between(@lines.xs, xs), between(@lines.ys, ys))
   if columns.first > columns.last { return }
   for row in rows.first..=rows.last {
     flags[@node(columns.first, row, is_turned)..=@node(columns.last, row, is_turned)].fill(true)
+  }
+}
+
+// Visits each unturned node whose centre is in both ranges, with that centre.
+pub fn Chart.each_node(self, xs: (Int, Int), ys: (Int, Int), visit: fn(Int, Int, Int)) {
+  (columns, rows) = (between(@lines.xs, xs), between(@lines.ys, ys))
+  for row in rows.first..=rows.last {
+    for column in columns.first..=columns.last {
+      visit(@node(column, row, false), @lines.xs[column], @lines.ys[row])
+    }
   }
 }
 

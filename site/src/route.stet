@@ -1,17 +1,30 @@
 // The cheapest way for one cabinet to reach a goal, by Dijkstra's method. A route may go through
 // other cabinets at a toll, or over weak floor that they'd have to leave, which is how the search
 // learns which of them are in the way.
+import ./berths { Berths }
 import ./cabinet { Cabinet, Pose }
 import ./chart { Chart, Obstacle, Toll, barred }
 import ./floor { Floor, Patch, Side, grid, wall_thickness }
-import ./geometry { Sweep }
+import ./geometry { Rect, Sweep }
 import ./lines { Lines }
-import ./room { Room, Step }
+import ./margin { widened }
+import ./room { Margin, Room, Step }
 import ./stops { Stops }
 
-// Costs are in centimetres of travel, so one more push is as bad as two more metres.
-const push_cost = 200
-const turn_cost = 300
+// Costs are in centimetres of travel. `tight` is added for a tight step, and tolls are multiplied
+// by `per_toll`.
+data Prices { push: Int, turn: Int, tight: Int, per_toll: Int }
+
+// With no margin, one more push is as bad as two more metres. With one, distance counts for less,
+// so that it doesn't decide whether a tight step is avoided. That's worth two more steps, but not
+// three.
+fn prices_for(margin: Margin) -> Prices {
+  if margin == 0 {
+    Prices { push: 200, turn: 300, tight: 0, per_toll: 1 }
+  } else {
+    Prices { push: 4000, turn: 4100, tight: 10_000, per_toll: 10 }
+  }
+}
 
 pub type Goal = out | at(Pose) | clear_of(List<Sweep>)
 
@@ -32,7 +45,7 @@ pub fn cheapest(
   if not room.floor.area().holds(mover.footprint()) { return none }
   if obstacles.any(it => it.toll == barred and it.rect.overlaps(mover.footprint())) { return none }
 
-  var search = Search.new(room.floor, mover, goal, obstacles)
+  var search = Search.new(room.floor, room.margin, mover, goal, obstacles)
   var poses = search.run_within(Stops.new(room, index, tolls))
   meter.work += search.work()
 
@@ -72,17 +85,18 @@ pub fn to_move_off(room: Room, index: Size, patch: Patch, tolls: [Toll]) -> List
 }
 
 fn obstacles_for(room: Room, index: Size, tolls: [Toll]) -> List<Obstacle> {
+  per_toll = prices_for(room.margin).per_toll
   var found = List<Obstacle>()
   for patch in room.floor.patches {
     toll = to_move_off(room, index, patch, tolls)?.sum(it => tolls[it]) else barred
     if toll > 0 {
-      found.push(Obstacle { rect: patch.rect, toll: min(toll, barred) })
+      found.push(Obstacle { rect: patch.rect, toll: min(per_toll * toll, barred) })
     }
   }
 
   for other, cabinet in room.cabinets {
     if other != index {
-      found.push(Obstacle { rect: cabinet.footprint(), toll: tolls[other] })
+      found.push(Obstacle { rect: cabinet.footprint(), toll: min(per_toll * tolls[other], barred) })
     }
   }
 
@@ -95,11 +109,14 @@ const unreached = 1_000_000_000
 // `can_stop` has one for each node too, or is empty if the cabinet may stop anywhere.
 type Search {
   floor: Floor,
+  margin: Margin,
+  prices: Prices,
   mover: Cabinet,
   goal: Goal,
   obstacles: List<Obstacle>,
   may_turn: Bool,
   chart: Chart,
+  berths: Berths,
   costs: List<i32>,
   parents: List<i32>,
   can_stop: List<Bool> = [],
@@ -115,6 +132,7 @@ fn outer_walls(floor: Floor) -> List<Obstacle> {
 // It works out its own lines, unless it's given some.
 fn Search.new(
   floor: Floor,
+  margin: Margin,
   mover: Cabinet,
   goal: Goal,
   obstacles: List<Obstacle>,
@@ -124,10 +142,18 @@ fn Search.new(
   may_turn =
     mover.width != mover.depth or (goal is :at(pose) and pose.is_turned != mover.pose.is_turned)
   walled = outer_walls(floor) + obstacles
-  chart = Chart(lines else lines_for(floor, mover, goal, walled, may_turn), mover, walled, may_turn)
+  chart = Chart(
+    lines else lines_for(floor, margin, mover, goal, walled, may_turn),
+    mover,
+    walled,
+    may_turn,
+  )
   size = chart.node_count() + 1
   Search {
     floor,
+    margin,
+    prices: prices_for(margin),
+    berths: Berths(chart, mover, hazards(floor, margin, obstacles), margin),
     mover,
     goal,
     obstacles,
@@ -138,8 +164,18 @@ fn Search.new(
   }
 }
 
+// What a step may be tight to, which is nothing if there's no margin.
+fn hazards(floor: Floor, margin: Margin, obstacles: [Obstacle]) -> List<Rect> {
+  if margin == 0 {
+    []
+  } else {
+    floor.outer_walls().map(it => it.1) + obstacles.map(it => it.rect)
+  }
+}
+
 fn lines_for(
   floor: Floor,
+  margin: Margin,
   mover: Cabinet,
   goal: Goal,
   obstacles: [Obstacle],
@@ -159,6 +195,11 @@ fn lines_for(
   (across, down) = mover.reach(mover.pose.is_turned)
   lines.add_gaps(rects, across, down)
   if may_turn { lines.add_gaps(rects, down, across) }
+  if margin > 0 {
+    lines.add_gaps(rects, across + margin, down + margin)
+    if may_turn { lines.add_gaps(rects, down + margin, across + margin) }
+  }
+
   lines
 }
 
@@ -170,11 +211,18 @@ fn Search.with_turning_places(self) -> Search? {
   if lines == @chart.lines {
     none
   } else {
-    Search.new(@floor, @mover, @goal, @obstacles, lines: lines)
+    Search.new(@floor, @margin, @mover, @goal, @obstacles, lines: lines)
   }
 }
 
-fn Search.work(self) -> Int { @visits + @chart.work(@obstacles.size) }
+// Finding the berths takes about as long again as making the chart.
+fn Search.work(self) -> Int {
+  @visits + @chart.work(@obstacles.size) * if @margin == 0 { 1 } else { 2 }
+}
+
+fn Search.surcharge(self, is_tight: Bool) -> Int {
+  if is_tight { @prices.tight } else { 0 }
+}
 
 fn Search.outside(self) -> Int { @chart.node_count() }
 
@@ -216,7 +264,10 @@ fn Search.run(edit self) -> List<Pose>? {
     @visits += 1
     for heading in Side.all { @push_from(node, heading) }
     toll = @chart.turn_toll(node)
-    if @may_turn and toll < barred { @reach(@chart.turned(node), node, cost + turn_cost + toll) }
+    if @may_turn and toll < barred {
+      price = @prices.turn + @surcharge(@berths.is_tight_turn(node))
+      @reach(@chart.turned(node), node, cost + price + toll)
+    }
   }
 }
 
@@ -232,7 +283,8 @@ fn Search.reach(edit self, node: Int, parent: Int, cost: Int) {
 // Reaches each node at which one push could stop.
 fn Search.push_from(edit self, start: Int, heading: Side) {
   stride = @chart.stride(heading)
-  var node = start, cost = Int(@costs[start]) + push_cost
+  var node = start, cost = Int(@costs[start]) + @prices.push
+  var is_tight = @berths.is_tight_push(start, heading)
   loop {
     toll = @chart.push_toll(node + stride, heading)
     if toll == barred { break }
@@ -240,13 +292,23 @@ fn Search.push_from(edit self, start: Int, heading: Side) {
     cost += toll
 
     // A fresh push from this node would do as well as carrying on.
-    if Int(@costs[node]) + push_cost <= cost { return }
-    @reach(node, start, cost)
+    if Int(@costs[node]) + @prices.push <= cost { return }
+    is_tight = is_tight or @berths.is_tight_push(node, heading)
+    @reach(node, start, cost + @surcharge(is_tight))
   }
 
   if @goal is :out and heading == @floor.door.side and @exit_toll(node) is some(toll) {
-    @reach(@outside(), start, cost + toll)
+    @reach(@outside(), start, cost + toll + @surcharge(is_tight or @is_tight_exit(node)))
   }
+}
+
+fn Search.is_tight_exit(self, node: Int) -> Bool {
+  from = @chart.pose_of(node)
+  step = Step { cabinet: 0, from, to: @beyond_door(from) }
+  lane = step.sweep(@mover).bounds()
+  hazards(@floor, @margin, @obstacles).any(it => {
+    widened(step, lane, @margin).overlaps(it) and not lane.overlaps(it)
+  })
 }
 
 // The toll for pushing on through the door, or none if that can't be done.

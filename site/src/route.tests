@@ -1,5 +1,6 @@
 import ./cabinet { Crew }
 import ./fixtures { at, cramped, laden, rack, step, store, strewn, uneven, wall, weak }
+import ./margin
 import ./model
 import ./plan { Plan }
 
@@ -116,4 +117,32 @@ test "every route keeps within the reach of people, and few are lost by that" {
   }
 
   expect lost == 0
+}
+
+fn tight_steps(start: Room, steps: [Step]) -> Int {
+  checked = Plan.checked(start, Crew {}, steps)
+  List
+    .filled_by(steps.size, i => margin.squeeze(checked.rooms[i], steps[i]))
+    .count(it => it is not none)
+}
+
+test "a tight step is avoided for two more steps, however long they are, but not for three" {
+  // The way round a gap of just its width is far to the east. It takes four steps, and the way
+  // through takes two, or one if the cabinet starts in line.
+  (x, steps_and_tight) = each((170, (4, 0)), (70, (1, 1)))
+  patches = [wall(0, 200, 40, 220), wall(100, 200, 700, 220)]
+  start = Room { ..store([rack(x, 60)], patches: patches, width: 800, door_at: 20), margin: 5 }
+  steps = way_out(start) else []
+  expect (steps.size, tight_steps(start, steps)) == steps_and_tight
+}
+
+test "the margin loses no route, and never leaves one tighter for its steps" {
+  set_time_limit(120s)
+  seed = each(0..300)
+  start = Room { ..if seed < 200 { strewn(seed, 4) } else { cramped(seed) }, margin: 1 + seed % 30 }
+  (careful, careless) = (way_out(start), way_out(start.on_rails()))
+  expect (careful is none) == (careless is none)
+  (some(steps), some(others)) = (careful, careless) else return
+  expect Plan.checked(start, Crew {}, steps).end().is_wanted_out()
+  expect steps.size + 2 * tight_steps(start, steps) <= others.size + 2 * tight_steps(start, others)
 }

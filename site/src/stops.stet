@@ -1,7 +1,6 @@
 // Where a cabinet may stop on its route, which is only where people can get at it.
 import ./cabinet { Cabinet, Pose }
 import ./chart { Chart, Toll, barred }
-import ./geometry { Rect }
 import ./people
 import ./room { Room }
 
@@ -43,14 +42,9 @@ pub fn Stops.likely(edit self, chart: Chart) -> List<Bool> {
     at_origin = @mover.footprint_at(Pose { x: 0, y: 0, is_turned })
     for side in people.places_at(at_origin, @room.person) {
       for places in walkable {
-        centres = Rect {
-          left: places.left - side.right + 1,
-          top: places.top - side.bottom + 1,
-          right: places.right - side.left,
-          bottom: places.bottom - side.top,
-        }
-
-        chart.flag(edit flags, centres, is_turned)
+        xs = (places.left - side.right + 1, places.right - 1 - side.left)
+        ys = (places.top - side.bottom + 1, places.bottom - 1 - side.top)
+        chart.flag(edit flags, xs, ys, is_turned)
       }
     }
   }
