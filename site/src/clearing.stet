@@ -8,6 +8,7 @@ import ./chart { Toll, barred }
 import ./draft { Draft }
 import ./floor { Floor, Patch, grid }
 import ./geometry { Rect, Sweep }
+import ./margin
 import ./people
 import ./room { Room, Step, max_cabinets }
 import ./route { Goal, Meter }
@@ -32,7 +33,6 @@ pub fn Shuffler.new(crew: Crew, limit: Int) -> Shuffler { Shuffler { crew, limit
 
 fn Shuffler.is_spent(self) -> Bool { @meter.work > @limit }
 
-// The best of many attempts, half of which start from partway through the best so far.
 pub fn Shuffler.find_way_out(edit self, room: Room, wanted: Size) -> Draft? {
   var best = Draft { room }
   if route.open(room, wanted, :out, edit @meter) is some(steps) {
@@ -40,6 +40,18 @@ pub fn Shuffler.find_way_out(edit self, room: Room, wanted: Size) -> Draft? {
     return best
   }
 
+  best = @bettered(room, wanted, best)
+  if best.room.is_wanted_out() { best } else { none }
+}
+
+// Tries for fewer tight steps than this way out has, without moving more cabinets.
+pub fn Shuffler.find_roomier_way(edit self, room: Room, wanted: Size, known: Draft) -> Draft {
+  @most_strays = known.room.strays().size
+  @bettered(room, wanted, known)
+}
+
+// The best of many attempts, half of which start from partway through the best so far.
+fn Shuffler.bettered(edit self, room: Room, wanted: Size, take best: Draft) -> Draft {
   // Once there's a way out, this many attempts in a row may fail to better it.
   patience = 100 + @limit / 50_000
   var failures = 0
@@ -64,15 +76,20 @@ pub fn Shuffler.find_way_out(edit self, room: Room, wanted: Size) -> Draft? {
     // while there's no way out, every fourth attempt goes on to other routes until none is left.
     persists = not best.room.is_wanted_out() and failures % 4 == 3
     is_out = @bring(edit draft, wanted, :out, tries: if persists { room.cabinets.size } else { 1 })
-    if is_out and (not best.room.is_wanted_out() or draft.bother() < best.bother()) {
-      @most_strays = draft.room.strays().size + 1
+    if is_out and (not best.room.is_wanted_out() or is_less_bother(draft, best)) {
+      @most_strays = draft.room.strays().size + if room.margin == 0 { 1 } else { 0 }
       (best, failures) = (draft, 0)
     } else {
       failures += 1
     }
   }
 
-  if best.room.is_wanted_out() { best } else { none }
+  best
+}
+
+fn is_less_bother(draft: Draft, best: Draft) -> Bool {
+  draft.careful_bother() < best.careful_bother()
+    and (draft.room.margin == 0 or draft.moved() <= best.moved())
 }
 
 // Brings every stray home, even where they're in each other's way. Each has to be one that can
@@ -132,7 +149,7 @@ fn Shuffler.open_up(edit self, edit draft: Draft) {
   if tolls[index] == barred { return }
 
   walk = walks.cheapest(draft.room, index, tolls, edit @meter) else return
-  own = Reservation { cabinet: index, spots: [], sweeps: walks.sweeps(walk, draft.room.person) }
+  own = Reservation { cabinet: index, sweeps: walks.sweeps(walk, draft.room.person) }
   var trial = draft
   if @clear(edit trial, [own], tolls) is none { draft = trial }
   if @rng.chance(0.7) {
@@ -196,7 +213,8 @@ fn Shuffler.charge_for_access(edit self, edit tolls: List<Toll>, room: Room, ind
 }
 
 // A cabinet that's waiting to move, with the floor that it will pass over and the weak spots there.
-data Reservation { cabinet: Size, sweeps: List<Sweep>, spots: List<Patch> }
+// `berth` has the floor that it would need for no step to be tight.
+data Reservation { cabinet: Size, sweeps: List<Sweep>, spots: List<Patch> = [], berth: List<Sweep> = [] }
 
 // The floor on which another cabinet mustn't be parked meanwhile.
 fn Reservation.shut_to(self, room: Room, parked: Cabinet) -> List<Sweep> {
@@ -248,7 +266,8 @@ fn Shuffler.make_way(
   tolls: [Toll],
 ) -> Size? {
   sweeps = draft.room.sweeps(steps)
-  own = Reservation { cabinet: index, spots: draft.room.patches_under(sweeps), sweeps }
+  berth = margin.berth(draft.room, steps)
+  own = Reservation { cabinet: index, spots: draft.room.patches_under(sweeps), sweeps, berth }
   var chain = [own] + reserved
   loop {
     if @clear(edit draft, chain, tolls) is some(stubborn) { return stubborn }
@@ -297,9 +316,14 @@ fn Shuffler.clear(edit self, edit draft: Draft, reserved: [Reservation], tolls: 
 
     blocker = try @rng.choice(@nearest_to_hand(draft.room, in_the_way))
     if strays_after(draft.room, waiting[..] + in_the_way) > @most_strays { return blocker }
-    goal =
-      Goal.clear_of(reserved.flat_map(it => it.shut_to(draft.room, draft.room.cabinets[blocker])))
-    if not @bring(edit draft, blocker, goal, reserved: reserved, tries: tries) { return blocker }
+    shut = reserved.flat_map(it => it.shut_to(draft.room, draft.room.cabinets[blocker]))
+
+    // It's usually parked a margin further off, if there's room for that.
+    berths = reserved.flat_map(it => it.berth)
+    is_well_clear = not berths.is_empty()
+      and @rng.chance(0.8)
+      and @bring(edit draft, blocker, :clear_of(shut + berths), reserved: reserved)
+    if not is_well_clear and not @bring(edit draft, blocker, :clear_of(shut), reserved: reserved, tries: tries) { return blocker }
   }
 }
 

@@ -1,6 +1,6 @@
 // How near a step passes to the things that it has to keep off. The margin never forbids a step.
 import ./floor { Side }
-import ./geometry { Rect, Sweep }
+import ./geometry { Circle, Rect, Sweep }
 import ./room { Margin, Room, Step }
 
 pub type Hazard = outer_wall(Side) | door_frame | inner_wall | weak_floor | cabinet(Size)
@@ -49,6 +49,15 @@ pub fn widened(step: Step, lane: Rect, cm: Margin) -> Rect {
   } else {
     Rect { ..lane, top: lane.top - cm, bottom: lane.bottom + cm }
   }
+}
+
+// The floor that would have to be clear for none of these steps to be tight, or a little more.
+pub fn berth(room: Room, steps: [Step]) -> List<Sweep> {
+  if room.margin == 0 { return [] }
+  steps.map(step => match step.sweep(room.cabinets[step.cabinet]) {
+    :lane(lane) => Sweep.lane(widened(step, lane, room.margin))
+    :circle(circle) => :circle(Circle { ..circle, radius_squared: u32((circle.radius() + room.margin).pow(2)) })
+  })
 }
 
 // Whether the step passes nearer to this than `cm`.

@@ -53,7 +53,8 @@ export fn best_steps(request: Request) -> List<Step>? {
   // break a rule aren't hidden, so that the tests see them, and Job.settle turns them down.
   cleared = found else kept else return proposed
   fresh = finished(cleared, request)
-  if kept is some(last) and Score { ..last.score(), distance: 0 } <= fresh.score() {
+  if kept is some(last)
+      and Score { ..last.score_against(fresh), distance: 0 } <= fresh.score_against(last) {
     return last.steps
   }
 
@@ -115,12 +116,28 @@ fn resumed(request: Request) -> Draft? {
 fn search(request: Request) -> List<Step>? {
   (start, crew) = (request.room, request.crew)
   if start.wanted is some(wanted) and not start.is_wanted_out() {
+    // The margin is left out at first, so that it can't cost a plan or move another cabinet.
+    careless = Room { ..start, margin: 0 }
     var shuffler = Shuffler(crew, request.effort), meter = Meter {}
-    found = try shuffler.find_way_out(start, wanted)
-    return trips.tidied(start, found, crew, edit meter, request.effort / 8).steps
+    found = try shuffler.find_way_out(careless, wanted)
+    steps = trips.tidied(careless, found, crew, edit meter, request.effort / 8).steps
+    return if start.margin == 0 { steps } else { with_margin(request, wanted, steps) }
   }
 
   some([])
+}
+
+// A way out that moves no more cabinets than these steps do, and is less tight if it can be.
+fn with_margin(request: Request, wanted: Size, steps: [Step]) -> List<Step> {
+  (start, crew) = (request.room, request.crew)
+  var given = Draft { room: start }, meter = Meter {}
+  given.follow(steps)
+  rerouted = trips.tidied(start, given, crew, edit meter, request.effort / 16)
+  if rerouted.moved() == 0 or rerouted.tightness().steps == 0 { return rerouted.steps }
+
+  var shuffler = Shuffler(crew, request.effort / 2)
+  found = shuffler.find_roomier_way(start, wanted, rerouted)
+  trips.tidied(start, found, crew, edit meter, request.effort / 8).steps
 }
 
 fn finished(cleared: Draft, request: Request) -> Draft {
@@ -188,7 +205,7 @@ fn better(take first: Draft, take second: Draft) -> Draft {
   claim result == old first or result == old second
   claim if (old first).is_complete() or (old second).is_complete() { result.is_complete() }
 
-  if second.score() < first.score() { second } else { first }
+  if second.beats(first) { second } else { first }
 }
 
 // The steps that each cabinet has made since it was last in its place.

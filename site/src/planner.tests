@@ -1,4 +1,5 @@
 import ./cabinet { Cabinet }
+import ./floor { Patch }
 import ./fixtures { at, laden, packed, partitioned, rack, step, store, strewn, wall }
 
 const effort = 600_000
@@ -128,6 +129,56 @@ test "a cabinet that was parked with no check is put back once another has let p
   found = planned(Request { room: partitioned().after(parked), crew: Crew {}, done: [parked] })
   expect found?.steps.map(it => it.cabinet) == some([0, 2, 1, 2])
   expect found?.end().strays() == some([])
+}
+
+fn tight_in(found: Plan) -> Int {
+  Draft { room: found.end(), steps: found.steps }.tightness().steps
+}
+
+test "a cabinet is parked the margin clear of the way, and on the side where that isn't tight" {
+  // The west alcove is nearer, but only just as wide as the second cabinet.
+  west: List<Patch> = [wall(0, 0, 100, 160), wall(0, 240, 100, 400)]
+  east = [wall(190, 0, 340, 150), wall(190, 250, 340, 400)]
+  cabinets = [rack(140, 50, width: 70), rack(130, 200)]
+  start = store(cabinets, patches: west + east, width: 340, door_at: 100)
+  careless = planned(Request { room: start, crew: Crew {} }) else panic("it has a plan")
+  careful =
+    planned(Request { room: Room { ..start, margin: 5 }, crew: Crew {} }) else panic("so has it")
+  expect careless.steps[0].heading() == :west
+  expect careful.steps.size == 3 and tight_in(careful) == 0
+}
+
+test "no cabinet is moved for the margin, however many tight steps that would avoid" {
+  // It has to wind through gaps of just its width, unless the second cabinet leaves its gate.
+  var patches = List<Patch>()
+  for i in 0..5 {
+    (left, right) = if i % 2 == 0 { (40, 200) } else { (0, 160) }
+    patches.push(wall(left, 40 + 50 * i, right, 50 + 50 * i))
+  }
+
+  patches.push(wall(200, 40, 210, 250))
+  cabinets = [rack(100, 20, width: 40, depth: 40), rack(250, 150, width: 70)]
+  start = Room { ..store(cabinets, patches: patches, width: 290, depth: 500), margin: 5 }
+  detour = planned(Request { room: Room { ..start, cabinets: cabinets[..1] }, crew: Crew {} })
+  found = planned(Request { room: start, crew: Crew {} }) else panic("it has a plan")
+  expect others_moved(start, found.steps) == [] and tight_in(found) >= 10
+  expect detour is some(other) and tight_in(other) <= 1
+}
+
+test "the margin never costs a plan, or moves another cabinet" {
+  set_time_limit(120s)
+  seed = each(0..24)
+  start = Room {
+    ..if seed < 12 { strewn(seed, 7) } else { laden(seed, 5) },
+    person: 30 * (seed % 2),
+  }
+
+  careless = planned(Request { room: start, crew: Crew {} })
+  careful = planned(Request { room: Room { ..start, margin: 1 + seed }, crew: Crew {} })
+  expect (careful is none) == (careless is none)
+  (some(found), some(other)) = (careful, careless) else return
+  expect found.end().is_wanted_out() and found.end().strays() == []
+  expect others_moved(start, found.steps).size <= others_moved(start, other.steps).size
 }
 
 fn offer_for(start: Room, helpers: Helpers) -> (Int, Gain)? {

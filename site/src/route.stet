@@ -284,7 +284,8 @@ fn Search.reach(edit self, node: Int, parent: Int, cost: Int) {
 fn Search.push_from(edit self, start: Int, heading: Side) {
   stride = @chart.stride(heading)
   var node = start, cost = Int(@costs[start]) + @prices.push
-  var is_tight = @berths.is_tight_push(start, heading)
+  var surcharge = @surcharge(@margin > 0 and @berths.is_tight_push(start, heading))
+  var may_tighten = @margin > 0 and surcharge == 0
   loop {
     toll = @chart.push_toll(node + stride, heading)
     if toll == barred { break }
@@ -293,12 +294,15 @@ fn Search.push_from(edit self, start: Int, heading: Side) {
 
     // A fresh push from this node would do as well as carrying on.
     if Int(@costs[node]) + @prices.push <= cost { return }
-    is_tight = is_tight or @berths.is_tight_push(node, heading)
-    @reach(node, start, cost + @surcharge(is_tight))
+    if may_tighten and @berths.is_tight_push(node, heading) {
+      (surcharge, may_tighten) = (@prices.tight, false)
+    }
+
+    @reach(node, start, cost + surcharge)
   }
 
   if @goal is :out and heading == @floor.door.side and @exit_toll(node) is some(toll) {
-    @reach(@outside(), start, cost + toll + @surcharge(is_tight or @is_tight_exit(node)))
+    @reach(@outside(), start, cost + toll + max(surcharge, @surcharge(may_tighten and @is_tight_exit(node))))
   }
 }
 

@@ -3,7 +3,7 @@ import test_tabs { BrowserTab, css }
 import ./cabinet { Cabinet }
 import ./fixtures { measured, rack, store, wall }
 import ./page_helpers { corridor, enter, figures, let_it_search, open_room, saved_job, steps_to_do }
-import ./room { Room }
+import ./room { Margin, Room }
 
 with test_tabs
 
@@ -42,6 +42,29 @@ test "only steps still to do are marked and counted, each as things will stand b
   expect tab.is_checked("Step 1 is done") and marks(tab)[2] == "" and figures(tab)[3] == "1"
   set_margin(tab, 0)
   expect marks(tab) == ["", "", ""] and mark_in_hand(tab) == "" and figures(tab).size == 3
+}
+
+fn brushing_past(margin: Margin) -> Room {
+  cabinets = [measured("A", 60, 76, 300, (170, 20)), measured("B", 60, 60, 120, (230, 200))]
+  Room { ..store(cabinets, door_at: 150, door_width: 120), person: 40, margin }
+}
+
+fn steps_round(tab: BrowserTab) -> Bool {
+  marks(tab) == ["", ""]
+    and figures(tab) == ["0", "2", "2", "0"]
+    and List.filled_by(11, i => 5 + i).any(cm => {
+      steps_to_do(tab) == ["Roll {cm} cm west", "Roll south, out through the door"]
+    })
+}
+
+test "a cabinet steps aside for the margin, also when that's set later, and no other is moved" {
+  expect steps_round(open_room(brushing_past(5)))
+  tab = open_room(brushing_past(0))
+  expect steps_to_do(tab) == ["Roll south, out through the door"] and marks(tab) == [""]
+  set_margin(tab, 5)
+  expect steps_round(tab)
+  set_margin(tab, 0)
+  expect steps_to_do(tab) == ["Roll south, out through the door"]
 }
 
 test "a mark names a cabinet by its name and letter" {

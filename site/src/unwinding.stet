@@ -40,7 +40,7 @@ pub fn undone(take draft: Draft, earlier: [Move], edit shuffler: Shuffler) -> Dr
     draft.follow(to_start_of(corrections, draft.room, edit shuffler))
     draft.follow(trips.retraced(Draft { room: draft.room }, ticks, crew, edit shuffler.meter).steps)
     sent = trips.sent_home(draft, crew, edit shuffler.meter)
-    if sent.score() < best.score() { best = sent }
+    if sent.beats(best) { best = sent }
   }
 
   best
