@@ -44,9 +44,8 @@ pub fn Rect.joined(self, other: Rect) -> Rect {
 
 // Whether they overlap, or share some of an edge. Meeting at a corner isn't enough.
 pub fn Rect.adjoins(self, other: Rect) -> Bool {
-  across = min(@right, other.right) - max(@left, other.left)
-  down = min(@bottom, other.bottom) - max(@top, other.top)
-  across >= 0 and down >= 0 and across + down > 0
+  if @bottom < other.top or other.bottom < @top or @right < other.left or other.right < @left { return false }
+  (@top < other.bottom and other.top < @bottom) or (@left < other.right and other.left < @right)
 }
 
 pub spec fn any_covers(rects: [Rect], x: Int, y: Int) -> Bool {

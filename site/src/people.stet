@@ -67,15 +67,32 @@ pub fn outside(room: Room, places: [Rect]) -> List<Rect> {
   without(places, places_on(room.floor.outline(), room.person))
 }
 
+// It makes just one pass, since most of the time that people cost a search is spent here.
+fn take_adjoining(edit rects: List<Rect>, other: Rect) -> List<Rect> {
+  claim result == (old rects).filter(it => it.adjoins(other))
+  claim rects == (old rects).filter(it => not it.adjoins(other))
+
+  var taken = List<Rect>(), kept = 0
+  for at in 0..rects.size {
+    if rects[at].adjoins(other) {
+      taken.push(rects[at])
+    } else {
+      rects[kept] = rects[at]
+      kept += 1
+    }
+  }
+
+  rects.truncate(kept)
+  taken
+}
+
 // The places that a person can walk to. The first are outside the building, and each of the others
 // adjoins an earlier one.
 pub fn walkable(room: Room) -> List<Rect> {
   var rest = free_places(room), done = 0
   var found = outside(room, rest)
   while done < found.size {
-    here = found[done]
-    found.append(rest.filter(it => it.adjoins(here)))
-    rest.retain(it => not it.adjoins(here))
+    found.append(take_adjoining(edit rest, found[done]))
     done += 1
   }
 
@@ -88,9 +105,15 @@ pub fn leads_to(places: [Rect], cabinet: Rect, person: Person) -> Bool {
 }
 
 // Whether a person can walk up to a cabinet that stands here.
-pub fn can_reach(room: Room, cabinet: Rect) -> Bool { leads_to(walkable(room), cabinet, room.person) }
+pub fn can_reach(room: Room, cabinet: Rect) -> Bool {
+  leads_to(walkable(room), cabinet, room.person)
+}
 
 // About what it takes to find where people can walk, in the units of a Meter.
 pub fn work(room: Room) -> Int {
-  if room.person == 0 { 0 } else { (room.cabinets.size + room.floor.patches.size + 8).pow(2) / 4 }
+  if room.person == 0 {
+    0
+  } else {
+    (room.cabinets.size + room.floor.patches.size + 8).pow(2) / 3
+  }
 }

@@ -262,7 +262,12 @@ fn Search.run(edit self) -> List<Pose>? {
     if @is_goal(node) { return @path_to(node) }
 
     @visits += 1
-    for heading in Side.all { @push_from(node, heading) }
+    if @margin == 0 {
+      for heading in Side.all { @push_from(node, heading, has_margin: false) }
+    } else {
+      for heading in Side.all { @push_from(node, heading, has_margin: true) }
+    }
+
     toll = @chart.turn_toll(node)
     if @may_turn and toll < barred {
       price = @prices.turn + @surcharge(@berths.is_tight_turn(node))
@@ -271,7 +276,7 @@ fn Search.run(edit self) -> List<Pose>? {
   }
 }
 
-fn Search.reach(edit self, node: Int, parent: Int, cost: Int) {
+inline fn Search.reach(edit self, node: Int, parent: Int, cost: Int) {
   if cost >= @costs[node] or @can_stop.get(node) == false { return }
   @costs[node] = i32(cost)
   @parents[node] = i32(parent)
@@ -280,12 +285,12 @@ fn Search.reach(edit self, node: Int, parent: Int, cost: Int) {
   @queue.push(cost * @costs.size + node, (a, b) => a < b)
 }
 
-// Reaches each node at which one push could stop.
-fn Search.push_from(edit self, start: Int, heading: Side) {
+// Reaches each node at which one push could stop. It's inlined so that a search with no margin
+// doesn't pay for one.
+inline fn Search.push_from(edit self, start: Int, heading: Side, has_margin: Bool = false) {
   stride = @chart.stride(heading)
   var node = start, cost = Int(@costs[start]) + @prices.push
-  var surcharge = @surcharge(@margin > 0 and @berths.is_tight_push(start, heading))
-  var may_tighten = @margin > 0 and surcharge == 0
+  var is_tight = has_margin and @berths.is_tight_push(start, heading)
   loop {
     toll = @chart.push_toll(node + stride, heading)
     if toll == barred { break }
@@ -294,15 +299,12 @@ fn Search.push_from(edit self, start: Int, heading: Side) {
 
     // A fresh push from this node would do as well as carrying on.
     if Int(@costs[node]) + @prices.push <= cost { return }
-    if may_tighten and @berths.is_tight_push(node, heading) {
-      (surcharge, may_tighten) = (@prices.tight, false)
-    }
-
-    @reach(node, start, cost + surcharge)
+    is_tight = is_tight or (has_margin and @berths.is_tight_push(node, heading))
+    @reach(node, start, cost + @surcharge(is_tight))
   }
 
   if @goal is :out and heading == @floor.door.side and @exit_toll(node) is some(toll) {
-    @reach(@outside(), start, cost + toll + max(surcharge, @surcharge(may_tighten and @is_tight_exit(node))))
+    @reach(@outside(), start, cost + toll + @surcharge(is_tight or @is_tight_exit(node)))
   }
 }
 
