@@ -2,6 +2,7 @@
 import ./cabinet { Crew, Helpers, max_helpers }
 import ./clearing { Shuffler }
 import ./draft { Draft, Score, others_moved }
+import ./easing
 import ./moves { Move, steps_in }
 import ./plan { Plan, followed }
 import ./retracing { can_retrace }
@@ -47,18 +48,21 @@ export fn best_steps(request: Request) -> List<Step>? {
   kept = as_way_out(request, request.ahead) else resumed(request)
   proposed = search(request)
   found = if proposed is some(steps) { as_way_out(request, steps) } else { none }
-  if found is none and kept is some(last) and last.room.strays().is_empty() { return last.steps }
+  if found is none and kept is some(last) and last.room.strays().is_empty() {
+    return eased(last, request).steps
+  }
 
   // With no new way out, it may still be possible to put back what the last plan left. Steps that
   // break a rule aren't hidden, so that the tests see them, and Job.settle turns them down.
   cleared = found else kept else return proposed
-  fresh = finished(cleared, request)
-  if kept is some(last)
-      and Score { ..last.score_against(fresh), distance: 0 } <= fresh.score_against(last) {
-    return last.steps
-  }
+  fresh = eased(finished(cleared, request), request)
+  last = eased(kept else return fresh.steps, request)
+  is_as_good = Score { ..last.score_against(fresh), distance: 0 } <= fresh.score_against(last)
+  if is_as_good { last.steps } else { fresh.steps }
+}
 
-  fresh.steps
+fn eased(draft: Draft, request: Request) -> Draft {
+  easing.eased(request.room, draft, request.crew, request.effort / 8)
 }
 
 spec fn is_way_out(cleared: Draft, request: Request) -> Bool {

@@ -67,6 +67,26 @@ test "a cabinet steps aside for the margin, also when that's set later, and no o
   expect steps_to_do(tab) == ["Roll south, out through the door"]
 }
 
+fn by_narrow_door(left: Int, margin: Margin) -> Room {
+  cabinets = [measured("A", 76, 76, 300, (left, 100))]
+  Room { ..store(cabinets, door_at: 100, door_width: 84), person: 40, margin }
+}
+
+test "a cabinet is aimed at the middle of a door that's too narrow for the margin" {
+  steps: List<Text> = ["Roll 146 cm west", "Roll south, out through the door"]
+  tab = open_room(by_narrow_door(250, each(0, 5)))
+  set_margin(tab, 5)
+  expect steps_to_do(tab) == steps and marks(tab) == ["", "Tight: 4 cm from the door frame"]
+  set_margin(tab, 4)
+  expect steps_to_do(tab) == steps and marks(tab) == ["", ""]
+  expect steps_to_do(open_room(by_narrow_door(250, 4))) == steps
+}
+
+test "it's brought to the middle even if it could have scraped straight out" {
+  tab = open_room(by_narrow_door(100, 5))
+  expect steps_to_do(tab) == ["Roll 4 cm east", "Roll south, out through the door"]
+}
+
 test "a mark names a cabinet by its name and letter" {
   pinned =
     [rack(38, 200), rack(162, 200)].map(it => Cabinet { ..it, name: "HP 2100", is_pinned: true })
