@@ -7,12 +7,14 @@ import ./fixtures
 with test_tabs
 
 test "the first visit shows an example, with its plan" {
+  set_time_limit(3m)
   tab = open_tab("/")
   expect headline(tab) == "Searching for a way…"
   let_it_search()
   expect tab.count(css(".cabinet")) == 20 and drawn_at(tab, 0) == "translate(560 60)"
   expect headline(tab) == "There's a way out for PDP-11/70"
-  expect figures(tab) == ["5", "{steps_to_do(tab).size}", "3"]
+  expect figures(tab) == ["5", "{steps_to_do(tab).size}", "3", "{tab.count(css(".steps .tight"))}"]
+  expect tab.texts(css(".steps strong"))[0] == "ASR 33"
   expect tab.count(css(".cabinet[data-part=shifted]")) == 5
 }
 

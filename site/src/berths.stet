@@ -7,7 +7,11 @@ import ./geometry { Circle, Rect }
 import ./room { Margin }
 
 // Each list has a flag for each node, or is empty if there's no margin.
-pub type Berths { north_south: List<Bool> = [], east_west: List<Bool> = [], turning: List<Bool> = [] }
+pub type Berths {
+  north_south: List<Bool> = [],
+  east_west: List<Bool> = [],
+  turning: List<Bool> = [],
+}
 
 pub fn Berths.new(chart: Chart, mover: Cabinet, hazards: [Rect], margin: Margin) -> Berths {
   if margin == 0 { return Berths {} }
@@ -47,7 +51,11 @@ fn Berths.flag_turns(edit self, chart: Chart, circle: Circle, rect: Rect, margin
 }
 
 pub fn Berths.is_tight_push(self, node: Int, heading: Side) -> Bool {
-  if heading is :north | :south { @north_south.get(node) == true } else { @east_west.get(node) == true }
+  if heading is :north | :south {
+    @north_south.get(node) == true
+  } else {
+    @east_west.get(node) == true
+  }
 }
 
 pub fn Berths.is_tight_turn(self, node: Int) -> Bool { @turning.get(node) == true }

@@ -214,7 +214,12 @@ fn Shuffler.charge_for_access(edit self, edit tolls: List<Toll>, room: Room, ind
 
 // A cabinet that's waiting to move, with the floor that it will pass over and the weak spots there.
 // `berth` has the floor that it would need for no step to be tight.
-data Reservation { cabinet: Size, sweeps: List<Sweep>, spots: List<Patch> = [], berth: List<Sweep> = [] }
+data Reservation {
+  cabinet: Size,
+  sweeps: List<Sweep>,
+  spots: List<Patch> = [],
+  berth: List<Sweep> = [],
+}
 
 // The floor on which another cabinet mustn't be parked meanwhile.
 fn Reservation.shut_to(self, room: Room, parked: Cabinet) -> List<Sweep> {
@@ -323,7 +328,10 @@ fn Shuffler.clear(edit self, edit draft: Draft, reserved: [Reservation], tolls: 
     is_well_clear = not berths.is_empty()
       and @rng.chance(0.8)
       and @bring(edit draft, blocker, :clear_of(shut + berths), reserved: reserved)
-    if not is_well_clear and not @bring(edit draft, blocker, :clear_of(shut), reserved: reserved, tries: tries) { return blocker }
+    if not is_well_clear
+        and not @bring(edit draft, blocker, :clear_of(shut), reserved: reserved, tries: tries) {
+      return blocker
+    }
   }
 }
 

@@ -181,13 +181,20 @@ fn moved_by_seed(start: Room, effort: Int) -> List<Int> {
 // written, 310 with half this effort and 335 with a quarter. Other seeds shift it by about 5.
 test "with a quarter of the page's effort, the barn moves few on average" {
   set_time_limit(3m)
-  expect moved_by_seed(Example.barn.room(), 6_000_000).sum() <= 304
+  expect moved_by_seed(Example.barn.room().on_rails(), 6_000_000).sum() <= 304
 }
 
 test "with a sixteenth of the page's effort, nearly every seed does its best on the other examples" {
   set_time_limit(3m)
   (example, fewest) = each((Example.society, 5), (Example.cellar, 4))
-  expect moved_by_seed(example.room(), 1_500_000).count(moved => moved > fewest) <= 2
+  expect moved_by_seed(example.room().on_rails(), 1_500_000).count(moved => moved > fewest) <= 2
+}
+
+test "with an eighth of the page's effort, nearly every seed moves five in the society's store with people" {
+  set_time_limit(3m)
+  expect moved_by_seed(Room { ..Example.society.room(), margin: 0 }, 3_000_000)
+      .count(moved => moved > 5)
+    <= 2
 }
 
 // 48 were solved when this was written, and 44 to 51 with other random numbers. With a quarter of
@@ -220,7 +227,7 @@ test "a search stops at its limit, and a unit of its work is no costlier than it
   (example, bytes_per_unit) = each((Example.society, 80), (Example.cellar, 100), (Example.barn, 60))
   effort = 1_500_000
   var shuffler = Shuffler(Crew {}, effort)
-  bytes = sim.bytes_allocated(() => { _ = shuffler.find_way_out(example.room(), 0) })
+  bytes = sim.bytes_allocated(() => { _ = shuffler.find_way_out(example.room().on_rails(), 0) })
   expect shuffler.meter.work <= effort + effort / 50
   expect bytes <= bytes_per_unit * effort
 }

@@ -63,7 +63,15 @@ pub fn Draft.careful_bother(self) -> (Int, Tightness) {
 
 // Lower is better, and each field matters more than all those after it. `uprooted` counts the
 // strays that were in their places before the draft's steps.
-pub data Score { still_inside: Int, uprooted: Int, strays: Int, bother: Int, tightness: Tightness = Tightness {}, distance: Int }
+pub data Score {
+  still_inside: Int,
+  uprooted: Int,
+  strays: Int,
+  bother: Int,
+  tightness: Tightness = Tightness {},
+  distance: Int,
+}
+
 Score is Ordered
 
 pub spec fn Draft.is_complete(self) -> Bool {
@@ -88,8 +96,8 @@ pub fn Draft.score(self) -> Score {
   }
 }
 
-// Tight steps count only against a rival that moves as many cabinets, so avoiding them is never worth
-// moving another.
+// Tight steps count only against a rival that moves as many cabinets, so avoiding them is never
+// worth moving another.
 pub fn Draft.score_against(self, rival: Draft) -> Score {
   claim result.still_inside >= 0 and 0 <= result.uprooted <= result.strays
   claim @is_complete() == (result.still_inside == 0 and result.strays == 0)

@@ -46,7 +46,7 @@ test "a room is drawn from nothing with the keyboard, and gets a plan" {
   enter(tab, "Bears up to (kg)", "410")
   let_it_search()
   tab.click("Plan")
-  expect headline(tab) == "There's a way out for Nova 3" and figures(tab) == ["0", "1", "3"]
+  expect headline(tab) == "There's a way out for Nova 3" and figures(tab) == ["0", "1", "3", "0"]
   expect steps_to_do(tab) == ["Roll west, out through the door"]
 }
 

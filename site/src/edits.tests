@@ -34,7 +34,7 @@ test "a parked cabinet can be kept where it stands, without losing the ticks" {
 
 test "a cabinet that's kept where it stands ends up there, even if that's another's place" {
   set_time_limit(120s)
-  tab = open_room(Example.cellar.room())
+  tab = open_room(Example.cellar.room().on_rails())
   tab.click("Step 3 is done")
   kept_at = drawn_at(tab, 1)
   tab.click(css("#cabinet-1"))

@@ -13,11 +13,13 @@ pub table Example | label: Str {
 
 pub fn Example.room(self) -> Room {
   match self {
-    :society => society_store()
-    :cellar => cellar()
-    :barn => barn()
+    :society => Room { ..society_store(), person: 40, margin: 5 }
+    :cellar => Room { ..cellar(), margin: 5 }
+    :barn => Room { ..barn(), margin: 5 }
     :empty => Room {
       floor: Floor { width: 600, depth: 400, door: Door { side: :west, start: 150, width: 100 } },
+      person: 40,
+      margin: 5,
     }
   }
 }

@@ -1,6 +1,7 @@
 import ./cabinet { Crew }
 import ./draft { others_moved }
 import ./fixtures { at, step }
+import ./model
 import ./plan { Plan }
 import ./planner { Request }
 
@@ -10,13 +11,23 @@ test "no example has cabinets that overlap, or that stand on weak floor" {
   expect not start.cabinets.any(it => start.is_on_weak_floor(it))
 }
 
+test "each example starts with its own room for a person, and a margin of 5" {
+  expect Example.all.map(it => (it.room().person, it.room().margin))
+    == [(40, 5), (0, 5), (0, 5), (40, 5)]
+}
+
+test "the only cabinet that anyone can reach in the society's store is the ASR 33" {
+  start = Example.society.room()
+  expect model.reached(start) == start.cabinets.map(it => it.name == "ASR 33")
+}
+
 // A weaker search mustn't be made up for by a longer wait. clearing.tests tries it with less.
 expect planner.usual_effort <= 24_000_000
 
 test "each example gets its cabinet out, and the rest back, and moves few" {
   set_time_limit(120s)
   (example, most_moved) = each((Example.society, 5), (Example.cellar, 4), (Example.barn, 7))
-  start = example.room()
+  start = each(example.room(), example.room().on_rails())
   steps = planner.best_steps(Request { room: start, crew: Crew {} }) else []
   end = Plan.checked(start, Crew {}, steps).end()
   expect end.is_wanted_out() and end.strays() == []

@@ -175,5 +175,8 @@ pub fn partitioned() -> Room {
     measured("B", 60, 60, 120, (300, 170)),
     measured("C", 76, 76, 200, (172, 322)),
   ]
-  Room { ..store(cabinets, patches: [weak(0, 150, 400, 250, 419), wall(200, 0, 220, 320)]), person: 40 }
+  Room {
+    ..store(cabinets, patches: [weak(0, 150, 400, 250, 419), wall(200, 0, 220, 320)]),
+    person: 40,
+  }
 }

@@ -44,7 +44,10 @@ pub fn Rect.joined(self, other: Rect) -> Rect {
 
 // Whether they overlap, or share some of an edge. Meeting at a corner isn't enough.
 pub fn Rect.adjoins(self, other: Rect) -> Bool {
-  if @bottom < other.top or other.bottom < @top or @right < other.left or other.right < @left { return false }
+  if @bottom < other.top or other.bottom < @top or @right < other.left or other.right < @left {
+    return false
+  }
+
   (@top < other.bottom and other.top < @bottom) or (@left < other.right and other.left < @right)
 }
 
@@ -55,7 +58,9 @@ pub spec fn any_covers(rects: [Rect], x: Int, y: Int) -> Bool {
 // What's left of these rectangles once a hole is cut in them.
 pub fn without(rects: [Rect], hole: Rect) -> List<Rect> {
   claim every x: Int {
-    every y: Int { any_covers(result, x, y) == (any_covers(rects, x, y) and not hole.covers(x, y)) }
+    every y: Int {
+      any_covers(result, x, y) == (any_covers(rects, x, y) and not hole.covers(x, y))
+    }
   }
 
   var left = List<Rect>()
@@ -112,8 +117,8 @@ pub fn Circle.overlaps(self, rect: Rect) -> Bool {
   across * across + down * down < @radius_squared
 }
 
-// Whether there's less than `cm` between the two. The distance from the centre and the radius are both
-// square roots, so each side of `distance < radius + cm` is squared twice.
+// Whether there's less than `cm` between the two. The distance from the centre and the radius are
+// both square roots, so each side of `distance < radius + cm` is squared twice.
 pub fn Circle.is_nearer(self, rect: Rect, cm: u8) -> Bool {
   across = gap(@x, rect.left, rect.right)
   down = gap(@y, rect.top, rect.bottom)

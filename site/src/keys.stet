@@ -108,7 +108,7 @@ pub view Help() {
       </li>
     </ol>
     <p class="muted">
-      "The plan leaves no room for people or for error, so a cabinet may brush past another. Draw things a little large if you need space to push from. A weak spot's limit is for all the cabinets on it at once, and doesn't count the people."
+      "A cabinet is moved only if a person can walk up to it, unless the room for a person is 0. A step that passes nearer to something than the margin is marked as tight. A weak spot's limit is for all the cabinets on it at once, and doesn't count the people."
     </p>
     <div class="columns">
       <div><h3>"Keys"</h3><shortcuts.Sheet commands={planning_keys}/></div>

@@ -56,7 +56,8 @@ pub fn berth(room: Room, steps: [Step]) -> List<Sweep> {
   if room.margin == 0 { return [] }
   steps.map(step => match step.sweep(room.cabinets[step.cabinet]) {
     :lane(lane) => Sweep.lane(widened(step, lane, room.margin))
-    :circle(circle) => :circle(Circle { ..circle, radius_squared: u32((circle.radius() + room.margin).pow(2)) })
+    :circle(circle) =>
+      :circle(Circle { ..circle, radius_squared: u32((circle.radius() + room.margin).pow(2)) })
   })
 }
 

@@ -1,6 +1,6 @@
 // Slow, plain answers to whether a cabinet can get out, whether a person can get to it, and how
-// tight a step is. They try every whole centimetre, and do their own geometry, so that they share no
-// mistake with the search or the rules.
+// tight a step is. They try every whole centimetre, and do their own geometry, so that they share
+// no mistake with the search or the rules.
 import ./cabinet { Cabinet }
 import ./floor { Side }
 import ./geometry { Rect }
@@ -84,7 +84,8 @@ pub fn can_leave(start: Room) -> Bool {
 
 // Whether a person whose north-west corner is here is clear of every wall and cabinet.
 pub fn can_stand(start: Room, x: Int, y: Int) -> Bool {
-  (width, depth, door, size) = (start.floor.width, start.floor.depth, start.floor.door, start.person)
+  (width, depth, door, size) =
+    (start.floor.width, start.floor.depth, start.floor.door, start.person)
   is_in_line = match door.side {
     :north | :south => door.start <= x and x + size <= door.start + door.width
     :west | :east => door.start <= y and y + size <= door.start + door.width
@@ -156,7 +157,8 @@ pub fn reached(start: Room) -> List<Bool> {
   found
 }
 
-// A step's smallest gap, if that's under the margin. It looks at each square centimetre round about.
+// A step's smallest gap, if that's under the margin. It looks at each square centimetre round
+// about.
 pub fn smallest_gap(start: Room, made: Step) -> Int? {
   mover = start.cabinets[made.cabinet]
   (from, to) = (floor_under(mover), floor_under(Cabinet { ..mover, pose: made.to }))

@@ -14,7 +14,14 @@ pub table Phase | title: Str {
 
 // `number` counts from 1 over the whole job, so a step keeps its number once it's ticked. Only a
 // tight step that's still to do has a `squeeze`.
-pub data Line { key number: Int, step: Step, phase: Phase, is_done: Bool, helpers: Int, squeeze: Squeeze? }
+pub data Line {
+  key number: Int,
+  step: Step,
+  phase: Phase,
+  is_done: Bool,
+  helpers: Int,
+  squeeze: Squeeze?,
+}
 
 pub data Outline {
   lines: List<Line>,
@@ -32,7 +39,12 @@ spec fn is_line_of(job: Job, plan: Plan, index: Size, line: Line) -> Bool {
     and line.is_done == (index < job.done.size)
     and job.room.cabinets.get(line.step.cabinet) is some(mover)
     and line.helpers == job.crew.needed_for(mover)
-    and line.squeeze == if line.is_done { none } else { margin.squeeze(plan.rooms[index - job.done.size], line.step) }
+    and line.squeeze
+      == if line.is_done {
+        none
+      } else {
+        margin.squeeze(plan.rooms[index - job.done.size], line.step)
+      }
 }
 
 pub fn of(job: Job, plan: Plan) -> Outline {

@@ -106,7 +106,9 @@ view Planned() {
       <div><dt>"Steps to go"</dt><dd>{@remaining}</dd></div>
       <div><dt>"Helpers needed"</dt><dd>{@listing.most_helpers}</dd></div>
       if @store.margin > 0 {
-        <div><dt>"Tight steps"</dt><dd>{@listing.lines.count(it => it.squeeze is not none)}</dd></div>
+        <div>
+          <dt>"Tight steps"</dt><dd>{@listing.lines.count(it => it.squeeze is not none)}</dd>
+        </div>
       }
     </dl>
   } else if @store.wanted is none and @listing.left_out.is_empty() {
