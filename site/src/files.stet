@@ -52,7 +52,9 @@ pub action open(file: File) {
     kind: :error,
   )
 
-  // The file's plan is kept if it stands up, but only the search can say that it does.
-  found.outlook = :unsearched
+  // A plan that finishes the job keeps its steps, since someone may be following it on paper. It's
+  // checked like any other. A lesser one is kept only if the search does no better.
+  is_whole = found.room.clashes().is_empty() and found.plan().end().strays().is_empty()
+  if found.outlook == :stuck or not is_whole { found.outlook = :unsearched }
   start_on(found)
 }

@@ -4,6 +4,7 @@ import ./page_helpers {
 }
 import ./cabinet { Crew }
 import ./fixtures
+import ./room { Room }
 
 with test_tabs
 
@@ -26,6 +27,55 @@ test "a saved file brings back the room, the helpers and the ticks" {
   tab.click("Replace it")
   open_file(tab, saved)
   expect figures(tab) == ["1", "2", "3"] and tab.is_checked("Step 1 is done")
+}
+
+test "a saved file brings back the room for a person and the margin" {
+  tab = open_room(Room { ..corridor(), person: 45, margin: 7 })
+  tab.click("Rooms")
+  tab.click("Save as a file")
+  other = open_room(Example.empty.room())
+  open_file(other, tab.downloads()[0].text())
+  expect (other.value("Room for a person (cm)"), other.value("Margin (cm)")) == ("45", "7")
+}
+
+// As the page saved it before there were settings, but with a step more than it needs, and with B
+// parked flush against the east wall.
+const from_before_settings = """
+  \{"room":\{"floor":\{"width":360,"depth":400,"door":\{"side":"south","start":0,"width":100},
+  "patches":[\{"rect":\{"left":0,"top":150,"right":360,"bottom":250},"ground":\{"weak":419}}]},
+  "cabinets":[
+  \{"name":"A","width":60,"depth":76,"weight":300,"has_wheels":true,"is_pinned":false,
+  "pose":\{"x":50,"y":58,"is_turned":false},"home":\{"x":50,"y":58,"is_turned":false}},
+  \{"name":"B","width":60,"depth":60,"weight":120,"has_wheels":true,"is_pinned":false,
+  "pose":\{"x":330,"y":120,"is_turned":false},"home":\{"x":330,"y":200,"is_turned":false}}],
+  "wanted":0},"crew":\{"helpers":3,"rolls":200,"drags":70},"earlier":[],
+  "done":[
+  \{"cabinet":1,"from":\{"x":330,"y":200,"is_turned":false},"to":\{"x":330,"y":120,"is_turned":false}}],
+  "ahead":[
+  \{"cabinet":0,"from":\{"x":50,"y":58,"is_turned":false},"to":\{"x":30,"y":58,"is_turned":false}},
+  \{"cabinet":0,"from":\{"x":30,"y":58,"is_turned":false},"to":\{"x":30,"y":460,"is_turned":false}},
+  \{"cabinet":1,"from":\{"x":330,"y":120,"is_turned":false},"to":\{"x":330,"y":200,"is_turned":false}}],
+  "outlook":"planned"}
+  """
+
+test "a room or file from before the settings opens with 0 and 0, its ticks and steps, and no marks" {
+  is_file = each(false, true)
+  tab = if is_file { open_room(Example.empty.room()) } else { open_on(from_before_settings) }
+  if is_file { open_file(tab, from_before_settings) }
+  expect (tab.value("Room for a person (cm)"), tab.value("Margin (cm)")) == ("0", "0")
+  expect tab.is_checked("Step 1 is done") and tab.count(css(".tight")) == 0
+  expect steps_to_do(tab)
+    == ["Roll 20 cm west", "Roll south, out through the door", "Roll 80 cm south, back in place"]
+}
+
+test "a file's plan is worked out again if it leaves a cabinet out, or breaks a rule" {
+  var saved = Job(corridor())
+  aside = fixtures.step(1, fixtures.at(30, 200), fixtures.at(90, 200))
+  out = fixtures.step(0, fixtures.at(30, 40), fixtures.at(30, 460))
+  (saved.ahead, saved.outlook) = ([aside, out][each(0, 1)..], :planned)
+  tab = open_room(Example.empty.room())
+  open_file(tab, json.encode(saved))
+  expect steps_to_do(tab).size == 3
 }
 
 test "a file that isn't a storeroom is turned away, and the room stays" {
