@@ -70,7 +70,7 @@ view HelperCount() {
 view Allowances() {
   live store = session.current.room
 
-  <div class="fields allowances">
+  <div class="allowances">
     <label>
       "Room for a person (cm)"
       <input
