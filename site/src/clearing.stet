@@ -202,9 +202,8 @@ fn Shuffler.charge_for_access(edit self, edit tolls: List<Toll>, room: Room, ind
   staying.cabinets.push(room.cabinets[index])
   (now, ever) = (people.walkable(room), people.walkable(staying))
   for other, cabinet in room.cabinets {
-    rect = cabinet.footprint()
-    if tolls[other] == barred or people.leads_to(now, rect, room.person) { continue }
-    tolls[other] = if people.leads_to(ever, rect, room.person) {
+    if tolls[other] == barred or people.leads_to(now, cabinet, room.person) { continue }
+    tolls[other] = if people.leads_to(ever, cabinet, room.person) {
       tolls[other] + 4000
     } else {
       barred
@@ -341,8 +340,7 @@ fn Shuffler.nearest_to_hand(edit self, room: Room, indexes: [Size]) -> List<Size
 
   @meter.work += people.work(room)
   places = people.walkable(room)
-  reached =
-    indexes.filter(it => people.leads_to(places, room.cabinets[it].footprint(), room.person))
+  reached = indexes.filter(it => people.leads_to(places, room.cabinets[it], room.person))
   if reached.is_empty() { indexes } else { reached }
 }
 

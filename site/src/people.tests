@@ -2,7 +2,7 @@ import ./fixtures { at, measured, rack, store, strewn, wall, weak }
 import ./model
 
 fn reached(start: Room, person: Person) -> List<Bool> {
-  start.cabinets.map(it => can_reach(Room { ..start, person }, it.footprint()))
+  start.cabinets.map(it => can_reach(Room { ..start, person }, it))
 }
 
 test "a person fits a gap or a door of just their size, odd or even, and no narrower" {

@@ -52,6 +52,8 @@ pub fn Plan.checked(room: Room, crew: Crew, steps: [Step]) -> Plan {
   claim result.rooms[0] == room and result.crew == crew
   claim result.steps.size <= steps.size and result.steps == steps[..result.steps.size]
   claim result.steps.size == steps.size or not result.end().allows(steps[result.steps.size], crew)
+  claim result.steps.size == steps.size
+    or not result.end().is_lawful(steps[result.steps.size], crew)
   claim result.end() == followed(room, result.steps)
 
   var plan = Plan.empty(room, crew)

@@ -4,6 +4,7 @@ import ./cabinet { Crew }
 import ./geometry { Rect }
 import ./retracing { backward, can_retrace, leads_home }
 import ./room { Room, Step }
+import ./walking
 
 // Each cabinet after the one that has gone moves up the list.
 pub fn renumbered(index: Size, gone: Size) -> Size {
@@ -20,6 +21,7 @@ pub fn steps_without(steps: [Step], gone: Size) -> List<Step> {
 // `gone` is past the end of the list, it lacks none.
 pub spec fn lacks(room: Room, emptier: Room, gone: Size) -> Bool {
   emptier.floor == room.floor
+    and emptier.person == room.person
     and emptier.cabinets.size == renumbered(room.cabinets.size, gone)
     and every index, cabinet in emptier.cabinets {
       cabinet == room.cabinets[if index < gone { index } else { index + 1 }]
@@ -79,11 +81,17 @@ proof fn still_leads_home(room: Room, emptier: Room, gone: Size, crew: Crew, ste
 
 proof fn a_step_is_still_allowed(room: Room, emptier: Room, gone: Size, crew: Crew, step: Step) {
   require lacks(room, emptier, gone) and step.cabinet != gone and step.cabinet < room.cabinets.size
-  require room.allows(step, crew) and not room.ends_outside(step)
+  require room.is_lawful(step, crew) and not room.ends_outside(step)
 
   spec same = Step { ..step, cabinet: renumbered(step.cabinet, gone) }
-  claim emptier.allows(same, crew) and not emptier.ends_outside(same)
+  claim emptier.is_lawful(same, crew) and not emptier.ends_outside(same)
 
+  walking.it_is_still_reached(room, emptier, room.cabinets[step.cabinet].footprint())
+  walking.it_is_still_reached(
+    room.after(step),
+    emptier.after(same),
+    room.cabinets[step.cabinet].footprint_at(step.to),
+  )
   prove every patch in room.floor.patches {
     emptier.load_on(patch.rect) <= room.load_on(patch.rect)
   } by {

@@ -3,6 +3,7 @@ import ./cabinet { Crew }
 import ./geometry { Rect, Sweep }
 import ./plan { Plan, followed }
 import ./room { Room, Step }
+import ./walking
 
 // Whether the rules allow these steps, apart from those of a cabinet that has left, and they end
 // with every other cabinet at home.
@@ -12,7 +13,7 @@ pub spec fn leads_home(room: Room, crew: Crew, steps: [Step]) -> Bool {
   step = steps.first() else return room.is_tidy()
   if step.cabinet >= room.cabinets.size { return false }
   if room.is_out(room.cabinets[step.cabinet]) { return leads_home(room, crew, steps[1..]) }
-  room.allows(step, crew)
+  room.is_lawful(step, crew)
     and not room.ends_outside(step)
     and leads_home(room.after(step), crew, steps[1..])
 }
@@ -48,7 +49,7 @@ pub proof fn no_plan_shuts_the_way_back(plan: Plan, done: [Step], count: Size) {
 }
 
 pub proof fn a_step_can_be_retraced(room: Room, crew: Crew, done: [Step], step: Step) {
-  require step.cabinet < room.cabinets.size and room.allows(step, crew)
+  require step.cabinet < room.cabinets.size and room.is_lawful(step, crew)
   require can_retrace(room, crew, done)
 
   claim can_retrace(room.after(step), crew, done + [step])
@@ -64,11 +65,11 @@ pub proof fn a_step_can_be_retraced(room: Room, crew: Crew, done: [Step], step: 
 }
 
 proof fn a_step_works_in_reverse(room: Room, crew: Crew, step: Step) {
-  require step.cabinet < room.cabinets.size and room.allows(step, crew)
+  require step.cabinet < room.cabinets.size and room.is_lawful(step, crew)
   require not room.ends_outside(step)
 
   spec next = room.after(step)
-  claim next.allows(step.reversed(), crew)
+  claim next.is_lawful(step.reversed(), crew)
   claim not next.ends_outside(step.reversed())
   claim next.after(step.reversed()) == room
 
@@ -80,6 +81,7 @@ proof fn a_step_works_in_reverse(room: Room, crew: Crew, step: Step) {
 // Whether the two rooms are the same, except that one cabinet is outside in the second.
 spec fn has_left(room: Room, emptier: Room, gone: Size) -> Bool {
   emptier.floor == room.floor
+    and emptier.person == room.person
     and emptier.cabinets.size == room.cabinets.size
     and every index, cabinet in emptier.cabinets {
       if index == gone { emptier.is_out(cabinet) } else { cabinet == room.cabinets[index] }
@@ -106,11 +108,17 @@ proof fn leaving_only_makes_room(room: Room, emptier: Room, gone: Size, crew: Cr
 proof fn a_step_is_still_allowed(room: Room, emptier: Room, gone: Size, crew: Crew, step: Step) {
   require has_left(room, emptier, gone) and step.cabinet != gone
   require step.cabinet < room.cabinets.size
-    and room.allows(step, crew)
+    and room.is_lawful(step, crew)
     and not room.ends_outside(step)
 
-  claim emptier.allows(step, crew) and not emptier.ends_outside(step)
+  claim emptier.is_lawful(step, crew) and not emptier.ends_outside(step)
 
+  walking.it_is_still_reached(room, emptier, room.cabinets[step.cabinet].footprint())
+  walking.it_is_still_reached(
+    room.after(step),
+    emptier.after(step),
+    room.cabinets[step.cabinet].footprint_at(step.to),
+  )
   sweep = step.sweep(room.cabinets[step.cabinet])
   if gone < room.cabinets.size {
     inside_misses_outside(sweep, room.floor.area(), emptier.cabinets[gone].footprint())
@@ -141,12 +149,12 @@ pub proof fn a_trip_is_made(room: Room, crew: Crew, index: Size, trip: [Step], r
   spec end = followed(room, trip)
   claim leads_home(end, crew, rest) and not end.is_out(end.cabinets[index])
   claim end.is_wanted_out() == room.is_wanted_out()
-  claim every at, step in trip { followed(room, trip[..at]).allows(step, crew) }
+  claim every at, step in trip { followed(room, trip[..at]).is_lawful(step, crew) }
 
   if trip.last() is some(last) {
     earlier = trip[..trip.size - 1]
     a_trip_is_made(room, crew, index, earlier, [last] + rest)
     prove ([last] + rest)[1..] == rest
-    prove followed(room, earlier).allows(last, crew)
+    prove followed(room, earlier).is_lawful(last, crew)
   }
 }

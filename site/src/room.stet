@@ -4,6 +4,7 @@ import ./cabinet { Cabinet, Crew, Pose }
 import ./floor { Floor, Patch, Side, wall_thickness }
 import ./geometry { Rect, Sweep }
 import ./people
+import ./walking { can_walk_up_to }
 
 pub const max_cabinets = 100
 
@@ -104,18 +105,31 @@ fn Room.is_exit(self, step: Step) -> Bool {
 pub fn Room.is_reached(self, index: Size) -> Bool {
   require index < @cabinets.size
 
-  @person == 0 or people.can_reach(self, @cabinets[index].footprint())
-}
+  claim result == (@person == 0 or can_walk_up_to(self, @cabinets[index].footprint()))
 
-fn Room.has_people_for(self, step: Step) -> Bool {
-  require step.cabinet < @cabinets.size
-
-  if @person == 0 { return true }
-  @is_reached(step.cabinet) and (@ends_outside(step) or @after(step).is_reached(step.cabinet))
+  @person == 0 or people.can_reach(self, @cabinets[index])
 }
 
 // Every rule that a step has to keep is here. safety.stet proves what follows from them.
 pub fn Room.allows(self, step: Step, crew: Crew) -> Bool {
+  claim result == @is_lawful(step, crew)
+
+  if not @allows_on_rails(step, crew) { return false }
+  if @person == 0 { return true }
+  @is_reached(step.cabinet) and (@ends_outside(step) or @after(step).is_reached(step.cabinet))
+}
+
+// The same in terms of walks, for the proofs about steps that haven't been checked yet.
+pub spec fn Room.is_lawful(self, step: Step, crew: Crew) -> Bool {
+  mover = @cabinets.get(step.cabinet) else return false
+  @allows_on_rails(step, crew)
+    and (@person == 0
+      or (can_walk_up_to(self, mover.footprint())
+        and (@ends_outside(step) or can_walk_up_to(@after(step), mover.footprint_at(step.to)))))
+}
+
+// The rules for the cabinet itself, as if it needed nobody beside it.
+fn Room.allows_on_rails(self, step: Step, crew: Crew) -> Bool {
   mover = @cabinets.get(step.cabinet) else return false
   if step.from != mover.pose or not (step.is_push() or step.is_turn()) { return false }
   if not crew.can_move(mover) { return false }
@@ -130,7 +144,7 @@ pub fn Room.allows(self, step: Step, crew: Crew) -> Bool {
     if index != step.cabinet and sweep.overlaps(other.footprint()) { return false }
   }
 
-  @has_people_for(step)
+  true
 }
 
 pub fn Room.after(self, step: Step) -> Room {

@@ -6,6 +6,7 @@ import ./geometry { Rect }
 import ./plan { Plan }
 import ./room { Room, Step }
 import ./turning { is_in_rect }
+import ./walking { can_stand, can_walk_up_to }
 
 // The whole weight of each of these cabinets that has any part on the spot, and hasn't left.
 spec fn weight_on(room: Room, cabinets: [Cabinet], spot: Rect) -> Int {
@@ -185,6 +186,35 @@ pub proof fn every_overload_is_reported(room: Room, spot: Rect, limit: Kg) {
   claim room.load_on(spot) == load
 }
 
+// A person of the size that's set can walk up to each step's cabinet from the door, before the step
+// and, unless the cabinet has left, after it.
+pub proof fn people_can_get_to_each_step(plan: Plan, index: Size) {
+  require index < plan.steps.size and plan.rooms[0].person > 0
+
+  spec mover = plan.steps[index].cabinet
+  spec before = plan.rooms[index]
+  spec after = plan.rooms[index + 1]
+  claim before.person == plan.rooms[0].person and after.person == plan.rooms[0].person
+  claim can_walk_up_to(before, before.cabinets[mover].footprint())
+  claim after.is_out(after.cabinets[mover])
+    or can_walk_up_to(after, after.cabinets[mover].footprint())
+
+  pinned_machines_never_move(plan, index)
+}
+
+// Take any place on such a walk, and any square (dx, dy) from there that's under the person. It has
+// no wall on it, and no cabinet that's still in the building.
+pub proof fn a_person_walks_through_nothing(room: Room, x: Int, y: Int, dx: Int, dy: Int) {
+  require can_stand(room, x, y) and 0 <= dx < room.person and 0 <= dy < room.person
+
+  claim not is_outer_wall(room, x + dx, y + dy)
+  claim every patch in room.floor.patches {
+    patch.ground != :wall or not patch.rect.covers(x + dx, y + dy)
+  }
+
+  claim every it in room.cabinets { room.is_out(it) or not it.footprint().covers(x + dx, y + dy) }
+}
+
 // However far into a plan, the floor is as it was drawn, each cabinet has changed only its place,
 // and a pinned one hasn't even done that.
 pub proof fn pinned_machines_never_move(plan: Plan, done: Size) {
@@ -193,6 +223,7 @@ pub proof fn pinned_machines_never_move(plan: Plan, done: Size) {
   spec start = plan.rooms[0]
   spec now = plan.rooms[done]
   claim now.floor == start.floor and now.cabinets.size == start.cabinets.size
+  claim now.person == start.person and now.margin == start.margin
   claim every index, cabinet in start.cabinets {
     now.cabinets[index] == Cabinet { ..cabinet, pose: now.cabinets[index].pose }
       and (not cabinet.is_pinned or now.cabinets[index].pose == cabinet.pose)

@@ -6,7 +6,7 @@ import ./room { Room }
 
 // The room without this cabinet, or any that could be moved to let people by.
 pub fn staying(room: Room, index: Size, tolls: [Toll]) -> Room {
-  var rest = Room { floor: room.floor, person: room.person }
+  var rest = Room { floor: room.floor, person: room.person, margin: 0 }
   for other, cabinet in room.cabinets {
     if other != index and tolls[other] == barred { rest.cabinets.push(cabinet) }
   }
@@ -39,7 +39,7 @@ pub fn Stops.likely(edit self, chart: Chart) -> List<Bool> {
   var flags = List.filled(chart.node_count(), false)
   walkable = people.walkable(@room)
   for is_turned in [false, true] {
-    at_origin = @mover.footprint_at(Pose { x: 0, y: 0, is_turned })
+    at_origin = Cabinet { ..@mover, pose: Pose { x: 0, y: 0, is_turned } }
     for side in people.places_at(at_origin, @room.person) {
       for places in walkable {
         xs = (places.left - side.right + 1, places.right - 1 - side.left)

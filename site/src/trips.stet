@@ -40,14 +40,14 @@ fn trips_in(steps: [Step]) -> List<Trip> {
 fn travel(edit draft: Draft, trip: Trip, crew: Crew, edit meter: Meter) -> Bool {
   spec before = old draft.room
   spec is_allowed = every at, step in trip.hint {
-    followed(before, trip.hint[..at]).allows(step, crew)
+    followed(before, trip.hint[..at]).is_lawful(step, crew)
   }
 
   claim if trip.is_as_hinted() and is_allowed { draft.room == followed(before, trip.hint) }
   claim draft.carries_on(old draft)
 
   prove if trip.is_as_hinted() and is_allowed {
-    followed(before, trip.hint[..0]).allows(trip.hint[0], crew)
+    followed(before, trip.hint[..0]).is_lawful(trip.hint[0], crew)
   }
 
   mover = draft.room.cabinets[trip.cabinet]

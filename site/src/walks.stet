@@ -87,7 +87,7 @@ pub fn cheapest(room: Room, index: Size, tolls: [Toll], edit meter: Meter) -> Li
 
   bare = people.bare_places(room.floor, room.person)
   outside = people.outside(room, bare)
-  goals = places_at(room.cabinets[index].footprint(), room.person)
+  goals = places_at(room.cabinets[index], room.person)
   cells = Cells(obstacles.map(it => it.0) + bare + outside + goals)
   meter.work += 100 + 2 * cells.count()
 
