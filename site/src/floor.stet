@@ -82,20 +82,23 @@ pub fn Floor.doorway(self) -> Rect {
 
 // The outer walls, of which the door's is in two parts.
 pub fn Floor.outer_walls(self) -> List<(Side, Rect)> {
-  var walls = List<(Side, Rect)>()
-  for side in Side.all {
-    for part in geometry.without([@whole_wall(side)], @doorway()) { walls.push((side, part)) }
-  }
-
-  walls
+  @wall(:north) + @wall(:east) + @wall(:south) + @wall(:west)
 }
 
-fn Floor.whole_wall(self, side: Side) -> Rect {
-  match side {
+fn Floor.wall(self, side: Side) -> List<(Side, Rect)> {
+  whole = match side {
     :north => Rect { ..@outline(), bottom: 0 }
     :east => Rect { ..@outline(), left: @width }
     :south => Rect { ..@outline(), top: @depth }
     :west => Rect { ..@outline(), right: 0 }
+  }
+
+  if side != @door.side { return [(side, whole)] }
+  gap = @doorway()
+  if side is :north | :south {
+    [(side, Rect { ..whole, right: gap.left }), (side, Rect { ..whole, left: gap.right })]
+  } else {
+    [(side, Rect { ..whole, bottom: gap.top }), (side, Rect { ..whole, top: gap.bottom })]
   }
 }
 

@@ -18,13 +18,13 @@ spec fn weight_on(room: Room, cabinets: [Cabinet], spot: Rect) -> Int {
 }
 
 // What a spot has to bear while the moving cabinet is on it.
-spec fn weight_with(room: Room, mover: Size, spot: Rect) -> Int {
+pub spec fn weight_with(room: Room, mover: Size, spot: Rect) -> Int {
   require mover < room.cabinets.size
 
   room.cabinets[mover].weight + weight_on(room, room.cabinets.without(mover), spot)
 }
 
-proof fn the_check_weighs_it_all(room: Room, mover: Size, spot: Rect) {
+pub proof fn the_check_weighs_it_all(room: Room, mover: Size, spot: Rect) {
   require mover < room.cabinets.size
 
   claim room.load_with(spot, room.cabinets[mover]) == weight_with(room, mover, spot)
@@ -45,7 +45,7 @@ spec fn is_forbidden(room: Room, mover: Size, x: Int, y: Int) -> Bool {
     }
 }
 
-spec fn is_outer_wall(room: Room, x: Int, y: Int) -> Bool {
+pub spec fn is_outer_wall(room: Room, x: Int, y: Int) -> Bool {
   room.floor.outline().covers(x, y)
     and not room.floor.area().covers(x, y)
     and not room.floor.doorway().covers(x, y)

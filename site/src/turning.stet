@@ -12,7 +12,7 @@ pub spec fn is_in_rect(rect: Rect, x: Int, y: Int, dx: Int, dy: Int, scale: Int)
     and (rect.top - y) * scale < dy < (rect.bottom - y) * scale
 }
 
-proof fn squares_keep_order(small: Int, large: Int) {
+pub proof fn squares_keep_order(small: Int, large: Int) {
   require small.abs() <= large.abs()
   claim small * small <= large * large
   claim small.abs() == large.abs() or small * small < large * large
