@@ -1,6 +1,7 @@
 import ./cabinet { Crew }
 import ./draft { others_moved }
 import ./fixtures { at, step }
+import ./margin
 import ./model
 import ./plan { Plan }
 import ./planner { Request }
@@ -49,4 +50,18 @@ test "the cellar is finished from any point in a plan that would go on to overlo
 
   end = Plan.checked(request.room, Crew {}, planner.best_steps(request) else []).end()
   expect end.is_wanted_out() and end.strays() == []
+}
+
+test "the society's plan has its people and its marks, when each centimetre is looked at" {
+  set_time_limit(3m)
+  start = Example.society.room()
+  steps = planner.best_steps(Request { room: start, crew: Crew {}, effort: 3_000_000 }) else []
+  found = Plan.checked(start, Crew {}, steps)
+  expect found.end().is_wanted_out()
+  for i, made in steps {
+    (before, after) = (found.rooms[i], found.rooms[i + 1])
+    expect model.reached(before)[made.cabinet]
+    expect before.ends_outside(made) or model.reached(after)[made.cabinet]
+    expect margin.squeeze(before, made)?.gap == model.smallest_gap(before, made)
+  }
 }

@@ -139,6 +139,7 @@ type Event =
   | drag_patch(Few, i8, i8)
   | remove_patch(Few)
   | move_door(Side, u8)
+  | set_allowances(Person, Margin)
 
 fn change(edit job: Job, index: Size, make_change: fn(edit Cabinet)) {
   var edited = copy job.room.cabinets.get(index) else return
@@ -180,6 +181,7 @@ fn happen(edit job: Job, event: Event) {
       job.redraw(sketch.shifted(job.room, :patch(index), dx, dy))
     :remove_patch(index) if index < patches => job.redraw(sketch.without(job.room, :patch(index)))
     :move_door(side, along) => job.redraw(sketch.with_door(job.room, side, along, 90))
+    :set_allowances(person, margin) => job.redraw(Room { ..job.room, person, margin })
     else => {}
   }
 }
@@ -203,10 +205,12 @@ fn replan(edit job: Job, effort: Int = 60_000) -> Bool {
 // Most events are edits, so some steps are ticked before each, or few would meet a job under way.
 test "whatever happens during a job, the ticks join up and every plan found is sound" (
   seed: u8,
+  person: Person,
+  margin: Margin,
   events: [(Few, Event); 8],
 ) {
   set_time_limit(120s)
-  var job = Job { room: strewn(seed, 5) }
+  var job = Job { room: Room { ..strewn(seed, 5), person, margin } }
   for (ticks, event) in events {
     expect replan(edit job)
     for _ in 0..ticks { job.tick() }

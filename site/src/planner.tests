@@ -117,8 +117,10 @@ test "every plan ends with the cabinet out and all the others home" {
 }
 
 test "a replan from any point in a plan also finishes the job" {
-  first = planned(Request { room: packed(0, 65), crew: Crew {} }) else panic("it has a plan")
-  done = each(1..12)
+  set_time_limit(120s)
+  start = each(packed(0, 65), Room { ..packed(0, 50), person: 40, margin: 5 })
+  first = planned(Request { room: start, crew: Crew {} }) else panic("it has a plan")
+  done = min(each(1..12), first.steps.size)
   request = Request { room: first.rooms[done], crew: Crew {}, done: first.steps[..done] }
   second = planned(request) else panic("the rest of the first plan would do")
   expect second.end().is_wanted_out() and second.end().strays() == []
