@@ -64,8 +64,6 @@ fn patches(room: Room, mover: Size) -> List<(Hazard, Rect)> {
 
   prove every patch in room.floor.patches {
     room.load_with(patch.rect, room.cabinets[mover]) == safety.weight_with(room, mover, patch.rect)
-  } by {
-    safety.the_check_weighs_it_all(room, mover, patch.rect)
   }
 
   room.floor.patches

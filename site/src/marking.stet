@@ -94,6 +94,7 @@ pub proof fn it_compares_the_roots(far: Int, near: Int, cm: Int, a: Int, b: Int,
     is_root_within(far, near, cm)
   }
 
+  // Each case squares both sides, takes `near` and cm² from them, and squares them again.
   spec spare = far - near - cm * cm
   spec scaled = spare * scale
   spec cross = 2 * b * cm

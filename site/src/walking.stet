@@ -101,14 +101,6 @@ pub proof fn a_walk_starts_outdoors(room: Room, places: Rect) {
   }
 
   claim is_all_walkable(room, places)
-
-  prove every x: Int {
-    every y: Int {
-      if places.covers(x, y) { can_walk_to(room, x, y) }
-    }
-  } by {
-    a_walk_will_do(room, x, y, Length { cm: 0 })
-  }
 }
 
 proof fn a_walk_goes_on(room: Room, from_x: Int, from_y: Int, x: Int, y: Int) {
@@ -148,7 +140,6 @@ pub proof fn a_walk_spreads(room: Room, here: Rect, next: Rect) {
   (left, top) = (max(here.left, next.left), max(here.top, next.top))
   (from_x, from_y) = (min(left, here.right - 1), min(top, here.bottom - 1))
   (to_x, to_y) = (min(left, next.right - 1), min(top, next.bottom - 1))
-  prove here.covers(from_x, from_y) and next.covers(to_x, to_y)
   if from_x != to_x or from_y != to_y { a_walk_goes_on(room, from_x, from_y, to_x, to_y) }
   prove every x: Int {
     every y: Int {
@@ -176,12 +167,6 @@ pub spec fn are_apart(found: [Rect], rest: [Rect]) -> Bool {
   }
 }
 
-proof fn a_step_stays_in(found: [Rect], rest: [Rect], from_x: Int, from_y: Int, x: Int, y: Int) {
-  require are_apart(found, rest) and (x - from_x).abs() + (y - from_y).abs() == 1
-
-  claim not (any_covers(found, from_x, from_y) and any_covers(rest, x, y))
-}
-
 proof fn a_walk_stays_in(room: Room, found: [Rect], rest: [Rect], x: Int, y: Int, cm: Int) {
   require is_shared_out(room, found, rest) and are_apart(found, rest)
   decreases cm
@@ -193,10 +178,6 @@ proof fn a_walk_stays_in(room: Room, found: [Rect], rest: [Rect], x: Int, y: Int
     a_walk_stays_in(room, found, rest, x + 1, y, cm - 1)
     a_walk_stays_in(room, found, rest, x, y - 1, cm - 1)
     a_walk_stays_in(room, found, rest, x, y + 1, cm - 1)
-    a_step_stays_in(found, rest, x - 1, y, x, y)
-    a_step_stays_in(found, rest, x + 1, y, x, y)
-    a_step_stays_in(found, rest, x, y - 1, x, y)
-    a_step_stays_in(found, rest, x, y + 1, x, y)
   }
 }
 
