@@ -38,7 +38,7 @@
 
 .pane { display: flex; flex: 1; flex-direction: column; gap: 0.8rem; min-height: 0; margin: 0; padding: 0.8rem 1.1rem; overflow-y: auto; }
 
-.tight { color: var(--weak); font-size: 0.85em; font-weight: 600; }
+.tight { color: var(--weak); font-size: 0.85rem; font-weight: 600; }
 
 .fields { display: grid; grid-template-columns: 1fr 1fr; gap: 0.6rem; }
 .fields :is(input:not([type=checkbox]), select) { width: 100%; min-width: 0; }

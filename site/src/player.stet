@@ -71,11 +71,11 @@ view Caption() {
       <small>
         "{if playback.is_ahead { "Preview of" } else { "Next is" }} step {playback.step_number} of {@total}"
         " · {wording.people(session.current.crew.needed_for(mover))}"
+        if session.listing.lines.get(playback.step_number - 1)?.squeeze is some(squeeze) {
+          " · "<span class="tight">{wording.tightness(playback.shown, squeeze)}</span>
+        }
       </small>
       <strong>"{mover.name}: {wording.instruction(playback.shown, step)}"</strong>
-      if session.listing.lines.get(playback.step_number - 1)?.squeeze is some(squeeze) {
-        <span class="tight">{wording.tightness(playback.shown, squeeze)}</span>
-      }
     </p>
   } else if playback.is_ahead {
     <p><small>"Preview"</small><strong>"This is how the room will be left."</strong></p>
