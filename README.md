@@ -12,6 +12,7 @@ A web page that finds the pushes and turns to get one heavy cabinet out of a pac
 - **Draw** the room: drag out cabinets, walls and weak floor, drag the door along the walls, and type in sizes, weights and which wheels work. The Rooms menu has three examples and an empty room, and saves, opens and prints. The browser keeps one room, so it asks before replacing one that has any work in it.
 - Under **Plan**, click a cabinet to get it out, or to pin it. Play the plan to see it through, and tick off each step as it's made.
 - Change the **helpers**, a pin or anything else at any time, and it replans from where things stand. If there's no plan it says why, and it tells you if it finds that more helpers would do better.
+- Also under Plan, set the **room for a person** and the **margin**. The drawing shows a place to stand for the step in hand, and the walk there. Tight steps are marked and counted. If there's a plan only when people aren't checked for, the page says so and offers it, and taking it sets the room for a person to 0.
 - **Cabinets** lists what each one takes to move, and sets how much one helper can manage. The helpers stay as they are for a new room, but a file brings its own.
 
 ## The rules
@@ -20,12 +21,13 @@ The search only proposes steps. Two things are **checked as the page runs**: eac
 
 ### Proved
 
-Of any steps that pass the check (safety.stet, plan.stet and job.stet):
+Of any steps that pass the check (safety.stet, people.stet, walking.stet, plan.stet and job.stet):
 
 - At no point of a push, and at no angle of a turn, is any part of the cabinet in a wall, in another cabinet, or on a weak spot whose load, with it, is over the limit.
 - No step takes a weak spot over its limit, or moves a cabinet on one that's over it already. The spots that are listed for a warning are just those that are over, with their true loads.
 - A pinned machine is where it started after every step.
 - The helpers present can move each step's cabinet, with nobody taking more than the weight set for one person.
+- Unless the room for a person is 0, a person of that size can walk from outside the door to a place flush against 20 cm of each step's cabinet, before the step and, unless it leaves, after it. The walk goes through no wall, and no cabinet that's still in the building. The check misses no such walk, so it never refuses a step for want of one that exists.
 - The first step starts from the room as it stands, and each later one exactly where the one before left everything.
 - A plan that's up to date for a wanted cabinet ends with that cabinet outside. No other leaves the room.
 
@@ -35,9 +37,14 @@ Of the words for a step still to do (reading.stet):
 - The push out of the room names the door's side, and has no distance, since it goes on until the cabinet is outside.
 - A push says "Roll" just if the wheels work, and a step in the room says "back in place" just if it ends at home.
 
+Of the marks (margin.stet, marking.stet and outline.stet):
+
+- A step still to do is marked just if it passes nearer than the margin to a wall, the door frame, another cabinet in the building, or floor that would be over its limit, as things will stand by then. No ticked step is marked.
+- Nothing is nearer than the mark's gap, and the thing that it names is less than a centimetre further off than that. Whether the door's wall is called that or the door frame is only tested, as are the mark's words and the count.
+
 Of putting things back (planner.stet, retracing.stet and outline.stet):
 
-- Any plan that the search gives, and that passes the check, puts every other cabinet back, provided that undoing the ticked steps would be allowed and would bring them all home. That holds before the first tick if nothing is out of place, and after any ticks from there. It can stop holding when a helper leaves, a cabinet is pinned or the drawing changes.
+- Any plan that the search gives, and that passes the check, puts every other cabinet back, provided that undoing the ticked steps would be allowed and would bring them all home. That holds before the first tick if nothing is out of place, and after any ticks from there. It can stop holding when a helper leaves, a cabinet is pinned, the room for a person grows or the drawing changes.
 - The same goes if undoing the corrections to the drawing, and the ticks that they cleared, would be allowed and would bring them all home. Drawing a parked cabinet one allowed push or turn from where it was keeps that so, however often it's done.
 - In every case, the cabinets listed as not being put back are exactly those that the plan leaves in the building and away from home.
 - The list of steps is the ticked ones and then the checked ones, in order, each with the fewest helpers who can move its cabinet.
@@ -47,7 +54,7 @@ Of ticks and edits (job.stet, removal.stet and sketch.stet):
 - In every job, each ticked step ends where that cabinet's next one starts, or else where the cabinet now stands.
 - A tick makes just the next step, and unticking takes back just the last. Neither a search's answer nor a change of helpers moves a cabinet or changes a tick.
 - After a change to the helpers or the drawing, there are no steps to do until a search has answered. Its answer is used whole or not at all.
-- A redrawing keeps the ticks just if it moves no cabinet and leaves the room's size alone. Adding a cabinet, drawing a wall or weak floor, and moving the door all keep them.
+- A redrawing keeps the ticks just if it moves no cabinet and leaves the room's size alone. Adding a cabinet, drawing a wall or weak floor, moving the door, and changing the room for a person or the margin all keep them.
 - Ticks that a redrawing clears are remembered, so long as a cabinet is out of its place.
 - Removing a cabinet drops only its own ticks. If undoing the ticked steps would bring everything home, it still would after that, or after another cabinet is chosen to come out.
 - Changing a cabinet's name, weight, wheels or pin moves nothing and keeps the ticks. So does a new size that's inside the outer walls. A cabinet that has left isn't brought back by a new size or a turn, or by a move that leaves its centre outside the room.
@@ -60,6 +67,9 @@ The proofs stop at these values and texts. They don't cover a call that panics, 
 
 - That each control calls the right rule, and that the right words, letters and warnings get to the screen. One test follows a whole plan by reading only the page.
 - That a plan is found. A check that refused every step, or a search that always gave up, would meet the proofs. One cabinet's routes are compared, on small rooms, with a model that tries every centimetre, but the search for what to move aside is a randomised one with a limit. It can miss a plan that exists, or one that moves fewer cabinets, and the page says so. When a cabinet on the shortest way won't go, it goes on to other ways.
+- That a plan is found when people are checked for. The search is weaker then in very crowded rooms, so "people can't get to what has to be moved" means in any way that it found.
+- That the place to stand and the walk that are drawn are clear. They're found apart from the check, and compared with a model that tries every centimetre.
+- That plans avoid tight steps, aim for the middle of a gap, and move no more cabinets for the margin. That's a search with a limit too, so a long plan may keep a tight step that could be avoided or centred.
 - How strong and how costly that search is (clearing.tests). It's scored on the examples over 40 seeds, at a quarter or a sixteenth of the page's effort, and on 100 crowded rooms. Its cost is judged by the work that it counts and the memory that it asks for, so a slowdown that shows in neither would pass.
 - That a way back is found after a resize, or after a correction that takes more than one push to undo, such as a drag round a corner or two cabinets that have changed places. The routes back are searched for, with a limit, so one can be missed after many cabinets are thoroughly mixed up in a crowded room. The test scatters them at random.
 - That a way back is found when the ticked steps can't simply be undone. It may not be, and then the cabinet is named. But one that's in its place now is never the one left out.
@@ -74,7 +84,7 @@ The brief left these open, and the owner has settled only some, so check them ag
 - **Room for a person** is 20 to 100 cm, or 0 for no check. A person is a square of that size, lined up with the walls, who comes in by the door, may stand in the doorway, and fits any gap that's at least that wide. Walls and cabinets stop them, but weak floor and the cabinet that has left don't.
 - A cabinet is reached if a person can walk to a place that's flush against at least 20 cm of one of its sides. One place is enough, however many helpers it takes. Each step's cabinet has to be reached before the step and, unless it leaves, after it. So a cabinet may be moved just to let people by, and is then put back like any other.
 - **The margin** is 0 to 30 cm, and never forbids a step. A step is tight if it passes nearer than that to a wall, the door frame, another cabinet or floor that's too weak for it. A push is measured sideways from the strip that it sweeps, so what's only ahead or behind doesn't count. A turn is measured from its circle, and rounded down.
-- Avoiding a tight step is worth two more steps, but never worth moving another cabinet. Where a gap or the door is too narrow for the margin, the plan aims for its middle.
+- Avoiding a tight step is worth two more steps, but never worth moving another cabinet. Where a gap or the door is too narrow for the margin, the plan aims for its middle, even if it takes a short push to line up.
 - Both settings are saved with the room, and changing either keeps the ticks. An empty room and the society's store start with 40 and 5, the cellar and the barn with 0 and 5, and a room that was saved before there were settings with 0 and 0.
 - **A weak spot's limit is for all that's on it at once,** but doesn't count the people. Each cabinet with any part on it counts with its whole weight, and the moving one counts wherever its push or its turning circle reaches. Exactly the limit is allowed, and each drawn spot is judged by itself, even where two overlap.
 - A cabinet may be moved off a weak spot just to let another cross, and is then put back like any other. If a spot is over its limit as things stand, no cabinet on it is moved, and the Plan tab warns of it.
@@ -87,6 +97,7 @@ The brief left these open, and the owner has settled only some, so check them ag
 - Ticking a step ticks those before it. Moving a cabinet in the drawing, or resizing the room, clears the ticks, and the plan starts from the new drawing. They're still remembered, and saved, so everything is put back as long as the parked cabinets that were moved can be pushed to where the ticks left them, and undoing the ticks would work from there. Choosing the next cabinet takes the one that has left off the drawing, which shifts the later letters, and clears the ticks if the others are all back.
 - A job that's stuck can be called off, which puts things back, unless its cabinet has already left.
 - A browser that's killed, and not just closed, can lose its last minute of saves, so check the ticks afterward.
+- A file whose plan finishes the job opens with just those steps. Any other is searched again.
 - A job with no way out is searched again each time that the page opens.
 - A room is 1 to 20 m each way, with up to 100 cabinets of 30 cm to 3 m a side. The door is 40 cm to 4 m wide, and a wall or weak spot may be typed as thin as 1 cm.
 
@@ -96,8 +107,8 @@ It's all in site/src, with each file's tests and styles beside it.
 
 | Part | Files |
 |-|-|
-| The rules | geometry, floor, cabinet, room, plan, moves and job, with the longer proofs in safety, turning, reading, retracing and removal |
-| The search, which runs as Wasm in a worker | lines, chart and route move one cabinet, clearing makes a way, trips puts things back, unwinding does so through corrections, planner joins them up, and snag says why there's no plan |
+| The rules | geometry, floor, cabinet, people, room, margin, plan, moves and job, with the longer proofs in safety, turning, walking, marking, reading, retracing and removal |
+| The search, which runs as Wasm in a worker | lines, chart, stops, berths and route move one cabinet, walks finds a person's way, clearing makes a way, trips puts things back, unwinding does so through corrections, easing shifts tight steps, planner joins them up, and snag says why there's no plan |
 | Edits and words | sketch, gesture, outline, wording, viewport and examples |
 | State | session, playback, editor, edits, files and keys |
 | Views | app, and the rest |
