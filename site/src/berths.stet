@@ -16,8 +16,12 @@ pub type Berths {
 pub fn Berths.new(chart: Chart, mover: Cabinet, hazards: [Rect], margin: Margin) -> Berths {
   if margin == 0 { return Berths {} }
 
-  blank = List.filled(chart.node_count(), false)
-  var berths = Berths { north_south: blank, east_west: blank, turning: blank }
+  var berths = Berths {
+    north_south: List.filled(chart.node_count(), false),
+    east_west: List.filled(chart.node_count(), false),
+    turning: List.filled(chart.node_count(), false),
+  }
+
   for rect in hazards {
     for is_turned in [false, true] {
       // These are the centres at which it would touch each side.
