@@ -13,6 +13,7 @@ A web page that finds the pushes and turns to get one heavy cabinet out of a pac
 - Under **Plan**, click a cabinet to get it out, or to pin it. Play the plan to see it through, and tick off each step as it's made.
 - Change the **helpers**, a pin or anything else at any time, and it replans from where things stand. If there's no plan it says why, and it tells you if it finds that more helpers would do better.
 - Also under Plan, set the **room for a person** and the **margin**. The drawing shows a place to stand for the step in hand, and the walk there. Tight steps are marked and counted. If there's a plan only when people aren't checked for, the page says so and offers it, and taking it sets the room for a person to 0.
+- Two steps in a row that **two teams** can make at once each say so, as in "Together with step 2". It's only a mark: the drawing and Play still show one step at a time, and a tick still ticks those before it.
 - **Cabinets** lists what each one takes to move, and sets how much one helper can manage. The helpers stay as they are for a new room, but a file brings its own.
 
 ## The rules
@@ -87,6 +88,9 @@ The brief left these open, and the owner has settled only some, so check them ag
 - Avoiding a tight step is worth two more steps, but never worth moving another cabinet. Where a gap or the door is too narrow for the margin, the plan aims for its middle, even if it takes a short push to line up.
 - Both settings are saved with the room, and changing either keeps the ticks. An empty room and the society's store start with 40 and 5, the cellar and the barn with 0 and 5, and a room that was saved before there were settings with 0 and 0.
 - **A weak spot's limit is for all that's on it at once,** but doesn't count the people. Each cabinet with any part on it counts with its whole weight, and the moving one counts wherever its push or its turning circle reaches. Exactly the limit is allowed, and each drawn spot is judged by itself, even where two overlap.
+- **A pair** is two steps in a row, both still to do, that move different cabinets and whose helpers, added together, are present. Steps are paired from the first one still to do, each in one pair at most, and the plan is never changed to make more.
+- Each team of a pair goes at its own pace, so either may start first or stop partway, and every rule has to hold even then. So the floor that the two pass over mustn't overlap, though it may touch, and a weak spot that both reach has to bear both at once. Unless the room for a person is 0, each cabinet has to be reached, before and after its step, wherever the other has got to, which for a turn is its whole circle. So nothing is paired with a cabinet that fills the doorway as it leaves.
+- The margin never forbids a pair. Tight marks, like the place to stand that's drawn, are for the steps made one at a time, so the two cabinets of a pair may pass nearer to each other than the margin with no mark.
 - A cabinet may be moved off a weak spot just to let another cross, and is then put back like any other. If a spot is over its limit as things stand, no cabinet on it is moved, and the Plan tab warns of it.
 - Pushes run parallel to the walls, for any whole number of centimetres. A cabinet gets through any gap that's at least as wide as it is, and an odd size counts as the next even one.
 - A turn is a quarter turn on the spot, clockwise or anticlockwise as seen from above, and needs the whole circle round the corners to be clear. Any spot that whole centimetres can reach will do, however awkward. So "no way" means none by such pushes and turns.
