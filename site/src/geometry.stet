@@ -117,6 +117,14 @@ pub fn Circle.overlaps(self, rect: Rect) -> Bool {
   across * across + down * down < @radius_squared
 }
 
+// Whether the centres are nearer than the two radii. Those are all square roots, so each side is
+// squared twice.
+fn Circle.meets(self, other: Circle) -> Bool {
+  (across, down) = (@x - other.x, @y - other.y)
+  spare = i128(across * across + down * down - Int(@radius_squared) - Int(other.radius_squared))
+  spare < 0 or spare * spare < 4 * i128(@radius_squared) * other.radius_squared
+}
+
 // Whether there's less than `cm` between the two. The distance from the centre and the radius are
 // both square roots, so each side of `distance < radius + cm` is squared twice.
 pub fn Circle.is_nearer(self, rect: Rect, cm: u8) -> Bool {
@@ -149,6 +157,15 @@ pub fn Sweep.overlaps(self, rect: Rect) -> Bool {
   match self {
     :lane(lane) => lane.overlaps(rect)
     :circle(circle) => circle.overlaps(rect)
+  }
+}
+
+// Whether some floor is in both.
+pub fn Sweep.meets(self, other: Sweep) -> Bool {
+  match (self, other) {
+    (_, :lane(lane)) => @overlaps(lane)
+    (:lane(lane), _) => other.overlaps(lane)
+    (:circle(one), :circle(another)) => one.meets(another)
   }
 }
 

@@ -17,3 +17,11 @@ test "a circle is inside a rectangle until it crosses an edge" {
   expect not Circle { x: 50, y: 26, radius_squared: 625 }.is_inside(box)
   expect not Circle { x: -500, y: 25, radius_squared: 625 }.is_inside(box)
 }
+
+test "two circles that only touch don't meet, even if neither radius is whole" {
+  // The radii are 30 and 20 times the root of 2, and the centres are 50 times that apart.
+  one = Circle { x: 0, y: 0, radius_squared: 1800 }
+  expect not one.meets(Circle { x: 50, y: 50, radius_squared: 800 })
+  expect one.meets(Circle { x: 50, y: 50, radius_squared: 801 })
+  expect one.meets(Circle { x: 1, y: 0, radius_squared: 4 }) and one.meets(one)
+}
