@@ -108,6 +108,14 @@ pub fn Circle.reach(self, down: Int) -> Int {
 
 pub fn Circle.radius(self) -> Int { @reach(0) }
 
+// Rectangles that between them cover just the square centimetres that it overlaps.
+pub fn Circle.squares(self) -> List<Rect> {
+  List.filled_by(@radius(), down => {
+    across = @reach(down)
+    Rect { left: @x - across, top: @y - down - 1, right: @x + across, bottom: @y + down + 1 }
+  })
+}
+
 // How far `at` is from the nearest point between `low` and `high`.
 fn gap(at: Cm, low: Cm, high: Cm) -> Int { max(0, max(low - at, at - high)) }
 

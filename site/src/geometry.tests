@@ -25,3 +25,14 @@ test "two circles that only touch don't meet, even if neither radius is whole" {
   expect one.meets(Circle { x: 50, y: 50, radius_squared: 801 })
   expect one.meets(Circle { x: 1, y: 0, radius_squared: 4 }) and one.meets(one)
 }
+
+test "a circle's squares are just those that it overlaps" {
+  circle = Circle { x: 3, y: -2, radius_squared: each(1, 2, 450, 625, 626) }
+  squares = circle.squares()
+  for y in -30..30 {
+    for x in -30..30 {
+      expect squares.any(it => it.covers(x, y))
+        == circle.overlaps(Rect { left: x, top: y, right: x + 1, bottom: y + 1 })
+    }
+  }
+}

@@ -1,5 +1,6 @@
+import random
 import ./cabinet { Cabinet, Helpers }
-import ./fixtures { at, rack, step, store, weak }
+import ./fixtures { at, laden, rack, step, store, strewn, wall, weak }
 
 fn partners_in(start: Room, steps: [Step], helpers: Helpers = 6) -> List<Size?> {
   checked = Plan.checked(start, Crew { helpers }, steps)
@@ -87,4 +88,137 @@ test "each may cross a weak spot of its own" {
   patches = [weak(0, 190, 100, 210, 200), weak(100, 190, 400, 210, 200)]
   start = store([rack(50, 50), rack(150, 50)], patches: patches)
   expect are_paired(start, push(start, 0, south: 300), push(start, 1, south: 300))
+}
+
+fn with_people(start: Room) -> Room { Room { ..start, person: 40 } }
+
+// A wall runs south down the middle, and people get to the east half by the gap at its end.
+fn halved(cabinets: List<Cabinet>) -> Room { store(cabinets, patches: [wall(200, 0, 220, 320)]) }
+
+test "a step isn't paired with one that lets people get to it, or that shuts them out after" {
+  start = halved([rack(210, 360), rack(300, 100)])
+  (opening, inside) = (push(start, 0, east: 150), push(start, 1, south: 50))
+  expect are_paired(start, opening, inside) and not are_paired(with_people(start), opening, inside)
+  end = start.after(opening).after(inside)
+  expect are_paired(end, inside.reversed(), opening.reversed())
+  expect not are_paired(with_people(end), inside.reversed(), opening.reversed())
+}
+
+test "nor with one that shuts people out only partway" {
+  start = with_people(store([rack(50, 200), rack(300, 100)], door_width: 100))
+  (out, inside) = (push(start, 0, south: 260), push(start, 1, south: 50))
+  expect not are_paired(start, out, inside) and not are_paired(start, inside, out)
+}
+
+test "a cabinet may leave during another step if a person can pass it in the doorway" {
+  (door_width, is_pair) = each((120, true), (119, false))
+  start = with_people(store([rack(50, 200), rack(300, 100)], door_width: door_width))
+  (out, inside) = (push(start, 0, south: 260), push(start, 1, south: 50))
+  expect are_paired(start, out, inside) == is_pair and are_paired(start, inside, out) == is_pair
+}
+
+test "a push right across the room lets people by, if there's always room ahead or behind" {
+  (width, is_pair) = each((139, true), (138, false))
+  start = with_people(store([rack(30, 200), rack(70, 50)], width: width))
+  expect are_paired(start, push(start, 0, east: width - 60), push(start, 1, east: 9)) == is_pair
+}
+
+test "people have to get to where a step ends, as well as to where it starts" {
+  // The second cabinet comes to the mouth of a bay, and the first passes 40 cm in front of that.
+  (south, is_pair) = each((20, true), (21, false))
+  bay = [wall(0, 0, 170, 200), wall(230, 0, 400, 200)]
+  start = with_people(store([rack(50, 280), rack(200, 140)], patches: bay))
+  (past, down) = (push(start, 0, east: 300), push(start, 1, south: south))
+  expect are_paired(start, past, down) == is_pair and are_paired(start, down, past) == is_pair
+}
+
+test "people have to get past a turn's whole circle, but not the corners round that" {
+  // The only way north is between the circle, whose radius is 50, and the corner of a wall. A
+  // person there touches the circle 48 east and 14 south of its centre.
+  (nearer, is_pair) = each((0, true), (1, false))
+  corner = wall(138 - nearer, 254 - nearer, 400, 300)
+  start = with_people(store([rack(50, 200), rack(70, 50)], patches: [corner]))
+  expect are_paired(start, turn(start, 0), push(start, 1, east: 9)) == is_pair
+}
+
+// Whether `other` is allowed with this step stopped at every whole centimetre. A turn stands for a
+// wall over its circle, and for its weight on each weak spot that the circle reaches.
+fn is_allowed_throughout(start: Room, made: Step, other: Step, crew: Crew) -> Bool {
+  if made.is_turn() { return with_turn_under_way(start, made).allows(other, crew) }
+
+  (east, south) = ((made.to.x - made.from.x).clamp(-1, 1), (made.to.y - made.from.y).clamp(-1, 1))
+  for cm in 0..=made.distance() {
+    var now = start
+    now.cabinets[made.cabinet].pose.x += east * cm
+    now.cabinets[made.cabinet].pose.y += south * cm
+    if not now.allows(other, crew) { return false }
+  }
+
+  true
+}
+
+fn with_turn_under_way(start: Room, made: Step) -> Room {
+  mover = start.cabinets[made.cabinet]
+  circle = mover.turning_circle(made.from)
+  var now = start
+  for edit patch in now.floor.patches {
+    if patch.ground is :weak(limit)
+        and circle.overlaps(patch.rect)
+        and not mover.footprint().overlaps(patch.rect) {
+      patch.ground = :weak(max(limit - mover.weight, 1))
+    }
+  }
+
+  for y in circle.y - 70..circle.y + 70 {
+    row = List
+      .filled_by(140, i => wall(circle.x - 70 + i, y, circle.x - 69 + i, y + 1).rect)
+      .filter(square => circle.overlaps(square))
+    if row.size > 0 {
+      now.floor.patches.push(wall(row[0].left, y, row[row.size - 1].right, y + 1))
+    }
+  }
+
+  now
+}
+
+// Up to twelve steps that the rules allow, picked at random.
+fn wandering(start: Room, crew: Crew, seed: Int) -> Plan {
+  var rng = random.new(seed), steps = List<Step>(), now = start
+  for _ in 0..300 {
+    (index, cm) = (rng.below(now.cabinets.size), rng.below(241) - 120)
+    from = now.cabinets[index].pose
+    to = [
+      Pose { ..from, x: from.x + cm },
+      Pose { ..from, y: from.y + cm },
+      Pose { ..from, is_turned: not from.is_turned },
+    ][rng.below(3)]
+    if steps.size < 12 and now.allows(step(index, from, to), crew) {
+      steps.push(step(index, from, to))
+      now = now.after(step(index, from, to))
+    }
+  }
+
+  Plan.checked(start, crew, steps)
+}
+
+test "two steps can be paired just if each is allowed wherever the other stops" {
+  set_time_limit(120s)
+  var (paired, kept_apart) = (0, 0)
+  for seed in 0..120 {
+    drawn = if seed % 3 == 0 { laden(seed, 4) } else { strewn(seed, 4) }
+    crew = Crew { helpers: 3 + seed % 5 }
+    made = wandering(Room { ..drawn, person: [0, 20, 40, 55][seed % 4] }, crew, seed)
+    for next in 1..made.steps.size {
+      (start, first, second) = (made.rooms[next - 1], made.steps[next - 1], made.steps[next])
+      needed = [first, second].sum(it => crew.needed_for(start.cabinets[it.cabinet]))
+      has_teams = first.cabinet != second.cabinet and needed <= crew.helpers
+      is_pair = has_teams
+        and is_allowed_throughout(start, first, second, crew)
+        and is_allowed_throughout(start, second, first, crew)
+      expect can_pair(start, crew, first, second) == is_pair
+      if is_pair { paired += 1 } else if has_teams { kept_apart += 1 }
+    }
+  }
+
+  expect paired > 100 and kept_apart > 100
 }
