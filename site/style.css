@@ -31,14 +31,16 @@
 
 .scene { position: relative; display: flex; flex: 1; flex-direction: column; gap: 0.2rem; }
 
-.under-floor { display: grid; align-content: center; min-height: 6.5rem; gap: 0.3rem; padding: 0.6rem 0.8rem; border: 1px solid var(--border); border-radius: calc(var(--radius) * 1.5); background: var(--card); }
+.under-floor { display: grid; flex: none; align-content: center; min-height: 6.5rem; gap: 0.3rem; padding: 0.6rem 0.8rem; border: 1px solid var(--border); border-radius: calc(var(--radius) * 1.5); background: var(--card); }
 
 .side { display: flex; flex-direction: column; border-left: 1px solid var(--border); background: var(--card); }
 .side [role=tablist] { flex: none; margin: 0; padding-inline: 1.1rem; }
 
 .pane { display: flex; flex: 1; flex-direction: column; gap: 0.8rem; min-height: 0; margin: 0; padding: 0.8rem 1.1rem; overflow-y: auto; }
 
-.tight { color: var(--weak); font-size: 0.85rem; font-weight: 600; }
+.tight, .together { font-size: 0.85rem; font-weight: 600; }
+.tight { color: var(--weak); }
+.together { color: var(--person); white-space: nowrap; }
 
 .fields { display: grid; grid-template-columns: 1fr 1fr; gap: 0.6rem; }
 .fields :is(input:not([type=checkbox]), select) { width: 100%; min-width: 0; }

@@ -4,6 +4,7 @@ import ./job { Job }
 import ./margin { Squeeze }
 import ./plan { Plan }
 import ./room { Room, Step }
+import ./teams
 
 pub table Phase | title: Str {
   so_far        | "Done so far"
@@ -13,7 +14,8 @@ pub table Phase | title: Str {
 }
 
 // `number` counts from 1 over the whole job, so a step keeps its number once it's ticked. Only a
-// tight step that's still to do has a `squeeze`.
+// tight step that's still to do has a `squeeze`. `partner` is the number of the step that a second
+// team can make at the same time.
 pub data Line {
   key number: Int,
   step: Step,
@@ -21,6 +23,7 @@ pub data Line {
   is_done: Bool,
   helpers: Int,
   squeeze: Squeeze?,
+  partner: Int?,
 }
 
 pub data Outline {
@@ -62,6 +65,7 @@ pub fn of(job: Job, plan: Plan) -> Outline {
 
   steps = job.done + plan.steps
   exit = exit_run(job.room, steps)
+  partners = teams.partners(plan)
   var lines = List<Line>()
   for index, step in steps {
     is_done = index < job.done.size
@@ -74,7 +78,9 @@ pub fn of(job: Job, plan: Plan) -> Outline {
 
     helpers = job.crew.needed_for(job.room.cabinets[step.cabinet])
     squeeze = if is_done { none } else { margin.squeeze(plan.rooms[index - job.done.size], step) }
-    lines.push(Line { number: index + 1, step, phase, is_done, helpers, squeeze })
+    paired = if is_done { none } else { partners[index - job.done.size] }
+    partner = paired.map(at => job.done.size + at + 1)
+    lines.push(Line { number: index + 1, step, phase, is_done, helpers, squeeze, partner })
   }
 
   Outline {

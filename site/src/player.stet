@@ -66,12 +66,16 @@ view Caption() {
 
   if playback.step is some(step) {
     mover = playback.shown.cabinets[step.cabinet]
+    line = session.listing.lines.get(playback.step_number - 1)
     <Chip index={step.cabinet}/>
     <p>
       <small>
         "{if playback.is_ahead { "Preview of" } else { "Next is" }} step {playback.step_number} of {@total}"
         " · {wording.people(session.current.crew.needed_for(mover))}"
-        if session.listing.lines.get(playback.step_number - 1)?.squeeze is some(squeeze) {
+        if line?.partner is some(partner) {
+          " · "<span class="together">{wording.together(partner)}</span>
+        }
+        if line?.squeeze is some(squeeze) {
           " · "<span class="tight">{wording.tightness(playback.shown, squeeze)}</span>
         }
       </small>

@@ -62,6 +62,9 @@ view StepRow(line: Line) {
       <span class="words">
         <strong>{mover.name}</strong>
         <span class="how">{wording.instruction(store, line.step)}</span>
+        if line.partner is some(partner) {
+          <span class="together">{wording.together(partner)}</span>
+        }
         if line.squeeze is some(squeeze) {
           <span class="tight">{wording.tightness(store, squeeze)}</span>
         }

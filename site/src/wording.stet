@@ -77,6 +77,8 @@ pub fn tightness(room: Room, squeeze: Squeeze) -> Text {
   "Tight: {squeeze.gap} cm from {hazard}"
 }
 
+pub fn together(partner: Int) -> Text { "Together with step {partner}" }
+
 pub fn people(count: Int) -> Text { count.with_noun("helper", "helpers") }
 
 pub fn offer_text(offer: Offer) -> Text {
