@@ -41,8 +41,11 @@ fn lets_by(room: Room, step: Step, other: Step) -> Bool {
 fn stays_reached(room: Room, index: Size, step: Step) -> Bool {
   require index < room.cabinets.size and step.cabinet < room.cabinets.size
 
-  match step.sweep(room.cabinets[step.cabinet]) {
-    :circle(circle) => fenced(room, circle.squares()).is_reached(index)
+  sweep = step.sweep(room.cabinets[step.cabinet])
+  match sweep {
+    // A walk round the circle's bounds is much quicker to find, and there usually is one.
+    :circle(circle) => fenced(room, [sweep.bounds()]).is_reached(index)
+      or fenced(room, circle.squares()).is_reached(index)
     :lane(_) => is_reached_between(room, index, step, 0, step.distance())
   }
 }
