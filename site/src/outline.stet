@@ -4,6 +4,7 @@ import ./job { Job }
 import ./margin { Squeeze }
 import ./plan { Plan }
 import ./room { Room, Step }
+import ./safety
 import ./teams
 
 pub table Phase | title: Str {
@@ -48,6 +49,33 @@ spec fn is_line_of(job: Job, plan: Plan, index: Size, line: Line) -> Bool {
       } else {
         margin.squeeze(plan.rooms[index - job.done.size], line.step)
       }
+    and line.partner
+      == if teams.starts_pair(plan, index - job.done.size) {
+        some(line.number + 1)
+      } else if teams.starts_pair(plan, index - job.done.size - 1) {
+        some(line.number - 1)
+      } else {
+        none
+      }
+}
+
+// Two marked steps are next to each other, still to do, and name each other. They move different
+// cabinets, and there are helpers for both.
+pub proof fn no_pair_is_short_of_helpers(job: Job, index: Size, partner: Int) {
+  spec lines = of(job, job.plan()).lines
+
+  require index < lines.size and lines[index].partner == partner
+
+  spec line = lines[index]
+  claim (partner - line.number).abs() == 1
+    and lines.get(partner - 1) is some(other)
+    and other.partner == line.number
+    and not line.is_done
+    and not other.is_done
+    and line.step.cabinet != other.step.cabinet
+    and line.helpers + other.helpers <= job.crew.helpers
+
+  safety.pinned_machines_never_move(job.plan(), min(index, partner - 1) - job.done.size)
 }
 
 pub fn of(job: Job, plan: Plan) -> Outline {

@@ -78,10 +78,31 @@ fn fenced(take room: Room, parts: [Rect]) -> Room {
   room
 }
 
+// Pairing from the top, a step is paired with the next whenever it can be and isn't yet taken.
+pub spec fn starts_pair(plan: Plan, at: Int) -> Bool {
+  decreases at
+
+  0 <= at < plan.steps.size - 1
+    and can_pair(plan.rooms[at], plan.crew, plan.steps[at], plan.steps[at + 1])
+    and not starts_pair(plan, at - 1)
+}
+
+// The step that this one is paired with, among the first `count`.
+pub spec fn partner(plan: Plan, at: Int, count: Int) -> Int? {
+  if at + 1 < count and starts_pair(plan, at) { return at + 1 }
+  if at < count and starts_pair(plan, at - 1) { at - 1 } else { none }
+}
+
 // For each of the plan's steps, the one that it's paired with.
-pub fn partners(plan: Plan) -> List<Size?> {
-  var found = List.filled<Size?>(plan.steps.size, none)
+pub fn partners(plan: Plan) -> List<Int?> {
+  claim result.size == plan.steps.size
+  claim every index, it in result { it == partner(plan, index, plan.steps.size) }
+
+  var found = List.filled<Int?>(plan.steps.size, none)
   for at in 1..plan.steps.size {
+    invariant found.size == plan.steps.size
+    invariant every index, it in found { it == partner(plan, index, at) }
+
     if found[at - 1] is none
         and can_pair(plan.rooms[at - 1], plan.crew, plan.steps[at - 1], plan.steps[at]) {
       found[at - 1] = at

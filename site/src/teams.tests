@@ -2,7 +2,7 @@ import random
 import ./cabinet { Cabinet, Helpers }
 import ./fixtures { at, laden, rack, step, store, strewn, wall, weak }
 
-fn partners_in(start: Room, steps: [Step], helpers: Helpers = 6) -> List<Size?> {
+fn partners_in(start: Room, steps: [Step], helpers: Helpers = 6) -> List<Int?> {
   checked = Plan.checked(start, Crew { helpers }, steps)
   if checked.steps != steps { panic("a step is refused") }
   partners(checked)
