@@ -5,6 +5,7 @@ import ./floor { Patch }
 import ./geometry { Rect }
 import ./plan { Plan }
 import ./room { Room, Step }
+import ./walking { can_walk_up_to }
 
 // Of two steps that are allowed one after the other, starting from this room.
 fn can_pair(room: Room, crew: Crew, first: Step, second: Step) -> Bool {
@@ -30,9 +31,25 @@ fn bears_both(room: Room, first: Step, second: Step) -> Bool {
   })
 }
 
+// Wherever the push stops, a person can walk up to the other step's cabinet, before that step and,
+// unless it leaves, after it.
+pub spec fn leaves_a_walk(room: Room, push: Step, other: Step) -> Bool {
+  require push.cabinet < room.cabinets.size and other.cabinet < room.cabinets.size
+
+  mover = room.cabinets[other.cabinet]
+  every cm in 0..=push.distance() {
+    can_walk_up_to(stopped(room, push, cm), mover.footprint())
+      and (room.ends_outside(other)
+        or can_walk_up_to(stopped(room.after(other), push, cm), mover.footprint_at(other.to)))
+  }
+}
+
 // Whether people can get to `other`'s cabinet, before and after that step, all through this one.
 fn lets_by(room: Room, step: Step, other: Step) -> Bool {
   require step.cabinet < room.cabinets.size and other.cabinet < room.cabinets.size
+  require step.cabinet != other.cabinet and room.person > 0
+
+  claim step.is_turn() or result == leaves_a_walk(room, step, other)
 
   stays_reached(room, other.cabinet, step)
     and (room.ends_outside(other) or stays_reached(room.after(other), other.cabinet, step))
@@ -40,6 +57,7 @@ fn lets_by(room: Room, step: Step, other: Step) -> Bool {
 
 fn stays_reached(room: Room, index: Size, step: Step) -> Bool {
   require index < room.cabinets.size and step.cabinet < room.cabinets.size
+  require index != step.cabinet and room.person > 0
 
   sweep = step.sweep(room.cabinets[step.cabinet])
   match sweep {
@@ -50,24 +68,44 @@ fn stays_reached(room: Room, index: Size, step: Step) -> Bool {
   }
 }
 
-// Whether the cabinet is reached with the push stopped anywhere from `near` to `far` cm along. One
-// walk usually keeps off that whole stretch. If not, each half may still leave a walk of its own.
+// One walk usually keeps off the whole stretch. If not, each half may still leave a walk of its
+// own.
 fn is_reached_between(room: Room, index: Size, push: Step, near: Size, far: Size) -> Bool {
-  require index < room.cabinets.size and push.cabinet < room.cabinets.size and near <= far
+  require index < room.cabinets.size and push.cabinet < room.cabinets.size
+  require index != push.cabinet and room.person > 0 and near <= far
+  decreases far - near
 
-  stopped = room.after(Step { ..push, to: stop(push, near) })
-  if near == far { return stopped.is_reached(index) }
+  // A person can walk up to the cabinet with the push stopped anywhere from `near` to `far` cm
+  // along.
+  spec goal = room.cabinets[index].footprint()
+  claim result == every cm in near..=far { can_walk_up_to(stopped(room, push, cm), goal) }
 
-  mover = stopped.cabinets[push.cabinet]
-  stretch = mover.footprint().joined(mover.footprint_at(stop(push, far)))
+  if near == far { return stopped(room, push, near).is_reached(index) }
+
+  mover = room.cabinets[push.cabinet]
+  stretch = mover.footprint_at(stop(push, near)).joined(mover.footprint_at(stop(push, far)))
+  walled = fenced(stopped(room, push, near), [stretch])
+  if walled.is_reached(index) {
+    prove every cm in near..=far { can_walk_up_to(stopped(room, push, cm), goal) } by {
+      walking.it_is_still_reached(walled, stopped(room, push, cm), goal)
+    }
+
+    return true
+  }
+
   middle = (near + far) / 2
-  fenced(stopped, [stretch]).is_reached(index)
-    or (is_reached_between(room, index, push, near, middle)
-      and is_reached_between(room, index, push, middle + 1, far))
+  is_reached_between(room, index, push, near, middle)
+    and is_reached_between(room, index, push, middle + 1, far)
 }
 
-// Where a push has got to after this far.
-fn stop(push: Step, cm: Size) -> Pose {
+// The room once a push has gone this far.
+pub fn stopped(room: Room, push: Step, cm: Size) -> Room {
+  require push.cabinet < room.cabinets.size
+
+  room.after(Step { ..push, to: stop(push, cm) })
+}
+
+pub fn stop(push: Step, cm: Size) -> Pose {
   (from, to) = (push.from, push.to)
   Pose { ..from, x: to.x.clamp(from.x - cm, from.x + cm), y: to.y.clamp(from.y - cm, from.y + cm) }
 }

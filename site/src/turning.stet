@@ -1,6 +1,6 @@
 // Why a clear turning circle is enough for a turn. A turning point seldom lies on a whole
 // centimetre, so these lemmas take it as (dx, dy) / scale from the centre, for any scale.
-import ./geometry { Circle, Rect }
+import ./geometry { Circle, Rect, Sweep }
 
 pub spec fn is_in_circle(circle: Circle, dx: Int, dy: Int, scale: Int) -> Bool {
   dx * dx + dy * dy <= circle.radius_squared * (scale * scale)
@@ -81,4 +81,48 @@ pub proof fn holds_rect(circle: Circle, across: Int, down: Int, spot: Rect) {
   spec gap_x = max(0, max(spot.left - circle.x, circle.x - spot.right))
   spec gap_y = max(0, max(spot.top - circle.y, circle.y - spot.bottom))
   claim if gap_x < across and gap_y < down { circle.overlaps(spot) }
+}
+
+// Two circles meet if a point is in one and inside the other. It's (dx, dy) / scale from the
+// first's centre, and (ex, ey) / scale from the second's.
+pub proof fn circles_meet(a: Circle, b: Circle, dx: Int, dy: Int, ex: Int, ey: Int, scale: Int) {
+  require scale > 0 and a.radius_squared > 0
+  require ex == dx + (a.x - b.x) * scale and ey == dy + (a.y - b.y) * scale
+  require is_in_circle(a, dx, dy, scale) and ex * ex + ey * ey < b.radius_squared * (scale * scale)
+
+  claim Sweep.circle(a).meets(:circle(b))
+
+  spec unit = scale * scale
+  spec apart = (a.x - b.x) * (a.x - b.x) + (a.y - b.y) * (a.y - b.y)
+  spec to_a = dx * dx + dy * dy
+  spec to_b = ex * ex + ey * ey
+  spec dot = dx * ex + dy * ey
+  spec cross = dx * ey - dy * ex
+  prove apart * unit == to_a + to_b - 2 * dot
+  prove dot * dot + cross * cross == to_a * to_b
+  is_under_both_radii(apart, a.radius_squared, b.radius_squared, unit, to_a, to_b, dot)
+}
+
+// The triangle inequality, for lengths that are kept squared.
+proof fn is_under_both_radii(
+  apart: Int,
+  a: Int,
+  b: Int,
+  unit: Int,
+  to_a: Int,
+  to_b: Int,
+  dot: Int,
+) {
+  require unit > 0 and a > 0 and 0 <= to_a <= a * unit and 0 <= to_b < b * unit
+  require apart * unit == to_a + to_b - 2 * dot and dot * dot <= to_a * to_b
+
+  spec spare = apart - a - b
+  claim spare < 0 or spare * spare < 4 * a * b
+
+  if spare >= 0 {
+    squares_keep_order(spare * unit, 2 * dot)
+    mul_monotonic(to_a, a * unit, to_b)
+    mul_monotonic(to_b, b * unit, a * unit)
+    prove spare * spare * (unit * unit) < 4 * a * b * (unit * unit)
+  }
 }

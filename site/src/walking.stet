@@ -193,11 +193,13 @@ pub proof fn no_walk_is_missed(room: Room, found: [Rect], rest: [Rect], x: Int, 
   }
 }
 
-// Whether the second room is like the first for a person, but for cabinets that have gone or left.
+// Whether a person who can stand somewhere in the first room can stand there in the second.
 pub spec fn is_roomier(room: Room, emptier: Room) -> Bool {
-  emptier.floor == room.floor
+  emptier.floor.outline() == room.floor.outline()
     and emptier.person == room.person
-    and every cabinet in emptier.cabinets { emptier.is_out(cabinet) or room.cabinets.has(cabinet) }
+    and every x: Int {
+      every y: Int { not can_stand(room, x, y) or can_stand(emptier, x, y) }
+    }
 }
 
 proof fn a_walk_is_still_clear(room: Room, emptier: Room, x: Int, y: Int, cm: Int) {
@@ -228,7 +230,7 @@ proof fn a_place_is_still_walked_to(room: Room, emptier: Room, x: Int, y: Int) {
   }
 }
 
-// Taking cabinets away never shuts a person out.
+// Taking cabinets or walls away never shuts a person out.
 pub proof fn it_is_still_reached(room: Room, emptier: Room, rect: Rect) {
   require is_roomier(room, emptier)
 

@@ -1,0 +1,119 @@
+// What must never happen to two teams who make a pair of steps, each at its own pace. Nothing here
+// is built into the page.
+import ./cabinet { Crew }
+import ./floor { Kg, Patch }
+import ./geometry { Rect, Sweep }
+import ./plan { Plan }
+import ./room { Room, Step }
+import ./teams { starts_pair }
+import ./turning { is_in_circle }
+
+// Whether these are a pair's two steps, in either order.
+spec fn is_pair(plan: Plan, at: Size, one: Step, other: Step) -> Bool {
+  starts_pair(plan, at)
+    and ((one == plan.steps[at] and other == plan.steps[at + 1])
+      or (other == plan.steps[at] and one == plan.steps[at + 1]))
+}
+
+// Stop either push of a pair anywhere, even before it starts. The other step keeps every rule.
+pub proof fn neither_team_has_to_wait(plan: Plan, at: Size, push: Step, other: Step, cm: Size) {
+  require is_pair(plan, at, push, other) and push.is_push() and cm <= push.distance()
+
+  claim teams.stopped(plan.rooms[at], push, cm).is_lawful(other, plan.crew)
+
+  room = plan.rooms[at]
+  prove room.person == 0 or teams.leaves_a_walk(room, push, other)
+  prove room.is_lawful(other, plan.crew) or room.after(push).is_lawful(other, plan.crew)
+  prove every patch in room.floor.patches { bears_both(room, push, other, patch) }
+  a_stop_is_in_nobodys_way(room, plan.crew, push, other, cm)
+}
+
+spec fn bears_both(room: Room, one: Step, other: Step, patch: Patch) -> Bool {
+  require one.cabinet < room.cabinets.size and other.cabinet < room.cabinets.size
+
+  (a, b, spot) = (room.cabinets[one.cabinet], room.cabinets[other.cabinet], patch.rect)
+  rest = room.load_on(spot) - room.weight_on(spot, a) - room.weight_on(spot, b)
+  not (one.sweep(a).overlaps(spot) and other.sweep(b).overlaps(spot))
+    or (patch.ground is :weak(limit) and rest + a.weight + b.weight <= limit)
+}
+
+proof fn a_stop_is_in_nobodys_way(room: Room, crew: Crew, push: Step, other: Step, cm: Size) {
+  require push.cabinet < room.cabinets.size and other.cabinet < room.cabinets.size
+  require push.cabinet != other.cabinet and push.is_push() and cm <= push.distance()
+  require push.from == room.cabinets[push.cabinet].pose
+  require room.is_lawful(other, crew) or room.after(push).is_lawful(other, crew)
+  require not push.sweep(room.cabinets[push.cabinet])
+    .meets(other.sweep(room.cabinets[other.cabinet]))
+  require every patch in room.floor.patches { bears_both(room, push, other, patch) }
+  require room.person == 0 or teams.leaves_a_walk(room, push, other)
+
+  spec now = teams.stopped(room, push, cm)
+  claim now.is_lawful(other, crew)
+
+  partway = Step { ..push, to: teams.stop(push, cm) }
+  mover = room.cabinets[other.cabinet]
+  prove now.after(other) == teams.stopped(room.after(other), push, cm)
+  prove not other.sweep(mover).overlaps(now.cabinets[push.cabinet].footprint())
+  prove every patch in room.floor.patches {
+    not other.sweep(mover).overlaps(patch.rect) or not patch.stops(now.load_with(patch.rect, mover))
+  } by {
+    a_step_shifts_one_weight(room, push, patch.rect)
+    a_step_shifts_one_weight(room, partway, patch.rect)
+  }
+}
+
+proof fn a_step_shifts_one_weight(room: Room, step: Step, spot: Rect) {
+  require step.cabinet < room.cabinets.size
+
+  spec next = room.after(step)
+  claim next.load_on(spot) - room.weight_on(spot, next.cabinets[step.cabinet])
+    == room.load_on(spot) - room.weight_on(spot, room.cabinets[step.cabinet])
+}
+
+// A weak spot that both reach bears the two of them at once, with all else that stands on it.
+pub proof fn the_floor_bears_both(
+  plan: Plan,
+  at: Size,
+  one: Step,
+  other: Step,
+  spot: Rect,
+  limit: Kg,
+) {
+  require is_pair(plan, at, one, other)
+
+  spec room = plan.rooms[at]
+  spec a = room.cabinets[one.cabinet]
+  spec b = room.cabinets[other.cabinet]
+
+  require room.floor.patches.has(Patch { rect: spot, ground: :weak(limit) })
+  require one.sweep(a).overlaps(spot) and other.sweep(b).overlaps(spot)
+
+  spec rest = room.load_on(spot) - room.weight_on(spot, a) - room.weight_on(spot, b)
+  claim rest + a.weight + b.weight <= limit
+}
+
+// No point (dx, dy) / scale from the centre of one turn is both in its circle and inside the
+// other's.
+pub proof fn two_turns_never_meet(
+  plan: Plan,
+  at: Size,
+  one: Step,
+  other: Step,
+  dx: Int,
+  dy: Int,
+  scale: Int,
+) {
+  require is_pair(plan, at, one, other) and one.is_turn() and other.is_turn() and scale > 0
+
+  spec a = plan.rooms[at].cabinets[one.cabinet].turning_circle(one.from)
+  spec b = plan.rooms[at].cabinets[other.cabinet].turning_circle(other.from)
+  spec ex = dx + (a.x - b.x) * scale
+  spec ey = dy + (a.y - b.y) * scale
+  claim not (is_in_circle(a, dx, dy, scale)
+    and ex * ex + ey * ey < b.radius_squared * (scale * scale))
+
+  prove not Sweep.circle(a).meets(:circle(b))
+  if is_in_circle(a, dx, dy, scale) and ex * ex + ey * ey < b.radius_squared * (scale * scale) {
+    turning.circles_meet(a, b, dx, dy, ex, ey, scale)
+  }
+}
