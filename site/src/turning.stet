@@ -98,8 +98,9 @@ pub proof fn circles_meet(a: Circle, b: Circle, dx: Int, dy: Int, ex: Int, ey: I
   spec to_b = ex * ex + ey * ey
   spec dot = dx * ex + dy * ey
   spec cross = dx * ey - dy * ex
-  prove apart * unit == to_a + to_b - 2 * dot
-  prove dot * dot + cross * cross == to_a * to_b
+
+  // These are the law of cosines, and why no cosine is over 1.
+  prove apart * unit == to_a + to_b - 2 * dot and dot * dot + cross * cross == to_a * to_b
   is_under_both_radii(apart, a.radius_squared, b.radius_squared, unit, to_a, to_b, dot)
 }
 
@@ -122,7 +123,5 @@ proof fn is_under_both_radii(
   if spare >= 0 {
     squares_keep_order(spare * unit, 2 * dot)
     mul_monotonic(to_a, a * unit, to_b)
-    mul_monotonic(to_b, b * unit, a * unit)
-    prove spare * spare * (unit * unit) < 4 * a * b * (unit * unit)
   }
 }

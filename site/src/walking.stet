@@ -208,8 +208,6 @@ proof fn a_walk_is_still_clear(room: Room, emptier: Room, x: Int, y: Int, cm: In
 
   claim if is_within(room, x, y, cm) { is_within(emptier, x, y, cm) }
 
-  prove if can_stand(room, x, y) { can_stand(emptier, x, y) }
-
   if cm > 0 and can_stand(room, x, y) {
     a_walk_is_still_clear(room, emptier, x - 1, y, cm - 1)
     a_walk_is_still_clear(room, emptier, x + 1, y, cm - 1)
