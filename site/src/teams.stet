@@ -68,15 +68,13 @@ fn stays_reached(room: Room, index: Size, step: Step) -> Bool {
   }
 }
 
-// One walk usually keeps off the whole stretch. If not, each half may still leave a walk of its
-// own.
+// One walk usually keeps off the whole stretch. If not, each half may still leave one of its own.
 fn is_reached_between(room: Room, index: Size, push: Step, near: Size, far: Size) -> Bool {
   require index < room.cabinets.size and push.cabinet < room.cabinets.size
   require index != push.cabinet and room.person > 0 and near <= far
   decreases far - near
 
-  // A person can walk up to the cabinet with the push stopped anywhere from `near` to `far` cm
-  // along.
+  // A person can walk up to it with the push stopped anywhere from `near` to `far` cm along.
   spec goal = room.cabinets[index].footprint()
   claim result == every cm in near..=far { can_walk_up_to(stopped(room, push, cm), goal) }
 
@@ -106,6 +104,13 @@ pub fn stopped(room: Room, push: Step, cm: Size) -> Room {
 }
 
 pub fn stop(push: Step, cm: Size) -> Pose {
+  // It's on the way, just that far from the start, and faces as it did.
+  claim if cm <= push.distance() and push.is_push() {
+    Step { ..push, to: result }.distance() == cm
+      and Step { ..push, from: result }.distance() == push.distance() - cm
+      and result.is_turned == push.from.is_turned
+  }
+
   (from, to) = (push.from, push.to)
   Pose { ..from, x: to.x.clamp(from.x - cm, from.x + cm), y: to.y.clamp(from.y - cm, from.y + cm) }
 }
