@@ -22,13 +22,15 @@ The search only proposes steps. Two things are **checked as the page runs**: eac
 
 ### Proved
 
+In all of these, a cabinet's odd size counts as the next even one.
+
 Of any steps that pass the check (safety.stet, people.stet, walking.stet, plan.stet and job.stet):
 
-- At no point of a push, and at no angle of a turn, is any part of the cabinet in a wall, in another cabinet, or on a weak spot whose load, with it, is over the limit.
-- No step takes a weak spot over its limit, or moves a cabinet on one that's over it already. The spots that are listed for a warning are just those that are over, with their true loads.
+- All through a push or a turn, the cabinet keeps out of walls and other cabinets, and off any weak spot that its weight would take over the limit.
+- No step takes a weak spot over its limit, or moves a cabinet on one that's over it already. A spot gets a warning, with its true load, exactly when it's over.
 - A pinned machine is where it started after every step.
 - The helpers present can move each step's cabinet, with nobody taking more than the weight set for one person.
-- Unless the room for a person is 0, a person of that size can walk from outside the door to a place flush against 20 cm of each step's cabinet, before the step and, unless it leaves, after it. The walk goes through no wall, and no cabinet that's still in the building. The check misses no such walk, so it never refuses a step for want of one that exists.
+- Unless the room for a person is 0, a person of that size can walk from outside the door to a place flush against 20 cm of each step's cabinet, before the step and, unless it leaves, after it. The walk goes through no wall, and no cabinet that's still in the building. If there's such a walk, the check finds it. Whether people can keep up with the cabinet during the step isn't checked.
 - The first step starts from the room as it stands, and each later one exactly where the one before left everything.
 - A plan that's up to date for a wanted cabinet ends with that cabinet outside. No other leaves the room.
 
@@ -36,25 +38,26 @@ Of the words for a step still to do (reading.stet):
 
 - Pushing the way and the distance that they say, or turning in the sense that they say, makes exactly the step that was checked. Its letters name that cabinet and no other.
 - The push out of the room names the door's side, and has no distance, since it goes on until the cabinet is outside.
-- A push says "Roll" just if the wheels work, and a step in the room says "back in place" just if it ends at home.
+- A push says "Roll" if the wheels work, and "Drag" if not. A step in the room says "back in place" exactly when it ends at the cabinet's home, which is where it's to be put back.
 
-Of the tight marks (margin.stet, marking.stet and outline.stet):
+Of the tight marks, with the steps made one at a time and not in pairs (margin.stet, marking.stet and outline.stet):
 
-- A step still to do is marked just if it passes nearer than the margin to a wall, the door frame, another cabinet in the building, or floor that would be over its limit, as things will stand by then. No ticked step is marked.
-- Nothing is nearer than the mark's gap, and the thing that it names is less than a centimetre further off than that. Whether the door's wall is called that or the door frame is only tested, as are the mark's words and the count.
+- A step still to do is marked exactly when it passes nearer than the margin to a wall, the door frame, another cabinet in the building, or floor that would be over its limit, as things will stand by then. For a push, only what's alongside counts. No ticked step is marked.
+- The mark has the smallest gap, rounded down, and names something at that distance. Its words, such as "the door frame" for the door's wall, and the count of tight steps are only tested.
 
 Of the pairs for two teams (teams.stet, teamwork.stet and outline.stet):
 
 - Two paired steps are next to each other, are both still to do, and name each other. They move different cabinets, and their helpers, added together, are present.
 - Stop either push of a pair at any whole centimetre, even before it starts, and the other step still passes the check. So it hits nothing, overloads no floor, and can be walked up to before and after.
 - The circles of two paired turns don't overlap, and a weak spot that both steps of a pair reach bears both cabinets, with all else that stands on it.
-- Pairing goes from the first step still to do, and passes over no two steps that the rule for a pair accepts. That the rule accepts all that it should is only tested, and so is that people can get past a turn.
+- Pairing goes in order from the first step still to do. That no safe pair is turned down is only tested, and so is that people can get past the other team's turn.
 
 Of putting things back (planner.stet, retracing.stet and outline.stet):
 
-- Any plan that the search gives, and that passes the check, puts every other cabinet back, provided that undoing the ticked steps would be allowed and would bring them all home. That holds before the first tick if nothing is out of place, and after any ticks from there. It can stop holding when a helper leaves, a cabinet is pinned, the room for a person grows or the drawing changes.
-- The same goes if undoing the corrections to the drawing, and the ticks that they cleared, would be allowed and would bring them all home. Drawing a parked cabinet one allowed push or turn from where it was keeps that so, however often it's done.
-- In every case, the cabinets listed as not being put back are exactly those that the plan leaves in the building and away from home.
+- If a job starts with everything at home, and only the ticks change, every plan that the search gives puts all the other cabinets back.
+- After any other change it still does, so long as undoing the ticked steps is allowed and brings everything home. That can stop being so when a helper leaves, a cabinet is pinned, the room for a person grows or the drawing changes.
+- Correcting where a parked cabinet stands, by one allowed push or turn, keeps the way back, provided that its home stays where it was. **That a correction leaves the home alone isn't proved, and isn't always so:** one that passes through the home takes it along, and the cabinet is then counted as back (REVIEWS.md, bug 1).
+- Whenever there's a plan, the cabinets listed as not being put back are exactly those that it leaves in the building and away from home.
 - The list of steps is the ticked ones and then the checked ones, in order, each with the fewest helpers who can move its cabinet.
 
 Of ticks and edits (job.stet, removal.stet and sketch.stet):
@@ -62,14 +65,15 @@ Of ticks and edits (job.stet, removal.stet and sketch.stet):
 - In every job, each ticked step ends where that cabinet's next one starts, or else where the cabinet now stands.
 - A tick makes just the next step, and unticking takes back just the last. Neither a search's answer nor a change of helpers moves a cabinet or changes a tick.
 - After a change to the helpers or the drawing, there are no steps to do until a search has answered. Its answer is used whole or not at all.
-- A redrawing keeps the ticks just if it moves no cabinet and leaves the room's size alone. Adding a cabinet, drawing a wall or weak floor, moving the door, and changing the room for a person or the margin all keep them.
+- Moving a cabinet in the drawing, or resizing the room, clears the ticks. Adding a cabinet, drawing a wall or weak floor, moving the door, and changing the room for a person or the margin all keep them.
 - Ticks that a redrawing clears are remembered, so long as a cabinet is out of its place.
 - Removing a cabinet drops only its own ticks. If undoing the ticked steps would bring everything home, it still would after that, or after another cabinet is chosen to come out.
-- Changing a cabinet's name, weight, wheels or pin moves nothing and keeps the ticks. So does a new size that's inside the outer walls. A cabinet that has left isn't brought back by a new size or a turn, or by a move that leaves its centre outside the room.
+- Changing a cabinet's name, weight, wheels or pin moves nothing and keeps the ticks. A new size that's inside the outer walls keeps the ticks and the cabinet's centre, so its distances from the walls change.
+- A cabinet that has left isn't brought back by a new size or a turn, or by a move that leaves its centre outside the room.
 - A cabinet, wall or weak spot whose position is typed goes exactly there, if that's inside the outer walls.
 - A size that's typed for the room, the door, a wall or a weak spot is kept exactly, if it fits, and so is the door's start. Moving a thing never changes its size, and resizing the room leaves a door, wall or weak spot alone if it still fits.
 
-The proofs stop at these values and texts. They don't cover a call that panics, or the views and handlers.
+The proofs don't say that a plan is found, or that it's short or moves few cabinets. Nor do they cover a call that panics, the controls, or what gets to the screen.
 
 ### Only tested
 
