@@ -78,3 +78,54 @@ test "many small corrections don't add a step each" {
   for left in 170..176 { correct(tab, 1, "From west wall (cm)", left) }
   expect steps_to_do(tab).size == count
 }
+
+// B has been rolled 70 cm west from before the door, to 100, 340, and A has left.
+fn parked_by_the_door() -> BrowserTab {
+  cabinets = [measured("A", 76, 76, 300, (162, 20)), measured("B", 60, 60, 120, (170, 340))]
+  tab = open_room(store(cabinets, door_at: 160, door_width: 80))
+  tab.click("Step 2 is done")
+  tab
+}
+
+fn pick_b(tab: BrowserTab) {
+  tab.click("Draw")
+  tab.press_in(css("#cabinet-1"), "enter")
+}
+
+fn show_plan(tab: BrowserTab, reloads: Bool = false) {
+  if reloads { tab.reload() } else { tab.click("Plan") }
+  let_it_search()
+}
+
+test "a parked cabinet that's nudged through its home is still put back there" {
+  tab = parked_by_the_door()
+  pick_b(tab)
+  for _ in 0..14 {
+    tab.press_in(css("#cabinet-1"), "right")
+    let_it_search()
+  }
+
+  expect tab.value("From west wall (cm)") == "240"
+  show_plan(tab, reloads: each(false, true))
+  expect steps_to_do(tab) == ["Roll 70 cm west, back in place"] and headline(tab) == "A is out"
+}
+
+test "a parked cabinet that's typed onto its home has no steps, and has one when it's typed off" {
+  tab = parked_by_the_door()
+  pick_b(tab)
+  enter(tab, "From west wall (cm)", "170")
+  show_plan(tab, reloads: each(false, true))
+  expect steps_to_do(tab) == [] and headline(tab) == "A is out, and the rest are in their places"
+  pick_b(tab)
+  enter(tab, "From north wall (cm)", "200")
+  show_plan(tab)
+  expect steps_to_do(tab) == ["Roll 140 cm south, back in place"]
+}
+
+test "a cabinet that a tick has put back takes its home along" {
+  tab = parked_by_the_door()
+  tab.click("Step 3 is done")
+  correct(tab, 1, "From north wall (cm)", 200)
+  expect steps_to_do(tab) == [] and headline(tab) == "A is out, and the rest are in their places"
+  expect drawn_at(tab, 1) == "translate(200 230)"
+}
