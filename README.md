@@ -56,7 +56,7 @@ Of putting things back (planner.stet, retracing.stet and outline.stet):
 
 - If a job starts with everything at home, and only the ticks change, every plan that the search gives puts all the other cabinets back.
 - After any other change it still does, so long as undoing the ticked steps is allowed and brings everything home. That can stop being so when a helper leaves, a cabinet is pinned, the room for a person grows or the drawing changes.
-- Correcting where a parked cabinet stands, by one allowed push or turn, keeps the way back, provided that its home stays where it was. **That a correction leaves the home alone isn't proved, and isn't always so:** one that passes through the home takes it along, and the cabinet is then counted as back (REVIEWS.md, bug 1).
+- Correcting where a parked cabinet stands, by one allowed push or turn, keeps the way back.
 - Whenever there's a plan, the cabinets listed as not being put back are exactly those that it leaves in the building and away from home.
 - The list of steps is the ticked ones and then the checked ones, in order, each with the fewest helpers who can move its cabinet.
 
@@ -66,7 +66,8 @@ Of ticks and edits (job.stet, removal.stet and sketch.stet):
 - A tick makes just the next step, and unticking takes back just the last. Neither a search's answer nor a change of helpers moves a cabinet or changes a tick.
 - After a change to the helpers or the drawing, there are no steps to do until a search has answered. Its answer is used whole or not at all.
 - Moving a cabinet in the drawing, or resizing the room, clears the ticks. Adding a cabinet, drawing a wall or weak floor, moving the door, and changing the room for a person or the margin all keep them.
-- Ticks that a redrawing clears are remembered, so long as a cabinet is out of its place.
+- A tick leaves its cabinet parked, unless the step ends at its home. However a parked cabinet is then moved in the drawing, even onto its home, it keeps that home and is still parked. That this lasts through a reload, an untick or a removal, and ends when it should, is only tested, against a model.
+- Ticks that a redrawing clears are remembered, so long as a cabinet is parked.
 - Removing a cabinet drops only its own ticks. If undoing the ticked steps would bring everything home, it still would after that, or after another cabinet is chosen to come out.
 - Changing a cabinet's name, weight, wheels or pin moves nothing and keeps the ticks. A new size that's inside the outer walls keeps the ticks and the cabinet's centre, so its distances from the walls change.
 - A cabinet that has left isn't brought back by a new size or a turn, or by a move that leaves its centre outside the room.
@@ -110,6 +111,7 @@ The brief left these open, and the owner has settled only some, so check them ag
 - A door, wall or weak spot that's too large for the room is cut down to fit, and one that would stick out is slid back in. The door can't be moved to a wall that's shorter than it.
 - There's one door, and only the wanted cabinet goes through it. To park others in a corridor, draw that as part of the room.
 - Leaving one more cabinet alone is worth twelve more steps.
+- **A parked cabinet** is one that the ticks left away from its home. It keeps that home through any corrections, even one that lands on it. That ends when a ticked step puts it back, when it's kept where it now stands, or when it's at home as the next cabinet is chosen. Moving any other cabinet in the drawing moves its home too.
 - Ticking a step ticks those before it. Moving a cabinet in the drawing, or resizing the room, clears the ticks, and the plan starts from the new drawing. They're still remembered, and saved, so everything is put back as long as the parked cabinets that were moved can be pushed to where the ticks left them, and undoing the ticks would work from there. Choosing the next cabinet takes the one that has left off the drawing, which shifts the later letters, and clears the ticks if the others are all back.
 - A job that's stuck can be called off, which puts things back, unless its cabinet has already left.
 - A browser that's killed, and not just closed, can lose its last minute of saves, so check the ticks afterward.

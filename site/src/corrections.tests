@@ -71,6 +71,16 @@ test "a cabinet that's drawn in a wall by mistake still has its way back, once t
   expect reason(tab) == "" and finish(tab) == at_home
 }
 
+test "a cabinet that's drawn on its home by mistake still has its way back past the others" {
+  tab = parked_behind()
+  correct(tab, 1, "From north wall (cm)", 92)
+  correct(tab, 1, "From west wall (cm)", 2)
+  expect drawn_at(tab, 1) == at_home[0] and steps_to_do(tab) == []
+  correct(tab, 1, "From north wall (cm)", 242)
+  correct(tab, 1, "From west wall (cm)", 180)
+  expect reason(tab) == "" and finish(tab) == at_home
+}
+
 test "many small corrections don't add a step each" {
   tab = parked_behind()
   correct(tab, 1, "From west wall (cm)", 180)

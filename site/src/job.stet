@@ -4,7 +4,7 @@ import ./cabinet { Cabinet, Crew, Pose }
 import ./floor { DoorWidth, Patch, Side, Span }
 import ./moves { Move, as_moves, moves_without, steps_in }
 import ./plan { Plan }
-import ./removal { lacks, steps_without }
+import ./removal { lacks, renumbered, steps_without }
 import ./retracing { can_retrace }
 import ./room { Margin, Person, Room, Step }
 import ./sketch
@@ -19,6 +19,8 @@ pub type Job {
   pub readonly crew: Crew = Crew {},
   pub readonly earlier: List<Move> = [],
   pub readonly done: List<Step> = [],
+  // The parked cabinets that corrections had left on their homes, when the ticks were last cleared.
+  pub readonly parked_at_home: List<Size> = [],
   pub ahead: List<Step> = [],
   pub outlook: Outlook = :unsearched,
 }
@@ -41,6 +43,14 @@ pub fn Job.new(room: Room) -> Job { Job { room } }
 
 // Every move that's remembered, whether it was ticked or drawn.
 pub fn Job.history(self) -> List<Step> { steps_in(@earlier) + @done }
+
+// Whether a cabinet is still to keep its home wherever it's drawn. Only a tick puts one back, so a
+// correction that lands on the home doesn't.
+fn Job.is_parked(self, index: Size) -> Bool {
+  cabinet = @room.cabinets.get(index) else return false
+  cabinet.pose != cabinet.home
+    or (@parked_at_home.has(index) and not @done.any(step => step.cabinet == index))
+}
 
 pub fn Job.plan(self) -> Plan {
   claim result.rooms[0] == @room and result.crew == @crew
@@ -91,6 +101,11 @@ pub fn Job.tick(edit self) {
   }
 
   claim @crew == before.crew and @outlook == before.outlook
+
+  // The step's cabinet is then parked, unless the step has put it back.
+  claim if steps.first() is some(made) {
+    @is_parked(made.cabinet) == (made.to != before.room.cabinets[made.cabinet].home)
+  }
 
   // Only that step is checked, since ticking a whole plan would check the rest again for each.
   if @outlook != :planned { return }
@@ -151,41 +166,96 @@ pub fn Job.set_crew(edit self, crew: Crew) {
 
 // The ticks are kept if the walls and every cabinet are still where they were. Otherwise they no
 // longer lead to what's drawn, and are cleared, though they're remembered for the way back.
-pub fn Job.redraw(edit self, room: Room) {
-  spec is_unmoved = every index, cabinet in (old @room).cabinets {
-    index < room.cabinets.size and room.cabinets[index].pose == cabinet.pose
+pub fn Job.redraw(edit self, drawing: Room) {
+  spec before = old self
+  spec is_unmoved = every index, cabinet in before.room.cabinets {
+    index < drawing.cabinets.size and drawing.cabinets[index].pose == cabinet.pose
   }
 
-  claim if is_unmoved and room.floor.area() == (old @room).floor.area() {
-    @done == old @done and @earlier == old @earlier
+  claim if is_unmoved and drawing.floor.area() == before.room.floor.area() {
+    @done == before.done and @earlier == before.earlier
   } else {
     @done.is_empty()
   }
 
-  // No move is forgotten while a cabinet is out of its place.
-  claim if room.cabinets.size >= (old @room).cabinets.size and not room.is_tidy() {
-    @history() == old @history() + moves.corrections(old @room, room, old @history())
+  // No move is forgotten while a cabinet is out of its place, or parked on it.
+  spec has_all = drawing.cabinets.size >= before.room.cabinets.size
+  claim if has_all and not (@room.is_tidy() and @parked_at_home.is_empty()) {
+    @history() == before.history() + moves.corrections(before.room, @room, before.history())
   }
 
-  claim @room == room and @crew == old @crew and @ahead == old @ahead
-  claim if room == old @room {
-    self == old self
+  // A parked cabinet keeps its home, and is still parked, unless it's kept where it stands.
+  claim every index, was in before.room.cabinets {
+    if has_all
+        and before.is_parked(index)
+        and (drawing.cabinets[index].pose != was.pose or drawing.cabinets[index].home == was.home) {
+      @room.cabinets[index].home == was.home and @is_parked(index)
+    }
+  }
+
+  // All else is just as it's drawn.
+  claim @room == Room { ..drawing, cabinets: @room.cabinets }
+  claim @room.cabinets.size == drawing.cabinets.size
+  claim every index, drawn in drawing.cabinets {
+    @room.cabinets[index] == Cabinet {
+      ..drawn,
+      home: if before.is_parked(index) { @room.cabinets[index].home } else { drawn.home },
+    }
+  }
+
+  claim if is_unmoved { @room == drawing }
+  claim @crew == before.crew and @ahead == before.ahead
+  claim if drawing == before.room {
+    self == before
   } else {
     @needs_search() and @plan().steps.is_empty()
   }
 
-  if room == @room { return }
+  if drawing == @room { return }
+
+  room = @with_homes_kept(drawing)
   if is_still_in_place(@room, room) {
-    self = Job { ..self, room, outlook: :unsearched }
+    parked_at_home =
+      @parked_at_home.filter(it => room.cabinets.get(it)?.home == @room.cabinets.get(it)?.home)
+    self = Job { ..self, room, parked_at_home, outlook: :unsearched }
   } else {
-    self = Job { ..self, room, earlier: @moves_to(room), done: [], outlook: :unsearched }
+    (earlier, parked_at_home) = (@moves_to(room), @parked_at_home_in(room))
+    self = Job { ..self, room, earlier, done: [], parked_at_home, outlook: :unsearched }
   }
 }
 
-// There's nothing to remember once all is in its place, and no telling which cabinet is which in a
+// A drawing takes along the home of any cabinet that's moved from it, but only the job knows which
+// of those are parked.
+fn Job.with_homes_kept(self, drawing: Room) -> Room {
+  if drawing.cabinets.size < @room.cabinets.size { return drawing }
+
+  cabinets = List.filled_by(drawing.cabinets.size, index => {
+    drawn = drawing.cabinets[index]
+    if @is_parked(index) and drawn.pose != @room.cabinets[index].pose {
+      Cabinet { ..drawn, home: @room.cabinets[index].home }
+    } else {
+      drawn
+    }
+  })
+
+  Room { ..drawing, cabinets }
+}
+
+fn Job.parked_at_home_in(self, room: Room) -> List<Size> {
+  var found = List<Size>()
+  if room.cabinets.size < @room.cabinets.size { return found }
+  for index, was in @room.cabinets {
+    if @is_parked(index) and room.cabinets[index].pose == was.home { found.push(index) }
+  }
+
+  found
+}
+
+// There's nothing to remember once none is parked, and no telling which cabinet is which in a
 // drawing that has lost some.
 fn Job.moves_to(self, room: Room) -> List<Move> {
-  if room.strays().is_empty() or room.cabinets.size < @room.cabinets.size { return [] }
+  if room.cabinets.size < @room.cabinets.size { return [] }
+  if room.strays().is_empty() and @parked_at_home_in(room).is_empty() { return [] }
   corrections = moves.corrections(@room, room, @history())
   @earlier + as_moves(@done) + as_moves(corrections, is_correction: true)
 }
@@ -231,13 +301,17 @@ fn redrawn(take job: Job, drawing: Room) -> Job {
   job
 }
 
-// Drawing a parked cabinet one push or one turn from where it was never loses the way back.
-pub proof fn a_correction_keeps_the_way_back(job: Job, step: Step) {
-  require job.has_long_way_back() and moves.moves_a_parked_one(job.room, step)
+// Drawing a parked cabinet one push or one turn from where it was never loses the way back, even if
+// the drawing takes its home along.
+pub proof fn a_correction_keeps_the_way_back(job: Job, step: Step, home: Pose) {
+  require job.has_long_way_back() and job.is_parked(step.cabinet)
   require job.room.allows(step, job.crew)
 
-  claim redrawn(job, job.room.after(step)).has_long_way_back()
+  spec moved = Cabinet { ..job.room.cabinets[step.cabinet], pose: step.to, home }
+  spec drawing = Room { ..job.room, cabinets: job.room.cabinets.with_item_at(step.cabinet, moved) }
+  claim redrawn(job, drawing).has_long_way_back()
 
+  prove redrawn(job, drawing).room == job.room.after(step)
   retracing.a_step_can_be_retraced(job.room, job.crew, job.history(), step)
 }
 
@@ -263,11 +337,13 @@ pub fn Job.remove_cabinet(edit self, index: Size) {
   }
 
   (earlier, done) = (moves_without(@earlier, index), steps_without(@done, index))
-  self = Job { ..self, room, earlier, done, outlook: :unsearched }
+  parked_at_home = @parked_at_home.filter(it => it != index).map(it => renumbered(it, index))
+  self = Job { ..self, room, earlier, done, parked_at_home, outlook: :unsearched }
 }
 
 // Chooses the cabinet to get out. If the last one has left, it's taken off the drawing, and once
-// the others are back too, their ticks are cleared for a new job.
+// the others are back too, their ticks are cleared for a new job. Any that's at home counts as
+// back.
 pub fn Job.want(edit self, index: Size) {
   require index < @room.cabinets.size
 
@@ -288,6 +364,8 @@ pub fn Job.want(edit self, index: Size) {
   }
 
   @redraw(chosen)
+  strays = @room.strays()
+  @parked_at_home.retain(it => strays.has(it))
   if left is some(last) {
     @remove_cabinet(last)
     if @room.strays().is_empty() { (@earlier, @done) = ([], []) }
@@ -311,7 +389,7 @@ proof fn the_rest_join_up(steps: [Step], room: Room, emptier: Room, gone: Size) 
   the_rest_join_up(steps[1..], room, emptier, gone)
   if first.cabinet != gone {
     it_stood_where_it_did(steps[1..], room, emptier, gone, first.cabinet)
-    same = Step { ..first, cabinet: removal.renumbered(first.cabinet, gone) }
+    same = Step { ..first, cabinet: renumbered(first.cabinet, gone) }
     rest = steps_without(steps[1..], gone)
     prove steps_without(steps, gone) == [same] + rest
   }
@@ -321,7 +399,7 @@ proof fn it_stood_where_it_did(steps: [Step], room: Room, emptier: Room, gone: S
   require lacks(room, emptier, gone) and index != gone and index < room.cabinets.size
   decreases steps.size
 
-  claim pose_before(steps_without(steps, gone), emptier, removal.renumbered(index, gone))
+  claim pose_before(steps_without(steps, gone), emptier, renumbered(index, gone))
     == pose_before(steps, room, index)
 
   if steps.size > 0 {

@@ -88,7 +88,7 @@ test "ticks don't outlast a change in the room's size, since they may have gone 
   expect job.done == []
 }
 
-test "cleared ticks are remembered through a removal, and forgotten once all is in its place" {
+test "cleared ticks are remembered through a removal, and forgotten once none is parked" {
   var job = planned()
   job.tick()
   job.tick()
@@ -99,6 +99,11 @@ test "cleared ticks are remembered through a removal, and forgotten once all is 
   job.resize(400, 500)
   expect job.history() == [aside, slip].map(it => Step { ..it, cabinet: 0 })
   job.redraw(sketch.with_corner(job.room, :cabinet(0), 20, 260))
+  expect job.room.strays() == [] and job.history().size == 3
+  job.redraw(sketch.with_corner(job.room, :cabinet(0), 30, 260))
+  job.settle([step(0, at(60, 300), at(50, 300))])
+  job.tick()
+  job.redraw(sketch.with_corner(job.room, :cabinet(0), 30, 260))
   expect job.history() == []
 }
 

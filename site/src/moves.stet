@@ -33,15 +33,14 @@ pub fn moves_without(moves: [Move], gone: Size) -> List<Move> {
   kept
 }
 
-pub spec fn moves_a_parked_one(room: Room, step: Step) -> Bool {
-  room.cabinets.get(step.cabinet) is some(cabinet)
-    and cabinet.pose != cabinet.home
-    and step.from == cabinet.pose
+spec fn is_just(step: Step, before: Room, after: Room) -> Bool {
+  before.cabinets.get(step.cabinet)?.pose == step.from
     and step.to != step.from
+    and after == before.after(step)
 }
 
-// How a redrawing moves the cabinets that are parked, or that have moved in these steps. Any other
-// takes its home along, and has nothing to do with the way back.
+// How a redrawing moves the cabinets that leave their homes behind, or that have moved in these
+// steps. Any other has nothing to do with the way back.
 pub fn corrections(before: Room, after: Room, history: [Step]) -> List<Step> {
   require before.cabinets.size <= after.cabinets.size
 
@@ -51,22 +50,21 @@ pub fn corrections(before: Room, after: Room, history: [Step]) -> List<Step> {
       and step.to != step.from
   }
 
-  // If just one parked cabinet has moved, that's the only correction.
+  // If just one cabinet has moved, and its home hasn't, that's the only correction.
   claim every step: Step {
-    if moves_a_parked_one(before, step) and after == before.after(step) { result == [step] }
+    if is_just(step, before, after) { result == [step] }
   }
 
   var found = List<Step>()
   for index, cabinet in before.cabinets {
     invariant every step: Step {
-      if moves_a_parked_one(before, step) and after == before.after(step) {
+      if is_just(step, before, after) {
         found == if step.cabinet < index { [step] } else { [] }
       }
     }
 
-    to = after.cabinets[index].pose
-    if to != cabinet.pose
-        and (cabinet.pose != cabinet.home or history.any(step => step.cabinet == index)) {
+    (to, home) = (after.cabinets[index].pose, after.cabinets[index].home)
+    if to != cabinet.pose and (home == cabinet.home or history.any(step => step.cabinet == index)) {
       found.push(Step { cabinet: index, from: cabinet.pose, to })
     }
   }

@@ -45,7 +45,7 @@ fn kept_in(at: Int, reach: Int, span: Span, was: Int, pitch: Pitch) -> Int {
   if 2 * margin > span { span / 2 } else { snap(at, pitch: pitch).clamp(margin, span - margin) }
 }
 
-// A cabinet that's at home takes its home along. One that's parked keeps the home that it had.
+// A cabinet that's at home takes its home along, though Job.redraw undoes that if it's parked.
 fn placed(
   cabinet: Cabinet,
   floor: Floor,
