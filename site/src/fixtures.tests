@@ -167,6 +167,21 @@ pub fn packed(seed: Int, percent: Int) -> Room {
   store(cabinets, width: 500, door_width: 90)
 }
 
+// The same room, full of like cabinets wherever these rows have a letter. The wanted one is in the
+// north-east corner, and the others follow in reading order.
+pub fn in_rows(rows: [Str]) -> Room {
+  var cabinets: List<Cabinet> = [measured("A", 60, 70, 150, (430, 5))]
+  for row, letters in rows {
+    for column, letter in letters.split(' ').list() {
+      if letter != "." and letter != "A" {
+        cabinets.push(measured(letter, 60, 70, 150, (10 + 70 * column, 5 + 80 * row)))
+      }
+    }
+  }
+
+  Room { ..store(cabinets, width: 500, door_width: 90), person: 40, margin: 5 }
+}
+
 // People can get to the east half only through a gap of 80 cm at the south end of a wall, and C
 // stands in that. A can't cross the weak floor until B, in the east half, is off it.
 pub fn partitioned() -> Room {

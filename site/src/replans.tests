@@ -1,0 +1,59 @@
+// Replanning during a long job, as the page does it.
+import test_tabs { BrowserTab, css }
+import ./fixtures { in_rows }
+import ./page_helpers { figures, let_it_search, open_room, steps_to_do }
+
+with test_tabs
+
+fn remove(tab: BrowserTab, index: Int) {
+  tab.click("Draw")
+  tab.press_in(css("#cabinet-{index}"), "enter")
+  tab.click("Remove")
+  tab.click("Plan")
+  let_it_search()
+}
+
+fn choose(tab: BrowserTab, index: Int) {
+  tab.press_in(css("#cabinet-{index}"), "enter")
+  tab.click("Get this one out")
+  let_it_search()
+}
+
+fn movers(tab: BrowserTab) -> List<Text> { tab.texts(css(".steps li:not(.done) strong")) }
+
+// Its plan has 111 steps, of which the last rolls N home.
+fn long_job(ticks: Int) -> BrowserTab {
+  tab = open_room(in_rows([
+    "B C D E . F A", ". G H I J K L", "M . N O P Q R", ". . S T U V W", ". . . X . Y Z",
+  ]))
+  tab.click("Step {ticks} is done")
+  tab
+}
+
+const last_step = "Roll 60 cm east, back in place"
+
+test "with one step left, removing a cabinet that never moved leaves that step" {
+  set_time_limit(3m)
+  tab = long_job(110)
+  remove(tab, 1)
+  expect movers(tab) == ["N"] and steps_to_do(tab) == [last_step]
+}
+
+test "with one step left, the next cabinet comes out with no others but that one moved" {
+  set_time_limit(3m)
+  tab = long_job(110)
+  choose(tab, 12)
+  expect movers(tab) == ["M", "N"]
+  expect steps_to_do(tab) == ["Roll south, out through the door", last_step]
+}
+
+test "before the first tick, removing a cabinet that the plan doesn't move keeps the plan" {
+  set_time_limit(3m)
+  tab = open_room(in_rows([
+    ". . B C D E A", ". F . G H I J", "K L . . M . N", "O P Q R . S .", ". . T U V W .",
+  ]))
+  shown = (movers(tab), steps_to_do(tab))
+  expect figures(tab)[..2] == ["6", "23"] and not shown.0.has("B")
+  remove(tab, 1)
+  expect (movers(tab), steps_to_do(tab)) == shown
+}
