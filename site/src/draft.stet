@@ -114,6 +114,11 @@ pub fn Draft.beats(self, rival: Draft) -> Bool {
   @score_against(rival) < rival.score_against(self)
 }
 
+// Whether the rival is at least as good, by all but its distances.
+pub fn Draft.yields_to(self, rival: Draft) -> Bool {
+  Score { ..rival.score_against(self), distance: 0 } <= @score_against(rival)
+}
+
 pub fn Draft.is_finished(self) -> Bool {
   claim result == @is_complete()
 

@@ -3,6 +3,7 @@ import ./cabinet { Cabinet }
 import ./examples { Example }
 import ./fixtures { at, packed, rack, step, store, strewn }
 import ./floor { Ground }
+import ./margin
 import ./outline
 import ./planner { Request }
 import ./sketch
@@ -257,6 +258,64 @@ test "whatever happens during a job, the ticks join up and every plan found is s
   }
 }
 
+// The steps that were shown before a change, less those of any cabinet that it removed. Cabinets
+// are told apart by their names.
+fn shown_before(before: Job, job: Job) -> List<Step> {
+  before.plan().steps.filter_map(shown => {
+    name = before.room.cabinets[shown.cabinet].name
+    Step { ..shown, cabinet: try job.room.cabinets.find_where(it => it.name == name) }
+  })
+}
+
+fn movers(steps: [Step], room: Room) -> Set<Size> {
+  Set.of(steps.map(it => it.cabinet).filter(index => room.wanted != index))
+}
+
+// A cabinet is worth twelve steps. A tight step is worth two, but never another cabinet.
+fn cost(plan: Plan, rival: Plan) -> Int {
+  moved = movers(plan.steps, plan.end()).size
+  tight = List
+    .filled_by(plan.steps.size, at => margin.squeeze(plan.rooms[at], plan.steps[at]))
+    .count(it => it is not none)
+  is_level = moved == movers(rival.steps, rival.end()).size
+  12 * moved + plan.steps.size + if is_level { 2 * tight } else { 0 }
+}
+
+// A search with no effort finds next to nothing, as in a room that's too hard for it.
+test "no change makes a plan worse, if the steps last shown still finish the job" (
+  seed: u8,
+  person: Person,
+  events: [(Few, Event, Margin); 4],
+) {
+  set_time_limit(3m)
+  var room = Room { ..strewn(seed, 5), person }
+  for index, edit it in room.cabinets { it.name = "Rack {index}" }
+  var job = Job(room)
+  for (ticks, event, margin) in events {
+    expect replan(edit job)
+    for _ in 0..ticks { job.tick() }
+
+    for change in [Event.set_allowances(person, margin), :remove(4 - ticks), event] {
+      var changed = copy job
+      happen(edit changed, change)
+      if not changed.needs_search() or not changed.room.clashes().is_empty() { continue }
+      shown = shown_before(job, changed)
+      still = Plan.checked(changed.room, changed.crew, shown)
+      expect replan(edit changed, effort: [0, 60_000][seed % 2])
+      if still.steps == shown and finishes(still) {
+        expect finishes(changed.plan())
+        expect cost(changed.plan(), still) <= cost(still, changed.plan())
+      }
+    }
+
+    happen(edit job, event)
+  }
+}
+
+fn finishes(plan: Plan) -> Bool {
+  (plan.end().wanted is none or plan.end().is_wanted_out()) and plan.end().strays() == []
+}
+
 // Jobs in which cabinets are parked in one another's places, so that the order back matters.
 fn tangled(number: Int) -> Job {
   var job =
@@ -285,6 +344,23 @@ test "however the way back is shut, no plan leaves out a cabinet that's in its p
         named = outline.of(changed, changed.plan()).left_out
         expect named.all(index => changed.room.strays().has(index))
       }
+    }
+  }
+}
+
+test "the next job moves only what's in its way, and what the last one still had to" {
+  set_time_limit(3m)
+  var job = tangled(each(0..4))
+  while not job.room.is_wanted_out() { job.tick() }
+  while not job.ahead.is_empty() {
+    for _ in 0..2 { job.tick() }
+    for chosen in 1..job.room.cabinets.size by 3 {
+      var next = copy job
+      next.want(chosen)
+      expect replan(edit next, effort: 20_000)
+      exit = next.plan().steps.find_where(it => next.room.ends_outside(it)) else continue
+      needed = next.ahead[..=exit].map(it => it.cabinet) + job.ahead.map(it => it.cabinet - 1)
+      expect finishes(next.plan()) and next.ahead.all(it => needed.has(it.cabinet))
     }
   }
 }

@@ -1,7 +1,7 @@
 // The whole search: clear a way, get the cabinet out, and put the others back.
 import ./cabinet { Crew, Helpers, max_helpers }
 import ./clearing { Shuffler }
-import ./draft { Draft, Score, others_moved }
+import ./draft { Draft, others_moved }
 import ./easing
 import ./moves { Move, steps_in }
 import ./plan { Plan, followed }
@@ -43,6 +43,16 @@ export fn best_steps(request: Request) -> List<Step>? {
     whole.room.is_tidy()
   }
 
+  // If the last plan still finishes the job, so does the answer. It's that plan, or a better one.
+  claim if request.room.clashes().is_empty()
+      and as_way_out(request, request.ahead) is some(shown)
+      and shown.is_complete() {
+    result is some(steps)
+      and as_way_out(request, steps) is some(now)
+      and now.is_complete()
+      and (steps == request.ahead or not now.yields_to(shown))
+  }
+
   if snag.find(request.room, request.crew) is not none { return none }
 
   kept = as_way_out(request, request.ahead) else resumed(request)
@@ -57,8 +67,7 @@ export fn best_steps(request: Request) -> List<Step>? {
   cleared = found else kept else return proposed
   fresh = eased(finished(cleared, request), request)
   last = eased(kept else return fresh.steps, request)
-  is_as_good = Score { ..last.score_against(fresh), distance: 0 } <= fresh.score_against(last)
-  if is_as_good { last.steps } else { fresh.steps }
+  if fresh.yields_to(last) { last.steps } else { fresh.steps }
 }
 
 fn eased(draft: Draft, request: Request) -> Draft {
