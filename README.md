@@ -60,6 +60,10 @@ Of putting things back (planner.stet, retracing.stet and outline.stet):
 - Whenever there's a plan, the cabinets listed as not being put back are exactly those that it leaves in the building and away from home.
 - The list of steps is the ticked ones and then the checked ones, in order, each with the fewest helpers who can move its cabinet.
 
+Of replanning, unless the drawing has a cabinet in a wall or in another (planner.stet and job.stet):
+
+- If the steps last shown, less those of a removed cabinet, are all still allowed, get the cabinet out and put the rest back, a replan gives those steps or a better plan that does all that too. The weighing that decides what's better is only tested.
+
 Of ticks and edits (job.stet, removal.stet and sketch.stet):
 
 - In every job, each ticked step ends where that cabinet's next one starts, or else where the cabinet now stands.
@@ -87,6 +91,7 @@ The proofs don't say that a plan is found, or that it's short or moves few cabin
 - How strong and how costly that search is (clearing.tests). It's scored on the examples over 40 seeds, at a quarter or a sixteenth of the page's effort, and on 100 crowded rooms. Its cost is judged by the work that it counts and the memory that it asks for, so a slowdown that shows in neither would pass.
 - That a way back is found after a resize, or after a correction that takes more than one push to undo, such as a drag round a corner or two cabinets that have changed places. The routes back are searched for, with a limit, so one can be missed after many cabinets are thoroughly mixed up in a crowded room. The test scatters them at random.
 - That a way back is found when the ticked steps can't simply be undone. It may not be, and then the cabinet is named. But one that's in its place now is never the one left out.
+- That choosing the next cabinet, partway through putting back, moves only what's in its way and what the last plan still had to. If that plan is lost, as when a second cabinet is chosen instead, the parked ones are sent straight home, and only if that fails are the ticks undone.
 - That walls, weak floor or cabinets that can't be moved are blamed only when they shut every way, and that a cabinet is named if its load on weak floor is what does. That's compared with the same model as the routes.
 - The other reasons given when there's no plan or no way back, the headings, the other edits, Undo, saving, and all that the page draws.
 
@@ -98,7 +103,7 @@ The brief left these open, and the owner has settled only some, so check them ag
 - **Room for a person** is 20 to 100 cm, or 0 for no check. A person is a square of that size, lined up with the walls, who comes in by the door, may stand in the doorway, and fits any gap that's at least that wide. Walls and cabinets stop them, but weak floor and the cabinet that has left don't.
 - A cabinet is reached if a person can walk to a place that's flush against at least 20 cm of one of its sides. One place is enough, however many helpers it takes. Each step's cabinet has to be reached before the step and, unless it leaves, after it. So a cabinet may be moved just to let people by, and is then put back like any other.
 - **The margin** is 0 to 30 cm, and never forbids a step. A step is tight if it passes nearer than that to a wall, the door frame, another cabinet or floor that's too weak for it. A push is measured sideways from the strip that it sweeps, so what's only ahead or behind doesn't count. A turn is measured from its circle, and rounded down.
-- Avoiding a tight step is worth two more steps, but never worth moving another cabinet. Where a gap or the door is too narrow for the margin, the plan aims for its middle, even if it takes a short push to line up.
+- Avoiding a tight step is worth two more steps, but never worth moving another cabinet. Where a gap or the door is too narrow for the margin, the plan aims for its middle, even if it takes a short push to line up. But a replan adds no such push to a plan that's been shown, since that would be a step more and just as tight.
 - Both settings are saved with the room, and changing either keeps the ticks. An empty room and the society's store start with 40 and 5, the cellar and the barn with 0 and 5, and a room that was saved before there were settings with 0 and 0.
 - **A weak spot's limit is for all that's on it at once,** but doesn't count the people. Each cabinet with any part on it counts with its whole weight, and the moving one counts wherever its push or its turning circle reaches. Exactly the limit is allowed, and each drawn spot is judged by itself, even where two overlap.
 - **A pair** is two steps in a row, both still to do, that move different cabinets and whose helpers, added together, are present. Steps are paired from the first one still to do, each in one pair at most, and the plan is never changed to make more.
@@ -110,7 +115,7 @@ The brief left these open, and the owner has settled only some, so check them ag
 - Dragging and the arrow keys work on a 10 cm grid, but a typed size or position is exact, and a ticked step leaves a cabinet exactly where it says. Pinning it, or changing its name, weight or wheels, doesn't shift it or clear the ticks. Dragging or nudging it puts it back on the grid, in the direction that it's moved. One that's made so large that it meets an outer wall is nudged clear, on the side that it was, which counts as moving it.
 - A door, wall or weak spot that's too large for the room is cut down to fit, and one that would stick out is slid back in. The door can't be moved to a wall that's shorter than it.
 - There's one door, and only the wanted cabinet goes through it. To park others in a corridor, draw that as part of the room.
-- Leaving one more cabinet alone is worth twelve more steps.
+- Leaving one more cabinet alone is worth twelve more steps. A replan is weighed against the steps last shown, which are the only ones that are remembered, and has to beat them by more than its distances.
 - **A parked cabinet** is one that the ticks left away from its home. It keeps that home through any corrections, even one that lands on it. That ends when a ticked step puts it back, when it's kept where it now stands, or when it's at home as the next cabinet is chosen. Moving any other cabinet in the drawing moves its home too.
 - Ticking a step ticks those before it. Moving a cabinet in the drawing, or resizing the room, clears the ticks, and the plan starts from the new drawing. They're still remembered, and saved, so everything is put back as long as the parked cabinets that were moved can be pushed to where the ticks left them, and undoing the ticks would work from there. Choosing the next cabinet takes the one that has left off the drawing, which shifts the later letters, and clears the ticks if the others are all back.
 - A job that's stuck can be called off, which puts things back, unless its cabinet has already left.

@@ -316,11 +316,13 @@ pub proof fn a_correction_keeps_the_way_back(job: Job, step: Step, home: Pose) {
 }
 
 // The other cabinets keep their ticks, since those may be the only record of how to put them back.
+// They keep their steps in the last plan too, which the next search has to better.
 pub fn Job.remove_cabinet(edit self, index: Size) {
   require index < @room.cabinets.size
 
   claim @room == sketch.without(old @room, :cabinet(index)) and @crew == old @crew
   claim @done == steps_without(old @done, index) and @outlook == :unsearched
+  claim @ahead == steps_without(old @ahead, index)
   claim if (old self).has_way_back() { @has_way_back() }
   claim if (old self).has_long_way_back() { @has_long_way_back() }
 
@@ -338,7 +340,8 @@ pub fn Job.remove_cabinet(edit self, index: Size) {
 
   (earlier, done) = (moves_without(@earlier, index), steps_without(@done, index))
   parked_at_home = @parked_at_home.filter(it => it != index).map(it => renumbered(it, index))
-  self = Job { ..self, room, earlier, done, parked_at_home, outlook: :unsearched }
+  ahead = steps_without(@ahead, index)
+  self = Job { ..self, room, earlier, done, parked_at_home, ahead, outlook: :unsearched }
 }
 
 // Chooses the cabinet to get out. If the last one has left, it's taken off the drawing, and once

@@ -53,10 +53,27 @@ export fn best_steps(request: Request) -> List<Step>? {
       and (steps == request.ahead or not now.yields_to(shown))
   }
 
-  if snag.find(request.room, request.crew) is not none { return none }
+  if not request.room.clashes().is_empty() { return none }
+
+  proposed = replanned(request)
+  shown = as_way_out(request, request.ahead) else return proposed
+  if proposed is some(steps) and as_way_out(request, steps) is some(now) {
+    return if now.yields_to(shown) { shown.steps } else { steps }
+  }
+
+  if shown.is_finished() { shown.steps } else { proposed }
+}
+
+// The better of a new plan and what can be made of the last one.
+fn replanned(request: Request) -> List<Step>? {
+  claim if request.has_way_back()
+      and result is some(steps)
+      and as_way_out(request, steps) is some(whole) {
+    whole.room.is_tidy()
+  }
 
   kept = as_way_out(request, request.ahead) else resumed(request)
-  proposed = search(request)
+  proposed = if snag.find(request.room, request.crew) is none { search(request) } else { none }
   found = if proposed is some(steps) { as_way_out(request, steps) } else { none }
   if found is none and kept is some(last) and last.room.strays().is_empty() {
     return eased(last, request).steps
@@ -165,6 +182,7 @@ fn finished(cleared: Draft, request: Request) -> Draft {
 }
 
 // Retracing is enough, unless the rules have tightened or a cabinet was carried somewhere by hand.
+// But it takes out again each cabinet that the ticks have put back, so then other ways are tried.
 fn put_back(cleared: Draft, request: Request, edit meter: Meter) -> Draft {
   proved require is_way_out(cleared, request)
 
@@ -172,17 +190,15 @@ fn put_back(cleared: Draft, request: Request, edit meter: Meter) -> Draft {
   claim if request.has_way_back() { result.is_complete() }
 
   retraced = trips.retraced(cleared, request.done, request.crew, edit meter)
-  if retraced.is_finished() { return retraced }
+  lately = since_in_place(request)
+  var best = better(retraced, carried_on(cleared, request, edit meter))
+  if best.is_finished() and lately == request.done { return best }
 
   // Of these three, only the last is sure to leave in place each cabinet that's in place now.
-  partway = trips.retraced(cleared, since_in_place(request), request.crew, edit meter)
-  var best = better(
-    better(
-      trips.sent_home(retraced, request.crew, edit meter),
-      trips.sent_home(cleared, request.crew, edit meter),
-    ),
-    trips.sent_home(partway, request.crew, edit meter),
-  )
+  partway = trips.retraced(cleared, lately, request.crew, edit meter)
+  best = better(best, trips.sent_home(retraced, request.crew, edit meter))
+  best = better(best, trips.sent_home(cleared, request.crew, edit meter))
+  best = better(best, trips.sent_home(partway, request.crew, edit meter))
   if request.earlier.is_empty() or best.is_finished() { return best }
 
   // The way back lies through ticks that were cleared. Undoing each correction just as it was drawn
@@ -191,6 +207,20 @@ fn put_back(cleared: Draft, request: Request, edit meter: Meter) -> Draft {
   best = better(best, trips.retraced(cleared, history, request.crew, edit meter))
   var shuffler = Shuffler(request.crew, request.effort / 4)
   better(best, unwinding.undone(retraced, request.earlier, edit shuffler))
+}
+
+// If the last plan was only putting things back, this undoes the clearing and goes on with that.
+fn carried_on(cleared: Draft, request: Request, edit meter: Meter) -> Draft {
+  claim result.carries_on(cleared)
+
+  room = request.room
+  if request.ahead.is_empty()
+      or request.ahead.any(step => step.cabinet >= room.cabinets.size or room.ends_outside(step)) {
+    return cleared
+  }
+
+  from_home = request.ahead.reversed().map(step => step.reversed())
+  trips.retraced(cleared, from_home, request.crew, edit meter)
 }
 
 // Once the room for a person has grown, a cabinet may have to move just to let people get to a

@@ -87,6 +87,13 @@ test "it's brought to the middle even if it could have scraped straight out" {
   expect steps_to_do(tab) == ["Roll 4 cm east", "Roll south, out through the door"]
 }
 
+test "a plan that's been shown gains no step for the middle, since that's just as tight" {
+  tab = open_room(by_narrow_door(100, 0))
+  set_margin(tab, 5)
+  expect steps_to_do(tab) == ["Roll south, out through the door"]
+  expect marks(tab) == ["Tight: 0 cm from the door frame"]
+}
+
 test "a mark names a cabinet by its name and letter" {
   pinned =
     [rack(38, 200), rack(162, 200)].map(it => Cabinet { ..it, name: "HP 2100", is_pinned: true })
