@@ -1,7 +1,9 @@
 // Replanning during a long job, as the page does it.
 import test_tabs { BrowserTab, css }
 import ./fixtures { in_rows }
-import ./page_helpers { figures, let_it_search, open_room, steps_to_do }
+import ./page_helpers {
+  figures, headline, let_it_search, open_room, reason, saved_plan, steps_to_do,
+}
 
 with test_tabs
 
@@ -56,4 +58,30 @@ test "before the first tick, removing a cabinet that the plan doesn't move keeps
   expect figures(tab)[..2] == ["6", "23"] and not shown.0.has("B")
   remove(tab, 1)
   expect (movers(tab), steps_to_do(tab)) == shown
+}
+
+test "a way out isn't lost when a parked cabinet is pinned, or the helper for it leaves" {
+  set_time_limit(3m)
+  (weight, why) = each((500, "needs 3 helpers"), (150, "is pinned"))
+  var start =
+    in_rows(["B C . D E F A", "G H I J K L M", ". N O . . P Q", ". R . S T U V", ". W X . Y Z AA"])
+  start.cabinets[17].weight = weight
+  tab = open_room(start)
+  expect figures(tab)[1] == "86"
+  tab.click("Step 5 is done")
+  if weight == 500 {
+    tab.click("One helper fewer")
+  } else {
+    tab.press_in(css("#cabinet-17"), "enter")
+    tab.click("Pin it in place")
+  }
+
+  for _ in 0..2 {
+    let_it_search()
+    expect headline(tab) == "There's a way out for A" and tab.count(css(".steps li.done")) == 5
+    expect tab.value("Room for a person (cm)") == "40"
+    expect reason(tab) == "R (R) won't be put back, since it {why}."
+    expect saved_plan(tab).end().strays() == [17]
+    tab.reload()
+  }
 }
