@@ -282,7 +282,7 @@ fn cost(plan: Plan, rival: Plan) -> Int {
 }
 
 // A search with no effort finds next to nothing, as in a room that's too hard for it.
-test "no change makes a plan worse, if the steps last shown still finish the job" (
+test "no change loses a way out that's still allowed, or makes a plan worse that still works" (
   seed: u8,
   person: Person,
   events: [(Few, Event, Margin); 4],
@@ -302,6 +302,7 @@ test "no change makes a plan worse, if the steps last shown still finish the job
       shown = shown_before(job, changed)
       still = Plan.checked(changed.room, changed.crew, shown)
       expect replan(edit changed, effort: [0, 60_000][seed % 2])
+      if still.end().is_wanted_out() { expect has_way_out(changed) }
       if still.steps == shown and finishes(still) {
         expect finishes(changed.plan())
         expect cost(changed.plan(), still) <= cost(still, changed.plan())
@@ -310,6 +311,14 @@ test "no change makes a plan worse, if the steps last shown still finish the job
 
     happen(edit job, event)
   }
+}
+
+// Whether its plan gets the cabinet out, and leaves out of place only some that are so already.
+fn has_way_out(job: Job) -> Bool {
+  end = job.plan().end()
+  job.outlook == :planned
+    and end.is_wanted_out()
+    and end.strays().all(index => job.room.strays().has(index))
 }
 
 fn finishes(plan: Plan) -> Bool {
@@ -346,6 +355,34 @@ test "however the way back is shut, no plan leaves out a cabinet that's in its p
       }
     }
   }
+}
+
+test "however the way back is shut, a way out that's still allowed needs no search to find again" {
+  set_time_limit(3m)
+  var job = tangled(each(0..4)), still_open = 0
+  while not job.room.is_wanted_out() {
+    for parked in job.room.strays() {
+      home = job.room.cabinets[parked].home
+      for shut_by in 0..4 {
+        var changed = copy job
+        match shut_by {
+          0 => change(edit changed, parked, it => it.is_pinned = true)
+          1 => change(edit changed, parked, it => it.weight = 999)
+          2 => change(edit changed, parked, it => it.pose.x += 1)
+          else => draw(edit changed, home.x, home.y, :wall)
+        }
+
+        still = Plan.checked(changed.room, changed.crew, job.ahead)
+        if not still.end().is_wanted_out() or not changed.room.clashes().is_empty() { continue }
+        still_open += 1
+        expect replan(edit changed, effort: 0) and has_way_out(changed)
+      }
+    }
+
+    for _ in 0..2 { job.tick() }
+  }
+
+  expect still_open > 3
 }
 
 test "the next job moves only what's in its way, and what the last one still had to" {

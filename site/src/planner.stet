@@ -53,6 +53,12 @@ export fn best_steps(request: Request) -> List<Step>? {
       and (steps == request.ahead or not now.yields_to(shown))
   }
 
+  // If it's still allowed as far as the wanted cabinet's leaving, there's an answer.
+  claim if request.room.clashes().is_empty()
+      and Plan.checked(request.room, request.crew, request.ahead).end().is_wanted_out() {
+    result is not none
+  }
+
   if not request.room.clashes().is_empty() { return none }
 
   proposed = replanned(request)
