@@ -63,6 +63,7 @@ Of putting things back (planner.stet, retracing.stet and outline.stet):
 Of replanning, unless the drawing has a cabinet in a wall or in another (planner.stet and job.stet):
 
 - If the steps last shown, less those of a removed cabinet, are all still allowed, get the cabinet out and put the rest back, a replan gives those steps or a better plan that does all that too. The weighing that decides what's better is only tested.
+- If they're still allowed as far as the wanted cabinet's leaving, the search never answers that there's no way out. That its steps then pass the check, and put back all that they move from their places, is only tested.
 
 Of ticks and edits (job.stet, removal.stet and sketch.stet):
 

@@ -70,7 +70,7 @@ export fn best_steps(request: Request) -> List<Step>? {
   if shown.is_finished() { shown.steps } else { proposed }
 }
 
-// The better of a new plan and what can be made of the last one.
+// The best of a new plan and what can be made of the last one.
 fn replanned(request: Request) -> List<Step>? {
   claim if request.has_way_back()
       and result is some(steps)
@@ -78,19 +78,45 @@ fn replanned(request: Request) -> List<Step>? {
     whole.room.is_tidy()
   }
 
-  kept = as_way_out(request, request.ahead) else resumed(request)
-  proposed = if snag.find(request.room, request.crew) is none { search(request) } else { none }
-  found = if proposed is some(steps) { as_way_out(request, steps) } else { none }
-  if found is none and kept is some(last) and last.room.strays().is_empty() {
-    return eased(last, request).steps
+  claim if Plan.checked(request.room, request.crew, request.ahead).end().is_wanted_out() {
+    result is not none
   }
 
-  // With no new way out, it may still be possible to put back what the last plan left. Steps that
-  // break a rule aren't hidden, so that the tests see them, and Job.settle turns them down.
-  cleared = found else kept else return proposed
+  kept = as_way_out(request, request.ahead) else resumed(request)
+  var best: Draft? = none
+  if kept is some(last) { best = eased(last, request) }
+
+  // Unless the last plan finishes the job, things are put back afresh from wherever it stops being
+  // allowed, or from where its cabinet leaves.
+  if kept?.is_finished() != true
+      and (kept else as_far_as_allowed(request, request.ahead)) is some(last) {
+    best = finished_or(best, last, request)
+    if last.steps.find_where(step => request.room.ends_outside(step)) is some(exit)
+        and exit + 1 < last.steps.size
+        and as_way_out(request, last.steps[..=exit]) is some(cleared) {
+      best = finished_or(best, cleared, request)
+    }
+  }
+
+  proposed = if snag.find(request.room, request.crew) is none { search(request) } else { none }
+  if proposed is some(steps) and as_way_out(request, steps) is some(cleared) {
+    best = finished_or(best, cleared, request)
+  }
+
+  // Steps that break a rule aren't hidden, so that the tests see them, and Job.settle turns them
+  // down.
+  if best is some(found) { found.steps } else { proposed }
+}
+
+// The whole plan for this way out, unless the best so far is as good.
+fn finished_or(best: Draft?, cleared: Draft, request: Request) -> Draft {
+  proved require is_way_out(cleared, request)
+
+  claim result.comes_from(request.room) or result == best
+  claim if request.has_way_back() { result.is_complete() }
+
   fresh = eased(finished(cleared, request), request)
-  last = eased(kept else return fresh.steps, request)
-  if fresh.yields_to(last) { last.steps } else { fresh.steps }
+  if best is some(last) and fresh.yields_to(last) { last } else { fresh }
 }
 
 fn eased(draft: Draft, request: Request) -> Draft {
@@ -116,6 +142,18 @@ fn as_way_out(request: Request, steps: [Step]) -> Draft? {
   claim (result is not none) == (allowed.steps == steps and gets_out)
   claim if result is some(cleared) { cleared.steps == steps and is_way_out(cleared, request) }
 
+  cleared = try as_far_as_allowed(request, steps)
+  if cleared.steps.size == steps.size { cleared } else { none }
+}
+
+// The steps up to the first that breaks a rule, or none unless those get any wanted cabinet out.
+fn as_far_as_allowed(request: Request, steps: [Step]) -> Draft? {
+  spec allowed = Plan.checked(request.room, request.crew, steps)
+  claim (result is not none) == (request.room.wanted is none or allowed.end().is_wanted_out())
+  claim if result is some(cleared) {
+    cleared.steps == allowed.steps and is_way_out(cleared, request)
+  }
+
   checked = Plan.checked(request.room, request.crew, steps)
   proof if can_retrace(request.room, request.crew, request.done) {
     retracing.no_plan_shuts_the_way_back(checked, request.done, checked.steps.size)
@@ -126,7 +164,7 @@ fn as_way_out(request: Request, steps: [Step]) -> Draft? {
   }
 
   draft = Draft { room: checked.end(), steps: checked.steps }
-  if draft.score().still_inside == 0 and checked.steps.size == steps.size { draft } else { none }
+  if draft.score().still_inside == 0 { draft } else { none }
 }
 
 // After a correction, the last plan may still work if the cabinets are first pushed back to where
