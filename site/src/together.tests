@@ -1,5 +1,6 @@
 // The steps that two teams can make at once, as the page marks them.
 import test_tabs { BrowserTab, css }
+import ./examples { Example }
 import ./fixtures { measured, store, wall }
 import ./floor { Kg }
 import ./page_helpers { figures, let_it_search, open_room, saved_job, steps_to_do }
@@ -122,6 +123,35 @@ test "however many helpers come, nothing is paired with the cabinet that it make
 test "steps aren't paired if one cabinet keeps people from the other" {
   tab = open_room(Room { ..recessed(), person: 40 })
   expect movers(tab) == "CBABC" and marks(tab) == naming([0, 0, 0, 0, 0])
+}
+
+test "in the cellar, a cabinet isn't dragged along another with nothing to spare" {
+  set_time_limit(120s)
+  tab = open_room(Example.cellar.room())
+  for _ in 0..3 { press(tab, "One helper more") }
+  expect steps_to_do(tab)[11..13] == ["Roll 300 cm east", "Drag 5 cm north"]
+  expect tab.count(css(".tight")) == 0
+  expect marks(tab) == naming([
+    2, 1, 4, 3, 6, 5, 0, 0, 0, 0, 0, 0, 0, 0, 16, 15, 0, 0, 0, 21, 20, 23, 22, 25, 24, 0,
+  ])
+}
+
+test "steps that could pass 1 cm apart, with no mark to say so, are a pair only with no margin" {
+  cabinets = [
+    measured("A", 76, 76, 600, (152, 20)),
+    measured("B", 60, 60, 120, (160, 165)),
+    measured("C", 60, 60, 120, (160, 227)),
+  ]
+  walls = [
+    wall(0, 0, 150, 160),
+    wall(0, 230, 150, 500),
+    wall(230, 0, 400, 225),
+    wall(230, 287, 400, 500),
+  ]
+  start = store(cabinets, patches: walls, depth: 500, door_at: 150, door_width: 80)
+  tab = open_room(Room { ..start, margin: 5 })
+  expect marks(tab) == naming([0, 0, 0, 0, 0, 0, 0]) and tab.count(css(".steps .tight")) == 3
+  expect marks(open_room(start)) == naming([2, 1, 0, 5, 4])
 }
 
 test "a step that's also tight shows both marks, and they fit a phone" {
