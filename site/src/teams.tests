@@ -1,6 +1,7 @@
 import random
 import ./cabinet { Cabinet, Helpers }
 import ./fixtures { at, laden, rack, step, store, strewn, wall, weak }
+import ./margin
 
 fn partners_in(start: Room, steps: [Step], helpers: Helpers = 6) -> List<Int?> {
   checked = Plan.checked(start, Crew { helpers }, steps)
@@ -221,4 +222,52 @@ test "two steps can be paired just if each is allowed wherever the other stops" 
   }
 
   expect paired > 100 and kept_apart > 100
+}
+
+fn gap_or_margin(start: Room, made: Step) -> Int {
+  margin.squeeze(start, made)?.gap else start.margin
+}
+
+// The least that `other` has to spare with this step stopped anywhere, up to the margin.
+fn least_gap(start: Room, made: Step, other: Step) -> Int {
+  if not made.is_turn() {
+    return List
+        .filled_by(made.distance() + 1, cm => gap_or_margin(stopped(start, made, cm), other))
+        .min()
+      else panic("it has a start")
+  }
+
+  under_way = with_turn_under_way(start, made)
+  if not other.is_turn() { return gap_or_margin(under_way, other) }
+
+  // The squares under a circle stick out from it, so two circles are measured apart from those.
+  var weighed = under_way
+  weighed.floor.patches.truncate(start.floor.patches.size)
+  radii = [made, other].map(it => {
+    F64(start.cabinets[it.cabinet].turning_circle(it.from).radius_squared).sqrt()
+  })
+
+  apart = F64((made.to.x - other.to.x).pow(2) + (made.to.y - other.to.y).pow(2)).sqrt()
+  min(gap_or_margin(weighed, other), (apart - radii[0] - radii[1]).floor().to_int_clamped(0, 99))
+}
+
+test "the margin parts a pair just if a step could pass nearer than both that and its own mark" {
+  set_time_limit(3m)
+  var (paired, kept_apart) = (0, 0)
+  for seed in 0..300 {
+    drawn = if seed % 2 == 0 { laden(seed, 4) } else { strewn(seed, 4) }
+    crew = Crew { helpers: 20 }
+    made = wandering(Room { ..drawn, margin: 1 + seed % 30 }, crew, seed)
+    for next in 1..made.steps.size {
+      (start, first, second) = (made.rooms[next - 1], made.steps[next - 1], made.steps[next])
+      is_allowed = can_pair(Room { ..start, margin: 0 }, crew, first, second)
+      is_pair = is_allowed
+        and least_gap(start, second, first) >= gap_or_margin(start, first)
+        and least_gap(start, first, second) >= gap_or_margin(made.rooms[next], second)
+      expect can_pair(start, crew, first, second) == is_pair
+      if is_pair { paired += 1 } else if is_allowed { kept_apart += 1 }
+    }
+  }
+
+  expect paired > 100 and kept_apart > 50
 }

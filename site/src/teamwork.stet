@@ -3,6 +3,8 @@
 import ./cabinet { Crew }
 import ./floor { Kg, Patch }
 import ./geometry { Rect, Sweep }
+import ./margin
+import ./marking { is_kept_off, passes_within }
 import ./plan { Plan }
 import ./room { Room, Step }
 import ./teams { starts_pair }
@@ -68,6 +70,28 @@ proof fn a_step_shifts_one_weight(room: Room, step: Step, spot: Rect) {
   spec next = room.after(step)
   claim next.load_on(spot) - room.weight_on(spot, next.cabinets[step.cabinet])
     == room.load_on(spot) - room.weight_on(spot, room.cabinets[step.cabinet])
+}
+
+// Stop either push of a pair anywhere. The other step passes no nearer to anything than its mark
+// says, or than the margin if it has none.
+pub proof fn no_team_scrapes_past(
+  plan: Plan,
+  at: Size,
+  push: Step,
+  other: Step,
+  cm: Size,
+  x: Int,
+  y: Int,
+) {
+  require is_pair(plan, at, push, other) and push.is_push() and cm <= push.distance()
+
+  spec room = plan.rooms[at]
+  spec as_marked = plan.rooms[if other == plan.steps[at] { at } else { at + 1 }]
+  spec least = margin.squeeze(as_marked, other)?.gap else room.margin
+  spec swept = other.sweep(room.cabinets[other.cabinet])
+  claim least == 0
+    or not (is_kept_off(teams.stopped(room, push, cm), other.cabinet, x, y)
+      and passes_within(other, swept, least, x, y))
 }
 
 // A weak spot that both reach bears the two of them at once, with all else that stands on it.
