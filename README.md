@@ -40,7 +40,7 @@ Of the words for a step still to do (reading.stet):
 - The push out of the room names the door's side, and has no distance, since it goes on until the cabinet is outside.
 - A push says "Roll" if the wheels work, and "Drag" if not. A step in the room says "back in place" exactly when it ends at the cabinet's home, which is where it's to be put back.
 
-Of the tight marks, with the steps made one at a time and not in pairs (margin.stet, marking.stet and outline.stet):
+Of the tight marks, with the steps made one at a time (margin.stet, marking.stet and outline.stet):
 
 - A step still to do is marked exactly when it passes nearer than the margin to a wall, the door frame, another cabinet in the building, or floor that would be over its limit, as things will stand by then. For a push, only what's alongside counts. No ticked step is marked.
 - The mark has the smallest gap, rounded down, and names something at that distance. Its words, such as "the door frame" for the door's wall, and the count of tight steps are only tested.
@@ -49,8 +49,9 @@ Of the pairs for two teams (teams.stet, teamwork.stet and outline.stet):
 
 - Two paired steps are next to each other, are both still to do, and name each other. They move different cabinets, and their helpers, added together, are present.
 - Stop either push of a pair at any whole centimetre, even before it starts, and the other step still passes the check. So it hits nothing, overloads no floor, and can be walked up to before and after.
+- Wherever that push has stopped, the other step passes no nearer to anything than its mark says, or than the margin if it has none. That includes floor that's too weak for it only while the other team is on it.
 - The circles of two paired turns don't overlap, and a weak spot that both steps of a pair reach bears both cabinets, with all else that stands on it.
-- Pairing goes in order from the first step still to do. That no safe pair is turned down is only tested, and so is that people can get past the other team's turn.
+- Pairing goes in order from the first step still to do. That no safe pair is turned down is only tested, and so is that people can get past the other team's turn, and that a step keeps its gap from that turn.
 
 Of putting things back (planner.stet, retracing.stet and outline.stet):
 
@@ -88,7 +89,7 @@ The proofs don't say that a plan is found, or that it's short or moves few cabin
 - That a plan is found when people are checked for. The search is weaker then in very crowded rooms, so "people can't get to what has to be moved" means in any way that it found.
 - That the place to stand and the walk that are drawn are clear. They're found apart from the check, and compared with a model that tries every centimetre.
 - That plans avoid tight steps, aim for the middle of a gap, and move no more cabinets for the margin. That's a search with a limit too, so a long plan may keep a tight step that could be avoided or centred.
-- That no pair is missed, and that people can get to one team's cabinet while the other's is turning. Both are compared with a model that stops each push at every centimetre. The marks' words, and that they leave the plan and the ticks alone, are tested on the page.
+- That no pair is missed, and that while one team's cabinet is turning, people can get to the other's and its step keeps its gap. These are compared with a model that stops each push at every centimetre. The marks' words, and that they leave the plan and the ticks alone, are tested on the page.
 - How strong and how costly that search is (clearing.tests). It's scored on the examples over 40 seeds, at a quarter or a sixteenth of the page's effort, and on 100 crowded rooms. Its cost is judged by the work that it counts and the memory that it asks for, so a slowdown that shows in neither would pass.
 - That a way back is found after a resize, or after a correction that takes more than one push to undo, such as a drag round a corner or two cabinets that have changed places. The routes back are searched for, with a limit, so one can be missed after many cabinets are thoroughly mixed up in a crowded room. The test scatters them at random.
 - That a way back is found when the ticked steps can't simply be undone. It may not be, and then the cabinet is named. But one that's in its place now is never the one left out.
@@ -109,7 +110,7 @@ The brief left these open, and the owner has settled only some, so check them ag
 - **A weak spot's limit is for all that's on it at once,** but doesn't count the people. Each cabinet with any part on it counts with its whole weight, and the moving one counts wherever its push or its turning circle reaches. Exactly the limit is allowed, and each drawn spot is judged by itself, even where two overlap.
 - **A pair** is two steps in a row, both still to do, that move different cabinets and whose helpers, added together, are present. Steps are paired from the first one still to do, each in one pair at most, and the plan is never changed to make more.
 - Each team of a pair goes at its own pace, so either may start first or stop partway, and every rule has to hold even then. So the floor that the two pass over mustn't overlap, though it may touch, and a weak spot that both reach has to bear both at once. Unless the room for a person is 0, each cabinet has to be reached, before and after its step, wherever the other has got to, which for a turn is its whole circle. With that check, a cabinet's way out is paired only if a person can pass it in the doorway.
-- The margin never forbids a pair. Tight marks, like the place to stand that's drawn, are for the steps made one at a time, so the two cabinets of a pair may pass nearer to each other than the margin with no mark.
+- Two steps are no pair if, with the other team stopped anywhere, either would pass something nearer than the margin and also nearer than its own mark says. The other team's turn fills its whole circle. The marks themselves, and the place to stand and the walk that are drawn, are for one step at a time.
 - A cabinet may be moved off a weak spot just to let another cross, and is then put back like any other. If a spot is over its limit as things stand, no cabinet on it is moved, and the Plan tab warns of it.
 - Pushes run parallel to the walls, for any whole number of centimetres. A cabinet gets through any gap that's at least as wide as it is, and an odd size counts as the next even one.
 - A turn is a quarter turn on the spot, clockwise or anticlockwise as seen from above, and needs the whole circle round the corners to be clear. Any spot that whole centimetres can reach will do, however awkward. So "no way" means none by such pushes and turns.

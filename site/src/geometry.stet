@@ -142,6 +142,19 @@ pub fn Circle.is_nearer(self, rect: Rect, cm: u8) -> Bool {
   spare < 0 or spare * spare < 4 * Int(cm) * cm * @radius_squared
 }
 
+// The same for another circle. There are three roots in `distance < radius + radius + cm`, so each
+// side is squared three times.
+pub fn Circle.is_nearer_to_circle(self, other: Circle, cm: u8) -> Bool {
+  (across, down) = (@x - other.x, @y - other.y)
+  (apart, clear) = (i128(across * across + down * down), i128(cm) * cm)
+  radii = i128(@radius_squared) * other.radius_squared
+  spare = apart + clear - @radius_squared - other.radius_squared
+  if apart < clear or spare < 0 { return true }
+
+  rest = spare * spare - 4 * clear * apart - 4 * radii
+  rest < 0 or rest * rest < 64 * clear * apart * radii
+}
+
 pub fn Circle.is_inside(self, rect: Rect) -> Bool {
   nearest_edge = min(min(@x - rect.left, rect.right - @x), min(@y - rect.top, rect.bottom - @y))
   nearest_edge >= 0 and nearest_edge * nearest_edge >= @radius_squared

@@ -26,6 +26,18 @@ test "two circles that only touch don't meet, even if neither radius is whole" {
   expect one.meets(Circle { x: 1, y: 0, radius_squared: 4 }) and one.meets(one)
 }
 
+test "the gap between two circles is measured exactly, though no length is whole" {
+  one = Circle { x: 0, y: 0, radius_squared: each(450, 900, 2500, 45_000) }
+  other = Circle { x: 0, y: each(0, 1, 40, 77), radius_squared: each(481, 1600, 3044) }
+  radii = F64(one.radius_squared).sqrt() + F64(other.radius_squared).sqrt()
+  for x in 0..320 {
+    gap = F64(x * x + other.y * other.y).sqrt() - radii
+    for cm in 1..=30 {
+      expect one.is_nearer_to_circle(Circle { ..other, x }, u8(cm)) == (gap < F64(cm))
+    }
+  }
+}
+
 test "a circle's squares are just those that it overlaps" {
   circle = Circle { x: 3, y: -2, radius_squared: each(1, 2, 450, 625, 626) }
   squares = circle.squares()

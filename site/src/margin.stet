@@ -117,6 +117,15 @@ pub fn is_nearer(step: Step, sweep: Sweep, rect: Rect, cm: Margin) -> Bool {
   }
 }
 
+// The same for any of the floor that another step passes over.
+pub fn is_nearer_to_sweep(step: Step, sweep: Sweep, other: Sweep, cm: Margin) -> Bool {
+  match (sweep, other) {
+    (_, :lane(lane)) => is_nearer(step, sweep, lane, cm)
+    (:lane(lane), _) => other.overlaps(widened(step, lane, cm))
+    (:circle(one), :circle(another)) => one.is_nearer_to_circle(another, u8(cm))
+  }
+}
+
 // Returns none unless the step is tight.
 pub fn squeeze(room: Room, step: Step) -> Squeeze? {
   require step.cabinet < room.cabinets.size

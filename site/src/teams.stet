@@ -1,8 +1,9 @@
 // Which steps two teams can make at once. Each team goes at its own pace, so a step has to keep the
 // rules wherever the other's cabinet has got to.
-import ./cabinet { Crew, Pose }
+import ./cabinet { Cabinet, Crew, Pose }
 import ./floor { Patch }
 import ./geometry { Rect }
+import ./margin
 import ./plan { Plan }
 import ./room { Room, Step }
 import ./walking { can_walk_up_to }
@@ -16,6 +17,8 @@ fn can_pair(room: Room, crew: Crew, first: Step, second: Step) -> Bool {
     and crew.needed_for(one) + crew.needed_for(other) <= crew.helpers
     and not first.sweep(one).meets(second.sweep(other))
     and bears_both(room, first, second)
+    and keeps_its_gap(room, first, second)
+    and keeps_its_gap(room.after(first), second, first)
     and (room.person == 0 or (lets_by(room, first, second) and lets_by(room, second, first)))
 }
 
@@ -27,7 +30,27 @@ fn bears_both(room: Room, first: Step, second: Step) -> Bool {
   room.floor.patches.all(patch => {
     spot = patch.rect
     not (first.sweep(one).overlaps(spot) and second.sweep(other).overlaps(spot))
-      or not patch.stops(room.load_with(spot, one) - room.weight_on(spot, other) + other.weight)
+      or not stops_both(room, patch, one, other)
+  })
+}
+
+pub fn stops_both(room: Room, patch: Patch, one: Cabinet, other: Cabinet) -> Bool {
+  patch.stops(room.load_with(patch.rect, one) - room.weight_on(patch.rect, other) + other.weight)
+}
+
+// Whether a step, which is marked as things stand in this room, has as much to spare wherever the
+// other has got to. The other's weight may also make a weak spot into something to keep off.
+pub fn keeps_its_gap(room: Room, step: Step, other: Step) -> Bool {
+  require step.cabinet < room.cabinets.size and other.cabinet < room.cabinets.size
+
+  gap = margin.squeeze(room, step)?.gap else room.margin
+  if gap == 0 { return true }
+
+  (mover, passer) = (room.cabinets[step.cabinet], room.cabinets[other.cabinet])
+  (sweep, passed) = (step.sweep(mover), other.sweep(passer))
+  not margin.is_nearer_to_sweep(step, sweep, passed, gap) and room.floor.patches.all(patch => {
+    not (passed.overlaps(patch.rect) and margin.is_nearer(step, sweep, patch.rect, gap))
+      or not stops_both(room, patch, mover, passer)
   })
 }
 

@@ -91,6 +91,35 @@ test "each may cross a weak spot of its own" {
   expect are_paired(start, push(start, 0, south: 300), push(start, 1, south: 300))
 }
 
+fn with_margin(start: Room) -> Room { Room { ..start, margin: 5 } }
+
+test "a push may pass the other's way by just the margin, or by less if that's only ahead of it" {
+  (south, is_pair) = each((65, true), (66, false))
+  start = with_margin(store([rack(50, 200), rack(200, 50)]))
+  (across, down) = (push(start, 0, east: 300), push(start, 1, south: south))
+  expect are_paired(start, across, down) == is_pair
+  expect are_paired(start, push(start, 0, east: 80), push(start, 1, south: 70))
+}
+
+test "a tight step may pass the other's way by as little as its mark says" {
+  (south, is_pair) = each((68, true), (69, false))
+  start = with_margin(store([rack(50, 200), rack(200, 50)], patches: [wall(0, 242, 400, 250)]))
+  expect are_paired(start, push(start, 0, east: 300), push(start, 1, south: south)) == is_pair
+}
+
+test "two turns have to be the margin apart" {
+  (x, is_pair) = each((205, true), (204, false))
+  start = with_margin(store([rack(100, 200), rack(x, 200)]))
+  expect are_paired(start, turn(start, 0), turn(start, 1)) == is_pair
+}
+
+test "a push keeps the margin from floor that's too weak for it while the other is crossing" {
+  (left, limit, is_pair) = each((84, 399, false), (85, 399, true), (84, 400, true))
+  start =
+    with_margin(store([rack(50, 50), rack(250, 50)], patches: [weak(left, 190, 400, 210, limit)]))
+  expect are_paired(start, push(start, 0, south: 300), push(start, 1, south: 300)) == is_pair
+}
+
 fn with_people(start: Room) -> Room { Room { ..start, person: 40 } }
 
 // A wall runs south down the middle, and people get to the east half by the gap at its end.

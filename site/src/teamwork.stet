@@ -6,7 +6,8 @@ import ./geometry { Rect, Sweep }
 import ./margin
 import ./marking { is_kept_off, passes_within }
 import ./plan { Plan }
-import ./room { Room, Step }
+import ./room { Margin, Room, Step }
+import ./safety
 import ./teams { starts_pair }
 import ./turning { is_in_circle }
 
@@ -92,6 +93,63 @@ pub proof fn no_team_scrapes_past(
   claim least == 0
     or not (is_kept_off(teams.stopped(room, push, cm), other.cabinet, x, y)
       and passes_within(other, swept, least, x, y))
+
+  if least == 0 { return }
+  partway = Step { ..push, to: teams.stop(push, cm) }
+  lane = push.sweep(room.cabinets[push.cabinet]).bounds()
+  prove as_marked == room or as_marked == room.after(push)
+  prove teams.stopped(room, push, cm) == as_marked.after(partway)
+  prove teams.keeps_its_gap(as_marked, other, push)
+  prove lane.holds(as_marked.cabinets[push.cabinet].footprint_at(partway.to))
+  a_stop_adds_nothing_near(as_marked, partway, lane, other, least, x, y)
+}
+
+// A cabinet that's moved anywhere in this lane gives the other step nothing new to keep off, as
+// near as `gap`.
+proof fn a_stop_adds_nothing_near(
+  room: Room,
+  partway: Step,
+  lane: Rect,
+  other: Step,
+  gap: Margin,
+  x: Int,
+  y: Int,
+) {
+  require partway.cabinet < room.cabinets.size and other.cabinet < room.cabinets.size
+
+  spec mover = room.cabinets[other.cabinet]
+  spec passer = room.cabinets[partway.cabinet]
+  spec swept = other.sweep(mover)
+
+  require partway.cabinet != other.cabinet and lane.holds(passer.footprint_at(partway.to))
+  require gap > 0 and not margin.is_nearer(other, swept, lane, gap)
+  require every patch in room.floor.patches {
+    not (lane.overlaps(patch.rect) and margin.is_nearer(other, swept, patch.rect, gap))
+      or not teams.stops_both(room, patch, mover, passer)
+  }
+
+  spec now = room.after(partway)
+  claim if is_kept_off(now, other.cabinet, x, y) and passes_within(other, swept, gap, x, y) {
+    is_kept_off(room, other.cabinet, x, y)
+  }
+
+  if not passes_within(other, swept, gap, x, y) { return }
+  marking.it_stays_off(other, swept, lane, gap)
+  prove not lane.covers(x, y)
+  prove every patch in room.floor.patches {
+    if patch.rect.covers(x, y)
+        and patch.ground is :weak(limit)
+        and limit < safety.weight_with(now, other.cabinet, patch.rect) {
+      limit < safety.weight_with(room, other.cabinet, patch.rect)
+    }
+  } by {
+    safety.the_check_weighs_it_all(room, other.cabinet, patch.rect)
+    safety.the_check_weighs_it_all(now, other.cabinet, patch.rect)
+    a_step_shifts_one_weight(room, partway, patch.rect)
+    if not margin.is_nearer(other, swept, patch.rect, gap) {
+      marking.it_stays_off(other, swept, patch.rect, gap)
+    }
+  }
 }
 
 // A weak spot that both reach bears the two of them at once, with all else that stands on it.
