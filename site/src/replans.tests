@@ -1,5 +1,6 @@
 // Replanning during a long job, as the page does it.
 import test_tabs { BrowserTab, css }
+import ./examples { Example }
 import ./fixtures { in_rows }
 import ./page_helpers {
   figures, headline, let_it_search, open_room, reason, saved_plan, steps_to_do,
@@ -47,6 +48,26 @@ test "with one step left, the next cabinet comes out with no others but that one
   choose(tab, 12)
   expect movers(tab) == ["M", "N"]
   expect steps_to_do(tab) == ["Roll south, out through the door", last_step]
+}
+
+fn numbers(tab: BrowserTab) -> List<Text> { tab.texts(css(".steps li .count")) }
+
+test "a finished job isn't carried into the next, once the cabinet that left is removed" {
+  set_time_limit(3m)
+  tab = open_room(Example.society.room())
+  tab.click("Step 21 is done")
+  remove(tab, 0)
+  choose(tab, 12)
+  expect headline(tab) == "There's a way out for GEC 4080" and figures(tab)[..2] == ["1", "6"]
+  expect numbers(tab) == ["1", "2", "3", "4", "5", "6"] and tab.count(css(".steps li.done")) == 0
+}
+
+test "nor is a long one" {
+  set_time_limit(3m)
+  tab = long_job(111)
+  remove(tab, 0)
+  choose(tab, 11)
+  expect movers(tab) == ["M"] and numbers(tab) == ["1"]
 }
 
 test "before the first tick, removing a cabinet that the plan doesn't move keeps the plan" {
