@@ -375,6 +375,28 @@ pub fn Job.want(edit self, index: Size) {
   }
 }
 
+fn wanting(take job: Job, index: Size) -> Job {
+  require index < job.room.cabinets.size
+
+  job.want(index)
+  job
+}
+
+fn lacking(take job: Job, index: Size) -> Job {
+  require index < job.room.cabinets.size
+
+  job.remove_cabinet(index)
+  job
+}
+
+// The next job is just the same whether or not the cabinet that has left is removed first.
+pub proof fn the_next_job_starts_alike(job: Job, left: Size, next: Size) {
+  require job.room.wanted == left and job.room.is_wanted_out()
+  require next != left and next < job.room.cabinets.size
+
+  claim wanting(lacking(job, left), renumbered(next, left)) == wanting(job, next)
+}
+
 spec fn joins_up(steps: [Step], room: Room) -> Bool {
   every index, step in steps {
     step.cabinet < room.cabinets.size

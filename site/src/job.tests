@@ -402,6 +402,30 @@ test "the next job moves only what's in its way, and what the last one still had
   }
 }
 
+// The page searches after each change, and the helpers may go on ticking before the next.
+test "the next job is listed alike whenever the cabinet that has left is removed, if it ever is" {
+  set_time_limit(3m)
+  var job = tangled(each(0..4))
+  ticks_after = each(0, 3)
+  while not job.room.is_wanted_out() { job.tick() }
+  for stage in 0..=job.ahead.size.ceil_div(3) {
+    var kept = copy job, removed = copy job
+    removed.remove_cabinet(0)
+    expect replan(edit removed)
+    for _ in 0..ticks_after {
+      kept.tick()
+      removed.tick()
+    }
+
+    chosen = stage % removed.room.cabinets.size
+    kept.want(chosen + 1)
+    removed.want(chosen)
+    expect replan(edit kept) and replan(edit removed)
+    expect outline.of(removed, removed.plan()) == outline.of(kept, kept.plan())
+    for _ in 0..3 { job.tick() }
+  }
+}
+
 // Pushes and turns the parked cabinets at random, by the rules, so that they could all be pushed
 // back.
 fn wandered(take room: Room, crew: Crew, edit rng: Rng) -> Room {
