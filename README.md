@@ -70,11 +70,12 @@ Of ticks and edits (job.stet, removal.stet and sketch.stet):
 
 - In every job, each ticked step ends where that cabinet's next one starts, or else where the cabinet now stands.
 - A tick makes just the next step, and unticking takes back just the last. Neither a search's answer nor a change of helpers moves a cabinet or changes a tick.
-- After a change to the helpers or the drawing, there are no steps to do until a search has answered. Its answer is used whole or not at all.
+- After a change to the helpers or the drawing, there are no steps to do until a search has answered. Its answer is used whole or not at all. Only removing the cabinet that has left needs no search.
 - Moving a cabinet in the drawing, or resizing the room, clears the ticks. Adding a cabinet, drawing a wall or weak floor, moving the door, and changing the room for a person or the margin all keep them.
 - A tick leaves its cabinet parked, unless the step ends at its home. However a parked cabinet is then moved in the drawing, even onto its home, it keeps that home and is still parked. That this lasts through a reload, an untick or a removal, and ends when it should, is only tested, against a model.
 - Ticks that a redrawing clears are remembered, so long as a cabinet is parked.
 - Removing a cabinet drops only its own ticks. If undoing the ticked steps would bring everything home, it still would after that, or after another cabinet is chosen to come out.
+- Choosing the next cabinet gives just the same job whether or not the one that has left is removed first. That no search comes between and changes it is only tested.
 - Changing a cabinet's name, weight, wheels or pin moves nothing and keeps the ticks. A new size that's inside the outer walls keeps the ticks and the cabinet's centre, so its distances from the walls change.
 - A cabinet that has left isn't brought back by a new size or a turn, or by a move that leaves its centre outside the room.
 - A cabinet, wall or weak spot whose position is typed goes exactly there, if that's inside the outer walls.
@@ -119,7 +120,7 @@ The brief left these open, and the owner has settled only some, so check them ag
 - There's one door, and only the wanted cabinet goes through it. To park others in a corridor, draw that as part of the room.
 - Leaving one more cabinet alone is worth twelve more steps. A replan is weighed against the steps last shown, which are the only ones that are remembered, and has to beat them by more than its distances.
 - **A parked cabinet** is one that the ticks left away from its home. It keeps that home through any corrections, even one that lands on it. That ends when a ticked step puts it back, when it's kept where it now stands, or when it's at home as the next cabinet is chosen. Moving any other cabinet in the drawing moves its home too.
-- Ticking a step ticks those before it. Moving a cabinet in the drawing, or resizing the room, clears the ticks, and the plan starts from the new drawing. They're still remembered, and saved, so everything is put back as long as the parked cabinets that were moved can be pushed to where the ticks left them, and undoing the ticks would work from there. Choosing the next cabinet takes the one that has left off the drawing, which shifts the later letters, and clears the ticks if the others are all back.
+- Ticking a step ticks those before it. Moving a cabinet in the drawing, or resizing the room, clears the ticks, and the plan starts from the new drawing. They're still remembered, and saved, so everything is put back as long as the parked cabinets that were moved can be pushed to where the ticks left them, and undoing the ticks would work from there. Choosing the next cabinet takes the one that has left off the drawing, which shifts the later letters, and clears the ticks if the others are all back. It clears them just the same if that one was removed already, or the job was called off.
 - A job that's stuck can be called off, which puts things back, unless its cabinet has already left.
 - A browser that's killed, and not just closed, can lose its last minute of saves, so check the ticks afterward.
 - A file whose plan finishes the job opens with just those steps. Any other is searched again.

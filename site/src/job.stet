@@ -321,8 +321,14 @@ pub fn Job.remove_cabinet(edit self, index: Size) {
   require index < @room.cabinets.size
 
   claim @room == sketch.without(old @room, :cabinet(index)) and @crew == old @crew
-  claim @done == steps_without(old @done, index) and @outlook == :unsearched
-  claim @ahead == steps_without(old @ahead, index)
+  claim @done == steps_without(old @done, index) and @ahead == steps_without(old @ahead, index)
+  claim @outlook
+    == if (old @room).wanted == index and (old @room).is_wanted_out() {
+      old @outlook
+    } else {
+      :unsearched
+    }
+
   claim if (old self).has_way_back() { @has_way_back() }
   claim if (old self).has_long_way_back() { @has_long_way_back() }
 
@@ -340,13 +346,16 @@ pub fn Job.remove_cabinet(edit self, index: Size) {
 
   (earlier, done) = (moves_without(@earlier, index), steps_without(@done, index))
   parked_at_home = @parked_at_home.filter(it => it != index).map(it => renumbered(it, index))
+  prove steps_in(earlier) + done == steps_without(@history(), index)
   ahead = steps_without(@ahead, index)
-  self = Job { ..self, room, earlier, done, parked_at_home, ahead, outlook: :unsearched }
+
+  // One that has left was in nobody's way, so the plan stands, and the next job will build on it.
+  has_left = @room.wanted == index and @room.is_wanted_out()
+  outlook: Outlook = if has_left { @outlook } else { :unsearched }
+  self = Job { ..self, room, earlier, done, parked_at_home, ahead, outlook }
 }
 
-// Chooses the cabinet to get out. If the last one has left, it's taken off the drawing, and once
-// the others are back too, their ticks are cleared for a new job. Any that's at home counts as
-// back.
+// Chooses the cabinet to get out. If the last one has left, it's first taken off the drawing.
 pub fn Job.want(edit self, index: Size) {
   require index < @room.cabinets.size
 
@@ -354,7 +363,25 @@ pub fn Job.want(edit self, index: Size) {
   claim if (old self).has_way_back() { @has_way_back() }
   claim if (old self).has_long_way_back() { @has_long_way_back() }
 
-  left = if @room.is_wanted_out() and @room.wanted != index { @room.wanted } else { none }
+  if @room.wanted is some(left) and left != index and @room.is_wanted_out() {
+    @remove_cabinet(left)
+    @choose(renumbered(index, left))
+  } else {
+    @choose(index)
+  }
+}
+
+// Any cabinet that's at home now counts as back. If all are, and no other was waiting to come out,
+// the ticks are cleared for a new job.
+fn Job.choose(edit self, index: Size) {
+  require index < @room.cabinets.size
+
+  claim @room == Room { ..old @room, wanted: index }
+  claim if (old self).has_way_back() { @has_way_back() }
+  claim if (old self).has_long_way_back() { @has_long_way_back() }
+  claim if (old @room).wanted is none and (old @room).is_tidy() { @history().is_empty() }
+
+  is_new_job = @room.wanted is none
   chosen = Room { ..@room, wanted: index }
   proof if @has_way_back() {
     removal.the_way_back_stays_open(@room, chosen, @room.cabinets.size, @crew, @done)
@@ -369,10 +396,7 @@ pub fn Job.want(edit self, index: Size) {
   @redraw(chosen)
   strays = @room.strays()
   @parked_at_home.retain(it => strays.has(it))
-  if left is some(last) {
-    @remove_cabinet(last)
-    if @room.strays().is_empty() { (@earlier, @done) = ([], []) }
-  }
+  if is_new_job and strays.is_empty() { (@earlier, @done) = ([], []) }
 }
 
 fn wanting(take job: Job, index: Size) -> Job {
