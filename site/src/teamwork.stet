@@ -135,7 +135,6 @@ proof fn a_stop_adds_nothing_near(
 
   if not passes_within(other, swept, gap, x, y) { return }
   marking.it_stays_off(other, swept, lane, gap)
-  prove not lane.covers(x, y)
   prove every patch in room.floor.patches {
     if patch.rect.covers(x, y)
         and patch.ground is :weak(limit)
