@@ -49,9 +49,9 @@ Of the pairs for two teams (teams.stet, teamwork.stet and outline.stet):
 
 - Two paired steps are next to each other, are both still to do, and name each other. They move different cabinets, and their helpers, added together, are present.
 - Stop either push of a pair at any whole centimetre, even before it starts, and the other step still passes the check. So it hits nothing, overloads no floor, and can be walked up to before and after.
-- Wherever that push has stopped, the other step passes no nearer to anything than its mark says, or than the margin if it has none. That includes floor that's too weak for it only while the other team is on it.
+- Wherever that push has stopped, the other step passes no nearer to anything than its mark says, or than the margin if it has none. That includes floor that only the other team's weight makes too weak for it.
 - The circles of two paired turns don't overlap, and a weak spot that both steps of a pair reach bears both cabinets, with all else that stands on it.
-- Pairing goes in order from the first step still to do. That no safe pair is turned down is only tested, and so is that people can get past the other team's turn, and that a step keeps its gap from that turn.
+- Pairing goes in order from the first step still to do. It's only tested that no safe pair is turned down, that people can get past the other team's turn, and that a step keeps its gap from that turn.
 
 Of putting things back (planner.stet, retracing.stet and outline.stet):
 
@@ -63,7 +63,7 @@ Of putting things back (planner.stet, retracing.stet and outline.stet):
 
 Of replanning, unless the drawing has a cabinet in a wall or in another (planner.stet and job.stet):
 
-- If the steps last shown, less those of a removed cabinet, are all still allowed, get the cabinet out and put the rest back, a replan gives those steps or a better plan that does all that too. The weighing that decides what's better is only tested.
+- If the steps last shown, less those of a removed cabinet, are all still allowed, get the cabinet out and put the rest back, a replan gives those steps or a better plan that does all that too. The search's answer is weighed against them on every call, and the weighing itself is only tested.
 - If they're still allowed as far as the wanted cabinet's leaving, the search never answers that there's no way out. That its steps then pass the check, and put back all that they move from their places, is only tested.
 
 Of ticks and edits (job.stet, removal.stet and sketch.stet):
@@ -94,7 +94,7 @@ The proofs don't say that a plan is found, or that it's short or moves few cabin
 - How strong and how costly that search is (clearing.tests). It's scored on the examples over 40 seeds, at a quarter or a sixteenth of the page's effort, and on 100 crowded rooms. Its cost is judged by the work that it counts and the memory that it asks for, so a slowdown that shows in neither would pass.
 - That a way back is found after a resize, or after a correction that takes more than one push to undo, such as a drag round a corner or two cabinets that have changed places. The routes back are searched for, with a limit, so one can be missed after many cabinets are thoroughly mixed up in a crowded room. The test scatters them at random.
 - That a way back is found when the ticked steps can't simply be undone. It may not be, and then the cabinet is named. But one that's in its place now is never the one left out.
-- That choosing the next cabinet, partway through putting back, moves only what's in its way and what the last plan still had to. If that plan is lost, as when a second cabinet is chosen instead, the parked ones are sent straight home, and only if that fails are the ticks undone.
+- That choosing the next cabinet, partway through putting back, moves only what's in its way and what the last plan still had to. If that plan has been replaced, as when a second cabinet is chosen instead, and the parked ones can't be sent straight home, the ticks may be undone to let them by.
 - That walls, weak floor or cabinets that can't be moved are blamed only when they shut every way, and that a cabinet is named if its load on weak floor is what does. That's compared with the same model as the routes.
 - The other reasons given when there's no plan or no way back, the headings, the other edits, Undo, saving, and all that the page draws.
 
@@ -118,7 +118,7 @@ The brief left these open, and the owner has settled only some, so check them ag
 - Dragging and the arrow keys work on a 10 cm grid, but a typed size or position is exact, and a ticked step leaves a cabinet exactly where it says. Pinning it, or changing its name, weight or wheels, doesn't shift it or clear the ticks. Dragging or nudging it puts it back on the grid, in the direction that it's moved. One that's made so large that it meets an outer wall is nudged clear, on the side that it was, which counts as moving it.
 - A door, wall or weak spot that's too large for the room is cut down to fit, and one that would stick out is slid back in. The door can't be moved to a wall that's shorter than it.
 - There's one door, and only the wanted cabinet goes through it. To park others in a corridor, draw that as part of the room.
-- Leaving one more cabinet alone is worth twelve more steps. A replan is weighed against the steps last shown, which are the only ones that are remembered, and has to beat them by more than its distances.
+- Leaving one more cabinet alone is worth twelve more steps. A replan is weighed against the steps last shown, and has to beat them by more than its distances. No older plan is remembered, so pinning a cabinet and then unpinning it can leave a longer plan than before, where Undo wouldn't.
 - **A parked cabinet** is one that the ticks left away from its home. It keeps that home through any corrections, even one that lands on it. That ends when a ticked step puts it back, when it's kept where it now stands, or when it's at home as the next cabinet is chosen. Moving any other cabinet in the drawing moves its home too.
 - Ticking a step ticks those before it. Moving a cabinet in the drawing, or resizing the room, clears the ticks, and the plan starts from the new drawing. They're still remembered, and saved, so everything is put back as long as the parked cabinets that were moved can be pushed to where the ticks left them, and undoing the ticks would work from there. Choosing the next cabinet takes the one that has left off the drawing, which shifts the later letters, and clears the ticks if the others are all back. It clears them just the same if that one was removed already, or the job was called off.
 - A job that's stuck can be called off, which puts things back, unless its cabinet has already left.
