@@ -115,7 +115,7 @@ The brief left these open, and the owner has settled only some, so check them ag
 - A cabinet may be moved off a weak spot just to let another cross, and is then put back like any other. If a spot is over its limit as things stand, no cabinet on it is moved, and the Plan tab warns of it.
 - Pushes run parallel to the walls, for any whole number of centimetres. A cabinet gets through any gap that's at least as wide as it is, and an odd size counts as the next even one.
 - A turn is a quarter turn on the spot, clockwise or anticlockwise as seen from above, and needs the whole circle round the corners to be clear. Any spot that whole centimetres can reach will do, however awkward. So "no way" means none by such pushes and turns.
-- Dragging and the arrow keys work on a 10 cm grid, but a typed size or position is exact, and a ticked step leaves a cabinet exactly where it says. Pinning it, or changing its name, weight or wheels, doesn't shift it or clear the ticks. Dragging or nudging it puts it back on the grid, in the direction that it's moved. One that's made so large that it meets an outer wall is nudged clear, on the side that it was, which counts as moving it.
+- Dragging and the arrow keys work on a 10 cm grid, but a typed size or position is exact, and a ticked step leaves a cabinet exactly where it says. Pinning it, or changing its name, weight or wheels, doesn't shift it or clear the ticks. Dragging or nudging it puts its centre back on the grid, along whichever of the two directions it's moved in. One that's made so large that it meets an outer wall is nudged clear, on the side that it was, which counts as moving it.
 - A door, wall or weak spot that's too large for the room is cut down to fit, and one that would stick out is slid back in. The door can't be moved to a wall that's shorter than it.
 - There's one door, and only the wanted cabinet goes through it. To park others in a corridor, draw that as part of the room.
 - Leaving one more cabinet alone is worth twelve more steps. A replan is weighed against the steps last shown, and has to beat them by more than its distances. No older plan is remembered, so pinning a cabinet and then unpinning it can leave a longer plan than before, where Undo wouldn't.
@@ -126,6 +126,28 @@ The brief left these open, and the owner has settled only some, so check them ag
 - A file whose plan finishes the job opens with just those steps. Any other is searched again.
 - A job with no way out is searched again each time that the page opens.
 - A room is 1 to 20 m each way, with up to 100 cabinets of 30 cm to 3 m a side. The door is 40 cm to 4 m wide, and a wall or weak spot may be typed as thin as 1 cm.
+
+## Known limits
+
+In the drawing:
+
+- **An arrow key can move a cabinet the opposite way,** if it's against an outer wall and off the grid. One that's 64 wide and flush with the west wall goes 8 cm east when it's nudged west. Type its position to put it back.
+- **Cabinets of an odd size can't be drawn side by side as measured.** Two that are 61 wide, at 0 and at 61, are called overlapping. In a room 400 wide, one that's typed at 339 goes to 338.
+- **A new size keeps a cabinet's centre, and not its typed position.** One that's 61 wide at 200 is at 191 once its width is corrected to 80, so type the size first.
+- **Enlarging the room can delete the cabinet that has left,** if the room grows over it. The later letters shift, the notice speaks only of the ticks, and only Undo brings it back.
+- **Stretching a weak spot by its south-east corner moves the opposite corner** onto the grid. One at 105, 155 goes to 110, 160, so some weak floor is no longer marked. The same goes for a wall.
+
+In the plan:
+
+- **The walk that's drawn can cross the other team's path,** since it's drawn for one step at a time. It does at step 2 in the society's store.
+- **With the room for a person at 0, nothing is moved aside to let a parked cabinet home.** If a forgotten rack is drawn across its way back, the page says that no way back was found, and may offer no longer search. With 40, it moves the rack.
+- **With it at 0, the search for a way out can be worse too.** It can miss a plan that it finds with 40, or give a much longer one.
+- **Correcting a parked cabinet's size can leave it with no way back,** since its home isn't shifted to suit. If that home is now partly in a wall, the page says only that no way back was found.
+
+In print:
+
+- **A drawing that's zoomed in prints zoomed in,** so the steps may name letters that aren't on the paper.
+- **The browser's own Print prints a preview as if it were the room,** if you're looking ahead at a later step. "Print the plan", in the Rooms menu, ends the preview first.
 
 ## The code
 
