@@ -2,7 +2,7 @@
 import test_tabs { BrowserTab, css }
 import ./fixtures { measured, partitioned, store, wall }
 import ./page_helpers {
-  enter, figures, headline, let_it_search, open_room, reason, saved_job, steps_to_do,
+  box, enter, figures, headline, let_it_search, movers, open_room, reason, saved_job, steps_to_do,
 }
 import ./room { Room }
 
@@ -16,8 +16,6 @@ fn set_person(tab: BrowserTab, cm: Int) {
   let_it_search()
 }
 
-fn movers(tab: BrowserTab) -> Text { tab.texts(css(".steps li:not(.done) strong")).join("") }
-
 fn blames_people(tab: BrowserTab) -> Bool {
   reason(tab).starts_with("People can't get to what has to be moved") and tab.is_visible(offer)
 }
@@ -25,12 +23,12 @@ fn blames_people(tab: BrowserTab) -> Bool {
 test "a cabinet is moved just to let people by, and is counted and put back like any other" {
   set_time_limit(120s)
   tab = open_room(partitioned())
-  expect movers(tab) == "CBABC" and figures(tab)[0] == "2"
+  expect movers(tab) == ["C", "B", "A", "B", "C"] and figures(tab)[0] == "2"
   tab.click("Step 5 is done")
   expect headline(tab) == "A is out, and the rest are in their places"
   tab.click("Step 1 is done")
   set_person(tab, 0)
-  expect movers(tab) == "BAB"
+  expect movers(tab) == ["B", "A", "B"]
 }
 
 test "if only people are shut out, the page says so, and offers the plan with no check" {
@@ -40,7 +38,7 @@ test "if only people are shut out, the page says so, and offers the plan with no
   tab = open_room(start)
   expect headline(tab) == "No way out found for A" and blames_people(tab)
   tab.click(offer)
-  expect movers(tab) == "BAB" and tab.value(person_field) == "0"
+  expect movers(tab) == ["B", "A", "B"] and tab.value(person_field) == "0"
   expect steps_to_do(tab) == steps_to_do(open_room(start.on_rails()))
 }
 
@@ -63,13 +61,13 @@ fn gap_of_40() -> Room {
 test "a larger person keeps the ticks, and the page names what they can't put back" {
   set_time_limit(120s)
   tab = open_room(gap_of_40())
-  expect movers(tab) == "BAB"
+  expect movers(tab) == ["B", "A", "B"]
   tab.click("Step 1 is done")
   set_person(tab, 41)
-  expect tab.is_checked("Step 1 is done") and movers(tab) == "A"
+  expect tab.is_checked("Step 1 is done") and movers(tab) == ["A"]
   expect reason(tab) == "B (B) won't be put back, since no way back was found."
   set_person(tab, 40)
-  expect tab.is_checked("Step 1 is done") and movers(tab) == "AB" and reason(tab) == ""
+  expect tab.is_checked("Step 1 is done") and movers(tab) == ["A", "B"] and reason(tab) == ""
 }
 
 test "there's no plan if the only gap is narrower than a person" {
@@ -82,10 +80,6 @@ fn in_doorway(left: Int) -> Room {
   Room { ..store(cabinets, width: 300, depth: 300, door_at: 100, door_width: 50), person: 40 }
 }
 
-fn stand(tab: BrowserTab) -> List<Text> {
-  ["x", "y", "width", "height"].map(name => tab.attribute(css(".stand"), name) else "")
-}
-
 test "a cabinet is taken hold of from the doorway, if 20 cm of it can be touched" {
   set_time_limit(3m)
   tab = open_room(in_doorway(130))
@@ -93,20 +87,20 @@ test "a cabinet is taken hold of from the doorway, if 20 cm of it can be touched
     steps_to_do(tab) == ["Roll {cm} cm west", "Roll south, out through the door"]
   }
 
-  expect stand(tab) == ["110", "300", "40", "40"]
+  expect box(tab, ".stand") == "110 300 40 40"
   expect blames_people(open_room(in_doorway(131)))
 }
 
 test "the drawing shows where to stand for the step in hand, and the walk there" {
   set_time_limit(120s)
   tab = open_room(gap_of_40())
-  expect stand(tab)[..2] == ["260", "210"]
+  expect box(tab, ".stand") == "260 210 40 40"
   expect tab.attribute(css(".walk"), "points") == "50,440 50,380 280,380 280,230"
   tab.click("Mark done")
-  expect stand(tab)[..2] == ["30", "96"]
+  expect box(tab, ".stand") == "30 96 40 40"
   expect tab.attribute(css(".walk"), "points") == "50,440 50,116"
   set_person(tab, 0)
-  expect tab.count(css(".stand, .walk")) == 0 and movers(tab) == "AB"
+  expect tab.count(css(".stand, .walk")) == 0 and movers(tab) == ["A", "B"]
 }
 
 test "the room for a person is saved, and a size that's out of range is refused" {

@@ -1,6 +1,7 @@
 import test_tabs { css, open_tab, wait }
 import ./page_helpers {
-  corridor, drawn_at, figures, headline, let_it_search, open_room, steps_to_do,
+  click_and_search, corridor, drawn_at, enter, figures, headline, let_it_search, open_room, pick,
+  show_plan, steps_to_do,
 }
 import ./fixtures
 
@@ -58,15 +59,13 @@ test "with too few helpers, the steps go at once and the page says who's in the 
 test "when a helper leaves partway, the plan carries on and says what it can't put back" {
   tab = open_room(corridor())
   tab.click("Step 1 is done")
-  tab.click("One helper fewer")
-  let_it_search()
+  click_and_search(tab, "One helper fewer")
   expect steps_to_do(tab) == ["Roll south, out through the door"]
     and figures(tab) == ["1", "1", "2"]
   expect tab.is_visible("Tape drive (B) won't be put back, since it needs 3 helpers.")
   tab.click("Step 2 is done")
   expect headline(tab) == "PDP-11 is out"
-  tab.click("One helper more")
-  let_it_search()
+  click_and_search(tab, "One helper more")
   expect steps_to_do(tab) == ["Drag 60 cm west, back in place"]
 }
 
@@ -93,11 +92,9 @@ test "a job that gets stuck partway can be called off" {
   (start.cabinets[0].weight, start.cabinets[1].has_wheels) = (600, true)
   tab = open_room(start)
   tab.click("Step 1 is done")
-  tab.click("One helper fewer")
-  let_it_search()
+  click_and_search(tab, "One helper fewer")
   expect tab.is_visible("It takes 3 helpers to move it.")
-  tab.click("Call it off, and put things back")
-  let_it_search()
+  click_and_search(tab, "Call it off, and put things back")
   expect steps_to_do(tab) == ["Roll 60 cm west, back in place"]
 }
 
@@ -114,8 +111,7 @@ test "two tabs share a job, and Undo in one doesn't erase the other's tick" {
 test "the page goes on working when the browser won't save" {
   tab = open_room(corridor())
   tab.set_storage_full(true)
-  tab.click("One helper more")
-  let_it_search()
+  click_and_search(tab, "One helper more")
   tab.click("Step 1 is done")
   expect figures(tab) == ["1", "2", "3"] and tab.texts(css("output")) == ["4"]
 }
@@ -164,11 +160,9 @@ test "a job that's called off is retraced, when neither cabinet could go straigh
   cabinets = [fixtures.rack(30, 30, depth: 60, weight: 600), fixtures.rack(30, 300)]
   tab = open_room(fixtures.store(cabinets, patches: alcove, width: 120, door_width: 60))
   tab.click("Step 4 is done")
-  tab.click("One helper fewer")
-  let_it_search()
+  click_and_search(tab, "One helper fewer")
   tab.click("Call it off, and put things back")
-  tab.click("One helper more")
-  let_it_search()
+  click_and_search(tab, "One helper more")
   expect steps_to_do(tab).size == 4
   tab.click("Step 8 is done")
   expect (drawn_at(tab, 0), drawn_at(tab, 1)) == ("translate(30 30)", "translate(30 300)")
@@ -177,12 +171,9 @@ test "a job that's called off is retraced, when neither cabinet could go straigh
 test "a job can't be called off once its cabinet has left" {
   tab = open_room(corridor())
   tab.click("Step 2 is done")
-  tab.click("Draw")
-  tab.press_in(css("#cabinet-1"), "enter")
-  tab.type("Depth (cm)", "100")
-  tab.press("enter")
-  tab.click("Plan")
-  let_it_search()
+  pick(tab, 1)
+  enter(tab, "Depth (cm)", "100")
+  show_plan(tab)
   expect headline(tab) == "The drawing needs mending"
   expect not tab.is_visible("Call it off, and put things back")
 }

@@ -2,7 +2,8 @@
 import test_tabs { BrowserTab, css }
 import ./fixtures { measured, store, wall, weak }
 import ./page_helpers {
-  drawn_at, enter, headline, let_it_search, open_room, reason, saved_plan, steps_to_do,
+  drawn_at, enter, headline, let_it_search, open_room, pick, reason, saved_plan, show_plan,
+  steps_to_do,
 }
 
 with test_tabs
@@ -21,11 +22,9 @@ fn parked_behind() -> BrowserTab {
 }
 
 fn correct(tab: BrowserTab, index: Int, field: Str, cm: Int) {
-  tab.click("Draw")
-  tab.press_in(css("#cabinet-{index}"), "enter")
+  pick(tab, index)
   enter(tab, field, "{cm}")
-  tab.reload()
-  let_it_search()
+  show_plan(tab, reloads: true)
 }
 
 // Ticks off the rest, and returns where B and C end up.
@@ -97,19 +96,9 @@ fn parked_by_the_door() -> BrowserTab {
   tab
 }
 
-fn pick_b(tab: BrowserTab) {
-  tab.click("Draw")
-  tab.press_in(css("#cabinet-1"), "enter")
-}
-
-fn show_plan(tab: BrowserTab, reloads: Bool = false) {
-  if reloads { tab.reload() } else { tab.click("Plan") }
-  let_it_search()
-}
-
 test "a parked cabinet that's nudged through its home is still put back there" {
   tab = parked_by_the_door()
-  pick_b(tab)
+  pick(tab, 1)
   for _ in 0..14 {
     tab.press_in(css("#cabinet-1"), "right")
     let_it_search()
@@ -122,11 +111,11 @@ test "a parked cabinet that's nudged through its home is still put back there" {
 
 test "a parked cabinet that's typed onto its home has no steps, and has one when it's typed off" {
   tab = parked_by_the_door()
-  pick_b(tab)
+  pick(tab, 1)
   enter(tab, "From west wall (cm)", "170")
   show_plan(tab, reloads: each(false, true))
   expect steps_to_do(tab) == [] and headline(tab) == "A is out, and the rest are in their places"
-  pick_b(tab)
+  pick(tab, 1)
   enter(tab, "From north wall (cm)", "200")
   show_plan(tab)
   expect steps_to_do(tab) == ["Roll 140 cm south, back in place"]

@@ -1,6 +1,6 @@
 import test_tabs { BrowserTab, css }
 import ./page_helpers {
-  corridor, drawn_at, enter, figures, headline, let_it_search, open_room, steps_to_do,
+  corridor, drawn_at, enter, figures, headline, let_it_search, open_room, pick, steps_to_do,
 }
 
 with test_tabs
@@ -12,8 +12,7 @@ fn add(tab: BrowserTab, tool: Str) {
 
 fn edit_tape_drive() -> BrowserTab {
   tab = open_room(corridor())
-  tab.click("Draw")
-  tab.press_in(css("#cabinet-1"), "enter")
+  pick(tab, 1)
   tab
 }
 

@@ -1,7 +1,8 @@
-import json
 import test_tabs { BrowserTab, css }
 import ./fixtures { rack, store, weak }
-import ./page_helpers { corridor, drawn_at, headline, let_it_search, open_room }
+import ./page_helpers {
+  box, drawn_at, enter, headline, let_it_search, open_room, steps_to_do, store_job,
+}
 import ./viewport
 import ./job
 
@@ -31,10 +32,6 @@ fn begin_drag(tab: BrowserTab, from: (Int, Int), to: (Int, Int)) {
 fn drag_across(tab: BrowserTab, from: (Int, Int), to: (Int, Int)) {
   begin_drag(tab, from, to)
   tab.pointer_up()
-}
-
-fn box(tab: BrowserTab, selector: Str) -> Text {
-  ["x", "y", "width", "height"].map(name => tab.attribute(css(selector), name) else "").join(" ")
 }
 
 test "a drag moves a cabinet as it goes, and is one step of Undo" {
@@ -76,7 +73,7 @@ test "a weak spot is stretched by its corner, and the door is carried to another
 
 test "a typed door is as wide once it's carried to another wall" {
   tab = open_drawing()
-  page_helpers.enter(tab, "Opening (cm)", "76")
+  enter(tab, "Opening (cm)", "76")
   drag_across(tab, (50, 410), (405, 150))
   expect box(tab, ".doorway") == "400 110 20 76"
 }
@@ -93,7 +90,7 @@ test "cabinets that are dropped on each other are marked, and get no plan" {
 test "a drag is dropped if another tab changes the room under it" {
   tab = open_drawing()
   begin_drag(tab, (200, 200), (300, 200))
-  tab.store(:local, "storeroom", json.encode(job.Job(store([rack(50, 100)]))))
+  store_job(tab, job.Job(store([rack(50, 100)])))
   tab.pointer_up()
   expect tab.count(css(".cabinet")) == 1 and drawn_at(tab, 0) == "translate(50 100)"
 }
@@ -107,7 +104,7 @@ test "moving a parked cabinet by hand clears the ticks, but it's still put back"
   expect tab.has_text(css(".toast"), "they're cleared")
   tab.click("Plan")
   expect tab.count(css(".steps .done")) == 0
-  expect (page_helpers.steps_to_do(tab).last() else "").ends_with("back in place")
+  expect (steps_to_do(tab).last() else "").ends_with("back in place")
 }
 
 test "Escape drops a drag, and the arrows then nudge what was clicked" {

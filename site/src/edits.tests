@@ -1,7 +1,7 @@
 import test_tabs { css }
 import ./examples { Example }
 import ./page_helpers {
-  corridor, drawn_at, figures, headline, let_it_search, open_room, steps_to_do,
+  click_and_search, corridor, drawn_at, enter, figures, headline, open_room, steps_to_do, use_menu,
 }
 
 with test_tabs
@@ -10,24 +10,20 @@ test "a machine is pinned from the floor, and the plan leaves it alone" {
   tab = open_room(corridor())
   tab.click("Tape drive (B), 150 kg")
   expect tab.is_visible("150 kg · takes 3 helpers")
-  tab.click("Pin it in place")
-  let_it_search()
+  click_and_search(tab, "Pin it in place")
   expect tab.count(css("#cabinet-1 .pin")) == 1 and steps_to_do(tab) == []
   expect tab.is_visible(
     "Every way is shut by something that can't be moved. Tape drive (B) is pinned."
   )
   tab.press_in("Tape drive (B), 150 kg, pinned", "enter")
-  tab.click("Unpin it")
-  let_it_search()
+  click_and_search(tab, "Unpin it")
   expect figures(tab) == ["1", "3", "3"]
 }
 
 test "a parked cabinet can be kept where it stands, without losing the ticks" {
   tab = open_room(corridor())
   tab.click("Mark done")
-  tab.click(css("#cabinet-1"))
-  tab.click("Keep it where it now stands")
-  let_it_search()
+  use_menu(tab, 1, "Keep it where it now stands")
   expect steps_to_do(tab) == ["Roll south, out through the door"]
     and tab.is_checked("Step 1 is done")
 }
@@ -37,9 +33,7 @@ test "a cabinet that's kept where it stands ends up there, even if that's anothe
   tab = open_room(Example.cellar.room().on_rails())
   tab.click("Step 3 is done")
   kept_at = drawn_at(tab, 1)
-  tab.click(css("#cabinet-1"))
-  tab.click("Keep it where it now stands")
-  let_it_search()
+  use_menu(tab, 1, "Keep it where it now stands")
   tab.click("Step {3 + steps_to_do(tab).size} is done")
   expect headline(tab) == "PDP-11/45 is out" and drawn_at(tab, 1) == kept_at
 }
@@ -47,9 +41,7 @@ test "a cabinet that's kept where it stands ends up there, even if that's anothe
 test "once one cabinet is out, another can be chosen" {
   tab = open_room(corridor())
   tab.click("Step 3 is done")
-  tab.click(css("#cabinet-1"))
-  tab.click("Get this one out")
-  let_it_search()
+  use_menu(tab, 1, "Get this one out")
   expect headline(tab) == "There's a way out for Tape drive" and tab.count(css(".cabinet")) == 1
   expect steps_to_do(tab) == ["Drag south, out through the door"]
 }
@@ -58,9 +50,7 @@ test "cabinets that are still parked when the next one is chosen are all put bac
   set_time_limit(120s)
   tab = open_room(Example.cellar.room())
   while headline(tab) != "PDP-11/45 is out" { tab.click("Mark done") }
-  tab.click(css("#cabinet-4"))
-  tab.click("Get this one out")
-  let_it_search()
+  use_menu(tab, 4, "Get this one out")
   expect headline(tab) == "There's a way out for Honeywell 316"
   expect tab.texts(css(".verdict .alert")) == []
 }
@@ -73,11 +63,9 @@ test "the list of cabinets shows the helpers that each takes, as wheels and stre
   expect tab.count(css("#cabinet-1 .wheel")) == 0
   tab.click("Tape drive has working wheels")
   expect tab.count(css("#cabinet-1 .wheel")) == 4
-  tab.type("Each helper rolls (kg)", "100")
-  tab.press("enter")
+  enter(tab, "Each helper rolls (kg)", "100")
   expect tab.texts(css("tbody td:nth-child(3)")) == ["4", "2"]
-  tab.type("Each helper rolls (kg)", "0")
-  tab.press("enter")
+  enter(tab, "Each helper rolls (kg)", "0")
   expect tab.texts(css("tbody td:nth-child(3)")) == ["4", "2"]
 }
 

@@ -1,6 +1,7 @@
 import test_tabs { BrowserTab, css, open_blank_tab, open_tab, wait }
 import ./page_helpers {
-  corridor, figures, headline, let_it_search, open_room, saved_job, steps_to_do,
+  corridor, enter, figures, headline, let_it_search, open_room, open_saved, saved_job, steps_to_do,
+  store_job, use_menu,
 }
 import ./cabinet { Crew }
 import ./fixtures
@@ -60,7 +61,7 @@ const from_before_settings = """
 
 test "a room or file from before the settings opens with 0 and 0, its ticks and steps, and no marks" {
   is_file = each(false, true)
-  tab = if is_file { open_room(Example.empty.room()) } else { open_on(from_before_settings) }
+  tab = if is_file { open_room(Example.empty.room()) } else { open_saved(from_before_settings) }
   if is_file { open_file(tab, from_before_settings) }
   expect (tab.value("Room for a person (cm)"), tab.value("Margin (cm)")) == ("0", "0")
   expect tab.is_checked("Step 1 is done") and tab.count(css(".tight")) == 0
@@ -90,7 +91,7 @@ test "a saved plan that breaks the rules is never shown" {
   tab = open_room(corridor())
   var forged = Job(corridor())
   (forged.ahead, forged.outlook) = ([straight_through], :planned)
-  tab.store(:local, "storeroom", json.encode(forged))
+  store_job(tab, forged)
   tab.reload()
   expect steps_to_do(tab) == []
   let_it_search()
@@ -121,10 +122,7 @@ test "any work in a room is replaced only after a yes, and an untouched example 
   (work, replacement) = (each("nothing", "a tick", "a pin"), each("An empty room", "a file"))
   tab = open_room(Example.cellar.room())
   if work == "a tick" { tab.click("Mark done") }
-  if work == "a pin" {
-    tab.press_in(css("#cabinet-2"), "enter")
-    tab.click("Pin it in place")
-  }
+  if work == "a pin" { use_menu(tab, 2, "Pin it in place") }
 
   before = saved_job(tab)?.room
   answers: List<Text> = if work == "nothing" { [""] } else { ["Keep this room", "Replace it"] }
@@ -149,8 +147,7 @@ test "any work in a room is replaced only after a yes, and an untouched example 
 test "what a helper can manage is still set after starting on an empty room" {
   tab = open_room(corridor())
   tab.click("Cabinets")
-  tab.type("Each helper rolls (kg)", "100")
-  tab.press("enter")
+  enter(tab, "Each helper rolls (kg)", "100")
   tab.click("Rooms")
   tab.click("An empty room")
   tab.click("Replace it")
@@ -164,7 +161,7 @@ test "no room in the menu changes who's there, or what they can manage" {
   var before = Job(Example.empty.room())
   before.set_crew(crew)
   tab = open_room(Example.empty.room())
-  tab.store(:local, "storeroom", json.encode(before))
+  store_job(tab, before)
   for example in Example.all {
     tab.click("Rooms")
     tab.click(example.label)
@@ -172,17 +169,9 @@ test "no room in the menu changes who's there, or what they can manage" {
   }
 }
 
-fn open_on(saved: Str) -> BrowserTab {
-  tab = open_blank_tab()
-  tab.store(:local, "storeroom", saved)
-  tab.visit("/")
-  let_it_search()
-  tab
-}
-
 test "a saved room that can't be read doesn't just turn into the example" {
   set_time_limit(120s)
-  tab = open_on(json.encode(Job(corridor())).replace(`"wanted":0`, `"wanted":7`))
+  tab = open_saved(json.encode(Job(corridor())).replace(`"wanted":0`, `"wanted":7`))
   expect tab.has_text(css("body"), "The room that was saved here couldn't be read")
 }
 
@@ -195,7 +184,7 @@ test "whatever was saved is either opened, or offered back whole as a file" {
     whole.replace("600", "6000"),
     whole.replace("unsearched", "from_a_later_version"),
   )
-  tab = open_on(saved)
+  tab = open_saved(saved)
   wait(1m)
   expect tab.is_visible("Save it as a file") == (saved != whole)
   if saved != whole {

@@ -6,7 +6,8 @@ import ./fixtures { rack, step, store, wall, weak }
 import ./floor { Door }
 import ./job { Job, Outlook }
 import ./page_helpers {
-  drawn_at, figures, headline, let_it_search, open_room, reason, saved_plan, steps_to_do,
+  drawn_at, enter, figures, headline, let_it_search, open_room, open_saved, pick, reason,
+  saved_plan, steps_to_do,
 }
 import ./room { Room, Step }
 
@@ -85,12 +86,8 @@ test "a tick leaves a cabinet exactly there, through a reload and edits that don
   tab = open_room(by_west_door(machine(90, 90, 255, 105)))
   tab.click("Step 1 is done")
   tab.reload()
-  tab.click("Draw")
-  tab.press_in(css("#cabinet-0"), "enter")
-  for (field, typed) in [("Weight (kg)", "350"), ("Name", "Nova")] {
-    tab.type(field, typed)
-    tab.press("enter")
-  }
+  pick(tab, 0)
+  for (field, typed) in [("Weight (kg)", "350"), ("Name", "Nova")] { enter(tab, field, typed) }
 
   for box in ["Pinned", "Pinned", "Working wheels", "Working wheels"] {
     tab.click(box)
@@ -129,15 +126,7 @@ test "a job that an earlier version found no way for is searched again, and keep
   (start, steps_left) = each((by_west_door(machine(84, 84, 258, 108)), 2), (tight_alcove(), 5))
   pose = start.cabinets[0].pose
   ticked = step(0, Pose { ..pose, y: pose.y + 10 }, pose)
-  tab = open_blank_tab()
-  tab.store(:local, "storeroom", json.encode(OldJob {
-    room: start,
-    done: [ticked],
-    outlook: :stuck,
-  }))
-
-  tab.visit("/")
-  let_it_search()
+  tab = open_saved(json.encode(OldJob { room: start, done: [ticked], outlook: :stuck }))
   expect reason(tab) == "" and steps_to_do(tab).size == steps_left
   expect tab.is_checked("Step 1 is done")
 }

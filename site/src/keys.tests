@@ -1,5 +1,5 @@
 import test_tabs { css, wait }
-import ./page_helpers { corridor, drawn_at, open_room }
+import ./page_helpers { corridor, drawn_at, open_room, pick }
 
 with test_tabs
 
@@ -20,8 +20,7 @@ test "the keys tick and undo, but don't tick during a preview" {
 
 test "what's picked can be nudged and removed, but not from inside a field" {
   tab = open_room(corridor())
-  tab.click("Draw")
-  tab.press_in(css("#cabinet-1"), "enter")
+  pick(tab, 1)
   tab.press("right")
   tab.press("up")
   expect drawn_at(tab, 1) == "translate(40 190)"

@@ -7,7 +7,8 @@ import ./fixtures { at, measured, step, store, weak }
 import ./floor { Kg }
 import ./job { Job }
 import ./page_helpers {
-  drawn_at, figures, headline, let_it_search, open_room, reason, saved_plan, steps_to_do,
+  drawn_at, figures, headline, let_it_search, movers, open_room, reason, saved_plan, steps_to_do,
+  store_text,
 }
 import ./room { Room }
 
@@ -101,9 +102,9 @@ test "a saved plan that would overload a spot is worked out again, and the ticks
   saved.settle([step(0, at(50, 58), at(50, 68)), step(0, at(50, 68), at(50, 460))])
   saved.tick()
   tab = open_room(crossing(420))
-  tab.store(:local, "storeroom", json.encode(saved).replace("420", "419"))
+  store_text(tab, json.encode(saved).replace("420", "419"))
   tab.reload()
   let_it_search()
   expect tab.is_checked("Step 1 is done")
-  expect tab.texts(css(".steps li:not(.done) strong")) == ["B", "A", "B"]
+  expect movers(tab) == ["B", "A", "B"]
 }

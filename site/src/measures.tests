@@ -6,9 +6,7 @@ import ./fixtures { measured, store }
 import ./examples { Example }
 import ./floor { Door }
 import ./geometry { Rect }
-import ./page_helpers {
-  enter, let_it_search, open_room, reason, saved_job, saved_plan, steps_to_do,
-}
+import ./page_helpers { enter, open_room, reason, saved_job, saved_plan, show_plan, steps_to_do }
 
 with test_tabs
 
@@ -27,11 +25,6 @@ fn type_patch(tab: BrowserTab, tool: Str, width: Int, depth: Int, left: Int, top
   enter(tab, "Down (cm)", "{depth}")
   enter(tab, "From west wall (cm)", "{left}")
   enter(tab, "From north wall (cm)", "{top}")
-}
-
-fn show_plan(tab: BrowserTab) {
-  tab.click("Plan")
-  let_it_search()
 }
 
 fn by_typed_door(size: Length, opening: Int) -> BrowserTab {

@@ -1,6 +1,5 @@
-import json
 import test_tabs { BrowserTab, css, open_blank_tab, wait }
-import ./page_helpers { corridor, drawn_at, let_it_search, open_room, saved_job }
+import ./page_helpers { corridor, drawn_at, let_it_search, open_room, saved_job, store_job }
 import ./job
 import ./room { Room }
 
@@ -18,7 +17,7 @@ test "every panel fits a phone" {
 fn draw_by_touch() -> BrowserTab {
   tab = open_blank_tab()
   tab.add_touch_screen()
-  tab.store(:local, "storeroom", json.encode(job.Job(corridor())))
+  store_job(tab, job.Job(corridor()))
   tab.visit("/")
   let_it_search()
   tab.tap("Draw")
@@ -79,7 +78,7 @@ test "whatever a finger does next, an entry counts just as if Enter had been pre
   for way in Leaving.all {
     var outcomes = List<(Room?, List<Text>)>()
     for presses_enter in [true, false] {
-      tab.store(:local, "storeroom", json.encode(job.Job(corridor())))
+      store_job(tab, job.Job(corridor()))
       tab.tap("Plan")
       tab.tap("Draw")
       tap_floor(tab, x, y)

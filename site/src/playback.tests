@@ -1,7 +1,6 @@
-import json
 import test_tabs { css, wait }
 import ./fixtures { rack, store }
-import ./page_helpers { corridor, drawn_at, let_it_search, open_room }
+import ./page_helpers { box, corridor, drawn_at, let_it_search, open_room, store_job }
 import ./job
 import ./sketch
 
@@ -11,15 +10,11 @@ fn caption(tab: test_tabs.BrowserTab) -> List<Text> {
   tab.texts(css(".caption small, .caption strong"))
 }
 
-fn box(tab: test_tabs.BrowserTab, selector: Str) -> List<Text> {
-  ["x", "y", "width", "height"].map(name => tab.attribute(css(selector), name) else "")
-}
-
 test "the next step is spelled out, and its lane is marked on the floor" {
   tab = open_room(corridor())
   expect caption(tab) == ["Next is step 1 of 3 · 3 helpers", "Tape drive: Drag 60 cm east"]
-  expect box(tab, ".swept") == ["0", "160", "120", "80"]
-  expect box(tab, ".target") == ["60", "160", "60", "80"]
+  expect box(tab, ".swept") == "0 160 120 80"
+  expect box(tab, ".target") == "60 160 60 80"
   expect tab.attribute(css(".arrow"), "transform") == "translate(30 200) rotate(0)"
   expect tab.attribute(css(".trail"), "points") == "30,40 30,460"
   expect tab.count(css(".home")) == 0
@@ -27,7 +22,7 @@ test "the next step is spelled out, and its lane is marked on the floor" {
   expect caption(tab)
     == ["Next is step 2 of 3 · 2 helpers", "PDP-11: Roll south, out through the door"]
   expect tab.attribute(css(".arrow"), "transform") == "translate(30 40) rotate(90)"
-  expect box(tab, ".home") == ["0", "160", "60", "80"]
+  expect box(tab, ".home") == "0 160 60 80"
 }
 
 test "playing shows the whole plan, and ticks nothing off" {
@@ -98,7 +93,7 @@ test "the arrow and the trail follow the step that's shown" {
   expect tab.attribute(css(".trail"), "points") == "70,200 70,460"
 
   by_north_door = sketch.with_door(store([rack(50, 100)]), :north, 0, 100)
-  tab.store(:local, "storeroom", json.encode(job.Job(by_north_door)))
+  store_job(tab, job.Job(by_north_door))
   let_it_search()
   expect caption(tab)[1] == "Rack: Roll north, out through the door"
   expect tab.attribute(css(".arrow"), "transform") == "translate(50 100) rotate(270)"

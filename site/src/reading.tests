@@ -1,8 +1,6 @@
-import json
 import test_tabs { css }
 import ./fixtures { packed, rack, store }
-import ./job { Job }
-import ./page_helpers { open_room, steps_to_do }
+import ./page_helpers { open_room, saved_plan, steps_to_do }
 
 test motion_in {
   "Roll 120 cm east"                            => some(:push(120, :east))
@@ -23,8 +21,7 @@ test "a volunteer who only reads the page leaves each cabinet where the plan has
   var start = each(needs_a_turn, packed(0, 50))
   for index in 0..start.cabinets.size { start.cabinets[index].name = "Rack {index}" }
   tab = open_room(start)
-  saved = json.try_decode<Job>(tab.stored(:local, "storeroom") else "")
-  checked = saved?.plan() else panic("the page saves its job")
+  checked = saved_plan(tab)
   (tags, names) = (tab.texts(css(".steps .tag-chip")), tab.texts(css(".steps strong")))
   listed = steps_to_do(tab)
   expect listed.size == checked.steps.size and listed.size > 3

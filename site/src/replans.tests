@@ -3,26 +3,17 @@ import test_tabs { BrowserTab, css }
 import ./examples { Example }
 import ./fixtures { in_rows }
 import ./page_helpers {
-  figures, headline, let_it_search, open_room, reason, saved_plan, steps_to_do,
+  figures, headline, let_it_search, movers, open_room, pick, reason, saved_plan, show_plan,
+  steps_to_do, use_menu,
 }
 
 with test_tabs
 
 fn remove(tab: BrowserTab, index: Int) {
-  tab.click("Draw")
-  tab.press_in(css("#cabinet-{index}"), "enter")
+  pick(tab, index)
   tab.click("Remove")
-  tab.click("Plan")
-  let_it_search()
+  show_plan(tab)
 }
-
-fn choose(tab: BrowserTab, index: Int) {
-  tab.press_in(css("#cabinet-{index}"), "enter")
-  tab.click("Get this one out")
-  let_it_search()
-}
-
-fn movers(tab: BrowserTab) -> List<Text> { tab.texts(css(".steps li:not(.done) strong")) }
 
 // Its plan has 111 steps, of which the last rolls N home.
 fn long_job(ticks: Int) -> BrowserTab {
@@ -45,7 +36,7 @@ test "with one step left, removing a cabinet that never moved leaves that step" 
 test "with one step left, the next cabinet comes out with no others but that one moved" {
   set_time_limit(3m)
   tab = long_job(110)
-  choose(tab, 12)
+  use_menu(tab, 12, "Get this one out")
   expect movers(tab) == ["M", "N"]
   expect steps_to_do(tab) == ["Roll south, out through the door", last_step]
 }
@@ -57,7 +48,7 @@ test "a finished job isn't carried into the next, once the cabinet that left is 
   tab = open_room(Example.society.room())
   tab.click("Step 21 is done")
   remove(tab, 0)
-  choose(tab, 12)
+  use_menu(tab, 12, "Get this one out")
   expect headline(tab) == "There's a way out for GEC 4080" and figures(tab)[..2] == ["1", "6"]
   expect numbers(tab) == ["1", "2", "3", "4", "5", "6"] and tab.count(css(".steps li.done")) == 0
 }
@@ -66,7 +57,7 @@ test "nor is a long one" {
   set_time_limit(3m)
   tab = long_job(111)
   remove(tab, 0)
-  choose(tab, 11)
+  use_menu(tab, 11, "Get this one out")
   expect movers(tab) == ["M"] and numbers(tab) == ["1"]
 }
 
@@ -90,12 +81,7 @@ test "a way out isn't lost when a parked cabinet is pinned, or the helper for it
   tab = open_room(start)
   expect figures(tab)[1] == "86"
   tab.click("Step 5 is done")
-  if weight == 500 {
-    tab.click("One helper fewer")
-  } else {
-    tab.press_in(css("#cabinet-17"), "enter")
-    tab.click("Pin it in place")
-  }
+  if weight == 500 { tab.click("One helper fewer") } else { use_menu(tab, 17, "Pin it in place") }
 
   for _ in 0..2 {
     let_it_search()

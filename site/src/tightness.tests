@@ -2,7 +2,9 @@
 import test_tabs { BrowserTab, css }
 import ./cabinet { Cabinet }
 import ./fixtures { measured, rack, store, wall }
-import ./page_helpers { corridor, enter, figures, let_it_search, open_room, saved_job, steps_to_do }
+import ./page_helpers {
+  corridor, enter, figures, let_it_search, mark_in_hand, marks, open_room, saved_job, steps_to_do,
+}
 import ./room { Margin, Room }
 
 with test_tabs
@@ -12,19 +14,12 @@ fn set_margin(tab: BrowserTab, cm: Int) {
   let_it_search()
 }
 
-// The mark of each step that's listed, or nothing for one that has none.
-fn marks(tab: BrowserTab) -> List<Text> {
-  List.filled_by(tab.count(css(".steps li")), i => tab.texts(css("#step-{i + 1} .tight")).join(""))
-}
-
-fn mark_in_hand(tab: BrowserTab) -> Text { tab.texts(css(".caption .tight")).join("") }
-
 test "a turn is marked with its gap, and a push that has just the margin isn't" {
   cabinets = [measured("A", 80, 60, 300, (13, 100))]
   narrow = store(cabinets, width: 106, depth: 300, door_at: 18, door_width: 70)
   tab = open_room(Room { ..narrow, person: 40, margin: 5 })
   expect steps_to_do(tab) == ["Turn a quarter clockwise", "Roll south, out through the door"]
-  expect marks(tab) == ["Tight: 3 cm from the east wall", ""] and figures(tab)[3] == "1"
+  expect marks(tab, :tight) == ["Tight: 3 cm from the east wall", ""] and figures(tab)[3] == "1"
 }
 
 test "only steps still to do are marked and counted, each as things will stand by then" {
@@ -33,15 +28,17 @@ test "only steps still to do are marked and counted, each as things will stand b
   start.floor.patches[1] = wall(60, 243, 120, 400)
   tab = open_room(start)
   past_wall = "Tight: 3 cm from a wall"
-  expect marks(tab) == [past_wall, "Tight: 0 cm from the door frame", past_wall]
-  expect mark_in_hand(tab) == past_wall and figures(tab)[3] == "3"
+  expect marks(tab, :tight) == [past_wall, "Tight: 0 cm from the door frame", past_wall]
+  expect mark_in_hand(tab, :tight) == past_wall and figures(tab)[3] == "3"
   tab.click("Mark done")
-  expect marks(tab) == ["", "Tight: 0 cm from the door frame", past_wall]
-  expect mark_in_hand(tab) == marks(tab)[1] and figures(tab)[3] == "2"
+  expect marks(tab, :tight) == ["", "Tight: 0 cm from the door frame", past_wall]
+  expect mark_in_hand(tab, :tight) == marks(tab, :tight)[1] and figures(tab)[3] == "2"
   set_margin(tab, 3)
-  expect tab.is_checked("Step 1 is done") and marks(tab)[2] == "" and figures(tab)[3] == "1"
+  expect tab.is_checked("Step 1 is done") and marks(tab, :tight)[2] == "" and figures(tab)[3] == "1"
   set_margin(tab, 0)
-  expect marks(tab) == ["", "", ""] and mark_in_hand(tab) == "" and figures(tab).size == 3
+  expect marks(tab, :tight) == ["", "", ""]
+    and mark_in_hand(tab, :tight) == ""
+    and figures(tab).size == 3
 }
 
 fn brushing_past(margin: Margin) -> Room {
@@ -50,7 +47,7 @@ fn brushing_past(margin: Margin) -> Room {
 }
 
 fn steps_round(tab: BrowserTab) -> Bool {
-  marks(tab) == ["", ""]
+  marks(tab, :tight) == ["", ""]
     and figures(tab) == ["0", "2", "2", "0"]
     and List.filled_by(11, i => 5 + i).any(cm => {
       steps_to_do(tab) == ["Roll {cm} cm west", "Roll south, out through the door"]
@@ -60,7 +57,7 @@ fn steps_round(tab: BrowserTab) -> Bool {
 test "a cabinet steps aside for the margin, also when that's set later, and no other is moved" {
   expect steps_round(open_room(brushing_past(5)))
   tab = open_room(brushing_past(0))
-  expect steps_to_do(tab) == ["Roll south, out through the door"] and marks(tab) == [""]
+  expect steps_to_do(tab) == ["Roll south, out through the door"] and marks(tab, :tight) == [""]
   set_margin(tab, 5)
   expect steps_round(tab)
   set_margin(tab, 0)
@@ -76,9 +73,9 @@ test "a cabinet is aimed at the middle of a door that's too narrow for the margi
   steps: List<Text> = ["Roll 146 cm west", "Roll south, out through the door"]
   tab = open_room(by_narrow_door(250, each(0, 5)))
   set_margin(tab, 5)
-  expect steps_to_do(tab) == steps and marks(tab) == ["", "Tight: 4 cm from the door frame"]
+  expect steps_to_do(tab) == steps and marks(tab, :tight) == ["", "Tight: 4 cm from the door frame"]
   set_margin(tab, 4)
-  expect steps_to_do(tab) == steps and marks(tab) == ["", ""]
+  expect steps_to_do(tab) == steps and marks(tab, :tight) == ["", ""]
   expect steps_to_do(open_room(by_narrow_door(250, 4))) == steps
 }
 
@@ -91,7 +88,7 @@ test "a plan that's been shown gains no step for the middle, since that's just a
   tab = open_room(by_narrow_door(100, 0))
   set_margin(tab, 5)
   expect steps_to_do(tab) == ["Roll south, out through the door"]
-  expect marks(tab) == ["Tight: 0 cm from the door frame"]
+  expect marks(tab, :tight) == ["Tight: 0 cm from the door frame"]
 }
 
 test "a mark names a cabinet by its name and letter" {
@@ -102,7 +99,7 @@ test "a mark names a cabinet by its name and letter" {
     margin: 5,
   })
 
-  expect marks(tab) == ["Tight: 2 cm from HP 2100 (B)"]
+  expect marks(tab, :tight) == ["Tight: 2 cm from HP 2100 (B)"]
 }
 
 test "the margin is saved, and one that's out of range is refused" {
