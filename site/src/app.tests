@@ -1,9 +1,9 @@
 import test_tabs { css, open_tab, wait }
 import ./page_helpers {
-  click_and_search, corridor, drawn_at, enter, figures, headline, let_it_search, open_room, pick,
-  show_plan, steps_to_do,
+  click_and_search, corridor, drawn_at, enter, figures, headline, let_it_search, numbers, open_room,
+  pick, reason, show_plan, steps_to_do, ticked, use_menu,
 }
-import ./fixtures
+import ./fixtures { small_room }
 
 with test_tabs
 
@@ -98,6 +98,20 @@ test "a job that gets stuck partway can be called off" {
   expect steps_to_do(tab) == ["Roll 60 cm west, back in place"]
 }
 
+test "a job that was called off leaves no ticks for the next, once all are back" {
+  tab = open_room(small_room(a: 600))
+  tab.click("Step 1 is done")
+  click_and_search(tab, "One helper fewer")
+  click_and_search(tab, "Call it off, and put things back")
+  expect headline(tab) == "Putting things back" and numbers(tab) == ["1", "2"]
+  expect steps_to_do(tab) == ["Roll 70 cm east, back in place"]
+  tab.click("Step 2 is done")
+  expect headline(tab) == "Which cabinet should come out?"
+  use_menu(tab, 1, "Get this one out")
+  expect ticked(tab) == [] and figures(tab)[0] == "0" and numbers(tab) == ["1"]
+  expect steps_to_do(tab) == ["Roll south, out through the door"]
+}
+
 test "two tabs share a job, and Undo in one doesn't erase the other's tick" {
   first = open_room(corridor())
   second = open_tab("/")
@@ -125,6 +139,17 @@ test "the page says how many helpers would find a way, and takes that plan in on
   expect tab.texts(css("output")) == ["3"] and figures(tab) == ["1", "3", "3"]
   wait(1s)
   expect tab.is_visible("Count yourself if you're pushing")
+}
+
+test "the page says how many helpers would put more back, and taking that keeps the ticks" {
+  tab = open_room(small_room(b: 500))
+  tab.click("Step 1 is done")
+  click_and_search(tab, "One helper fewer")
+  expect reason(tab) == "B (B) won't be put back, since it needs 3 helpers."
+  wait(1s)
+  tab.click("With 3, more can be put back")
+  expect ticked(tab) == ["1"] and reason(tab) == ""
+  expect steps_to_do(tab) == ["Roll south, out through the door", "Roll 70 cm east, back in place"]
 }
 
 test "a room with nowhere to park is told so, even after a longer search" {

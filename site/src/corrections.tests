@@ -1,9 +1,9 @@
 // Correcting the drawing partway through a job, and what the page then puts back.
 import test_tabs { BrowserTab, css }
-import ./fixtures { measured, store, wall, weak }
+import ./fixtures { measured, small_room, store, wall, weak }
 import ./page_helpers {
-  drawn_at, enter, headline, let_it_search, open_room, pick, reason, saved_plan, show_plan,
-  steps_to_do,
+  click_and_search, drawn_at, enter, headline, let_it_search, numbers, open_room, pick, reason,
+  saved_plan, show_plan, steps_to_do, ticked, use_menu,
 }
 
 with test_tabs
@@ -90,8 +90,7 @@ test "many small corrections don't add a step each" {
 
 // B has been rolled 70 cm west from before the door, to 100, 340, and A has left.
 fn parked_by_the_door() -> BrowserTab {
-  cabinets = [measured("A", 76, 76, 300, (162, 20)), measured("B", 60, 60, 120, (170, 340))]
-  tab = open_room(store(cabinets, door_at: 160, door_width: 80))
+  tab = open_room(small_room())
   tab.click("Step 2 is done")
   tab
 }
@@ -127,4 +126,31 @@ test "a cabinet that a tick has put back takes its home along" {
   correct(tab, 1, "From north wall (cm)", 200)
   expect steps_to_do(tab) == [] and headline(tab) == "A is out, and the rest are in their places"
   expect drawn_at(tab, 1) == "translate(200 230)"
+}
+
+test "a cabinet that's kept where it stands takes its home along, until that's undone" {
+  tab = parked_by_the_door()
+  use_menu(tab, 1, "Keep it where it now stands")
+  pick(tab, 1)
+  enter(tab, "From north wall (cm)", "200")
+  show_plan(tab)
+  expect steps_to_do(tab) == [] and headline(tab) == "A is out, and the rest are in their places"
+  for _ in 0..2 { click_and_search(tab, "Undo") }
+  expect ticked(tab) == ["1", "2"] and numbers(tab) == ["1", "2", "3"]
+  expect steps_to_do(tab) == ["Roll 70 cm east, back in place"]
+}
+
+test "a cabinet that's typed onto its home is still parked after a removal and a reload" {
+  tab = parked_by_the_door()
+  pick(tab, 1)
+  enter(tab, "From west wall (cm)", "170")
+  pick(tab, 0)
+  tab.click("Remove")
+  show_plan(tab, reloads: true)
+  expect numbers(tab) == []
+  pick(tab, 0)
+  enter(tab, "From north wall (cm)", "200")
+  show_plan(tab)
+  expect headline(tab) == "Putting things back" and numbers(tab) == ["1"]
+  expect steps_to_do(tab) == ["Roll 140 cm south, back in place"]
 }

@@ -1,4 +1,5 @@
 import test_tabs { BrowserTab, css }
+import ./fixtures { small_room }
 import ./page_helpers {
   corridor, drawn_at, enter, figures, headline, let_it_search, open_room, pick, steps_to_do,
 }
@@ -121,4 +122,17 @@ test "a measured position is kept, so a cabinet can be drawn in a bay that it ju
   tab.press_in("Wall 2", "enter")
   enter(tab, "From north wall (cm)", "236")
   expect tab.value("From north wall (cm)") == "236"
+}
+
+test "the panel names cabinets that overlap by a centimetre, but plans for ones that only touch" {
+  tab = open_room(small_room())
+  pick(tab, 1)
+  for (top, words) in [
+    ("95", "Overlapping: A (A) and B (B)."),
+    ("96", "The plan has 4 steps to go, and moves 0 other cabinets."),
+  ] {
+    enter(tab, "From north wall (cm)", top)
+    let_it_search()
+    expect tab.texts(css(".outlook")) == [words]
+  }
 }

@@ -107,6 +107,25 @@ test "moving a parked cabinet by hand clears the ticks, but it's still put back"
   expect (steps_to_do(tab).last() else "").ends_with("back in place")
 }
 
+test "during a drag, a home is outlined only for a cabinet that was away from it, and still is" {
+  tab = open_room(store([rack(50, 100), rack(50, 350), rack(300, 100)]))
+  tab.click("Mark done")
+  tab.click("Draw")
+  begin_drag(tab, (300, 100), (300, 200))
+  expect tab.texts(css(".home-tag")) == ["B"]
+  tab.press("escape")
+  tab.pointer_up()
+  begin_drag(tab, (130, 350), (200, 350))
+  expect box(tab, ".home") == "20 310 60 80"
+  aim(tab, 70, 350)
+  expect drawn_at(tab, 1) == "translate(50 350)" and tab.count(css(".home")) == 0
+  tab.pointer_up()
+  begin_drag(tab, (50, 350), (200, 350))
+  expect drawn_at(tab, 1) == "translate(200 350)" and tab.count(css(".home")) == 0
+  tab.pointer_up()
+  expect box(tab, ".home") == "20 310 60 80"
+}
+
 test "Escape drops a drag, and the arrows then nudge what was clicked" {
   tab = open_drawing()
   begin_drag(tab, (200, 200), (300, 200))

@@ -1,7 +1,9 @@
 import test_tabs { css }
 import ./examples { Example }
+import ./fixtures { small_room }
 import ./page_helpers {
-  click_and_search, corridor, drawn_at, enter, figures, headline, open_room, steps_to_do, use_menu,
+  click_and_search, corridor, drawn_at, enter, figures, headline, open_room, reason, show_plan,
+  steps_to_do, use_menu,
 }
 
 with test_tabs
@@ -18,6 +20,22 @@ test "a machine is pinned from the floor, and the plan leaves it alone" {
   tab.press_in("Tape drive (B), 150 kg, pinned", "enter")
   click_and_search(tab, "Unpin it")
   expect figures(tab) == ["1", "3", "3"]
+}
+
+test "a cabinet whose wheels are marked as broken is dragged, by as many as its weight takes" {
+  tab = open_room(small_room())
+  use_menu(tab, 1, "Mark its wheels as broken")
+  expect steps_to_do(tab)[0] == "Drag 70 cm west"
+    and tab.texts(css("#step-1 .hands")) == ["2 to move it"]
+  tab.click("Cabinets")
+  enter(tab, "Or drags, with no wheels", "40")
+  show_plan(tab)
+  expect steps_to_do(tab)[0] == "Drag 70 cm west"
+    and tab.texts(css("#step-1 .hands")) == ["3 to move it"]
+  tab.click("Cabinets")
+  enter(tab, "Or drags, with no wheels", "39")
+  show_plan(tab)
+  expect reason(tab) == "Every way is shut by something that can't be moved. B (B) needs 4 helpers."
 }
 
 test "a parked cabinet can be kept where it stands, without losing the ticks" {

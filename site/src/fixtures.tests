@@ -40,6 +40,12 @@ pub fn store(
 
 pub fn step(cabinet: Size, from: Pose, to: Pose) -> Step { Step { cabinet, from, to } }
 
+// B stands in front of the door. The plan rolls it 70 cm west, takes A out, and rolls B back.
+pub fn small_room(a: Kg = 300, b: Kg = 120) -> Room {
+  cabinets = [measured("A", 76, 76, a, (162, 20)), measured("B", 60, 60, b, (170, 340))]
+  store(cabinets, door_at: 160, door_width: 80)
+}
+
 // A room of 2 to 3.5 metres each way, with things strewn about it. Some sizes are odd, so that
 // edges fall between the lines of the grid.
 pub fn strewn(seed: Int, cabinets: Int) -> Room {

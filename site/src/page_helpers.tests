@@ -78,6 +78,8 @@ pub fn reason(tab: BrowserTab) -> Text { tab.texts(css(".verdict .alert")).join(
 pub fn headline(tab: BrowserTab) -> Text { tab.texts(css(".verdict h2")).join("") }
 pub fn figures(tab: BrowserTab) -> List<Text> { tab.texts(css(".figures dd")) }
 pub fn steps_to_do(tab: BrowserTab) -> List<Text> { tab.texts(css(".steps li:not(.done) .how")) }
+pub fn numbers(tab: BrowserTab) -> List<Text> { tab.texts(css(".steps li .count")) }
+pub fn ticked(tab: BrowserTab) -> List<Text> { tab.texts(css(".steps li.done .count")) }
 
 // The name of the cabinet in each step still to do.
 pub fn movers(tab: BrowserTab) -> List<Text> { tab.texts(css(".steps li:not(.done) strong")) }

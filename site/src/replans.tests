@@ -3,8 +3,8 @@ import test_tabs { BrowserTab, css }
 import ./examples { Example }
 import ./fixtures { in_rows }
 import ./page_helpers {
-  figures, headline, let_it_search, movers, open_room, pick, reason, saved_plan, show_plan,
-  steps_to_do, use_menu,
+  figures, headline, let_it_search, movers, numbers, open_room, pick, reason, saved_plan, show_plan,
+  steps_to_do, ticked, use_menu,
 }
 
 with test_tabs
@@ -41,7 +41,17 @@ test "with one step left, the next cabinet comes out with no others but that one
   expect steps_to_do(tab) == ["Roll south, out through the door", last_step]
 }
 
-fn numbers(tab: BrowserTab) -> List<Text> { tab.texts(css(".steps li .count")) }
+test "with one step left, choosing one cabinet and then another instead moves no others" {
+  set_time_limit(3m)
+  tab = long_job(110)
+  use_menu(tab, 5, "Get this one out")
+  expect headline(tab) == "There's a way out for F"
+
+  // A has gone from the list, so M is one place further up.
+  use_menu(tab, 11, "Get this one out")
+  expect movers(tab) == ["M", "N"]
+  expect steps_to_do(tab) == ["Roll south, out through the door", last_step]
+}
 
 test "a finished job isn't carried into the next, once the cabinet that left is removed" {
   set_time_limit(3m)
@@ -50,7 +60,7 @@ test "a finished job isn't carried into the next, once the cabinet that left is 
   remove(tab, 0)
   use_menu(tab, 12, "Get this one out")
   expect headline(tab) == "There's a way out for GEC 4080" and figures(tab)[..2] == ["1", "6"]
-  expect numbers(tab) == ["1", "2", "3", "4", "5", "6"] and tab.count(css(".steps li.done")) == 0
+  expect numbers(tab) == ["1", "2", "3", "4", "5", "6"] and ticked(tab) == []
 }
 
 test "nor is a long one" {
@@ -85,7 +95,7 @@ test "a way out isn't lost when a parked cabinet is pinned, or the helper for it
 
   for _ in 0..2 {
     let_it_search()
-    expect headline(tab) == "There's a way out for A" and tab.count(css(".steps li.done")) == 5
+    expect headline(tab) == "There's a way out for A" and ticked(tab).size == 5
     expect tab.value("Room for a person (cm)") == "40"
     expect reason(tab) == "R (R) won't be put back, since it {why}."
     expect saved_plan(tab).end().strays() == [17]

@@ -1,7 +1,7 @@
 // The margin, as the page plans for it and marks the steps that are tight.
 import test_tabs { BrowserTab, css }
 import ./cabinet { Cabinet }
-import ./fixtures { measured, rack, store, wall }
+import ./fixtures { measured, rack, store, wall, weak }
 import ./page_helpers {
   corridor, enter, figures, let_it_search, mark_in_hand, marks, open_room, saved_job, steps_to_do,
 }
@@ -100,6 +100,15 @@ test "a mark names a cabinet by its name and letter" {
   })
 
   expect marks(tab, :tight) == ["Tight: 2 cm from HP 2100 (B)"]
+}
+
+test "a mark names weak floor only if that won't bear the cabinet" {
+  (limit, mark) = each((299, "Tight: 3 cm from floor that's too weak for it"), (300, ""))
+  spots = [weak(0, 150, 159, 250, limit), weak(241, 150, 400, 250, limit)]
+  start =
+    store([measured("A", 76, 76, 300, (162, 20))], patches: spots, door_at: 100, door_width: 200)
+  tab = open_room(Room { ..start, margin: 5 })
+  expect steps_to_do(tab) == ["Roll south, out through the door"] and marks(tab, :tight) == [mark]
 }
 
 test "the margin is saved, and one that's out of range is refused" {
