@@ -1,10 +1,10 @@
 // Room for the people who push, as the page plans for it, explains it and draws it.
 import test_tabs { BrowserTab, css }
-import ./fixtures { measured, partitioned, store, wall }
 import ./page_helpers {
   box, enter, figures, headline, let_it_search, movers, open_room, reason, saved_job, steps_to_do,
 }
 import ./room { Room }
+import ./sample_rooms { measured, partitioned, rack, storeroom, wall }
 
 with test_tabs
 
@@ -45,7 +45,7 @@ test "if only people are shut out, the page says so, and offers the plan with no
 test "people aren't blamed if there's no plan without them either" {
   set_time_limit(3m)
   (is_pinned, opening) = each((true, "Every way is shut by"), (false, "There seems to be nowhere"))
-  var start = store([fixtures.rack(30, 40), fixtures.rack(30, 200)], width: 100, depth: 240)
+  var start = storeroom([rack(30, 40), rack(30, 200)], width: 100, depth: 240)
   (start.cabinets[1].is_pinned, start.person) = (is_pinned, 40)
   tab = open_room(start)
   expect reason(tab).starts_with(opening) and not tab.is_visible(offer)
@@ -77,7 +77,7 @@ test "there's no plan if the only gap is narrower than a person" {
 
 fn in_doorway(left: Int) -> Room {
   cabinets = [measured("A", 40, 40, 100, (left, 260))]
-  Room { ..store(cabinets, width: 300, depth: 300, door_at: 100, door_width: 50), person: 40 }
+  Room { ..storeroom(cabinets, width: 300, depth: 300, door_at: 100, door_width: 50), person: 40 }
 }
 
 test "a cabinet is taken hold of from the doorway, if 20 cm of it can be touched" {
@@ -105,7 +105,7 @@ test "the drawing shows where to stand for the step in hand, and the walk there"
 
 test "the room for a person is saved, and a size that's out of range is refused" {
   (typed, kept) = each(("20", 20), ("100", 100), ("19", 40), ("101", 40), ("-1", 40), ("30.5", 40))
-  tab = open_room(Room { ..store([fixtures.rack(50, 100)]), person: 40 })
+  tab = open_room(Room { ..storeroom([rack(50, 100)]), person: 40 })
   enter(tab, person_field, typed)
   tab.reload()
   expect tab.value(person_field) == "{kept}" and saved_job(tab)?.room.person == kept

@@ -1,9 +1,9 @@
 import test_tabs { css, open_tab, wait }
 import ./page_helpers {
-  click_and_search, corridor, drawn_at, enter, figures, headline, let_it_search, numbers, open_room,
-  pick, reason, show_plan, steps_to_do, ticked, use_menu,
+  click_and_search, drawn_at, enter, figures, headline, let_it_search, numbers, open_room, pick,
+  reason, show_plan, steps_to_do, ticked, use_menu,
 }
-import ./fixtures { small_room }
+import ./sample_rooms { corridor, rack, small_room, storeroom, wall }
 
 with test_tabs
 
@@ -70,9 +70,8 @@ test "when a helper leaves partway, the plan carries on and says what it can't p
 }
 
 test "every cabinet that won't be put back is named, with its own reason, and no other is" {
-  var start = fixtures.store([50, 120, 190, 260, 330].map(x => fixtures.rack(x, 50)), patches: [
-    fixtures.wall(250, 0, 270, 20),
-  ])
+  var start =
+    storeroom([50, 120, 190, 260, 330].map(x => rack(x, 50)), patches: [wall(250, 0, 270, 20)])
   for index in 1..5 { start.cabinets[index].pose.y = 250 }
   (start.cabinets[1].is_pinned, start.cabinets[2].weight) = (true, 700)
   tab = open_room(start)
@@ -155,7 +154,7 @@ test "the page says how many helpers would put more back, and taking that keeps 
 test "a room with nowhere to park is told so, even after a longer search" {
   set_time_limit(120s)
   var start = corridor()
-  start.floor.patches = [fixtures.wall(60, 0, 120, 400)]
+  start.floor.patches = [wall(60, 0, 120, 400)]
   tab = open_room(start)
   tab.click("Search for longer")
   expect headline(tab) == "Searching for a way…"
@@ -181,9 +180,9 @@ test "clicking and typing at random breaks nothing" {
 
 test "a job that's called off is retraced, when neither cabinet could go straight home" {
   // The first waits in the alcove while the second is parked in its place.
-  alcove = [fixtures.wall(60, 0, 120, 100), fixtures.wall(60, 160, 120, 400)]
-  cabinets = [fixtures.rack(30, 30, depth: 60, weight: 600), fixtures.rack(30, 300)]
-  tab = open_room(fixtures.store(cabinets, patches: alcove, width: 120, door_width: 60))
+  alcove = [wall(60, 0, 120, 100), wall(60, 160, 120, 400)]
+  cabinets = [rack(30, 30, depth: 60, weight: 600), rack(30, 300)]
+  tab = open_room(storeroom(cabinets, patches: alcove, width: 120, door_width: 60))
   tab.click("Step 4 is done")
   click_and_search(tab, "One helper fewer")
   tab.click("Call it off, and put things back")

@@ -2,8 +2,8 @@ import sim
 import ./cabinet { Cabinet }
 import ./draft { others_moved }
 import ./examples { Example }
-import ./fixtures { laden, packed, partitioned, rack, store, strewn, wall, weak }
 import ./plan { Plan }
+import ./sample_rooms { laden, packed, partitioned, rack, storeroom, strewn, wall, weak }
 
 // Finds a way out, checks it against the rules, and returns the other cabinets that it moves.
 fn moved_for(start: Room, crew: Crew = Crew {}) -> List<Size>? {
@@ -18,19 +18,19 @@ fn moved_for(start: Room, crew: Crew = Crew {}) -> List<Size>? {
 }
 
 test "nothing is moved if there's a way round" {
-  expect moved_for(store([rack(50, 50), rack(50, 200)])) == some([])
+  expect moved_for(storeroom([rack(50, 50), rack(50, 200)])) == some([])
 }
 
 test "one cabinet is moved in preference to two" {
   cabinets = [rack(50, 40), rack(40, 150), rack(40, 230), rack(260, 190)]
-  expect moved_for(store(cabinets, patches: [wall(80, 110, 220, 270)], width: 300)) == some([3])
+  expect moved_for(storeroom(cabinets, patches: [wall(80, 110, 220, 270)], width: 300)) == some([3])
 }
 
 test "two are moved if the one is pinned, or too heavy for those present" {
   for (is_pinned, helpers, moved) in [(true, 3, 2), (false, 2, 2), (false, 3, 1)] {
     heavy = Cabinet { ..rack(260, 190, weight: 500), is_pinned }
     cabinets = [rack(50, 40), rack(40, 150), rack(40, 230), heavy]
-    gates = store(cabinets, patches: [wall(80, 110, 220, 270)], width: 300)
+    gates = storeroom(cabinets, patches: [wall(80, 110, 220, 270)], width: 300)
     expect moved_for(gates, crew: Crew { helpers })?.size == moved
   }
 }
@@ -39,7 +39,8 @@ test "four are moved if the one stands on floor that's too weak for it" {
   cabinets =
     [rack(50, 40), rack(40, 190, weight: 300)] + List.filled_by(4, i => rack(260, 190 + 80 * i))
   patches = [wall(80, 150, 220, 470), weak(0, 150, 80, 230, 250)]
-  expect moved_for(store(cabinets, patches: patches, width: 300, depth: 700)) == some([2, 3, 4, 5])
+  expect moved_for(storeroom(cabinets, patches: patches, width: 300, depth: 700))
+    == some([2, 3, 4, 5])
 }
 
 type Hold = pin | weight | weak_underfoot | weak_all_round | wedge
@@ -49,7 +50,7 @@ type Few = Int where 1 <= it <= 8
 // of the way, and the last has a row of those that can.
 fn gates(holds: [Hold], row: Few) -> Room {
   bottom = 150 + 80 * max(row, 2)
-  var start = store([rack(40, 40)], width: 500, depth: bottom + 250)
+  var start = storeroom([rack(40, 40)], width: 500, depth: bottom + 250)
   for gate, hold in holds {
     (left, right) = (140 * gate, 140 * gate + 80)
     var held = rack(left + 40, 200, width: 80, weight: 300)
@@ -87,28 +88,28 @@ test "a cabinet that's in the way of one that's in the way is moved first" {
   // The second can only go into the alcove, once the third has gone further in.
   alcove = [wall(60, 0, 180, 160), wall(60, 240, 180, 400)]
   cabinets = [rack(30, 40), rack(30, 200), rack(90, 200)]
-  expect moved_for(store(cabinets, patches: alcove, width: 180, door_width: 60)) == some([1, 2])
+  expect moved_for(storeroom(cabinets, patches: alcove, width: 180, door_width: 60)) == some([1, 2])
 }
 
 test "the wanted cabinet steps aside to let another be parked behind it" {
   // Only the wanted cabinet is small enough for the alcove.
   alcove = [wall(60, 0, 120, 100), wall(60, 160, 120, 400)]
   cabinets = [rack(30, 30, depth: 60), rack(30, 300)]
-  expect moved_for(store(cabinets, patches: alcove, width: 120, door_width: 60)) == some([1])
+  expect moved_for(storeroom(cabinets, patches: alcove, width: 120, door_width: 60)) == some([1])
 }
 
 test "a cabinet is parked in an alcove that's just deep enough, and not in a shallower one" {
   (back, fits) = each((124, true), (123, false))
   alcove = [wall(60, 0, 200, 160), wall(60, 240, 200, 400), wall(back, 160, 200, 240)]
   cabinets = [rack(30, 40), rack(40, 200, width: 64, depth: 64)]
-  found = moved_for(store(cabinets, patches: alcove, width: 200, door_width: 60))
+  found = moved_for(storeroom(cabinets, patches: alcove, width: 200, door_width: 60))
   expect (found == some([1])) == fits
 }
 
 test "one heavy cabinet is moved off weak floor in preference to two light ones" {
   (limit, moved) = each((800, 0), (700, 1), (600, 1), (500, 2), (400, 3))
   load = [rack(150, 200, weight: 100), rack(250, 200, weight: 200), rack(350, 200, weight: 100)]
-  strip = store([rack(50, 40, weight: 400)] + load, patches: [weak(0, 150, 400, 250, limit)])
+  strip = storeroom([rack(50, 40, weight: 400)] + load, patches: [weak(0, 150, 400, 250, limit)])
   expect moved_for(strip)?.size == moved
 }
 
@@ -116,7 +117,7 @@ test "a cabinet isn't parked on weak floor that the wanted one has to cross" {
   // The alcove's mouth is weak, and so is the corridor beside it.
   (back, moved) = each((180, some([1])), (179, none))
   patches = [wall(60, 0, 200, 160), wall(60, 240, 200, 400), wall(back, 160, 200, 240)]
-  start = store(
+  start = storeroom(
     [rack(30, 40), rack(30, 200)],
     patches: patches + [weak(0, 160, 120, 240, 399)],
     width: 200,
@@ -128,7 +129,7 @@ test "a cabinet isn't parked on weak floor that the wanted one has to cross" {
 test "the wanted cabinet backs off weak floor to let another cross it" {
   patches = [wall(60, 0, 180, 560), wall(60, 640, 180, 800), weak(0, 80, 120, 640, 399)]
   cabinets = [rack(30, 500), rack(30, 700)]
-  expect moved_for(store(cabinets, patches: patches, width: 180, depth: 800, door_width: 60))
+  expect moved_for(storeroom(cabinets, patches: patches, width: 180, depth: 800, door_width: 60))
     == some([1])
 }
 
@@ -142,12 +143,12 @@ test "a cabinet isn't parked where people couldn't follow it" {
   (person, moved) = each((40, some([1])), (41, none))
   patches = [wall(60, 0, 200, 180), wall(60, 220, 200, 400), weak(0, 180, 100, 220, 399)]
   cabinets = [rack(30, 40), rack(30, 200, width: 40, depth: 40)]
-  start = store(cabinets, patches: patches, width: 200, door_width: 60)
+  start = storeroom(cabinets, patches: patches, width: 200, door_width: 60)
   expect moved_for(Room { ..start, person }) == moved
 }
 
 test "it gives up on a corridor in which nothing can pass" {
-  corridor = store([rack(50, 40), rack(50, 200)], width: 100)
+  corridor = storeroom([rack(50, 40), rack(50, 200)], width: 100)
   expect moved_for(corridor) is none
 }
 

@@ -1,10 +1,10 @@
 // Correcting the drawing partway through a job, and what the page then puts back.
 import test_tabs { BrowserTab, css }
-import ./fixtures { measured, small_room, store, wall, weak }
 import ./page_helpers {
   click_and_search, drawn_at, enter, headline, let_it_search, numbers, open_room, pick, reason,
   saved_plan, show_plan, steps_to_do, ticked, use_menu,
 }
+import ./sample_rooms { measured, small_room, storeroom, wall, weak }
 
 with test_tabs
 
@@ -16,7 +16,7 @@ fn parked_behind() -> BrowserTab {
     measured("C", 76, 76, 300, (82, 242)),
   ]
   patches = [wall(80, 0, 260, 240), wall(80, 320, 260, 420), weak(160, 240, 260, 320, 200)]
-  tab = open_room(store(cabinets, patches: patches, width: 260, depth: 420, door_width: 80))
+  tab = open_room(storeroom(cabinets, patches: patches, width: 260, depth: 420, door_width: 80))
   while headline(tab) != "A is out" { tab.click("Mark done") }
   tab
 }

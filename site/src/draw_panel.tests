@@ -1,8 +1,8 @@
 import test_tabs { BrowserTab, css }
-import ./fixtures { small_room }
 import ./page_helpers {
-  corridor, drawn_at, enter, figures, headline, let_it_search, open_room, pick, steps_to_do,
+  drawn_at, enter, figures, headline, let_it_search, open_room, pick, steps_to_do,
 }
+import ./sample_rooms { corridor, small_room }
 
 with test_tabs
 

@@ -1,14 +1,14 @@
 import test_tabs { BrowserTab, css }
-import ./fixtures { rack, store, weak }
+import ./job
 import ./page_helpers {
   box, drawn_at, enter, headline, let_it_search, open_room, steps_to_do, store_job,
 }
+import ./sample_rooms { rack, storeroom, weak }
 import ./viewport
-import ./job
 
 with test_tabs
 
-const start = store([rack(50, 100), rack(200, 200)], patches: [weak(250, 300, 350, 350, 100)])
+const start = storeroom([rack(50, 100), rack(200, 200)], patches: [weak(250, 300, 350, 350, 100)])
 
 fn open_drawing() -> BrowserTab {
   tab = open_room(start)
@@ -90,13 +90,15 @@ test "cabinets that are dropped on each other are marked, and get no plan" {
 test "a drag is dropped if another tab changes the room under it" {
   tab = open_drawing()
   begin_drag(tab, (200, 200), (300, 200))
-  store_job(tab, job.Job(store([rack(50, 100)])))
+  store_job(tab, job.Job(storeroom([rack(50, 100)])))
   tab.pointer_up()
   expect tab.count(css(".cabinet")) == 1 and drawn_at(tab, 0) == "translate(50 100)"
 }
 
 test "moving a parked cabinet by hand clears the ticks, but it's still put back" {
-  tab = open_room(store([rack(50, 100), rack(50, 350)], patches: [weak(250, 300, 350, 350, 100)]))
+  tab = open_room(storeroom([rack(50, 100), rack(50, 350)], patches: [
+    weak(250, 300, 350, 350, 100),
+  ]))
   tab.click("Mark done")
   tab.click("Draw")
   drag_across(tab, (130, 350), (200, 100))
@@ -108,7 +110,7 @@ test "moving a parked cabinet by hand clears the ticks, but it's still put back"
 }
 
 test "during a drag, a home is outlined only for a cabinet that was away from it, and still is" {
-  tab = open_room(store([rack(50, 100), rack(50, 350), rack(300, 100)]))
+  tab = open_room(storeroom([rack(50, 100), rack(50, 350), rack(300, 100)]))
   tab.click("Mark done")
   tab.click("Draw")
   begin_drag(tab, (300, 100), (300, 200))

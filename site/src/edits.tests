@@ -1,10 +1,10 @@
 import test_tabs { css }
 import ./examples { Example }
-import ./fixtures { small_room }
 import ./page_helpers {
-  click_and_search, corridor, drawn_at, enter, figures, headline, open_room, reason, show_plan,
-  steps_to_do, use_menu,
+  click_and_search, drawn_at, enter, figures, headline, open_room, reason, show_plan, steps_to_do,
+  use_menu,
 }
+import ./sample_rooms { corridor, small_room }
 
 with test_tabs
 

@@ -1,10 +1,10 @@
 import ./cabinet { Crew }
 import ./draft { others_moved }
-import ./fixtures { at, step }
 import ./margin
 import ./model
 import ./plan { Plan }
 import ./planner { Request }
+import ./sample_rooms { at, step }
 
 test "no example has cabinets that overlap, or that stand on weak floor" {
   start = each(Example.society, :cellar, :barn, :empty).room()

@@ -1,11 +1,11 @@
 import test_tabs { BrowserTab, css, open_blank_tab, open_tab, wait }
-import ./page_helpers {
-  corridor, enter, figures, headline, let_it_search, open_room, open_saved, saved_job, steps_to_do,
-  store_job, use_menu,
-}
 import ./cabinet { Crew }
-import ./fixtures
+import ./page_helpers {
+  enter, figures, headline, let_it_search, open_room, open_saved, saved_job, steps_to_do, store_job,
+  use_menu,
+}
 import ./room { Room }
+import ./sample_rooms { corridor, into_alcove, out_of_corridor }
 
 with test_tabs
 
@@ -71,9 +71,7 @@ test "a room or file from before the settings opens with 0 and 0, its ticks and 
 
 test "a file's plan is worked out again if it leaves a cabinet out, or breaks a rule" {
   var saved = Job(corridor())
-  aside = fixtures.step(1, fixtures.at(30, 200), fixtures.at(90, 200))
-  out = fixtures.step(0, fixtures.at(30, 40), fixtures.at(30, 460))
-  (saved.ahead, saved.outlook) = ([aside, out][each(0, 1)..], :planned)
+  (saved.ahead, saved.outlook) = ([into_alcove, out_of_corridor][each(0, 1)..], :planned)
   tab = open_room(Example.empty.room())
   open_file(tab, json.encode(saved))
   expect steps_to_do(tab).size == 3
@@ -87,10 +85,9 @@ test "a file that isn't a storeroom is turned away, and the room stays" {
 }
 
 test "a saved plan that breaks the rules is never shown" {
-  straight_through = fixtures.step(0, fixtures.at(30, 40), fixtures.at(30, 460))
   tab = open_room(corridor())
   var forged = Job(corridor())
-  (forged.ahead, forged.outlook) = ([straight_through], :planned)
+  (forged.ahead, forged.outlook) = ([out_of_corridor], :planned)
   store_job(tab, forged)
   tab.reload()
   expect steps_to_do(tab) == []

@@ -2,12 +2,12 @@
 import json
 import random { Rng }
 import ./cabinet { Cabinet, Pose }
-import ./fixtures { at, rack, step, store }
 import ./job { Job }
+import ./sample_rooms { rack, step, storeroom }
 import ./sketch
 
 // Each cabinet keeps to a row of its own, with so few places that it often comes upon its home.
-const start = store(List.filled_by(3, row => rack(100, 60 + 120 * row)), depth: 500)
+const start = storeroom(List.filled_by(3, row => rack(100, 60 + 120 * row)), depth: 500)
 const columns = [100, 200, 370]
 
 // What a volunteer would say of one cabinet.

@@ -1,14 +1,14 @@
 import random { Rng }
 import ./cabinet { Cabinet }
 import ./examples { Example }
-import ./fixtures { at, packed, rack, step, store, strewn }
 import ./floor { Ground }
 import ./margin
 import ./outline
 import ./planner { Request }
+import ./sample_rooms { at, packed, rack, step, storeroom, strewn, weak }
 import ./sketch
 
-const start = store([rack(50, 100), rack(50, 300, weight: 500)])
+const start = storeroom([rack(50, 100), rack(50, 300, weight: 500)])
 const aside = step(1, at(50, 300), at(200, 300))
 const out = step(0, at(50, 100), at(50, 460))
 

@@ -1,5 +1,6 @@
 import test_tabs { css, wait }
-import ./page_helpers { corridor, drawn_at, open_room, pick }
+import ./page_helpers { drawn_at, open_room, pick }
+import ./sample_rooms { corridor }
 
 with test_tabs
 

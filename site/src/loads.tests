@@ -3,7 +3,6 @@ import json
 import test_tabs { BrowserTab, css }
 import ./cabinet { Cabinet }
 import ./examples { Example }
-import ./fixtures { at, measured, step, store, weak }
 import ./floor { Kg }
 import ./job { Job }
 import ./page_helpers {
@@ -11,6 +10,7 @@ import ./page_helpers {
   store_text,
 }
 import ./room { Room }
+import ./sample_rooms { at, measured, step, storeroom, weak }
 
 with test_tabs
 
@@ -18,7 +18,7 @@ fn warnings(tab: BrowserTab) -> List<Text> { tab.texts(css(".overload")) }
 
 // A strip of weak floor runs right across the room, between its north end and the door.
 fn with_strip(limit: Kg, cabinets: List<Cabinet>) -> Room {
-  store(cabinets, patches: [weak(0, 150, 400, 250, limit)])
+  storeroom(cabinets, patches: [weak(0, 150, 400, 250, limit)])
 }
 
 fn crossing(limit: Kg) -> Room {
@@ -89,7 +89,7 @@ test "each spot that's over its limit has its own warning, even when there's a p
     measured("C", 60, 60, 90, (300, 100)),
   ]
   spots = [weak(150, 100, 400, 130, 200), weak(150, 120, 300, 200, 120), weak(290, 0, 400, 110, 80)]
-  tab = open_room(store(cabinets, patches: spots))
+  tab = open_room(storeroom(cabinets, patches: spots))
   expect steps_to_do(tab) == ["Roll south, out through the door"]
   expect warnings(tab) == [
     "B (B) and C (C) put 210 kg on floor that bears 200 kg, so no plan will move them.",

@@ -1,7 +1,7 @@
 import random
 import ./cabinet { Crew, Pose }
-import ./fixtures { at, laden, rack, step, store, wall, weak }
 import ./model
+import ./sample_rooms { at, laden, rack, step, storeroom, wall, weak }
 
 fn gap_of(start: Room, made: Step, margin: Margin = 10) -> (Int, Hazard)? {
   squeeze(Room { ..start, margin }, made).map(it => (it.gap, it.hazard))
@@ -11,7 +11,7 @@ fn gap_of(start: Room, made: Step, margin: Margin = 10) -> (Int, Hazard)? {
 const east = step(0, at(100, 200), at(300, 200))
 
 test "a push is measured sideways to the nearest thing, and exactly the margin isn't tight" {
-  start = store([rack(100, 200), rack(200, 284), rack(200, 113)])
+  start = storeroom([rack(100, 200), rack(200, 284), rack(200, 113)])
   expect gap_of(start, east) == (4, :cabinet(1))
     and gap_of(start, east, margin: 5) == (4, :cabinet(1))
   expect gap_of(start, east, margin: 4) is none and gap_of(start, east, margin: 0) is none
@@ -19,20 +19,21 @@ test "a push is measured sideways to the nearest thing, and exactly the margin i
 
 test "what's only ahead or behind doesn't count, but a centimetre alongside either end does" {
   ends = [wall(330, 100, 340, 300), wall(60, 100, 70, 300)]
-  expect gap_of(store([rack(100, 200)], patches: ends), east) is none
+  expect gap_of(storeroom([rack(100, 200)], patches: ends), east) is none
   for alongside in [wall(329, 243, 340, 300), wall(60, 100, 71, 157)] {
-    expect gap_of(store([rack(100, 200)], patches: [alongside]), east) == (3, :inner_wall)
+    expect gap_of(storeroom([rack(100, 200)], patches: [alongside]), east) == (3, :inner_wall)
   }
 }
 
 test "weak floor counts only if it's too weak for the cabinet, with what's on it already" {
   cabinets = [rack(100, 200), rack(200, 340, weight: 100)]
-  expect gap_of(store(cabinets, patches: [weak(0, 242, 400, 400, 300)]), east) is none
-  expect gap_of(store(cabinets, patches: [weak(0, 242, 400, 400, 299)]), east) == (2, :weak_floor)
+  expect gap_of(storeroom(cabinets, patches: [weak(0, 242, 400, 400, 300)]), east) is none
+  expect gap_of(storeroom(cabinets, patches: [weak(0, 242, 400, 400, 299)]), east)
+    == (2, :weak_floor)
 }
 
 test "the door is no wall, and the cabinet that has left is no hazard" {
-  start = store([rack(200, 460), rack(150, 360)], door_at: 100, door_width: 200)
+  start = storeroom([rack(200, 460), rack(150, 360)], door_at: 100, door_width: 200)
   expect gap_of(start, step(1, at(150, 360), at(270, 360)), margin: 30) is none
   expect gap_of(start, step(1, at(150, 360), at(350, 360))) == (0, :outer_wall(:south))
 }
@@ -40,7 +41,7 @@ test "the door is no wall, and the cabinet that has left is no hazard" {
 test "a turn is measured from its circle, and rounded down" {
   // The circle's radius is 50, and the wall's corner is at 39 and 39, or 55.2 from its centre.
   turn = step(0, at(200, 200), at(200, 200, is_turned: true))
-  start = store([rack(200, 200)], patches: [wall(239, 239, 300, 300)])
+  start = storeroom([rack(200, 200)], patches: [wall(239, 239, 300, 300)])
   expect gap_of(start, turn, margin: 6) == (5, :inner_wall)
     and gap_of(start, turn, margin: 5) is none
 }

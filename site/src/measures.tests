@@ -2,11 +2,11 @@
 import random { Rng }
 import test_tabs { BrowserTab, css }
 import ./cabinet { Length }
-import ./fixtures { measured, store }
 import ./examples { Example }
 import ./floor { Door }
 import ./geometry { Rect }
 import ./page_helpers { enter, open_room, reason, saved_job, saved_plan, show_plan, steps_to_do }
+import ./sample_rooms { measured, storeroom }
 
 with test_tabs
 
@@ -28,7 +28,7 @@ fn type_patch(tab: BrowserTab, tool: Str, width: Int, depth: Int, left: Int, top
 }
 
 fn by_typed_door(size: Length, opening: Int) -> BrowserTab {
-  tab = open_room(store([measured("A", size, size, 300, (250, 110))]))
+  tab = open_room(storeroom([measured("A", size, size, 300, (250, 110))]))
   tab.click("Draw")
   type_room(tab, 403, 297, opening, 103)
   show_plan(tab)
@@ -50,7 +50,9 @@ test "the door is blamed if a cabinet is wider, or is once its size is made even
 }
 
 fn between_typed_walls(width: Length) -> BrowserTab {
-  tab = open_room(store([measured("A", width, 76, 300, (168, 12))], door_at: 150, door_width: 120))
+  tab = open_room(
+    storeroom([measured("A", width, 76, 300, (168, 12))], door_at: 150, door_width: 120)
+  )
   tab.click("Draw")
   type_patch(tab, "Wall", 103, 33, 0, 150)
   type_patch(tab, "Wall", 233, 33, 167, 150)

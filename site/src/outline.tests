@@ -1,6 +1,6 @@
-import ./fixtures { at, rack, step, store }
+import ./sample_rooms { at, rack, step, storeroom }
 
-const start = store([rack(150, 100, weight: 500), rack(50, 300), rack(300, 300)])
+const start = storeroom([rack(150, 100, weight: 500), rack(50, 300), rack(300, 300)])
 const nudge = step(0, at(150, 100), at(100, 100))
 const aside = step(1, at(50, 300), at(200, 300))
 const line_up = step(0, at(100, 100), at(50, 100))

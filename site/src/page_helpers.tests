@@ -1,26 +1,9 @@
 // What the page tests share.
 import json
 import test_tabs { BrowserTab, css, open_blank_tab, wait }
-import ./cabinet { Cabinet }
-import ./fixtures { rack, store, wall }
 import ./job { Job }
 import ./plan { Plan }
 import ./room { Room }
-
-// A corridor with one alcove. The only plan is to push the tape drive into the alcove, take the
-// PDP-11 out, and push the tape drive back. They need 3 helpers and 2.
-pub fn corridor() -> Room {
-  cabinets: List<Cabinet> = [
-    Cabinet { ..rack(30, 40, weight: 350), name: "PDP-11" },
-    Cabinet { ..rack(30, 200, weight: 150), name: "Tape drive", has_wheels: false },
-  ]
-  store(
-    cabinets,
-    patches: [wall(60, 0, 120, 160), wall(60, 240, 120, 400)],
-    width: 120,
-    door_width: 60,
-  )
-}
 
 pub fn store_text(tab: BrowserTab, saved: Str) { tab.store(:local, "storeroom", saved) }
 

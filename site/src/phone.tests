@@ -1,7 +1,8 @@
 import test_tabs { BrowserTab, css, open_blank_tab, wait }
-import ./page_helpers { corridor, drawn_at, let_it_search, open_room, saved_job, store_job }
 import ./job
+import ./page_helpers { drawn_at, let_it_search, open_room, saved_job, store_job }
 import ./room { Room }
+import ./sample_rooms { corridor }
 
 with test_tabs
 

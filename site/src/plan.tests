@@ -1,6 +1,6 @@
-import ./fixtures { at, rack, step, store }
+import ./sample_rooms { at, rack, step, storeroom }
 
-const packed = store([rack(50, 100), rack(50, 300)])
+const packed = storeroom([rack(50, 100), rack(50, 300)])
 const aside = step(1, at(50, 300), at(200, 300))
 const out = step(0, at(50, 100), at(50, 460))
 

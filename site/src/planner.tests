@@ -1,6 +1,9 @@
 import ./cabinet { Cabinet }
 import ./floor { Patch }
-import ./fixtures { at, laden, packed, partitioned, rack, step, store, strewn, wall }
+import ./sample_rooms {
+  at, corridor, into_alcove, laden, out_of_corridor, packed, partitioned, rack, step, storeroom,
+  strewn, wall,
+}
 
 const effort = 600_000
 
@@ -12,40 +15,31 @@ fn planned(request: Request) -> Plan? {
   checked
 }
 
-// The second cabinet has to go into the alcove, and come back.
-const corridor = store(
-  [rack(30, 40), rack(30, 200, weight: 500)],
-  patches: [wall(60, 0, 120, 160), wall(60, 240, 120, 400)],
-  width: 120,
-  door_width: 60,
-)
-
-const aside = step(1, at(30, 200), at(90, 200))
-const out = step(0, at(30, 40), at(30, 460))
-
 test "a way is cleared, the cabinet leaves, and the other is put back" {
-  expect planned(Request { room: corridor, crew: Crew {} })?.steps
-    == some([aside, out, aside.reversed()])
+  expect planned(Request { room: corridor(), crew: Crew {} })?.steps
+    == some([into_alcove, out_of_corridor, into_alcove.reversed()])
 }
 
 test "a replan carries on from the steps that were done" {
-  request = Request { room: corridor.after(aside), crew: Crew {}, done: [aside] }
-  expect planned(request)?.steps == some([out, aside.reversed()])
+  request = Request { room: corridor().after(into_alcove), crew: Crew {}, done: [into_alcove] }
+  expect planned(request)?.steps == some([out_of_corridor, into_alcove.reversed()])
 }
 
 test "a cabinet that's now too heavy, or pinned, is left where it was parked" {
-  var parked = corridor.after(aside)
-  expect planned(Request { room: parked, crew: Crew { helpers: 2 }, done: [aside] })?.steps
-    == some([out])
+  var parked = corridor().after(into_alcove)
+  expect planned(Request { room: parked, crew: Crew { helpers: 2 }, done: [into_alcove] })?.steps
+    == some([out_of_corridor])
   parked.cabinets[1].is_pinned = true
-  expect planned(Request { room: parked, crew: Crew {}, done: [aside] })?.steps == some([out])
+  expect planned(Request { room: parked, crew: Crew {}, done: [into_alcove] })?.steps
+    == some([out_of_corridor])
 }
 
 test "with nothing wanted, everything goes back, even with no steps to retrace" {
   halfway = step(0, at(30, 40), at(30, 300))
-  muddle = Room { ..corridor.after(aside).after(halfway), wanted: none }
-  back = some([halfway.reversed(), aside.reversed()])
-  expect planned(Request { room: muddle, crew: Crew {}, done: [aside, halfway] })?.steps == back
+  muddle = Room { ..corridor().after(into_alcove).after(halfway), wanted: none }
+  back = some([halfway.reversed(), into_alcove.reversed()])
+  expect planned(Request { room: muddle, crew: Crew {}, done: [into_alcove, halfway] })?.steps
+    == back
   expect planned(Request { room: muddle, crew: Crew {} })?.end().strays() == some([])
 }
 
@@ -54,14 +48,14 @@ test "the cabinet that lives at the back of a bay goes home before the one at th
     Cabinet { ..rack(30, 120), pose: at(200, 300) },
     Cabinet { ..rack(30, 40), pose: at(300, 300) },
   )
-  bay = Room { ..store([front, back], patches: [wall(60, 0, 400, 160)]), wanted: none }
+  bay = Room { ..storeroom([front, back], patches: [wall(60, 0, 400, 160)]), wanted: none }
   found =
     planned(Request { room: bay, crew: Crew {} }) else panic("there's always a plan to go back")
   expect others_moved(bay, found.steps) == [1, 0] and found.end().strays() == []
 }
 
 test "the last plan stays if it's as good, and goes if it's longer or no longer allowed" {
-  open_floor = store([rack(200, 100)])
+  open_floor = storeroom([rack(200, 100)])
   direct: List<Step> = [step(0, at(200, 100), at(30, 100)), step(0, at(30, 100), at(30, 460))]
   dawdling = [step(0, at(200, 100), at(300, 100)), step(0, at(300, 100), at(200, 100))] + direct
   expect planned(Request { room: open_floor, crew: Crew {}, ahead: direct })?.steps == some(direct)
@@ -69,31 +63,34 @@ test "the last plan stays if it's as good, and goes if it's longer or no longer 
   expect planned(Request { room: open_floor, crew: Crew { helpers: 0 }, ahead: direct }) is none
 }
 
-test "a plan that left a cabinet out is finished when the helper is back, even if no new way is found" {
-  // The third cabinet still has to be moved aside, and a search with no effort won't find how.
-  var start = copy corridor
+// A third cabinet has to go into the alcove too, and a search with no effort won't find how.
+fn with_two_in_the_way() -> Room {
+  var start = corridor()
   start.floor.patches[1] = wall(60, 320, 120, 400)
   start.cabinets.push(rack(30, 280))
+  start
+}
+
+test "a plan that left a cabinet out is finished when the helper is back, even if no new way is found" {
+  start = with_two_in_the_way()
   next = step(2, at(30, 280), at(90, 280))
-  parked = start.after(aside)
-  request = Request { room: parked, crew: Crew {}, done: [aside], effort: 0 }
+  parked = start.after(into_alcove)
+  request = Request { room: parked, crew: Crew {}, done: [into_alcove], effort: 0 }
   expect best_steps(request) is none
 
-  steps = best_steps(Request { ..request, ahead: [next, out, next.reversed()] }) else []
+  steps = best_steps(Request { ..request, ahead: [next, out_of_corridor, next.reversed()] }) else []
   end = Plan.checked(parked, Crew {}, steps).end()
   expect end.is_wanted_out() and end.strays() == []
 }
 
 test "after a correction, the last plan is taken up again if no new way is found" {
-  var start = copy corridor
-  start.floor.patches[1] = wall(60, 320, 120, 400)
-  start.cabinets.push(rack(30, 280))
+  start = with_two_in_the_way()
   (next, slip) = (step(2, at(30, 280), at(90, 280)), step(1, at(90, 200), at(85, 200)))
   request = Request {
-    room: start.after(aside).after(slip),
+    room: start.after(into_alcove).after(slip),
     crew: Crew {},
-    earlier: moves.as_moves([aside]) + moves.as_moves([slip], is_correction: true),
-    ahead: [next, out, next.reversed(), aside.reversed()],
+    earlier: moves.as_moves([into_alcove]) + moves.as_moves([slip], is_correction: true),
+    ahead: [next, out_of_corridor, next.reversed(), into_alcove.reversed()],
     effort: 0,
   }
 
@@ -142,7 +139,7 @@ test "a cabinet is parked the margin clear of the way, and on the side where tha
   west: List<Patch> = [wall(0, 0, 100, 160), wall(0, 240, 100, 400)]
   east = [wall(190, 0, 340, 150), wall(190, 250, 340, 400)]
   cabinets = [rack(140, 50, width: 70), rack(130, 200)]
-  start = store(cabinets, patches: west + east, width: 340, door_at: 100)
+  start = storeroom(cabinets, patches: west + east, width: 340, door_at: 100)
   careless = planned(Request { room: start, crew: Crew {} }) else panic("it has a plan")
   careful =
     planned(Request { room: Room { ..start, margin: 5 }, crew: Crew {} }) else panic("so has it")
@@ -160,7 +157,7 @@ test "no cabinet is moved for the margin, however many tight steps that would av
 
   patches.push(wall(200, 40, 210, 250))
   cabinets = [rack(100, 20, width: 40, depth: 40), rack(250, 150, width: 70)]
-  start = Room { ..store(cabinets, patches: patches, width: 290, depth: 500), margin: 5 }
+  start = Room { ..storeroom(cabinets, patches: patches, width: 290, depth: 500), margin: 5 }
   detour = planned(Request { room: Room { ..start, cabinets: cabinets[..1] }, crew: Crew {} })
   found = planned(Request { room: start, crew: Crew {} }) else panic("it has a plan")
   expect others_moved(start, found.steps) == [] and tight_in(found) >= 10
@@ -192,16 +189,16 @@ fn offer_for(start: Room, helpers: Helpers) -> (Int, Gain)? {
 test "more helpers are suggested only if they'd do better" {
   // One gate has two light cabinets in it, and the other has one that takes 4 helpers.
   cabinets = [rack(50, 40), rack(40, 150), rack(40, 230), rack(260, 190, weight: 700)]
-  gates = store(cabinets, patches: [wall(80, 110, 220, 270)], width: 300)
+  gates = storeroom(cabinets, patches: [wall(80, 110, 220, 270)], width: 300)
   expect offer_for(gates, 1) == (4, :fewer_moved(1))
   expect offer_for(gates, 4) is none
-  expect offer_for(corridor, 0) == (3, :a_way_out)
-  expect offer_for(corridor.after(aside), 1) == (3, :more_put_back)
+  expect offer_for(corridor(), 0) == (3, :a_way_out)
+  expect offer_for(corridor().after(into_alcove), 2) == (3, :more_put_back)
 }
 
 test "six helpers are suggested for a cabinet that takes six, though others take fewer" {
   bystanders = List.filled_by(4, i => rack(300, 50 + 90 * i, weight: 300 + 200 * i))
-  expect offer_for(store([rack(50, 40, weight: 1100)] + bystanders), 1) == (6, :a_way_out)
+  expect offer_for(storeroom([rack(50, 40, weight: 1100)] + bystanders), 1) == (6, :a_way_out)
 }
 
 type Hands = Int where 1 <= it <= max_helpers
@@ -214,11 +211,11 @@ test "the fewest helpers who can get it out are suggested, whatever else is in t
   set_time_limit(120s)
 
   // The others are walled off from the corridor, and need never move.
-  var start = copy corridor
+  var start = corridor()
   start.floor.width = 300
   start.floor.patches.push(wall(120, 0, 130, 400))
   start.cabinets[0].weight = 200 * wanted_takes
-  start.cabinets[1].weight = 200 * blocker_takes
+  (start.cabinets[1].weight, start.cabinets[1].has_wheels) = (200 * blocker_takes, true)
   for i, takes in others_take {
     start.cabinets.push(rack(170 + 80 * (i % 2), 50 + 90 * (i / 2), weight: 200 * takes))
   }
@@ -228,7 +225,7 @@ test "the fewest helpers who can get it out are suggested, whatever else is in t
 
 test "a parked cabinet whose home is now outside the room stays in the room" {
   lost = Cabinet { ..rack(600, 100), pose: at(200, 200) }
-  shrunk = Room { ..store([lost]), wanted: none }
+  shrunk = Room { ..storeroom([lost]), wanted: none }
   expect planned(Request { room: shrunk, crew: Crew {} })?.steps == some([])
 }
 

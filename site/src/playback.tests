@@ -1,7 +1,7 @@
 import test_tabs { css, wait }
-import ./fixtures { rack, store }
-import ./page_helpers { box, corridor, drawn_at, let_it_search, open_room, store_job }
 import ./job
+import ./page_helpers { box, drawn_at, let_it_search, open_room, store_job }
+import ./sample_rooms { corridor, rack, storeroom }
 import ./sketch
 
 with test_tabs
@@ -72,7 +72,7 @@ test "a replan in the middle of playing goes back to how things stand" {
 }
 
 test "a turn shows its circle, and turns the way that it says" {
-  tab = open_room(store([rack(100, 100, width: 120, depth: 50)], door_at: 70, door_width: 60))
+  tab = open_room(storeroom([rack(100, 100, width: 120, depth: 50)], door_at: 70, door_width: 60))
   expect caption(tab)[1] == "Rack: Turn a quarter clockwise"
   expect tab.attribute(css(".swept"), "r") == "65"
   expect tab.attribute(css(".arrow"), "transform") == "translate(100 100) scale(1 1)"
@@ -86,13 +86,13 @@ test "a turn shows its circle, and turns the way that it says" {
 }
 
 test "the arrow and the trail follow the step that's shown" {
-  tab = open_room(store([rack(200, 200), rack(50, 50)]))
+  tab = open_room(storeroom([rack(200, 200), rack(50, 50)]))
   expect tab.attribute(css(".trail"), "points") == "200,200 70,200 70,460"
   expect tab.attribute(css(".arrow"), "transform") == "translate(200 200) rotate(180)"
   tab.type("Steps to look ahead", "1")
   expect tab.attribute(css(".trail"), "points") == "70,200 70,460"
 
-  by_north_door = sketch.with_door(store([rack(50, 100)]), :north, 0, 100)
+  by_north_door = sketch.with_door(storeroom([rack(50, 100)]), :north, 0, 100)
   store_job(tab, job.Job(by_north_door))
   let_it_search()
   expect caption(tab)[1] == "Rack: Roll north, out through the door"

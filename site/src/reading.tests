@@ -1,6 +1,6 @@
 import test_tabs { css }
-import ./fixtures { packed, rack, store }
 import ./page_helpers { open_room, saved_plan, steps_to_do }
+import ./sample_rooms { packed, rack, storeroom }
 
 test motion_in {
   "Roll 120 cm east"                            => some(:push(120, :east))
@@ -12,7 +12,7 @@ test motion_in {
 
 // The long cabinet has to be turned to get past the door's posts.
 const needs_a_turn =
-  store([rack(200, 100, width: 120, depth: 50), rack(100, 360)], door_at: 70, door_width: 60)
+  storeroom([rack(200, 100, width: 120, depth: 50), rack(100, 360)], door_at: 70, door_width: 60)
 
 // No claim covers a view, so this checks that the right words get to the screen.
 test "a volunteer who only reads the page leaves each cabinet where the plan has it"

@@ -1,11 +1,11 @@
 // Replanning during a long job, as the page does it.
 import test_tabs { BrowserTab, css }
 import ./examples { Example }
-import ./fixtures { in_rows }
 import ./page_helpers {
   figures, headline, let_it_search, movers, numbers, open_room, pick, reason, saved_plan, show_plan,
   steps_to_do, ticked, use_menu,
 }
+import ./sample_rooms { in_rows }
 
 with test_tabs
 

@@ -1,8 +1,8 @@
 import ./cabinet { Crew }
-import ./fixtures { at, cramped, laden, rack, step, store, strewn, uneven, wall, weak }
 import ./margin
 import ./model
 import ./plan { Plan }
+import ./sample_rooms { at, cramped, laden, rack, step, storeroom, strewn, uneven, wall, weak }
 
 fn way_out(start: Room) -> List<Step>? {
   var meter = Meter {}
@@ -10,17 +10,17 @@ fn way_out(start: Room) -> List<Step>? {
 }
 
 test "a cabinet that's in line with the door leaves in one push" {
-  expect way_out(store([rack(50, 100)])) == some([step(0, at(50, 100), at(50, 460))])
+  expect way_out(storeroom([rack(50, 100)])) == some([step(0, at(50, 100), at(50, 460))])
 }
 
 test "a wide cabinet is turned to fit the door" {
-  steps = way_out(store([rack(200, 200, width: 120)])) else panic("there's a way out")
+  steps = way_out(storeroom([rack(200, 200, width: 120)])) else panic("there's a way out")
   expect steps.size == 3 and steps.count(it => it.is_turn()) == 1
 }
 
 test "there's no route if it has no room to turn" {
-  expect way_out(store([rack(70, 200, width: 120)], width: 140)) is none
-  expect way_out(store([rack(70, 200, width: 120)], width: 160)) is not none
+  expect way_out(storeroom([rack(70, 200, width: 120)], width: 140)) is none
+  expect way_out(storeroom([rack(70, 200, width: 120)], width: 160)) is not none
 }
 
 test "a cabinet turns at the one spot where its circle is clear, and not if there's none" {
@@ -32,7 +32,7 @@ test "a cabinet turns at the one spot where its circle is clear, and not if ther
     wall(0, 0, 200, 7),
     wall(0, 137, 200, 200),
   ]
-  start = store([rack(60, 70, width: 50, depth: 120)], patches: patches, width: 200, depth: 200)
+  start = storeroom([rack(60, 70, width: 50, depth: 120)], patches: patches, width: 200, depth: 200)
   var meter = Meter {}
   steps = open(start, 0, :at(at(65, 50, is_turned: true)), edit meter) else []
   expect steps.first_where(it => it.is_turn())?.from == turns_at
@@ -42,20 +42,21 @@ test "a cabinet turns at the far end of a room whose size is off the grid, if it
   // Its corners are 65 cm from its centre.
   (size, can_turn) = each((137, true), (136, false))
   patches = [wall(0, 0, 7, 100), wall(0, 0, 100, 7)]
-  start = store([rack(60, 70, width: 50, depth: 120)], patches: patches, width: size, depth: size)
+  start =
+    storeroom([rack(60, 70, width: 50, depth: 120)], patches: patches, width: size, depth: size)
   var meter = Meter {}
   expect (open(start, 0, :at(at(70, 50, is_turned: true)), edit meter) is not none) == can_turn
 }
 
 test "a route goes round weak floor, and a cabinet that stands on it stays put" {
-  expect way_out(store([rack(50, 100)], patches: [weak(0, 200, 340, 250, 100)]))?.size == 4
-  expect way_out(store([rack(50, 100)], patches: [weak(0, 200, 350, 250, 100)])) is none
-  expect way_out(store([rack(50, 100)], patches: [weak(40, 90, 50, 100, 100)])) is none
+  expect way_out(storeroom([rack(50, 100)], patches: [weak(0, 200, 340, 250, 100)]))?.size == 4
+  expect way_out(storeroom([rack(50, 100)], patches: [weak(0, 200, 350, 250, 100)])) is none
+  expect way_out(storeroom([rack(50, 100)], patches: [weak(40, 90, 50, 100, 100)])) is none
 }
 
 test "a route goes through the cabinet with the lower toll" {
   cabinets = [rack(150, 50), rack(50, 200, width: 100), rack(250, 200, width: 100)]
-  gates = store(cabinets, patches: [wall(100, 150, 200, 250)], width: 300)
+  gates = storeroom(cabinets, patches: [wall(100, 150, 200, 250)], width: 300)
   var meter = Meter {}
   expect way_out(gates) is none
   for (west, east, column) in [(5000, 9000, 70), (9000, 5000, 230)] {
@@ -88,14 +89,14 @@ test "a cabinet doesn't stop where nobody could get at it" {
     wall(230, 170, 300, 250),
   ]
   small = rack(115, 50, width: 30, depth: 30)
-  start = store([small], patches: patches, width: 400, door_at: 200, door_width: 40)
+  start = storeroom([small], patches: patches, width: 400, door_at: 200, door_width: 40)
   expect way_out(start)?.size == 3
   steps = way_out(Room { ..start, person: 40 }) else panic("there's a way round")
   expect steps.size == 4 and steps[0].to.x > 300
 }
 
 test "a cabinet that nobody can walk up to has no route, unless it needn't move" {
-  start = Room { ..store([rack(50, 100)], door_width: 60), person: 61 }
+  start = Room { ..storeroom([rack(50, 100)], door_width: 60), person: 61 }
   var meter = Meter {}
   expect way_out(start) is none and open(start, 0, :at(at(50, 100)), edit meter) == some([])
 }
@@ -131,7 +132,7 @@ test "a tight step is avoided for two more steps, however long they are, but not
   // through takes two, or one if the cabinet starts in line.
   (x, steps_and_tight) = each((170, (4, 0)), (70, (1, 1)))
   patches = [wall(0, 200, 40, 220), wall(100, 200, 700, 220)]
-  start = Room { ..store([rack(x, 60)], patches: patches, width: 800, door_at: 20), margin: 5 }
+  start = Room { ..storeroom([rack(x, 60)], patches: patches, width: 800, door_at: 20), margin: 5 }
   steps = way_out(start) else []
   expect (steps.size, tight_steps(start, steps)) == steps_and_tight
 }

@@ -1,7 +1,7 @@
-import ./fixtures { at, rack, step, store, strewn, wall }
+import ./sample_rooms { at, rack, step, storeroom, strewn, wall }
 
 const start =
-  store([rack(50, 100), rack(200, 200), rack(300, 300)], patches: [wall(180, 180, 280, 200)])
+  storeroom([rack(50, 100), rack(200, 200), rack(300, 300)], patches: [wall(180, 180, 280, 200)])
 
 const departed = start.after(step(0, at(50, 100), at(50, 460)))
 
@@ -36,7 +36,7 @@ test "a cabinet that's off the grid is nudged only once it has grown into the wa
 }
 
 test "a cabinet that's as wide as the room is drawn inside it" {
-  narrow = store([rack(50, 100)], width: 110)
+  narrow = storeroom([rack(50, 100)], width: 110)
   expect with_cabinet(narrow, 0, Cabinet { ..narrow.cabinets[0], width: 110 }).clashes() == []
 }
 
@@ -64,7 +64,7 @@ test "the door goes to the nearest wall, and stays within it" {
 }
 
 test "a measured door is nudged along its wall without snapping, and isn't carried to a short one" {
-  narrow = store([rack(50, 100)], depth: 105, door_at: 103, door_width: 106)
+  narrow = storeroom([rack(50, 100)], depth: 105, door_at: 103, door_width: 106)
   expect shifted(narrow, :door, 0, 10) == narrow
   expect shifted(narrow, :door, 10, 0).floor.door == Door { side: :south, start: 113, width: 106 }
   expect with_door_near(narrow, 395, 50) == narrow
@@ -88,7 +88,7 @@ test "a room of any size holds all that was in it" (width: Span, depth: Span, se
 }
 
 test "new cabinets fill the free floor, each with its own name, up to the limit" {
-  var filling = store([rack(50, 100)], width: 700, depth: 800)
+  var filling = storeroom([rack(50, 100)], width: 700, depth: 800)
   while with_new_cabinet(filling, free_spot(filling, 60, 80)) is some((fuller, _)) {
     filling = fuller
   }

@@ -1,30 +1,32 @@
 import ./cabinet { Cabinet }
-import ./fixtures { cramped, laden, rack, store, wall, weak }
 import ./floor { Patch }
 import ./model
+import ./sample_rooms { cramped, laden, rack, storeroom, wall, weak }
 
 const crew = Crew {}
 
 test "a cabinet that can be moved is no snag" {
-  expect find(store([rack(50, 40), rack(50, 200)], width: 100), crew) is none
-  expect find(Room { ..store([rack(50, 40)]), wanted: none }, crew) is none
+  expect find(storeroom([rack(50, 40), rack(50, 200)], width: 100), crew) is none
+  expect find(Room { ..storeroom([rack(50, 40)]), wanted: none }, crew) is none
 }
 
 test "the drawing has to make sense first" {
   cabinets = [rack(50, 40), rack(200, 200), rack(250, 200), rack(380, 40), rack(200, 40)]
-  expect find(store(cabinets, patches: [wall(220, 0, 240, 20)]), crew) == :clashes([1, 2, 3, 4])
+  expect find(storeroom(cabinets, patches: [wall(220, 0, 240, 20)]), crew) == :clashes([1, 2, 3, 4])
 }
 
 test "the wanted cabinet may be the trouble" {
-  expect find(store([Cabinet { ..rack(50, 40), is_pinned: true }]), crew) == :pinned
-  expect find(store([rack(50, 40, weight: 601)]), crew) == :too_heavy(4)
-  expect find(store([rack(50, 40)], patches: [weak(0, 0, 30, 30, 199)]), crew) == :weak_underfoot(0)
-  expect find(store([rack(50, 40)], door_width: 50), crew) == :narrow_door
+  expect find(storeroom([Cabinet { ..rack(50, 40), is_pinned: true }]), crew) == :pinned
+  expect find(storeroom([rack(50, 40, weight: 601)]), crew) == :too_heavy(4)
+  expect find(storeroom([rack(50, 40)], patches: [weak(0, 0, 30, 30, 199)]), crew)
+    == :weak_underfoot(0)
+  expect find(storeroom([rack(50, 40)], door_width: 50), crew) == :narrow_door
 }
 
 test "walls are told from weak floor" {
-  expect find(store([rack(50, 40)], patches: [wall(0, 200, 350, 210)]), crew) == :walls
-  expect find(store([rack(50, 40)], patches: [weak(0, 200, 350, 210, 199)]), crew) == :weak_floor
+  expect find(storeroom([rack(50, 40)], patches: [wall(0, 200, 350, 210)]), crew) == :walls
+  expect find(storeroom([rack(50, 40)], patches: [weak(0, 200, 350, 210, 199)]), crew)
+    == :weak_floor
 }
 
 test "only the cabinets that can't be moved are blamed" {
@@ -34,9 +36,9 @@ test "only the cabinets that can't be moved are blamed" {
     rack(50, 220),
     rack(50, 310, weight: 700),
   ]
-  expect find(store(cabinets, width: 100), crew) == :held_by([1, 3])
-  expect find(store(cabinets, width: 100), Crew { helpers: 4 }) == :held_by([1])
-  expect find(store(cabinets, width: 200, door_at: 100), crew) is none
+  expect find(storeroom(cabinets, width: 100), crew) == :held_by([1, 3])
+  expect find(storeroom(cabinets, width: 100), Crew { helpers: 4 }) == :held_by([1])
+  expect find(storeroom(cabinets, width: 200, door_at: 100), crew) is none
 }
 
 test "a cabinet that can't be moved isn't blamed if there's a way round it, however long" {
@@ -50,13 +52,13 @@ test "a cabinet that can't be moved isn't blamed if there's a way round it, howe
 
   stuck = Cabinet { ..rack(20, 1000, width: 30, depth: 30), is_pinned: true }
   cabinets = [rack(20, 20, width: 30, depth: 30), stuck]
-  winding = store(cabinets, patches: patches, width: 2000, depth: 2000)
+  winding = storeroom(cabinets, patches: patches, width: 2000, depth: 2000)
   expect model.can_leave(winding) and find(winding, crew) is none
 }
 
 test "only the load that can't be moved off weak floor is blamed" {
   cabinets = [rack(50, 40), rack(200, 200, weight: 700), rack(300, 200)]
-  strip = store(cabinets, patches: [weak(0, 150, 400, 250, 900)])
+  strip = storeroom(cabinets, patches: [weak(0, 150, 400, 250, 900)])
   expect find(strip, crew) is none
   var weaker = copy strip
   weaker.floor.patches = [weak(0, 150, 400, 250, 899)]

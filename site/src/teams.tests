@@ -1,7 +1,7 @@
 import random
 import ./cabinet { Cabinet, Helpers }
-import ./fixtures { at, laden, rack, step, store, strewn, wall, weak }
 import ./margin
+import ./sample_rooms { at, laden, rack, step, storeroom, strewn, wall, weak }
 
 fn partners_in(start: Room, steps: [Step], helpers: Helpers = 6) -> List<Int?> {
   checked = Plan.checked(start, Crew { helpers }, steps)
@@ -24,7 +24,7 @@ fn turn(start: Room, index: Size) -> Step {
 }
 
 test "steps are paired from the top, each once, and one that can't be is passed over" {
-  row = store([rack(40, 40), rack(120, 40), rack(200, 40), rack(280, 40, weight: 201)])
+  row = storeroom([rack(40, 40), rack(120, 40), rack(200, 40), rack(280, 40, weight: 201)])
   [a, b, c, d] = List.filled_by(4, i => push(row, i, south: 100)) else panic("there are four")
   expect partners_in(row, []) == [] and partners_in(row, [a]) == [none]
   expect partners_in(row, [a, b, c]) == [some(1), some(0), none]
@@ -36,19 +36,19 @@ test "steps are paired from the top, each once, and one that can't be is passed 
 
 test "a cabinet with no wheels counts all of those who drag it" {
   (helpers, is_pair) = each((4, true), (3, false))
-  row = store([rack(40, 40), Cabinet { ..rack(120, 40), has_wheels: false }])
+  row = storeroom([rack(40, 40), Cabinet { ..rack(120, 40), has_wheels: false }])
   steps = [push(row, 0, south: 100), push(row, 1, south: 100)]
   expect (partners_in(row, steps, helpers: helpers)[0] == 1) == is_pair
 }
 
 test "a push isn't paired with one that clears its way" {
-  start = store([rack(50, 200), rack(50, 50)])
+  start = storeroom([rack(50, 200), rack(50, 50)])
   expect not are_paired(start, push(start, 0, east: 100), push(start, 1, south: 300))
 }
 
 test "pushes whose ways cross aren't paired, even if either could go first, but they may touch" {
   (south, is_pair) = each((300, false), (71, false), (70, true))
-  start = store([rack(50, 200), rack(200, 50)])
+  start = storeroom([rack(50, 200), rack(200, 50)])
   (across, down) = (push(start, 0, east: 300), push(start, 1, south: south))
   expect are_paired(start, across, down) == is_pair
   expect are_paired(start.after(across).after(down), down.reversed(), across.reversed()) == is_pair
@@ -58,7 +58,7 @@ test "a turn keeps its whole circle from a push, but not the corners round that"
   // The circle's radius is 50, and the push starts with a corner 30 west and 40 north of its
   // centre.
   (x, is_pair) = each((140, true), (141, false))
-  start = store([rack(200, 200), rack(x, 120)])
+  start = storeroom([rack(200, 200), rack(x, 120)])
   (away, round) = (push(start, 1, east: -100), turn(start, 0))
   expect are_paired(start, away, round) == is_pair
   expect are_paired(start.after(away).after(round), round.reversed(), away.reversed()) == is_pair
@@ -66,20 +66,20 @@ test "a turn keeps its whole circle from a push, but not the corners round that"
 
 test "two turns are paired unless their circles overlap" {
   (x, is_pair) = each((200, true), (199, false))
-  start = store([rack(100, 200), rack(x, 200)])
+  start = storeroom([rack(100, 200), rack(x, 200)])
   expect are_paired(start, turn(start, 0), turn(start, 1)) == is_pair
 }
 
 test "a weak spot that both cross has to bear both, and whatever stands on it" {
   (limit, is_pair) = each((550, true), (549, false))
   cabinets = [rack(50, 50), rack(150, 50, weight: 250), rack(300, 200, weight: 100)]
-  start = store(cabinets, patches: [weak(0, 190, 400, 210, limit)])
+  start = storeroom(cabinets, patches: [weak(0, 190, 400, 210, limit)])
   expect are_paired(start, push(start, 0, south: 300), push(start, 1, south: 300)) == is_pair
 }
 
 test "a cabinet that starts on a weak spot counts once, and holds up one that needs it off" {
   (limit, is_pair) = each((400, true), (399, false))
-  start = store([rack(50, 200), rack(150, 50)], patches: [weak(0, 190, 400, 210, limit)])
+  start = storeroom([rack(50, 200), rack(150, 50)], patches: [weak(0, 190, 400, 210, limit)])
   (off, onto) = (push(start, 0, south: 100), push(start, 1, south: 150))
   expect are_paired(start, off, onto) == is_pair
   expect are_paired(start.after(off).after(onto), onto.reversed(), off.reversed()) == is_pair
@@ -87,7 +87,7 @@ test "a cabinet that starts on a weak spot counts once, and holds up one that ne
 
 test "each may cross a weak spot of its own" {
   patches = [weak(0, 190, 100, 210, 200), weak(100, 190, 400, 210, 200)]
-  start = store([rack(50, 50), rack(150, 50)], patches: patches)
+  start = storeroom([rack(50, 50), rack(150, 50)], patches: patches)
   expect are_paired(start, push(start, 0, south: 300), push(start, 1, south: 300))
 }
 
@@ -95,7 +95,7 @@ fn with_margin(start: Room) -> Room { Room { ..start, margin: 5 } }
 
 test "a push may pass the other's way by just the margin, or by less if that's only ahead of it" {
   (south, is_pair) = each((65, true), (66, false))
-  start = with_margin(store([rack(50, 200), rack(200, 50)]))
+  start = with_margin(storeroom([rack(50, 200), rack(200, 50)]))
   (across, down) = (push(start, 0, east: 300), push(start, 1, south: south))
   expect are_paired(start, across, down) == is_pair
   expect are_paired(start, push(start, 0, east: 80), push(start, 1, south: 70))
@@ -103,27 +103,30 @@ test "a push may pass the other's way by just the margin, or by less if that's o
 
 test "a tight step may pass the other's way by as little as its mark says" {
   (south, is_pair) = each((68, true), (69, false))
-  start = with_margin(store([rack(50, 200), rack(200, 50)], patches: [wall(0, 242, 400, 250)]))
+  start = with_margin(storeroom([rack(50, 200), rack(200, 50)], patches: [wall(0, 242, 400, 250)]))
   expect are_paired(start, push(start, 0, east: 300), push(start, 1, south: south)) == is_pair
 }
 
 test "two turns have to be the margin apart" {
   (x, is_pair) = each((205, true), (204, false))
-  start = with_margin(store([rack(100, 200), rack(x, 200)]))
+  start = with_margin(storeroom([rack(100, 200), rack(x, 200)]))
   expect are_paired(start, turn(start, 0), turn(start, 1)) == is_pair
 }
 
 test "a push keeps the margin from floor that's too weak for it while the other is crossing" {
   (left, limit, is_pair) = each((84, 399, false), (85, 399, true), (84, 400, true))
-  start =
-    with_margin(store([rack(50, 50), rack(250, 50)], patches: [weak(left, 190, 400, 210, limit)]))
+  start = with_margin(storeroom([rack(50, 50), rack(250, 50)], patches: [
+    weak(left, 190, 400, 210, limit),
+  ]))
   expect are_paired(start, push(start, 0, south: 300), push(start, 1, south: 300)) == is_pair
 }
 
 fn with_people(start: Room) -> Room { Room { ..start, person: 40 } }
 
 // A wall runs south down the middle, and people get to the east half by the gap at its end.
-fn halved(cabinets: List<Cabinet>) -> Room { store(cabinets, patches: [wall(200, 0, 220, 320)]) }
+fn halved(cabinets: List<Cabinet>) -> Room {
+  storeroom(cabinets, patches: [wall(200, 0, 220, 320)])
+}
 
 test "a step isn't paired with one that lets people get to it, or that shuts them out after" {
   start = halved([rack(210, 360), rack(300, 100)])
@@ -135,21 +138,21 @@ test "a step isn't paired with one that lets people get to it, or that shuts the
 }
 
 test "nor with one that shuts people out only partway" {
-  start = with_people(store([rack(50, 200), rack(300, 100)], door_width: 100))
+  start = with_people(storeroom([rack(50, 200), rack(300, 100)], door_width: 100))
   (out, inside) = (push(start, 0, south: 260), push(start, 1, south: 50))
   expect not are_paired(start, out, inside) and not are_paired(start, inside, out)
 }
 
 test "a cabinet may leave during another step if a person can pass it in the doorway" {
   (door_width, is_pair) = each((120, true), (119, false))
-  start = with_people(store([rack(50, 200), rack(300, 100)], door_width: door_width))
+  start = with_people(storeroom([rack(50, 200), rack(300, 100)], door_width: door_width))
   (out, inside) = (push(start, 0, south: 260), push(start, 1, south: 50))
   expect are_paired(start, out, inside) == is_pair and are_paired(start, inside, out) == is_pair
 }
 
 test "a push right across the room lets people by, if there's always room ahead or behind" {
   (width, is_pair) = each((139, true), (138, false))
-  start = with_people(store([rack(30, 200), rack(70, 50)], width: width))
+  start = with_people(storeroom([rack(30, 200), rack(70, 50)], width: width))
   expect are_paired(start, push(start, 0, east: width - 60), push(start, 1, east: 9)) == is_pair
 }
 
@@ -157,7 +160,7 @@ test "people have to get to where a step ends, as well as to where it starts" {
   // The second cabinet comes to the mouth of a bay, and the first passes 40 cm in front of that.
   (south, is_pair) = each((20, true), (21, false))
   bay = [wall(0, 0, 170, 200), wall(230, 0, 400, 200)]
-  start = with_people(store([rack(50, 280), rack(200, 140)], patches: bay))
+  start = with_people(storeroom([rack(50, 280), rack(200, 140)], patches: bay))
   (past, down) = (push(start, 0, east: 300), push(start, 1, south: south))
   expect are_paired(start, past, down) == is_pair and are_paired(start, down, past) == is_pair
 }
@@ -167,7 +170,7 @@ test "people have to get past a turn's whole circle, but not the corners round t
   // person there touches the circle 48 east and 14 south of its centre.
   (nearer, is_pair) = each((0, true), (1, false))
   corner = wall(138 - nearer, 254 - nearer, 400, 300)
-  start = with_people(store([rack(50, 200), rack(70, 50)], patches: [corner]))
+  start = with_people(storeroom([rack(50, 200), rack(70, 50)], patches: [corner]))
   expect are_paired(start, turn(start, 0), push(start, 1, east: 9)) == is_pair
 }
 

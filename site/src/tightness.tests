@@ -1,11 +1,11 @@
 // The margin, as the page plans for it and marks the steps that are tight.
 import test_tabs { BrowserTab, css }
 import ./cabinet { Cabinet }
-import ./fixtures { measured, rack, store, wall, weak }
 import ./page_helpers {
-  corridor, enter, figures, let_it_search, mark_in_hand, marks, open_room, saved_job, steps_to_do,
+  enter, figures, let_it_search, mark_in_hand, marks, open_room, saved_job, steps_to_do,
 }
 import ./room { Margin, Room }
+import ./sample_rooms { corridor, measured, rack, storeroom, wall, weak }
 
 with test_tabs
 
@@ -16,7 +16,7 @@ fn set_margin(tab: BrowserTab, cm: Int) {
 
 test "a turn is marked with its gap, and a push that has just the margin isn't" {
   cabinets = [measured("A", 80, 60, 300, (13, 100))]
-  narrow = store(cabinets, width: 106, depth: 300, door_at: 18, door_width: 70)
+  narrow = storeroom(cabinets, width: 106, depth: 300, door_at: 18, door_width: 70)
   tab = open_room(Room { ..narrow, person: 40, margin: 5 })
   expect steps_to_do(tab) == ["Turn a quarter clockwise", "Roll south, out through the door"]
   expect marks(tab, :tight) == ["Tight: 3 cm from the east wall", ""] and figures(tab)[3] == "1"
@@ -43,7 +43,7 @@ test "only steps still to do are marked and counted, each as things will stand b
 
 fn brushing_past(margin: Margin) -> Room {
   cabinets = [measured("A", 60, 76, 300, (170, 20)), measured("B", 60, 60, 120, (230, 200))]
-  Room { ..store(cabinets, door_at: 150, door_width: 120), person: 40, margin }
+  Room { ..storeroom(cabinets, door_at: 150, door_width: 120), person: 40, margin }
 }
 
 fn steps_round(tab: BrowserTab) -> Bool {
@@ -66,7 +66,7 @@ test "a cabinet steps aside for the margin, also when that's set later, and no o
 
 fn by_narrow_door(left: Int, margin: Margin) -> Room {
   cabinets = [measured("A", 76, 76, 300, (left, 100))]
-  Room { ..store(cabinets, door_at: 100, door_width: 84), person: 40, margin }
+  Room { ..storeroom(cabinets, door_at: 100, door_width: 84), person: 40, margin }
 }
 
 test "a cabinet is aimed at the middle of a door that's too narrow for the margin" {
@@ -95,7 +95,7 @@ test "a mark names a cabinet by its name and letter" {
   pinned =
     [rack(38, 200), rack(162, 200)].map(it => Cabinet { ..it, name: "HP 2100", is_pinned: true })
   tab = open_room(Room {
-    ..store([rack(100, 50)] + pinned, width: 200, door_width: 200),
+    ..storeroom([rack(100, 50)] + pinned, width: 200, door_width: 200),
     margin: 5,
   })
 
@@ -105,15 +105,19 @@ test "a mark names a cabinet by its name and letter" {
 test "a mark names weak floor only if that won't bear the cabinet" {
   (limit, mark) = each((299, "Tight: 3 cm from floor that's too weak for it"), (300, ""))
   spots = [weak(0, 150, 159, 250, limit), weak(241, 150, 400, 250, limit)]
-  start =
-    store([measured("A", 76, 76, 300, (162, 20))], patches: spots, door_at: 100, door_width: 200)
+  start = storeroom(
+    [measured("A", 76, 76, 300, (162, 20))],
+    patches: spots,
+    door_at: 100,
+    door_width: 200,
+  )
   tab = open_room(Room { ..start, margin: 5 })
   expect steps_to_do(tab) == ["Roll south, out through the door"] and marks(tab, :tight) == [mark]
 }
 
 test "the margin is saved, and one that's out of range is refused" {
   (typed, kept) = each(("0", 0), ("30", 30), ("31", 5), ("-1", 5), ("2.5", 5))
-  tab = open_room(Room { ..store([rack(50, 100)]), margin: 5 })
+  tab = open_room(Room { ..storeroom([rack(50, 100)]), margin: 5 })
   enter(tab, "Margin (cm)", typed)
   tab.reload()
   expect tab.value("Margin (cm)") == "{kept}" and saved_job(tab)?.room.margin == kept

@@ -1,12 +1,12 @@
 // The steps that two teams can make at once, as the page marks them.
 import test_tabs { BrowserTab, css }
 import ./examples { Example }
-import ./fixtures { measured, store, wall }
 import ./floor { Kg }
 import ./page_helpers {
   click_and_search, figures, mark_in_hand, marks, movers, open_room, saved_job, steps_to_do,
 }
 import ./room { Room }
+import ./sample_rooms { measured, storeroom, wall }
 
 with test_tabs
 
@@ -24,7 +24,7 @@ fn recessed(b: Kg = 120, c: Kg = 120) -> Room {
     wall(180, 410, 260, 510),
     wall(180, 590, 260, 700),
   ]
-  store(cabinets, patches: walls, width: 260, depth: 700, door_at: 100, door_width: 80)
+  storeroom(cabinets, patches: walls, width: 260, depth: 700, door_at: 100, door_width: 80)
 }
 
 fn with_three_in_the_way() -> Room {
@@ -98,7 +98,7 @@ test "looking ahead shows each step's own mark, and changes no mark and nothing 
 }
 
 test "two steps of one cabinet are never a pair" {
-  tab = open_room(store([measured("A", 76, 76, 300, (250, 100))], door_at: 100, door_width: 84))
+  tab = open_room(storeroom([measured("A", 76, 76, 300, (250, 100))], door_at: 100, door_width: 84))
   for _ in 0..3 { click_and_search(tab, "One helper more") }
   expect saved_job(tab)?.crew.helpers == 6 and marks(tab, :together) == naming([0, 0])
   expect steps_to_do(tab) == ["Roll 148 cm west", "Roll south, out through the door"]
@@ -140,7 +140,7 @@ test "steps that could pass 1 cm apart, with no mark to say so, are a pair only 
     wall(230, 0, 400, 225),
     wall(230, 287, 400, 500),
   ]
-  start = store(cabinets, patches: walls, depth: 500, door_at: 150, door_width: 80)
+  start = storeroom(cabinets, patches: walls, depth: 500, door_at: 150, door_width: 80)
   tab = open_room(Room { ..start, margin: 5 })
   expect marks(tab, :together) == naming([0, 0, 0, 0, 0, 0, 0])
     and tab.count(css(".steps .tight")) == 3

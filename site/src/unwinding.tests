@@ -1,7 +1,7 @@
 import ./cabinet { Crew }
-import ./fixtures { at, rack, step, store, wall }
 import ./moves { as_moves }
 import ./plan { Plan }
+import ./sample_rooms { at, rack, step, storeroom, wall }
 
 fn poses_after(moved: [Step], start: Room) -> List<(Int, Int)> {
   var shuffler = Shuffler(Crew {}, 1_000_000)
@@ -12,7 +12,7 @@ fn poses_after(moved: [Step], start: Room) -> List<(Int, Int)> {
 }
 
 // The two were drawn the other way round, in a bay that's only as wide as they are.
-const bay = store([rack(30, 40), rack(30, 120)], patches: [wall(60, 0, 400, 160)])
+const bay = storeroom([rack(30, 40), rack(30, 120)], patches: [wall(60, 0, 400, 160)])
 const swap = [step(0, at(30, 120), at(30, 40)), step(1, at(30, 40), at(30, 120))]
 
 test "two cabinets change places again, though each is in the other's way" {
@@ -30,7 +30,7 @@ test "a cabinet isn't pushed back to a place that's now outside the room" {
 }
 
 test "moves from before everything was last in its place aren't undone" {
-  start = store([rack(200, 200)]).after(step(0, at(200, 200), at(100, 210)))
+  start = storeroom([rack(200, 200)]).after(step(0, at(200, 200), at(100, 210)))
   earlier = as_moves([step(0, at(300, 300), at(300, 200))])
     + as_moves([step(0, at(300, 200), at(200, 200))], is_correction: true)
     + as_moves([step(0, at(200, 200), at(100, 200))])

@@ -1,8 +1,8 @@
-import ./fixtures { rack, store, strewn, wall }
 import ./model
+import ./sample_rooms { rack, storeroom, strewn, wall }
 
 test "a walk starts outside the middle of the door, and takes the short way round" {
-  start = Room { ..store([rack(250, 50)], patches: [wall(200, 0, 220, 360)]), person: 40 }
+  start = Room { ..storeroom([rack(250, 50)], patches: [wall(200, 0, 220, 360)]), person: 40 }
   walk = open(start, 0) else panic("the gap is wide enough")
   expect walk[0] == Place { x: 30, y: 420 } and walk[1] == Place { x: 30, y: 360 }
   expect walk.size == 4 and walk[3] == Place { x: 220, y: 90 }
@@ -11,7 +11,11 @@ test "a walk starts outside the middle of the door, and takes the short way roun
 
 test "a walk goes through the cabinet with the lower toll" {
   cabinets = [rack(150, 50), rack(50, 200, width: 100), rack(250, 200, width: 100)]
-  gates = Room { ..store(cabinets, patches: [wall(100, 150, 200, 250)], width: 300), person: 40 }
+  gates = Room {
+    ..storeroom(cabinets, patches: [wall(100, 150, 200, 250)], width: 300),
+    person: 40,
+  }
+
   (west, east, passed) = each((5000, 9000, 1), (9000, 5000, 2))
   var meter = Meter {}
   walk = cheapest(gates, 0, [0, west, east], edit meter) else panic("both gates lead there")

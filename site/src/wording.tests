@@ -1,4 +1,4 @@
-import ./fixtures { at, rack, step, store }
+import ./sample_rooms { at, rack, step, storeroom }
 
 expect [0, 25, 26, 27, 99].map(index => tag(index)) == ["A", "Z", "AA", "AB", "CV"]
 
@@ -8,7 +8,7 @@ expect wrapped("Zuse Z23 Trommelspeicher Süd", 8) == ["Zuse Z23", "Trommel…"]
 expect wrapped("  ", 8) == []
 
 test "a step says how far, which way, and whether it's a drag" {
-  var start = store([rack(50, 100), rack(200, 200)])
+  var start = storeroom([rack(50, 100), rack(200, 200)])
   start.cabinets[1].has_wheels = false
   turn = step(0, at(200, 100), at(200, 100, is_turned: true))
   for (given, words) in [

@@ -1,4 +1,4 @@
-// Small rooms for the tests to share.
+// The rooms that the tests share, and the pieces to build others from.
 import random
 import ./cabinet { Cabinet, Length, Pose, Spot }
 import ./floor { Door, DoorWidth, Floor, Kg, Offset, Patch, Side, Span }
@@ -26,7 +26,7 @@ pub fn weak(left: Cm, top: Cm, right: Cm, bottom: Cm, limit: Kg) -> Patch {
 }
 
 // The door is in the south wall, and the first cabinet is the wanted one.
-pub fn store(
+pub fn storeroom(
   cabinets: List<Cabinet>,
   patches: List<Patch> = [],
   width: Span = 400,
@@ -40,10 +40,28 @@ pub fn store(
 
 pub fn step(cabinet: Size, from: Pose, to: Pose) -> Step { Step { cabinet, from, to } }
 
+// A corridor with one alcove. The only plan is to push the tape drive into the alcove, take the
+// PDP-11 out, and push the tape drive back. They need 3 helpers and 2.
+pub fn corridor() -> Room {
+  cabinets: List<Cabinet> = [
+    Cabinet { ..rack(30, 40, weight: 350), name: "PDP-11" },
+    Cabinet { ..rack(30, 200, weight: 150), name: "Tape drive", has_wheels: false },
+  ]
+  storeroom(
+    cabinets,
+    patches: [wall(60, 0, 120, 160), wall(60, 240, 120, 400)],
+    width: 120,
+    door_width: 60,
+  )
+}
+
+pub const into_alcove = step(1, at(30, 200), at(90, 200))
+pub const out_of_corridor = step(0, at(30, 40), at(30, 460))
+
 // B stands in front of the door. The plan rolls it 70 cm west, takes A out, and rolls B back.
 pub fn small_room(a: Kg = 300, b: Kg = 120) -> Room {
   cabinets = [measured("A", 76, 76, a, (162, 20)), measured("B", 60, 60, b, (170, 340))]
-  store(cabinets, door_at: 160, door_width: 80)
+  storeroom(cabinets, door_at: 160, door_width: 80)
 }
 
 // A room of 2 to 3.5 metres each way, with things strewn about it. Some sizes are odd, so that
@@ -170,7 +188,7 @@ pub fn packed(seed: Int, percent: Int) -> Room {
     }
   }
 
-  store(cabinets, width: 500, door_width: 90)
+  storeroom(cabinets, width: 500, door_width: 90)
 }
 
 // The same room, full of like cabinets wherever these rows have a letter. The wanted one is in the
@@ -185,7 +203,7 @@ pub fn in_rows(rows: [Str]) -> Room {
     }
   }
 
-  Room { ..store(cabinets, width: 500, door_width: 90), person: 40, margin: 5 }
+  Room { ..storeroom(cabinets, width: 500, door_width: 90), person: 40, margin: 5 }
 }
 
 // People can get to the east half only through a gap of 80 cm at the south end of a wall, and C
@@ -197,7 +215,7 @@ pub fn partitioned() -> Room {
     measured("C", 76, 76, 200, (172, 322)),
   ]
   Room {
-    ..store(cabinets, patches: [weak(0, 150, 400, 250, 419), wall(200, 0, 220, 320)]),
+    ..storeroom(cabinets, patches: [weak(0, 150, 400, 250, 419), wall(200, 0, 220, 320)]),
     person: 40,
   }
 }
