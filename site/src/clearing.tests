@@ -2,18 +2,14 @@ import sim
 import ./cabinet { Cabinet }
 import ./draft { others_moved }
 import ./examples { Example }
-import ./plan { Plan }
+import ./plan_helpers { allowed }
 import ./sample_rooms { laden, packed, partitioned, rack, storeroom, strewn, wall, weak }
 
 // Finds a way out, checks it against the rules, and returns the other cabinets that it moves.
 fn moved_for(start: Room, crew: Crew = Crew {}) -> List<Size>? {
   var shuffler = Shuffler(crew, 1_000_000)
   found = try shuffler.find_way_out(start, 0)
-  checked = Plan.checked(start, crew, found.steps)
-  if checked.steps != found.steps or not checked.end().is_wanted_out() {
-    panic("a step is refused")
-  }
-
+  if not allowed(start, crew, found.steps).end().is_wanted_out() { panic("it isn't a way out") }
   others_moved(start, found.steps).sorted()
 }
 

@@ -5,6 +5,7 @@ import ./floor { Ground }
 import ./margin
 import ./outline
 import ./planner { Request }
+import ./plan_helpers { wandering }
 import ./sample_rooms { at, packed, rack, step, storeroom, strewn, weak }
 import ./sketch
 
@@ -427,24 +428,10 @@ test "the next job is listed alike whenever the cabinet that has left is removed
 }
 
 // Pushes and turns the parked cabinets at random, by the rules, so that they could all be pushed
-// back.
-fn wandered(take room: Room, crew: Crew, edit rng: Rng) -> Room {
-  parked = room.strays()
-  for _ in 0..60 {
-    index = rng.choice(parked) else break
-    from = room.cabinets[index].pose
-    cm = rng.between(-60, 60) / (1 + rng.below(6))
-    to = match rng.below(5) {
-      0 => Pose { ..from, is_turned: not from.is_turned }
-      1 | 2 => Pose { ..from, x: from.x + cm }
-      else => Pose { ..from, y: from.y + cm }
-    }
-
-    made = step(index, from, to)
-    if room.allows(made, crew) and not room.ends_outside(made) { room = room.after(made) }
-  }
-
-  room
+// back. With none wanted, none can leave.
+fn scattered(job: Job, edit rng: Rng) -> Room {
+  shut_in = Room { ..job.room, wanted: none }
+  wandering(shut_in, job.crew, edit rng, farthest: 60, only: shut_in.strays()).end()
 }
 
 test "however parked cabinets are corrected, all are put back if those could be pushed back" {
@@ -456,7 +443,7 @@ test "however parked cabinets are corrected, all are put back if those could be 
 
     // Only where they ended up is drawn, one at a time, so they may overlap in between.
     var order = job.room.strays()
-    real = wandered(job.room, job.crew, edit rng)
+    real = scattered(job, edit rng)
     rng.shuffle(edit order)
     for index in order {
       var drawing = copy job.room

@@ -1,6 +1,7 @@
 import random
 import ./cabinet { Crew, Pose }
 import ./model
+import ./plan_helpers { wandering }
 import ./sample_rooms { at, laden, rack, step, storeroom, wall, weak }
 
 fn gap_of(start: Room, made: Step, margin: Margin = 10) -> (Int, Hazard)? {
@@ -49,19 +50,14 @@ test "a turn is measured from its circle, and rounded down" {
 test "each allowed step has the gap that's found by looking at every centimetre" {
   set_time_limit(120s)
   seed = each(0..150)
-  var start = Room { ..laden(seed, 5), margin: 1 + seed % 30 }, rng = random.new(seed)
-  for _ in 0..12 {
-    index = rng.below(start.cabinets.size)
-    from = start.cabinets[index].pose
-    cm = if rng.chance(0.2) { rng.between(-400, 400) } else { rng.between(-40, 40) }
-    made = step(index, from, match rng.below(3) {
-      0 => Pose { ..from, is_turned: not from.is_turned }
-      1 => Pose { ..from, x: (from.x + cm).clamp(-500, 900) }
-      else => Pose { ..from, y: (from.y + cm).clamp(-500, 900) }
-    })
-
-    if not start.allows(made, Crew { helpers: 9 }) { continue }
-    expect squeeze(start, made)?.gap == model.smallest_gap(start, made)
-    start = start.after(made)
+  var rng = random.new(seed)
+  found = wandering(
+    Room { ..laden(seed, 5), margin: 1 + seed % 30 },
+    Crew { helpers: 9 },
+    edit rng,
+    tries: 40,
+  )
+  for i, made in found.steps {
+    expect squeeze(found.rooms[i], made)?.gap == model.smallest_gap(found.rooms[i], made)
   }
 }

@@ -1,5 +1,6 @@
 import ./cabinet { Cabinet }
 import ./floor { Patch }
+import ./plan_helpers { allowed }
 import ./sample_rooms {
   at, corridor, into_alcove, laden, out_of_corridor, packed, partitioned, rack, step, storeroom,
   strewn, wall,
@@ -9,10 +10,7 @@ const effort = 600_000
 
 // Plans, and checks that the rules allow every step.
 fn planned(request: Request) -> Plan? {
-  steps = try best_steps(Request { ..request, effort })
-  checked = Plan.checked(request.room, request.crew, steps)
-  if checked.steps != steps { panic("a step is refused") }
-  checked
+  allowed(request.room, request.crew, try best_steps(Request { ..request, effort }))
 }
 
 test "a way is cleared, the cabinet leaves, and the other is put back" {

@@ -1,12 +1,11 @@
 import random
 import ./cabinet { Cabinet, Helpers }
 import ./margin
+import ./plan_helpers { allowed, wandering }
 import ./sample_rooms { at, laden, rack, step, storeroom, strewn, wall, weak }
 
 fn partners_in(start: Room, steps: [Step], helpers: Helpers = 6) -> List<Int?> {
-  checked = Plan.checked(start, Crew { helpers }, steps)
-  if checked.steps != steps { panic("a step is refused") }
-  partners(checked)
+  partners(allowed(start, Crew { helpers }, steps))
 }
 
 fn are_paired(start: Room, first: Step, second: Step) -> Bool {
@@ -177,7 +176,14 @@ test "people have to get past a turn's whole circle, but not the corners round t
 // Whether `other` is allowed with this step stopped at every whole centimetre. A turn stands for a
 // wall over its circle, and for its weight on each weak spot that the circle reaches.
 fn is_allowed_throughout(start: Room, made: Step, other: Step, crew: Crew) -> Bool {
-  if made.is_turn() { return with_turn_under_way(start, made).allows(other, crew) }
+  if made.is_turn() {
+    under_way = with_turn_under_way(start, made)
+    if not other.is_turn() { return under_way.allows(other, crew) }
+    return gap_between_turns(start, made, other) >= 0
+      and with_turn_weighed(start, made).allows(other, crew)
+      and under_way.is_reached(other.cabinet)
+      and under_way.after(other).is_reached(other.cabinet)
+  }
 
   (east, south) = ((made.to.x - made.from.x).clamp(-1, 1), (made.to.y - made.from.y).clamp(-1, 1))
   for cm in 0..=made.distance() {
@@ -190,7 +196,7 @@ fn is_allowed_throughout(start: Room, made: Step, other: Step, crew: Crew) -> Bo
   true
 }
 
-fn with_turn_under_way(start: Room, made: Step) -> Room {
+fn with_turn_weighed(start: Room, made: Step) -> Room {
   mover = start.cabinets[made.cabinet]
   circle = mover.turning_circle(made.from)
   var now = start
@@ -202,6 +208,12 @@ fn with_turn_under_way(start: Room, made: Step) -> Room {
     }
   }
 
+  now
+}
+
+fn with_turn_under_way(start: Room, made: Step) -> Room {
+  circle = start.cabinets[made.cabinet].turning_circle(made.from)
+  var now = with_turn_weighed(start, made)
   for y in circle.y - 70..circle.y + 70 {
     row = List
       .filled_by(140, i => wall(circle.x - 70 + i, y, circle.x - 69 + i, y + 1).rect)
@@ -214,24 +226,20 @@ fn with_turn_under_way(start: Room, made: Step) -> Room {
   now
 }
 
-// Up to twelve steps that the rules allow, picked at random.
-fn wandering(start: Room, crew: Crew, seed: Int) -> Plan {
-  var rng = random.new(seed), steps = List<Step>(), now = start
-  for _ in 0..300 {
-    (index, cm) = (rng.below(now.cabinets.size), rng.below(241) - 120)
-    from = now.cabinets[index].pose
-    to = [
-      Pose { ..from, x: from.x + cm },
-      Pose { ..from, y: from.y + cm },
-      Pose { ..from, is_turned: not from.is_turned },
-    ][rng.below(3)]
-    if steps.size < 12 and now.allows(step(index, from, to), crew) {
-      steps.push(step(index, from, to))
-      now = now.after(step(index, from, to))
-    }
-  }
+// The squares under a circle stick out from it, so two circles are measured apart from those.
+fn gap_between_turns(start: Room, made: Step, other: Step) -> Int {
+  radii = [made, other].map(it => {
+    F64(start.cabinets[it.cabinet].turning_circle(it.from).radius_squared).sqrt()
+  })
 
-  Plan.checked(start, crew, steps)
+  apart = F64((made.to.x - other.to.x).pow(2) + (made.to.y - other.to.y).pow(2)).sqrt()
+  (apart - radii[0] - radii[1]).floor().to_int_clamped(-999, 999)
+}
+
+test "two turns may be a centimetre apart on a slant, by the rule and by the model" {
+  start = storeroom([rack(110, 200, width: 55, depth: 72), rack(50, 145, width: 51, depth: 45)])
+  (one, other) = (turn(start, 0), turn(start, 1))
+  expect are_paired(start, one, other) and is_allowed_throughout(start, one, other, Crew {})
 }
 
 test "two steps can be paired just if each is allowed wherever the other stops" {
@@ -240,7 +248,8 @@ test "two steps can be paired just if each is allowed wherever the other stops" 
   for seed in 0..120 {
     drawn = if seed % 3 == 0 { laden(seed, 4) } else { strewn(seed, 4) }
     crew = Crew { helpers: 3 + seed % 5 }
-    made = wandering(Room { ..drawn, person: [0, 20, 40, 55][seed % 4] }, crew, seed)
+    var rng = random.new(seed)
+    made = wandering(Room { ..drawn, person: [0, 20, 40, 55][seed % 4] }, crew, edit rng, tries: 80)
     for next in 1..made.steps.size {
       (start, first, second) = (made.rooms[next - 1], made.steps[next - 1], made.steps[next])
       needed = [first, second].sum(it => crew.needed_for(start.cabinets[it.cabinet]))
@@ -269,18 +278,11 @@ fn least_gap(start: Room, made: Step, other: Step) -> Int {
       else panic("it has a start")
   }
 
-  under_way = with_turn_under_way(start, made)
-  if not other.is_turn() { return gap_or_margin(under_way, other) }
+  if not other.is_turn() {
+    return gap_or_margin(with_turn_under_way(start, made), other)
+  }
 
-  // The squares under a circle stick out from it, so two circles are measured apart from those.
-  var weighed = under_way
-  weighed.floor.patches.truncate(start.floor.patches.size)
-  radii = [made, other].map(it => {
-    F64(start.cabinets[it.cabinet].turning_circle(it.from).radius_squared).sqrt()
-  })
-
-  apart = F64((made.to.x - other.to.x).pow(2) + (made.to.y - other.to.y).pow(2)).sqrt()
-  min(gap_or_margin(weighed, other), (apart - radii[0] - radii[1]).floor().to_int_clamped(0, 99))
+  min(gap_or_margin(with_turn_weighed(start, made), other), gap_between_turns(start, made, other))
 }
 
 test "the margin parts a pair just if a step could pass nearer than both that and its own mark" {
@@ -289,7 +291,8 @@ test "the margin parts a pair just if a step could pass nearer than both that an
   for seed in 0..300 {
     drawn = if seed % 2 == 0 { laden(seed, 4) } else { strewn(seed, 4) }
     crew = Crew { helpers: 20 }
-    made = wandering(Room { ..drawn, margin: 1 + seed % 30 }, crew, seed)
+    var rng = random.new(seed)
+    made = wandering(Room { ..drawn, margin: 1 + seed % 30 }, crew, edit rng, tries: 80)
     for next in 1..made.steps.size {
       (start, first, second) = (made.rooms[next - 1], made.steps[next - 1], made.steps[next])
       is_allowed = can_pair(Room { ..start, margin: 0 }, crew, first, second)

@@ -1,14 +1,12 @@
 import ./cabinet { Crew }
 import ./moves { as_moves }
-import ./plan { Plan }
+import ./plan_helpers { allowed }
 import ./sample_rooms { at, rack, step, storeroom, wall }
 
 fn poses_after(moved: [Step], start: Room) -> List<(Int, Int)> {
   var shuffler = Shuffler(Crew {}, 1_000_000)
   steps = to_start_of(moved, start, edit shuffler)
-  checked = Plan.checked(start, Crew {}, steps)
-  if checked.steps != steps { panic("a step is refused") }
-  checked.end().cabinets.map(it => (it.pose.x, it.pose.y))
+  allowed(start, Crew {}, steps).end().cabinets.map(it => (it.pose.x, it.pose.y))
 }
 
 // The two were drawn the other way round, in a bay that's only as wide as they are.
