@@ -22,7 +22,7 @@ test "one cabinet is moved in preference to two" {
   expect moved_for(storeroom(cabinets, patches: [wall(80, 110, 220, 270)], width: 300)) == some([3])
 }
 
-test "two are moved if the one is pinned, or too heavy for those present" {
+test "two cabinets are moved in place of one that's pinned, or too heavy for those present" {
   for (is_pinned, helpers, moved) in [(true, 3, 2), (false, 2, 2), (false, 3, 1)] {
     heavy = Cabinet { ..rack(260, 190, weight: 500), is_pinned }
     cabinets = [rack(50, 40), rack(40, 150), rack(40, 230), heavy]
@@ -31,7 +31,7 @@ test "two are moved if the one is pinned, or too heavy for those present" {
   }
 }
 
-test "four are moved if the one stands on floor that's too weak for it" {
+test "four cabinets are moved in place of one that stands on floor that's too weak for it" {
   cabinets =
     [rack(50, 40), rack(40, 190, weight: 300)] + List.filled_by(4, i => rack(260, 190 + 80 * i))
   patches = [wall(80, 150, 220, 470), weak(0, 150, 80, 230, 250)]
@@ -143,7 +143,7 @@ test "a cabinet isn't parked where people couldn't follow it" {
   expect moved_for(Room { ..start, person }) == moved
 }
 
-test "it gives up on a corridor in which nothing can pass" {
+test "the search gives up on a corridor in which nothing can pass" {
   corridor = storeroom([rack(50, 40), rack(50, 200)], width: 100)
   expect moved_for(corridor) is none
 }

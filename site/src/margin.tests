@@ -1,3 +1,4 @@
+// The gap that one step has. A test that opens the page goes in page_margin.tests.
 import random
 import ./cabinet { Crew, Pose }
 import ./model

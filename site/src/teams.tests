@@ -1,3 +1,5 @@
+// Which steps may be paired, for steps that are written by hand or drawn at random. A test that
+// opens the page goes in page_teams.tests.
 import random
 import ./cabinet { Cabinet, Helpers }
 import ./margin
@@ -84,7 +86,7 @@ test "a cabinet that starts on a weak spot counts once, and holds up one that ne
   expect are_paired(start.after(off).after(onto), onto.reversed(), off.reversed()) == is_pair
 }
 
-test "each may cross a weak spot of its own" {
+test "each step of a pair may cross a weak spot of its own" {
   patches = [weak(0, 190, 100, 210, 200), weak(100, 190, 400, 210, 200)]
   start = storeroom([rack(50, 50), rack(150, 50)], patches: patches)
   expect are_paired(start, push(start, 0, south: 300), push(start, 1, south: 300))
@@ -136,7 +138,7 @@ test "a step isn't paired with one that lets people get to it, or that shuts the
   expect not are_paired(with_people(end), inside.reversed(), opening.reversed())
 }
 
-test "nor with one that shuts people out only partway" {
+test "a step isn't paired with one that shuts people out only partway" {
   start = with_people(storeroom([rack(50, 200), rack(300, 100)], door_width: 100))
   (out, inside) = (push(start, 0, south: 260), push(start, 1, south: 50))
   expect not are_paired(start, out, inside) and not are_paired(start, inside, out)

@@ -1,3 +1,4 @@
+// The page on a small screen, and under a finger.
 import test_tabs { BrowserTab, css, open_blank_tab, wait }
 import ./job
 import ./page_helpers { drawn_at, let_it_search, open_room, saved_job, store_job }

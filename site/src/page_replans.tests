@@ -63,7 +63,7 @@ test "a finished job isn't carried into the next, once the cabinet that left is 
   expect numbers(tab) == ["1", "2", "3", "4", "5", "6"] and ticked(tab) == []
 }
 
-test "nor is a long one" {
+test "a finished job of 111 steps isn't carried into the next, once its cabinet is removed" {
   set_time_limit(3m)
   tab = long_job(111)
   remove(tab, 0)

@@ -1,4 +1,5 @@
-// The margin, as the page plans for it and marks the steps that are tight.
+// The margin, as the page plans for it and marks the steps that are tight. A test of how a gap is
+// measured goes in margin.tests.
 import test_tabs { BrowserTab, css }
 import ./cabinet { Cabinet }
 import ./page_helpers {
@@ -79,7 +80,7 @@ test "a cabinet is aimed at the middle of a door that's too narrow for the margi
   expect steps_to_do(open_room(by_narrow_door(250, 4))) == steps
 }
 
-test "it's brought to the middle even if it could have scraped straight out" {
+test "a cabinet is brought to the middle of the door, even if it could have scraped straight out" {
   tab = open_room(by_narrow_door(100, 5))
   expect steps_to_do(tab) == ["Roll 4 cm east", "Roll south, out through the door"]
 }

@@ -1,4 +1,5 @@
-// The steps that two teams can make at once, as the page marks them.
+// The steps that two teams can make at once, as the page marks them. A test of which steps may be
+// paired goes in teams.tests.
 import test_tabs { BrowserTab, css }
 import ./examples { Example }
 import ./floor { Kg }
