@@ -6,8 +6,8 @@ import ./session
 import ./wording
 
 pub view CabinetMenu(index: Size, on.close) {
-  store = session.current.room
-  cabinet = store.cabinets.get(index) else return
+  room = session.current.room
+  cabinet = room.cabinets.get(index) else return
   needed = session.current.crew.needed_for(cabinet)
 
   <menus.ContextMenu
@@ -16,7 +16,7 @@ pub view CabinetMenu(index: Size, on.close) {
     on.close={on.close()}
   >
     <div class="about" role="presentation">
-      <strong>{wording.title(store, index)}</strong>
+      <strong>{wording.title(room, index)}</strong>
       <small>"{cabinet.weight} kg · takes {wording.people(needed)}"</small>
     </div>
     <menus.MenuItem on.click={edits.set_pinned(index, not cabinet.is_pinned)}>
@@ -30,12 +30,12 @@ pub view CabinetMenu(index: Size, on.close) {
       <Icon name={icons.circle_dot}/>
       if cabinet.has_wheels { "Mark its wheels as broken" } else { "Mark its wheels as working" }
     </menus.MenuItem>
-    if store.wanted != index {
+    if room.wanted != index {
       <menus.MenuItem on.click={session.want(index)}>
         <Icon name={icons.log_out}/>"Get this one out"
       </menus.MenuItem>
     }
-    if store.wanted != index and store.strays().has(index) {
+    if room.wanted != index and room.strays().has(index) {
       <menus.MenuItem on.click={edits.change_cabinet(index, it => it.home = it.pose)}>
         <Icon name={icons.house}/>"Keep it where it now stands"
       </menus.MenuItem>

@@ -177,7 +177,7 @@ fn Shuffler.somewhere_along(edit self, step: Step) -> Pose {
 
 // A cabinet that's already out of its place is cheap to move again.
 fn Shuffler.tolls(edit self, room: Room, waiting: [Size]) -> List<Toll> {
-  is_fixed = room.fixtures(@crew)
+  is_fixed = room.immovable(@crew)
   var tolls = List<Toll>()
   for index, cabinet in room.cabinets {
     if waiting.has(index) or is_fixed[index] or room.is_out(cabinet) {

@@ -8,10 +8,10 @@ pub data Draft { room: Room, steps: List<Step> = [] }
 
 pub spec fn Draft.comes_from(self, start: Room) -> Bool { @room == followed(start, @steps) }
 
-// Whether it's true to its steps from any room that the earlier draft was.
-pub spec fn Draft.carries_on(self, earlier: Draft) -> Bool {
+// Whether it's true to its steps from any room that `base` was.
+pub spec fn Draft.carries_on(self, base: Draft) -> Bool {
   (every start: Room {
-    if earlier.comes_from(start) { @comes_from(start) }
+    if base.comes_from(start) { @comes_from(start) }
   })
 }
 

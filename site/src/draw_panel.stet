@@ -10,7 +10,7 @@ import ./session
 import ./sketch { Thing }
 import ./wording
 
-live store = session.current.room
+live room = session.current.room
 
 pub view DrawPanel() {
   match editor.picked {
@@ -25,7 +25,7 @@ pub view DrawPanel() {
 }
 
 view CabinetForm(index: Size) {
-  cabinet = @store.cabinets.get(index) else return
+  cabinet = @room.cabinets.get(index) else return
 
   fn rename(typed: Str) {
     name = unicode.trim(typed)
@@ -78,25 +78,25 @@ view CabinetForm(index: Size) {
         />
         "Pinned"
       </label>
-      <button disabled={@store.is_out(cabinet)} on.click={editor.turn()}>
+      <button disabled={@room.is_out(cabinet)} on.click={editor.turn()}>
         <Icon name={icons.rotate_cw}/>"Turn it"
       </button>
-      <button disabled={@store.wanted == index} on.click={editor.want(index)}>
+      <button disabled={@room.wanted == index} on.click={editor.want(index)}>
         <Icon name={icons.log_out}/>"Get this one out"
       </button>
     </div>
-    if @store.is_on_weak_floor(cabinet) {
-      <p class="alert warning">"It {wording.underfoot(@store, index)}, so no plan will move it."</p>
+    if @room.is_on_weak_floor(cabinet) {
+      <p class="alert warning">"It {wording.underfoot(@room, index)}, so no plan will move it."</p>
     }
   </section>
 }
 
 view PatchForm(index: Size) {
-  patch = @store.floor.patches.get(index) else return
+  patch = @room.floor.patches.get(index) else return
 
   fn reshape(width: Int, depth: Int) {
-    if index < @store.floor.patches.size and width > 0 and depth > 0 {
-      edits.redraw(sketch.with_size(@store, index, width, depth))
+    if index < @room.floor.patches.size and width > 0 and depth > 0 {
+      edits.redraw(sketch.with_size(@room, index, width, depth))
     }
   }
 
@@ -131,7 +131,7 @@ view PatchForm(index: Size) {
             type="number"
             min="1"
             value={limit}
-            on.change={edits.redraw(sketch.with_patch(@store, index, Patch {
+            on.change={edits.redraw(sketch.with_patch(@room, index, Patch {
               ..patch,
               ground: :weak(value),
             }))}
@@ -144,7 +144,7 @@ view PatchForm(index: Size) {
 
 view Position(thing: Thing, rect: Rect) {
   fn move_to(left: Int, top: Int) {
-    edits.redraw(sketch.with_corner(@store, thing, left.clamp(-5000, 5000), top.clamp(-5000, 5000)))
+    edits.redraw(sketch.with_corner(@room, thing, left.clamp(-5000, 5000), top.clamp(-5000, 5000)))
   }
 
   <label>
@@ -164,11 +164,11 @@ view Remove() {
 }
 
 view RoomForm() {
-  (width, depth, door) = (@store.floor.width, @store.floor.depth, @store.floor.door)
+  (width, depth, door) = (@room.floor.width, @room.floor.depth, @room.floor.door)
 
-  fn move_door(side: Side, start: Offset) { edits.redraw(sketch.with_door_in(@store, side, start)) }
+  fn move_door(side: Side, start: Offset) { edits.redraw(sketch.with_door_in(@room, side, start)) }
   fn set_opening(opening: DoorWidth) {
-    edits.redraw(sketch.with_door(@store, @store.floor.door.side, @store.floor.door.start, opening))
+    edits.redraw(sketch.with_door(@room, @room.floor.door.side, @room.floor.door.start, opening))
   }
 
   <section>
@@ -188,7 +188,7 @@ view RoomForm() {
         "Door's wall"
         <select value={door.side} on.change={move_door(value, door.start)}>
           for side in Side.all {
-            <option value={side.name} disabled={not @store.floor.can_have_door(side)}>
+            <option value={side.name} disabled={not @room.floor.can_have_door(side)}>
               {side.name}
             </option>
           }
@@ -211,11 +211,11 @@ view Outlook() {
   <p class="outlook" role="status">
     if session.is_searching {
       "Searching for a way…"
-    } else if not @store.clashes().is_empty() {
-      "Overlapping: {wording.titles(@store, @store.clashes())}."
+    } else if not @room.clashes().is_empty() {
+      "Overlapping: {wording.titles(@room, @room.clashes())}."
     } else if session.current.outlook == :stuck {
       "No way out was found. The Plan tab says why."
-    } else if @store.wanted is none {
+    } else if @room.wanted is none {
       "No cabinet is chosen to come out yet."
     } else {
       "The plan has {session.plan.steps.size.with_noun("step", "steps")} to go, and moves {session.listing.shifted.size.with_noun("other cabinet", "other cabinets")}."

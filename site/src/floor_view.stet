@@ -6,7 +6,7 @@ pub view Box(rect: Rect, ...rect) {
   <rect x={rect.left} y={rect.top} width={rect.width()} height={rect.depth()} .../>
 }
 
-pub view Shell(plan: Floor) {
+pub view Shell(floor: Floor) {
   <defs>
     <pattern id="tiles" width="50" height="50" patternUnits="userSpaceOnUse">
       <path class="tile-line" d="M50 0V50H0"/>
@@ -21,17 +21,17 @@ pub view Shell(plan: Floor) {
       <rect class="stripe" width="7" height="14"/>
     </pattern>
   </defs>
-  <Box class="outer-wall" rect={plan.outline()} rx="4"/>
-  <Box class="boards" rect={plan.area()}/>
-  <Box class="tiles" rect={plan.area()}/>
-  <Measures plan={plan}/>
-  <Doorway plan={plan}/>
+  <Box class="outer-wall" rect={floor.outline()} rx="4"/>
+  <Box class="boards" rect={floor.area()}/>
+  <Box class="tiles" rect={floor.area()}/>
+  <Measures floor={floor}/>
+  <Doorway floor={floor}/>
 }
 
 // These are written on the walls, and slide along to leave the door clear.
-view Measures(plan: Floor) {
-  door = plan.door
-  middle = plan.width / 2
+view Measures(floor: Floor) {
+  door = floor.door
+  middle = floor.width / 2
   is_in_doorway = door.side == :north and door.start - 70 < middle < door.start + door.width + 70
   beside_door = if door.start > 130 { door.start - 70 } else { door.start + door.width + 70 }
 
@@ -40,7 +40,7 @@ view Measures(plan: Floor) {
     x={if is_in_doorway { beside_door } else { middle }}
     y={-wall_thickness / 2}
   >
-    "North · {F64(plan.width) / 100.0} × {F64(plan.depth) / 100.0} m"
+    "North · {F64(floor.width) / 100.0} × {F64(floor.depth) / 100.0} m"
   </text>
 }
 
@@ -52,14 +52,14 @@ pub table angle_of(side: Side) -> Int {
   :north => 270
 }
 
-view Doorway(plan: Floor) {
-  gap = plan.doorway()
-  side = plan.door.side
+view Doorway(floor: Floor) {
+  gap = floor.doorway()
+  side = floor.door.side
   (x, y) = ((gap.left + gap.right) / 2, (gap.top + gap.bottom) / 2)
 
   // The label stands beside the way out, toward the middle of the wall.
-  beside_x = if x < plan.width / 2 { gap.right + 26 } else { gap.left - 26 }
-  beside_y = if y < plan.depth / 2 { gap.bottom + 20 } else { gap.top - 20 }
+  beside_x = if x < floor.width / 2 { gap.right + 26 } else { gap.left - 26 }
+  beside_y = if y < floor.depth / 2 { gap.bottom + 20 } else { gap.top - 20 }
   (label_x, label_y) = match side {
     :north => (beside_x, y - 32)
     :east => (x + 38, beside_y)
@@ -74,7 +74,7 @@ view Doorway(plan: Floor) {
     transform="translate({x} {y}) rotate({angle_of(side)})"
   />
   <text class="door-label" x={label_x} y={label_y - 8}>"Door"</text>
-  <text class="door-width" x={label_x} y={label_y + 8}>"{plan.door.width} cm"</text>
+  <text class="door-width" x={label_x} y={label_y + 8}>"{floor.door.width} cm"</text>
 }
 
 pub view PatchShape(patch: Patch) {

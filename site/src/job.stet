@@ -164,8 +164,8 @@ pub fn Job.set_crew(edit self, crew: Crew) {
   if crew != @crew { self = Job { ..self, crew, outlook: :unsearched } }
 }
 
-// The ticks are kept if the walls and every cabinet are still where they were. Otherwise they no
-// longer lead to what's drawn, and are cleared, though they're remembered for the way back.
+// The ticks are kept unless the room is resized or a cabinet is moved. Then they no longer lead to
+// what's drawn, and are cleared, though they're remembered for the way back.
 pub fn Job.redraw(edit self, drawing: Room) {
   spec before = old self
   spec is_unmoved = every index, cabinet in before.room.cabinets {

@@ -68,7 +68,7 @@ view HelperCount() {
 }
 
 view Allowances() {
-  live store = session.current.room
+  live room = session.current.room
 
   <div class="allowances">
     <label>
@@ -77,8 +77,8 @@ view Allowances() {
         type="number"
         min="0"
         max="100"
-        value={@store.person}
-        on.change={session.redraw(Room { ..@store, person: value })}
+        value={@room.person}
+        on.change={session.redraw(Room { ..@room, person: value })}
       />
     </label>
     <label>
@@ -87,33 +87,33 @@ view Allowances() {
         type="number"
         min="0"
         max="30"
-        value={@store.margin}
-        on.change={session.redraw(Room { ..@store, margin: value })}
+        value={@room.margin}
+        on.change={session.redraw(Room { ..@room, margin: value })}
       />
     </label>
   </div>
 }
 
 view Planned() {
-  live store = session.current.room
+  live room = session.current.room
   live listing = session.listing
   live remaining = session.plan.steps.size
 
-  <h2>{headline(@store, @remaining, @listing.left_out.size)}</h2>
+  <h2>{headline(@room, @remaining, @listing.left_out.size)}</h2>
   if @remaining > 0 {
     <dl class="figures">
       <div><dt>"Others moved"</dt><dd>{@listing.shifted.size}</dd></div>
       <div><dt>"Steps to go"</dt><dd>{@remaining}</dd></div>
       <div><dt>"Helpers needed"</dt><dd>{@listing.most_helpers}</dd></div>
-      if @store.margin > 0 {
+      if @room.margin > 0 {
         <div>
           <dt>"Tight steps"</dt><dd>{@listing.lines.count(it => it.squeeze is not none)}</dd>
         </div>
       }
     </dl>
-  } else if @store.wanted is none and @listing.left_out.is_empty() {
+  } else if @room.wanted is none and @listing.left_out.is_empty() {
     <p class="muted">
-      if @store.cabinets.is_empty() {
+      if @room.cabinets.is_empty() {
         "Draw the cabinets first, and then choose the one to get out."
       } else {
         "Choose a cabinet on the floor, and press “Get this one out”."
@@ -121,19 +121,19 @@ view Planned() {
     </p>
   }
   for index in @listing.left_out {
-    reason = wording.why_fixed(@store, session.current.crew, index)
+    reason = wording.why_fixed(@room, session.current.crew, index)
     <p class="alert warning">
-      "{wording.title(@store, index)} won't be put back, since "
+      "{wording.title(@room, index)} won't be put back, since "
       if reason is some(why) { "it {why}." } else { "no way back was found." }
     </p>
   }
 }
 
-fn headline(store: Room, remaining: Int, left_out: Int) -> Text {
-  wanted = store.wanted
+fn headline(room: Room, remaining: Int, left_out: Int) -> Text {
+  wanted = room.wanted
     else return if remaining > 0 { "Putting things back" } else { "Which cabinet should come out?" }
-  name = store.cabinets[wanted].name
-  if not store.is_wanted_out() { return "There's a way out for {name}" }
+  name = room.cabinets[wanted].name
+  if not room.is_wanted_out() { return "There's a way out for {name}" }
   if remaining == 0 and left_out == 0 {
     "{name} is out, and the rest are in their places"
   } else {
@@ -142,17 +142,17 @@ fn headline(store: Room, remaining: Int, left_out: Int) -> Text {
 }
 
 view Stuck() {
-  live store = session.current.room
+  live room = session.current.room
   live crew = session.current.crew
-  live reason = snag.find(@store, @crew)
+  live reason = snag.find(@room, @crew)
 
-  if @store.wanted is some(wanted) and @reason is not some(:clashes(_)) {
-    <h2>"No way out found for {@store.cabinets[wanted].name}"</h2>
+  if @room.wanted is some(wanted) and @reason is not some(:clashes(_)) {
+    <h2>"No way out found for {@room.cabinets[wanted].name}"</h2>
   } else {
     <h2>"The drawing needs mending"</h2>
   }
   if @reason is some(found) {
-    <p class="alert danger">{wording.explain(@store, @crew, found)}</p>
+    <p class="alert danger">{wording.explain(@room, @crew, found)}</p>
   } else if session.unchecked_steps is not none {
     <p class="alert warning">
       "People can't get to what has to be moved, in any way that the search found. There's a plan if that isn't checked, which sets the room for a person to 0."
@@ -169,8 +169,8 @@ view Stuck() {
     if @reason is none {
       <button on.click={session.search_longer()}>"Search for longer"</button>
     }
-    if @store.wanted is not none and not @store.is_wanted_out() and not @store.strays().is_empty() {
-      <button on.click={session.redraw(Room { ..@store, wanted: none })}>
+    if @room.wanted is not none and not @room.is_wanted_out() and not @room.strays().is_empty() {
+      <button on.click={session.redraw(Room { ..@room, wanted: none })}>
         "Call it off, and put things back"
       </button>
     }

@@ -301,7 +301,7 @@ fn since_in_place(request: Request) -> List<Step> {
   for step in request.done {
     kept.push(step)
     if step.to == request.room.cabinets[step.cabinet].home {
-      kept.retain(earlier => earlier.cabinet != step.cabinet)
+      kept.retain(it => it.cabinet != step.cabinet)
     }
   }
 

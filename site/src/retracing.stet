@@ -43,8 +43,8 @@ pub proof fn no_plan_shuts_the_way_back(plan: Plan, done: [Step], count: Size) {
   if count > 0 {
     no_plan_shuts_the_way_back(plan, done, count - 1)
     step = plan.steps[count - 1]
-    earlier = done + plan.steps[..count - 1]
-    a_step_can_be_retraced(plan.rooms[count - 1], plan.crew, earlier, step)
+    so_far = done + plan.steps[..count - 1]
+    a_step_can_be_retraced(plan.rooms[count - 1], plan.crew, so_far, step)
   }
 }
 
@@ -152,9 +152,9 @@ pub proof fn a_trip_is_made(room: Room, crew: Crew, index: Size, trip: [Step], r
   claim every at, step in trip { followed(room, trip[..at]).is_lawful(step, crew) }
 
   if trip.last() is some(last) {
-    earlier = trip[..trip.size - 1]
-    a_trip_is_made(room, crew, index, earlier, [last] + rest)
+    so_far = trip[..trip.size - 1]
+    a_trip_is_made(room, crew, index, so_far, [last] + rest)
     prove ([last] + rest)[1..] == rest
-    prove followed(room, earlier).is_lawful(last, crew)
+    prove followed(room, so_far).is_lawful(last, crew)
   }
 }

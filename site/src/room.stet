@@ -239,7 +239,7 @@ pub fn Room.is_on_weak_floor(self, cabinet: Cabinet) -> Bool {
 }
 
 // For each cabinet, whether its pin, its weight or the floor under it rules out every step.
-pub fn Room.fixtures(self, crew: Crew) -> List<Bool> {
+pub fn Room.immovable(self, crew: Crew) -> List<Bool> {
   var fixed = @cabinets.map(cabinet => not crew.can_move(cabinet))
   for index in @weighing_on(@overloaded()) { fixed[index] = true }
   fixed

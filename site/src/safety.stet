@@ -133,12 +133,12 @@ pub proof fn a_turn_hits_nothing(
     the_check_weighs_it_all(room, step.cabinet, patch.rect)
   }
 
-  margin = min(min(x, room.floor.width - x), min(y, room.floor.depth - y))
-  turning.stops_short(circle, margin, dx, dy, scale)
-  mul_monotonic(margin, x, scale)
-  mul_monotonic(margin, y, scale)
-  mul_monotonic(margin, room.floor.width - x, scale)
-  mul_monotonic(margin, room.floor.depth - y, scale)
+  to_wall = min(min(x, room.floor.width - x), min(y, room.floor.depth - y))
+  turning.stops_short(circle, to_wall, dx, dy, scale)
+  mul_monotonic(to_wall, x, scale)
+  mul_monotonic(to_wall, y, scale)
+  mul_monotonic(to_wall, room.floor.width - x, scale)
+  mul_monotonic(to_wall, room.floor.depth - y, scale)
 }
 
 // No step takes a spot over its limit, and none moves a cabinet on a spot that's over it already.
@@ -262,8 +262,8 @@ proof fn a_step_keeps_it_inside(room: Room, crew: Crew, step: Step, next: Room, 
     if step.is_turn() {
       (x, y) = (step.from.x, step.from.y)
       (across, down) = mover.reach(false)
-      margin = min(min(x, room.floor.width - x), min(y, room.floor.depth - y))
-      turning.stops_short(mover.turning_circle(step.from), margin, across, down, 1)
+      to_wall = min(min(x, room.floor.width - x), min(y, room.floor.depth - y))
+      turning.stops_short(mover.turning_circle(step.from), to_wall, across, down, 1)
     }
   }
 }

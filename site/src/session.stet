@@ -14,10 +14,10 @@ import ./room { Room, Step }
 
 const slot_name = "storeroom"
 
-live store =
+live slot =
   storage.slot(slot_name, Job(Example.society.room()), on.outside_change: notice_other_tab())
 
-pub live current = @store.value
+pub live current = @slot.value
 pub live plan = @current.plan()
 pub live listing = outline.of(@current, @plan)
 pub live is_searching = @current.needs_search()
@@ -39,14 +39,14 @@ fn notice_other_tab() {
 }
 
 fn save(next: Job) {
-  @store.set(next)
+  @slot.set(next)
   @own = next
   @effort = usual_effort
 }
 
 // Makes a change as one step of Undo.
 fn change(make_change: fn(edit Job)) {
-  @store.read_again()
+  @slot.read_again()
   var next = copy @current
   @history.change(edit next, make_change)
   if next != @current { save(next) }
@@ -89,7 +89,7 @@ pub fn set_done(count: Int) {
 }
 
 pub fn search_longer() {
-  @store.change(it => it.outlook = :unsearched)
+  @slot.change(it => it.outlook = :unsearched)
   @effort = 10 * usual_effort
 }
 
@@ -106,7 +106,7 @@ fn request_for(asked: Job) -> Request {
 
 // A save that can't be read is soon written over, since the first search saves its answer.
 task notice_unreadable_save {
-  run while @store.is_unreadable
+  run while @slot.is_unreadable
 
   if Storage.get(:local, slot_name) is some(text) { offer_back(text) }
 }
@@ -122,7 +122,7 @@ action offer_back(text: Text) {
 
 // A job that was saved with no way out may have been searched by an earlier version of the page.
 task search_again_on_opening {
-  if @current.outlook == :stuck { @store.change(it => it.outlook = :unsearched) }
+  if @current.outlook == :stuck { @slot.change(it => it.outlook = :unsearched) }
 }
 
 task search {
@@ -134,7 +134,7 @@ task search {
 
   // If no worker will start, a page that stalls for a second is better than one with no plan.
   found = await worker.run(() => planner.best_steps(request)) else planner.best_steps(request)
-  @store.change(it => if it == asked { it.settle(found) })
+  @slot.change(it => if it == asked { it.settle(found) })
   @effort = usual_effort
 }
 

@@ -41,8 +41,8 @@ pub fn thing_at(room: Room, x: Int, y: Int) -> Thing? {
 fn kept_in(at: Int, reach: Int, span: Span, was: Int, pitch: Pitch) -> Int {
   if at == was and reach <= at <= span - reach { return at }
 
-  margin = reach.ceil_div(pitch) * pitch
-  if 2 * margin > span { span / 2 } else { snap(at, pitch: pitch).clamp(margin, span - margin) }
+  inset = reach.ceil_div(pitch) * pitch
+  if 2 * inset > span { span / 2 } else { snap(at, pitch: pitch).clamp(inset, span - inset) }
 }
 
 // A cabinet that's at home takes its home along, though Job.redraw undoes that if it's parked.

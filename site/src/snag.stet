@@ -40,7 +40,7 @@ pub fn find(drawn: Room, crew: Crew) -> Snag? {
   sweeps = best_route(room, wanted, crew) else return without_route(room, wanted, crew)
   if not crew.can_move(mover) { return :too_heavy(crew.needed_for(mover)) }
 
-  tolls = fixture_tolls(room, crew, barred)
+  tolls = immovable_tolls(room, crew, barred)
   shut = room.patches_under(sweeps).filter(it => route.to_move_off(room, wanted, it, tolls) is none)
   load = room.weighing_on(shut).filter(index => tolls[index] > 0)
   standing = room.standing_on(sweeps).filter(index => tolls[index] > 0)
@@ -49,20 +49,22 @@ pub fn find(drawn: Room, crew: Crew) -> Snag? {
 }
 
 // Only the cabinets that can't be moved have a toll.
-fn fixture_tolls(room: Room, crew: Crew, toll: Toll) -> List<Toll> {
-  room.fixtures(crew).map(is_fixed => if is_fixed { toll } else { 0 })
+fn immovable_tolls(room: Room, crew: Crew, toll: Toll) -> List<Toll> {
+  room.immovable(crew).map(is_fixed => if is_fixed { toll } else { 0 })
 }
 
-// The best route may go through a fixture only because the way round it is very long.
+// The best route may go through an immovable cabinet only because the way round it is very long.
 fn has_way_round(room: Room, wanted: Size, crew: Crew) -> Bool {
   var meter = Meter {}
-  route.cheapest(room, wanted, :out, fixture_tolls(room, crew, barred), edit meter) is not none
+  route.cheapest(room, wanted, :out, immovable_tolls(room, crew, barred), edit meter) is not none
 }
 
 // The route that the fewest cabinets that can't be moved are in the way of.
 fn best_route(room: Room, wanted: Size, crew: Crew) -> List<Sweep>? {
   var meter = Meter {}
-  room.sweeps(try route.cheapest(room, wanted, :out, fixture_tolls(room, crew, 90_000), edit meter))
+  room.sweeps(
+    try route.cheapest(room, wanted, :out, immovable_tolls(room, crew, 90_000), edit meter)
+  )
 }
 
 fn without_route(room: Room, wanted: Size, crew: Crew) -> Snag {

@@ -17,8 +17,8 @@ import ./wording
 
 pub view Stage() {
   var menu_for: Size? = none
-  live store = if editor.is_drawing { editor.drawing } else { playback.shown }
-  live clashes = @store.clashes()
+  live room = if editor.is_drawing { editor.drawing } else { playback.shown }
+  live clashes = @room.clashes()
 
   // The frame ignores a drag until it ends, or the picture would shift under the pointer.
   live frame = viewport.of(session.current.room)
@@ -40,14 +40,14 @@ pub view Stage() {
         on.keydown={keys.press_on_floor(event)}
         viewBox="{@frame.left} {@frame.top} {@frame.width()} {@frame.depth()}"
       >
-        <Shell plan={@store.floor}/>
-        for i, patch in @store.floor.patches key i { <Fixture patch={patch} index={i}/> }
-        <Homes store={@store}/>
+        <Shell floor={@room.floor}/>
+        for i, patch in @room.floor.patches key i { <PickablePatch patch={patch} index={i}/> }
+        <Homes room={@room}/>
         if not editor.is_drawing {
-          <Trail store={@store} steps={session.plan.steps[playback.position..]}/>
-          if playback.step is some(step) { <SweptFloor store={@store} step={step}/> }
+          <Trail room={@room} steps={session.plan.steps[playback.position..]}/>
+          if playback.step is some(step) { <SweptFloor room={@room} step={step}/> }
         }
-        for index, cabinet in @store.cabinets key index {
+        for index, cabinet in @room.cabinets key index {
           <Machine
             cabinet={cabinet}
             index={index}
@@ -58,8 +58,8 @@ pub view Stage() {
         if editor.is_drawing {
           <DrawLayer frame={@frame}/>
         } else if not playback.is_playing and playback.step is some(step) {
-          <Walk store={@store} step={step}/>
-          <Arrow store={@store} step={step}/>
+          <Walk room={@room} step={step}/>
+          <Arrow room={@room} step={step}/>
         }
       </svg>
     </Zoomable>
@@ -68,7 +68,7 @@ pub view Stage() {
 }
 
 // While the room is being drawn, a wall or a weak spot can be picked from the keyboard.
-view Fixture(patch: Patch, index: Size) {
+view PickablePatch(patch: Patch, index: Size) {
   if not editor.is_drawing {
     <PatchShape patch={patch}/>
     return

@@ -38,8 +38,8 @@ pub view StepList() {
 
 // Steps only make sense in order, so a tick also ticks those before it, and likewise for unticking.
 view StepRow(line: Line) {
-  store = session.current.room
-  mover = store.cabinets.get(line.step.cabinet) else return
+  room = session.current.room
+  mover = room.cabinets.get(line.step.cabinet) else return
 
   <li
     id="step-{line.number}"
@@ -61,12 +61,12 @@ view StepRow(line: Line) {
       <Chip index={line.step.cabinet}/>
       <span class="words">
         <strong>{mover.name}</strong>
-        <span class="how">{wording.instruction(store, line.step)}</span>
+        <span class="how">{wording.instruction(room, line.step)}</span>
         if line.partner is some(partner) {
           <span class="together">{wording.together(partner)}</span>
         }
         if line.squeeze is some(squeeze) {
-          <span class="tight">{wording.tightness(store, squeeze)}</span>
+          <span class="tight">{wording.tightness(room, squeeze)}</span>
         }
       </span>
       if not line.is_done {

@@ -5,8 +5,8 @@ import ./walks
 import ./wording
 
 // A dotted line along the wanted cabinet's way to the door.
-pub view Trail(store: Room, steps: [Step]) {
-  own = steps.filter(step => store.wanted == step.cabinet)
+pub view Trail(room: Room, steps: [Step]) {
+  own = steps.filter(step => room.wanted == step.cabinet)
   first = own.first() else return
   corners = own.map(step => "{step.to.x},{step.to.y}")
 
@@ -14,18 +14,18 @@ pub view Trail(store: Room, steps: [Step]) {
 }
 
 // Outlines of the places that cabinets have to go back to.
-pub view Homes(store: Room) {
-  for index in store.strays() {
-    if store.wanted == index { continue }
-    cabinet = store.cabinets[index]
+pub view Homes(room: Room) {
+  for index in room.strays() {
+    if room.wanted == index { continue }
+    cabinet = room.cabinets[index]
     <Box class="home" rect={cabinet.footprint_at(cabinet.home)} rx="3"/>
     <text class="home-tag" x={cabinet.home.x} y={cabinet.home.y}>{wording.tag(index)}</text>
   }
 }
 
 // The floor that a step passes over, and where it ends.
-pub view SweptFloor(store: Room, step: Step) {
-  mover = store.cabinets[step.cabinet]
+pub view SweptFloor(room: Room, step: Step) {
+  mover = room.cabinets[step.cabinet]
 
   match step.sweep(mover) {
     :lane(lane) => <Box class="swept" rect={lane} rx="3"/>
@@ -40,19 +40,19 @@ pub view SweptFloor(store: Room, step: Step) {
 }
 
 // A place to stand for a step, and the walk there from the door.
-pub view Walk(store: Room, step: Step) {
-  walk = walks.open(store, step.cabinet) else return
+pub view Walk(room: Room, step: Step) {
+  walk = walks.open(room, step.cabinet) else return
   last = walk.last() else return
-  half = F64(store.person) / 2.0
+  half = F64(room.person) / 2.0
   corners = walk.map(place => "{F64(place.x) + half},{F64(place.y) + half}")
 
   <polyline class="walk" points={corners.join(" ")}/>
-  <Box class="stand" rect={last.square(store.person)} rx="3"/>
+  <Box class="stand" rect={last.square(room.person)} rx="3"/>
   <circle class="head" cx={F64(last.x) + half} cy={F64(last.y) + half} r="6"/>
 }
 
-pub view Arrow(store: Room, step: Step) {
-  mover = store.cabinets[step.cabinet]
+pub view Arrow(room: Room, step: Step) {
+  mover = room.cabinets[step.cabinet]
   (x, y) = (step.from.x, step.from.y)
 
   if step.is_turn() {

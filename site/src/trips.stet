@@ -68,19 +68,19 @@ fn travel(edit draft: Draft, trip: Trip, crew: Crew, edit meter: Meter) -> Bool 
   true
 }
 
-// Puts things back by undoing every trip, newest first, including those in the `earlier` steps that
+// Puts things back by undoing every trip, newest first, including those in the `past` steps that
 // came before the draft. That always works unless a rule has tightened since, because a step can be
 // made in reverse, and the cabinet that has left only makes more room.
-pub fn retraced(take draft: Draft, earlier: [Step], crew: Crew, edit meter: Meter) -> Draft {
+pub fn retraced(take draft: Draft, past: [Step], crew: Crew, edit meter: Meter) -> Draft {
   spec given = old draft
-  spec is_open = can_retrace(given.room, crew, earlier + given.steps)
+  spec is_open = can_retrace(given.room, crew, past + given.steps)
   claim if is_open {
     result.room.is_tidy() and result.room.is_wanted_out() == given.room.is_wanted_out()
   }
 
   claim result.carries_on(given)
 
-  backward = (earlier + draft.steps).reversed().map(step => step.reversed())
+  backward = (past + draft.steps).reversed().map(step => step.reversed())
   trips = trips_in(backward)
   for at, trip in trips {
     invariant if is_open { leads_home(draft.room, crew, hints(trips[at..])) }

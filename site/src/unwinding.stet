@@ -10,7 +10,7 @@ import ./trips
 pub fn to_start_of(steps: [Step], room: Room, edit shuffler: Shuffler) -> List<Step> {
   // Those places stand in for their homes.
   var aim = room
-  is_fixed = room.fixtures(shuffler.crew)
+  is_fixed = room.immovable(shuffler.crew)
   for index, edit cabinet in aim.cabinets {
     start = steps.first_where(step => step.cabinet == index)?.from else cabinet.pose
     can_go = not is_fixed[index] and room.floor.area().holds(cabinet.footprint_at(start))
