@@ -10,6 +10,7 @@ import ./floor { Floor, Patch, grid }
 import ./geometry { Rect, Sweep }
 import ./margin
 import ./people
+import ./ranking
 import ./room { Room, Step, max_cabinets }
 import ./route { Goal, Meter }
 import ./stops
@@ -76,7 +77,7 @@ fn Shuffler.bettered(edit self, room: Room, wanted: Size, take best: Draft) -> D
     // while there's no way out, every fourth attempt goes on to other routes until none is left.
     persists = not best.room.is_wanted_out() and failures % 4 == 3
     is_out = @bring(edit draft, wanted, :out, tries: if persists { room.cabinets.size } else { 1 })
-    if is_out and (not best.room.is_wanted_out() or is_less_bother(draft, best)) {
+    if is_out and (not best.room.is_wanted_out() or ranking.is_better_way_out(draft, best)) {
       @most_strays = draft.room.strays().size + if room.margin == 0 { 1 } else { 0 }
       (best, failures) = (draft, 0)
     } else {
@@ -85,11 +86,6 @@ fn Shuffler.bettered(edit self, room: Room, wanted: Size, take best: Draft) -> D
   }
 
   best
-}
-
-fn is_less_bother(draft: Draft, best: Draft) -> Bool {
-  draft.careful_bother() < best.careful_bother()
-    and (draft.room.margin == 0 or draft.moved() <= best.moved())
 }
 
 // Brings every stray home, even where they're in each other's way. Each has to be one that can

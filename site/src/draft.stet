@@ -1,4 +1,4 @@
-// A plan that the search is still working on, and how to tell which of two is better.
+// A plan that the search is still working on. ranking.stet says which of two is better.
 import ./margin
 import ./plan { followed }
 import ./room { Room, Step }
@@ -26,16 +26,25 @@ pub fn Draft.follow(edit self, steps: [Step]) {
   }
 }
 
-// Leaving one more cabinet alone is worth this many more steps, but not hundreds.
-const steps_per_cabinet = 12
+pub spec fn Draft.is_complete(self) -> Bool {
+  (@room.wanted is none or @room.is_wanted_out()) and @room.is_tidy()
+}
+
+// Whether the wanted cabinet has left, or none is wanted.
+pub fn Draft.gets_out(self) -> Bool { @room.wanted is none or @room.is_wanted_out() }
+
+// Whether it does the whole job, by putting all the others back too.
+pub fn Draft.is_finished(self) -> Bool {
+  claim result == @is_complete()
+
+  @gets_out() and @room.strays().is_empty()
+}
 
 pub fn Draft.moved(self) -> Int { others_moved(@room, @steps).size }
 
-pub fn Draft.bother(self) -> Int { @moved() * steps_per_cabinet + @steps.size }
-
 // How many steps are tight, and by how many centimetres in all they fall short of the margin.
 pub data Tightness { steps: Int = 0, shortfall: Int = 0 }
-Tightness is Ordered
+pub Tightness is Ordered
 
 pub fn Draft.tightness(self) -> Tightness {
   var total = Tightness {}
@@ -50,80 +59,6 @@ pub fn Draft.tightness(self) -> Tightness {
   }
 
   total
-}
-
-// Avoiding a tight step is worth this many more steps.
-const steps_per_tight = 2
-
-// The same bother, with the tight steps counted.
-pub fn Draft.careful_bother(self) -> (Int, Tightness) {
-  tightness = @tightness()
-  (@bother() + steps_per_tight * tightness.steps, tightness)
-}
-
-// Lower is better, and each field matters more than all those after it. `uprooted` counts the
-// strays that were in their places before the draft's steps.
-pub data Score {
-  still_inside: Int,
-  uprooted: Int,
-  strays: Int,
-  bother: Int,
-  tightness: Tightness = Tightness {},
-  distance: Int,
-}
-
-Score is Ordered
-
-pub spec fn Draft.is_complete(self) -> Bool {
-  (@room.wanted is none or @room.is_wanted_out()) and @room.is_tidy()
-}
-
-// This leaves tight steps out of account.
-pub fn Draft.score(self) -> Score {
-  // So a draft that finishes the job beats any that doesn't.
-  claim result.still_inside >= 0 and 0 <= result.uprooted <= result.strays
-  claim @is_complete() == (result.still_inside == 0 and result.strays == 0)
-
-  strays = @room.strays()
-  Score {
-    still_inside: if @room.wanted is none or @room.is_wanted_out() { 0 } else { 1 },
-    uprooted: strays.count(index => {
-      @steps.first_where(step => step.cabinet == index)?.from == @room.cabinets[index].home
-    }),
-    strays: strays.size,
-    bother: @bother(),
-    distance: @steps.sum(step => step.distance()),
-  }
-}
-
-// Tight steps count only against a rival that moves as many cabinets, so avoiding them is never
-// worth moving another.
-pub fn Draft.score_against(self, rival: Draft) -> Score {
-  claim result.still_inside >= 0 and 0 <= result.uprooted <= result.strays
-  claim @is_complete() == (result.still_inside == 0 and result.strays == 0)
-
-  if @room.margin == 0 or @moved() != rival.moved() { return @score() }
-  (bother, tightness) = @careful_bother()
-  Score { ..@score(), bother, tightness }
-}
-
-pub fn Draft.beats(self, rival: Draft) -> Bool {
-  claim if rival.is_complete() and result { @is_complete() }
-  claim if @is_complete() and not result { rival.is_complete() }
-
-  @score_against(rival) < rival.score_against(self)
-}
-
-// Whether the rival is at least as good, by all but its distances.
-pub fn Draft.yields_to(self, rival: Draft) -> Bool {
-  Score { ..rival.score_against(self), distance: 0 } <= @score_against(rival)
-}
-
-pub fn Draft.is_finished(self) -> Bool {
-  claim result == @is_complete()
-
-  score = @score()
-  score.still_inside == 0 and score.strays == 0
 }
 
 // The cabinets that these steps move, apart from the wanted one, in the order that they first move.

@@ -6,6 +6,7 @@ import ./draft { Draft }
 import ./margin
 import ./people
 import ./plan { Plan }
+import ./ranking
 import ./room { Room, Step }
 import ./route { Meter }
 
@@ -82,11 +83,6 @@ fn shifts_for(room: Room, step: Step) -> List<Shift> {
   found
 }
 
-// A shift adds at most two steps, so it's worth making for one tight step fewer.
-fn is_easier(draft: Draft, other: Draft) -> Bool {
-  (draft.tightness(), draft.steps.size) < (other.tightness(), other.steps.size)
-}
-
 // Makes shifts until none helps, or the meter passes `limit`.
 pub fn eased(start: Room, take draft: Draft, crew: Crew, limit: Int) -> Draft {
   claim if (old draft).comes_from(start) { result.comes_from(start) }
@@ -104,7 +100,9 @@ pub fn eased(start: Room, take draft: Draft, crew: Crew, limit: Int) -> Draft {
       var other = Draft { room: start }
       other.follow(shifted(start, steps, at, shift))
       meter.work += steps.size * (start.cabinets.size + 20)
-      if not is_easier(other, draft) or other.is_finished() != draft.is_finished() { continue }
+      if not ranking.is_easier(other, draft) or other.is_finished() != draft.is_finished() {
+        continue
+      }
 
       meter.work += 2 * steps.size * people.work(start)
       if Plan.checked(start, crew, other.steps).steps == other.steps { (draft, tried) = (other, 0) }

@@ -5,6 +5,7 @@ import ./draft { Draft, others_moved }
 import ./easing
 import ./moves { Move, steps_in }
 import ./plan { Plan, followed }
+import ./ranking
 import ./retracing { can_retrace }
 import ./room { Room, Step }
 import ./route { Meter }
@@ -50,7 +51,7 @@ export fn best_steps(request: Request) -> List<Step>? {
     result is some(steps)
       and as_way_out(request, steps) is some(now)
       and now.is_complete()
-      and (steps == request.ahead or not now.yields_to(shown))
+      and (steps == request.ahead or ranking.clearly_beats(now, shown))
   }
 
   // If it's still allowed as far as the wanted cabinet's leaving, there's an answer.
@@ -64,7 +65,7 @@ export fn best_steps(request: Request) -> List<Step>? {
   proposed = replanned(request)
   shown = as_way_out(request, request.ahead) else return proposed
   if proposed is some(steps) and as_way_out(request, steps) is some(now) {
-    return if now.yields_to(shown) { shown.steps } else { steps }
+    return if ranking.clearly_beats(now, shown) { steps } else { shown.steps }
   }
 
   if shown.is_finished() { shown.steps } else { proposed }
@@ -116,7 +117,7 @@ fn finished_or(best: Draft?, cleared: Draft, request: Request) -> Draft {
   claim if request.has_way_back() { result.is_complete() }
 
   fresh = eased(finished(cleared, request), request)
-  if best is some(last) and fresh.yields_to(last) { last } else { fresh }
+  if best is some(last) and not ranking.clearly_beats(fresh, last) { last } else { fresh }
 }
 
 fn eased(draft: Draft, request: Request) -> Draft {
@@ -164,7 +165,7 @@ fn as_far_as_allowed(request: Request, steps: [Step]) -> Draft? {
   }
 
   draft = Draft { room: checked.end(), steps: checked.steps }
-  if draft.score().still_inside == 0 { draft } else { none }
+  if draft.gets_out() { draft } else { none }
 }
 
 // After a correction, the last plan may still work if the cabinets are first pushed back to where
@@ -292,7 +293,7 @@ fn better(take first: Draft, take second: Draft) -> Draft {
   claim result == old first or result == old second
   claim if (old first).is_complete() or (old second).is_complete() { result.is_complete() }
 
-  if second.beats(first) { second } else { first }
+  if ranking.beats(second, first) { second } else { first }
 }
 
 // The steps that each cabinet has made since it was last in its place.

@@ -4,6 +4,7 @@ import ./cabinet { Cabinet, Crew, Pose }
 import ./draft { Draft }
 import ./people
 import ./plan { Plan, followed }
+import ./ranking
 import ./retracing { can_retrace, leads_home }
 import ./room { Room, Step }
 import ./route { Goal, Meter }
@@ -117,7 +118,7 @@ pub fn sent_home(start: Draft, crew: Crew, edit meter: Meter) -> Draft {
     while send_first(edit draft, order, crew, edit meter) {}
 
     left_out = order.filter(it => draft.room.strays().has(it))
-    if draft.beats(best) { best = draft }
+    if ranking.beats(draft, best) { best = draft }
     if left_out.is_empty() { break }
     order = left_out + order.filter(it => not left_out.has(it))
   }
@@ -178,7 +179,7 @@ pub fn tidied(start: Room, take draft: Draft, crew: Crew, edit meter: Meter, lim
     (index, tried) = ((index + 1) % trips.size, tried + 1)
     for shorter in shortcuts(trips, index) {
       other = replayed(start, shorter, crew, edit meter) else continue
-      if other.beats(draft) { (draft, tried) = (other, 0) }
+      if ranking.beats(other, draft) { (draft, tried) = (other, 0) }
     }
   }
 

@@ -3,6 +3,7 @@
 import ./clearing { Shuffler }
 import ./draft { Draft }
 import ./moves { Move, steps_in }
+import ./ranking
 import ./room { Room, Step }
 import ./trips
 
@@ -40,7 +41,7 @@ pub fn undone(take draft: Draft, earlier: [Move], edit shuffler: Shuffler) -> Dr
     draft.follow(to_start_of(corrections, draft.room, edit shuffler))
     draft.follow(trips.retraced(Draft { room: draft.room }, ticks, crew, edit shuffler.meter).steps)
     sent = trips.sent_home(draft, crew, edit shuffler.meter)
-    if sent.beats(best) { best = sent }
+    if ranking.beats(sent, best) { best = sent }
   }
 
   best
