@@ -51,41 +51,83 @@ pub fn Shuffler.find_roomier_way(edit self, room: Room, wanted: Size, known: Dra
   @bettered(room, wanted, known)
 }
 
-// The best of many attempts, half of which start from partway through the best so far.
+// The best of many attempts at a way out, or `best` if none is better.
 fn Shuffler.bettered(edit self, room: Room, wanted: Size, take best: Draft) -> Draft {
   // Once there's a way out, this many attempts in a row may fail to better it.
   patience = 100 + @limit / 50_000
   var failures = 0
-  while not @is_spent() and not (best.room.is_wanted_out() and failures > patience) {
-    var draft = Draft { room }
-    if @rng.chance(0.5) {
-      draft.follow(best.steps[..@rng.below(max(best.steps.size, 1))])
-    }
+  while not @is_spent() {
+    has_way_out = best.room.is_wanted_out()
+    if has_way_out and failures > patience { break }
 
-    // A cabinet that's waiting to move may keep people from the very ones that have to make room
-    // for it. So while there's no way out, every other attempt begins by opening the room up.
-    if room.person > 0 and not best.room.is_wanted_out() and @rng.chance(0.5) {
-      for _ in 0..=@rng.below(6) { @open_up(edit draft) }
-    }
-
-    // The shortest step off a route is often backward, which lets nothing past. So while there's no
-    // way out, every fourth attempt steps aside instead.
-    sideways = not best.room.is_wanted_out() and failures % 4 == 1
-    for _ in 0..@rng.below(3) { @make_stop(edit draft, wanted, :out, sideways: sideways) }
-
-    // Tolls alone would never choose a way that moves many over one whose cabinet won't go. So
-    // while there's no way out, every fourth attempt goes on to other routes until none is left.
-    persists = not best.room.is_wanted_out() and failures % 4 == 3
-    is_out = @bring(edit draft, wanted, :out, tries: if persists { room.cabinets.size } else { 1 })
-    if is_out and (not best.room.is_wanted_out() or ranking.is_better_way_out(draft, best)) {
-      @most_strays = draft.room.strays().size + if room.margin == 0 { 1 } else { 0 }
-      (best, failures) = (draft, 0)
+    start = @starting_point(room, best)
+    tactics = if has_way_out { Tactics {} } else { @tactics_when_stuck(room, failures) }
+    if @attempt(start, wanted, tactics) is some(found)
+        and (not has_way_out or ranking.is_better_way_out(found, best)) {
+      @most_strays = found.room.strays().size + if room.margin == 0 { 1 } else { 0 }
+      (best, failures) = (found, 0)
     } else {
       failures += 1
     }
   }
 
   best
+}
+
+// A good way out takes a run of lucky choices, which a fresh attempt seldom repeats. So half of
+// them keep the beginning of the best so far, and only choose the rest again. The other half start
+// afresh, in case that beginning is what's wrong with it. The barn's score in clearing.tests is 290
+// this way, 299 if every attempt starts afresh, and 303 if none does.
+fn Shuffler.starting_point(edit self, room: Room, best: Draft) -> Draft {
+  var draft = Draft { room }
+  if @rng.chance(0.5) {
+    draft.follow(best.steps[..@rng.below(max(best.steps.size, 1))])
+  }
+
+  draft
+}
+
+// What an attempt may try while there's no way out at all. Each gets past one kind of dead end, but
+// takes more work or moves more cabinets, so none is used to better a way that's been found.
+data Tactics {
+  // Begins by letting people further in. A cabinet that's waiting to move may keep them from the
+  // very ones that have to make room for it.
+  opens_up: Bool = false,
+  // Has the wanted cabinet wait beside its route. The shortest step off that is often backward,
+  // which lets nothing past.
+  steps_aside: Bool = false,
+  // Goes on to other routes until none is left. Tolls alone would never choose a way that moves
+  // many over one whose cabinet won't go.
+  persists: Bool = false,
+}
+
+// Most rooms need neither of these, so they take turns with plain attempts.
+const tactics_in_turn = [
+  Tactics {},
+  Tactics { steps_aside: true },
+  Tactics {},
+  Tactics { persists: true },
+]
+
+fn Shuffler.tactics_when_stuck(edit self, room: Room, failures: Int) -> Tactics {
+  Tactics {
+    ..tactics_in_turn[failures % tactics_in_turn.size],
+    opens_up: room.person > 0 and @rng.chance(0.5),
+  }
+}
+
+// Takes the wanted cabinet out, with up to two stops on the way, or returns none if it won't go.
+fn Shuffler.attempt(edit self, take draft: Draft, wanted: Size, tactics: Tactics) -> Draft? {
+  if tactics.opens_up {
+    for _ in 0..=@rng.below(6) { @open_up(edit draft) }
+  }
+
+  for _ in 0..@rng.below(3) {
+    @make_stop(edit draft, wanted, :out, sideways: tactics.steps_aside)
+  }
+
+  tries = if tactics.persists { draft.room.cabinets.size } else { 1 }
+  if @bring(edit draft, wanted, :out, tries: tries) { draft } else { none }
 }
 
 // Brings every stray home, even where they're in each other's way. Each has to be one that can
