@@ -3,7 +3,8 @@ import ./draft { others_moved }
 import ./margin
 import ./model
 import ./plan { Plan }
-import ./planner { Request }
+import ./planner
+import ./request { Request, usual_effort }
 import ./sample_rooms { at, step }
 
 test "no example has cabinets that overlap, or that stand on weak floor" {
@@ -23,7 +24,7 @@ test "the only cabinet that anyone can reach in the society's store is the ASR 3
 }
 
 // A weaker search mustn't be made up for by a longer wait. clearing.tests tries it with less.
-expect planner.usual_effort <= 24_000_000
+expect usual_effort <= 24_000_000
 
 test "each example gets its cabinet out, and the rest back, and moves few" {
   set_time_limit(120s)

@@ -9,7 +9,8 @@ import ./margin
 import ./outline
 import ./plan { Plan }
 import ./plan_helpers { wandering }
-import ./planner { Request }
+import ./planner
+import ./request { Request }
 import ./room { Margin, Person, Room, Step }
 import ./sample_rooms { packed, strewn }
 import ./sketch

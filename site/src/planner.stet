@@ -1,11 +1,11 @@
 // The whole search: clear a way, get the cabinet out, and put the others back.
-import ./cabinet { Crew, Helpers, max_helpers }
 import ./clearing { Shuffler }
-import ./draft { Draft, others_moved }
+import ./draft { Draft }
 import ./easing
 import ./moves { Move, steps_in }
 import ./plan { Plan, followed }
 import ./ranking
+import ./request { Request, as_far_as_allowed, as_way_out, is_way_out }
 import ./retracing { can_retrace }
 import ./room { Room, Step }
 import ./route { Meter }
@@ -13,26 +13,7 @@ import ./snag
 import ./trips
 import ./unwinding
 
-// Up to about a second's work, in the units of a Meter.
-pub const usual_effort = 24_000_000
-
-// `earlier` and then `done` have the moves that led to this room, and `ahead` those of the last
-// plan, if there was one.
-pub data Request {
-  room: Room,
-  crew: Crew,
-  earlier: List<Move> = [],
-  done: List<Step> = [],
-  ahead: List<Step> = [],
-  effort: Int = usual_effort,
-}
-
-spec fn Request.history(self) -> [Step] { steps_in(@earlier) + @done }
-
-// Whether undoing the ticks would put everything back, alone or with all that came before them.
-spec fn Request.has_way_back(self) -> Bool {
-  can_retrace(@room, @crew, @done) or can_retrace(@room, @crew, @history())
-}
+part offer
 
 // The last plan is kept if it still works, unless a new one is better by more than its distances.
 // So a small edit doesn't change the steps on someone who's following them.
@@ -121,51 +102,7 @@ fn finished_or(best: Draft?, cleared: Draft, request: Request) -> Draft {
 }
 
 fn eased(draft: Draft, request: Request) -> Draft {
-  easing.eased(request.room, draft, request.crew, request.effort / 8)
-}
-
-spec fn is_way_out(cleared: Draft, request: Request) -> Bool {
-  cleared.comes_from(request.room)
-    and (cleared.room.wanted is none or cleared.room.is_wanted_out())
-    and stays_open(cleared, request, request.done)
-    and stays_open(cleared, request, request.history())
-}
-
-spec fn stays_open(cleared: Draft, request: Request, past: [Step]) -> Bool {
-  not can_retrace(request.room, request.crew, past)
-    or can_retrace(cleared.room, request.crew, past + cleared.steps)
-}
-
-// Returns none unless the rules allow all of these steps, and they get any wanted cabinet out.
-fn as_way_out(request: Request, steps: [Step]) -> Draft? {
-  spec allowed = Plan.checked(request.room, request.crew, steps)
-  spec gets_out = request.room.wanted is none or allowed.end().is_wanted_out()
-  claim (result is not none) == (allowed.steps == steps and gets_out)
-  claim if result is some(cleared) { cleared.steps == steps and is_way_out(cleared, request) }
-
-  cleared = try as_far_as_allowed(request, steps)
-  if cleared.steps.size == steps.size { cleared } else { none }
-}
-
-// The steps up to the first that breaks a rule, or none unless those get any wanted cabinet out.
-fn as_far_as_allowed(request: Request, steps: [Step]) -> Draft? {
-  spec allowed = Plan.checked(request.room, request.crew, steps)
-  claim (result is not none) == (request.room.wanted is none or allowed.end().is_wanted_out())
-  claim if result is some(cleared) {
-    cleared.steps == allowed.steps and is_way_out(cleared, request)
-  }
-
-  checked = Plan.checked(request.room, request.crew, steps)
-  proof if can_retrace(request.room, request.crew, request.done) {
-    retracing.no_plan_shuts_the_way_back(checked, request.done, checked.steps.size)
-  }
-
-  proof if can_retrace(request.room, request.crew, request.history()) {
-    retracing.no_plan_shuts_the_way_back(checked, request.history(), checked.steps.size)
-  }
-
-  draft = Draft { room: checked.end(), steps: checked.steps }
-  if draft.gets_out() { draft } else { none }
+  easing.eased(request.room, draft, request.crew, request.effort_for(:easing))
 }
 
 // After a correction, the last plan may still work if the cabinets are first pushed back to where
@@ -175,7 +112,7 @@ fn resumed(request: Request) -> Draft? {
 
   if request.earlier.is_empty() { return none }
 
-  var shuffler = Shuffler(request.crew, request.effort / 8)
+  var shuffler = Shuffler(request.crew, request.effort_for(:resuming))
   pushes = unwinding.to_start_of(request.ahead, request.room, edit shuffler)
   whole = try as_way_out(request, pushes + request.ahead)
 
@@ -183,7 +120,13 @@ fn resumed(request: Request) -> Draft? {
   var meter = Meter {}
   as_way_out(
     request,
-    trips.tidied(request.room, whole, request.crew, edit meter, request.effort / 8).steps,
+    trips.tidied(
+      request.room,
+      whole,
+      request.crew,
+      edit meter,
+      request.effort_for(:resuming),
+    ).steps,
   )
 }
 
@@ -193,9 +136,10 @@ fn search(request: Request) -> List<Step>? {
   if start.wanted is some(wanted) and not start.is_wanted_out() {
     // The margin is left out at first, so that it can't cost a plan or move another cabinet.
     careless = Room { ..start, margin: 0 }
-    var shuffler = Shuffler(crew, request.effort), meter = Meter {}
+    var shuffler = Shuffler(crew, request.effort_for(:clearing)), meter = Meter {}
     found = try shuffler.find_way_out(careless, wanted)
-    steps = trips.tidied(careless, found, crew, edit meter, request.effort / 8).steps
+    steps =
+      trips.tidied(careless, found, crew, edit meter, request.effort_for(:tidying_way_out)).steps
     return if start.margin == 0 { steps } else { with_margin(request, wanted, steps) }
   }
 
@@ -207,12 +151,12 @@ fn with_margin(request: Request, wanted: Size, steps: [Step]) -> List<Step> {
   (start, crew) = (request.room, request.crew)
   var given = Draft { room: start }, meter = Meter {}
   given.follow(steps)
-  rerouted = trips.tidied(start, given, crew, edit meter, request.effort / 16)
+  rerouted = trips.tidied(start, given, crew, edit meter, request.effort_for(:rerouting))
   if rerouted.moved() == 0 or rerouted.tightness().steps == 0 { return rerouted.steps }
 
-  var shuffler = Shuffler(crew, request.effort / 2)
+  var shuffler = Shuffler(crew, request.effort_for(:finding_roomier_way))
   found = shuffler.find_roomier_way(start, wanted, rerouted)
-  trips.tidied(start, found, crew, edit meter, request.effort / 8).steps
+  trips.tidied(start, found, crew, edit meter, request.effort_for(:tidying_way_out)).steps
 }
 
 fn finished(cleared: Draft, request: Request) -> Draft {
@@ -223,7 +167,13 @@ fn finished(cleared: Draft, request: Request) -> Draft {
 
   var meter = Meter {}
   whole = with_people_let_by(put_back(cleared, request, edit meter), request)
-  trips.tidied(request.room, whole, request.crew, edit meter, meter.work + request.effort / 4)
+  trips.tidied(
+    request.room,
+    whole,
+    request.crew,
+    edit meter,
+    meter.work + request.effort_for(:tidying_plan),
+  )
 }
 
 // Retracing is enough, unless the rules have tightened or a cabinet was carried somewhere by hand.
@@ -250,7 +200,7 @@ fn put_back(cleared: Draft, request: Request, edit meter: Meter) -> Draft {
   // is sure to work if the rules allow that, but it takes a search to undo any others.
   history = steps_in(request.earlier) + request.done
   best = better(best, trips.retraced(cleared, history, request.crew, edit meter))
-  var shuffler = Shuffler(request.crew, request.effort / 4)
+  var shuffler = Shuffler(request.crew, request.effort_for(:finding_way_back))
   better(best, unwinding.undone(retraced, request.earlier, edit shuffler))
 }
 
@@ -284,7 +234,7 @@ fn with_people_let_by(draft: Draft, request: Request) -> Draft {
     }
   })
 
-  var shuffler = Shuffler(request.crew, request.effort / 4), further = draft
+  var shuffler = Shuffler(request.crew, request.effort_for(:finding_way_back)), further = draft
   further.follow(unwinding.to_start_of(from_home, draft.room, edit shuffler))
   better(draft, further)
 }
@@ -307,45 +257,4 @@ fn since_in_place(request: Request) -> List<Step> {
   }
 
   kept
-}
-
-pub type Gain = a_way_out | more_put_back | fewer_moved(Int)
-
-// A better plan that more helpers could carry out.
-pub data Offer { helpers: Helpers, gain: Gain, steps: List<Step> }
-
-// Only a number of helpers that frees another cabinet and leaves no snag can make a difference, and
-// only the first few of those are tried. `present` is the plan for those who are there, if any.
-export fn with_more_helpers(request: Request, present: List<Step>?) -> Offer? {
-  (start, crew) = (request.room, request.crew)
-  needs = start.cabinets.filter(it => not it.is_pinned).map(it => crew.needed_for(it))
-  counts = List
-    .filled_by(max_helpers + 1, count => count)
-    .filter(count => count > crew.helpers and needs.has(count))
-    .filter(count => snag.find(start, Crew { ..crew, helpers: count }) is none)
-  var larger = Request { ..request, effort: request.effort / 2 }
-  for helpers in counts[..min(counts.size, 4)] {
-    larger.crew.helpers = helpers
-    steps = best_steps(larger) else continue
-
-    // A plan that the present crew could manage was only luckier.
-    if steps.all(step => crew.can_move(start.cabinets[step.cabinet])) { continue }
-    if gain_of(request, present, steps) is some(gain) { return Offer { helpers, gain, steps } }
-  }
-
-  none
-}
-
-fn gain_of(request: Request, present: List<Step>?, offered: [Step]) -> Gain? {
-  (strays_now, moved_now) = tally(request, present else return :a_way_out)
-  (strays, moved) = tally(request, offered)
-  if strays < strays_now { return :more_put_back }
-  if strays == strays_now and moved < moved_now { :fewer_moved(moved_now - moved) } else { none }
-}
-
-// How many cabinets these steps leave out of place, and how many the whole job moves.
-fn tally(request: Request, steps: [Step]) -> (Int, Int) {
-  var draft = Draft { room: request.room }
-  draft.follow(steps)
-  (draft.room.strays().size, others_moved(request.room, request.done + steps).size)
 }

@@ -9,7 +9,8 @@ import ./examples { Example }
 import ./floor { Span }
 import ./job { Job }
 import ./outline
-import ./planner { Offer, Request, usual_effort }
+import ./planner { Offer }
+import ./request { Request, usual_effort }
 import ./room { Room, Step }
 
 const slot_name = "storeroom"
