@@ -12,6 +12,7 @@ import ./route { Meter }
 import ./snag
 import ./trips
 import ./unwinding
+import ./ways_back
 
 part offer
 
@@ -166,95 +167,6 @@ fn finished(cleared: Draft, request: Request) -> Draft {
   claim if request.has_way_back() { result.is_complete() }
 
   var meter = Meter {}
-  whole = with_people_let_by(put_back(cleared, request, edit meter), request)
-  trips.tidied(
-    request.room,
-    whole,
-    request.crew,
-    edit meter,
-    meter.work + request.effort_for(:tidying_plan),
-  )
-}
-
-// Retracing is enough, unless the rules have tightened or a cabinet was carried somewhere by hand.
-// But it takes out again each cabinet that the ticks have put back, so then other ways are tried.
-fn put_back(cleared: Draft, request: Request, edit meter: Meter) -> Draft {
-  proved require is_way_out(cleared, request)
-
-  claim result.comes_from(request.room)
-  claim if request.has_way_back() { result.is_complete() }
-
-  retraced = trips.retraced(cleared, request.done, request.crew, edit meter)
-  lately = since_in_place(request)
-  var best = better(retraced, carried_on(cleared, request, edit meter))
-  if best.is_finished() and lately == request.done { return best }
-
-  // Of these three, only the last is sure to leave in place each cabinet that's in place now.
-  partway = trips.retraced(cleared, lately, request.crew, edit meter)
-  best = better(best, trips.sent_home(retraced, request.crew, edit meter))
-  best = better(best, trips.sent_home(cleared, request.crew, edit meter))
-  best = better(best, trips.sent_home(partway, request.crew, edit meter))
-  if request.earlier.is_empty() or best.is_finished() { return best }
-
-  // The way back lies through ticks that were cleared. Undoing each correction just as it was drawn
-  // is sure to work if the rules allow that, but it takes a search to undo any others.
-  history = steps_in(request.earlier) + request.done
-  best = better(best, trips.retraced(cleared, history, request.crew, edit meter))
-  var shuffler = Shuffler(request.crew, request.effort_for(:finding_way_back))
-  better(best, unwinding.undone(retraced, request.earlier, edit shuffler))
-}
-
-// If the last plan was only putting things back, this undoes the clearing and goes on with that.
-fn carried_on(cleared: Draft, request: Request, edit meter: Meter) -> Draft {
-  claim result.carries_on(cleared)
-
-  room = request.room
-  if request.ahead.is_empty()
-      or request.ahead.any(step => step.cabinet >= room.cabinets.size or room.ends_outside(step)) {
-    return cleared
-  }
-
-  from_home = request.ahead.reversed().map(step => step.reversed())
-  trips.retraced(cleared, from_home, request.crew, edit meter)
-}
-
-// Once the room for a person has grown, a cabinet may have to move just to let people get to a
-// stray.
-fn with_people_let_by(draft: Draft, request: Request) -> Draft {
-  claim result.carries_on(draft)
-  claim if draft.is_complete() { result.is_complete() }
-
-  if draft.room.person == 0 or draft.is_finished() { return draft }
-
-  from_home = draft.room.strays().map(index => {
-    Step {
-      cabinet: index,
-      from: draft.room.cabinets[index].home,
-      to: draft.room.cabinets[index].pose,
-    }
-  })
-
-  var shuffler = Shuffler(request.crew, request.effort_for(:finding_way_back)), further = draft
-  further.follow(unwinding.to_start_of(from_home, draft.room, edit shuffler))
-  better(draft, further)
-}
-
-fn better(take first: Draft, take second: Draft) -> Draft {
-  claim result == old first or result == old second
-  claim if (old first).is_complete() or (old second).is_complete() { result.is_complete() }
-
-  if ranking.beats(second, first) { second } else { first }
-}
-
-// The steps that each cabinet has made since it was last in its place.
-fn since_in_place(request: Request) -> List<Step> {
-  var kept = List<Step>()
-  for step in request.done {
-    kept.push(step)
-    if step.to == request.room.cabinets[step.cabinet].home {
-      kept.retain(it => it.cabinet != step.cabinet)
-    }
-  }
-
-  kept
+  whole = ways_back.best_after(cleared, request)
+  trips.tidied(request.room, whole, request.crew, edit meter, request.effort_for(:tidying_plan))
 }

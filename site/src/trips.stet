@@ -81,8 +81,23 @@ pub fn retraced(take draft: Draft, past: [Step], crew: Crew, edit meter: Meter) 
 
   claim result.carries_on(given)
 
-  backward = (past + draft.steps).reversed().map(step => step.reversed())
-  trips = trips_in(backward)
+  steps = undoing(past + draft.steps)
+  attempted(draft, steps, crew, edit meter)
+}
+
+pub fn undoing(steps: [Step]) -> List<Step> { steps.reversed().map(step => step.reversed()) }
+
+// Makes each trip in these steps, by another route if it has to, and skips any that can't be made.
+pub fn attempted(take draft: Draft, steps: [Step], crew: Crew, edit meter: Meter) -> Draft {
+  spec given = old draft
+  spec is_open = leads_home(given.room, crew, steps)
+  claim if is_open {
+    result.room.is_tidy() and result.room.is_wanted_out() == given.room.is_wanted_out()
+  }
+
+  claim result.carries_on(given)
+
+  trips = trips_in(steps)
   for at, trip in trips {
     invariant if is_open { leads_home(draft.room, crew, hints(trips[at..])) }
     invariant if is_open { draft.room.is_wanted_out() == given.room.is_wanted_out() }

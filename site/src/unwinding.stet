@@ -11,16 +11,26 @@ import ./trips
 pub fn to_start_of(steps: [Step], room: Room, edit shuffler: Shuffler) -> List<Step> {
   // Those places stand in for their homes.
   var aim = room
-  is_fixed = room.immovable(shuffler.crew)
   for index, edit cabinet in aim.cabinets {
-    start = steps.first_where(step => step.cabinet == index)?.from else cabinet.pose
-    can_go = not is_fixed[index] and room.floor.area().holds(cabinet.footprint_at(start))
-    cabinet.home = if can_go { start } else { cabinet.pose }
+    cabinet.home = steps.first_where(step => step.cabinet == index)?.from else cabinet.pose
   }
 
-  direct = trips.sent_home(Draft { room: aim }, shuffler.crew, edit shuffler.meter)
+  to_homes(aim, edit shuffler)
+}
+
+// Steps that bring each cabinet home, or as many as will go, even if others have to make way.
+pub fn to_homes(take room: Room, edit shuffler: Shuffler) -> List<Step> {
+  // One that can't get there counts as home, or it would keep the rest from being brought.
+  (is_immovable, area) = (room.immovable(shuffler.crew), room.floor.area())
+  for index, edit cabinet in room.cabinets {
+    if is_immovable[index] or not area.holds(cabinet.footprint_at(cabinet.home)) {
+      cabinet.home = cabinet.pose
+    }
+  }
+
+  direct = trips.sent_home(Draft { room }, shuffler.crew, edit shuffler.meter)
   if direct.room.strays().is_empty() { return direct.steps }
-  shuffler.find_way_home(aim)?.steps else direct.steps
+  shuffler.find_way_home(room)?.steps else direct.steps
 }
 
 // Undoes the moves, newest first, until the strays can be sent straight home. Corrections with no
