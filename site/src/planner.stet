@@ -1,12 +1,11 @@
-// The whole search: clear a way, get the cabinet out, and put the others back.
+// The whole search: clear a way, get the cabinet out, and put the others back. A plan is a way out
+// followed by a way back, and a way out comes either from the last plan or from a new search.
 import ./clearing { Shuffler }
 import ./draft { Draft }
 import ./easing
-import ./moves { Move, steps_in }
-import ./plan { Plan, followed }
+import ./plan { Plan }
 import ./ranking
-import ./request { Request, as_far_as_allowed, as_way_out, is_way_out }
-import ./retracing { can_retrace }
+import ./request { Request, Work, as_far_as_allowed, as_way_out, is_way_out }
 import ./room { Room, Step }
 import ./route { Meter }
 import ./snag
@@ -16,8 +15,10 @@ import ./ways_back
 
 part offer
 
-// The last plan is kept if it still works, unless a new one is better by more than its distances.
-// So a small edit doesn't change the steps on someone who's following them.
+// Decides whether to change the steps that were last shown. If they still work, they're kept unless
+// the proposal clearly beats them, so that a small edit doesn't change the steps on someone who's
+// following them. The proposal can be worse even if it was made from them, since easing may add a
+// push that leaves a step just as tight.
 export fn best_steps(request: Request) -> List<Step>? {
   // If the steps so far could be undone, any plan that the page accepts puts everything back.
   claim if request.has_way_back()
@@ -44,17 +45,18 @@ export fn best_steps(request: Request) -> List<Step>? {
 
   if not request.room.clashes().is_empty() { return none }
 
-  proposed = replanned(request)
+  proposed = proposal(request)
   shown = as_way_out(request, request.ahead) else return proposed
   if proposed is some(steps) and as_way_out(request, steps) is some(now) {
     return if ranking.clearly_beats(now, shown) { steps } else { shown.steps }
   }
 
+  // There's no sound proposal. That's no reason to drop a plan that finishes the job.
   if shown.is_finished() { shown.steps } else { proposed }
 }
 
-// The best of a new plan and what can be made of the last one.
-fn replanned(request: Request) -> List<Step>? {
+// The best plan that can be made, from the last one or from a new way out.
+fn proposal(request: Request) -> List<Step>? {
   claim if request.has_way_back()
       and result is some(steps)
       and as_way_out(request, steps) is some(whole) {
@@ -65,45 +67,43 @@ fn replanned(request: Request) -> List<Step>? {
     result is not none
   }
 
-  kept = as_way_out(request, request.ahead) else resumed(request)
-  var best: Draft? = none
-  if kept is some(last) { best = eased(last, request) }
-
-  // Unless the last plan finishes the job, things are put back afresh from wherever it stops being
-  // allowed, or from where its cabinet leaves.
-  if kept?.is_finished() != true
-      and (kept else as_far_as_allowed(request, request.ahead)) is some(last) {
-    best = finished_or(best, last, request)
-    if last.steps.find_where(step => request.room.ends_outside(step)) is some(exit)
-        and exit + 1 < last.steps.size
-        and as_way_out(request, last.steps[..=exit]) is some(cleared) {
-      best = finished_or(best, cleared, request)
-    }
-  }
-
-  proposed = if snag.find(request.room, request.crew) is none { search(request) } else { none }
-  if proposed is some(steps) and as_way_out(request, steps) is some(cleared) {
-    best = finished_or(best, cleared, request)
+  var best = made_from_last_plan(request)
+  found = new_way_out(request)
+  if found is some(steps) and as_way_out(request, steps) is some(cleared) {
+    best = preferred(best, whole_plan(cleared, request))
   }
 
   // Steps that break a rule aren't hidden, so that the tests see them, and Job.settle turns them
   // down.
-  if best is some(found) { found.steps } else { proposed }
+  if best is some(chosen) { chosen.steps } else { found }
 }
 
-// The whole plan for this way out, unless the best so far is as good.
-fn finished_or(best: Draft?, cleared: Draft, request: Request) -> Draft {
-  proved require is_way_out(cleared, request)
+// Returns none unless the last plan still gets the wanted cabinet out. A new search might not find
+// that way again.
+fn made_from_last_plan(request: Request) -> Draft? {
+  claim if result is some(made) {
+    made.comes_from(request.room) and (made.is_complete() or not request.has_way_back())
+  }
 
-  claim result.comes_from(request.room) or result == best
-  claim if request.has_way_back() { result.is_complete() }
+  claim if Plan.checked(request.room, request.crew, request.ahead).end().is_wanted_out() {
+    result is not none
+  }
 
-  fresh = eased(finished(cleared, request), request)
-  if best is some(last) and not ranking.clearly_beats(fresh, last) { last } else { fresh }
-}
+  kept = as_way_out(request, request.ahead) else resumed(request)
+  as_it_is = kept.map(it => eased(it, request))
+  if kept?.is_finished() == true { return as_it_is }
 
-fn eased(draft: Draft, request: Request) -> Draft {
-  easing.eased(request.room, draft, request.crew, request.effort_for(:easing))
+  // It doesn't finish the job, so things are put back afresh from wherever it stops being allowed,
+  // or else from where its cabinet leaves.
+  last = try (kept else as_far_as_allowed(request, request.ahead))
+  best = preferred(as_it_is, whole_plan(last, request))
+  if last.steps.find_where(step => request.room.ends_outside(step)) is some(exit)
+      and exit + 1 < last.steps.size
+      and as_way_out(request, last.steps[..=exit]) is some(cleared) {
+    return preferred(best, whole_plan(cleared, request))
+  }
+
+  best
 }
 
 // After a correction, the last plan may still work if the cabinets are first pushed back to where
@@ -118,33 +118,47 @@ fn resumed(request: Request) -> Draft? {
   whole = try as_way_out(request, pushes + request.ahead)
 
   // Otherwise each correction would add another step to it.
+  as_way_out(request, tidied(whole, request, :resuming).steps)
+}
+
+// Plans are tried in order of how much they keep of the last one, so a tie goes to the first.
+fn preferred(first: Draft?, second: Draft) -> Draft {
+  claim result == first or result == second
+  claim if second.is_complete() { result.is_complete() }
+
+  if first is some(it) and not ranking.clearly_beats(second, it) { it } else { second }
+}
+
+// This way out and a way back, with needless trips dropped and tight steps eased.
+fn whole_plan(cleared: Draft, request: Request) -> Draft {
+  proved require is_way_out(cleared, request)
+
+  claim result.comes_from(request.room)
+  claim if request.has_way_back() { result.is_complete() }
+
+  eased(tidied(ways_back.best_after(cleared, request), request, :tidying_plan), request)
+}
+
+fn tidied(take draft: Draft, request: Request, work: Work) -> Draft {
   var meter = Meter {}
-  as_way_out(
-    request,
-    trips.tidied(
-      request.room,
-      whole,
-      request.crew,
-      edit meter,
-      request.effort_for(:resuming),
-    ).steps,
-  )
+  trips.tidied(request.room, draft, request.crew, edit meter, request.effort_for(work))
+}
+
+fn eased(draft: Draft, request: Request) -> Draft {
+  easing.eased(request.room, draft, request.crew, request.effort_for(:easing))
 }
 
 // Steps that get the wanted cabinet out, and put nothing back.
-fn search(request: Request) -> List<Step>? {
-  (start, crew) = (request.room, request.crew)
-  if start.wanted is some(wanted) and not start.is_wanted_out() {
-    // The margin is left out at first, so that it can't cost a plan or move another cabinet.
-    careless = Room { ..start, margin: 0 }
-    var shuffler = Shuffler(crew, request.effort_for(:clearing)), meter = Meter {}
-    found = try shuffler.find_way_out(careless, wanted)
-    steps =
-      trips.tidied(careless, found, crew, edit meter, request.effort_for(:tidying_way_out)).steps
-    return if start.margin == 0 { steps } else { with_margin(request, wanted, steps) }
-  }
+fn new_way_out(request: Request) -> List<Step>? {
+  if snag.find(request.room, request.crew) is not none { return none }
+  wanted = request.room.wanted else return some([])
+  if request.room.is_wanted_out() { return some([]) }
 
-  some([])
+  // The margin is left out at first, so that it can't cost a plan or move another cabinet.
+  careless = Request { ..request, room: Room { ..request.room, margin: 0 } }
+  var shuffler = Shuffler(request.crew, request.effort_for(:clearing))
+  steps = tidied(try shuffler.find_way_out(careless.room, wanted), careless, :tidying_way_out).steps
+  if request.room.margin == 0 { steps } else { with_margin(request, wanted, steps) }
 }
 
 // A way out that moves no more cabinets than these steps do, and is less tight if it can be.
@@ -158,15 +172,4 @@ fn with_margin(request: Request, wanted: Size, steps: [Step]) -> List<Step> {
   var shuffler = Shuffler(crew, request.effort_for(:finding_roomier_way))
   found = shuffler.find_roomier_way(start, wanted, rerouted)
   trips.tidied(start, found, crew, edit meter, request.effort_for(:tidying_way_out)).steps
-}
-
-fn finished(cleared: Draft, request: Request) -> Draft {
-  proved require is_way_out(cleared, request)
-
-  claim result.comes_from(request.room)
-  claim if request.has_way_back() { result.is_complete() }
-
-  var meter = Meter {}
-  whole = ways_back.best_after(cleared, request)
-  trips.tidied(request.room, whole, request.crew, edit meter, request.effort_for(:tidying_plan))
 }

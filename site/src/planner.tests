@@ -1,5 +1,6 @@
 import ./cabinet { Cabinet }
 import ./floor { Patch }
+import ./moves
 import ./plan_helpers { allowed }
 import ./sample_rooms {
   at, corridor, into_alcove, laden, out_of_corridor, packed, partitioned, rack, step, storeroom,
