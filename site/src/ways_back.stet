@@ -1,5 +1,5 @@
-// Putting the others back once the wanted cabinet is out. No one way suits every job, so several are
-// tried, the cheap ones first, and the best is kept.
+// Putting the others back once the wanted cabinet is out. No one way suits every job, so several
+// are tried, the cheap ones first, and the best is kept.
 import ./clearing { Shuffler }
 import ./draft { Draft }
 import ./moves { steps_in }
@@ -76,8 +76,8 @@ fn back_by_last_plan(cleared: Draft, request: Request, edit meter: Meter) -> Dra
 fn with_others_making_way(draft: Draft, request: Request) -> Draft {
   claim result.carries_on(draft)
 
-  var shuffler = Shuffler(request.crew, request.effort_for(:finding_way_back)), further = draft
-  further.follow(unwinding.to_homes(draft.room, edit shuffler))
+  var shuffler = Shuffler(request.crew, request.effort_for(:finding_way_back)), further = copy draft
+  further.follow(unwinding.to_homes(copy draft.room, edit shuffler))
   further
 }
 
