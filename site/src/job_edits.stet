@@ -1,0 +1,211 @@
+// What an edit to the drawing, or a new choice of cabinet, does to a job and its ticks.
+part of job
+
+import ./cabinet { Cabinet }
+import ./floor { Span }
+import ./moves { as_moves, moves_without }
+import ./removal { renumbered, steps_without }
+import ./sketch
+
+// The ticks are kept unless the room is resized or a cabinet is moved. Then they no longer lead to
+// what's drawn, and are cleared, though they're remembered for the way back.
+pub fn Job.redraw(edit self, drawing: Room) {
+  spec before = old self
+  spec is_unmoved = every index, cabinet in before.room.cabinets {
+    index < drawing.cabinets.size and drawing.cabinets[index].pose == cabinet.pose
+  }
+
+  claim if is_unmoved and drawing.floor.area() == before.room.floor.area() {
+    @done == before.done and @earlier == before.earlier
+  } else {
+    @done.is_empty()
+  }
+
+  // No move is forgotten while a cabinet is out of its place, or parked on it.
+  spec has_all = drawing.cabinets.size >= before.room.cabinets.size
+  claim if has_all and not (@room.is_tidy() and @parked_at_home.is_empty()) {
+    @history() == before.history() + moves.corrections(before.room, @room, before.history())
+  }
+
+  // A parked cabinet keeps its home, and is still parked, unless it's kept where it stands.
+  claim every index, was in before.room.cabinets {
+    if has_all
+        and before.is_parked(index)
+        and (drawing.cabinets[index].pose != was.pose or drawing.cabinets[index].home == was.home) {
+      @room.cabinets[index].home == was.home and @is_parked(index)
+    }
+  }
+
+  // All else is just as it's drawn.
+  claim @room == Room { ..drawing, cabinets: @room.cabinets }
+  claim @room.cabinets.size == drawing.cabinets.size
+  claim every index, drawn in drawing.cabinets {
+    @room.cabinets[index] == Cabinet {
+      ..drawn,
+      home: if before.is_parked(index) { @room.cabinets[index].home } else { drawn.home },
+    }
+  }
+
+  claim if is_unmoved { @room == drawing }
+  claim @crew == before.crew and @ahead == before.ahead
+  claim if drawing == before.room {
+    self == before
+  } else {
+    @needs_search() and @plan().steps.is_empty()
+  }
+
+  if drawing == @room { return }
+
+  room = @with_homes_kept(drawing)
+  if is_still_in_place(@room, room) {
+    parked_at_home =
+      @parked_at_home.filter(it => room.cabinets.get(it)?.home == @room.cabinets.get(it)?.home)
+    self = Job { ..self, room, parked_at_home, outlook: :unsearched }
+  } else {
+    (earlier, parked_at_home) = (@moves_to(room), @parked_at_home_in(room))
+    self = Job { ..self, room, earlier, done: [], parked_at_home, outlook: :unsearched }
+  }
+}
+
+// A drawing takes along the home of any cabinet that's moved from it, but only the job knows which
+// of those are parked.
+fn Job.with_homes_kept(self, drawing: Room) -> Room {
+  if drawing.cabinets.size < @room.cabinets.size { return drawing }
+
+  cabinets = List.filled_by(drawing.cabinets.size, index => {
+    drawn = drawing.cabinets[index]
+    if @is_parked(index) and drawn.pose != @room.cabinets[index].pose {
+      Cabinet { ..drawn, home: @room.cabinets[index].home }
+    } else {
+      drawn
+    }
+  })
+
+  Room { ..drawing, cabinets }
+}
+
+fn Job.parked_at_home_in(self, room: Room) -> List<Size> {
+  var found = List<Size>()
+  if room.cabinets.size < @room.cabinets.size { return found }
+  for index, was in @room.cabinets {
+    if @is_parked(index) and room.cabinets[index].pose == was.home { found.push(index) }
+  }
+
+  found
+}
+
+// There's nothing to remember once none is parked, and no telling which cabinet is which in a
+// drawing that has lost some.
+fn Job.moves_to(self, room: Room) -> List<Move> {
+  if room.cabinets.size < @room.cabinets.size { return [] }
+  if room.strays().is_empty() and @parked_at_home_in(room).is_empty() { return [] }
+  corrections = moves.corrections(@room, room, @history())
+  @earlier + as_moves(@done) + as_moves(corrections, is_correction: true)
+}
+
+pub fn Job.resize(edit self, width: Span, depth: Span) {
+  drawing = sketch.resized(@room, width, depth)
+
+  // The room may have grown over the cabinet that has left.
+  if drawing.cabinets.size < @room.cabinets.size and @room.wanted is some(left) {
+    @remove_cabinet(left)
+  }
+
+  @redraw(drawing)
+}
+
+// Replaces a cabinet with an edited one.
+pub fn Job.change_cabinet(edit self, index: Size, cabinet: Cabinet) {
+  require index < @room.cabinets.size
+
+  // Changing its name, weight, wheels, pin or home keeps the ticks, and moves nothing. So does a
+  // new size, if that's inside the outer walls.
+  spec before = old @room
+  spec was = before.cabinets[index]
+  spec fits = (cabinet.width == was.width and cabinet.depth == was.depth)
+    or before.floor.area().holds(cabinet.footprint())
+  claim if cabinet.pose == was.pose and fits {
+    @done == old @done and @room.cabinets == before.cabinets.with_item_at(index, cabinet)
+  }
+
+  claim @room.floor == before.floor and @room.wanted == before.wanted
+
+  @redraw(sketch.with_cabinet(@room, index, cabinet))
+}
+
+// The other cabinets keep their ticks, since those may be the only record of how to put them back.
+// They keep their steps in the last plan too, which the next search has to better.
+pub fn Job.remove_cabinet(edit self, index: Size) {
+  require index < @room.cabinets.size
+
+  claim @room == sketch.without(old @room, :cabinet(index)) and @crew == old @crew
+  claim @done == steps_without(old @done, index) and @ahead == steps_without(old @ahead, index)
+  claim @outlook
+    == if (old @room).wanted == index and (old @room).is_wanted_out() {
+      old @outlook
+    } else {
+      :unsearched
+    }
+
+  claim if (old self).has_way_back() { @has_way_back() }
+  claim if (old self).has_long_way_back() { @has_long_way_back() }
+
+  room = sketch.without(@room, :cabinet(index))
+  proof the_rest_join_up(@done, @room, room, index)
+  proof both_ways_back_stay_open(self, room, index)
+
+  (earlier, done) = (moves_without(@earlier, index), steps_without(@done, index))
+  parked_at_home = @parked_at_home.filter(it => it != index).map(it => renumbered(it, index))
+  prove steps_in(earlier) + done == steps_without(@history(), index)
+  ahead = steps_without(@ahead, index)
+
+  // One that has left was in nobody's way, so the plan stands, and the next job will build on it.
+  has_left = @room.wanted == index and @room.is_wanted_out()
+  outlook: Outlook = if has_left { @outlook } else { :unsearched }
+  self = Job { ..self, room, earlier, done, parked_at_home, ahead, outlook }
+}
+
+// Chooses the cabinet to get out. If the last one has left, it's first taken off the drawing.
+pub fn Job.want(edit self, index: Size) {
+  require index < @room.cabinets.size
+
+  claim @room.wanted is some(wanted) and @room.cabinets[wanted] == (old @room).cabinets[index]
+  claim if (old self).has_way_back() { @has_way_back() }
+  claim if (old self).has_long_way_back() { @has_long_way_back() }
+
+  if @room.wanted is some(left) and left != index and @room.is_wanted_out() {
+    @remove_cabinet(left)
+    @choose(renumbered(index, left))
+  } else {
+    @choose(index)
+  }
+}
+
+// Any cabinet that's at home now counts as back. If all are, and no other was waiting to come out,
+// the ticks are cleared for a new job.
+fn Job.choose(edit self, index: Size) {
+  require index < @room.cabinets.size
+
+  claim @room == Room { ..old @room, wanted: index }
+  claim if (old self).has_way_back() { @has_way_back() }
+  claim if (old self).has_long_way_back() { @has_long_way_back() }
+  claim if (old @room).wanted is none and (old @room).is_tidy() { @history().is_empty() }
+
+  is_new_job = @room.wanted is none
+  chosen = Room { ..@room, wanted: index }
+  proof choosing_shuts_no_way_back(self, chosen)
+  @redraw(chosen)
+  strays = @room.strays()
+  @parked_at_home.retain(it => strays.has(it))
+  if is_new_job and strays.is_empty() { (@earlier, @done) = ([], []) }
+}
+
+fn is_still_in_place(before: Room, after: Room) -> Bool {
+  if after.floor.area() != before.floor.area() { return false }
+  if after.cabinets.size < before.cabinets.size { return false }
+  for index, cabinet in before.cabinets {
+    if after.cabinets[index].pose != cabinet.pose { return false }
+  }
+
+  true
+}
