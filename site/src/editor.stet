@@ -42,6 +42,11 @@ live outcome = if @dragged_in == session.current.room {
 pub live drawing = @outcome?.0 else session.current.room
 pub live outlined = if @outcome is some((_, thing)) { some(thing) } else { @picked }
 
+// A dragged cabinet's home stays behind until the drag is saved, which doesn't make it a stray.
+pub live strays = @drawing.strays().filter(index => {
+  session.current.room.cabinets.get(index) is some(was) and was.pose != was.home
+})
+
 pub fn show(pane: Pane) {
   (@pane, @tool, @drag) = (pane, :select, none)
   playback.go_to(0)

@@ -6,7 +6,7 @@ import ./moves { Move, steps_in }
 import ./plan { Plan }
 import ./room { Room, Step }
 
-part job_edits, job_proofs
+part job_edits, job_proofs, parking
 
 pub type Outlook = unsearched | planned | stuck
 pub Outlook is Json
@@ -18,7 +18,7 @@ pub type Job {
   pub readonly crew: Crew = Crew {},
   pub readonly earlier: List<Move> = [],
   pub readonly done: List<Step> = [],
-  // The parked cabinets that corrections had left on their homes, when the ticks were last cleared.
+  // See parking.stet.
   pub readonly parked_at_home: List<Size> = [],
   pub ahead: List<Step> = [],
   pub outlook: Outlook = :unsearched,
@@ -42,14 +42,6 @@ pub fn Job.new(room: Room) -> Job { Job { room } }
 
 // Every move that's remembered, whether it was ticked or drawn.
 pub fn Job.history(self) -> List<Step> { steps_in(@earlier) + @done }
-
-// Whether a cabinet is still to keep its home wherever it's drawn. Only a tick puts one back, so a
-// correction that lands on the home doesn't.
-fn Job.is_parked(self, index: Size) -> Bool {
-  cabinet = @room.cabinets.get(index) else return false
-  cabinet.pose != cabinet.home
-    or (@parked_at_home.has(index) and not @done.any(step => step.cabinet == index))
-}
 
 pub fn Job.plan(self) -> Plan {
   claim result.rooms[0] == @room and result.crew == @crew

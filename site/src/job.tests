@@ -84,6 +84,22 @@ test "ticks don't outlast a change in the room's size, since they may have gone 
   expect job.done == []
 }
 
+test "a cabinet that has left goes from the drawing when the room covers it" {
+  (width, depth, count) = each((500, 400, 2), (400, 500, 1))
+  var job = planned()
+  for _ in 0..2 { job.tick() }
+  job.resize(width, depth)
+  expect job.room.cabinets.size == count and job.room.is_wanted_out() == (count == 2)
+}
+
+test "a drawing that has lost a cabinet is taken as it is, and nothing is remembered" {
+  var job = planned()
+  job.tick()
+  drawing = sketch.without(job.room, :cabinet(0))
+  job.redraw(drawing)
+  expect job.room == drawing and job.history() == [] and job.needs_search()
+}
+
 test "cleared ticks are remembered through a removal, and forgotten once none is parked" {
   var job = planned()
   job.tick()

@@ -36,14 +36,16 @@ pub fn Job.redraw(edit self, drawing: Room) {
     }
   }
 
-  // All else is just as it's drawn.
+  // Any other that's moved takes its home along, and all else is just as it's drawn.
   claim @room == Room { ..drawing, cabinets: @room.cabinets }
   claim @room.cabinets.size == drawing.cabinets.size
   claim every index, drawn in drawing.cabinets {
-    @room.cabinets[index] == Cabinet {
-      ..drawn,
-      home: if before.is_parked(index) { @room.cabinets[index].home } else { drawn.home },
-    }
+    @room.cabinets[index]
+      == if has_all and before.room.cabinets.get(index) is some(was) and drawn.pose != was.pose {
+        Cabinet { ..drawn, home: if before.is_parked(index) { was.home } else { drawn.pose } }
+      } else {
+        drawn
+      }
   }
 
   claim if is_unmoved { @room == drawing }
@@ -56,62 +58,53 @@ pub fn Job.redraw(edit self, drawing: Room) {
 
   if drawing == @room { return }
 
-  room = @with_homes_kept(drawing)
+  // The page removes a cabinet by `remove_cabinet`, so this drawing was made just before another
+  // tab added one. There's no telling which cabinet is which, so nothing is remembered.
+  if drawing.cabinets.size < @room.cabinets.size {
+    self = Job { room: drawing, crew: @crew, ahead: @ahead }
+    return
+  }
+
+  room = @with_homes(drawing)
   if is_still_in_place(@room, room) {
-    parked_at_home =
-      @parked_at_home.filter(it => room.cabinets.get(it)?.home == @room.cabinets.get(it)?.home)
+    parked_at_home = @parked_at_home_after(:keeps_ticks, room)
     self = Job { ..self, room, parked_at_home, outlook: :unsearched }
   } else {
-    (earlier, parked_at_home) = (@moves_to(room), @parked_at_home_in(room))
+    parked_at_home = @parked_at_home_after(:clears_ticks, room)
+    is_any_parked = not (room.strays().is_empty() and parked_at_home.is_empty())
+    earlier: List<Move> = if is_any_parked { @moves_to(room) } else { [] }
     self = Job { ..self, room, earlier, done: [], parked_at_home, outlook: :unsearched }
   }
 }
 
-// A drawing takes along the home of any cabinet that's moved from it, but only the job knows which
-// of those are parked.
-fn Job.with_homes_kept(self, drawing: Room) -> Room {
-  if drawing.cabinets.size < @room.cabinets.size { return drawing }
+fn is_still_in_place(before: Room, after: Room) -> Bool {
+  require before.cabinets.size <= after.cabinets.size
 
-  cabinets = List.filled_by(drawing.cabinets.size, index => {
-    drawn = drawing.cabinets[index]
-    if @is_parked(index) and drawn.pose != @room.cabinets[index].pose {
-      Cabinet { ..drawn, home: @room.cabinets[index].home }
-    } else {
-      drawn
-    }
-  })
-
-  Room { ..drawing, cabinets }
-}
-
-fn Job.parked_at_home_in(self, room: Room) -> List<Size> {
-  var found = List<Size>()
-  if room.cabinets.size < @room.cabinets.size { return found }
-  for index, was in @room.cabinets {
-    if @is_parked(index) and room.cabinets[index].pose == was.home { found.push(index) }
+  if after.floor.area() != before.floor.area() { return false }
+  for index, cabinet in before.cabinets {
+    if after.cabinets[index].pose != cabinet.pose { return false }
   }
 
-  found
+  true
 }
 
-// There's nothing to remember once none is parked, and no telling which cabinet is which in a
-// drawing that has lost some.
+// Every move that's remembered, and then the corrections that lead to this room.
 fn Job.moves_to(self, room: Room) -> List<Move> {
-  if room.cabinets.size < @room.cabinets.size { return [] }
-  if room.strays().is_empty() and @parked_at_home_in(room).is_empty() { return [] }
+  require @room.cabinets.size <= room.cabinets.size
+
   corrections = moves.corrections(@room, room, @history())
   @earlier + as_moves(@done) + as_moves(corrections, is_correction: true)
 }
 
+// If the room grows over the cabinet that has left, that's taken off the drawing.
 pub fn Job.resize(edit self, width: Span, depth: Span) {
-  drawing = sketch.resized(@room, width, depth)
-
-  // The room may have grown over the cabinet that has left.
-  if drawing.cabinets.size < @room.cabinets.size and @room.wanted is some(left) {
+  if @room.wanted is some(left)
+      and @room.is_wanted_out()
+      and not sketch.resized(@room, width, depth).is_wanted_out() {
     @remove_cabinet(left)
   }
 
-  @redraw(drawing)
+  @redraw(sketch.resized(@room, width, depth))
 }
 
 // Replaces a cabinet with an edited one.
@@ -155,7 +148,7 @@ pub fn Job.remove_cabinet(edit self, index: Size) {
   proof both_ways_back_stay_open(self, room, index)
 
   (earlier, done) = (moves_without(@earlier, index), steps_without(@done, index))
-  parked_at_home = @parked_at_home.filter(it => it != index).map(it => renumbered(it, index))
+  parked_at_home = @parked_at_home_after(:removes(index), room)
   prove steps_in(earlier) + done == steps_without(@history(), index)
   ahead = steps_without(@ahead, index)
 
@@ -181,8 +174,8 @@ pub fn Job.want(edit self, index: Size) {
   }
 }
 
-// Any cabinet that's at home now counts as back. If all are, and no other was waiting to come out,
-// the ticks are cleared for a new job.
+// If every cabinet is at home, and no other was waiting to come out, the ticks are cleared for a
+// new job.
 fn Job.choose(edit self, index: Size) {
   require index < @room.cabinets.size
 
@@ -195,17 +188,6 @@ fn Job.choose(edit self, index: Size) {
   chosen = Room { ..@room, wanted: index }
   proof choosing_shuts_no_way_back(self, chosen)
   @redraw(chosen)
-  strays = @room.strays()
-  @parked_at_home.retain(it => strays.has(it))
-  if is_new_job and strays.is_empty() { (@earlier, @done) = ([], []) }
-}
-
-fn is_still_in_place(before: Room, after: Room) -> Bool {
-  if after.floor.area() != before.floor.area() { return false }
-  if after.cabinets.size < before.cabinets.size { return false }
-  for index, cabinet in before.cabinets {
-    if after.cabinets[index].pose != cabinet.pose { return false }
-  }
-
-  true
+  @parked_at_home = @parked_at_home_after(:chooses_next, @room)
+  if is_new_job and @room.strays().is_empty() { (@earlier, @done) = ([], []) }
 }

@@ -1,5 +1,6 @@
 // Edits to the drawing. Each takes a room and returns the changed one. They keep things inside the
-// walls, but let them overlap, which the page points out and doesn't plan for.
+// walls, but let them overlap, which the page points out and doesn't plan for. None moves a
+// cabinet's home, since only the job knows which are parked.
 import ./cabinet { Cabinet, Pose }
 import ./floor { Door, DoorWidth, Floor, Ground, Patch, Side, Span, grid, wall_length }
 import ./geometry { Cm, Rect }
@@ -45,7 +46,6 @@ fn kept_in(at: Int, reach: Int, span: Span, was: Int, pitch: Pitch) -> Int {
   if 2 * inset > span { span / 2 } else { snap(at, pitch: pitch).clamp(inset, span - inset) }
 }
 
-// A cabinet that's at home takes its home along, though Job.redraw undoes that if it's parked.
 fn placed(
   cabinet: Cabinet,
   floor: Floor,
@@ -65,7 +65,7 @@ fn placed(
     is_turned,
   }
 
-  Cabinet { ..cabinet, pose, home: if cabinet.pose == cabinet.home { pose } else { cabinet.home } }
+  Cabinet { ..cabinet, pose }
 }
 
 fn settled(cabinet: Cabinet, floor: Floor) -> Cabinet {
@@ -268,7 +268,7 @@ pub fn with_corner(room: Room, thing: Thing, left: Cm, top: Cm) -> Room {
   shifted(room, thing, left - rect.left, top - rect.top, pitch: 1)
 }
 
-// Whatever would be left outside a smaller room is brought inside it.
+// Whatever would be left outside a smaller room is brought inside it, unless it has left.
 pub fn resized(room: Room, width: Span, depth: Span) -> Room {
   // It's just that size, and a door or a patch that still fits is just as it was.
   spec door = room.floor.door
@@ -295,14 +295,7 @@ pub fn resized(room: Room, width: Span, depth: Span) -> Room {
   }
 
   cabinets = room.cabinets.map(it => if room.is_out(it) { it } else { settled(it, floor) })
-  next = Room { ..room, floor, cabinets }
-
-  // The room may have grown over the cabinet that has left it.
-  if room.wanted is some(wanted) and room.is_wanted_out() and not next.is_wanted_out() {
-    return without(next, :cabinet(wanted))
-  }
-
-  next
+  Room { ..room, floor, cabinets }
 }
 
 pub fn without(take room: Room, thing: Thing) -> Room {
@@ -337,9 +330,9 @@ pub fn with_new_cabinet(take room: Room, rect: Rect) -> (Room, Thing)? {
     home: origin,
   }
 
-  room.cabinets.push(
-    placed(cabinet, room.floor, (rect.left + rect.right) / 2, (rect.top + rect.bottom) / 2)
-  )
+  pose =
+    placed(cabinet, room.floor, (rect.left + rect.right) / 2, (rect.top + rect.bottom) / 2).pose
+  room.cabinets.push(Cabinet { ..cabinet, pose, home: pose })
   (room, :cabinet(room.cabinets.size - 1))
 }
 

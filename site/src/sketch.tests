@@ -10,14 +10,8 @@ test "a cabinet is picked before the patch under it" {
   expect thing_at(start, 50, 410) == :door and thing_at(start, 150, 410) is none
 }
 
-test "a dragged cabinet snaps to the grid, stops at the wall, and takes its home along" {
-  moved = shifted(start, :cabinet(1), 34, -900).cabinets[1]
-  expect moved.pose == at(230, 40) and moved.home == moved.pose
-}
-
-test "a parked cabinet that's dragged keeps its home" {
-  parked = start.after(step(2, at(300, 300), at(300, 350)))
-  expect shifted(parked, :cabinet(2), 20, 0).cabinets[2].home == at(300, 300)
+test "a dragged cabinet snaps to the grid, and stops at the wall" {
+  expect shifted(start, :cabinet(1), 34, -900).cabinets[1].pose == at(230, 40)
 }
 
 test "a cabinet that a step left off the grid only snaps back to it in the way that it's moved" {
@@ -74,11 +68,6 @@ test "the wanted cabinet is still the same one after another is removed" {
   third = Room { ..start, wanted: 2 }
   expect without(third, :cabinet(0)).wanted == 1 and without(third, :cabinet(2)).wanted is none
   expect without(start, :cabinet(1)).wanted == 0
-}
-
-test "a cabinet that has left goes from the drawing when the room covers it" {
-  expect resized(departed, 500, 400).is_wanted_out()
-  expect resized(departed, 400, 500).cabinets.size == 2
 }
 
 test "a room of any size holds all that was in it" (width: Span, depth: Span, seed: u8) {

@@ -18,6 +18,7 @@ import ./wording
 pub view Stage() {
   var menu_for: Size? = none
   live room = if editor.is_drawing { editor.drawing } else { playback.shown }
+  live strays = if editor.is_drawing { editor.strays } else { @room.strays() }
   live clashes = @room.clashes()
 
   // The frame ignores a drag until it ends, or the picture would shift under the pointer.
@@ -42,7 +43,7 @@ pub view Stage() {
       >
         <Shell floor={@room.floor}/>
         for i, patch in @room.floor.patches key i { <PickablePatch patch={patch} index={i}/> }
-        <Homes room={@room}/>
+        <Homes room={@room} strays={@strays}/>
         if not editor.is_drawing {
           <Trail room={@room} steps={session.plan.steps[playback.position..]}/>
           if playback.step is some(step) { <SweptFloor room={@room} step={step}/> }

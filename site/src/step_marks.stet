@@ -13,9 +13,9 @@ pub view Trail(room: Room, steps: [Step]) {
   <polyline class="trail" points="{first.from.x},{first.from.y} {corners.join(" ")}"/>
 }
 
-// Outlines of the places that cabinets have to go back to.
-pub view Homes(room: Room) {
-  for index in room.strays() {
+// Outlines of the places that these cabinets have to go back to.
+pub view Homes(room: Room, strays: [Size]) {
+  for index in strays {
     if room.wanted == index { continue }
     cabinet = room.cabinets[index]
     <Box class="home" rect={cabinet.footprint_at(cabinet.home)} rx="3"/>

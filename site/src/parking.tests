@@ -2,12 +2,11 @@
 import json
 import random { Rng }
 import ./cabinet { Cabinet, Pose }
-import ./job { Job }
-import ./sample_rooms { rack, step, storeroom }
+import ./sample_rooms { at, rack, step, storeroom }
 import ./sketch
 
 // Each cabinet keeps to a row of its own, with so few places that it often comes upon its home.
-const start = storeroom(List.filled_by(3, row => rack(100, 60 + 120 * row)), depth: 500)
+const rows = storeroom(List.filled_by(3, row => rack(100, 60 + 120 * row)), depth: 500)
 const columns = [100, 200, 370]
 
 // What a volunteer would say of one cabinet.
@@ -32,11 +31,19 @@ fn correct(edit job: Job, index: Size, edit rng: Rng) {
   }
 }
 
+test "a dragged cabinet takes its home along, unless it's parked" {
+  var job = Job(rows)
+  tick_to(edit job, 2, 200)
+  for index in [1, 2] { job.redraw(sketch.shifted(job.room, :cabinet(index), 20, 0)) }
+  expect job.room.cabinets.map(it => it.pose) == [at(100, 60), at(120, 180), at(220, 300)]
+  expect job.room.cabinets.map(it => it.home) == [at(100, 60), at(120, 180), at(100, 300)]
+}
+
 test "a parked cabinet keeps its home until it's put back or kept, and any other takes it along" (
   seed: u16,
 ) {
-  var job = Job(start), rng = random.new(seed)
-  var model = start.cabinets.map(it => Belonging { home: it.home })
+  var job = Job(rows), rng = random.new(seed)
+  var model = rows.cabinets.map(it => Belonging { home: it.home })
   for _ in 0..60 {
     (index, x) = (rng.below(model.size), columns[rng.below(3)])
     before = copy job.room.cabinets[index]
