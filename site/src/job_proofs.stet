@@ -108,6 +108,7 @@ proof fn both_ways_back_stay_open(job: Job, emptier: Room, gone: Size) {
     removal.the_way_back_stays_open(job.room, emptier, gone, job.crew, job.done)
   }
 
+  // The same goes for the longer way.
   if job.has_long_way_back() {
     removal.the_way_back_stays_open(job.room, emptier, gone, job.crew, job.history())
   }

@@ -21,8 +21,8 @@ pub data Request {
 }
 
 // Each kind of work may spend one part in so many of the effort, each time that it's done, so the
-// parts don't add up to one. Work that decides whether there's a plan gets more than work that only
-// improves one.
+// parts don't add up to one. The search for a way out gets it all, and the rest get less, so that
+// they add little to the wait.
 pub table Work        | one_part_in: Int {
   // Searching for a way out.
   clearing            | 1

@@ -60,7 +60,7 @@ pub fn best_after(cleared: Draft, request: Request) -> Draft {
 
 // When the next cabinet is chosen partway through putting back, the last plan has the rest of that
 // still to do. So this undoes just the new way out, and goes on with those steps. It adds nothing
-// if the last plan did more than put things back.
+// if the last plan takes a cabinet out.
 fn back_by_last_plan(cleared: Draft, request: Request, edit meter: Meter) -> Draft {
   claim result.carries_on(cleared)
 
